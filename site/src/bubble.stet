@@ -1,0 +1,39 @@
+// A bubble is a disk of cells. Bubbles are soft, so two disks may overlap where they're squeezed
+// together, and one may be flattened against the frame.
+import ./grid
+
+pub const largest_radius = 16
+const cling_per_cell = 30
+
+pub type Column = Int where 0 <= it < grid.width
+pub type Row = Int where 0 <= it < grid.height
+pub type Radius = Int where 1 <= it <= largest_radius
+
+pub data Bubble { x: Column, y: Row, radius: Radius }
+
+// Adding the radius rounds the disk outward by half a cell, so that bubbles which touch leave no
+// crack between them.
+pub fn Bubble.covers(self, x: Int, y: Int) -> Bool {
+  (across, down) = (x - @x, y - @y)
+  across.abs() <= @radius
+    and down.abs() <= @radius
+    and across * across + down * down <= @radius * @radius + @radius
+}
+
+pub fn Bubble.touches(self, other: Bubble) -> Bool {
+  (across, down, reach) = (other.x - @x, other.y - @y, @radius + other.radius)
+  across * across + down * down <= reach * reach
+}
+
+// The greatest load that two touching bubbles can bear without parting. It grows with the film that
+// they share, which the smaller one limits.
+pub fn cling(one: Bubble, other: Bubble) -> Int {
+  claim result > 0
+
+  cling_per_cell * min(one.radius, other.radius)
+}
+
+// Whether `next` differs by no more than one cell, in either its place or its radius.
+pub fn Bubble.is_step_from(self, next: Bubble) -> Bool {
+  (next.x - @x).abs() + (next.y - @y).abs() + (next.radius - @radius).abs() <= 1
+}

@@ -1,0 +1,29 @@
+// The space between the panes is a grid of cells, each the size of one grain. x runs right and y
+// runs down, as the frame first stands, and both turn with the frame.
+import ./sand { Sand }
+
+pub const width = 576
+pub const height = 360
+pub const cell_count = width * height
+
+// `frame` is what lies beyond the edges.
+pub type Cell = water | air | frame | grain(Sand)
+
+pub table Direction | dx: Int | dy: Int {
+  south             | 0       | 1
+  west              | -1      | 0
+  north             | 0       | -1
+  east              | 1       | 0
+}
+
+pub table opposite(direction: Direction) -> Direction {
+  :south => :north
+  :west  => :east
+  :north => :south
+  :east  => :west
+}
+
+pub fn is_inside(x: Int, y: Int) -> Bool { 0 <= x < width and 0 <= y < height }
+
+// Cells are listed in rows from the top.
+pub fn index(x: Int, y: Int) -> Int { y * width + x }
