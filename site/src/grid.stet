@@ -27,3 +27,9 @@ pub fn is_inside(x: Int, y: Int) -> Bool { 0 <= x < width and 0 <= y < height }
 
 // Cells are listed in rows from the top.
 pub fn index(x: Int, y: Int) -> Int { y * width + x }
+
+pub fn cell_at(cells: [Cell], x: Int, y: Int) -> Cell {
+  if is_inside(x, y) { cells[index(x, y)] } else { :frame }
+}
+
+pub fn grains_of(sand: Sand, cells: [Cell]) -> Int { cells.count(cell => cell == :grain(sand)) }

@@ -1,4 +1,5 @@
 import ./fixtures { tank_with }
+import ./grid { width }
 
 test "a grain changes places with the water below it" {
   var tank = tank_with((x, y) => if (x, y) == (5, 5) { Sand.ochre } else { none })
@@ -12,4 +13,46 @@ test "a grain can't leave by the side and come back on the next row" {
   expect not tank.slip(width - 1, 5, :east)
   expect not tank.slip(width - 1, 5, :south)
   expect tank.slip(width - 1, 5, :west)
+}
+
+test "a grain can't enter a bubble, and a bubble can't swallow a grain" {
+  var tank = tank_with((x, y) => if (x, y) == (50, 39) { Sand.iron } else { none })
+  expect not tank.blow_in(Bubble { x: 50, y: 49, radius: 10 })
+  expect tank.blow_in(Bubble { x: 50, y: 50, radius: 10 })
+  expect not tank.slip(50, 39, :south)
+  expect not tank.reshape(0, Bubble { x: 50, y: 49, radius: 10 }, Pressure { down: :south })
+  expect not tank.reshape(0, Bubble { x: 50, y: 50, radius: 11 }, Pressure { down: :south })
+
+  // Nor can it jump over one.
+  expect not tank.reshape(0, Bubble { x: 50, y: 20, radius: 10 }, Pressure { down: :south })
+}
+
+// Two bubbles that just touch, with a stack of iron on top of the first. They cling with 300.
+fn pair_under(stack: Int) -> Tank {
+  var tank = tank_with((x, y) => if x == 50 and 90 - stack <= y < 90 { Sand.iron } else { none })
+  expect tank.blow_in(Bubble { x: 50, y: 100, radius: 10 })
+  expect tank.blow_in(Bubble { x: 72, y: 100, radius: 12 })
+  tank
+}
+
+fn pulls_apart(take tank: Tank, pressure: Pressure) -> Bool {
+  tank.reshape(1, Bubble { x: 73, y: 100, radius: 12 }, pressure)
+}
+
+test "a load that only equals the cling doesn't part two bubbles, and one more grain does" {
+  expect not pulls_apart(pair_under(60), Pressure { down: :south })
+  expect pulls_apart(pair_under(61), Pressure { down: :south })
+}
+
+test "a push adds to the load, and sand beneath the bubbles doesn't" {
+  expect pulls_apart(pair_under(60), Pressure { down: :south, push: 1 })
+  expect not pulls_apart(pair_under(61), Pressure { down: :north })
+}
+
+test "drawing a bubble out leaves its neighbor whole" {
+  var tank = pair_under(0)
+  expect tank.reshape(1, Bubble { x: 71, y: 100, radius: 12 }, Pressure { down: :south })
+  expect not tank.draw_out(0, Pressure { down: :south })
+  expect tank.draw_out(0, Pressure { down: :south, push: 301 })
+  expect tank.at(58, 100) == :water and tank.at(59, 100) == :air
 }
