@@ -1,0 +1,132 @@
+// Moves the grains. Most lie still at any moment, so only those that have come loose are visited.
+import ./dice { Dice, roll_at }
+import ./gravity { Gravity }
+import ./grid { Direction, cell_count, height, index, opposite, width }
+import ./sand { Sand }
+import ./slope { Slopes }
+import ./tank { Tank }
+
+// Every row is searched for grains that could move, once in this many steps.
+const sweep_steps = 15
+
+// A grain leaves a heap at this speed, and then the water slows it to its own.
+const launch_speed = 0.8
+const drag = 0.08
+
+// A grain that may move. The tank only knows its cell, so the offsets say where it is within that.
+// `airtime` counts the steps since it last lay on anything.
+pub data Loose {
+  x: Int,
+  y: Int,
+  offset_x: F64 = 0.0,
+  offset_y: F64 = 0.0,
+  speed: F64 = launch_speed,
+  airtime: Int = 0,
+  rolling: Direction? = none,
+}
+
+// `is_loose` says which cells are listed in `loose`.
+pub type Grains {
+  pub readonly loose: List<Loose> = [],
+  is_loose: List<Bool>,
+  dice: Dice,
+  sweep: Int = 0,
+}
+
+pub fn Grains.new(seed: u32) -> Grains {
+  Grains { is_loose: List.filled(cell_count, false), dice: Dice(seed) }
+}
+
+pub fn Grains.step(edit self, edit tank: Tank, gravity: Gravity) {
+  slopes = Slopes(gravity)
+  @search_rows(tank, slopes)
+  moving = replace(edit @loose, [])
+  for listed in take moving {
+    var grain = listed
+    (x, y) = (grain.x, grain.y)
+    is_moving = @move(edit grain, edit tank, slopes)
+    @is_loose[index(x, y)] = false
+    if is_moving { @list(grain) }
+    if grain.x != x or grain.y != y { @loosen_around(x, y, tank, gravity) }
+  }
+}
+
+// A bubble can shove a listed grain out of its cell. Another grain may then arrive there, and is
+// listed already.
+fn Grains.list(edit self, take grain: Loose) {
+  at = index(grain.x, grain.y)
+  if @is_loose[at] { return }
+  @is_loose[at] = true
+  @loose.push(grain)
+}
+
+// Finds the grains that were freed by something other than a neighbor, such as a tilt.
+fn Grains.search_rows(edit self, tank: Tank, slopes: Slopes) {
+  @sweep = (@sweep + 1) % sweep_steps
+  for y in @sweep..height by sweep_steps {
+    for x in 0..width {
+      if tank.at(x, y) is :grain(sand) and slopes.is_unsteady(tank, x, y, sand) {
+        @list(Loose { x, y })
+      }
+    }
+  }
+}
+
+// Loosens the grains that leaned on the one that has left this cell.
+fn Grains.loosen_around(edit self, x: Int, y: Int, tank: Tank, gravity: Gravity) {
+  (down, right) = (gravity.down, gravity.right)
+  for across in -1..=1 {
+    (near_x, near_y) = (x - down.dx + right.dx * across, y - down.dy + right.dy * across)
+    if tank.at(near_x, near_y) is :grain(_) { @list(Loose { x: near_x, y: near_y }) }
+  }
+}
+
+// Returns false once the grain has come to rest.
+fn Grains.move(edit self, edit grain: Loose, edit tank: Tank, slopes: Slopes) -> Bool {
+  :grain(sand) = tank.at(grain.x, grain.y) else return false
+  down = slopes.gravity.down
+  if tank.at(grain.x + down.dx, grain.y + down.dy) == :water {
+    @sink(edit grain, sand, edit tank, slopes.gravity)
+    return true
+  }
+
+  @roll(edit grain, sand, edit tank, slopes)
+}
+
+fn Grains.sink(edit self, edit grain: Loose, sand: Sand, edit tank: Tank, gravity: Gravity) {
+  grain.airtime += 1
+  grain.speed += (sand.fall_speed - grain.speed) * drag
+  flutter = @dice.between(-0.3, 0.3) * sand.drift
+  grain.offset_x += gravity.x * grain.speed + gravity.y * flutter
+  grain.offset_y += gravity.y * grain.speed - gravity.x * flutter
+
+  if grain.offset_y > 0.5 and grain.slip(edit tank, :south) { grain.offset_y -= 1.0 }
+  if grain.offset_y < -0.5 and grain.slip(edit tank, :north) { grain.offset_y += 1.0 }
+  if grain.offset_x > 0.5 and grain.slip(edit tank, :east) { grain.offset_x -= 1.0 }
+  if grain.offset_x < -0.5 and grain.slip(edit tank, :west) { grain.offset_x += 1.0 }
+  grain.offset_x = grain.offset_x.clamp(-0.5, 0.5)
+  grain.offset_y = grain.offset_y.clamp(-0.5, 0.5)
+}
+
+// Rolls a grain toward a drop that's near enough, and keeps it going the same way if it can.
+fn Grains.roll(edit self, edit grain: Loose, sand: Sand, edit tank: Tank, slopes: Slopes) -> Bool {
+  gravity = slopes.gravity
+  first = grain.rolling else if @dice.chance(0.5) { gravity.left } else { gravity.right }
+  is_rolling = grain.rolling is not none
+  for side in [first, opposite(first)] {
+    if slopes.has_drop(tank, grain.x, grain.y, sand, side, is_rolling) {
+      _ = grain.slip(edit tank, side)
+      _ = grain.slip(edit tank, gravity.down)
+      (grain.rolling, grain.airtime) = (side, 0)
+      return true
+    }
+  }
+
+  false
+}
+
+fn Loose.slip(edit self, edit tank: Tank, toward: Direction) -> Bool {
+  if not tank.slip(@x, @y, toward) { return false }
+  (@x, @y) = (@x + toward.dx, @y + toward.dy)
+  true
+}

@@ -1,0 +1,35 @@
+import math { pi }
+import ./fixtures { places_of, tank_with }
+
+fn settle(edit tank: Tank, turn: F64, steps: Int) -> Grains {
+  var grains = Grains(1)
+  for _ in 0..steps { grains.step(edit tank, Gravity(turn)) }
+  grains
+}
+
+test "a grain falls to whichever side is lowest" {
+  quarter_turns = each(0..4)
+  var tank = tank_with((x, y) => if (x, y) == (288, 180) { Sand.iron } else { none })
+  _ = settle(edit tank, F64(quarter_turns) * pi / 2.0, 340)
+  [(x, y)] = places_of(:iron, tank) else panic("the grain is gone")
+  expect [y == height - 1, x == width - 1, y == 0, x == 0][quarter_turns]
+}
+
+test "heavy grains sink faster than light ones" {
+  var tank = tank_with((x, y) => if y == 0 and x % 100 == 0 { Sand.all[x / 100] } else { none })
+  _ = settle(edit tank, 0.0, 300)
+  depths = Sand.all.map(sand => places_of(sand, tank)[0].1)
+  expect depths == depths.sorted().reversed() and depths[0] > 3 * depths[5]
+}
+
+fn heap_height(sand: Sand) -> Int {
+  var tank = tank_with((x, y) => if 285 <= x < 291 and y >= 260 { sand } else { none })
+  grains = settle(edit tank, 0.0, 900)
+  expect grains.loose.is_empty()
+  height - places_of(sand, tank)[0].1
+}
+
+test "a column slumps into a heap and comes to rest, and light sand lies flatter" {
+  (heavy, light) = (heap_height(:iron), heap_height(:chalk))
+  expect 12 <= light < heavy <= 30
+}
