@@ -1,0 +1,48 @@
+// The sand as it lies when the page opens, partway through a fall: a low range on the floor, and
+// the rest in layers along the top.
+import shading { noise, vec2 }
+import ./dice { roll_at }
+import ./grid { cell_count, height, width }
+import ./sand { Sand }
+
+// How far down the layers along the top reach.
+pub const stock_depth = 88
+
+const layers: [Sand; _] = [
+  :iron, :iron, :garnet, :ochre, :chalk, :chalk, :quartz, :iron, :garnet, :garnet, :ochre, :ochre,
+  :quartz, :chalk, :iron, :iron, :ochre, :quartz, :quartz, :chalk, :garnet,
+]
+
+pub fn first_filling(seed: u32) -> List<Sand?> {
+  shift = F32(seed % 997)
+  range = List.filled_by(width, x => range_height(F64(x), Int(seed % 997)))
+  List.filled_by(cell_count, at => {
+    (x, y) = (at % width, at / width)
+    above_floor = F64(height - y)
+    ripple = F64(noise(vec2(F32(x) * 0.011 + shift, F32(y) * 0.03)))
+    if y < stock_depth {
+      some(layer_at(F64(y) * 0.2 + ripple * 5.0 + F64(shift), x, y))
+    } else if above_floor < range[x] {
+      some(layer_at((range[x] * 0.8 - above_floor) * 0.4 + ripple * 3.0 + 40.0, x, y))
+    } else {
+      none
+    }
+  })
+}
+
+// Light sand has a little mica in it, and each layer is a little mixed with the next.
+fn layer_at(depth: F64, x: Int, y: Int) -> Sand {
+  sand = layers[(depth + roll_at(x, y) * 0.7).to_int_clamped().floor_mod(layers.size)]
+  if sand.weight <= 2 and roll_at(y, x) < 0.06 { :mica } else { sand }
+}
+
+fn range_height(x: F64, seed: Int) -> F64 {
+  var tallest = 10.0
+  for peak in 0..5 {
+    summit_x = (F64(peak) + 0.15 + roll_at(peak, seed) * 0.7) * F64(width) / 5.0
+    summit = 30.0 + roll_at(seed, peak) * 42.0
+    tallest = max(tallest, summit * (-(x - summit_x).abs() * 0.6 / summit).exp())
+  }
+
+  tallest
+}
