@@ -9,7 +9,7 @@ test "the first picture has mountains under a sky" {
   tab.resize(288, 180)
   tab.visit("/")
   wait(50ms)
-  sky = tab.color_at(css("canvas"), 270.0, 47.0)
+  sky = tab.color_at(css("canvas"), 30.0, 70.0)
   expect sky.b > sky.r + 30
   ground = tab.color_at(css("canvas"), 100.0, 178.0)
   expect ground != tab.color_at(css("canvas"), 100.0, 135.0)

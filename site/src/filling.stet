@@ -6,7 +6,7 @@ import ./grid { cell_count, height, width }
 import ./sand { Sand }
 
 // How far down the layers along the top reach.
-pub const stock_depth = 88
+pub const stock_depth = 98
 
 const layers: [Sand; _] = [
   :iron, :iron, :garnet, :ochre, :chalk, :chalk, :quartz, :iron, :garnet, :garnet, :ochre, :ochre,
@@ -20,7 +20,7 @@ pub fn first_filling(seed: u32) -> List<Sand?> {
     (x, y) = (at % width, at / width)
     above_floor = F64(height - y)
     ripple = F64(noise(vec2(F32(x) * 0.011 + shift, F32(y) * 0.03)))
-    if y < stock_depth {
+    if 4.0 + F64(noise(vec2(F32(x) * 0.02, shift))) * 14.0 < F64(y) and y < stock_depth {
       some(layer_at(F64(y) * 0.2 + ripple * 5.0 + F64(shift), x, y))
     } else if above_floor < range[x] {
       some(layer_at((range[x] * 0.8 - above_floor) * 0.4 + ripple * 3.0 + 40.0, x, y))

@@ -1,7 +1,8 @@
-// Tanks for tests to start from.
+// Helpers that several files of tests share.
 import ./grid { cell_count, width }
 import ./sand { Sand }
 import ./tank { Tank }
+import ./world { World }
 
 pub fn tank_with(sand_at: fn(Int, Int) -> Sand?) -> Tank {
   Tank.new(List.filled_by(cell_count, at => sand_at(at % width, at / width)))
@@ -15,4 +16,8 @@ pub fn places_of(sand: Sand, tank: Tank) -> List<(Int, Int)> {
   }
 
   places
+}
+
+pub fn run_for(edit world: World, seconds: Int) {
+  for _ in 0..seconds * 60 { world.step() }
 }

@@ -3,6 +3,7 @@ import browser
 import graphics { Frame }
 import shading { Camera2d, Vec2, black, vec2 }
 import ./bed { Snapshot, over_heaps }
+import ./foam { draw_bubbles }
 import ./grid { height, width }
 import ./palette { Palette }
 import ./sky { sky_color }
@@ -21,5 +22,6 @@ pub fn draw(world: World, palette: Palette, canvas: HTMLCanvasElement) {
     })
 
     snapshot.draw_specks(edit pass, palette)
+    draw_bubbles(edit pass, world.raft.bodies, vec2(0.5, -0.87), palette)
   })
 }

@@ -124,7 +124,7 @@ pub fn Tank.draw_out(edit self, which: Int, pressure: Pressure) -> Bool {
 }
 
 // Whether a bubble can part from each one that it touches now, and wouldn't touch as `next`.
-fn Tank.can_leave(self, which: Int, next: Bubble?, pressure: Pressure) -> Bool {
+pub fn Tank.can_leave(self, which: Int, next: Bubble?, pressure: Pressure) -> Bool {
   bubble = @bubbles[which]
   for k, other in @bubbles {
     is_kept = next is some(moved) and moved.touches(other)

@@ -1,0 +1,63 @@
+// The smooth motion of one bubble. The tank has the bubble in whole cells and has the last word, so
+// a body only ever gets a little ahead of it.
+import ./bubble { Bubble, Column, Radius, Row }
+import ./load { Pressure }
+import ./shove { make_room }
+import ./tank { Tank }
+
+// A bubble steps once its body is this many cells ahead, and the body can't go beyond the leash.
+const lead = 0.6
+const leash = 0.9
+
+// `gap_steps` is how much longer sand will wedge open the gap on this bubble's east side.
+pub data Body { x: F64, y: F64, radius: F64, gap_steps: Int = 0 }
+
+pub fn Body.of(bubble: Bubble) -> Body {
+  Body { x: F64(bubble.x), y: F64(bubble.y), radius: F64(bubble.radius) }
+}
+
+pub fn Body.distance_to(self, x: F64, y: F64) -> F64 {
+  ((x - @x) * (x - @x) + (y - @y) * (y - @y)).sqrt()
+}
+
+// The water between two bubbles, which is negative where they're squeezed together.
+pub fn Body.clearance(self, other: Body) -> F64 {
+  @distance_to(other.x, other.y) - @radius - other.radius
+}
+
+// Brings the tank's bubble along, as far as the tank allows.
+pub fn Body.lead(edit self, which: Int, edit tank: Tank, pressure: Pressure) {
+  for _ in 0..2 {
+    step_by(step_to(@x, tank.bubbles[which].x), 0, 0, which, edit tank, pressure)
+    step_by(0, step_to(@y, tank.bubbles[which].y), 0, which, edit tank, pressure)
+  }
+
+  step_by(0, 0, step_to(@radius, tank.bubbles[which].radius), which, edit tank, pressure)
+  bubble = tank.bubbles[which]
+  (@x, @y, @radius) =
+    (on_leash(@x, bubble.x), on_leash(@y, bubble.y), on_leash(@radius, bubble.radius))
+}
+
+fn step_to(wanted: F64, actual: Int) -> Int {
+  ahead = wanted - F64(actual)
+  if ahead > lead { 1 } else if ahead < -lead { -1 } else { 0 }
+}
+
+fn on_leash(wanted: F64, actual: Int) -> F64 {
+  wanted.clamp(F64(actual) - leash, F64(actual) + leash)
+}
+
+fn step_by(dx: Int, dy: Int, growth: Int, which: Int, edit tank: Tank, pressure: Pressure) {
+  if dx == 0 and dy == 0 and growth == 0 { return }
+  bubble = tank.bubbles[which]
+  next = Bubble {
+    x: Column.of(bubble.x + dx) else return,
+    y: Row.of(bubble.y + dy) else return,
+    radius: Radius.of(bubble.radius + growth) else return,
+  }
+
+  // There's no use in disturbing the sand for a bubble that its neighbors won't let go.
+  if not tank.can_leave(which, next, pressure) { return }
+  make_room(edit tank, next, dy != 0)
+  _ = tank.reshape(which, next, pressure)
+}
