@@ -11,6 +11,9 @@ pub type Radius = Int where 1 <= it <= largest_radius
 
 pub data Bubble { x: Column, y: Row, radius: Radius }
 
+// Bubbles come in a repeating mix of sizes, so any number of them has about the same mean.
+pub fn usual_radius(k: Size) -> Radius { [11, 9, 13, 10, 8, 12, 10, 14, 9, 11, 8][k % 11] }
+
 // Adding the radius rounds the disk outward by half a cell, so that bubbles which touch leave no
 // crack between them.
 pub fn Bubble.covers(self, x: Int, y: Int) -> Bool {

@@ -1,32 +1,52 @@
 // The sand as it lies when the page opens, partway through a fall: a low range on the floor, and
 // the rest in layers along the top.
 import shading { noise, vec2 }
+import ./bubble { Bubble, largest_radius, usual_radius }
 import ./dice { roll_at }
 import ./grid { cell_count, height, width }
 import ./sand { Sand }
 
-// How far down the layers along the top reach.
-pub const stock_depth = 98
+// The layers along the top reach down to the bubbles, whose middles are on this row.
+pub const first_level = 104
 
 const layers: [Sand; _] = [
   :iron, :iron, :garnet, :ochre, :chalk, :chalk, :quartz, :iron, :garnet, :garnet, :ochre, :ochre,
   :quartz, :chalk, :iron, :iron, :ochre, :quartz, :quartz, :chalk, :garnet,
 ]
 
-pub fn first_filling(seed: u32) -> List<Sand?> {
+pub fn first_filling(seed: u32, row: [Bubble]) -> List<Sand?> {
   shift = F32(seed % 997)
   range = List.filled_by(width, x => range_height(F64(x), Int(seed % 997)))
+  surface =
+    List.filled_by(width, x => (6.0 + noise(vec2(F32(x) * 0.012, shift)) * 14.0).to_int_clamped())
+  underside = List.filled_by(width, x => top_of_row(x, row))
   List.filled_by(cell_count, at => {
     (x, y) = (at % width, at / width)
     above_floor = F64(height - y)
     ripple = F64(noise(vec2(F32(x) * 0.011 + shift, F32(y) * 0.03)))
-    if 4.0 + F64(noise(vec2(F32(x) * 0.02, shift))) * 14.0 < F64(y) and y < stock_depth {
+    if surface[x] < y < underside[x] {
       some(layer_at(F64(y) * 0.2 + ripple * 5.0 + F64(shift), x, y))
     } else if above_floor < range[x] {
       some(layer_at((range[x] * 0.8 - above_floor) * 0.4 + ripple * 3.0 + 40.0, x, y))
     } else {
       none
     }
+  })
+}
+
+fn top_of_row(x: Int, row: [Bubble]) -> Int {
+  var y = first_level - largest_radius
+  while y < first_level and not row.any(bubble => bubble.covers(x, y)) { y += 1 }
+  y
+}
+
+// The bubbles that hold the layers up, spread evenly from one side to the other.
+pub fn first_row(count: Int) -> List<Bubble> {
+  radii = List.filled_by(count, usual_radius)
+  List.filled_by(count, k => Bubble {
+    x: (2 * radii[..k].sum() + radii[k]) * width / (2 * radii.sum()),
+    y: first_level,
+    radius: radii[k],
   })
 }
 

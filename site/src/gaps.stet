@@ -34,7 +34,7 @@ pub fn review_gaps(edit bodies: [Body], tank: Tank, down: Direction, edit dice: 
   }
 
   if open_count < most_gaps and weakest is some(joint) {
-    bodies[joint.west].gap_steps = dice.between(1500.0, 4500.0).to_int_clamped()
+    bodies[joint.west].gap_steps = dice.between(2400.0, 9000.0).to_int_clamped()
   }
 }
 

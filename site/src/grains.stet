@@ -3,6 +3,7 @@ import ./dice { Dice, roll_at }
 import ./gravity { Gravity }
 import ./grid { Direction, cell_count, height, index, opposite, width }
 import ./sand { Sand }
+import ./seepage { seep }
 import ./slope { Slopes }
 import ./tank { Tank }
 
@@ -30,15 +31,16 @@ pub type Grains {
   pub readonly loose: List<Loose> = [],
   is_loose: List<Bool>,
   dice: Dice,
-  sweep: Int = 0,
+  steps: Int = 0,
 }
 
 pub fn Grains.new(seed: u32) -> Grains {
   Grains { is_loose: List.filled(cell_count, false), dice: Dice(seed) }
 }
 
-pub fn Grains.step(edit self, edit tank: Tank, gravity: Gravity) {
-  slopes = Slopes(gravity)
+pub fn Grains.step(edit self, edit tank: Tank, slopes: Slopes) {
+  @steps += 1
+  gravity = slopes.gravity
   @search_rows(tank, slopes)
   moving = replace(edit @loose, [])
   for listed in take moving {
@@ -47,7 +49,7 @@ pub fn Grains.step(edit self, edit tank: Tank, gravity: Gravity) {
     is_moving = @move(edit grain, edit tank, slopes)
     @is_loose[index(x, y)] = false
     if is_moving { @list(grain) }
-    if grain.x != x or grain.y != y { @loosen_around(x, y, tank, gravity) }
+    if grain.x != x or grain.y != y { @fill_hole(x, y, edit tank, gravity) }
   }
 }
 
@@ -62,8 +64,7 @@ fn Grains.list(edit self, take grain: Loose) {
 
 // Finds the grains that were freed by something other than a neighbor, such as a tilt.
 fn Grains.search_rows(edit self, tank: Tank, slopes: Slopes) {
-  @sweep = (@sweep + 1) % sweep_steps
-  for y in @sweep..height by sweep_steps {
+  for y in @steps % sweep_steps..height by sweep_steps {
     for x in 0..width {
       if tank.at(x, y) is :grain(sand) and slopes.is_unsteady(tank, x, y, sand) {
         @list(Loose { x, y })
@@ -72,11 +73,16 @@ fn Grains.search_rows(edit self, tank: Tank, slopes: Slopes) {
   }
 }
 
+fn Grains.fill_hole(edit self, x: Int, y: Int, edit tank: Tank, gravity: Gravity) {
+  (hole_x, hole_y) = seep(x, y, edit tank, gravity, @steps, edit @dice)
+  @loosen_around(hole_x, hole_y, tank, gravity)
+}
+
 // Loosens the grains that leaned on the one that has left this cell.
 fn Grains.loosen_around(edit self, x: Int, y: Int, tank: Tank, gravity: Gravity) {
   (down, right) = (gravity.down, gravity.right)
-  for across in -1..=1 {
-    (near_x, near_y) = (x - down.dx + right.dx * across, y - down.dy + right.dy * across)
+  for (across, up) in [(0, 1), (-1, 1), (1, 1), (-1, 0), (1, 0)] {
+    (near_x, near_y) = (x + right.dx * across - down.dx * up, y + right.dy * across - down.dy * up)
     if tank.at(near_x, near_y) is :grain(_) { @list(Loose { x: near_x, y: near_y }) }
   }
 }

@@ -3,7 +3,10 @@ import ./fixtures { places_of, tank_with }
 
 fn settle(edit tank: Tank, turn: F64, steps: Int) -> Grains {
   var grains = Grains(1)
-  for _ in 0..steps { grains.step(edit tank, Gravity(turn)) }
+  for _ in 0..steps {
+    grains.step(edit tank, Slopes(Gravity(turn), F64(height / 2)))
+  }
+
   grains
 }
 

@@ -25,23 +25,16 @@ const steps_between_reviews = 20
 
 // `bodies` is in the same order as the tank's bubbles. They're drawn toward a line that crosses the
 // middle of the frame at the height `level`.
-pub type Raft { pub readonly bodies: List<Body>, level: F64, dice: Dice, steps: Int = 0 }
-
-// Blows a row of bubbles across the tank, at a height that has to be clear of sand.
-pub fn Raft.new(edit tank: Tank, count: Int, level: Int, seed: u32) -> Raft {
-  var dice = Dice(seed)
-  radii = List.filled_by(count, k => usual_radius(k))
-  var reached = 0
-  for radius in radii {
-    x = (reached + radius) * width / (2 * radii.sum())
-    _ = tank.blow_in(Bubble { x, y: level, radius })
-    reached += 2 * radius
-  }
-
-  Raft { bodies: tank.bubbles.map(Body.of), level: F64(level), dice }
+pub type Raft {
+  pub readonly bodies: List<Body>,
+  pub readonly level: F64,
+  dice: Dice,
+  steps: Int = 0,
 }
 
-fn usual_radius(k: Int) -> Int { [11, 9, 13, 10, 8, 12, 10, 14, 9, 11, 8][k % 11] }
+pub fn Raft.new(bubbles: [Bubble], level: Int, seed: u32) -> Raft {
+  Raft { bodies: bubbles.map(Body.of), level: F64(level), dice: Dice(seed) }
+}
 
 pub fn Raft.step(edit self, edit tank: Tank, gravity: Gravity) {
   @steps += 1

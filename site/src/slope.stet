@@ -12,12 +12,21 @@ const longest_reach = 9.0
 // slump.
 const resting_share = 0.8
 
-// Each sand's reach to either side. In a tilted frame, it's longer on the side that's lower.
-pub type Slopes { pub readonly gravity: Gravity, to_left: List<F64>, to_right: List<F64> }
+// Above the raft, the rising water keeps the sand slick, and it runs this many times as far.
+const slickness = 3.0
 
-pub fn Slopes.new(gravity: Gravity) -> Slopes {
+// Each sand's reach to either side. In a tilted frame, it's longer on the side that's lower.
+pub type Slopes {
+  pub readonly gravity: Gravity,
+  to_left: List<F64>,
+  to_right: List<F64>,
+  raft_level: F64,
+}
+
+pub fn Slopes.new(gravity: Gravity, raft_level: F64) -> Slopes {
   Slopes {
     gravity,
+    raft_level,
     to_left: Sand.all.map(sand => reach_of(sand, -gravity.lean)),
     to_right: Sand.all.map(sand => reach_of(sand, gravity.lean)),
   }
@@ -49,6 +58,8 @@ pub fn Slopes.has_drop(
   full_reach = if side == @gravity.left { @to_left[Int(sand)] } else { @to_right[Int(sand)] }
   reach = if tank.at(x + down.dx, y + down.dy) == :air {
     longest_reach  // Nothing grips on a bubble.
+  } else if (@raft_level - F64(y)) * @gravity.y > 0.0 {
+    full_reach * slickness
   } else if is_rolling {
     full_reach
   } else {

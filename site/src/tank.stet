@@ -31,7 +31,7 @@ pub fn Tank.new(filling: [Sand?]) -> Tank {
 
 pub fn Tank.at(self, x: Int, y: Int) -> Cell { cell_at(@cells, x, y) }
 
-// Moves a grain to the next cell, if that holds water. This is the only way that a grain moves.
+// Moves a grain to the next cell, if that holds water.
 pub fn Tank.slip(edit self, x: Int, y: Int, toward: Direction) -> Bool {
   spec from = index(x, y)
   spec to = index(x + toward.dx, y + toward.dy)
@@ -50,6 +50,29 @@ pub fn Tank.slip(edit self, x: Int, y: Int, toward: Direction) -> Bool {
   if @at(x, y) is not :grain(_) or @at(next_x, next_y) != :water { return false }
   @cells.swap(index(x, y), index(next_x, next_y))
   true
+}
+
+// Lets a grain sink below a lighter one that it lies on, as happens in sand that's stirred.
+pub fn Tank.sift(edit self, x: Int, y: Int, down: Direction) {
+  spec upper = index(x, y)
+  spec lower = index(x + down.dx, y + down.dy)
+
+  claim if is_heavier(old @at(x, y), old @at(x + down.dx, y + down.dy)) {
+    @cells == (old @cells)
+      .with_item_at(upper, (old @cells)[lower])
+      .with_item_at(lower, (old @cells)[upper])
+  } else {
+    @cells == old @cells
+  }
+
+  claim @bubbles == old @bubbles and @amounts == old @amounts
+
+  (next_x, next_y) = (x + down.dx, y + down.dy)
+  if is_heavier(@at(x, y), @at(next_x, next_y)) { @cells.swap(index(x, y), index(next_x, next_y)) }
+}
+
+fn is_heavier(one: Cell, other: Cell) -> Bool {
+  one is :grain(sand) and other is :grain(other_sand) and sand.weight > other_sand.weight
 }
 
 // Moves, swells or shrinks a bubble by one cell. That's refused if a grain is in the way, or if the

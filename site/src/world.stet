@@ -1,8 +1,9 @@
 // The whole ornament, and how it moves on by one step.
-import ./filling { first_filling, stock_depth }
+import ./filling { first_filling, first_level, first_row }
 import ./grains { Grains }
 import ./gravity { Gravity }
 import ./raft { Raft }
+import ./slope { Slopes }
 import ./tank { Tank }
 
 pub const steps_per_second = 60.0
@@ -16,8 +17,10 @@ pub type World {
 }
 
 pub fn World.new(seed: u32) -> World {
-  var tank = Tank(first_filling(seed))
-  raft = Raft(edit tank, 30, stock_depth + 15, seed +% 1)
+  row = first_row(30)
+  var tank = Tank(first_filling(seed, row))
+  for bubble in row { _ = tank.blow_in(bubble) }
+  raft = Raft(tank.bubbles, first_level, seed +% 1)
   World { tank, grains: Grains(seed), raft }
 }
 
@@ -27,5 +30,5 @@ pub fn World.step(edit self) {
   @steps += 1
   gravity = Gravity(@turn)
   @raft.step(edit @tank, gravity)
-  @grains.step(edit @tank, gravity)
+  @grains.step(edit @tank, Slopes(gravity, @raft.level))
 }
