@@ -1,4 +1,5 @@
 // Moves the grains. Most lie still at any moment, so only those that have come loose are visited.
+import ./current { Current, Velocity }
 import ./dice { Dice, roll_at }
 import ./gravity { Gravity }
 import ./grid { Direction, cell_count, height, index, opposite, width }
@@ -13,6 +14,9 @@ const sweep_steps = 15
 // A grain leaves a heap at this speed, and then the water slows it to its own.
 const launch_speed = 0.8
 const drag = 0.08
+
+// How hard one falling grain pulls on the water.
+const wake = 0.00035
 
 // A grain that may move. The tank only knows its cell, so the offsets say where it is within that.
 // `airtime` counts the steps since it last lay on anything.
@@ -38,7 +42,7 @@ pub fn Grains.new(seed: u32) -> Grains {
   Grains { is_loose: List.filled(cell_count, false), dice: Dice(seed) }
 }
 
-pub fn Grains.step(edit self, edit tank: Tank, slopes: Slopes) {
+pub fn Grains.step(edit self, edit tank: Tank, edit current: Current, slopes: Slopes) {
   @steps += 1
   gravity = slopes.gravity
   @search_rows(tank, slopes)
@@ -46,7 +50,7 @@ pub fn Grains.step(edit self, edit tank: Tank, slopes: Slopes) {
   for listed in take moving {
     var grain = listed
     (x, y) = (grain.x, grain.y)
-    is_moving = @move(edit grain, edit tank, slopes)
+    is_moving = @move(edit grain, edit tank, edit current, slopes)
     @is_loose[index(x, y)] = false
     if is_moving { @list(grain) }
     if grain.x != x or grain.y != y { @fill_hole(x, y, edit tank, gravity) }
@@ -88,30 +92,45 @@ fn Grains.loosen_around(edit self, x: Int, y: Int, tank: Tank, gravity: Gravity)
 }
 
 // Returns false once the grain has come to rest.
-fn Grains.move(edit self, edit grain: Loose, edit tank: Tank, slopes: Slopes) -> Bool {
+fn Grains.move(
+  edit self,
+  edit grain: Loose,
+  edit tank: Tank,
+  edit current: Current,
+  slopes: Slopes,
+) -> Bool {
   :grain(sand) = tank.at(grain.x, grain.y) else return false
   down = slopes.gravity.down
   if tank.at(grain.x + down.dx, grain.y + down.dy) == :water {
-    @sink(edit grain, sand, edit tank, slopes.gravity)
+    grain.drift(sand, edit current, slopes.gravity, edit @dice)
+    grain.follow_offsets(edit tank)
     return true
   }
 
   @roll(edit grain, sand, edit tank, slopes)
 }
 
-fn Grains.sink(edit self, edit grain: Loose, sand: Sand, edit tank: Tank, gravity: Gravity) {
-  grain.airtime += 1
-  grain.speed += (sand.fall_speed - grain.speed) * drag
-  flutter = @dice.between(-0.3, 0.3) * sand.drift
-  grain.offset_x += gravity.x * grain.speed + gravity.y * flutter
-  grain.offset_y += gravity.y * grain.speed - gravity.x * flutter
+fn Loose.drift(edit self, sand: Sand, edit current: Current, gravity: Gravity, edit dice: Dice) {
+  @airtime += 1
+  @speed += (sand.fall_speed - @speed) * drag
+  @offset_x += gravity.x * @speed
+  @offset_y += gravity.y * @speed
 
-  if grain.offset_y > 0.5 and grain.slip(edit tank, :south) { grain.offset_y -= 1.0 }
-  if grain.offset_y < -0.5 and grain.slip(edit tank, :north) { grain.offset_y += 1.0 }
-  if grain.offset_x > 0.5 and grain.slip(edit tank, :east) { grain.offset_x -= 1.0 }
-  if grain.offset_x < -0.5 and grain.slip(edit tank, :west) { grain.offset_x += 1.0 }
-  grain.offset_x = grain.offset_x.clamp(-0.5, 0.5)
-  grain.offset_y = grain.offset_y.clamp(-0.5, 0.5)
+  // A grain that's only settling within a heap is out of the current's reach.
+  if @airtime < 6 { return }
+  water = current.at(F64(@x), F64(@y))
+  @offset_x += (water.x + dice.between(-0.35, 0.35) * sand.drift) * sand.drift
+  @offset_y += water.y * sand.drift
+  current.push(F64(@x), F64(@y), Velocity { x: gravity.x * wake, y: gravity.y * wake })
+}
+
+// Moves the grain into the next cell once its offset has crossed the edge, if there's water there.
+fn Loose.follow_offsets(edit self, edit tank: Tank) {
+  if @offset_y > 0.5 and @slip(edit tank, :south) { @offset_y -= 1.0 }
+  if @offset_y < -0.5 and @slip(edit tank, :north) { @offset_y += 1.0 }
+  if @offset_x > 0.5 and @slip(edit tank, :east) { @offset_x -= 1.0 }
+  if @offset_x < -0.5 and @slip(edit tank, :west) { @offset_x += 1.0 }
+  (@offset_x, @offset_y) = (@offset_x.clamp(-0.5, 0.5), @offset_y.clamp(-0.5, 0.5))
 }
 
 // Rolls a grain toward a drop that's near enough, and keeps it going the same way if it can.

@@ -2,9 +2,9 @@ import math { pi }
 import ./fixtures { places_of, tank_with }
 
 fn settle(edit tank: Tank, turn: F64, steps: Int) -> Grains {
-  var grains = Grains(1)
+  var grains = Grains(1), current = Current()
   for _ in 0..steps {
-    grains.step(edit tank, Slopes(Gravity(turn), F64(height / 2)))
+    grains.step(edit tank, edit current, Slopes(Gravity(turn), F64(height / 2)))
   }
 
   grains
@@ -35,4 +35,21 @@ fn heap_height(sand: Sand) -> Int {
 test "a column slumps into a heap and comes to rest, and light sand lies flatter" {
   (heavy, light) = (heap_height(:iron), heap_height(:chalk))
   expect 12 <= light < heavy <= 30
+}
+
+// How far a grain is carried sideways in the first 150 cells of its fall, on average.
+fn mean_drift(sand: Sand) -> Int {
+  var tank = tank_with((x, y) => if y == 60 and x % 64 == 32 { sand } else { none })
+  var grains = Grains(1), current = Current()
+  for step in 0..(150.0 / sand.fall_speed).to_int_clamped() {
+    current.step(tank, F64(step) / 60.0)
+    grains.step(edit tank, edit current, Slopes(Gravity(0.0), 0.0))
+  }
+
+  places_of(sand, tank).sum(((x, _)) => (x % 64 - 32).abs()) / 9
+}
+
+test "heavy grains drop straight, while light ones drift" {
+  expect mean_drift(:iron) <= 1
+  expect mean_drift(:chalk) >= 8
 }

@@ -14,7 +14,7 @@ const middle = F64(width) / 2.0
 // Lengths are in cells, and speeds are in cells for each step.
 const rise_speed = 1.1
 const resting_overlap = 2.0
-const wedged_gap = 5.5
+const wedged_gap = 5.1
 const cling_reach = 6.0
 const cling_speed = 0.06
 const stiffness = 0.22

@@ -7,8 +7,8 @@ import ./tank { Tank }
 
 const wander_chance = 0.9
 const stirred_reach = 5.0
-const sifts_in_a_surge = 20
-const steps_between_surges = 840
+const sifts_in_a_surge = 36
+const steps_between_surges = 1200
 
 // Takes a cell that water has just entered, and returns where that water ends up.
 pub fn seep(
@@ -42,7 +42,7 @@ pub fn seep(
 // The stirring comes in surges, which travel slowly along the frame. A stream runs dark during one,
 // and then pale with the light grains that were held back. That's what lays bands on a mountain.
 fn is_surging(x: Int, step: Int) -> Bool {
-  (step + x * 2) % steps_between_surges < steps_between_surges * 6 / 10
+  (step + x * 2) % steps_between_surges < steps_between_surges * 2 / 3
 }
 
 fn nearby(edit dice: Dice) -> Int {

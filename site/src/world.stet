@@ -1,4 +1,5 @@
 // The whole ornament, and how it moves on by one step.
+import ./current { Current }
 import ./filling { first_filling, first_level, first_row }
 import ./grains { Grains }
 import ./gravity { Gravity }
@@ -12,6 +13,7 @@ pub type World {
   pub readonly tank: Tank,
   pub readonly grains: Grains,
   pub readonly raft: Raft,
+  current: Current = Current(),
   pub turn: F64 = 0.0,
   steps: Int = 0,
 }
@@ -30,5 +32,6 @@ pub fn World.step(edit self) {
   @steps += 1
   gravity = Gravity(@turn)
   @raft.step(edit @tank, gravity)
-  @grains.step(edit @tank, Slopes(gravity, @raft.level))
+  @current.step(@tank, @seconds())
+  @grains.step(edit @tank, edit @current, Slopes(gravity, @raft.level))
 }
