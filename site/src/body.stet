@@ -9,8 +9,9 @@ import ./tank { Tank }
 const lead = 0.6
 const leash = 0.9
 
-// `gap_steps` is how much longer sand will wedge open the gap on this bubble's east side.
-pub data Body { x: F64, y: F64, radius: F64, gap_steps: Int = 0 }
+// `gap_steps` is how much longer sand will wedge open the gap on this bubble's east side, and
+// `gap_width` is how wide it would be if the rest of the row didn't push back.
+pub data Body { x: F64, y: F64, radius: F64, gap_steps: Int = 0, gap_width: F64 = 0.0 }
 
 pub fn Body.of(bubble: Bubble) -> Body {
   Body { x: F64(bubble.x), y: F64(bubble.y), radius: F64(bubble.radius) }

@@ -8,6 +8,7 @@ import ./load { Pressure, load_on }
 import ./tank { Tank }
 
 pub const most_gaps = 4
+const relief_reach = 70.0
 
 // The places of two bubbles that are next to each other in the row.
 pub data Joint { west: Int, east: Int }
@@ -19,23 +20,34 @@ pub fn joints_of(bodies: [Body]) -> List<Joint> {
 
 // Lets the gaps close that have run dry, and opens one where the load most outweighs the cling.
 pub fn review_gaps(edit bodies: [Body], tank: Tank, down: Direction, edit dice: Dice) {
-  var open_count = 0, weakest: Joint? = none, greatest_excess = 0.0
-  for joint in joints_of(bodies) {
-    excess = excess_load(joint, tank, down)
-    if excess <= 0 { bodies[joint.west].gap_steps = 0 }
-    if bodies[joint.west].gap_steps > 0 {
-      open_count += 1
-      continue
-    }
-
-    // No two films are quite alike, so the most heavily loaded isn't always the first to give.
-    felt = F64(excess) * dice.between(0.6, 1.0)
-    if felt > greatest_excess { (weakest, greatest_excess) = (joint, felt) }
+  joints = joints_of(bodies)
+  excesses = joints.map(joint => excess_load(joint, tank, down))
+  for k, joint in joints {
+    if excesses[k] <= 0 { bodies[joint.west].gap_steps = 0 }
   }
 
-  if open_count < most_gaps and weakest is some(joint) {
-    bodies[joint.west].gap_steps = dice.between(2400.0, 9000.0).to_int_clamped()
+  open = bodies.filter(body => body.gap_steps > 0)
+  if open.size >= most_gaps { return }
+
+  // No two films are quite alike, so the most heavily loaded isn't always the first to give.
+  var weakest: Int? = none, greatest_strain = 0.0
+  for k, joint in joints {
+    strain = F64(excesses[k]) * dice.between(0.5, 1.0) * seclusion(bodies[joint.west], open)
+    if strain > greatest_strain { (weakest, greatest_strain) = (k, strain) }
   }
+
+  // A heavier load wedges a gap open for longer.
+  if weakest is some(k) {
+    steps = min(F64(excesses[k]), 14_000.0) * dice.between(0.4, 1.0)
+    edit body = bodies[joints[k].west]
+    body.gap_steps = 60 + steps.to_int_clamped()
+    body.gap_width = 4.2 + dice.roll().powi(2) * 4.5
+  }
+}
+
+// A gap eases the strain on the row near it. This runs from 0.0 at a gap to 1.0 far from any.
+fn seclusion(body: Body, open: [Body]) -> F64 {
+  min((open.map(other => (other.x - body.x).abs()).min() else relief_reach) / relief_reach, 1.0)
 }
 
 fn excess_load(joint: Joint, tank: Tank, down: Direction) -> Int {

@@ -1,10 +1,11 @@
 import math { pi }
 import ./fixtures { places_of, tank_with }
+import ./line { Line }
 
 fn settle(edit tank: Tank, turn: F64, steps: Int) -> Grains {
   var grains = Grains(1), current = Current()
   for _ in 0..steps {
-    grains.step(edit tank, edit current, Slopes(Gravity(turn), F64(height / 2)))
+    grains.step(edit tank, edit current, Slopes(Gravity(turn), Line { level: 0.0 }))
   }
 
   grains
@@ -43,7 +44,7 @@ fn mean_drift(sand: Sand) -> Int {
   var grains = Grains(1), current = Current()
   for step in 0..(150.0 / sand.fall_speed).to_int_clamped() {
     current.step(tank, F64(step) / 60.0)
-    grains.step(edit tank, edit current, Slopes(Gravity(0.0), 0.0))
+    grains.step(edit tank, edit current, Slopes(Gravity(0.0), Line { level: 0.0 }))
   }
 
   places_of(sand, tank).sum(((x, _)) => (x % 64 - 32).abs()) / 9
@@ -52,4 +53,11 @@ fn mean_drift(sand: Sand) -> Int {
 test "heavy grains drop straight, while light ones drift" {
   expect mean_drift(:iron) <= 1
   expect mean_drift(:chalk) >= 8
+}
+
+test "in a tilted frame, grains fall toward the lower side" {
+  var tank = tank_with((x, y) => if (x, y) == (288, 0) { Sand.iron } else { none })
+  _ = settle(edit tank, 0.4, 200)
+  [(x, y)] = places_of(:iron, tank) else panic("the grain is gone")
+  expect (F64(x - 288) / F64(y) - 0.4.tan()).abs() < 0.02
 }

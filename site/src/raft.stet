@@ -6,15 +6,14 @@ import ./dice { Dice }
 import ./gaps { Joint, joints_of, review_gaps }
 import ./gravity { Gravity }
 import ./grid { height, width }
-import ./load { Pressure }
+import ./line { Line }
+import ./load { Pressure, can_part }
 import ./tank { Tank }
-
-const middle = F64(width) / 2.0
 
 // Lengths are in cells, and speeds are in cells for each step.
 const rise_speed = 1.1
+const greatest_lag = 4.0
 const resting_overlap = 2.0
-const wedged_gap = 5.1
 const cling_reach = 6.0
 const cling_speed = 0.06
 const stiffness = 0.22
@@ -23,17 +22,16 @@ const stiffness = 0.22
 const rounds_per_step = 3
 const steps_between_reviews = 20
 
-// `bodies` is in the same order as the tank's bubbles. They're drawn toward a line that crosses the
-// middle of the frame at the height `level`.
+// `bodies` is in the same order as the tank's bubbles.
 pub type Raft {
   pub readonly bodies: List<Body>,
-  pub readonly level: F64,
+  pub readonly line: Line,
   dice: Dice,
   steps: Int = 0,
 }
 
 pub fn Raft.new(bubbles: [Bubble], level: Int, seed: u32) -> Raft {
-  Raft { bodies: bubbles.map(Body.of), level: F64(level), dice: Dice(seed) }
+  Raft { bodies: bubbles.map(Body.of), line: Line { level: F64(level) }, dice: Dice(seed) }
 }
 
 pub fn Raft.step(edit self, edit tank: Tank, gravity: Gravity) {
@@ -44,10 +42,12 @@ pub fn Raft.step(edit self, edit tank: Tank, gravity: Gravity) {
 
   @float(gravity)
   joints = joints_of(@bodies)
+  bonds = @strained_bonds(tank, gravity)
   for _ in 0..rounds_per_step {
     @line_up(gravity)
     @jostle()
     for joint in joints { @hold(joint) }
+    for (one, other) in bonds { @tighten(one, other) }
     @keep_inside()
   }
 
@@ -57,24 +57,21 @@ pub fn Raft.step(edit self, edit tank: Tank, gravity: Gravity) {
   }
 }
 
-// The raft rises until about a fifth of its bubbles are held back.
+// The raft rises until about a tenth of its bubbles are held back. In a tilted frame, it also turns
+// part of the way toward level.
 fn Raft.float(edit self, gravity: Gravity) {
   if @bodies.is_empty() { return }
-  upright = if gravity.y > 0.0 { 1.0 } else { -1.0 }
-  slope = slope_under(gravity)
-  depths = @bodies.map(body => (body.y - (body.x - middle) * slope) * upright).sorted()
-  held_at = depths[depths.size * 4 / 5]
-  @level = max((@level - gravity.y * rise_speed) * upright, held_at - 4.0) * upright
+  @line.slope += (gravity.x * gravity.y * -0.25 - @line.slope) * 0.02
+  downward = if gravity.y > 0.0 { 1.0 } else { -1.0 }
+  lags = @bodies.map(body => (body.y - @line.y_at(body.x)) * downward).sorted()
+  free_rise = greatest_lag - lags[lags.size * 9 / 10]
+  @line.level -= min(gravity.y.abs() * rise_speed, free_rise) * downward
 }
-
-// In a tilted frame, the row turns part of the way toward level.
-fn slope_under(gravity: Gravity) -> F64 { gravity.x * gravity.y * -0.25 }
 
 // Draws each bubble toward the raft's line, and a little toward the frame's higher end.
 fn Raft.line_up(edit self, gravity: Gravity) {
   for edit body in @bodies {
-    line = @level + (body.x - middle) * slope_under(gravity)
-    body.y += ((line - body.y) * 0.2).clamp(-0.7, 0.7)
+    body.y += ((@line.y_at(body.x) - body.y) * 0.2).clamp(-0.7, 0.7)
     body.x -= gravity.x * 0.02
   }
 }
@@ -93,10 +90,34 @@ fn Raft.jostle(edit self) {
 fn Raft.hold(edit self, joint: Joint) {
   clearance = @bodies[joint.west].clearance(@bodies[joint.east])
   if @bodies[joint.west].gap_steps > 0 {
-    @spread(joint.west, joint.east, (wedged_gap - clearance).clamp(0.0, 6.0) * stiffness)
+    wedge = (@bodies[joint.west].gap_width - clearance).clamp(0.0, 6.0)
+    @spread(joint.west, joint.east, wedge * stiffness)
   } else if -resting_overlap < clearance < cling_reach {
     @spread(joint.west, joint.east, -cling_speed)
   }
+}
+
+// The pairs that are close to parting, but haven't the load for it. The tank won't let them go, so
+// each has to pull the other along, or both would be stuck.
+fn Raft.strained_bonds(self, tank: Tank, gravity: Gravity) -> List<(Int, Int)> {
+  var bonds = List<(Int, Int)>()
+  for one, bubble in tank.bubbles {
+    for other, neighbor in tank.bubbles[..one] {
+      is_strained =
+        bubble.touches(neighbor) and @bodies[one].clearance(@bodies[other]) > -resting_overlap
+      if is_strained
+          and not can_part(bubble, neighbor, tank.cells, Pressure { down: gravity.down }) {
+        bonds.push((one, other))
+      }
+    }
+  }
+
+  bonds
+}
+
+fn Raft.tighten(edit self, one: Int, other: Int) {
+  stretch = @bodies[one].clearance(@bodies[other]) + resting_overlap
+  if stretch > 0.0 { @spread(one, other, stretch * -0.5) }
 }
 
 fn Raft.spread(edit self, one: Int, other: Int, distance: F64) {

@@ -4,8 +4,11 @@ import ./bubble { Bubble }
 import ./grid { Direction }
 import ./tank { Tank }
 
-// A push along a line of `length` grains, of which the first is at (x, y).
-data Shove { x: Int, y: Int, toward: Direction, length: Int }
+// A grain in a corner looks this many cells around it for water.
+const widest_search = 24
+
+// One grain's part in a shove. The moves of a shove begin with the grain that's next to the water.
+data Move { x: Int, y: Int, toward: Direction }
 
 // Clears the grains from where `next` would be. If any of them is stuck, it leaves them all alone.
 // With `keeps_headroom`, it won't pack a tall stack against the frame.
@@ -13,9 +16,8 @@ pub fn make_room(edit tank: Tank, next: Bubble, keeps_headroom: Bool) {
   blocked = cells_in_the_way(tank, next)
   if blocked.any(((x, y)) => way_out(tank, x, y, next, keeps_headroom) is none) { return }
   for (x, y) in blocked {
-    shove = way_out(tank, x, y, next, false) else return
-    (dx, dy) = (shove.toward.dx, shove.toward.dy)
-    for k in reverse 0..shove.length { _ = tank.slip(x + dx * k, y + dy * k, shove.toward) }
+    moves = way_out(tank, x, y, next, false) else return
+    for move in moves { _ = tank.slip(move.x, move.y, move.toward) }
   }
 }
 
@@ -31,25 +33,51 @@ fn cells_in_the_way(tank: Tank, next: Bubble) -> List<(Int, Int)> {
   cells.sorted_by(((_, y)) => (y - next.y).abs())
 }
 
-fn way_out(tank: Tank, x: Int, y: Int, next: Bubble, keeps_headroom: Bool) -> Shove? {
+fn way_out(tank: Tank, x: Int, y: Int, next: Bubble, keeps_headroom: Bool) -> List<Move>? {
   outward = if y < next.y { Direction.north } else { Direction.south }
-  if line_to_water(tank, x, y, outward, keeps_headroom) is some(shove) { return shove }
-
-  sideways = if x < next.x { Direction.west } else { Direction.east }
-  shove = try line_to_water(tank, x, y, sideways, false)
-  if shove.length <= 6 { shove } else { none }
-}
-
-fn line_to_water(tank: Tank, x: Int, y: Int, toward: Direction, keeps_headroom: Bool) -> Shove? {
   var length = 0
-  while tank.at(x + toward.dx * length, y + toward.dy * length) is :grain(_) { length += 1 }
+  while tank.at(x, y + outward.dy * length) is :grain(_) { length += 1 }
 
   // Sand that's packed solid would pin the bubbles, and they'd never be able to part.
   headroom = if keeps_headroom { min(length / 4, 6) } else { 0 }
-  if tank.at(x + toward.dx * length, y + toward.dy * length) != :water { return none }
-  if tank.at(x + toward.dx * (length + headroom), y + toward.dy * (length + headroom)) == :frame {
-    return none
+  is_open = tank.at(x, y + outward.dy * length) == :water
+    and tank.at(x, y + outward.dy * (length + headroom)) != :frame
+  if not is_open { return detour(tank, x, y, next) }
+
+  List.filled_by(length, k => Move { x, y: y + outward.dy * (length - 1 - k), toward: outward })
+}
+
+// A cell that a search has reached, by a move from the one at `from` in its list.
+data Reached { x: Int, y: Int, from: Int, toward: Direction }
+
+// The shortest winding way to some water that the bubble won't cover.
+fn detour(tank: Tank, x: Int, y: Int, next: Bubble) -> List<Move>? {
+  var reached: List<Reached> = [Reached { x, y, from: 0, toward: :south }]
+  for from in 0..widest_search {
+    here = copy (try reached.get(from))
+    for toward in Direction.all {
+      step = Reached { x: here.x + toward.dx, y: here.y + toward.dy, from, toward }
+      if next.covers(step.x, step.y) or reached.any(seen => seen.x == step.x and seen.y == step.y) {
+        continue
+      }
+
+      match tank.at(step.x, step.y) {
+        :water => return moves_to(step, reached)
+        :grain(_) => reached.push(step)
+        else => {}
+      }
+    }
   }
 
-  Shove { x, y, toward, length }
+  none
+}
+
+fn moves_to(end: Reached, reached: [Reached]) -> List<Move> {
+  var moves = List<Move>(), step = end
+  loop {
+    before = reached[step.from]
+    moves.push(Move { x: before.x, y: before.y, toward: step.toward })
+    if step.from == 0 { return moves }
+    step = before
+  }
 }

@@ -27,3 +27,10 @@ test "a stack that reaches the frame isn't lifted" {
   make_room(edit tank, risen, true)
   expect tank.at(50, 46) == :grain(:iron) and tank.at(50, 39) == :grain(:chalk)
 }
+
+test "a grain that can't be pushed straight up is pushed aside" {
+  var tank = tank_with((x, y) => if x == 53 and y <= 47 { Sand.iron } else { none })
+  expect tank.blow_in(Bubble { x: 50, y: 58, radius: 10 })
+  make_room(edit tank, risen, true)
+  expect tank.at(53, 47) == :water and tank.at(54, 47) == :grain(:iron)
+}

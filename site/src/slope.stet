@@ -3,30 +3,31 @@
 import ./dice { roll_at }
 import ./gravity { Gravity }
 import ./grid { Direction }
+import ./line { Line }
 import ./sand { Sand }
 import ./tank { Tank }
 
-const longest_reach = 9.0
+const longest_reach = 10.0
 
 // It takes a steeper slope to start a grain than to keep one rolling, so heaps build up and then
 // slump.
 const resting_share = 0.8
 
 // Above the raft, the rising water keeps the sand slick, and it runs this many times as far.
-const slickness = 3.0
+const slickness = 4.0
 
 // Each sand's reach to either side. In a tilted frame, it's longer on the side that's lower.
 pub type Slopes {
   pub readonly gravity: Gravity,
   to_left: List<F64>,
   to_right: List<F64>,
-  raft_level: F64,
+  pub readonly raft: Line,
 }
 
-pub fn Slopes.new(gravity: Gravity, raft_level: F64) -> Slopes {
+pub fn Slopes.new(gravity: Gravity, raft: Line) -> Slopes {
   Slopes {
     gravity,
-    raft_level,
+    raft,
     to_left: Sand.all.map(sand => reach_of(sand, -gravity.lean)),
     to_right: Sand.all.map(sand => reach_of(sand, gravity.lean)),
   }
@@ -58,7 +59,7 @@ pub fn Slopes.has_drop(
   full_reach = if side == @gravity.left { @to_left[Int(sand)] } else { @to_right[Int(sand)] }
   reach = if tank.at(x + down.dx, y + down.dy) == :air {
     longest_reach  // Nothing grips on a bubble.
-  } else if (@raft_level - F64(y)) * @gravity.y > 0.0 {
+  } else if @raft.is_south(x, y) == (@gravity.y < 0.0) {
     full_reach * slickness
   } else if is_rolling {
     full_reach
@@ -67,7 +68,7 @@ pub fn Slopes.has_drop(
   }
 
   // Each place rounds the reach up or down in its own way, which makes slopes a little rough.
-  for distance in 1..=(reach + roll_at(x, y)).to_int_clamped(0, 10) {
+  for distance in 1..=(reach + roll_at(x, y)).to_int_clamped() {
     (far_x, far_y) = (x + side.dx * distance, y + side.dy * distance)
     if tank.at(far_x, far_y) != :water { return false }
     if tank.at(far_x + down.dx, far_y + down.dy) == :water { return true }

@@ -3,6 +3,7 @@ import ./current { Current }
 import ./filling { first_filling, first_level, first_row }
 import ./grains { Grains }
 import ./gravity { Gravity }
+import ./pose { Pose }
 import ./raft { Raft }
 import ./slope { Slopes }
 import ./tank { Tank }
@@ -14,7 +15,7 @@ pub type World {
   pub readonly grains: Grains,
   pub readonly raft: Raft,
   current: Current = Current(),
-  pub turn: F64 = 0.0,
+  pub readonly pose: Pose = Pose(),
   steps: Int = 0,
 }
 
@@ -28,10 +29,18 @@ pub fn World.new(seed: u32) -> World {
 
 pub fn World.seconds(self) -> F64 { F64(@steps) / steps_per_second }
 
+pub fn World.turn_over(edit self, is_clockwise: Bool = true) {
+  @pose.turn_over(is_clockwise)
+  @grains.pack(@pose.is_upside_down())
+}
+
+pub fn World.tilt_to(edit self, tilt: F64) { @pose.tilt_to(tilt) }
+
 pub fn World.step(edit self) {
   @steps += 1
-  gravity = Gravity(@turn)
+  @pose.step()
+  gravity = Gravity(@pose.angle)
   @raft.step(edit @tank, gravity)
   @current.step(@tank, @seconds())
-  @grains.step(edit @tank, edit @current, Slopes(gravity, @raft.level))
+  @grains.step(edit @tank, edit @current, Slopes(gravity, @raft.line))
 }
