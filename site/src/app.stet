@@ -2,6 +2,8 @@
 import browser
 import gpu
 import graphics
+import shading { vec2 }
+import ./camera { Camera }
 import ./palette
 import ./scene
 import ./world { World, steps_per_second }
@@ -42,7 +44,8 @@ task play {
     }
 
     graphics.resize_to_display(canvas)
-    scene.draw(world, palette.dusk, canvas)
+    window_size = vec2(F32(max(canvas.client_width, 1)), F32(max(canvas.client_height, 1)))
+    scene.draw(world, Camera(world.pose.angle, window_size, 80), palette.dusk, canvas)
   }
 }
 

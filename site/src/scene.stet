@@ -1,27 +1,54 @@
-// Draws the world, from the back to the front.
+// Draws the world: first what's between the panes, and then the room around that.
 import browser
-import graphics { Frame }
-import shading { Camera2d, Vec2, black, vec2 }
+import graphics { Frame, Sampler, Texture }
+import shading { Camera2d, Vec2, black, transparent }
 import ./bed { Snapshot, over_heaps }
+import ./camera { Camera, glass_size }
 import ./foam { draw_bubbles }
 import ./grid { height, width }
 import ./palette { Palette }
+import ./room { room_color, to_lamp }
 import ./sky { sky_color }
 import ./world { World }
 
-pub fn draw(world: World, palette: Palette, canvas: HTMLCanvasElement) {
+pub fn draw(world: World, camera: Camera, palette: Palette, canvas: HTMLCanvasElement) {
   var frame = Frame.new(canvas)
+  pixel_size = camera.view.size.y / F32(frame.height)
+  picture = draw_picture(edit frame, world, camera, palette, pixel_size)
+  frame.render_to_screen(black, (edit pass) => {
+    pass.camera = camera.view
+    pass.fill(pixel => room_color(pixel.position_2d(), camera, picture, palette, pixel_size))
+  })
+}
+
+fn draw_picture(
+  edit frame: Frame,
+  world: World,
+  camera: Camera,
+  palette: Palette,
+  pixel_size: F32,
+) -> Texture {
   snapshot = Snapshot(world.tank, world.grains)
   heaps = snapshot.heaps(edit frame, palette)
-  (size, time) = (vec2(width, height), F32(world.seconds()))
-  frame.render_to_screen(black, (edit pass) => {
-    pass.camera = Camera2d { top_left: Vec2.zero(), size }
-    pass.fill(pixel => {
-      at = pixel.position_2d()
-      over_heaps(sky_color(at - size / 2, palette, time), at, heaps, vec2(0.5, -0.87), palette)
-    })
+  (to_light, time) = (camera.frame_direction(to_lamp), F32(world.seconds()))
 
-    snapshot.draw_specks(edit pass, palette)
-    draw_bubbles(edit pass, world.raft.bodies, vec2(0.5, -0.87), palette)
-  })
+  // The picture has a whole number of pixels for each cell, and at least as many as the screen.
+  detail = (1 / pixel_size).ceil().to_int_clamped(1, 4)
+  sampler = Sampler { repeats: false, most_mipmaps: 6 }
+  frame.render_to_texture(
+    width * detail,
+    height * detail,
+    transparent,
+    sampler: sampler,
+    (edit pass) => {
+      pass.camera = Camera2d { top_left: Vec2.zero(), size: glass_size }
+      pass.fill(pixel => {
+        at = pixel.position_2d()
+        over_heaps(sky_color(camera.to_room(at), palette, time), at, heaps, to_light, palette)
+      })
+
+      snapshot.draw_specks(edit pass, palette)
+      draw_bubbles(edit pass, world.raft.bodies, to_light, palette)
+    },
+  )
 }
