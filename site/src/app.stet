@@ -3,10 +3,14 @@ import browser
 import gpu
 import graphics
 import shading { vec2 }
+import site
 import ./camera { Camera }
 import ./palette
 import ./scene
 import ./world { World, steps_per_second }
+
+// The world runs several times faster as Wasm than as JavaScript.
+const config = site.Config { wasm: ["site/src/world"] }
 
 // A slow device falls behind, and doesn't try to catch up by more than this many steps in a frame.
 const most_steps_due = 4.25
@@ -45,7 +49,8 @@ task play {
 
     graphics.resize_to_display(canvas)
     window_size = vec2(F32(max(canvas.client_width, 1)), F32(max(canvas.client_height, 1)))
-    scene.draw(world, Camera(world.pose.angle, window_size, 80), palette.dusk, canvas)
+    snapshot = world.snapshot()
+    scene.draw(snapshot, Camera(snapshot.angle, window_size, 80), palette.dusk, canvas)
   }
 }
 

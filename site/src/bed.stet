@@ -5,38 +5,13 @@ import shading {
   Quad, Rgb, Rgba, Vec2, black, floor, noise, random, saturate, sin, smoothstep, transparent, vec2,
   white,
 }
-import ./grains { Grains }
-import ./grid { cell_count, height, index, width }
+import ./grid { height, width }
 import ./palette { Palette }
-import ./tank { Tank }
-
-// A grain that has been falling for this many steps is drawn by itself, and not as part of a heap.
-const airborne_after = 3
-
-// `shade` is 0 where there's no sand, and otherwise 1 more than the sand's place in `Sand.all`.
-pub data Speck { at: Vec2, shade: u32 }
-
-pub type Snapshot { shades: gpu.Buffer<u8>, specks: gpu.Buffer<Speck> }
-
-pub fn Snapshot.new(tank: Tank, grains: Grains) -> Snapshot {
-  var shades = List.filled(cell_count, u8(0)), specks = List<Speck>()
-  for at, cell in tank.cells {
-    if cell is :grain(sand) { shades[at] = u8(Int(sand) + 1) }
-  }
-
-  for grain in grains.loose {
-    shade = shades[index(grain.x, grain.y)]
-    if grain.airtime < airborne_after or shade == 0 { continue }
-    at = vec2(F32(F64(grain.x) + grain.offset_x + 0.5), F32(F64(grain.y) + grain.offset_y + 0.5))
-    specks.push(Speck { at, shade })
-    shades[index(grain.x, grain.y)] = 0
-  }
-
-  Snapshot { shades: gpu.Buffer.of(shades), specks: gpu.Buffer.of(specks) }
-}
+import ./snapshot { Speck }
 
 // One premultiplied pixel for each cell. Its mipmaps say how much sand there is round about.
-pub fn Snapshot.heaps(self, edit frame: Frame, palette: Palette) -> Texture {
+pub fn draw_heaps(edit frame: Frame, shades: [u8], palette: Palette) -> Texture {
+  cells = gpu.Buffer.of(shades)
   frame.render_to_texture(
     width,
     height,
@@ -44,7 +19,7 @@ pub fn Snapshot.heaps(self, edit frame: Frame, palette: Palette) -> Texture {
     sampler: graphics.Sampler { repeats: false, most_mipmaps: 5 },
     (edit pass) => {
       pass.fill_with_alpha(:replace, pixel => {
-        shade = @shades.items().get(pixel.row() *% width +% pixel.column()) else 0
+        shade = cells.items().get(pixel.row() *% width +% pixel.column()) else 0
         if shade == 0 { transparent } else { color_of(shade, palette).opaque() }
       })
     },
@@ -73,9 +48,9 @@ pub fn over_heaps(behind: Rgb, at: Vec2, heaps: Texture, to_light: Vec2, palette
 }
 
 // Each falling grain has a faint halo, so that a crowd of them looks like a veil of dust.
-pub fn Snapshot.draw_specks(self, edit pass: RenderPass, palette: Palette) {
+pub fn draw_specks(edit pass: RenderPass, specks: [Speck], palette: Palette) {
   pass.draw_quads(
-    @specks,
+    gpu.Buffer.of(specks),
     :alpha,
     speck => Quad.square(speck.at, 3.0),
     (pixel, speck) => {

@@ -2,18 +2,12 @@
 import gpu
 import graphics { RenderPass }
 import shading { Quad, Rgba, Vec2, saturate, smoothstep, vec2, white }
-import ./body { Body }
 import ./palette { Palette }
-
-data Disk { center: Vec2, radius: F32 }
+import ./snapshot { Disk }
 
 // `to_light` is a unit vector in the frame's own axes.
-pub fn draw_bubbles(edit pass: RenderPass, bodies: [Body], to_light: Vec2, palette: Palette) {
-  disks = gpu.Buffer.of(bodies.map(body => Disk {
-    center: vec2(F32(body.x + 0.5), F32(body.y + 0.5)),
-    radius: F32(body.radius + 0.7),
-  }))
-
+pub fn draw_bubbles(edit pass: RenderPass, bubbles: [Disk], to_light: Vec2, palette: Palette) {
+  disks = gpu.Buffer.of(bubbles)
   pass.draw_quads(
     disks,
     :alpha,

@@ -2,19 +2,19 @@
 import browser
 import graphics { Frame, Sampler, Texture }
 import shading { Camera2d, Vec2, black, transparent }
-import ./bed { Snapshot, over_heaps }
+import ./bed { draw_heaps, draw_specks, over_heaps }
 import ./camera { Camera, glass_size }
 import ./foam { draw_bubbles }
 import ./grid { height, width }
 import ./palette { Palette }
 import ./room { room_color, to_lamp }
 import ./sky { sky_color }
-import ./world { World }
+import ./snapshot { Snapshot }
 
-pub fn draw(world: World, camera: Camera, palette: Palette, canvas: HTMLCanvasElement) {
+pub fn draw(snapshot: Snapshot, camera: Camera, palette: Palette, canvas: HTMLCanvasElement) {
   var frame = Frame.new(canvas)
   pixel_size = camera.view.size.y / F32(frame.height)
-  picture = draw_picture(edit frame, world, camera, palette, pixel_size)
+  picture = draw_picture(edit frame, snapshot, camera, palette, pixel_size)
   frame.render_to_screen(black, (edit pass) => {
     pass.camera = camera.view
     pass.fill(pixel => room_color(pixel.position_2d(), camera, picture, palette, pixel_size))
@@ -23,14 +23,13 @@ pub fn draw(world: World, camera: Camera, palette: Palette, canvas: HTMLCanvasEl
 
 fn draw_picture(
   edit frame: Frame,
-  world: World,
+  snapshot: Snapshot,
   camera: Camera,
   palette: Palette,
   pixel_size: F32,
 ) -> Texture {
-  snapshot = Snapshot(world.tank, world.grains)
-  heaps = snapshot.heaps(edit frame, palette)
-  (to_light, time) = (camera.frame_direction(to_lamp), F32(world.seconds()))
+  heaps = draw_heaps(edit frame, snapshot.contents.shades, palette)
+  (to_light, time) = (camera.frame_direction(to_lamp), F32(snapshot.seconds))
 
   // The picture has a whole number of pixels for each cell, and at least as many as the screen.
   detail = (1 / pixel_size).ceil().to_int_clamped(1, 4)
@@ -47,8 +46,8 @@ fn draw_picture(
         over_heaps(sky_color(camera.to_room(at), palette, time), at, heaps, to_light, palette)
       })
 
-      snapshot.draw_specks(edit pass, palette)
-      draw_bubbles(edit pass, world.raft.bodies, to_light, palette)
+      draw_specks(edit pass, snapshot.contents.specks, palette)
+      draw_bubbles(edit pass, snapshot.contents.disks, to_light, palette)
     },
   )
 }

@@ -1,0 +1,37 @@
+// What the world looks like at one moment, in the form that the shaders take.
+import shading { Vec2, vec2 }
+import ./body { Body }
+import ./grains { Loose }
+import ./grid { Cell, index }
+
+// A grain that has been falling for this many steps is drawn by itself, and not as part of a heap.
+const airborne_after = 6
+
+// A shade is 0 where there's no sand, and otherwise 1 more than the sand's place in `Sand.all`.
+pub data Speck { at: Vec2, shade: u32 }
+pub data Disk { center: Vec2, radius: F32 }
+
+// `shades` has a shade for each cell. Every grain is either there or among the specks.
+pub data Contents { shades: List<u8>, specks: List<Speck>, disks: List<Disk> }
+
+pub data Snapshot { contents: Contents, angle: F64, seconds: F64 }
+
+pub fn Contents.new(cells: [Cell], loose: [Loose], bodies: [Body]) -> Contents {
+  var shades = cells.map(shade_of), specks = List<Speck>()
+  for grain in loose {
+    at = index(grain.x, grain.y)
+    if grain.airtime < airborne_after or shades[at] == 0 { continue }
+    place = center_of(F64(grain.x) + grain.offset_x, F64(grain.y) + grain.offset_y)
+    specks.push(Speck { at: place, shade: replace(edit shades[at], 0) })
+  }
+
+  disks =
+    bodies.map(body => Disk { center: center_of(body.x, body.y), radius: F32(body.radius + 0.7) })
+  Contents { shades, specks, disks }
+}
+
+fn shade_of(cell: Cell) -> u8 {
+  if cell is :grain(sand) { u8(Int(sand) + 1) } else { 0 }
+}
+
+fn center_of(x: F64, y: F64) -> Vec2 { vec2(F32(x + 0.5), F32(y + 0.5)) }
