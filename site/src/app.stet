@@ -1,10 +1,11 @@
-// The page: it steps the world 60 times a second, and draws it on each frame.
+// The page: it passes the owner's wishes to the world, steps it 60 times a second, and draws it.
 import browser
 import gpu
 import graphics
 import shading { vec2 }
 import site
 import ./camera { Camera }
+import ./controls { Panel }
 import ./palette
 import ./scene
 import ./world { World, steps_per_second }
@@ -14,6 +15,7 @@ const config = site.Config { wasm: ["site/src/world"] }
 
 // A slow device falls behind, and doesn't try to catch up by more than this many steps in a frame.
 const most_steps_due = 4.25
+const hurried_pace = 3.0
 
 var screen: HTMLCanvasElement? = none
 var has_gpu: Bool? = none
@@ -33,7 +35,7 @@ task find_gpu {
 
 // The world doesn't live on the GPU, so it only pauses while that's away.
 task play {
-  var world = World(1)
+  var world = World(seed())
   var last_frame = await Window.next_frame(), steps_due = 0.25
   loop {
     now = await Window.next_frame()
@@ -41,21 +43,38 @@ task play {
     canvas = @screen else continue
     if @has_gpu != true { continue }
 
-    steps_due = min(steps_due + elapsed * steps_per_second, most_steps_due)
+    obey_controls(edit world)
+    pace = if controls.is_hurrying { hurried_pace } else { 1.0 }
+    steps_due = min(steps_due + elapsed * steps_per_second * pace, most_steps_due)
     while steps_due >= 1.0 {
       world.step()
       steps_due -= 1.0
     }
 
-    graphics.resize_to_display(canvas)
-    window_size = vec2(F32(max(canvas.client_width, 1)), F32(max(canvas.client_height, 1)))
     snapshot = world.snapshot()
-    scene.draw(snapshot, Camera(snapshot.angle, window_size, 80), palette.dusk, canvas)
+    graphics.resize_to_display(canvas)
+    scene.draw(snapshot, camera_for(canvas, snapshot.angle), palette.dusk, canvas)
   }
 }
 
+// Each visit has sand of its own, unless the address asks for a certain one, as in "?seed=7".
+fn seed() -> u32 {
+  asked = URLSearchParams(window.location.search).get("seed")?.to_int()
+  u32.wrap(asked else Random.below(1_000_000))
+}
+
+fn obey_controls(edit world: World) {
+  for _ in 0..controls.take_turns() { world.turn_over() }
+  world.tilt_to(controls.tilt_degrees)
+}
+
+fn camera_for(canvas: HTMLCanvasElement, angle: F64) -> Camera {
+  size = vec2(F32(max(canvas.client_width, 1)), F32(max(canvas.client_height, 1)))
+  Camera(angle, size, F32(controls.panel?.offset_height else 0))
+}
+
 view Page() {
-  <main>
+  <main class="dark" on.keydown={controls.press(event)}>
     <canvas
       role="img"
       aria-label="A frame of water and colored sand, which falls between bubbles to make mountains."
@@ -63,6 +82,8 @@ view Page() {
     ></canvas>
     if @has_gpu == false {
       <p role="alert">"This page needs a browser that has WebGPU."</p>
+    } else {
+      <Panel/>
     }
   </main>
 }

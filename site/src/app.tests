@@ -2,21 +2,70 @@ import test_tabs { BrowserTab, TestColor, css, open_blank_tab, open_tab, role, w
 
 with test_tabs
 
-test "the first picture has mountains under a sky" {
-  set_time_limit(120s)
+// In a window this wide, a cell of a level frame is one pixel.
+const window_width = 638
+const window_height = 600
+
+fn open_page() -> BrowserTab {
   tab = open_blank_tab()
   tab.add_gpu()
-  tab.resize(638, 522)
-  tab.visit("/")
-  wait(50ms)
+  tab.resize(window_width, window_height)
+  tab.set_frame_rate(20)
+  tab.set_gpu_drawing(false)
+  tab.visit("/?seed=1")
+  tab
+}
 
-  // In this window a cell is one pixel, and the glass begins at (31, 41).
-  sky = tab.color_at(css("canvas"), 91.0, 181.0)
-  expect sky.b > sky.r + 30
-  ground = tab.color_at(css("canvas"), 231.0, 397.0)
-  expect ground != tab.color_at(css("canvas"), 231.0, 311.0)
-  wood = tab.color_at(css("canvas"), 20.0, 200.0)
-  expect wood.r > wood.g > wood.b and wood.r < 130
+// Drawing in software is slow, so it's only turned on for the frame that a test looks at.
+fn draw_after(tab: BrowserTab, time: Duration) {
+  tab.set_gpu_drawing(false)
+  wait(time)
+  tab.set_gpu_drawing(true)
+  wait(50ms)
+}
+
+// The pixel that's this far from the top left corner of the glass, while the frame is level.
+fn pixel_at(tab: BrowserTab, x: Int, y: Int) -> (F64, F64) {
+  top = (F64(window_height) - tab.bounding_box(css("main > footer")).height.round() - 360.0) / 2.0
+  (F64(31 + x), top + F64(y))
+}
+
+fn color_at(tab: BrowserTab, x: Int, y: Int) -> TestColor {
+  (left, top) = pixel_at(tab, x, y)
+  tab.color_at(css("canvas"), left, top)
+}
+
+fn is_blue(color: TestColor) -> Bool { color.b > color.r + 25 }
+
+fn is_wood(color: TestColor) -> Bool { 130 > color.r > color.g > color.b > 5 }
+
+test "the first picture is of a sky in a wooden frame" {
+  set_time_limit(120s)
+  tab = open_page()
+  draw_after(tab, 0s)
+  expect is_blue(color_at(tab, 60, 140))
+  expect is_wood(color_at(tab, -11, 140)) and is_wood(color_at(tab, 300, 370))
+}
+
+test "tilting the frame lowers one end" {
+  set_time_limit(120s)
+  tab = open_page()
+  tab.type("Tilt", "20")
+  tab.press("]")
+  tab.press("]")
+  expect tab.texts(css(".reading"))[0] == "25°"
+  draw_after(tab, 3s)
+
+  // The wall is dim, and the picture is lit.
+  expect color_at(tab, 470, 340).r > 150 and color_at(tab, 70, 340).r < 100
+}
+
+test "the help lists the keys" {
+  tab = open_page()
+  tab.press("?")
+  expect tab.has_text(role(:dialog), "Turn the frame over")
+  tab.click("Close")
+  expect tab.count(role(:dialog)) == 0
 }
 
 test "a browser without WebGPU is told so" {

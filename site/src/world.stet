@@ -35,7 +35,7 @@ export fn World.turn_over(edit self, is_clockwise: Bool = true) {
   @grains.pack(@pose.is_upside_down())
 }
 
-export fn World.tilt_to(edit self, tilt: F64) { @pose.tilt_to(tilt) }
+export fn World.tilt_to(edit self, degrees: Int) { @pose.tilt_to(degrees) }
 
 export fn World.step(edit self) {
   @steps += 1

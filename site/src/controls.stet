@@ -1,0 +1,82 @@
+// What the owner has asked for, and the panel and the keys that they ask with.
+import browser
+import icons { Icon }
+import widgets/dialog
+import widgets/shortcuts { Command }
+import ./pose { steepest_degrees }
+
+type Action = turn_over | tilt_left | tilt_right | level | hurry | help
+
+const commands: List<Command<Action>> = [
+  Command { id: :turn_over, label: "Turn the frame over", keys: "t" },
+  Command { id: :tilt_left, label: "Tilt it left", keys: "[" },
+  Command { id: :tilt_right, label: "Tilt it right", keys: "]" },
+  Command { id: :level, label: "Stand it level", keys: "0" },
+  Command { id: :hurry, label: "Hurry, or stop hurrying", keys: "h" },
+  Command { id: :help, label: "Show this help", keys: "?" },
+]
+
+pub var tilt_degrees = 0
+pub var is_hurrying = false
+pub var panel: HTMLElement? = none
+var turns_wanted = 0
+var shows_help = false
+var listener = shortcuts.Listener()
+
+// How many turns have been asked for since the last call.
+pub fn take_turns() -> Int { replace(edit @turns_wanted, 0) }
+
+pub fn tilt_to(degrees: Int) {
+  @tilt_degrees = degrees.clamp(-steepest_degrees, steepest_degrees)
+}
+
+pub fn press(event: KeyEvent) {
+  if @listener.press(event, commands) is some(action) { perform(action) }
+}
+
+fn perform(action: Action) {
+  match action {
+    :turn_over => @turns_wanted += 1
+    :tilt_left => tilt_to(@tilt_degrees - 5)
+    :tilt_right => tilt_to(@tilt_degrees + 5)
+    :level => tilt_to(0)
+    :hurry => @is_hurrying = not @is_hurrying
+    :help => @shows_help = true
+  }
+}
+
+pub view Panel() {
+  <footer on.mount={@panel = element}>
+    <div class="controls">
+      <button class="primary" on.click={perform(:turn_over)}>
+        <Icon name={icons.rotate_cw}/>"Turn over"
+      </button>
+      <label>
+        "Tilt"
+        <input
+          type="range"
+          min={-steepest_degrees}
+          max={steepest_degrees}
+          value={edit @tilt_degrees}
+        />
+        <span class="reading" aria-hidden="true">"{@tilt_degrees}°"</span>
+      </label>
+      <button class="ghost" aria-pressed={@is_hurrying} on.click={perform(:hurry)}>
+        <Icon name={icons.fast_forward}/>"Hurry"
+      </button>
+      <button class="ghost icon" aria-label="Help" on.click={perform(:help)}>
+        <Icon name={icons.circle_question_mark}/>
+      </button>
+    </div>
+  </footer>
+  if @shows_help { <Help on.close={@shows_help = false}/> }
+}
+
+view Help(on.close) {
+  <dialog.Dialog aria-label="Help" on.close={on.close()}>
+    <h2>"Sand Falling Through Bubbles"</h2>
+    <p>"The bubbles hold the sand up, and a mountain grows under each gap between them."</p>
+    <shortcuts.Sheet commands={commands}/>
+    <footer><button on.click={on.close()}>"Close"</button></footer>
+  </dialog.Dialog>
+}
