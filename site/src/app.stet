@@ -7,6 +7,7 @@ import site
 import ./camera { Camera }
 import ./controls { Panel }
 import ./palette
+import ./pointer
 import ./scene
 import ./world { World, steps_per_second }
 
@@ -53,7 +54,9 @@ task play {
 
     snapshot = world.snapshot()
     graphics.resize_to_display(canvas)
-    scene.draw(snapshot, camera_for(canvas, snapshot.angle), palette.dusk, canvas)
+    camera = camera_for(canvas, snapshot.angle)
+    pointer.look_through(camera)
+    scene.draw(snapshot, camera, palette.dusk, canvas)
   }
 }
 
@@ -64,8 +67,10 @@ fn seed() -> u32 {
 }
 
 fn obey_controls(edit world: World) {
-  for _ in 0..controls.take_turns() { world.turn_over() }
+  turns = controls.take_turns()
+  for _ in 0..turns.abs() { world.turn_over(is_clockwise: turns > 0) }
   world.tilt_to(controls.tilt_degrees)
+  if pointer.take_touch() is some(at) { world.touch(F64(at.x), F64(at.y)) } else { world.let_go() }
 }
 
 fn camera_for(canvas: HTMLCanvasElement, angle: F64) -> Camera {
@@ -79,6 +84,10 @@ view Page() {
       role="img"
       aria-label="A frame of water and colored sand, which falls between bubbles to make mountains."
       on.mount={@screen = element}
+      on.pointerdown={pointer.press(event)}
+      on.pointermove={pointer.move(event)}
+      on.pointerup={pointer.lift(event)}
+      on.pointercancel={pointer.lift(event)}
     ></canvas>
     if @has_gpu == false {
       <p role="alert">"This page needs a browser that has WebGPU."</p>

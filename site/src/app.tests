@@ -60,6 +60,34 @@ test "tilting the frame lowers one end" {
   expect color_at(tab, 470, 340).r > 150 and color_at(tab, 70, 340).r < 100
 }
 
+fn point_at(tab: BrowserTab, x: Int, y: Int) {
+  (left, top) = pixel_at(tab, x, y)
+  tab.point_at(css("canvas"), left, top)
+}
+
+test "a press on the glass shows a fingertip, until it's lifted" {
+  set_time_limit(120s)
+  tab = open_page()
+  wait(50ms)
+  point_at(tab, 60, 150)
+  tab.pointer_down()
+  draw_after(tab, 100ms)
+  pressed = color_at(tab, 60, 150)
+  tab.pointer_up()
+  draw_after(tab, 100ms)
+  expect pressed.r > color_at(tab, 60, 150).r + 30
+}
+
+test "dragging the frame tilts it" {
+  tab = open_page()
+  wait(50ms)
+  point_at(tab, 586, 180)
+  tab.pointer_down()
+  point_at(tab, 586, 233)
+  tab.pointer_up()
+  expect tab.value("Tilt") == "10"
+}
+
 test "the help lists the keys" {
   tab = open_page()
   tab.press("?")

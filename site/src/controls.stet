@@ -23,8 +23,12 @@ var turns_wanted = 0
 var shows_help = false
 var listener = shortcuts.Listener()
 
-// How many turns have been asked for since the last call.
+// How many turns have been asked for since the last call. Those to the left count as negative.
 pub fn take_turns() -> Int { replace(edit @turns_wanted, 0) }
+
+pub fn turn_over(is_clockwise: Bool) {
+  @turns_wanted += if is_clockwise { 1 } else { -1 }
+}
 
 pub fn tilt_to(degrees: Int) {
   @tilt_degrees = degrees.clamp(-steepest_degrees, steepest_degrees)
@@ -36,7 +40,7 @@ pub fn press(event: KeyEvent) {
 
 fn perform(action: Action) {
   match action {
-    :turn_over => @turns_wanted += 1
+    :turn_over => turn_over(true)
     :tilt_left => tilt_to(@tilt_degrees - 5)
     :tilt_right => tilt_to(@tilt_degrees + 5)
     :level => tilt_to(0)
@@ -76,6 +80,13 @@ view Help(on.close) {
   <dialog.Dialog aria-label="Help" on.close={on.close()}>
     <h2>"Sand Falling Through Bubbles"</h2>
     <p>"The bubbles hold the sand up, and a mountain grows under each gap between them."</p>
+    <ul>
+      <li>
+        "Tap the row of bubbles to start a stream there, or drag through it to push them about."
+      </li>
+      <li>"Drag through the water to blow the light sand aside."</li>
+      <li>"Drag the wooden frame to tilt it, and keep going to turn it over."</li>
+    </ul>
     <shortcuts.Sheet commands={commands}/>
     <footer><button on.click={on.close()}>"Close"</button></footer>
   </dialog.Dialog>

@@ -1,7 +1,8 @@
-// Draws the bubbles.
+// Draws the bubbles, and the fingertip that pushes them.
 import gpu
 import graphics { RenderPass }
 import shading { Quad, Rgba, Vec2, saturate, smoothstep, vec2, white }
+import ./hand { fingertip_radius }
 import ./palette { Palette }
 import ./snapshot { Disk }
 
@@ -56,5 +57,18 @@ fn bubble_color(offset: Vec2, depth: F32, to_light: Vec2, palette: Palette) -> R
   color = shaded.mix(palette.sun.mix(white, 0.6), saturate(skin + crescent * 0.6 + glint))
   color.with_alpha(
     smoothstep(-0.25, 0.25, depth) * (0.7 + 0.3 * max(glint, smoothstep(3, 1, depth)))
+  )
+}
+
+pub fn draw_fingertip(edit pass: RenderPass, at: Vec2) {
+  radius = F32(fingertip_radius)
+  pass.draw_quads(
+    gpu.Buffer.of([at]),
+    :alpha,
+    center => Quad.square(center, radius + 1),
+    (pixel, center) => {
+      depth = radius - (pixel.position_2d() - center).length()
+      white.with_alpha(smoothstep(-0.3, 0.3, depth) * (0.35 + smoothstep(1.4, 0.6, depth) * 0.55))
+    },
   )
 }

@@ -8,6 +8,8 @@ import ./load { Pressure, load_on }
 import ./tank { Tank }
 
 pub const most_gaps = 4
+const longest_gap_steps = 14_000
+const hand_reach = 16.0
 const relief_reach = 70.0
 
 // The places of two bubbles that are next to each other in the row.
@@ -38,11 +40,29 @@ pub fn review_gaps(edit bodies: [Body], tank: Tank, down: Direction, edit dice: 
 
   // A heavier load wedges a gap open for longer.
   if weakest is some(k) {
-    steps = min(F64(excesses[k]), 14_000.0) * dice.between(0.4, 1.0)
+    steps = F64(min(excesses[k], longest_gap_steps)) * dice.between(0.4, 1.0)
     edit body = bodies[joints[k].west]
     body.gap_steps = 60 + steps.to_int_clamped()
     body.gap_width = 4.2 + dice.roll().powi(2) * 4.5
   }
+}
+
+// Wedges open the joint that's nearest to a place, if one is near. It takes the place of the gap
+// that had the least time left, and outlasts any that the sand opens by itself.
+pub fn open_by_hand(edit bodies: [Body], x: F64, y: F64) {
+  nearest = joints_of(bodies).min_by(joint => distance_to_joint(joint, bodies, x, y)) else return
+  if distance_to_joint(nearest, bodies, x, y) > hand_reach { return }
+  (bodies[nearest.west].gap_steps, bodies[nearest.west].gap_width) = (longest_gap_steps + 600, 7.5)
+
+  open = List.filled_by(bodies.size, k => k).filter(k => bodies[k].gap_steps > 0)
+  if open.size > most_gaps and open.min_by(k => bodies[k].gap_steps) is some(oldest) {
+    bodies[oldest].gap_steps = 0
+  }
+}
+
+fn distance_to_joint(joint: Joint, bodies: [Body], x: F64, y: F64) -> F64 {
+  (west, east) = (bodies[joint.west], bodies[joint.east])
+  (west.distance_to(x, y) - west.radius + east.distance_to(x, y) - east.radius) / 2.0
 }
 
 // A gap eases the strain on the row near it. This runs from 0.0 at a gap to 1.0 far from any.

@@ -3,9 +3,10 @@
 import ./body { Body }
 import ./bubble { Bubble }
 import ./dice { Dice }
-import ./gaps { Joint, joints_of, review_gaps }
+import ./gaps { Joint, joints_of, open_by_hand, review_gaps }
 import ./gravity { Gravity }
 import ./grid { height, width }
+import ./hand { Hand }
 import ./line { Line }
 import ./load { Pressure, can_part }
 import ./tank { Tank }
@@ -34,7 +35,7 @@ pub fn Raft.new(bubbles: [Bubble], level: Int, seed: u32) -> Raft {
   Raft { bodies: bubbles.map(Body.of), line: Line { level: F64(level) }, dice: Dice(seed) }
 }
 
-pub fn Raft.step(edit self, edit tank: Tank, gravity: Gravity) {
+pub fn Raft.step(edit self, edit tank: Tank, gravity: Gravity, hand: Hand?) {
   @steps += 1
   if @steps % steps_between_reviews == 0 {
     review_gaps(edit @bodies, tank, gravity.down, edit @dice)
@@ -42,9 +43,13 @@ pub fn Raft.step(edit self, edit tank: Tank, gravity: Gravity) {
 
   @float(gravity)
   joints = joints_of(@bodies)
-  bonds = @strained_bonds(tank, gravity)
+  bonds = @strained_bonds(tank, gravity, hand)
   for _ in 0..rounds_per_step {
     @line_up(gravity)
+    if hand is some(fingertip) {
+      for edit body in @bodies { fingertip.nudge(edit body) }
+    }
+
     @jostle()
     for joint in joints { @hold(joint) }
     for (one, other) in bonds { @tighten(one, other) }
@@ -53,8 +58,15 @@ pub fn Raft.step(edit self, edit tank: Tank, gravity: Gravity) {
 
   for which, edit body in @bodies {
     body.gap_steps = max(body.gap_steps - 1, 0)
-    body.lead(which, edit tank, Pressure { down: gravity.down })
+    pressure = pressure_on(body, gravity, hand)
+    body.lead(which, edit tank, pressure)
   }
+}
+
+pub fn Raft.open_gap_near(edit self, x: F64, y: F64) { open_by_hand(edit @bodies, x, y) }
+
+fn pressure_on(body: Body, gravity: Gravity, hand: Hand?) -> Pressure {
+  Pressure { down: gravity.down, push: hand?.push_on(body) else 0 }
 }
 
 // The raft rises until about a tenth of its bubbles are held back. In a tilted frame, it also turns
@@ -99,7 +111,7 @@ fn Raft.hold(edit self, joint: Joint) {
 
 // The pairs that are close to parting, but haven't the load for it. The tank won't let them go, so
 // each has to pull the other along, or both would be stuck.
-fn Raft.strained_bonds(self, tank: Tank, gravity: Gravity) -> List<(Int, Int)> {
+fn Raft.strained_bonds(self, tank: Tank, gravity: Gravity, hand: Hand?) -> List<(Int, Int)> {
   var bonds = List<(Int, Int)>()
   for one, bubble in tank.bubbles {
     for other, neighbor in tank.bubbles[..one] {

@@ -4,7 +4,7 @@ import graphics { Frame, Sampler, Texture }
 import shading { Camera2d, Vec2, black, transparent }
 import ./bed { draw_heaps, draw_specks, over_heaps }
 import ./camera { Camera, glass_size }
-import ./foam { draw_bubbles }
+import ./foam { draw_bubbles, draw_fingertip }
 import ./grid { height, width }
 import ./palette { Palette }
 import ./room { room_color, to_lamp }
@@ -48,6 +48,7 @@ fn draw_picture(
 
       draw_specks(edit pass, snapshot.contents.specks, palette)
       draw_bubbles(edit pass, snapshot.contents.disks, to_light, palette)
+      if snapshot.fingertip is some(at) { draw_fingertip(edit pass, at) }
     },
   )
 }

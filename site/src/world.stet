@@ -1,8 +1,10 @@
 // The whole ornament, and how it moves on by one step.
+import shading { vec2 }
 import ./current { Current }
 import ./filling { first_filling, first_level, first_row }
 import ./grains { Grains }
 import ./gravity { Gravity }
+import ./hand { Hand }
 import ./pose { Pose }
 import ./raft { Raft }
 import ./slope { Slopes }
@@ -17,6 +19,7 @@ pub unique type World {
   raft: Raft,
   current: Current = Current(),
   pose: Pose = Pose(),
+  hand: Hand? = none,
   steps: Int = 0,
 }
 
@@ -37,11 +40,26 @@ export fn World.turn_over(edit self, is_clockwise: Bool = true) {
 
 export fn World.tilt_to(edit self, degrees: Int) { @pose.tilt_to(degrees) }
 
+// Puts a fingertip at this place in the frame, or draws it there if it's down already.
+export fn World.touch(edit self, x: F64, y: F64) {
+  @hand = Hand { ..(@hand else Hand(x, y)), goal_x: x, goal_y: y }
+}
+
+// A fingertip that's lifted from the row leaves a gap behind it.
+export fn World.let_go(edit self) {
+  if @hand.take() is some(hand) { @raft.open_gap_near(hand.x, hand.y) }
+}
+
 export fn World.step(edit self) {
   @steps += 1
   @pose.step()
   gravity = Gravity(@pose.angle)
-  @raft.step(edit @tank, gravity)
+  if edit @hand is some(hand) {
+    hand.glide()
+    hand.stir(edit @current)
+  }
+
+  @raft.step(edit @tank, gravity, @hand)
   @current.step(@tank, @seconds())
   @grains.step(edit @tank, edit @current, Slopes(gravity, @raft.line))
 }
@@ -49,6 +67,7 @@ export fn World.step(edit self) {
 export fn World.snapshot(self) -> Snapshot {
   Snapshot {
     contents: Contents(@tank.cells, @grains.loose, @raft.bodies),
+    fingertip: @hand.map(hand => vec2(F32(hand.x), F32(hand.y))),
     angle: @pose.angle,
     seconds: @seconds(),
   }

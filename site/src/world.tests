@@ -1,5 +1,6 @@
 import math { pi }
 import ./fixtures { run_for }
+import ./gaps { joints_of }
 import ./grid { height, width }
 
 fn grains_between(world: World, top: Int, bottom: Int) -> Int {
@@ -42,4 +43,58 @@ test "after a turn, the bubbles rise under the sand and catch it" {
   expect (world.pose.angle - pi).abs() < 0.001
   expect world.tank.bubbles.count(bubble => bubble.y > height * 2 / 3) >= 28
   expect grains_between(world, height * 2 / 3, height) > range * 3 / 4
+}
+
+// The grains that are falling just under the row, within 20 cells of this column.
+fn falling_near(world: World, x: Int) -> Int {
+  world.grains.loose.count(grain => (grain.x - x).abs() <= 20 and 125 <= grain.y < 175)
+}
+
+// A column that has no stream near it.
+fn dry_column(world: World) -> Int {
+  List.filled_by(10, k => 60 + k * 50).first_where(x => falling_near(world, x) == 0)
+    else panic("there are streams everywhere")
+}
+
+test "a tap on the row starts a stream there, and a tap in open water doesn't" {
+  set_time_limit(120s)
+  is_on_row = each(true, false)
+  var world = World(1)
+  run_for(edit world, 3)
+  x = dry_column(world)
+  world.touch(F64(x), if is_on_row { world.raft.line.level } else { 200.0 })
+  world.let_go()
+  run_for(edit world, 4)
+  expect (falling_near(world, x) > 20) == is_on_row
+}
+
+test "a fingertip that's held in the row makes a hole, which closes up after it" {
+  set_time_limit(120s)
+  var world = World(1)
+  level = world.raft.line.level.to_int_clamped()
+  expect world.tank.at(300, level) == :air
+  world.touch(300.0, F64(level))
+  run_for(edit world, 2)
+  expect every x in 295..=305 { world.tank.at(x, level) != :air }
+
+  // It slides out of the row before it's lifted, so it leaves no gap.
+  world.touch(300.0, 200.0)
+  run_for(edit world, 1)
+  world.let_go()
+  run_for(edit world, 6)
+  expect world.tank.bubbles.all(bubble => (F64(bubble.y) - world.raft.line.level).abs() < 30.0)
+  expect widest_gap(world) < 9.0
+}
+
+fn widest_gap(world: World) -> F64 {
+  bodies = world.raft.bodies
+  joints_of(bodies).map(joint => bodies[joint.west].clearance(bodies[joint.east])).max() else 0.0
+}
+
+test "a stroke through the water sets it moving the same way" {
+  var world = World(1)
+  world.touch(200.0, 200.0)
+  world.touch(400.0, 200.0)
+  for _ in 0..40 { world.step() }
+  expect world.current.at(300.0, 200.0).x > 0.4
 }

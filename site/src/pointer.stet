@@ -1,0 +1,73 @@
+// A press on the glass is a fingertip in the water. A drag anywhere else swings the frame.
+import math { pi }
+import shading { Vec2, vec2 }
+import ./camera { Camera, beyond_glass }
+import ./controls
+
+// Swinging the frame this far from level turns it over.
+const tipping_degrees = 50
+
+// `uv` runs from (0, 0) to (1, 1) across the window. `from` is the place in the room where a swing
+// began.
+type Grip = glass(uv: Vec2) | frame(from: Vec2, tilt_degrees: Int)
+
+var camera: Camera? = none
+var grip: Grip? = none
+var pointer_id = 0
+
+// A tap may be over before the next frame, so its place is kept until the world has felt it.
+var unfelt: Vec2? = none
+
+pub fn look_through(latest: Camera) { @camera = latest }
+
+// Where the fingertip is, in the frame's cells.
+pub fn take_touch() -> Vec2? {
+  view = try @camera
+  tap = @unfelt.take()
+  uv = if @grip is some(:glass(held)) { held } else { try tap }
+  view.to_frame(view.in_room(uv))
+}
+
+pub fn press(event: PointerEvent) {
+  view = @camera else return
+  if event.button != 0 { return }
+  at = view.in_room(uv_of(event))
+  @pointer_id = event.id
+  if beyond_glass(view.to_frame(at)) < 0 {
+    (@grip, @unfelt) = (Grip.glass(uv_of(event)), uv_of(event))
+  } else {
+    @grip = Grip.frame(at, controls.tilt_degrees)
+  }
+}
+
+pub fn move(event: PointerEvent) {
+  view = @camera else return
+  if event.id != @pointer_id { return }
+  match @grip else return {
+    :glass(_) => @grip = Grip.glass(uv_of(event))
+    :frame(from, tilt_degrees) =>
+      swing_to(tilt_degrees + degrees_between(from, view.in_room(uv_of(event))))
+  }
+}
+
+pub fn lift(event: PointerEvent) {
+  if event.id == @pointer_id { @grip = none }
+}
+
+fn swing_to(degrees: Int) {
+  if degrees.abs() < tipping_degrees {
+    controls.tilt_to(degrees)
+  } else {
+    controls.tilt_to(0)
+    controls.turn_over(degrees > 0)
+    @grip = none
+  }
+}
+
+fn degrees_between(from: Vec2, to: Vec2) -> Int {
+  (F64(from.cross(to).atan2(from.dot(to))) * 180.0 / pi).round().to_int_clamped()
+}
+
+fn uv_of(event: PointerEvent) -> Vec2 {
+  vec2(F32(event.x / max(event.width, 1.0)), F32(event.y / max(event.height, 1.0)))
+}
