@@ -56,8 +56,9 @@ test "tilting the frame lowers one end" {
   expect tab.texts(css(".reading"))[0] == "25°"
   draw_after(tab, 3s)
 
-  // The wall is dim, and the picture is lit.
-  expect color_at(tab, 470, 340).r > 150 and color_at(tab, 70, 340).r < 100
+  // The left end has come up, so there's lit sky high on the left, and dim wall high on the right.
+  (left, right) = (color_at(tab, 134, 75), color_at(tab, 460, 50))
+  expect is_blue(left) and left.b > 100 > right.b
 }
 
 fn point_at(tab: BrowserTab, x: Int, y: Int) {

@@ -9,12 +9,25 @@ import ./tank { Tank }
 const lead = 0.6
 const leash = 0.9
 
+// A bubble swells or shrinks toward its `full_radius`.
 // `gap_steps` is how much longer sand will wedge open the gap on this bubble's east side, and
 // `gap_width` is how wide it would be if the rest of the row didn't push back.
-pub data Body { x: F64, y: F64, radius: F64, gap_steps: Int = 0, gap_width: F64 = 0.0 }
+pub data Body {
+  x: F64,
+  y: F64,
+  radius: F64,
+  full_radius: F64,
+  gap_steps: Int = 0,
+  gap_width: F64 = 0.0,
+}
 
 pub fn Body.of(bubble: Bubble) -> Body {
-  Body { x: F64(bubble.x), y: F64(bubble.y), radius: F64(bubble.radius) }
+  Body {
+    x: F64(bubble.x),
+    y: F64(bubble.y),
+    radius: F64(bubble.radius),
+    full_radius: F64(bubble.radius),
+  }
 }
 
 pub fn Body.distance_to(self, x: F64, y: F64) -> F64 {
@@ -24,6 +37,16 @@ pub fn Body.distance_to(self, x: F64, y: F64) -> F64 {
 // The water between two bubbles, which is negative where they're squeezed together.
 pub fn Body.clearance(self, other: Body) -> F64 {
   @distance_to(other.x, other.y) - @radius - other.radius
+}
+
+// `downward` is 1.0 if y runs down, and -1.0 if the frame is upside down.
+pub fn Body.is_tucked_under(self, other: Body, downward: F64) -> Bool {
+  (@y - other.y) * downward > (@x - other.x).abs() * 0.5 and @clearance(other) < 0.0
+}
+
+pub fn Body.age(edit self) {
+  @gap_steps = max(@gap_steps - 1, 0)
+  @radius += (@full_radius - @radius).clamp(-0.4, 0.25)
 }
 
 // Brings the tank's bubble along, as far as the tank allows.

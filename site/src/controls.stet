@@ -4,19 +4,23 @@ import icons { Icon }
 import widgets/dialog
 import widgets/shortcuts { Command }
 import ./pose { steepest_degrees }
+import ./syringe { BubbleCount, fewest_bubbles, most_bubbles, usual_bubbles }
 
-type Action = turn_over | tilt_left | tilt_right | level | hurry | help
+type Action = turn_over | tilt_left | tilt_right | level | more_air | less_air | hurry | help
 
 const commands: List<Command<Action>> = [
   Command { id: :turn_over, label: "Turn the frame over", keys: "t" },
   Command { id: :tilt_left, label: "Tilt it left", keys: "[" },
   Command { id: :tilt_right, label: "Tilt it right", keys: "]" },
   Command { id: :level, label: "Stand it level", keys: "0" },
+  Command { id: :more_air, label: "Add a bubble", keys: "plus" },
+  Command { id: :less_air, label: "Take a bubble out", keys: "-" },
   Command { id: :hurry, label: "Hurry, or stop hurrying", keys: "h" },
   Command { id: :help, label: "Show this help", keys: "?" },
 ]
 
 pub var tilt_degrees = 0
+pub var bubbles: BubbleCount = usual_bubbles
 pub var is_hurrying = false
 pub var panel: HTMLElement? = none
 var turns_wanted = 0
@@ -44,6 +48,8 @@ fn perform(action: Action) {
     :tilt_left => tilt_to(@tilt_degrees - 5)
     :tilt_right => tilt_to(@tilt_degrees + 5)
     :level => tilt_to(0)
+    :more_air => @bubbles = min(@bubbles + 1, most_bubbles)
+    :less_air => @bubbles = max(@bubbles - 1, fewest_bubbles)
     :hurry => @is_hurrying = not @is_hurrying
     :help => @shows_help = true
   }
@@ -64,6 +70,11 @@ pub view Panel() {
           value={edit @tilt_degrees}
         />
         <span class="reading" aria-hidden="true">"{@tilt_degrees}°"</span>
+      </label>
+      <label>
+        "Air"
+        <input type="range" min={fewest_bubbles} max={most_bubbles} value={edit @bubbles}/>
+        <span class="reading" aria-hidden="true">"{@bubbles} bubbles"</span>
       </label>
       <button class="ghost" aria-pressed={@is_hurrying} on.click={perform(:hurry)}>
         <Icon name={icons.fast_forward}/>"Hurry"
@@ -86,6 +97,7 @@ view Help(on.close) {
       </li>
       <li>"Drag through the water to blow the light sand aside."</li>
       <li>"Drag the wooden frame to tilt it, and keep going to turn it over."</li>
+      <li>"Add air for fewer streams and taller peaks, or take some out to let the sand pour."</li>
     </ul>
     <shortcuts.Sheet commands={commands}/>
     <footer><button on.click={on.close()}>"Close"</button></footer>

@@ -40,14 +40,17 @@ fn top_of_row(x: Int, row: [Bubble]) -> Int {
   y
 }
 
-// The bubbles that hold the layers up, spread evenly from one side to the other.
-pub fn first_row(count: Int) -> List<Bubble> {
-  radii = List.filled_by(count, usual_radius)
-  List.filled_by(count, k => Bubble {
-    x: (2 * radii[..k].sum() + radii[k]) * width / (2 * radii.sum()),
-    y: first_level,
-    radius: radii[k],
-  })
+// The bubbles that hold the layers up, spread from one side to the other in a shuffled order.
+pub fn first_row(seed: u32, count: Int) -> List<Bubble> {
+  var row = List.filled_by(count, k => Bubble { x: 0, y: first_level, radius: usual_radius(k) })
+  span = row.sum(bubble => 2 * bubble.radius)
+  var reached = 0
+  for k in List.filled_by(count, k => k).sorted_by(k => roll_at(k, Int(seed))) {
+    row[k].x = (reached + row[k].radius) * width / span
+    reached += 2 * row[k].radius
+  }
+
+  row
 }
 
 // Light sand has a little mica in it, and each layer is a little mixed with the next.

@@ -7,7 +7,6 @@ import ./grid { Direction }
 import ./load { Pressure, load_on }
 import ./tank { Tank }
 
-pub const most_gaps = 4
 const longest_gap_steps = 14_000
 const hand_reach = 16.0
 const relief_reach = 70.0
@@ -28,8 +27,9 @@ pub fn review_gaps(edit bodies: [Body], tank: Tank, down: Direction, edit dice: 
     if excesses[k] <= 0 { bodies[joint.west].gap_steps = 0 }
   }
 
+  close_extra_gap(edit bodies)
   open = bodies.filter(body => body.gap_steps > 0)
-  if open.size >= most_gaps { return }
+  if open.size >= most_gaps(bodies.size) { return }
 
   // No two films are quite alike, so the most heavily loaded isn't always the first to give.
   var weakest: Int? = none, greatest_strain = 0.0
@@ -54,8 +54,20 @@ pub fn open_by_hand(edit bodies: [Body], x: F64, y: F64) {
   if distance_to_joint(nearest, bodies, x, y) > hand_reach { return }
   (bodies[nearest.west].gap_steps, bodies[nearest.west].gap_width) = (longest_gap_steps + 600, 7.5)
 
+  close_extra_gap(edit bodies)
+}
+
+// The more bubbles are squeezed into the row, the fewer gaps it has room for.
+table most_gaps(bubbles: Size) -> Int {
+  0..=30  => 4
+  31..=32 => 3
+  33..=34 => 2
+  else    => 1
+}
+
+fn close_extra_gap(edit bodies: [Body]) {
   open = List.filled_by(bodies.size, k => k).filter(k => bodies[k].gap_steps > 0)
-  if open.size > most_gaps and open.min_by(k => bodies[k].gap_steps) is some(oldest) {
+  if open.size > most_gaps(bodies.size) and open.min_by(k => bodies[k].gap_steps) is some(oldest) {
     bodies[oldest].gap_steps = 0
   }
 }

@@ -9,6 +9,7 @@ import ./grid { height, width }
 import ./hand { Hand }
 import ./line { Line }
 import ./load { Pressure, can_part }
+import ./syringe { BubbleCount, adjust_air, suction }
 import ./tank { Tank }
 
 // Lengths are in cells, and speeds are in cells for each step.
@@ -57,27 +58,32 @@ pub fn Raft.step(edit self, edit tank: Tank, gravity: Gravity, hand: Hand?) {
   }
 
   for which, edit body in @bodies {
-    body.gap_steps = max(body.gap_steps - 1, 0)
+    body.age()
     pressure = pressure_on(body, gravity, hand)
     body.lead(which, edit tank, pressure)
   }
 }
 
+pub fn Raft.adjust_air(edit self, edit tank: Tank, wanted: BubbleCount, gravity: Gravity) {
+  adjust_air(edit @bodies, edit tank, wanted, @line, gravity)
+}
+
 pub fn Raft.open_gap_near(edit self, x: F64, y: F64) { open_by_hand(edit @bodies, x, y) }
 
 fn pressure_on(body: Body, gravity: Gravity, hand: Hand?) -> Pressure {
-  Pressure { down: gravity.down, push: hand?.push_on(body) else 0 }
+  pull = if body.full_radius == 0.0 { suction } else { 0 }
+  Pressure { down: gravity.down, push: (hand?.push_on(body) else 0) + pull }
 }
 
-// The raft rises until about a tenth of its bubbles are held back. In a tilted frame, it also turns
-// part of the way toward level.
+// The raft rises until about a tenth of its top layer is held back. In a tilted frame, it also
+// turns part of the way toward level.
 fn Raft.float(edit self, gravity: Gravity) {
-  if @bodies.is_empty() { return }
   @line.slope += (gravity.x * gravity.y * -0.25 - @line.slope) * 0.02
   downward = if gravity.y > 0.0 { 1.0 } else { -1.0 }
-  lags = @bodies.map(body => (body.y - @line.y_at(body.x)) * downward).sorted()
+  front = @bodies.filter(body => not @bodies.any(other => body.is_tucked_under(other, downward)))
+  lags = front.map(body => (body.y - @line.y_at(body.x)) * downward).sorted()
   free_rise = greatest_lag - lags[lags.size * 9 / 10]
-  @line.level -= min(gravity.y.abs() * rise_speed, free_rise) * downward
+  @line.level -= free_rise.clamp(0.0, gravity.y.abs() * rise_speed) * downward
 }
 
 // Draws each bubble toward the raft's line, and a little toward the frame's higher end.
@@ -117,8 +123,8 @@ fn Raft.strained_bonds(self, tank: Tank, gravity: Gravity, hand: Hand?) -> List<
     for other, neighbor in tank.bubbles[..one] {
       is_strained =
         bubble.touches(neighbor) and @bodies[one].clearance(@bodies[other]) > -resting_overlap
-      if is_strained
-          and not can_part(bubble, neighbor, tank.cells, Pressure { down: gravity.down }) {
+      if not is_strained { continue }
+      if not can_part(bubble, neighbor, tank.cells, pressure_on(@bodies[one], gravity, hand)) {
         bonds.push((one, other))
       }
     }

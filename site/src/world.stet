@@ -9,6 +9,7 @@ import ./pose { Pose }
 import ./raft { Raft }
 import ./slope { Slopes }
 import ./snapshot { Contents, Snapshot }
+import ./syringe { BubbleCount, usual_bubbles }
 import ./tank { Tank }
 
 pub const steps_per_second = 60.0
@@ -20,11 +21,12 @@ pub unique type World {
   current: Current = Current(),
   pose: Pose = Pose(),
   hand: Hand? = none,
+  air: BubbleCount = usual_bubbles,
   steps: Int = 0,
 }
 
 export fn World.new(seed: u32) -> World {
-  row = first_row(30)
+  row = first_row(seed, usual_bubbles)
   var tank = Tank(first_filling(seed, row))
   for bubble in row { _ = tank.blow_in(bubble) }
   raft = Raft(tank.bubbles, first_level, seed +% 1)
@@ -39,6 +41,8 @@ export fn World.turn_over(edit self, is_clockwise: Bool = true) {
 }
 
 export fn World.tilt_to(edit self, degrees: Int) { @pose.tilt_to(degrees) }
+
+export fn World.set_air(edit self, bubbles: BubbleCount) { @air = bubbles }
 
 // Puts a fingertip at this place in the frame, or draws it there if it's down already.
 export fn World.touch(edit self, x: F64, y: F64) {
@@ -59,6 +63,7 @@ export fn World.step(edit self) {
     hand.stir(edit @current)
   }
 
+  @raft.adjust_air(edit @tank, @air, gravity)
   @raft.step(edit @tank, gravity, @hand)
   @current.step(@tank, @seconds())
   @grains.step(edit @tank, edit @current, Slopes(gravity, @raft.line))

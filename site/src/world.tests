@@ -98,3 +98,30 @@ test "a stroke through the water sets it moving the same way" {
   for _ in 0..40 { world.step() }
   expect world.current.at(300.0, 200.0).x > 0.4
 }
+
+// The grains that have left the upper half after eight seconds with this many bubbles.
+fn fallen_with(bubbles: BubbleCount) -> Int {
+  var world = World(1)
+  stock = grains_between(world, 0, height / 2)
+  world.set_air(bubbles)
+  run_for(edit world, 8)
+  expect world.tank.bubbles.size == bubbles
+  stock - grains_between(world, 0, height / 2)
+}
+
+test "less air lets more sand through" {
+  set_time_limit(120s)
+  (thin, usual, thick) = (fallen_with(24), fallen_with(30), fallen_with(36))
+  expect thin > usual * 2 and usual > thick * 3 / 2 and thick > 0
+}
+
+test "air that's taken out and put back makes bubbles of the same sizes" {
+  set_time_limit(120s)
+  var world = World(1)
+  radii = world.tank.bubbles.map(bubble => bubble.radius)
+  world.set_air(28)
+  run_for(edit world, 1)
+  world.set_air(30)
+  run_for(edit world, 6)
+  expect world.tank.bubbles.map(bubble => bubble.radius) == radii
+}
