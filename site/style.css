@@ -17,3 +17,6 @@ main > footer {
 .controls label { display: flex; align-items: center; gap: 0.5rem; }
 .controls input[type=range] { width: 7rem; }
 .controls .reading { min-width: 2.2em; color: var(--muted-foreground); font-variant-numeric: tabular-nums; }
+
+.status-line { margin: 0 0 0.6rem; text-align: center; color: var(--muted-foreground); font-size: 0.875rem; }
+.status-line b { color: var(--foreground); font-weight: 500; font-variant-numeric: tabular-nums; }

@@ -9,6 +9,7 @@ import ./controls { Panel }
 import ./palette
 import ./pointer
 import ./scene
+import ./snapshot { Status }
 import ./world { World, steps_per_second }
 
 // The world runs several times faster as Wasm than as JavaScript.
@@ -19,6 +20,7 @@ const most_steps_due = 4.25
 const hurried_pace = 3.0
 
 var screen: HTMLCanvasElement? = none
+var status = Status.falling(0)
 var has_gpu: Bool? = none
 
 // A browser may take its GPU away, as after a long sleep, and then have none for a while.
@@ -46,13 +48,14 @@ task play {
 
     obey_controls(edit world)
     pace = if controls.is_hurrying { hurried_pace } else { 1.0 }
-    steps_due = min(steps_due + elapsed * steps_per_second * pace, most_steps_due)
+    steps_due = min(steps_due + elapsed * F64(steps_per_second) * pace, most_steps_due)
     while steps_due >= 1.0 {
       world.step()
       steps_due -= 1.0
     }
 
     snapshot = world.snapshot()
+    @status = snapshot.status
     graphics.resize_to_display(canvas)
     camera = camera_for(canvas, snapshot.angle)
     pointer.look_through(camera)
@@ -71,6 +74,7 @@ fn obey_controls(edit world: World) {
   for _ in 0..turns.abs() { world.turn_over(is_clockwise: turns > 0) }
   world.tilt_to(controls.tilt_degrees)
   world.set_air(controls.bubbles)
+  world.set_turns_itself(controls.turns_itself)
   if pointer.take_touch() is some(at) { world.touch(F64(at.x), F64(at.y)) } else { world.let_go() }
 }
 
@@ -93,7 +97,7 @@ view Page() {
     if @has_gpu == false {
       <p role="alert">"This page needs a browser that has WebGPU."</p>
     } else {
-      <Panel/>
+      <Panel status={@status}/>
     }
   </main>
 }

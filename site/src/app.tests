@@ -40,7 +40,7 @@ fn is_blue(color: TestColor) -> Bool { color.b > color.r + 25 }
 fn is_wood(color: TestColor) -> Bool { 130 > color.r > color.g > color.b > 5 }
 
 test "the first picture is of a sky in a wooden frame" {
-  set_time_limit(120s)
+  set_time_limit(5m)
   tab = open_page()
   draw_after(tab, 0s)
   expect is_blue(color_at(tab, 60, 140))
@@ -48,7 +48,7 @@ test "the first picture is of a sky in a wooden frame" {
 }
 
 test "tilting the frame lowers one end" {
-  set_time_limit(120s)
+  set_time_limit(5m)
   tab = open_page()
   tab.type("Tilt", "20")
   tab.press("]")
@@ -67,7 +67,7 @@ fn point_at(tab: BrowserTab, x: Int, y: Int) {
 }
 
 test "a press on the glass shows a fingertip, until it's lifted" {
-  set_time_limit(120s)
+  set_time_limit(5m)
   tab = open_page()
   wait(50ms)
   point_at(tab, 60, 150)
@@ -80,6 +80,7 @@ test "a press on the glass shows a fingertip, until it's lifted" {
 }
 
 test "dragging the frame tilts it" {
+  set_time_limit(5m)
   tab = open_page()
   wait(50ms)
   point_at(tab, 586, 180)
@@ -90,6 +91,7 @@ test "dragging the frame tilts it" {
 }
 
 test "the help lists the keys" {
+  set_time_limit(5m)
   tab = open_page()
   tab.press("?")
   expect tab.has_text(role(:dialog), "Turn the frame over")

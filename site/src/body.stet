@@ -19,6 +19,7 @@ pub data Body {
   full_radius: F64,
   gap_steps: Int = 0,
   gap_width: F64 = 0.0,
+  dry_reviews: Int = 0,
 }
 
 pub fn Body.of(bubble: Bubble) -> Body {

@@ -4,6 +4,7 @@ import icons { Icon }
 import widgets/dialog
 import widgets/shortcuts { Command }
 import ./pose { steepest_degrees }
+import ./snapshot { Status }
 import ./syringe { BubbleCount, fewest_bubbles, most_bubbles, usual_bubbles }
 
 type Action = turn_over | tilt_left | tilt_right | level | more_air | less_air | hurry | help
@@ -21,6 +22,7 @@ const commands: List<Command<Action>> = [
 
 pub var tilt_degrees = 0
 pub var bubbles: BubbleCount = usual_bubbles
+pub var turns_itself = true
 pub var is_hurrying = false
 pub var panel: HTMLElement? = none
 var turns_wanted = 0
@@ -55,8 +57,20 @@ fn perform(action: Action) {
   }
 }
 
-pub view Panel() {
+pub view Panel(status: Status) {
   <footer on.mount={@panel = element}>
+    <p class="status-line">
+      match status {
+        :falling(percent) => {
+          <b>"{percent}% has fallen."</b>
+          " Tap the bubbles to start a stream, or drag the frame to tilt it."
+        }
+        :finished => {
+          <b>"The range is finished."</b>
+          " Turn it over to make another."
+        }
+      }
+    </p>
     <div class="controls">
       <button class="primary" on.click={perform(:turn_over)}>
         <Icon name={icons.rotate_cw}/>"Turn over"
@@ -99,6 +113,10 @@ view Help(on.close) {
       <li>"Drag the wooden frame to tilt it, and keep going to turn it over."</li>
       <li>"Add air for fewer streams and taller peaks, or take some out to let the sand pour."</li>
     </ul>
+    <label>
+      <input type="checkbox" role="switch" checked={edit @turns_itself}/>
+      "Turn over by itself when the sand has run out"
+    </label>
     <shortcuts.Sheet commands={commands}/>
     <footer><button on.click={on.close()}>"Close"</button></footer>
   </dialog.Dialog>

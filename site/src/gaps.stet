@@ -9,6 +9,7 @@ import ./tank { Tank }
 
 const longest_gap_steps = 14_000
 const hand_reach = 16.0
+const most_dry_reviews = 12
 const relief_reach = 70.0
 
 // The places of two bubbles that are next to each other in the row.
@@ -19,12 +20,16 @@ pub fn joints_of(bodies: [Body]) -> List<Joint> {
   List.filled_by(max(order.size - 1, 0), k => Joint { west: order[k], east: order[k + 1] })
 }
 
-// Lets the gaps close that have run dry, and opens one where the load most outweighs the cling.
+// Lets the gaps close that have run dry or clogged, and opens one where the load most outweighs the
+// cling.
 pub fn review_gaps(edit bodies: [Body], tank: Tank, down: Direction, edit dice: Dice) {
   joints = joints_of(bodies)
   excesses = joints.map(joint => excess_load(joint, tank, down))
   for k, joint in joints {
-    if excesses[k] <= 0 { bodies[joint.west].gap_steps = 0 }
+    is_dry = bodies[joint.west].gap_steps > 0 and not is_pouring(joint, tank, down)
+    edit west = bodies[joint.west]
+    west.dry_reviews = if is_dry { west.dry_reviews + 1 } else { 0 }
+    if excesses[k] <= 0 or west.dry_reviews > most_dry_reviews { west.gap_steps = 0 }
   }
 
   close_extra_gap(edit bodies)
@@ -80,6 +85,18 @@ fn distance_to_joint(joint: Joint, bodies: [Body], x: F64, y: F64) -> F64 {
 // A gap eases the strain on the row near it. This runs from 0.0 at a gap to 1.0 far from any.
 fn seclusion(body: Body, open: [Body]) -> F64 {
   min((open.map(other => (other.x - body.x).abs()).min() else relief_reach) / relief_reach, 1.0)
+}
+
+// Whether there's any sand in the water just under a joint.
+fn is_pouring(joint: Joint, tank: Tank, down: Direction) -> Bool {
+  west = tank.bubbles[joint.west]
+  for depth in 16..30 {
+    for x in west.x..west.x + west.radius + 16 {
+      if tank.at(x, west.y + depth * down.dy) is :grain(_) { return true }
+    }
+  }
+
+  false
 }
 
 fn excess_load(joint: Joint, tank: Tank, down: Direction) -> Int {

@@ -14,7 +14,9 @@ pub data Disk { center: Vec2, radius: F32 }
 // `shades` has a shade for each cell. Every grain is either there or among the specks.
 pub data Contents { shades: List<u8>, specks: List<Speck>, disks: List<Disk> }
 
-pub data Snapshot { contents: Contents, fingertip: Vec2?, angle: F64, seconds: F64 }
+pub type Status = falling(percent: Int) | finished
+
+pub data Snapshot { contents: Contents, fingertip: Vec2?, status: Status, angle: F64, seconds: F64 }
 
 pub fn Contents.new(cells: [Cell], loose: [Loose], bodies: [Body]) -> Contents {
   var shades = cells.map(shade_of), specks = List<Speck>()

@@ -6,13 +6,17 @@ import ./grains { Grains }
 import ./gravity { Gravity }
 import ./hand { Hand }
 import ./pose { Pose }
+import ./progress { Progress }
 import ./raft { Raft }
 import ./slope { Slopes }
 import ./snapshot { Contents, Snapshot }
 import ./syringe { BubbleCount, usual_bubbles }
 import ./tank { Tank }
 
-pub const steps_per_second = 60.0
+pub const steps_per_second = 60
+
+// A finished range is left on show for this long before the frame turns itself over.
+const showing_seconds = 25
 
 pub unique type World {
   tank: Tank,
@@ -22,6 +26,8 @@ pub unique type World {
   pose: Pose = Pose(),
   hand: Hand? = none,
   air: BubbleCount = usual_bubbles,
+  progress: Progress = Progress(),
+  turns_itself: Bool = true,
   steps: Int = 0,
 }
 
@@ -33,16 +39,19 @@ export fn World.new(seed: u32) -> World {
   World { tank, grains: Grains(seed), raft }
 }
 
-fn World.seconds(self) -> F64 { F64(@steps) / steps_per_second }
+fn World.seconds(self) -> F64 { F64(@steps) / F64(steps_per_second) }
 
 export fn World.turn_over(edit self, is_clockwise: Bool = true) {
   @pose.turn_over(is_clockwise)
   @grains.pack(@pose.is_upside_down())
+  @progress = Progress()
 }
 
 export fn World.tilt_to(edit self, degrees: Int) { @pose.tilt_to(degrees) }
 
 export fn World.set_air(edit self, bubbles: BubbleCount) { @air = bubbles }
+
+export fn World.set_turns_itself(edit self, turns_itself: Bool) { @turns_itself = turns_itself }
 
 // Puts a fingertip at this place in the frame, or draws it there if it's down already.
 export fn World.touch(edit self, x: F64, y: F64) {
@@ -55,6 +64,7 @@ export fn World.let_go(edit self) {
 }
 
 export fn World.step(edit self) {
+  if @steps % steps_per_second == 0 { @take_stock() }
   @steps += 1
   @pose.step()
   gravity = Gravity(@pose.angle)
@@ -69,10 +79,16 @@ export fn World.step(edit self) {
   @grains.step(edit @tank, edit @current, Slopes(gravity, @raft.line))
 }
 
+fn World.take_stock(edit self) {
+  @progress.measure(@tank, @raft.line, @pose.is_upside_down())
+  if @turns_itself and @progress.still_seconds >= showing_seconds { @turn_over() }
+}
+
 export fn World.snapshot(self) -> Snapshot {
   Snapshot {
     contents: Contents(@tank.cells, @grains.loose, @raft.bodies),
     fingertip: @hand.map(hand => vec2(F32(hand.x), F32(hand.y))),
+    status: if @progress.is_finished() { :finished } else { :falling(@progress.percent) },
     angle: @pose.angle,
     seconds: @seconds(),
   }

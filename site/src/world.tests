@@ -1,7 +1,8 @@
 import math { pi }
-import ./fixtures { run_for }
+import ./fixtures { run_for, tank_with }
 import ./gaps { joints_of }
 import ./grid { height, width }
+import ./sand { Sand }
 
 fn grains_between(world: World, top: Int, bottom: Int) -> Int {
   world.tank.cells[top * width..bottom * width].count(cell => cell is :grain(_))
@@ -124,4 +125,23 @@ test "air that's taken out and put back makes bubbles of the same sizes" {
   world.set_air(30)
   run_for(edit world, 6)
   expect world.tank.bubbles.map(bubble => bubble.radius) == radii
+}
+
+// A world whose sand is all on the floor already.
+fn finished_world() -> World {
+  var tank = tank_with((_, y) => if y >= height - 20 { Sand.quartz } else { none })
+  for bubble in first_row(1, usual_bubbles) { expect tank.blow_in(bubble) }
+  World { tank, grains: Grains(1), raft: Raft(tank.bubbles, first_level, 1) }
+}
+
+test "a finished range is left on show, and then the frame turns itself over if it may" {
+  set_time_limit(120s)
+  may_turn = each(true, false)
+  var world = finished_world()
+  world.set_turns_itself(may_turn)
+  run_for(edit world, 20)
+  expect world.snapshot().status == :finished and not world.pose.is_upside_down()
+  run_for(edit world, 7)
+  expect world.pose.is_upside_down() == may_turn
+  expect (world.snapshot().status == :falling(0)) == may_turn
 }
