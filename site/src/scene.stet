@@ -1,5 +1,6 @@
 // Draws the world: first what's between the panes, and then the room around that.
 import browser
+import gpu
 import graphics { Frame, Sampler, Texture }
 import shading { Camera2d, Vec2, black, transparent }
 import ./bed { draw_heaps, draw_specks, over_heaps }
@@ -29,6 +30,7 @@ fn draw_picture(
   pixel_size: F32,
 ) -> Texture {
   heaps = draw_heaps(edit frame, snapshot.contents.shades, palette)
+  ranges = gpu.Buffer.of(snapshot.ranges)
   (to_light, time) = (camera.frame_direction(to_lamp), F32(snapshot.seconds))
 
   // The picture has a whole number of pixels for each cell, and at least as many as the screen.
@@ -43,7 +45,13 @@ fn draw_picture(
       pass.camera = Camera2d { top_left: Vec2.zero(), size: glass_size }
       pass.fill(pixel => {
         at = pixel.position_2d()
-        over_heaps(sky_color(camera.to_room(at), palette, time), at, heaps, to_light, palette)
+        over_heaps(
+          sky_color(camera.to_room(at), ranges.items(), palette, time),
+          at,
+          heaps,
+          to_light,
+          palette,
+        )
       })
 
       draw_specks(edit pass, snapshot.contents.specks, palette)

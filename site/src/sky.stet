@@ -1,22 +1,57 @@
-// The sky that shows through the water.
-import shading { Rgb, Vec2, exp, noise, smoothstep, vec2 }
+// The sky that shows through the water, and the far ranges in it.
+import shading { Rgb, Vec2, exp, floor, fract, mix, modulo, noise, smoothstep, vec2 }
+import ./grid { height, width }
 import ./palette { Palette }
+import ./ranges { range_count }
+
+const sun_at = vec2(118, -22)
 
 // `at` is in cells from the middle of the frame, and stays upright however the frame is turned.
-pub fn sky_color(at: Vec2, palette: Palette, time: F32) -> Rgb {
+pub fn sky_color(at: Vec2, ranges: [F32], palette: Palette, time: F32) -> Rgb {
+  var color = open_sky(at, palette, time)
+  mist = palette.horizon.mix(palette.sun, exp((at - sun_at).length() * -0.012) * 0.6)
+  for which in reverse 0..range_count {
+    // Farther ranges stand higher and fainter, and each one's foot is lost in mist.
+    far = F32(which)
+    depth =
+      at.y - (F32(height) / 2 - skyline(ranges, which, at.x) * (0.9 - far * 0.1) + 4 - far * 27)
+    rock = palette.zenith.mix(palette.haze, 0.35).mix(mist, 0.16 + far * 0.24)
+    swirl = noise(vec2(at.x * 0.015 + time * 0.05, at.y * 0.06 + far))
+    fog = smoothstep(85, 175, at.y + far * 36 + swirl * 24)
+    color = color.mix(rock.mix(mist, fog * (0.3 + far * 0.2)), smoothstep(-0.5, 0.5, depth))
+  }
+
+  color
+}
+
+// A tilted frame shows more than a range's width, so it's mirrored beyond each end.
+fn skyline(ranges: [F32], which: Int, x: F32) -> F32 {
+  last = F32(width - 2)
+  along = last - (modulo(x + last / 2, last * 2) - last).abs()
+  at = which *% width +% along.to_int_clamped(0, width - 2)
+  mix(ranges.get(at) else 0, ranges.get(at +% 1) else 0, fract(along))
+}
+
+fn open_sky(at: Vec2, palette: Palette, time: F32) -> Rgb {
   air = palette.zenith
-    .mix(palette.haze, smoothstep(-190, 10, at.y))
-    .mix(palette.horizon, smoothstep(-30, 130, at.y))
-  from_sun = (at - vec2(118, 8)).length()
-  disk = smoothstep(25, 24.2, from_sun) * (0.86 + clouds(at * 0.09) * 0.25)
-  lit = (air + palette.sun * (exp(from_sun * -0.022) * 0.4)).mix(palette.sun * 1.05, disk * 0.9)
+    .mix(palette.haze, smoothstep(-200, -20, at.y))
+    .mix(palette.horizon, smoothstep(-70, 70, at.y))
+  from_sun = (at - sun_at).length()
+  face = palette.sun * (1.12 - clouds(at * 0.11) * 0.16)
+  lit = (air + palette.sun * (exp(from_sun * -0.025) * 0.35)).mix(
+    face,
+    smoothstep(23, 22.3, from_sun),
+  )
 
   // Long thin clouds drift by, and catch the light near the sun.
   wisps =
-    smoothstep(0.5, 0.85, clouds(vec2((at.x + time * 1.2) * 0.006, at.y * 0.04 + at.x * 0.003)))
-  lit.mix(palette.horizon.mix(palette.sun, exp(from_sun * -0.008)) * 0.85, wisps * 0.33)
+    smoothstep(0.5, 0.9, clouds(vec2((at.x + time * 1.2) * 0.006, at.y * 0.045 + at.x * 0.003)))
+  lit.mix(palette.horizon.mix(palette.sun, exp(from_sun * -0.008)) * 0.85, wisps * 0.3)
 }
 
 fn clouds(at: Vec2) -> F32 {
-  noise(at) * 0.55 + noise(at * 2.3 + 7) * 0.28 + noise(at * 5.1 + 3) * 0.17
+  noise(at) * 0.5
+    + noise(at * 2.3 + 7) * 0.27
+    + noise(at * 5.1 + 3) * 0.15
+    + noise(at * 11.3) * 0.08
 }

@@ -16,7 +16,14 @@ pub data Contents { shades: List<u8>, specks: List<Speck>, disks: List<Disk> }
 
 pub type Status = falling(percent: Int) | finished
 
-pub data Snapshot { contents: Contents, fingertip: Vec2?, status: Status, angle: F64, seconds: F64 }
+pub data Snapshot {
+  contents: Contents,
+  ranges: List<F32>,
+  fingertip: Vec2?,
+  status: Status,
+  angle: F64,
+  seconds: F64,
+}
 
 pub fn Contents.new(cells: [Cell], loose: [Loose], bodies: [Body]) -> Contents {
   var shades = cells.map(shade_of), specks = List<Speck>()

@@ -8,6 +8,7 @@ import ./hand { Hand }
 import ./pose { Pose }
 import ./progress { Progress }
 import ./raft { Raft }
+import ./ranges { Ranges }
 import ./slope { Slopes }
 import ./snapshot { Contents, Snapshot }
 import ./syringe { BubbleCount, usual_bubbles }
@@ -22,6 +23,7 @@ pub unique type World {
   tank: Tank,
   grains: Grains,
   raft: Raft,
+  ranges: Ranges,
   current: Current = Current(),
   pose: Pose = Pose(),
   hand: Hand? = none,
@@ -36,12 +38,13 @@ export fn World.new(seed: u32) -> World {
   var tank = Tank(first_filling(seed, row))
   for bubble in row { _ = tank.blow_in(bubble) }
   raft = Raft(tank.bubbles, first_level, seed +% 1)
-  World { tank, grains: Grains(seed), raft }
+  World { tank, grains: Grains(seed), raft, ranges: Ranges(seed) }
 }
 
 fn World.seconds(self) -> F64 { F64(@steps) / F64(steps_per_second) }
 
 export fn World.turn_over(edit self, is_clockwise: Bool = true) {
+  if @progress.percent >= 50 { @ranges.remember(@tank, @pose.is_upside_down()) }
   @pose.turn_over(is_clockwise)
   @grains.pack(@pose.is_upside_down())
   @progress = Progress()
@@ -67,6 +70,7 @@ export fn World.step(edit self) {
   if @steps % steps_per_second == 0 { @take_stock() }
   @steps += 1
   @pose.step()
+  @ranges.step()
   gravity = Gravity(@pose.angle)
   if edit @hand is some(hand) {
     hand.glide()
@@ -87,6 +91,7 @@ fn World.take_stock(edit self) {
 export fn World.snapshot(self) -> Snapshot {
   Snapshot {
     contents: Contents(@tank.cells, @grains.loose, @raft.bodies),
+    ranges: @ranges.shown,
     fingertip: @hand.map(hand => vec2(F32(hand.x), F32(hand.y))),
     status: if @progress.is_finished() { :finished } else { :falling(@progress.percent) },
     angle: @pose.angle,

@@ -131,7 +131,7 @@ test "air that's taken out and put back makes bubbles of the same sizes" {
 fn finished_world() -> World {
   var tank = tank_with((_, y) => if y >= height - 20 { Sand.quartz } else { none })
   for bubble in first_row(1, usual_bubbles) { expect tank.blow_in(bubble) }
-  World { tank, grains: Grains(1), raft: Raft(tank.bubbles, first_level, 1) }
+  World { tank, grains: Grains(1), raft: Raft(tank.bubbles, first_level, 1), ranges: Ranges(1) }
 }
 
 test "a finished range is left on show, and then the frame turns itself over if it may" {

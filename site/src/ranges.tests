@@ -1,0 +1,14 @@
+import ./fixtures { tank_with }
+import ./sand { Sand }
+
+test "a range is remembered as the viewer saw it, and the others move back" {
+  tank = tank_with((x, y) => if (x < 10 and y < 30) or y >= height - 5 { Sand.iron } else { none })
+  var ranges = Ranges(1)
+  ranges.remember(tank, false)
+  ranges.remember(tank, true)
+  for _ in 0..600 { ranges.step() }
+
+  heights = [0, width - 1, width, 2 * width - 1].map(at => ranges.shown[at].round())
+  expect heights == [0, 30, 5, 5]
+  expect (ranges.shown[2 * width] - Ranges(1).shown[0]).abs() < 0.1
+}
