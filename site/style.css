@@ -20,3 +20,4 @@ main > footer {
 
 .status-line { margin: 0 0 0.6rem; text-align: center; color: var(--muted-foreground); font-size: 0.875rem; }
 .status-line b { color: var(--foreground); font-weight: 500; font-variant-numeric: tabular-nums; }
+.controls select { width: auto; }

@@ -6,7 +6,6 @@ import shading { vec2 }
 import site
 import ./camera { Camera }
 import ./controls { Panel }
-import ./palette
 import ./pointer
 import ./scene
 import ./snapshot { Status }
@@ -18,6 +17,9 @@ const config = site.Config { wasm: ["site/src/world"] }
 // A slow device falls behind, and doesn't try to catch up by more than this many steps in a frame.
 const most_steps_due = 4.25
 const hurried_pace = 3.0
+
+// The streams are already falling in the first picture.
+const head_start = 4 * steps_per_second
 
 var screen: HTMLCanvasElement? = none
 var status = Status.falling(0)
@@ -39,6 +41,9 @@ task find_gpu {
 // The world doesn't live on the GPU, so it only pauses while that's away.
 task play {
   var world = World(seed())
+  for _ in 0..head_start { world.step() }
+
+  var palette = controls.scenery.palette
   var last_frame = await Window.next_frame(), steps_due = 0.25
   loop {
     now = await Window.next_frame()
@@ -56,10 +61,11 @@ task play {
 
     snapshot = world.snapshot()
     @status = snapshot.status
+    palette.fade_to(controls.scenery.palette, F32(min(elapsed * 4.0, 1.0)))
     graphics.resize_to_display(canvas)
     camera = camera_for(canvas, snapshot.angle)
     pointer.look_through(camera)
-    scene.draw(snapshot, camera, palette.dusk, canvas)
+    scene.draw(snapshot, camera, palette, canvas)
   }
 }
 

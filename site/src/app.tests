@@ -1,4 +1,7 @@
 import test_tabs { BrowserTab, TestColor, css, open_blank_tab, open_tab, role, wait }
+import ./grid { height, index, width }
+import ./sand { Sand }
+import ./snapshot { Contents, Snapshot }
 
 with test_tabs
 
@@ -39,12 +42,118 @@ fn is_blue(color: TestColor) -> Bool { color.b > color.r + 25 }
 
 fn is_wood(color: TestColor) -> Bool { 130 > color.r > color.g > color.b > 5 }
 
-test "the first picture is of a sky in a wooden frame" {
+fn brightness(color: TestColor) -> Int { color.r + color.g + color.b }
+
+// A stream may be falling across some of it.
+fn shows_sun(tab: BrowserTab) -> Bool {
+  [390, 406, 422].any(x => brightness(color_at(tab, x, 158)) > 640)
+}
+
+// The same world that the page has when it first draws, to within a few steps.
+fn first_snapshot() -> Snapshot {
+  var world = World(1)
+  for _ in 0..head_start { world.step() }
+  world.snapshot()
+}
+
+// The middle of a patch of one sand, apart from any mica, in the given rows.
+fn patch_of(sand: Sand, snapshot: Snapshot, top: Int, bottom: Int) -> (Int, Int) {
+  shades = snapshot.contents.shades
+  for y in top..bottom {
+    for x in 20..width - 20 {
+      rows = [-1, 0, 1].flat_map(dy => shades[index(x - 2, y + dy)..=index(x + 2, y + dy)])
+      if rows.all(shade => shade == Int(sand) + 1 or shade == Int(Sand.mica) + 1) { return (x, y) }
+    }
+  }
+
+  panic("there's no patch of {sand.name}")
+}
+
+fn color_of(tab: BrowserTab, sand: Sand, snapshot: Snapshot, top: Int, bottom: Int) -> TestColor {
+  (x, y) = patch_of(sand, snapshot, top, bottom)
+  color_at(tab, x, y)
+}
+
+test "the first picture has a sky, a sun and far ranges, in a wooden frame" {
   set_time_limit(5m)
   tab = open_page()
   draw_after(tab, 0s)
-  expect is_blue(color_at(tab, 60, 140))
+  expect is_blue(color_at(tab, 30, 125))
+  expect shows_sun(tab)
   expect is_wood(color_at(tab, -11, 140)) and is_wood(color_at(tab, 300, 370))
+
+  // The horizon is orange, and the nearest of the far ranges is slate blue.
+  summit = 364 - (first_snapshot().ranges[314] * 0.9).to_int_clamped()
+  expect color_at(tab, 314, 205).r > 200 and color_at(tab, 314, summit + 6).r < 150
+}
+
+test "each sand is drawn where it lies, in its own color" {
+  set_time_limit(5m)
+  (tab, snapshot) = (open_page(), first_snapshot())
+  draw_after(tab, 0s)
+  expect brightness(color_of(tab, :iron, snapshot, 20, 90)) < 130
+  expect brightness(color_of(tab, :iron, snapshot, 300, 355)) < 130
+  expect brightness(color_of(tab, :chalk, snapshot, 20, 355)) > 540
+
+  (garnet, ochre) =
+    (color_of(tab, :garnet, snapshot, 20, 90), color_of(tab, :ochre, snapshot, 20, 90))
+  expect 130 > garnet.r > garnet.b > garnet.g
+  expect ochre.r > 150 > ochre.g > ochre.b
+}
+
+test "each bubble has a glint, and streams fall only from the gaps" {
+  set_time_limit(5m)
+  (tab, contents) = (open_page(), first_snapshot().contents)
+  draw_after(tab, 0s)
+  for disk in contents.disks.filter(disk => disk.radius > 12 and 30 < disk.center.x < 540) {
+    glint = disk.center + vec2(0.26, -0.45) * disk.radius
+    expect color_at(tab, glint.x.to_int_clamped(), glint.y.to_int_clamped()).r > 200
+  }
+
+  columns = List.filled_by(width / 12 - 2, k => 12 + k * 12)
+  streaming = columns.max_by(x => specks_near(contents, x, 6)) else panic("there are no columns")
+  dry = columns.first_where(x => specks_near(contents, x, 20) == 0) else panic("nowhere is dry")
+  expect roughness(tab, streaming) > 150 and roughness(tab, dry) < 30
+}
+
+fn specks_near(contents: Contents, x: Int, reach: F32) -> Int {
+  contents.specks.count(speck => (speck.at.x - F32(x)).abs() < reach and 115 < speck.at.y < 135)
+}
+
+// How much the picture changes from pixel to pixel, along a short line under the bubbles.
+fn roughness(tab: BrowserTab, x: Int) -> Int {
+  levels = List.filled_by(13, k => brightness(color_at(tab, x - 6 + k, 125)))
+  List.filled_by(12, k => (levels[k + 1] - levels[k]).abs()).sum()
+}
+
+test "the page says how much has fallen, and a turn hangs the range from the top" {
+  set_time_limit(5m)
+  tab = open_page()
+  wait(50ms)
+  expect tab.texts(css(".status-line b")) == ["{first_percent()}% has fallen."]
+  tab.click("Turn over")
+  draw_after(tab, 3s)
+
+  // The range still hangs from what's now the top, and the sky is still upright.
+  (x, y) = patch_of(:iron, first_snapshot(), 335, 355)
+  expect brightness(color_at(tab, width - 1 - x, height - 1 - y)) < 130
+  expect shows_sun(tab)
+}
+
+// The share of the sand that's in the lower two thirds.
+fn first_percent() -> Int {
+  contents = first_snapshot().contents
+  below = contents.shades[width * 105..].count(shade => shade > 0) + contents.specks.size
+  below * 100 / (contents.shades.count(shade => shade > 0) + contents.specks.size)
+}
+
+test "the picture comes back after the GPU is lost" {
+  set_time_limit(5m)
+  tab = open_page()
+  wait(50ms)
+  tab.lose_gpu(missing_for: 1s)
+  draw_after(tab, 3s)
+  expect is_wood(color_at(tab, -11, 140)) and shows_sun(tab)
 }
 
 test "tilting the frame lowers one end" {
@@ -88,6 +197,15 @@ test "dragging the frame tilts it" {
   point_at(tab, 586, 233)
   tab.pointer_up()
   expect tab.value("Tilt") == "10"
+}
+
+test "other colors fade in for the sand and the sky" {
+  set_time_limit(5m)
+  tab = open_page()
+  tab.type("Colors", "Glacier")
+  draw_after(tab, 2s)
+  expect is_blue(color_of(tab, :garnet, first_snapshot(), 20, 90))
+  expect color_at(tab, 314, 205).g > color_at(tab, 314, 205).r
 }
 
 test "the help lists the keys" {

@@ -3,11 +3,21 @@ import browser
 import icons { Icon }
 import widgets/dialog
 import widgets/shortcuts { Command }
+import ./palette { Scenery }
 import ./pose { steepest_degrees }
 import ./snapshot { Status }
 import ./syringe { BubbleCount, fewest_bubbles, most_bubbles, usual_bubbles }
 
-type Action = turn_over | tilt_left | tilt_right | level | more_air | less_air | hurry | help
+type Action =
+  | turn_over
+  | tilt_left
+  | tilt_right
+  | level
+  | more_air
+  | less_air
+  | recolor
+  | hurry
+  | help
 
 const commands: List<Command<Action>> = [
   Command { id: :turn_over, label: "Turn the frame over", keys: "t" },
@@ -16,6 +26,7 @@ const commands: List<Command<Action>> = [
   Command { id: :level, label: "Stand it level", keys: "0" },
   Command { id: :more_air, label: "Add a bubble", keys: "plus" },
   Command { id: :less_air, label: "Take a bubble out", keys: "-" },
+  Command { id: :recolor, label: "Change the colors", keys: "c" },
   Command { id: :hurry, label: "Hurry, or stop hurrying", keys: "h" },
   Command { id: :help, label: "Show this help", keys: "?" },
 ]
@@ -23,6 +34,7 @@ const commands: List<Command<Action>> = [
 pub var tilt_degrees = 0
 pub var bubbles: BubbleCount = usual_bubbles
 pub var turns_itself = true
+pub var scenery = Scenery.dusk
 pub var is_hurrying = false
 pub var panel: HTMLElement? = none
 var turns_wanted = 0
@@ -52,6 +64,7 @@ fn perform(action: Action) {
     :level => tilt_to(0)
     :more_air => @bubbles = min(@bubbles + 1, most_bubbles)
     :less_air => @bubbles = max(@bubbles - 1, fewest_bubbles)
+    :recolor => @scenery = Scenery.all[(Int(@scenery) + 1) % Scenery.all.size]
     :hurry => @is_hurrying = not @is_hurrying
     :help => @shows_help = true
   }
@@ -90,6 +103,11 @@ pub view Panel(status: Status) {
         <input type="range" min={fewest_bubbles} max={most_bubbles} value={edit @bubbles}/>
         <span class="reading" aria-hidden="true">"{@bubbles} bubbles"</span>
       </label>
+      <select aria-label="Colors" value={edit @scenery}>
+        for choice in Scenery.all {
+          <option value={choice.name}>{choice.label}</option>
+        }
+      </select>
       <button class="ghost" aria-pressed={@is_hurrying} on.click={perform(:hurry)}>
         <Icon name={icons.fast_forward}/>"Hurry"
       </button>

@@ -20,6 +20,7 @@ const most_loose = 16_000.0
 // A grain leaves a heap at this speed, and then the water slows it to its own.
 const launch_speed = 0.8
 const drag = 0.08
+const flutter = 0.35
 
 // How hard one falling grain pulls on the water.
 const wake = 0.00035
@@ -32,6 +33,7 @@ pub data Loose {
   offset_x: F64 = 0.0,
   offset_y: F64 = 0.0,
   speed: F64 = launch_speed,
+  velocity: Velocity = Velocity { x: 0.0, y: 0.0 },
   airtime: Int = 0,
   rolling: Direction? = none,
 }
@@ -136,16 +138,21 @@ fn Grains.move(
 fn Loose.drift(edit self, sand: Sand, edit current: Current, gravity: Gravity, edit dice: Dice) {
   @airtime += 1
   @speed += (sand.fall_speed - @speed) * drag
-  @offset_x += gravity.x * @speed
-  @offset_y += gravity.y * @speed
+  @velocity = Velocity { x: gravity.x * @speed, y: gravity.y * @speed }
 
   // A grain that's only settling within a heap is out of the current's reach.
-  if @airtime < 6 { return }
-  water = current.at(F64(@x), F64(@y))
-  @offset_x += (water.x + dice.between(-0.35, 0.35) * sand.drift) * sand.drift
-  @offset_y += water.y * sand.drift
-  current.push(F64(@x), F64(@y), Velocity { x: gravity.x * wake, y: gravity.y * wake })
+  if @is_airborne() {
+    water = current.at(F64(@x), F64(@y))
+    @velocity.x += water.x * sand.drift
+    @velocity.y += water.y * sand.drift
+    @offset_x += dice.between(-flutter, flutter) * sand.drift * sand.drift
+    current.push(F64(@x), F64(@y), Velocity { x: gravity.x * wake, y: gravity.y * wake })
+  }
+
+  (@offset_x, @offset_y) = (@offset_x + @velocity.x, @offset_y + @velocity.y)
 }
+
+pub fn Loose.is_airborne(self) -> Bool { @airtime >= 6 }
 
 // Moves the grain into the next cell once its offset has crossed the edge, if there's water there.
 fn Loose.follow_offsets(edit self, edit tank: Tank) {

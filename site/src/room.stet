@@ -67,8 +67,7 @@ fn molding(in_frame: Vec2, beyond: F32, to_light: Vec2) -> Rgb {
   }
 
   facing = outward.dot(to_light)
-  if beyond < 2.2 { return brass * (0.5 - facing * (1.1 - beyond) * 0.35) }
-
+  lip = brass * (0.5 - facing * (1.1 - min(beyond, 2.2)) * 0.25)
   across = (beyond - 2.2) / (border - 2.2) * 2 - 1
   slant = facing * across * across.abs()
   wave = noise(vec2(along * 0.012, beyond * 0.2)) * 5
@@ -76,8 +75,9 @@ fn molding(in_frame: Vec2, beyond: F32, to_light: Vec2) -> Rgb {
     noise(vec2(along * 0.02, beyond * 0.9 + wave)) + noise(vec2(along * 0.3, beyond * 3)) * 0.35
   miter = 0.6 + smoothstep(0, 0.7, (past.x - past.y).abs()) * 0.4
   sheen = exp((slant - 0.4).powi(2) * -22) * 0.028
-  (walnut * ((0.45 + figure * 0.7) * (0.8 + slant * 0.55)) + rgb(1, 0.8, 0.6) * sheen)
+  wood = (walnut * ((0.45 + figure * 0.7) * (0.8 + slant * 0.55)) + rgb(1, 0.8, 0.6) * sheen)
     * (miter * (1 - across.powi(8) * 0.5))
+  lip.mix(wood, smoothstep(1.7, 2.7, beyond))
 }
 
 // The frame shades the edge of the picture, and a window is faintly reflected in the front pane.
@@ -85,5 +85,5 @@ fn glass(at: Vec2, in_frame: Vec2, picture: Texture) -> Rgb {
   shade = 1 - exp(min(beyond_glass(in_frame), 0) * 0.3) * 0.45
   slant = at.x + at.y * 0.6
   glare = smoothstep(-260, -250, slant) * smoothstep(-90, -250, slant) * saturate(0.5 - at.y / 300)
-  picture.sample(in_frame / glass_size).rgb() * shade + white * (glare * 0.018)
+  picture.sample(in_frame / glass_size).rgb() * shade + white * (glare * 0.007)
 }

@@ -3,7 +3,7 @@ import browser
 import gpu
 import graphics { Frame, Sampler, Texture }
 import shading { Camera2d, Vec2, black, transparent }
-import ./bed { draw_heaps, draw_specks, over_heaps }
+import ./bed { draw_heaps, draw_specks, glitter, over_heaps }
 import ./camera { Camera, glass_size }
 import ./foam { draw_bubbles, draw_fingertip }
 import ./grid { height, width }
@@ -29,7 +29,8 @@ fn draw_picture(
   palette: Palette,
   pixel_size: F32,
 ) -> Texture {
-  heaps = draw_heaps(edit frame, snapshot.contents.shades, palette)
+  shades = gpu.Buffer.of(snapshot.contents.shades)
+  heaps = draw_heaps(edit frame, shades, palette)
   ranges = gpu.Buffer.of(snapshot.ranges)
   (to_light, time) = (camera.frame_direction(to_lamp), F32(snapshot.seconds))
 
@@ -45,13 +46,8 @@ fn draw_picture(
       pass.camera = Camera2d { top_left: Vec2.zero(), size: glass_size }
       pass.fill(pixel => {
         at = pixel.position_2d()
-        over_heaps(
-          sky_color(camera.to_room(at), ranges.items(), palette, time),
-          at,
-          heaps,
-          to_light,
-          palette,
-        )
+        sky = sky_color(camera.to_room(at), ranges.items(), palette, time)
+        over_heaps(sky, at, heaps, to_light, palette) + glitter(at, shades.items(), palette, time)
       })
 
       draw_specks(edit pass, snapshot.contents.specks, palette)

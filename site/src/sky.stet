@@ -1,5 +1,7 @@
 // The sky that shows through the water, and the far ranges in it.
-import shading { Rgb, Vec2, exp, floor, fract, mix, modulo, noise, smoothstep, vec2 }
+import shading {
+  Rgb, Vec2, exp, floor, fract, mix, modulo, noise, random, sin, smoothstep, vec2, white,
+}
 import ./grid { height, width }
 import ./palette { Palette }
 import ./ranges { range_count }
@@ -9,7 +11,10 @@ const sun_at = vec2(118, -22)
 // `at` is in cells from the middle of the frame, and stays upright however the frame is turned.
 pub fn sky_color(at: Vec2, ranges: [F32], palette: Palette, time: F32) -> Rgb {
   var color = open_sky(at, palette, time)
-  mist = palette.horizon.mix(palette.sun, exp((at - sun_at).length() * -0.012) * 0.6)
+  mist = palette.horizon.mix(
+    palette.sun,
+    exp((at - sun_at).length() * -0.012) * (0.6 - palette.night * 0.4),
+  )
   for which in reverse 0..range_count {
     // Farther ranges stand higher and fainter, and each one's foot is lost in mist.
     far = F32(which)
@@ -34,11 +39,13 @@ fn skyline(ranges: [F32], which: Int, x: F32) -> F32 {
 
 fn open_sky(at: Vec2, palette: Palette, time: F32) -> Rgb {
   air = palette.zenith
-    .mix(palette.haze, smoothstep(-200, -20, at.y))
-    .mix(palette.horizon, smoothstep(-70, 70, at.y))
+      .mix(palette.haze, smoothstep(-200, -20, at.y))
+      .mix(palette.horizon, smoothstep(-70, 70, at.y))
+    + white * (starlight(at, time) * palette.night * smoothstep(50, -90, at.y))
   from_sun = (at - sun_at).length()
-  face = palette.sun * (1.12 - clouds(at * 0.11) * 0.16)
-  lit = (air + palette.sun * (exp(from_sun * -0.025) * 0.35)).mix(
+  face =
+    palette.sun * (1.12 - smoothstep(0.35, 0.7, clouds(at * 0.11)) * (0.08 + palette.night * 0.4))
+  lit = (air + palette.sun * (exp(from_sun * -0.025) * (0.35 - palette.night * 0.22))).mix(
     face,
     smoothstep(23, 22.3, from_sun),
   )
@@ -46,7 +53,20 @@ fn open_sky(at: Vec2, palette: Palette, time: F32) -> Rgb {
   // Long thin clouds drift by, and catch the light near the sun.
   wisps =
     smoothstep(0.5, 0.9, clouds(vec2((at.x + time * 1.2) * 0.006, at.y * 0.045 + at.x * 0.003)))
-  lit.mix(palette.horizon.mix(palette.sun, exp(from_sun * -0.008)) * 0.85, wisps * 0.3)
+  lit.mix(
+    palette.horizon.mix(palette.sun, exp(from_sun * -0.008)) * 0.85,
+    wisps * (0.3 - palette.night * 0.18),
+  )
+}
+
+// There's one star somewhere in each square of the sky, and most are too faint to see.
+fn starlight(at: Vec2, time: F32) -> F32 {
+  square = (at / 11).map(floor)
+  seed = (square.x * 3 + square.y * 911).to_int_clamped()
+  star = (square + 0.1 + vec2(random(seed), random(seed +% 1)) * 0.8) * 11
+  magnitude = random(seed +% 2)
+  smoothstep(0.8, 0, (at - star).length()) * magnitude.powi(7)
+    * (0.75 + sin(time * 1.7 + magnitude * 400) * 0.25)
 }
 
 fn clouds(at: Vec2) -> F32 {

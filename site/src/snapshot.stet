@@ -4,11 +4,8 @@ import ./body { Body }
 import ./grains { Loose }
 import ./grid { Cell, index }
 
-// A grain that has been falling for this many steps is drawn by itself, and not as part of a heap.
-const airborne_after = 6
-
 // A shade is 0 where there's no sand, and otherwise 1 more than the sand's place in `Sand.all`.
-pub data Speck { at: Vec2, shade: u32 }
+pub data Speck { at: Vec2, velocity: Vec2, shade: u32 }
 pub data Disk { center: Vec2, radius: F32 }
 
 // `shades` has a shade for each cell. Every grain is either there or among the specks.
@@ -29,9 +26,10 @@ pub fn Contents.new(cells: [Cell], loose: [Loose], bodies: [Body]) -> Contents {
   var shades = cells.map(shade_of), specks = List<Speck>()
   for grain in loose {
     at = index(grain.x, grain.y)
-    if grain.airtime < airborne_after or shades[at] == 0 { continue }
+    if not grain.is_airborne() or shades[at] == 0 { continue }
     place = center_of(F64(grain.x) + grain.offset_x, F64(grain.y) + grain.offset_y)
-    specks.push(Speck { at: place, shade: replace(edit shades[at], 0) })
+    velocity = vec2(F32(grain.velocity.x), F32(grain.velocity.y))
+    specks.push(Speck { at: place, velocity, shade: replace(edit shades[at], 0) })
   }
 
   disks =
