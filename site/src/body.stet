@@ -40,9 +40,12 @@ pub fn Body.clearance(self, other: Body) -> F64 {
   @distance_to(other.x, other.y) - @radius - other.radius
 }
 
-// `downward` is 1.0 if y runs down, and -1.0 if the frame is upside down.
-pub fn Body.is_tucked_under(self, other: Body, downward: F64) -> Bool {
-  (@y - other.y) * downward > (@x - other.x).abs() * 0.5 and @clearance(other) < 0.0
+// Whether it's held down by other bubbles, and not by sand: it's either right under one, or nestled
+// between two, with at most a seam of sand between. `downward` is 1.0 if y runs down, and -1.0 if
+// the frame is upside down.
+pub fn Body.is_tucked_under(self, others: [Body], downward: F64) -> Bool {
+  above = others.filter(other => (@y - other.y) * downward > 4.0 and @clearance(other) < 4.0)
+  above.size >= 2 or above.any(other => (@y - other.y).abs() > (@x - other.x).abs() * 1.5)
 }
 
 pub fn Body.age(edit self) {

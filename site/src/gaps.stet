@@ -9,7 +9,7 @@ import ./tank { Tank }
 
 const longest_gap_steps = 14_000
 const hand_reach = 16.0
-const most_dry_reviews = 12
+const most_dry_reviews = 8
 const relief_reach = 70.0
 
 // The places of two bubbles that are next to each other in the row.
@@ -24,17 +24,18 @@ pub fn joints_of(bodies: [Body]) -> List<Joint> {
 // cling.
 pub fn review_gaps(edit bodies: [Body], tank: Tank, down: Direction, edit dice: Dice) {
   joints = joints_of(bodies)
-  excesses = joints.map(joint => excess_load(joint, tank, down))
-  for k, joint in joints {
+  for joint in joints {
     is_dry = bodies[joint.west].gap_steps > 0 and not is_pouring(joint, tank, down)
     edit west = bodies[joint.west]
     west.dry_reviews = if is_dry { west.dry_reviews + 1 } else { 0 }
-    if excesses[k] <= 0 or west.dry_reviews > most_dry_reviews { west.gap_steps = 0 }
+    if west.dry_reviews > most_dry_reviews { west.gap_steps = 0 }
   }
 
   close_extra_gap(edit bodies)
   open = bodies.filter(body => body.gap_steps > 0)
   if open.size >= most_gaps(bodies.size) { return }
+
+  excesses = joints.map(joint => excess_load(joint, tank, down))
 
   // No two films are quite alike, so the most heavily loaded isn't always the first to give.
   var weakest: Int? = none, greatest_strain = 0.0
@@ -45,7 +46,7 @@ pub fn review_gaps(edit bodies: [Body], tank: Tank, down: Direction, edit dice: 
 
   // A heavier load wedges a gap open for longer.
   if weakest is some(k) {
-    steps = F64(min(excesses[k], longest_gap_steps)) * dice.between(0.4, 1.0)
+    steps = F64(min(excesses[k], longest_gap_steps)) * dice.between(0.6, 1.0)
     edit body = bodies[joints[k].west]
     body.gap_steps = 60 + steps.to_int_clamped()
     body.gap_width = 4.2 + dice.roll().powi(2) * 4.5
@@ -87,16 +88,17 @@ fn seclusion(body: Body, open: [Body]) -> F64 {
   min((open.map(other => (other.x - body.x).abs()).min() else relief_reach) / relief_reach, 1.0)
 }
 
-// Whether there's any sand in the water just under a joint.
+// Whether there's more than a trickle of sand in the water just under a joint.
 fn is_pouring(joint: Joint, tank: Tank, down: Direction) -> Bool {
   west = tank.bubbles[joint.west]
+  var grains = 0
   for depth in 16..30 {
     for x in west.x..west.x + west.radius + 16 {
-      if tank.at(x, west.y + depth * down.dy) is :grain(_) { return true }
+      grains += Int(tank.at(x, west.y + depth * down.dy) is :grain(_))
     }
   }
 
-  false
+  grains >= 3
 }
 
 fn excess_load(joint: Joint, tank: Tank, down: Direction) -> Int {

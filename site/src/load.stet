@@ -2,8 +2,8 @@
 import ./bubble { Bubble, cling }
 import ./grid { Cell, Direction, cell_at }
 
-// What presses on the bubbles. `down` is the way that the sand weighs, and `push` is any load from
-// the owner's hand or syringe.
+// What presses on the bubbles. `down` is the way that the sand weighs, and `push` is any other
+// load: a fingertip, the syringe, or the buoyancy of a bubble that's caught out of the row.
 pub data Pressure { down: Direction, push: Size = 0 }
 
 pub fn load_on(one: Bubble, other: Bubble, cells: [Cell], pressure: Pressure) -> Int {

@@ -15,6 +15,7 @@ import ./tank { Tank }
 // Lengths are in cells, and speeds are in cells for each step.
 const rise_speed = 1.1
 const greatest_lag = 4.0
+const strain_per_cell = 100.0
 const resting_overlap = 2.0
 const cling_reach = 6.0
 const cling_speed = 0.06
@@ -44,7 +45,8 @@ pub fn Raft.step(edit self, edit tank: Tank, gravity: Gravity, hand: Hand?) {
 
   @float(gravity)
   joints = joints_of(@bodies)
-  bonds = @strained_bonds(tank, gravity, hand)
+  pressures = @pressures(gravity, hand)
+  bonds = @strained_bonds(tank, pressures)
   for _ in 0..rounds_per_step {
     @line_up(gravity)
     if hand is some(fingertip) {
@@ -59,8 +61,7 @@ pub fn Raft.step(edit self, edit tank: Tank, gravity: Gravity, hand: Hand?) {
 
   for which, edit body in @bodies {
     body.age()
-    pressure = pressure_on(body, gravity, hand)
-    body.lead(which, edit tank, pressure)
+    body.lead(which, edit tank, pressures[which])
   }
 }
 
@@ -70,9 +71,25 @@ pub fn Raft.adjust_air(edit self, edit tank: Tank, wanted: BubbleCount, gravity:
 
 pub fn Raft.open_gap_near(edit self, x: F64, y: F64) { open_by_hand(edit @bodies, x, y) }
 
-fn pressure_on(body: Body, gravity: Gravity, hand: Hand?) -> Pressure {
+// A push on a bubble is passed on to those that it touches.
+fn Raft.pressures(self, gravity: Gravity, hand: Hand?) -> List<Pressure> {
+  pushes = @bodies.map(body => push_on(body, @line, hand))
+  @bodies.map(body => {
+    var push: Size = 0
+    for k, other in @bodies {
+      if pushes[k] > push and body.clearance(other) < 1.0 { push = pushes[k] }
+    }
+
+    Pressure { down: gravity.down, push }
+  })
+}
+
+// A bubble that's caught well out of the row strains to get back, which is what undoes knots.
+fn push_on(body: Body, line: Line, hand: Hand?) -> Size {
+  out_of_line = (body.y - line.y_at(body.x)).abs() - greatest_lag - 1.0
+  strain = (out_of_line * strain_per_cell).to_int_clamped(0, 1000)
   pull = if body.full_radius == 0.0 { suction } else { 0 }
-  Pressure { down: gravity.down, push: (hand?.push_on(body) else 0) + pull }
+  strain + pull + (hand?.push_on(body) else 0)
 }
 
 // The raft rises until about a tenth of its top layer is held back. In a tilted frame, it also
@@ -80,7 +97,7 @@ fn pressure_on(body: Body, gravity: Gravity, hand: Hand?) -> Pressure {
 fn Raft.float(edit self, gravity: Gravity) {
   @line.slope += (gravity.x * gravity.y * -0.25 - @line.slope) * 0.02
   downward = if gravity.y > 0.0 { 1.0 } else { -1.0 }
-  front = @bodies.filter(body => not @bodies.any(other => body.is_tucked_under(other, downward)))
+  front = @bodies.filter(body => not body.is_tucked_under(@bodies, downward))
   lags = front.map(body => (body.y - @line.y_at(body.x)) * downward).sorted()
   free_rise = greatest_lag - lags[lags.size * 9 / 10]
   @line.level -= free_rise.clamp(0.0, gravity.y.abs() * rise_speed) * downward
@@ -117,14 +134,13 @@ fn Raft.hold(edit self, joint: Joint) {
 
 // The pairs that are close to parting, but haven't the load for it. The tank won't let them go, so
 // each has to pull the other along, or both would be stuck.
-fn Raft.strained_bonds(self, tank: Tank, gravity: Gravity, hand: Hand?) -> List<(Int, Int)> {
+fn Raft.strained_bonds(self, tank: Tank, pressures: [Pressure]) -> List<(Int, Int)> {
   var bonds = List<(Int, Int)>()
   for one, bubble in tank.bubbles {
     for other, neighbor in tank.bubbles[..one] {
       is_strained =
         bubble.touches(neighbor) and @bodies[one].clearance(@bodies[other]) > -resting_overlap
-      if not is_strained { continue }
-      if not can_part(bubble, neighbor, tank.cells, pressure_on(@bodies[one], gravity, hand)) {
+      if is_strained and not can_part(bubble, neighbor, tank.cells, pressures[one]) {
         bonds.push((one, other))
       }
     }
