@@ -4,10 +4,10 @@ import gpu
 import graphics
 import shading { vec2 }
 import site
-import ./camera { Camera }
 import ./controls { Panel }
+import ./drawing/camera { Camera }
+import ./drawing/scene
 import ./pointer
-import ./scene
 import ./snapshot { Status }
 import ./world { World, steps_per_second }
 

@@ -1,6 +1,6 @@
 import test_tabs { BrowserTab, TestColor, css, open_blank_tab, open_tab, role, wait }
-import ./grid { height, index, width }
-import ./sand { Sand }
+import ./rules/grid { height, index, width }
+import ./rules/sand { Sand }
 import ./snapshot { Contents, Snapshot }
 
 with test_tabs

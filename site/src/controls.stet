@@ -3,10 +3,10 @@ import browser
 import icons { Icon }
 import widgets/dialog
 import widgets/shortcuts { Command }
-import ./palette { Scenery }
-import ./pose { steepest_degrees }
+import ./drawing/palette { Scenery }
+import ./motion/pose { steepest_degrees }
+import ./motion/syringe { BubbleCount, fewest_bubbles, most_bubbles, usual_bubbles }
 import ./snapshot { Status }
-import ./syringe { BubbleCount, fewest_bubbles, most_bubbles, usual_bubbles }
 
 type Action =
   | turn_over

@@ -1,7 +1,7 @@
 // Helpers that several files of tests share.
-import ./grid { cell_count, width }
-import ./sand { Sand }
-import ./tank { Tank }
+import ./rules/grid { cell_count, width }
+import ./rules/sand { Sand }
+import ./rules/tank { Tank }
 import ./world { World }
 
 pub fn tank_with(sand_at: fn(Int, Int) -> Sand?) -> Tank {

@@ -1,8 +1,8 @@
 // A press on the glass is a fingertip in the water. A drag anywhere else swings the frame.
 import math { pi }
 import shading { Vec2, vec2 }
-import ./camera { Camera, beyond_glass }
 import ./controls
+import ./drawing/camera { Camera, beyond_glass }
 
 // Swinging the frame this far from level turns it over.
 const tipping_degrees = 50

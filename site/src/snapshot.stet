@@ -1,8 +1,8 @@
 // What the world looks like at one moment, in the form that the shaders take.
 import shading { Vec2, vec2 }
-import ./body { Body }
-import ./grains { Loose }
-import ./grid { Cell, index }
+import ./motion/body { Body }
+import ./motion/loose { Loose }
+import ./rules/grid { Cell, index }
 
 // A shade is 0 where there's no sand, and otherwise 1 more than the sand's place in `Sand.all`.
 pub data Speck { at: Vec2, velocity: Vec2, shade: u32 }

@@ -1,18 +1,18 @@
 // The whole ornament, and how it moves on by one step.
 import shading { vec2 }
-import ./current { Current }
-import ./filling { first_filling, first_level, first_row }
-import ./grains { Grains }
-import ./gravity { Gravity }
-import ./hand { Hand }
-import ./pose { Pose }
-import ./progress { Progress }
-import ./raft { Raft }
-import ./ranges { Ranges }
-import ./slope { Slopes }
+import ./motion/current { Current }
+import ./motion/filling { first_filling, first_level, first_row }
+import ./motion/grains { Grains }
+import ./motion/gravity { Gravity }
+import ./motion/hand { Hand }
+import ./motion/pose { Pose }
+import ./motion/progress { Progress }
+import ./motion/raft { Raft }
+import ./motion/ranges { Ranges }
+import ./motion/slope { Slopes }
+import ./motion/syringe { BubbleCount, usual_bubbles }
+import ./rules/tank { Tank }
 import ./snapshot { Contents, Snapshot }
-import ./syringe { BubbleCount, usual_bubbles }
-import ./tank { Tank }
 
 pub const steps_per_second = 60
 

@@ -1,8 +1,8 @@
 import math { pi }
 import ./fixtures { run_for, tank_with }
-import ./gaps { joints_of }
-import ./grid { height, width }
-import ./sand { Sand }
+import ./motion/gaps { joints_of }
+import ./rules/grid { height, width }
+import ./rules/sand { Sand }
 
 fn grains_between(world: World, top: Int, bottom: Int) -> Int {
   world.tank.cells[top * width..bottom * width].count(cell => cell is :grain(_))

@@ -1,5 +1,5 @@
 // Which way things fall, as seen from inside the frame.
-import ./grid { Direction, opposite }
+import ../rules/grid { Direction, opposite }
 
 // `x` and `y` make a vector of length 1. `down` is the grid's direction that's nearest to it, and
 // `left` and `right` lie across that. `lean` is the angle from `down` to the vector, toward

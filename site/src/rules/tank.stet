@@ -2,18 +2,18 @@
 // it through the methods here, so these rules hold whatever they ask for.
 import ./air { is_clear, is_in_bubble, refill }
 import ./bubble { Bubble, cling }
-import ./load { Pressure, can_part, load_on }
 import ./grid { Cell, Direction, cell_at, cell_count, grains_of, index }
+import ./load { Pressure, can_part, load_on }
 import ./sand { Sand }
 
-// `poured` is the cells as they were when the tank was sealed.
+// `amounts` has the number of grains of each sand that were sealed in, and never changes.
 pub type Tank {
   pub readonly cells: List<Cell>,
   pub readonly bubbles: List<Bubble>,
   pub readonly amounts: List<Int>,
 } where cells.size == cell_count
   // Every sand keeps the count that it had when the tank was sealed.
-  claim @amounts.size == 6
+  claim @amounts.size == Sand.all.size
   claim every sand: Sand { grains_of(sand, @cells) == @amounts[Int(sand)] }
   // The bubbles hold air and nothing else, so no grain is ever inside one.
   claim every at in 0..cell_count { (@cells[at] == :air) == is_in_bubble(@bubbles, at) }

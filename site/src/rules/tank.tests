@@ -1,4 +1,4 @@
-import ./fixtures { tank_with }
+import ../fixtures { tank_with }
 import ./grid { width }
 
 test "a grain changes places with the water below it" {

@@ -1,4 +1,4 @@
-import ./fixtures { tank_with }
+import ../fixtures { tank_with }
 import ./sand { Sand }
 
 test "a bubble bears each stack that stands on it, as far as the first water" {

@@ -1,10 +1,10 @@
 // The sand as it lies when the page opens, partway through a fall: a low range on the floor, and
 // the rest in layers on top of the bubbles.
 import shading { noise, vec2 }
-import ./bubble { Bubble, largest_radius, usual_radius }
+import ../rules/bubble { Bubble, largest_radius, usual_radius }
+import ../rules/grid { cell_count, height, width }
+import ../rules/sand { Sand }
 import ./dice { roll_at }
-import ./grid { cell_count, height, width }
-import ./sand { Sand }
 
 // The row that the bubbles' middles are on.
 pub const first_level = 104

@@ -1,5 +1,5 @@
-import ./fixtures { tank_with }
-import ./sand { Sand }
+import ../fixtures { tank_with }
+import ../rules/sand { Sand }
 
 test "the share that has fallen is what lies under the raft, whichever way up it is" {
   tank = tank_with((_, y) => if y < 10 or y >= height - 30 { Sand.ochre } else { none })

@@ -2,9 +2,9 @@
 import gpu
 import graphics { RenderPass }
 import shading { Quad, Rgba, Vec2, saturate, smoothstep, vec2, white }
-import ./hand { fingertip_radius }
+import ../motion/hand { fingertip_radius }
+import ../snapshot { Disk }
 import ./palette { Palette }
-import ./snapshot { Disk }
 
 // `to_light` is a unit vector in the frame's own axes.
 pub fn draw_bubbles(edit pass: RenderPass, bubbles: [Disk], to_light: Vec2, palette: Palette) {

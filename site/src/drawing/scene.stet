@@ -3,14 +3,14 @@ import browser
 import gpu
 import graphics { Frame, Sampler, Texture }
 import shading { Camera2d, Vec2, black, transparent }
+import ../rules/grid { height, width }
+import ../snapshot { Snapshot }
 import ./bed { draw_heaps, draw_specks, glitter, over_heaps }
 import ./camera { Camera, glass_size }
 import ./foam { draw_bubbles, draw_fingertip }
-import ./grid { height, width }
 import ./palette { Palette }
 import ./room { room_color, to_lamp }
 import ./sky { sky_color }
-import ./snapshot { Snapshot }
 
 pub fn draw(snapshot: Snapshot, camera: Camera, palette: Palette, canvas: HTMLCanvasElement) {
   var frame = Frame.new(canvas)

@@ -1,5 +1,5 @@
-import ./fixtures { tank_with }
-import ./sand { Sand }
+import ../fixtures { tank_with }
+import ../rules/sand { Sand }
 
 // A bubble whose top is at y = 48, with a stack on it that's iron below and chalk above.
 fn tank_with_stack(top: Int) -> Tank {

@@ -1,9 +1,9 @@
 // The water that a falling grain displaces has to climb through the sand above it. On its way it
 // wanders from side to side and stirs the grains, so that heavy ones sink and light ones rise. That
 // sorts the sands again at each turn, where they would otherwise mix into one dull color.
+import ../rules/tank { Tank }
 import ./dice { Dice }
 import ./gravity { Gravity }
-import ./tank { Tank }
 
 const wander_chance = 0.9
 const stirred_reach = 5.0

@@ -5,11 +5,11 @@ import shading {
   Quad, Rgb, Rgba, Vec2, black, floor, fract, noise, random, saturate, sin, smoothstep, sqrt,
   transparent, vec2, white,
 }
+import ../rules/grid { height, width }
+import ../rules/sand { Sand }
+import ../snapshot { Speck }
 import ./camera { glass_size }
-import ./grid { height, width }
 import ./palette { Palette }
-import ./sand { Sand }
-import ./snapshot { Speck }
 
 const mica_shade = u8(Int(Sand.mica) + 1)
 const halo_radius: F32 = 5

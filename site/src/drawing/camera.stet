@@ -1,7 +1,7 @@
 // Where the frame is in the window. Places in the room are in cells from the middle of the frame,
 // with y running down. Places in the frame are the tank's own, and turn with it.
 import shading { Camera2d, Vec2, direction, vec2 }
-import ./grid { height, width }
+import ../rules/grid { height, width }
 
 pub const glass_size = vec2(width, height)
 pub const border: F32 = 19

@@ -1,5 +1,5 @@
-import ./fixtures { tank_with }
-import ./sand { Sand }
+import ../fixtures { tank_with }
+import ../rules/sand { Sand }
 
 test "water that's pushed down in one place rises in equal measure on both sides" {
   tank = tank_with((_, _) => none)

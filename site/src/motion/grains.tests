@@ -1,6 +1,7 @@
 import math { pi }
-import ./fixtures { places_of, tank_with }
-import ./line { Line }
+import ../fixtures { places_of, tank_with }
+import ../rules/sand { Sand }
+import ./gravity { Gravity }
 
 fn settle(edit tank: Tank, turn: F64, steps: Int) -> Grains {
   var grains = Grains(1), current = Current()

@@ -1,11 +1,11 @@
 // Chooses where the sand breaks through the row. Any two bubbles could part under a deep load, but
 // each gap squeezes the rest of the row tighter, so only a few are open at once.
+import ../rules/bubble { cling }
+import ../rules/grid { Direction }
+import ../rules/load { Pressure, load_on }
+import ../rules/tank { Tank }
 import ./body { Body }
-import ./bubble { cling }
 import ./dice { Dice }
-import ./grid { Direction }
-import ./load { Pressure, load_on }
-import ./tank { Tank }
 
 const longest_gap_steps = 14_000
 const hand_reach = 16.0
@@ -20,21 +20,27 @@ pub fn joints_of(bodies: [Body]) -> List<Joint> {
   List.filled_by(max(order.size - 1, 0), k => Joint { west: order[k], east: order[k + 1] })
 }
 
-// Lets the gaps close that have run dry or clogged, and opens one where the load most outweighs the
-// cling.
 pub fn review_gaps(edit bodies: [Body], tank: Tank, down: Direction, edit dice: Dice) {
-  joints = joints_of(bodies)
-  for joint in joints {
-    is_dry = bodies[joint.west].gap_steps > 0 and not is_pouring(joint, tank, down)
+  close_dry_gaps(edit bodies, tank, down)
+  close_extra_gap(edit bodies)
+  open_weakest_joint(edit bodies, tank, down, edit dice)
+}
+
+// Only the stream keeps a gap wedged, so it closes soon after that has run out or clogged.
+fn close_dry_gaps(edit bodies: [Body], tank: Tank, down: Direction) {
+  for joint in joints_of(bodies) {
     edit west = bodies[joint.west]
+    is_dry = west.gap_steps > 0 and not is_pouring(joint, tank, down)
     west.dry_reviews = if is_dry { west.dry_reviews + 1 } else { 0 }
     if west.dry_reviews > most_dry_reviews { west.gap_steps = 0 }
   }
+}
 
-  close_extra_gap(edit bodies)
+// If the row has room for another gap, this opens one where the load most outweighs the cling.
+fn open_weakest_joint(edit bodies: [Body], tank: Tank, down: Direction, edit dice: Dice) {
   open = bodies.filter(body => body.gap_steps > 0)
   if open.size >= most_gaps(bodies.size) { return }
-
+  joints = joints_of(bodies)
   excesses = joints.map(joint => excess_load(joint, tank, down))
 
   // No two films are quite alike, so the most heavily loaded isn't always the first to give.

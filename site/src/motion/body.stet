@@ -1,9 +1,9 @@
 // The smooth motion of one bubble. The tank has the bubble in whole cells and has the last word, so
 // a body only ever gets a little ahead of it.
-import ./bubble { Bubble, Column, Radius, Row }
-import ./load { Pressure }
+import ../rules/bubble { Bubble, Column, Radius, Row }
+import ../rules/load { Pressure }
+import ../rules/tank { Tank }
 import ./shove { make_room }
-import ./tank { Tank }
 
 // A bubble steps once its body is this many cells ahead, and the body can't go beyond the leash.
 const lead = 0.6

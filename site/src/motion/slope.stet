@@ -1,11 +1,11 @@
 // How steeply sand can lie. A grain rolls if there's a drop within its reach, so a reach of two
 // cells makes a slope of one in two.
+import ../rules/grid { Direction }
+import ../rules/sand { Sand }
+import ../rules/tank { Tank }
 import ./dice { roll_at }
 import ./gravity { Gravity }
-import ./grid { Direction }
 import ./line { Line }
-import ./sand { Sand }
-import ./tank { Tank }
 
 const longest_reach = 10.0
 

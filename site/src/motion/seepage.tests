@@ -1,5 +1,5 @@
-import ./fixtures { places_of, tank_with }
-import ./sand { Sand }
+import ../fixtures { places_of, tank_with }
+import ../rules/sand { Sand }
 
 fn mean_row(sand: Sand, tank: Tank) -> Int {
   places = places_of(sand, tank)

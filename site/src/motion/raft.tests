@@ -1,7 +1,7 @@
+import ../fixtures { tank_with }
+import ../rules/sand { Sand }
 import ./current { Current }
-import ./fixtures { tank_with }
 import ./grains { Grains }
-import ./sand { Sand }
 import ./slope { Slopes }
 
 // Four bubbles in a ring, with sand shut in between them.

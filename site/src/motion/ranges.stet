@@ -1,7 +1,7 @@
 // The sky remembers the last few ranges that were made, and shows them in the far distance.
 import shading { noise, vec2 }
-import ./grid { height, width }
-import ./tank { Tank }
+import ../rules/grid { height, width }
+import ../rules/tank { Tank }
 
 pub const range_count = 3
 

@@ -1,25 +1,21 @@
 // The row of bubbles. They float up as one raft until the sand holds them down, cling to their
 // neighbors, and are wedged apart here and there by the load.
+import ../rules/bubble { Bubble }
+import ../rules/load { Pressure }
+import ../rules/tank { Tank }
 import ./body { Body }
-import ./bubble { Bubble }
+import ./contact { hold, jostle, keep_inside, strained_bonds, tighten }
 import ./dice { Dice }
-import ./gaps { Joint, joints_of, open_by_hand, review_gaps }
+import ./gaps { joints_of, open_by_hand, review_gaps }
 import ./gravity { Gravity }
-import ./grid { height, width }
 import ./hand { Hand }
 import ./line { Line }
-import ./load { Pressure, can_part }
 import ./syringe { BubbleCount, adjust_air, suction }
-import ./tank { Tank }
 
 // Lengths are in cells, and speeds are in cells for each step.
 const rise_speed = 1.1
 const greatest_lag = 4.0
 const strain_per_cell = 100.0
-const resting_overlap = 2.0
-const cling_reach = 6.0
-const cling_speed = 0.06
-const stiffness = 0.22
 
 // A push travels one bubble along the row in each round.
 const rounds_per_step = 3
@@ -46,17 +42,17 @@ pub fn Raft.step(edit self, edit tank: Tank, gravity: Gravity, hand: Hand?) {
   @float(gravity)
   joints = joints_of(@bodies)
   pressures = @pressures(gravity, hand)
-  bonds = @strained_bonds(tank, pressures)
+  bonds = strained_bonds(@bodies, tank, pressures)
   for _ in 0..rounds_per_step {
     @line_up(gravity)
     if hand is some(fingertip) {
       for edit body in @bodies { fingertip.nudge(edit body) }
     }
 
-    @jostle()
-    for joint in joints { @hold(joint) }
-    for (one, other) in bonds { @tighten(one, other) }
-    @keep_inside()
+    jostle(edit @bodies)
+    for joint in joints { hold(edit @bodies, joint) }
+    for (one, other) in bonds { tighten(edit @bodies, one, other) }
+    keep_inside(edit @bodies)
   }
 
   for which, edit body in @bodies {
@@ -108,65 +104,5 @@ fn Raft.line_up(edit self, gravity: Gravity) {
   for edit body in @bodies {
     body.y += ((@line.y_at(body.x) - body.y) * 0.2).clamp(-0.7, 0.7)
     body.x -= gravity.x * 0.02
-  }
-}
-
-// Bubbles that are squeezed together push each other away.
-fn Raft.jostle(edit self) {
-  for one in 0..@bodies.size {
-    for other in 0..one {
-      squeeze = -resting_overlap - @bodies[one].clearance(@bodies[other])
-      if squeeze > 0.0 { @spread(one, other, squeeze * stiffness) }
-    }
-  }
-}
-
-// Neighbors are wedged apart if sand is pouring between them, and otherwise drawn together.
-fn Raft.hold(edit self, joint: Joint) {
-  clearance = @bodies[joint.west].clearance(@bodies[joint.east])
-  if @bodies[joint.west].gap_steps > 0 {
-    wedge = (@bodies[joint.west].gap_width - clearance).clamp(0.0, 6.0)
-    @spread(joint.west, joint.east, wedge * stiffness)
-  } else if -resting_overlap < clearance < cling_reach {
-    @spread(joint.west, joint.east, -cling_speed)
-  }
-}
-
-// The pairs that are close to parting, but haven't the load for it. The tank won't let them go, so
-// each has to pull the other along, or both would be stuck.
-fn Raft.strained_bonds(self, tank: Tank, pressures: [Pressure]) -> List<(Int, Int)> {
-  var bonds = List<(Int, Int)>()
-  for one, bubble in tank.bubbles {
-    for other, neighbor in tank.bubbles[..one] {
-      is_strained =
-        bubble.touches(neighbor) and @bodies[one].clearance(@bodies[other]) > -resting_overlap
-      if is_strained and not can_part(bubble, neighbor, tank.cells, pressures[one]) {
-        bonds.push((one, other))
-      }
-    }
-  }
-
-  bonds
-}
-
-fn Raft.tighten(edit self, one: Int, other: Int) {
-  stretch = @bodies[one].clearance(@bodies[other]) + resting_overlap
-  if stretch > 0.0 { @spread(one, other, stretch * -0.5) }
-}
-
-fn Raft.spread(edit self, one: Int, other: Int, distance: F64) {
-  (dx, dy) = (@bodies[other].x - @bodies[one].x, @bodies[other].y - @bodies[one].y)
-  share = distance / max((dx * dx + dy * dy).sqrt(), 0.1)
-  @bodies[one].x -= dx * share
-  @bodies[one].y -= dy * share
-  @bodies[other].x += dx * share
-  @bodies[other].y += dy * share
-}
-
-fn Raft.keep_inside(edit self) {
-  for edit body in @bodies {
-    margin = max(body.radius - resting_overlap, 0.0)
-    body.x = body.x.clamp(margin, F64(width - 1) - margin)
-    body.y = body.y.clamp(margin, F64(height - 1) - margin)
   }
 }

@@ -3,8 +3,8 @@
 //
 // They're worked out on a coarse mesh. `spin` is how fast the water turns at each node. `flow` is
 // the stream function: water runs along its contours, and so never piles up or thins out.
-import ./grid { height, width }
-import ./tank { Tank }
+import ../rules/grid { height, width }
+import ../rules/tank { Tank }
 
 const spacing = 12
 const columns = width / spacing + 1

@@ -1,8 +1,8 @@
 // Makes room for a bubble by pushing grains ahead of it. A whole line of grains shifts by one cell,
 // so layers keep their order, and no grain has to cross the bubble.
-import ./bubble { Bubble }
-import ./grid { Direction }
-import ./tank { Tank }
+import ../rules/bubble { Bubble }
+import ../rules/grid { Direction }
+import ../rules/tank { Tank }
 
 // A grain in a corner looks this many cells around it for water.
 const widest_search = 24

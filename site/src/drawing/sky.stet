@@ -2,9 +2,9 @@
 import shading {
   Rgb, Vec2, exp, floor, fract, mix, modulo, noise, random, sin, smoothstep, vec2, white,
 }
-import ./grid { height, width }
+import ../motion/ranges { range_count }
+import ../rules/grid { height, width }
 import ./palette { Palette }
-import ./ranges { range_count }
 
 const sun_at = vec2(118, -22)
 

@@ -1,7 +1,7 @@
 // How far a fall has got, and whether it's over.
-import ./grid { height, width }
+import ../rules/grid { height, width }
+import ../rules/tank { Tank }
 import ./line { Line }
-import ./tank { Tank }
 
 // A last few grains may trickle for a long time, so fewer than this don't count as movement.
 const least_movement = 40

@@ -1,5 +1,5 @@
 // The line that the row of bubbles floats along, which divides the frame into two chambers.
-import ./grid { width }
+import ../rules/grid { width }
 
 // `level` is its y in the middle of the frame.
 pub data Line { level: F64, slope: F64 = 0.0 }

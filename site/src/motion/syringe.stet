@@ -1,13 +1,13 @@
 // Adds air or takes it out, a bubble at a time. More air leaves room for fewer gaps, and less
 // leaves holes in the row.
+import ../rules/bubble { Bubble, Column, Row, usual_radius }
+import ../rules/grid { width }
+import ../rules/load { Pressure }
+import ../rules/tank { Tank }
 import ./body { Body }
-import ./bubble { Bubble, Column, Row, usual_radius }
 import ./gaps { joints_of }
 import ./gravity { Gravity }
-import ./grid { width }
 import ./line { Line }
-import ./load { Pressure }
-import ./tank { Tank }
 
 pub const fewest_bubbles = 22
 pub const usual_bubbles = 30

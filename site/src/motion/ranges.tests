@@ -1,5 +1,5 @@
-import ./fixtures { tank_with }
-import ./sand { Sand }
+import ../fixtures { tank_with }
+import ../rules/sand { Sand }
 
 test "a range is remembered as the viewer saw it, and the others move back" {
   tank = tank_with((x, y) => if (x < 10 and y < 30) or y >= height - 5 { Sand.iron } else { none })

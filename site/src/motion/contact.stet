@@ -1,0 +1,72 @@
+// How bubbles push and pull on each other, and on the frame.
+import ../rules/grid { height, width }
+import ../rules/load { Pressure, can_part }
+import ../rules/tank { Tank }
+import ./body { Body }
+import ./gaps { Joint }
+
+// Lengths are in cells, and speeds are in cells for each round.
+const resting_overlap = 2.0
+const cling_reach = 6.0
+const cling_speed = 0.06
+const stiffness = 0.22
+
+// Bubbles that are squeezed together push each other away.
+pub fn jostle(edit bodies: [Body]) {
+  for one in 0..bodies.size {
+    for other in 0..one {
+      squeeze = -resting_overlap - bodies[one].clearance(bodies[other])
+      if squeeze > 0.0 { spread(edit bodies, one, other, squeeze * stiffness) }
+    }
+  }
+}
+
+// Neighbors are wedged apart if sand is pouring between them, and otherwise drawn together.
+pub fn hold(edit bodies: [Body], joint: Joint) {
+  clearance = bodies[joint.west].clearance(bodies[joint.east])
+  if bodies[joint.west].gap_steps > 0 {
+    wedge = (bodies[joint.west].gap_width - clearance).clamp(0.0, 6.0)
+    spread(edit bodies, joint.west, joint.east, wedge * stiffness)
+  } else if -resting_overlap < clearance < cling_reach {
+    spread(edit bodies, joint.west, joint.east, -cling_speed)
+  }
+}
+
+// The pairs that are close to parting, but haven't the load for it. The tank won't let them go, so
+// each has to pull the other along, or both would be stuck.
+pub fn strained_bonds(bodies: [Body], tank: Tank, pressures: [Pressure]) -> List<(Int, Int)> {
+  var bonds = List<(Int, Int)>()
+  for one, bubble in tank.bubbles {
+    for other, neighbor in tank.bubbles[..one] {
+      is_strained =
+        bubble.touches(neighbor) and bodies[one].clearance(bodies[other]) > -resting_overlap
+      if is_strained and not can_part(bubble, neighbor, tank.cells, pressures[one]) {
+        bonds.push((one, other))
+      }
+    }
+  }
+
+  bonds
+}
+
+pub fn tighten(edit bodies: [Body], one: Int, other: Int) {
+  stretch = bodies[one].clearance(bodies[other]) + resting_overlap
+  if stretch > 0.0 { spread(edit bodies, one, other, stretch * -0.5) }
+}
+
+fn spread(edit bodies: [Body], one: Int, other: Int, distance: F64) {
+  (dx, dy) = (bodies[other].x - bodies[one].x, bodies[other].y - bodies[one].y)
+  share = distance / max((dx * dx + dy * dy).sqrt(), 0.1)
+  bodies[one].x -= dx * share
+  bodies[one].y -= dy * share
+  bodies[other].x += dx * share
+  bodies[other].y += dy * share
+}
+
+pub fn keep_inside(edit bodies: [Body]) {
+  for edit body in bodies {
+    margin = max(body.radius - resting_overlap, 0.0)
+    body.x = body.x.clamp(margin, F64(width - 1) - margin)
+    body.y = body.y.clamp(margin, F64(height - 1) - margin)
+  }
+}
