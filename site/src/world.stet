@@ -85,7 +85,7 @@ export fn World.step(edit self) {
 
 fn World.take_stock(edit self) {
   @progress.measure(@tank, @raft.line, @pose.is_upside_down())
-  if @turns_itself and @progress.still_seconds >= showing_seconds { @turn_over() }
+  if @turns_itself and @hand is none and @progress.still_seconds >= showing_seconds { @turn_over() }
 }
 
 export fn World.snapshot(self) -> Snapshot {

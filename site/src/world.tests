@@ -1,6 +1,7 @@
 import math { pi }
 import ./fixtures { run_for, tank_with }
 import ./motion/gaps { joints_of }
+import ./motion/dice { Dice }
 import ./rules/grid { height, width }
 import ./rules/sand { Sand }
 
@@ -144,4 +145,59 @@ test "a finished range is left on show, and then the frame turns itself over if 
   run_for(edit world, 7)
   expect world.pose.is_upside_down() == may_turn
   expect (world.snapshot().status == :falling(0)) == may_turn
+}
+
+// Counts what would be drawn, and looks at each grain, without any help from the tank's own rules.
+fn expect_rules_hold(world: World, amounts: [Int]) {
+  contents = world.snapshot().contents
+  var counts = List.filled(amounts.size + 1, 0)
+  for shade in contents.shades { counts[shade] += 1 }
+  for speck in contents.specks { counts[speck.shade] += 1 }
+  expect counts[1..] == amounts
+
+  for bubble in world.tank.bubbles {
+    for dy in -bubble.radius..=bubble.radius {
+      for dx in -bubble.radius..=bubble.radius {
+        if dx * dx + dy * dy > bubble.radius * bubble.radius { continue }
+        expect world.tank.at(bubble.x + dx, bubble.y + dy) is :air | :frame
+      }
+    }
+  }
+}
+
+fn meddle(edit world: World, edit dice: Dice) {
+  match dice.between(0.0, 8.0).to_int_clamped() {
+    0 => world.turn_over(is_clockwise: dice.chance(0.5))
+    1 => world.tilt_to(dice.between(-40.0, 40.0).to_int_clamped())
+    2 => world.set_air(dice.between(22.0, 37.0).to_int_clamped(22, 36))
+    3 => world.let_go()
+    4 => world.touch(dice.between(-200.0, 800.0), dice.between(-200.0, 600.0))
+    else => world.touch(dice.between(0.0, 576.0), world.raft.line.level)
+  }
+}
+
+test "rough handling loses no grain, and puts none inside a bubble" {
+  set_time_limit(5m)
+  seed: u32 = each(1, 2)
+  var world = World(seed), dice = Dice(seed)
+  amounts = Sand.all.map(sand => world.tank.cells.count(cell => cell == :grain(sand)))
+  for _ in 0..50 {
+    meddle(edit world, edit dice)
+    for _ in 0..25 { world.step() }
+    expect_rules_hold(world, amounts)
+  }
+}
+
+test "left alone, nearly all the sand falls into peaks, and the bubbles reach the top" {
+  set_time_limit(10m)
+  var world = World(1)
+  world.set_air(25)  // With less air it's over sooner.
+  while not world.progress.is_finished() and world.seconds() < 200.0 { run_for(edit world, 1) }
+
+  expect world.progress.is_finished() and world.progress.percent >= 97
+  expect world.tank.bubbles.all(bubble => bubble.y < 45)
+  world.turn_over()
+  for _ in 0..600 { world.ranges.step() }
+  skyline = world.ranges.shown[..width]
+  expect (skyline.max() else 0) - (skyline.min() else 0) > 30
 }

@@ -16,6 +16,9 @@ pub table Direction | dx: Int | dy: Int {
   east              | 1       | 0
 }
 
+// Each direction leads to the next cell, so a grain can't jump over anything.
+claim every direction: Direction { direction.dx.abs() + direction.dy.abs() == 1 }
+
 pub table opposite(direction: Direction) -> Direction {
   :south => :north
   :west  => :east

@@ -16,6 +16,9 @@ pub fn can_part(one: Bubble, other: Bubble, cells: [Cell], pressure: Pressure) -
 
 // The weight of all the stacks of grains that stand on a bubble.
 pub fn weight_on(bubble: Bubble, cells: [Cell], down: Direction) -> Int {
+  claim result >= 0
+  claim if cells.all(cell => cell is not :grain(_)) { result == 0 }
+
   var total = 0
   for across in -bubble.radius..=bubble.radius {
     var x = bubble.x + across * down.dy, y = bubble.y + across * down.dx

@@ -40,6 +40,7 @@ pub fn Tank.slip(edit self, x: Int, y: Int, toward: Direction) -> Bool {
 
   // The grain and one cell of water change places, so water rises just as far as a grain falls.
   claim if result { @cells[to] == (old @cells)[from] and @cells[from] == :water }
+  claim @cells.count(cell => cell == :water) == (old @cells).count(cell => cell == :water)
   claim every at in 0..cell_count {
     (result and (at == from or at == to)) or @cells[at] == (old @cells)[at]
   }
@@ -91,6 +92,8 @@ pub fn Tank.reshape(edit self, which: Int, next: Bubble, pressure: Pressure) -> 
     identical(self, old self)
   }
 
+  // A bubble can't jump, so it can't get to the other side of a grain without moving it.
+  claim (@bubbles[which].x - was.x).abs() + (@bubbles[which].y - was.y).abs() <= 1
   // Two bubbles part only when the load on them beats their cling.
   claim every k, other in old @bubbles {
     if k != which and was.touches(other) and not @bubbles[which].touches(@bubbles[k]) {
