@@ -3,7 +3,7 @@
 @palette { color: #e0a458; gray: warm }
 
 html, body { height: 100%; overflow: hidden; background: #0c0908; }
-canvas { position: fixed; inset: 0; width: 100%; height: 100%; touch-action: none; }
+canvas { position: fixed; inset: 0; width: 100%; height: 100%; touch-action: none; cursor: pointer; }
 main > [role=alert] { position: fixed; inset: 45% 1rem auto; text-align: center; }
 
 main > footer {
@@ -21,3 +21,6 @@ main > footer {
 .status-line { margin: 0 0 0.6rem; text-align: center; color: var(--muted-foreground); font-size: 0.875rem; }
 .status-line b { color: var(--foreground); font-weight: 500; font-variant-numeric: tabular-nums; }
 .controls select { width: auto; }
+
+/* The line has room to wrap on a phone, so that the frame doesn't move when its words change. */
+@media (max-width: 560px) { .status-line { min-height: 2lh; } }

@@ -199,6 +199,44 @@ test "dragging the frame tilts it" {
   expect tab.value("Tilt") == "10"
 }
 
+fn percent_shown(tab: BrowserTab) -> Int {
+  tab.texts(css(".status-line b"))[0].cut('%').0.to_int() else panic("the page shows no percentage")
+}
+
+test "dragging the frame a long way turns it over, and leaves it level" {
+  set_time_limit(5m)
+  tab = open_page()
+  wait(50ms)
+  before = percent_shown(tab)
+  point_at(tab, 586, 180)
+  tab.pointer_down()
+  point_at(tab, 586, 233)
+  point_at(tab, 300, 370)
+  tab.pointer_up()
+  wait(1500ms)
+  expect tab.value("Tilt") == "0" and (percent_shown(tab) + before - 100).abs() <= 2
+}
+
+test "taking air out lets the sand pour" {
+  set_time_limit(5m)
+  bubbles = each("22", "30")
+  tab = open_page()
+  tab.type("Air", bubbles)
+  wait(7s)
+  expect tab.texts(css(".reading"))[1] == "{bubbles} bubbles"
+  expect (percent_shown(tab) > first_percent() + 6) == (bubbles == "22")
+}
+
+test "hurrying makes the sand fall sooner" {
+  set_time_limit(5m)
+  tab = open_page()
+  tab.set_frame_rate(60)
+  tab.click("Hurry")
+  wait(4s)
+  expect tab.attribute("Hurry", "aria-pressed") == "true"
+  expect percent_shown(tab) >= first_percent() + 4
+}
+
 test "other colors fade in for the sand and the sky" {
   set_time_limit(5m)
   tab = open_page()
