@@ -94,6 +94,7 @@ pub fn Tank.reshape(edit self, which: Int, next: Bubble, pressure: Pressure) -> 
 
   // A bubble can't jump, so it can't get to the other side of a grain without moving it.
   claim (@bubbles[which].x - was.x).abs() + (@bubbles[which].y - was.y).abs() <= 1
+
   // Two bubbles part only when the load on them beats their cling.
   claim every k, other in old @bubbles {
     if k != which and was.touches(other) and not @bubbles[which].touches(@bubbles[k]) {
