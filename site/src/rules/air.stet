@@ -36,8 +36,6 @@ pub fn refill(edit cells: List<Cell>, disk: Bubble, bubbles: [Bubble]) {
 
   left = max(disk.x - disk.radius, 0)
   for y in max(disk.y - disk.radius, 0)..min(disk.y + disk.radius + 1, height) {
-    invariant is_refilled_before(index(0, y), cells, old cells, disk, bubbles)
-
     for x in left..min(disk.x + disk.radius + 1, width) {
       invariant is_refilled_before(index(x, y), cells, old cells, disk, bubbles)
 
