@@ -148,6 +148,38 @@ test "a finished range is left on show, and then the frame turns itself over if 
   expect (world.snapshot().status == :falling(0)) == may_turn
 }
 
+// A world with 2,000 grains of chalk, and this share of them on the floor. The rest are too light
+// to part the bubbles, so they stay on the row for good.
+fn world_stopped_at(percent: Int) -> World {
+  var tank = tank_with((x, y) => {
+    is_above = y < 80 and 38 <= x < 538 and (79 - y) * 500 + x - 38 < (100 - percent) * 20
+    is_below = (height - 1 - y) * width + x < percent * 20
+    if is_above or is_below { Sand.chalk } else { none }
+  })
+
+  for bubble in first_row(1, usual_bubbles) { expect tank.blow_in(bubble) }
+  World { tank, grains: Grains(1), raft: Raft(tank.bubbles, first_level, 1), ranges: Ranges(1) }
+}
+
+test "sand that stops short of 95% isn't finished, and the frame doesn't turn itself over" {
+  set_time_limit(5m)
+  percent = each(50, 94)
+  var world = world_stopped_at(percent)
+  for _ in 0..60 {
+    run_for(edit world, 1)
+    expect world.snapshot().status != :finished and world.pose.half_turns == 0
+  }
+
+  expect world.progress.percent == percent
+}
+
+test "sand that stops at 95% is finished" {
+  set_time_limit(120s)
+  var world = world_stopped_at(95)
+  run_for(edit world, 10)
+  expect world.progress.percent == 95 and world.snapshot().status == :finished
+}
+
 // Counts what would be drawn, and looks at each grain, without any help from the tank's own rules.
 fn expect_rules_hold(world: World, amounts: [Int]) {
   contents = world.snapshot().contents
