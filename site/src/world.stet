@@ -6,7 +6,7 @@ import ./motion/grains { Grains }
 import ./motion/gravity { Gravity }
 import ./motion/hand { Hand }
 import ./motion/pose { Pose }
-import ./motion/progress { Progress }
+import ./motion/progress { Progress, grains_fallen }
 import ./motion/raft { Raft }
 import ./motion/ranges { Ranges }
 import ./motion/slope { Slopes }
@@ -66,7 +66,18 @@ export fn World.let_go(edit self) {
   if @hand.take() is some(hand) { @raft.open_gap_near(hand.x, hand.y) }
 }
 
+// Whether no more than 5% of the sand is still above the bubbles.
+spec fn has_run_out(world: World) -> Bool {
+  total = world.tank.amounts.sum()
+  above = total - grains_fallen(world.tank, world.raft.line, world.pose.is_upside_down())
+  above * 100 <= total * 5
+}
+
 export fn World.step(edit self) {
+  // The frame never turns itself over, and a range never becomes finished, with sand left on top.
+  claim if @pose.half_turns != old @pose.half_turns { has_run_out(old self) }
+  claim if @progress.is_finished() and @progress != old @progress { has_run_out(old self) }
+
   if @steps % steps_per_second == 0 { @take_stock() }
   @steps += 1
   @pose.step()
@@ -89,6 +100,8 @@ fn World.take_stock(edit self) {
 }
 
 export fn World.snapshot(self) -> Snapshot {
+  claim (result.status == :finished) == @progress.is_finished()
+
   Snapshot {
     contents: Contents(@tank.cells, @grains.loose, @raft.bodies),
     ranges: @ranges.shown,

@@ -18,19 +18,24 @@ pub fn Progress.new() -> Progress { Progress {} }
 
 // Call this once a second.
 pub fn Progress.measure(edit self, tank: Tank, raft: Line, is_upside_down: Bool) {
-  var below = 0
-  for y in 0..height {
-    for x in 0..width {
-      if tank.at(x, y) is :grain(_) and raft.is_south(x, y) != is_upside_down { below += 1 }
-    }
-  }
-
+  below = grains_fallen(tank, raft, is_upside_down)
   @percent = below * 100 / max(tank.amounts.sum(), 1)
   if (below - @below).abs() < least_movement {
     @still_seconds += 1
   } else {
     (@below, @still_seconds) = (below, 0)
   }
+}
+
+pub fn grains_fallen(tank: Tank, raft: Line, is_upside_down: Bool) -> Size {
+  var fallen: Size = 0
+  for y in 0..height {
+    for x in 0..width {
+      if tank.at(x, y) is :grain(_) and raft.is_south(x, y) != is_upside_down { fallen += 1 }
+    }
+  }
+
+  fallen
 }
 
 pub fn Progress.is_finished(self) -> Bool { @still_seconds >= 6 }
