@@ -78,6 +78,10 @@ pub view Panel(status: Status) {
           <b>"{percent}% has fallen."</b>
           " Tap the bubbles to start a stream, or drag the frame to tilt it."
         }
+        :held(percent) => {
+          <b>"{percent}% has fallen."</b>
+          " The bubbles are holding the sand. Tap the row, or take some air out."
+        }
         :finished => {
           <b>"The range is finished."</b>
           " Turn it over to make another."

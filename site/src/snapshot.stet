@@ -11,7 +11,7 @@ pub data Disk { center: Vec2, radius: F32 }
 // `shades` has a shade for each cell. Every grain is either there or among the specks.
 pub data Contents { shades: List<u8>, specks: List<Speck>, disks: List<Disk> }
 
-pub type Status = falling(percent: Int) | finished
+pub type Status = falling(percent: Int) | held(percent: Int) | finished
 
 pub data Snapshot {
   contents: Contents,

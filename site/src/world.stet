@@ -12,12 +12,12 @@ import ./motion/ranges { Ranges }
 import ./motion/slope { Slopes }
 import ./motion/syringe { BubbleCount, usual_bubbles }
 import ./rules/tank { Tank }
-import ./snapshot { Contents, Snapshot }
+import ./snapshot { Contents, Snapshot, Status }
 
 pub const steps_per_second = 60
 
 // A finished range is left on show for this long before the frame turns itself over.
-const showing_seconds = 25
+const showing_seconds = 20
 
 pub unique type World {
   tank: Tank,
@@ -96,7 +96,12 @@ export fn World.step(edit self) {
 
 fn World.take_stock(edit self) {
   @progress.measure(@tank, @raft.line, @pose.is_upside_down())
-  if @turns_itself and @hand is none and @progress.still_seconds >= showing_seconds { @turn_over() }
+  if @turns_itself and @hand is none and @progress.finished_seconds >= showing_seconds { @turn_over() }
+}
+
+fn World.status(self) -> Status {
+  if @progress.is_finished() { return :finished }
+  if @progress.is_held() { :held(@progress.percent) } else { :falling(@progress.percent) }
 }
 
 export fn World.snapshot(self) -> Snapshot {
@@ -106,7 +111,7 @@ export fn World.snapshot(self) -> Snapshot {
     contents: Contents(@tank.cells, @grains.loose, @raft.bodies),
     ranges: @ranges.shown,
     fingertip: @hand.map(hand => vec2(F32(hand.x), F32(hand.y))),
-    status: if @progress.is_finished() { :finished } else { :falling(@progress.percent) },
+    status: @status(),
     angle: @pose.angle,
     seconds: @seconds(),
   }

@@ -3,6 +3,7 @@ import shading { fract }
 import ./fixtures { run_for, tank_with }
 import ./motion/gaps { joints_of }
 import ./motion/dice { Dice }
+import ./motion/syringe { fewest_bubbles }
 import ./rules/grid { height, width }
 import ./rules/sand { Sand }
 
@@ -170,7 +171,30 @@ test "sand that stops short of 95% isn't finished, and the frame doesn't turn it
     expect world.snapshot().status != :finished and world.pose.half_turns == 0
   }
 
-  expect world.progress.percent == percent
+  expect world.snapshot().status == :held(percent)
+}
+
+test "the sand is no longer said to be held once it runs again" {
+  set_time_limit(120s)
+  var world = world_stopped_at(50)
+  run_for(edit world, 10)
+  expect world.snapshot().status == :held(50)
+  world.set_air(fewest_bubbles)
+  run_for(edit world, 5)
+  expect world.snapshot().status is :falling(51..=100)
+}
+
+test "a range that a last trickle finishes, after a long stop, is still left on show" {
+  set_time_limit(120s)
+  var world = world_stopped_at(94)
+  run_for(edit world, 30)
+
+  // Twenty more grains are too few to count as movement.
+  world.tank = world_stopped_at(95).tank
+  for _ in 0..19 { world.take_stock() }
+  expect world.snapshot().status == :finished and world.progress.still_seconds > 40
+  world.take_stock()
+  expect world.pose.is_upside_down()
 }
 
 test "sand that stops at 95% is finished" {

@@ -11,7 +11,22 @@ test "the share that has fallen is what lies under the raft, whichever way up it
   expect progress.percent == 25 and not progress.is_finished()
 
   for _ in 0..6 { progress.measure(tank, Line { level: 100.0 }, true) }
-  expect progress.is_finished()
+  expect progress.is_held() and not progress.is_finished()
+}
+
+test "a fall is finished after six still seconds, unless even one grain over 5% is left" {
+  above = each(0, 50, 51)
+  tank = tank_with((x, y) => {
+    is_above = y == 0 and x < above
+    is_below = y >= height - 2 and (height - 1 - y) * 500 + x < 1000 - above and x < 500
+    if is_above or is_below { Sand.ochre } else { none }
+  })
+
+  var progress = Progress()
+  for _ in 0..6 { progress.measure(tank, Line { level: 100.0 }, false) }
+  expect not progress.is_finished() and not progress.is_held()
+  progress.measure(tank, Line { level: 100.0 }, false)
+  expect progress.is_finished() == (above <= 50) and progress.is_held() == (above > 50)
 }
 
 test "sand that lies on a bubble hasn't fallen, even if the bubble hangs below the row" {
