@@ -96,7 +96,9 @@ export fn World.step(edit self) {
 
 fn World.take_stock(edit self) {
   @progress.measure(@tank, @raft.line, @pose.is_upside_down())
-  if @turns_itself and @hand is none and @progress.finished_seconds >= showing_seconds { @turn_over() }
+  if @turns_itself and @hand is none and @progress.finished_seconds >= showing_seconds {
+    @turn_over()
+  }
 }
 
 fn World.status(self) -> Status {

@@ -279,3 +279,24 @@ test "bubbles and falling grains are drawn where the tank has them" {
 
   expect misplaced == 0
 }
+
+// The world as the page first shows it, four seconds into a fall.
+fn opened(seed: u32) -> World {
+  var world = World(seed)
+  run_for(edit world, 4)
+  world
+}
+
+test "a full frame of air at a tilt neither gives up nor turns over" {
+  set_time_limit(10m)
+  var world = opened(8), percents = List<Int>()
+  world.set_air(36)
+  world.tilt_to(10)
+  for _ in 0..=120 {
+    percents.push(world.progress.percent)
+    run_for(edit world, 1)
+    expect world.snapshot().status != :finished and world.pose.half_turns == 0
+  }
+
+  expect percents[120] > percents[15]
+}
