@@ -300,3 +300,56 @@ test "a full frame of air at a tilt neither gives up nor turns over" {
 
   expect percents[120] > percents[15]
 }
+
+// Leaves a world alone until its range is finished, and returns the seconds of its longest pause.
+fn let_fall(edit world: World) -> Int {
+  (start, half_turns) = (world.seconds(), world.pose.half_turns)
+  var longest_pause = 0
+  while world.snapshot().status != :finished {
+    run_for(edit world, 1)
+    expect world.seconds() - start < 30.0 * 60.0 and world.pose.half_turns == half_turns
+    longest_pause = max(longest_pause, world.progress.still_seconds)
+  }
+
+  expect grains_on_the_floor(world) * 100 >= world.tank.amounts.sum() * 95
+  longest_pause
+}
+
+// Counts the grains that are nearer the floor than any bubble is, or that lie in a heap on it.
+fn grains_on_the_floor(world: World) -> Int {
+  (floor, up) = if world.pose.is_upside_down() { (0, 1) } else { (height - 1, -1) }
+  lowest = world.tank.bubbles.map(bubble => (bubble.y - floor).abs()).min() else height
+  var grains = 0
+  for x in 0..width {
+    for k in 0..height {
+      if world.tank.at(x, floor + up * k) is :grain(_) { grains += 1 } else if k >= lowest { break }
+    }
+  }
+
+  grains
+}
+
+// The last of the sand is the hardest to let through, so the rest is poured out quickly.
+test "at any air and tilt, and either way up, a stop is only a pause and the fall ends" {
+  set_time_limit(20m)
+  (seed, air, tilt, is_turned) = each(
+    (342, 36, 25, false),
+    (490, 36, 0, false),
+    (1, 36, -25, true),
+    (2, 33, -10, false),
+    (3, 30, 25, true),
+    (4, 22, -25, false),
+  )
+
+  var world = opened(u32(seed))
+  world.tilt_to(tilt)
+  world.set_air(fewest_bubbles)
+  if is_turned {
+    world.turn_over()
+    run_for(edit world, 5)
+  }
+
+  while world.progress.percent < 84 { world.step() }
+  world.set_air(air)
+  expect let_fall(edit world) < 60
+}
