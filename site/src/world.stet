@@ -89,7 +89,7 @@ export fn World.step(edit self) {
   }
 
   @raft.adjust_air(edit @tank, @air, gravity)
-  @raft.step(edit @tank, gravity, @hand)
+  @raft.step(edit @tank, gravity, @hand, is_held: @progress.is_held())
   @current.step(@tank, @seconds())
   @grains.step(edit @tank, edit @current, Slopes(gravity, @raft.line))
 }

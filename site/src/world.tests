@@ -353,3 +353,25 @@ test "at any air and tilt, and either way up, a stop is only a pause and the fal
   world.set_air(air)
   expect let_fall(edit world) < 60
 }
+
+test "with the most air, a whole fall ends within half an hour, and isn't finished early" {
+  set_time_limit(20m)
+  var world = opened(5)
+  world.set_air(36)
+  _ = let_fall(edit world)
+
+  // That's much slower than the usual fall.
+  expect world.seconds() > 8.0 * 60.0
+}
+
+test "the usual fall takes three to five minutes, is left on show, and is then turned over" {
+  set_time_limit(10m)
+  var world = opened(1)
+  start = world.seconds()
+  expect let_fall(edit world) == 6
+  expect 180.0 <= world.seconds() - start <= 300.0
+  run_for(edit world, 18)
+  expect world.snapshot().status == :finished and world.pose.half_turns == 0
+  run_for(edit world, 1)
+  expect world.pose.half_turns == 1
+}

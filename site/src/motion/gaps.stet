@@ -20,10 +20,10 @@ pub fn joints_of(bodies: [Body]) -> List<Joint> {
   List.filled_by(max(order.size - 1, 0), k => Joint { west: order[k], east: order[k + 1] })
 }
 
-pub fn review_gaps(edit bodies: [Body], tank: Tank, down: Direction, edit dice: Dice) {
+pub fn review_gaps(edit bodies: [Body], tank: Tank, down: Direction, is_held: Bool, edit dice: Dice) {
   close_dry_gaps(edit bodies, tank, down)
   close_extra_gap(edit bodies)
-  open_weakest_joint(edit bodies, tank, down, edit dice)
+  open_weakest_joint(edit bodies, tank, down, is_held, edit dice)
 }
 
 // Only the stream keeps a gap wedged, so it closes soon after that has run out or clogged.
@@ -37,7 +37,9 @@ fn close_dry_gaps(edit bodies: [Body], tank: Tank, down: Direction) {
 }
 
 // If the row has room for another gap, this opens one where the load most outweighs the cling.
-fn open_weakest_joint(edit bodies: [Body], tank: Tank, down: Direction, edit dice: Dice) {
+// But that joint may be in a knot that can't open. So once the sand `is_held`, every joint whose
+// load beats its cling has the same chance.
+fn open_weakest_joint(edit bodies: [Body], tank: Tank, down: Direction, is_held: Bool, edit dice: Dice) {
   open = bodies.filter(body => body.gap_steps > 0)
   if open.size >= most_gaps(bodies.size) { return }
   joints = joints_of(bodies)
@@ -46,7 +48,8 @@ fn open_weakest_joint(edit bodies: [Body], tank: Tank, down: Direction, edit dic
   // No two films are quite alike, so the most heavily loaded isn't always the first to give.
   var weakest: Int? = none, greatest_strain = 0.0
   for k, joint in joints {
-    strain = F64(excesses[k]) * dice.between(0.5, 1.0) * seclusion(bodies[joint.west], open)
+    excess = if is_held { min(excesses[k], 1) } else { excesses[k] }
+    strain = F64(excess) * dice.between(0.5, 1.0) * seclusion(bodies[joint.west], open)
     if strain > greatest_strain { (weakest, greatest_strain) = (k, strain) }
   }
 
@@ -94,13 +97,15 @@ fn seclusion(body: Body, open: [Body]) -> F64 {
   min((open.map(other => (other.x - body.x).abs()).min() else relief_reach) / relief_reach, 1.0)
 }
 
-// Whether there's more than a trickle of sand in the water just under a joint.
+// Whether more than a trickle of sand is sinking just under a joint. Sand that's caught there, on
+// other bubbles, doesn't count.
 fn is_pouring(joint: Joint, tank: Tank, down: Direction) -> Bool {
   west = tank.bubbles[joint.west]
   var grains = 0
   for depth in 16..30 {
     for x in west.x..west.x + west.radius + 16 {
-      grains += Int(tank.at(x, west.y + depth * down.dy) is :grain(_))
+      y = west.y + depth * down.dy
+      grains += Int(tank.at(x, y) is :grain(_) and tank.at(x + down.dx, y + down.dy) == :water)
     }
   }
 

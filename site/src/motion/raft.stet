@@ -33,10 +33,11 @@ pub fn Raft.new(bubbles: [Bubble], level: Int, seed: u32) -> Raft {
   Raft { bodies: bubbles.map(Body.of), line: Line { level: F64(level) }, dice: Dice(seed) }
 }
 
-pub fn Raft.step(edit self, edit tank: Tank, gravity: Gravity, hand: Hand?) {
+// `is_held` says that the sand has stopped short of the end of its fall.
+pub fn Raft.step(edit self, edit tank: Tank, gravity: Gravity, hand: Hand?, is_held: Bool = false) {
   @steps += 1
   if @steps % steps_between_reviews == 0 {
-    review_gaps(edit @bodies, tank, gravity.down, edit @dice)
+    review_gaps(edit @bodies, tank, gravity.down, is_held, edit @dice)
   }
 
   @float(gravity)
