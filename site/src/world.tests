@@ -4,6 +4,7 @@ import ./fixtures { run_for, tank_with }
 import ./motion/gaps { joints_of }
 import ./motion/dice { Dice }
 import ./motion/syringe { fewest_bubbles }
+import ./rules/bubble { usual_radius }
 import ./rules/grid { height, width }
 import ./rules/sand { Sand }
 
@@ -374,4 +375,40 @@ test "the usual fall takes three to five minutes, is left on show, and is then t
   expect world.snapshot().status == :finished and world.pose.half_turns == 0
   run_for(edit world, 1)
   expect world.pose.half_turns == 1
+}
+
+// Moves the slider, and looks at the bubbles that would be drawn 15 seconds later.
+fn expect_air_arrives(edit world: World, bubbles: BubbleCount) {
+  world.set_air(bubbles)
+  run_for(edit world, 15)
+  radii = List.filled_by(bubbles, k => Int(usual_radius(k)))
+  disks = world.snapshot().contents.disks
+  expect world.tank.bubbles.map(bubble => bubble.radius) == radii
+  expect disks.map(disk => disk.radius.to_int_clamped()) == radii
+}
+
+test "air that's added at once arrives" {
+  set_time_limit(5m)
+  var world = opened(each(3, 1, 4))
+  expect_air_arrives(edit world, 36)
+}
+
+test "air that's added a minute into a fall arrives, and can be taken out again" {
+  set_time_limit(5m)
+  var world = opened(3)
+  run_for(edit world, 60)
+  expect_air_arrives(edit world, 36)
+  expect_air_arrives(edit world, 22)
+}
+
+test "air that's added while a tilted frame swings over arrives, and no grain is lost" {
+  set_time_limit(5m)
+  var world = opened(2)
+  amounts = Sand.all.map(sand => world.tank.cells.count(cell => cell == :grain(sand)))
+  world.tilt_to(-25)
+  run_for(edit world, 2)
+  world.turn_over()
+  for _ in 0..each(1, 30) { world.step() }
+  expect_air_arrives(edit world, 36)
+  expect_rules_hold(world, amounts)
 }
