@@ -3,7 +3,7 @@ import shading { fract }
 import ./fixtures { run_for, tank_with }
 import ./motion/gaps { joints_of }
 import ./motion/dice { Dice }
-import ./motion/syringe { fewest_bubbles }
+import ./motion/syringe { fewest_bubbles, most_bubbles }
 import ./rules/bubble { usual_radius }
 import ./rules/grid { height, width }
 import ./rules/sand { Sand }
@@ -411,4 +411,22 @@ test "air that's added while a tilted frame swings over arrives, and no grain is
   for _ in 0..each(1, 30) { world.step() }
   expect_air_arrives(edit world, 36)
   expect_rules_hold(world, amounts)
+}
+
+test "whatever has been done to the frame, it gets the air that the slider shows" {
+  set_time_limit(20m)
+  seed: u32 = each(1, 2, 3, 4, 5, 6, 7, 8)
+  var world = World(seed), dice = Dice(seed)
+
+  // With the least air a fall takes about a minute, so this reaches any point of one.
+  world.set_air(fewest_bubbles)
+  run_for(edit world, dice.between(0.0, 70.0).to_int_clamped())
+  for bubbles in [most_bubbles, dice.between(22.0, 37.0).to_int_clamped(22, 36)] {
+    for _ in 0..6 {
+      for _ in 0..dice.between(0.0, 60.0).to_int_clamped() { world.step() }
+      meddle(edit world, edit dice)
+    }
+
+    expect_air_arrives(edit world, bubbles)
+  }
 }
