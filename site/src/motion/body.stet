@@ -9,7 +9,8 @@ import ./shove { make_room }
 const lead = 0.6
 const leash = 0.9
 
-// A bubble swells or shrinks toward its `full_radius`.
+// A bubble swells or shrinks toward its `full_radius`. `swelling_steps` is how long the syringe has
+// been filling it, and is 0 once it's full.
 // `gap_steps` is how much longer sand will wedge open the gap on this bubble's east side, and
 // `gap_width` is how wide it would be if the rest of the row didn't push back.
 pub data Body {
@@ -17,6 +18,7 @@ pub data Body {
   y: F64,
   radius: F64,
   full_radius: F64,
+  swelling_steps: Int = 0,
   gap_steps: Int = 0,
   gap_width: F64 = 0.0,
   dry_reviews: Int = 0,
@@ -50,7 +52,7 @@ pub fn Body.is_tucked_under(self, others: [Body], downward: F64) -> Bool {
 
 pub fn Body.age(edit self) {
   @gap_steps = max(@gap_steps - 1, 0)
-  @radius += (@full_radius - @radius).clamp(-0.4, 0.25)
+  @radius += (@full_radius - @radius).clamp(-0.4, 0.5)
 }
 
 // Brings the tank's bubble along, as far as the tank allows.

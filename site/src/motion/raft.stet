@@ -103,6 +103,7 @@ fn Raft.float(edit self, gravity: Gravity) {
 // Draws each bubble toward the raft's line, and a little toward the frame's higher end.
 fn Raft.line_up(edit self, gravity: Gravity) {
   for edit body in @bodies {
+    if body.swelling_steps > 0 { continue }  // It's still on the syringe.
     body.y += ((@line.y_at(body.x) - body.y) * 0.2).clamp(-0.7, 0.7)
     body.x -= gravity.x * 0.02
   }

@@ -1,6 +1,7 @@
 import ../fixtures { tank_with }
 import ../rules/sand { Sand }
 import ./current { Current }
+import ./filling { first_level, first_row }
 import ./grains { Grains }
 import ./slope { Slopes }
 
@@ -42,4 +43,23 @@ test "bubbles with no load on them rise together, and none lets go" {
   }
 
   expect tank.bubbles.all(bubble => bubble.y < 12)
+}
+
+test "a bubble that can't swell is drawn out, and blown again where it can" {
+  var tank = tank_with((x, y) => if y >= 300 and (x - 300).abs() + (y - 330).abs() > 6 {
+    Sand.iron
+  } else {
+    none
+  })
+
+  for bubble in first_row(1, 29) { expect tank.blow_in(bubble) }
+  expect tank.blow_in(Bubble { x: 300, y: 330, radius: 3 })
+  var raft = Raft(tank.bubbles, first_level, 1)
+  for _ in 0..120 {
+    raft.adjust_air(edit tank, 30, Gravity(0.0))
+    raft.step(edit tank, Gravity(0.0), none)
+  }
+
+  expect tank.bubbles.size == 30 and tank.bubbles[29].radius == 14
+  expect tank.at(300, 330) == :water
 }

@@ -17,7 +17,14 @@ pub type BubbleCount = Int where fewest_bubbles <= it <= most_bubbles
 // The syringe's suction is a greater load than any two bubbles can bear.
 pub const suction = 1000
 
-// Only the newest bubble is ever changed, so the same count always means the same amount of air.
+// The largest bubble fills in under 30 steps, unless sand is shut in against it.
+const most_swelling_steps = 45
+
+// A new bubble is kept this many cells from the others, so that no sand is shut in between them.
+const elbow_room = 10.0
+
+// Only the newest bubble is ever changed, and it's filled before the next is begun, so the same
+// count always means the same amount of air. One that won't fill is drawn out, and blown again.
 pub fn adjust_air(
   edit bodies: List<Body>,
   edit tank: Tank,
@@ -26,7 +33,7 @@ pub fn adjust_air(
   gravity: Gravity,
 ) {
   newest = bodies.size - 1
-  if bodies.size > wanted {
+  if bodies.size > wanted or bodies[newest].swelling_steps > most_swelling_steps {
     bodies[newest].full_radius = 0.0
     if tank.bubbles[newest].radius <= 2
         and tank.draw_out(newest, Pressure { down: gravity.down, push: suction }) {
@@ -37,22 +44,39 @@ pub fn adjust_air(
   }
 
   bodies[newest].full_radius = F64(usual_radius(newest))
-  if bodies.size < wanted and tank.bubbles[newest].radius >= 6 {
-    blow(edit bodies, edit tank, line, gravity)
+  is_full = tank.bubbles[newest].radius == usual_radius(newest)
+  bodies[newest].swelling_steps = if is_full { 0 } else { bodies[newest].swelling_steps + 1 }
+  if bodies.size < wanted and is_full { blow(edit bodies, edit tank, line, gravity) }
+}
+
+// A new bubble is filled in open water, under the row's widest opening that has room for it.
+fn blow(edit bodies: List<Body>, edit tank: Tank, line: Line, gravity: Gravity) {
+  joints = joints_of(bodies).sorted_by(joint => -opening(bodies[joint.west], bodies[joint.east]))
+  for depth in [60.0, 40.0, 25.0] {
+    for joint in joints {
+      x = (bodies[joint.west].x + bodies[joint.east].x) / 2.0
+      y = Row.of((line.y_at(x) + gravity.y * depth).to_int_clamped()) else continue
+      full = Bubble { x: x.to_int_clamped(0, width - 1), y, radius: usual_radius(bodies.size) }
+      if has_room(full, bodies, tank) and tank.blow_in(Bubble { ..full, radius: 1 }) {
+        bodies.push(Body { ..Body.of(full), radius: 1.0 })
+        return
+      }
+    }
   }
 }
 
-// A new bubble starts in open water under the row's widest opening, and swells as it rises.
-fn blow(edit bodies: List<Body>, edit tank: Tank, line: Line, gravity: Gravity) {
-  widest =
-    joints_of(bodies).max_by(joint => bodies[joint.west].clearance(bodies[joint.east])) else return
-  x = (bodies[widest.west].x + bodies[widest.east].x) / 2.0
-  for depth in [60.0, 40.0, 25.0, 12.0] {
-    y = Row.of((line.y_at(x) + gravity.y * depth).to_int_clamped()) else continue
-    bubble = Bubble { x: x.to_int_clamped(0, width - 1), y, radius: 1 }
-    if tank.blow_in(bubble) {
-      bodies.push(Body { ..Body.of(bubble), full_radius: F64(usual_radius(bodies.size)) })
-      return
+// This is measured along the row, so a bubble that's rising toward an opening already fills it.
+fn opening(west: Body, east: Body) -> F64 { east.x - east.radius - west.x - west.radius }
+
+// A swelling bubble can push falling grains aside, so its place only has to be mostly water.
+fn has_room(bubble: Bubble, bodies: [Body], tank: Tank) -> Bool {
+  if bodies.any(other => other.clearance(Body.of(bubble)) < elbow_room) { return false }
+  var water = 0
+  for y in bubble.y - bubble.radius..=bubble.y + bubble.radius {
+    for x in bubble.x - bubble.radius..=bubble.x + bubble.radius {
+      water += Int(tank.at(x, y) == :water)
     }
   }
+
+  water * 5 >= (2 * bubble.radius + 1).pow(2) * 4
 }
