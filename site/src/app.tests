@@ -1,4 +1,4 @@
-import test_tabs { BrowserTab, TestColor, css, open_blank_tab, open_tab, role, wait }
+import test_tabs { BrowserTab, TestColor, becomes_true, css, open_blank_tab, open_tab, role, wait }
 import ./rules/grid { height, index, width }
 import ./rules/sand { Sand }
 import ./snapshot { Contents, Snapshot }
@@ -9,13 +9,13 @@ with test_tabs
 const window_width = 638
 const window_height = 600
 
-fn open_page() -> BrowserTab {
+fn open_page(seed: Int = 1) -> BrowserTab {
   tab = open_blank_tab()
   tab.add_gpu()
   tab.resize(window_width, window_height)
   tab.set_frame_rate(20)
   tab.set_gpu_drawing(false)
-  tab.visit("/?seed=1")
+  tab.visit("/?seed={seed}")
   tab
 }
 
@@ -225,6 +225,18 @@ test "taking air out lets the sand pour" {
   wait(7s)
   expect tab.texts(css(".reading"))[1] == "{bubbles} bubbles"
   expect (percent_shown(tab) > first_percent() + 6) == (bubbles == "22")
+}
+
+// With the most air, this seed's sand happens to pause early on.
+test "the page says when the bubbles are holding the sand, until it runs again" {
+  set_time_limit(5m)
+  (tab, line) = (open_page(seed: 16), css(".status-line"))
+  tab.type("Air", "36")
+  expect becomes_true(20s, () => tab.has_text(line, "holding"))
+  expect tab.texts(line)
+    == ["31% has fallen. The bubbles are holding the sand. Tap the row, or take some air out."]
+  expect becomes_true(10s, () => tab.has_text(line, "Tap the bubbles to start a stream"))
+  expect not tab.has_text(line, "holding")
 }
 
 test "hurrying makes the sand fall sooner" {
