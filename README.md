@@ -1,8 +1,8 @@
 # Sand Falling Through Bubbles
 
-A sand picture on a desk, drawn in the browser by WebGPU. Six sands, some water and a little air are sealed between two panes. A row of bubbles holds the sand up and lets thin streams through. Dark grains drop straight and pale ones drift on the currents, so a banded mountain grows under each gap. A fall takes three to five minutes. The frame then turns itself over, and the range that it made joins those in the far distance.
+A sand picture on a desk, drawn in the browser by WebGPU. Six sands, some water and a little air are sealed between two panes. A row of bubbles holds the sand up and lets thin streams through. Dark grains drop straight and pale ones drift on the currents, so a banded mountain grows under each gap. A fall takes three to five minutes at the usual Air of 30. With the least air it takes about one minute, and with the most it takes 10 to 15, or up to 25 at a steep tilt. The frame then turns itself over, and the range that it made joins those in the far distance.
 
-A range is finished once at least 95% of the sand has fallen and it has lain still for six seconds. Sand that lies on a bubble hasn't fallen, even if that bubble hangs below the row. Only a finished range makes the frame turn itself over, after some 20 seconds on show. If the sand stops sooner, the page says that the bubbles are holding it, until it runs again. That's only a pause: left alone, the sand breaks through somewhere else.
+A range is finished once at least 95% of the sand has fallen and it has lain still for six seconds. Sand that lies on a bubble hasn't fallen, even if that bubble hangs below the row. Only a finished range makes the frame turn itself over, after some 20 seconds on show. If the sand stops sooner, the page says that the bubbles are holding it, until it runs again. That's only a pause: left alone, the sand breaks through somewhere else. The rule of cling comes first, though, so sand that's too light to part any two bubbles would stay held. No fall that was tried has left that much so thinly spread.
 
 - **Turn it over,** and the bubbles rise to catch the sand again.
 - **Tilt it,** with the slider or by dragging the wooden frame.
@@ -29,11 +29,15 @@ A push comes from a fingertip, from the syringe, or from the buoyancy of a bubbl
 
 Bubbles are soft, and their disks overlap where they're squeezed together. So the amount of water is exact as grains move, but varies a little as bubbles do, and it changes when air is added or taken out.
 
+One more rule is proved, of each step of the world: **a range never becomes finished, and the frame never turns itself over, while more than 5% of the sand has yet to fall.** Counting the grains that have fallen is only tested.
+
 ## What's only tested
 
 - The adding up of the sand on a bubble, that bubbles which touch leave no crack, and that a row with no load on it stays together.
 - All of the motion: that grains fall the way gravity points, that heavy ones drop straight while light ones drift, the slopes of heaps, the sorting of the sands, and the currents.
-- That the row meters the sand, catches it after a turn and answers to a fingertip and to the air, and that a fall comes to an end.
+- That the row meters the sand, catches it after a turn and answers to a fingertip and to the air.
+- That held sand breaks through, that a fall comes to an end, and that the frame then turns itself over. Tests leave falls alone with little and much air, at several tilts and either way up.
+- That the frame gets the air that the slider shows, even after rough handling.
 - The picture. Tests open the page with a GPU, and look for the sands, streams, bubbles, sky, far ranges, fingertip and frame. They also work the controls and read the status line. The glitter, the stars and the desk have only been looked at.
 
 It has been run only on Chromium's software GPU, so its frame rate on a real one isn't known.
