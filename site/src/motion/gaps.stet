@@ -20,7 +20,13 @@ pub fn joints_of(bodies: [Body]) -> List<Joint> {
   List.filled_by(max(order.size - 1, 0), k => Joint { west: order[k], east: order[k + 1] })
 }
 
-pub fn review_gaps(edit bodies: [Body], tank: Tank, down: Direction, is_held: Bool, edit dice: Dice) {
+pub fn review_gaps(
+  edit bodies: [Body],
+  tank: Tank,
+  down: Direction,
+  is_held: Bool,
+  edit dice: Dice,
+) {
   close_dry_gaps(edit bodies, tank, down)
   close_extra_gap(edit bodies)
   open_weakest_joint(edit bodies, tank, down, is_held, edit dice)
@@ -39,7 +45,13 @@ fn close_dry_gaps(edit bodies: [Body], tank: Tank, down: Direction) {
 // If the row has room for another gap, this opens one where the load most outweighs the cling.
 // But that joint may be in a knot that can't open. So once the sand `is_held`, every joint whose
 // load beats its cling has the same chance.
-fn open_weakest_joint(edit bodies: [Body], tank: Tank, down: Direction, is_held: Bool, edit dice: Dice) {
+fn open_weakest_joint(
+  edit bodies: [Body],
+  tank: Tank,
+  down: Direction,
+  is_held: Bool,
+  edit dice: Dice,
+) {
   open = bodies.filter(body => body.gap_steps > 0)
   if open.size >= most_gaps(bodies.size) { return }
   joints = joints_of(bodies)
