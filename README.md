@@ -2,7 +2,7 @@
 
 A sand picture on a desk, drawn in the browser by WebGPU. Six sands, some water and a little air are sealed between two panes. A row of bubbles holds the sand up and lets thin streams through. Dark grains drop straight and pale ones drift on the currents, so a banded mountain grows under each gap. A fall takes three to five minutes at the usual Air of 30. With the least air it takes about one minute, and with the most it takes 10 to 15, or up to 25 at a steep tilt. The frame then turns itself over, and the range that it made joins those in the far distance.
 
-A range is finished once at least 95% of the sand has fallen and it has lain still for six seconds. Sand that lies on a bubble hasn't fallen, even if that bubble hangs below the row. Only a finished range makes the frame turn itself over, after some 20 seconds on show. If the sand stops sooner, the page says that the bubbles are holding it, until it runs again. That's only a pause: left alone, the sand breaks through somewhere else. The rule of cling comes first, though, so sand that's too light to part any two bubbles would stay held. No fall that was tried has left that much so thinly spread.
+A range is finished once at least 95% of the sand has fallen and it has lain still for six seconds. Sand that lies on a bubble hasn't fallen, even if that bubble hangs below the row. Only a finished range makes the frame turn itself over, after some 20 seconds on show. If the sand stops sooner, the page says that the bubbles are holding it, until it runs again. That's only a pause: left alone, the sand breaks through somewhere else. The rule of cling comes first, though, so sand that's too light to part any two bubbles would stay held. In the falls that were tried, that never happened short of 95%.
 
 - **Turn it over,** and the bubbles rise to catch the sand again.
 - **Tilt it,** with the slider or by dragging the wooden frame.
