@@ -230,11 +230,11 @@ test "taking air out lets the sand pour" {
 // With the most air, this seed's sand happens to pause early on.
 test "the page says when the bubbles are holding the sand, until it runs again" {
   set_time_limit(5m)
-  (tab, line) = (open_page(seed: 16), css(".status-line"))
+  (tab, line) = (open_page(seed: 73), css(".status-line"))
   tab.type("Air", "36")
   expect becomes_true(20s, () => tab.has_text(line, "holding"))
   expect tab.texts(line)
-    == ["31% has fallen. The bubbles are holding the sand. Tap the row, or take some air out."]
+    == ["33% has fallen. The bubbles are holding the sand. Tap the row, or take some air out."]
   expect becomes_true(10s, () => tab.has_text(line, "Tap the bubbles to start a stream"))
   expect not tab.has_text(line, "holding")
 }

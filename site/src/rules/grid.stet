@@ -26,6 +26,31 @@ pub table opposite(direction: Direction) -> Direction {
   :east  => :west
 }
 
+// How high a place is, if this direction is down. Only the difference of two heights has a meaning.
+pub fn height_of(x: Int, y: Int, down: Direction) -> Int {
+  match down {
+    :south => -y
+    :west => x
+    :north => y
+    :east => -x
+  }
+}
+
+// A lane is a line of cells that runs straight down.
+pub fn lane_of(x: Int, y: Int, down: Direction) -> Int {
+  if down is :south | :north { x } else { y }
+}
+
+// The x and y of the place that's at this height in this lane.
+pub fn place_of(lane: Int, level: Int, down: Direction) -> (Int, Int) {
+  match down {
+    :south => (lane, -level)
+    :west => (level, lane)
+    :north => (lane, level)
+    :east => (-level, lane)
+  }
+}
+
 pub fn is_inside(x: Int, y: Int) -> Bool { 0 <= x < width and 0 <= y < height }
 
 // Cells are listed in rows from the top.

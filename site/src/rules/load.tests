@@ -14,7 +14,18 @@ test "a bubble bears each stack that stands on it, as far as the first water" {
 
   bubble = Bubble { x: 50, y: 100, radius: 10 }
   expect tank.blow_in(bubble)
-  expect weight_on(bubble, tank.cells, :south) == 5 * 5 + 3 * 2
-  expect weight_on(bubble, tank.cells, :north) == 2 * 3
-  expect weight_on(bubble, tank.cells, :east) == 10 * 1
+  expect weight_on(bubble, bubble, tank.cells, :south) == 5 * 5 + 3 * 2
+  expect weight_on(bubble, bubble, tank.cells, :north) == 2 * 3
+  expect weight_on(bubble, bubble, tank.cells, :east) == 10 * 1
+}
+
+test "a stack in the crevice between two bubbles counts once" {
+  var tank = tank_with((x, y) => if x == 60 and 66 <= y < 97 { Sand.iron } else { none })
+  (west, east) = (Bubble { x: 50, y: 100, radius: 10 }, Bubble { x: 70, y: 100, radius: 10 })
+  expect tank.blow_in(west) and tank.blow_in(east)
+  expect west.covers(60, 97) and east.covers(60, 97)
+  expect weight_on(west, east, tank.cells, :south) == 31 * 5
+
+  // Counted twice, it would beat their cling of 300.
+  expect not tank.reshape(1, Bubble { ..east, x: 71 }, Pressure { down: :south })
 }
