@@ -1,5 +1,6 @@
 // Helpers that several files of tests share.
-import ./rules/grid { cell_count, width }
+import ./rules/bubble { Bubble }
+import ./rules/grid { Cell, Direction, cell_at, cell_count, width }
 import ./rules/sand { Sand }
 import ./rules/tank { Tank }
 import ./world { World }
@@ -16,6 +17,24 @@ pub fn places_of(sand: Sand, tank: Tank) -> List<(Int, Int)> {
   }
 
   places
+}
+
+// A slow model of the sand on two bubbles. It asks of every grain what it finally rests on.
+pub fn plain_weight_on(one: Bubble, other: Bubble, cells: [Cell], down: Direction) -> Int {
+  var total = 0
+  for at, cell in cells {
+    :grain(sand) = cell else continue
+    var x = at % width, y = at / width
+    while cell_at(cells, x, y) is :grain(_) { (x, y) = (x + down.dx, y + down.dy) }
+    if is_within(one, x, y) or is_within(other, x, y) { total += sand.weight }
+  }
+
+  total
+}
+
+// Whether a place is less than half a cell outside a bubble's radius.
+fn is_within(bubble: Bubble, x: Int, y: Int) -> Bool {
+  F64((x - bubble.x).pow(2) + (y - bubble.y).pow(2)).sqrt() < F64(bubble.radius) + 0.5
 }
 
 pub fn run_for(edit world: World, seconds: Int) {

@@ -1,4 +1,6 @@
-import ../fixtures { tank_with }
+import ../fixtures { plain_weight_on, tank_with }
+import ../motion/dice { roll_at }
+import ./bubble { Radius }
 import ./sand { Sand }
 
 test "a bubble bears each stack that stands on it, as far as the first water" {
@@ -28,4 +30,24 @@ test "a stack in the crevice between two bubbles counts once" {
 
   // Counted twice, it would beat their cling of 300.
   expect not tank.reshape(1, Bubble { ..east, x: 71 }, Pressure { down: :south })
+}
+
+type Nearby = Int where 0 <= it < 40
+data NearbyBubble { x: Nearby, y: Nearby, radius: Radius }
+
+// They're in a corner, so that bubbles are flattened against the frame and stacks reach it.
+test "the weight on two bubbles in porous sand agrees with a slow model" (
+  pair: [NearbyBubble; 2],
+  down: Direction,
+  seed: u8,
+) {
+  bubbles = pair.map(it => Bubble { x: it.x, y: it.y, radius: it.radius })
+  var tank = tank_with((x, y) => {
+    if x >= 70 or y >= 70 or bubbles.any(bubble => bubble.covers(x, y)) { return none }
+    Sand.all.get((roll_at(x, y + 70 * Int(seed)) * 6.3).to_int_clamped())
+  })
+
+  for bubble in bubbles { expect tank.blow_in(bubble) }
+  expect weight_on(bubbles[0], bubbles[1], tank.cells, down)
+    == plain_weight_on(bubbles[0], bubbles[1], tank.cells, down)
 }
