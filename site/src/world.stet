@@ -3,12 +3,14 @@ import shading { vec2 }
 import ./motion/current { Current }
 import ./motion/filling { first_filling, first_level, first_row }
 import ./motion/grains { Grains }
-import ./motion/gravity { Gravity }
+import ./motion/gravity { Gravity, is_down }
 import ./motion/hand { Hand }
+import ./motion/loose { Loose }
 import ./motion/pose { Pose }
 import ./motion/progress { Progress, grains_fallen }
 import ./motion/raft { Raft }
 import ./motion/ranges { Ranges }
+import ./motion/shove { make_room }
 import ./motion/slope { Slopes }
 import ./motion/syringe { BubbleCount, usual_bubbles }
 import ./rules/tank { Tank }
@@ -18,6 +20,12 @@ pub const steps_per_second = 60
 
 // A finished range is left on show for this long before the frame turns itself over.
 const showing_seconds = 20
+
+// Only the turning of the frame decides which way is down.
+claim never uses Tank.turn_to except [World.swing]
+
+// Only a rising current or a bubble's shove can raise a grain through the water.
+claim never uses Tank.lift except [Loose.move, make_room]
 
 pub unique type World {
   tank: Tank,
@@ -78,11 +86,13 @@ export fn World.step(edit self) {
   claim if @pose.half_turns != old @pose.half_turns { has_run_out(old self) }
   claim if @progress.is_finished() and @progress != old @progress { has_run_out(old self) }
 
+  // The tank's down is the true one, for the angle that the frame is drawn at.
+  claim is_down(@tank.down, @pose.angle)
+
   if @steps % steps_per_second == 0 { @take_stock() }
   @steps += 1
-  @pose.step()
   @ranges.step()
-  gravity = Gravity(@pose.angle)
+  gravity = @swing()
   if edit @hand is some(hand) {
     hand.glide()
     hand.stir(edit @current)
@@ -92,6 +102,13 @@ export fn World.step(edit self) {
   @raft.step(edit @tank, gravity, @hand, is_held: @progress.is_held())
   @current.step(@tank, @seconds())
   @grains.step(edit @tank, edit @current, Slopes(gravity, @raft.line))
+}
+
+fn World.swing(edit self) -> Gravity {
+  @pose.step()
+  gravity = Gravity(@pose.angle)
+  @tank.turn_to(gravity.down)
+  gravity
 }
 
 fn World.take_stock(edit self) {
@@ -108,6 +125,7 @@ fn World.status(self) -> Status {
 
 export fn World.snapshot(self) -> Snapshot {
   claim (result.status == :finished) == @progress.is_finished()
+  claim identical(result.angle, @pose.angle)
 
   Snapshot {
     contents: Contents(@tank.cells, @grains.loose, @raft.bodies),

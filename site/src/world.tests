@@ -1,11 +1,12 @@
 import math { pi }
 import shading { fract }
+import ./drawing/camera { Camera }
 import ./fixtures { run_for, tank_with }
 import ./motion/gaps { joints_of }
 import ./motion/dice { Dice }
 import ./motion/syringe { fewest_bubbles, most_bubbles }
 import ./rules/bubble { usual_radius }
-import ./rules/grid { height, width }
+import ./rules/grid { Direction, height, width }
 import ./rules/sand { Sand }
 
 fn grains_between(world: World, top: Int, bottom: Int) -> Int {
@@ -48,6 +49,31 @@ test "after a turn, the bubbles rise under the sand and catch it" {
   expect (world.pose.angle - pi).abs() < 0.001
   expect world.tank.bubbles.count(bubble => bubble.y > height * 2 / 3) >= 28
   expect grains_between(world, height * 2 / 3, height) > range * 3 / 4
+}
+
+test "all through a turn, the tank's down points down the screen" {
+  set_time_limit(120s)
+  var world = finished_world(), downs = List<Direction>()
+  is_clockwise = each(true, false)
+  world.tilt_to(10)
+  for _ in 0..2 {
+    world.turn_over(is_clockwise: is_clockwise)
+    for _ in 0..120 {
+      world.step()
+      (down, camera) = (world.tank.down, Camera(world.snapshot().angle, vec2(800, 600), 0))
+      on_screen = camera.to_room(vec2(F32(down.dx), F32(down.dy))) - camera.to_room(vec2(0, 0))
+      expect on_screen.y > 0.7
+      if downs.last() != down { downs.push(down) }
+    }
+  }
+
+  (first, second) = if is_clockwise {
+    (Direction.east, Direction.west)
+  } else {
+    (Direction.west, Direction.east)
+  }
+
+  expect downs == [:south, first, :north, second, :south]
 }
 
 // The grains that are falling just under the row, within 20 cells of this column.

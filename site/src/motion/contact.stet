@@ -1,6 +1,5 @@
 // How bubbles push and pull on each other, and on the frame.
 import ../rules/grid { height, width }
-import ../rules/load { Pressure, can_part }
 import ../rules/tank { Tank }
 import ./body { Body }
 import ./gaps { Joint }
@@ -34,13 +33,13 @@ pub fn hold(edit bodies: [Body], joint: Joint) {
 
 // The pairs that are close to parting, but haven't the load for it. The tank won't let them go, so
 // each has to pull the other along, or both would be stuck.
-pub fn strained_bonds(bodies: [Body], tank: Tank, pressures: [Pressure]) -> List<(Int, Int)> {
+pub fn strained_bonds(bodies: [Body], tank: Tank, pushes: [Size]) -> List<(Int, Int)> {
   var bonds = List<(Int, Int)>()
   for one, bubble in tank.bubbles {
     for other, neighbor in tank.bubbles[..one] {
       is_strained =
         bubble.touches(neighbor) and bodies[one].clearance(bodies[other]) > -resting_overlap
-      if is_strained and not can_part(bubble, neighbor, tank.cells, pressures[one]) {
+      if is_strained and not tank.can_part(bubble, neighbor, pushes[one]) {
         bonds.push((one, other))
       }
     }

@@ -3,7 +3,7 @@
 //
 // They're worked out on a coarse mesh. `spin` is how fast the water turns at each node. `flow` is
 // the stream function: water runs along its contours, and so never piles up or thins out.
-import ../rules/grid { height, width }
+import ../rules/grid { Direction, height, width }
 import ../rules/tank { Tank }
 
 const spacing = 12
@@ -16,6 +16,15 @@ const warmth = 0.0034
 const fastest = 1.6
 
 pub data Velocity { x: F64, y: F64 }
+
+pub fn Velocity.is_rising(self, down: Direction) -> Bool {
+  match down {
+    :south => @y < 0.0
+    :west => @x > 0.0
+    :north => @y > 0.0
+    :east => @x < 0.0
+  }
+}
 
 pub type Current { spin: List<F64>, flow: List<F64>, seconds: F64 = 0.0 }
 

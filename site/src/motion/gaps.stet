@@ -1,8 +1,7 @@
 // Chooses where the sand breaks through the row. Any two bubbles could part under a deep load, but
 // each gap squeezes the rest of the row tighter, so only a few are open at once.
 import ../rules/bubble { cling }
-import ../rules/grid { Direction }
-import ../rules/load { Pressure, load_on }
+import ../rules/load { weight_on }
 import ../rules/tank { Tank }
 import ./body { Body }
 import ./dice { Dice }
@@ -20,23 +19,17 @@ pub fn joints_of(bodies: [Body]) -> List<Joint> {
   List.filled_by(max(order.size - 1, 0), k => Joint { west: order[k], east: order[k + 1] })
 }
 
-pub fn review_gaps(
-  edit bodies: [Body],
-  tank: Tank,
-  down: Direction,
-  is_held: Bool,
-  edit dice: Dice,
-) {
-  close_dry_gaps(edit bodies, tank, down)
+pub fn review_gaps(edit bodies: [Body], tank: Tank, is_held: Bool, edit dice: Dice) {
+  close_dry_gaps(edit bodies, tank)
   close_extra_gap(edit bodies)
-  open_weakest_joint(edit bodies, tank, down, is_held, edit dice)
+  open_weakest_joint(edit bodies, tank, is_held, edit dice)
 }
 
 // Only the stream keeps a gap wedged, so it closes soon after that has run out or clogged.
-fn close_dry_gaps(edit bodies: [Body], tank: Tank, down: Direction) {
+fn close_dry_gaps(edit bodies: [Body], tank: Tank) {
   for joint in joints_of(bodies) {
     edit west = bodies[joint.west]
-    is_dry = west.gap_steps > 0 and not is_pouring(joint, tank, down)
+    is_dry = west.gap_steps > 0 and not is_pouring(joint, tank)
     west.dry_reviews = if is_dry { west.dry_reviews + 1 } else { 0 }
     if west.dry_reviews > most_dry_reviews { west.gap_steps = 0 }
   }
@@ -45,17 +38,11 @@ fn close_dry_gaps(edit bodies: [Body], tank: Tank, down: Direction) {
 // If the row has room for another gap, this opens one where the load most outweighs the cling.
 // But that joint may be in a knot that can't open. So once the sand `is_held`, every joint whose
 // load beats its cling has the same chance.
-fn open_weakest_joint(
-  edit bodies: [Body],
-  tank: Tank,
-  down: Direction,
-  is_held: Bool,
-  edit dice: Dice,
-) {
+fn open_weakest_joint(edit bodies: [Body], tank: Tank, is_held: Bool, edit dice: Dice) {
   open = bodies.filter(body => body.gap_steps > 0)
   if open.size >= most_gaps(bodies.size) { return }
   joints = joints_of(bodies)
-  excesses = joints.map(joint => excess_load(joint, tank, down))
+  excesses = joints.map(joint => excess_load(joint, tank))
 
   // No two films are quite alike, so the most heavily loaded isn't always the first to give.
   var weakest: Int? = none, greatest_strain = 0.0
@@ -111,8 +98,8 @@ fn seclusion(body: Body, open: [Body]) -> F64 {
 
 // Whether more than a trickle of sand is sinking just under a joint. Sand that's caught there, on
 // other bubbles, doesn't count.
-fn is_pouring(joint: Joint, tank: Tank, down: Direction) -> Bool {
-  west = tank.bubbles[joint.west]
+fn is_pouring(joint: Joint, tank: Tank) -> Bool {
+  (west, down) = (tank.bubbles[joint.west], tank.down)
   var grains = 0
   for depth in 16..30 {
     for x in west.x..west.x + west.radius + 16 {
@@ -124,7 +111,7 @@ fn is_pouring(joint: Joint, tank: Tank, down: Direction) -> Bool {
   grains >= 3
 }
 
-fn excess_load(joint: Joint, tank: Tank, down: Direction) -> Int {
+fn excess_load(joint: Joint, tank: Tank) -> Int {
   (west, east) = (tank.bubbles[joint.west], tank.bubbles[joint.east])
-  load_on(west, east, tank.cells, Pressure { down }) - cling(west, east)
+  weight_on(west, east, tank.cells, tank.down) - cling(west, east)
 }

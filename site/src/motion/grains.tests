@@ -1,10 +1,12 @@
 import math { pi }
 import ../fixtures { places_of, tank_with }
 import ../rules/sand { Sand }
+import ./current { Velocity }
 import ./gravity { Gravity }
 
 fn settle(edit tank: Tank, turn: F64, steps: Int) -> Grains {
   var grains = Grains(1), current = Current()
+  tank.turn_to(Gravity(turn).down)
   for _ in 0..steps {
     grains.step(edit tank, edit current, Slopes(Gravity(turn), Line { level: 0.0 }))
   }
@@ -61,4 +63,18 @@ test "in a tilted frame, grains fall toward the lower side" {
   _ = settle(edit tank, 0.4, 200)
   [(x, y)] = places_of(:iron, tank) else panic("the grain is gone")
   expect (F64(x - 288) / F64(y) - 0.4.tan()).abs() < 0.02
+}
+
+test "a strong updraft carries light sand up, and a downdraft doesn't" {
+  force = each(-0.3, 0.3)
+  var tank = tank_with((x, y) => if (x, y) == (282, 186) { Sand.mica } else { none })
+  var grains = Grains(1), current = Current()
+  for _ in 0..60 {
+    current.push(282.0, 180.0, Velocity { x: 0.0, y: force })
+    current.step(tank, 0.0)
+    grains.step(edit tank, edit current, Slopes(Gravity(0.0), Line { level: 0.0 }))
+  }
+
+  [(_, y)] = places_of(:mica, tank) else panic("the grain is gone")
+  expect if force < 0.0 { y < 180 } else { y > 200 }
 }

@@ -6,8 +6,25 @@ import ../rules/grid { Direction, opposite }
 // `right`.
 pub data Gravity { x: F64, y: F64, down: Direction, left: Direction, right: Direction, lean: F64 }
 
+// How much of a direction points at the desk, once the frame has been turned clockwise this far.
+spec fn dip_of(direction: Direction, turn: F64) -> F64 {
+  match direction {
+    :south => turn.cos()
+    :west => -turn.sin()
+    :north => -turn.cos()
+    :east => turn.sin()
+  }
+}
+
+// Whether no other direction of the grid points more steeply at the desk.
+pub spec fn is_down(direction: Direction, turn: F64) -> Bool {
+  every other: Direction { not (dip_of(other, turn) > dip_of(direction, turn)) }
+}
+
 // `turn` is how far the frame has been turned clockwise, in radians.
 pub fn Gravity.new(turn: F64) -> Gravity {
+  claim is_down(result.down, turn)
+
   (x, y) = (turn.sin(), turn.cos())
   (down, right) = if y.abs() >= x.abs() {
     if y > 0.0 { (Direction.south, Direction.east) } else { (Direction.north, Direction.west) }

@@ -1,7 +1,6 @@
 // The row of bubbles. They float up as one raft until the sand holds them down, cling to their
 // neighbors, and are wedged apart here and there by the load.
 import ../rules/bubble { Bubble }
-import ../rules/load { Pressure }
 import ../rules/tank { Tank }
 import ./body { Body }
 import ./contact { hold, jostle, keep_inside, strained_bonds, tighten }
@@ -36,14 +35,12 @@ pub fn Raft.new(bubbles: [Bubble], level: Int, seed: u32) -> Raft {
 // `is_held` says that the sand has stopped short of the end of its fall.
 pub fn Raft.step(edit self, edit tank: Tank, gravity: Gravity, hand: Hand?, is_held: Bool = false) {
   @steps += 1
-  if @steps % steps_between_reviews == 0 {
-    review_gaps(edit @bodies, tank, gravity.down, is_held, edit @dice)
-  }
+  if @steps % steps_between_reviews == 0 { review_gaps(edit @bodies, tank, is_held, edit @dice) }
 
   @float(gravity)
   joints = joints_of(@bodies)
-  pressures = @pressures(gravity, hand)
-  bonds = strained_bonds(@bodies, tank, pressures)
+  pushes = @pushes(hand)
+  bonds = strained_bonds(@bodies, tank, pushes)
   for _ in 0..rounds_per_step {
     @line_up(gravity)
     if hand is some(fingertip) {
@@ -58,7 +55,7 @@ pub fn Raft.step(edit self, edit tank: Tank, gravity: Gravity, hand: Hand?, is_h
 
   for which, edit body in @bodies {
     body.age()
-    body.lead(which, edit tank, pressures[which])
+    body.lead(which, edit tank, pushes[which])
   }
 }
 
@@ -69,7 +66,7 @@ pub fn Raft.adjust_air(edit self, edit tank: Tank, wanted: BubbleCount, gravity:
 pub fn Raft.open_gap_near(edit self, x: F64, y: F64) { open_by_hand(edit @bodies, x, y) }
 
 // A push on a bubble is passed on to those that it touches.
-fn Raft.pressures(self, gravity: Gravity, hand: Hand?) -> List<Pressure> {
+fn Raft.pushes(self, hand: Hand?) -> List<Size> {
   pushes = @bodies.map(body => push_on(body, @line, hand))
   @bodies.map(body => {
     var push: Size = 0
@@ -77,7 +74,7 @@ fn Raft.pressures(self, gravity: Gravity, hand: Hand?) -> List<Pressure> {
       if pushes[k] > push and body.clearance(other) < 1.0 { push = pushes[k] }
     }
 
-    Pressure { down: gravity.down, push }
+    push
   })
 }
 

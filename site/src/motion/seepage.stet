@@ -24,9 +24,7 @@ pub fn seep(
 
   // A lone drop of water slips through without stirring much, so look for another near it.
   if is_surging(x, step) and tank.at(x + nearby(edit dice), y + nearby(edit dice)) == :water {
-    for _ in 0..sifts_in_a_surge {
-      tank.sift(x + nearby(edit dice), y + nearby(edit dice), down)
-    }
+    for _ in 0..sifts_in_a_surge { tank.sift(x + nearby(edit dice), y + nearby(edit dice)) }
   }
 
   side = if dice.chance(0.5) { gravity.left } else { gravity.right }

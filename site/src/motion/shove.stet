@@ -1,7 +1,7 @@
 // Makes room for a bubble by pushing grains ahead of it. A whole line of grains shifts by one cell,
 // so layers keep their order, and no grain has to cross the bubble.
 import ../rules/bubble { Bubble }
-import ../rules/grid { Direction }
+import ../rules/grid { Direction, opposite }
 import ../rules/tank { Tank }
 
 // A grain in a corner looks this many cells around it for water.
@@ -17,7 +17,10 @@ pub fn make_room(edit tank: Tank, next: Bubble, keeps_headroom: Bool) {
   if blocked.any(((x, y)) => way_out(tank, x, y, next, keeps_headroom) is none) { return }
   for (x, y) in blocked {
     moves = way_out(tank, x, y, next, false) else return
-    for move in moves { _ = tank.slip(move.x, move.y, move.toward) }
+    for move in moves {
+      is_upward = move.toward == opposite(tank.down)
+      _ = if is_upward { tank.lift(move.x, move.y) } else { tank.slip(move.x, move.y, move.toward) }
+    }
   }
 }
 

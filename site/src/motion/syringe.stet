@@ -2,7 +2,6 @@
 // leaves holes in the row.
 import ../rules/bubble { Bubble, Column, Row, usual_radius }
 import ../rules/grid { width }
-import ../rules/load { Pressure }
 import ../rules/tank { Tank }
 import ./body { Body }
 import ./gaps { joints_of }
@@ -35,8 +34,7 @@ pub fn adjust_air(
   newest = bodies.size - 1
   if bodies.size > wanted or bodies[newest].swelling_steps > most_swelling_steps {
     bodies[newest].full_radius = 0.0
-    if tank.bubbles[newest].radius <= 2
-        and tank.draw_out(newest, Pressure { down: gravity.down, push: suction }) {
+    if tank.bubbles[newest].radius <= 2 and tank.draw_out(newest, push: suction) {
       bodies.truncate(newest)
     }
 

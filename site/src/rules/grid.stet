@@ -19,6 +19,14 @@ pub table Direction | dx: Int | dy: Int {
 // Each direction leads to the next cell, so a grain can't jump over anything.
 claim every direction: Direction { direction.dx.abs() + direction.dy.abs() == 1 }
 
+// Going down loses one cell of height, going up gains one, and the other two ways are level.
+claim every down: Direction {
+  every way: Direction {
+    height_of(way.dx, way.dy, down)
+      == if way == down { -1 } else if way == opposite(down) { 1 } else { 0 }
+  }
+}
+
 pub table opposite(direction: Direction) -> Direction {
   :south => :north
   :west  => :east

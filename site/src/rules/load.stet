@@ -1,23 +1,11 @@
-// The weight of sand that bubbles bear, and whether that's enough to part them.
-import ./bubble { Bubble, cling }
+// The weight of sand that bubbles bear.
+import ./bubble { Bubble }
 import ./grid {
   Cell, Direction, cell_at, cell_count, height_of, index, is_inside, lane_of, place_of, width,
 }
 import ./proofs/scan { lowest_level, scan_climbs, scan_ends, scan_skips, scan_starts, sum_passed }
 
 part proofs/load
-
-// What presses on the bubbles. `down` is the way that the sand weighs, and `push` is any other
-// load: a fingertip, the syringe, or the buoyancy of a bubble that's caught out of the row.
-pub data Pressure { down: Direction, push: Size = 0 }
-
-pub fn load_on(one: Bubble, other: Bubble, cells: [Cell], pressure: Pressure) -> Int {
-  weight_on(one, other, cells, pressure.down) + pressure.push
-}
-
-pub fn can_part(one: Bubble, other: Bubble, cells: [Cell], pressure: Pressure) -> Bool {
-  load_on(one, other, cells, pressure) > cling(one, other)
-}
 
 // The weight of every grain that's stacked on either of two bubbles, each counted once.
 pub spec fn sand_on(one: Bubble, other: Bubble, cells: [Cell], down: Direction) -> Int {

@@ -29,7 +29,7 @@ test "a stack in the crevice between two bubbles counts once" {
   expect weight_on(west, east, tank.cells, :south) == 31 * 5
 
   // Counted twice, it would beat their cling of 300.
-  expect not tank.reshape(1, Bubble { ..east, x: 71 }, Pressure { down: :south })
+  expect not tank.reshape(1, Bubble { ..east, x: 71 })
 }
 
 type Nearby = Int where 0 <= it < 40

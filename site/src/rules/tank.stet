@@ -2,21 +2,42 @@
 // it through the methods here, so these rules hold whatever they ask for.
 import ./air { is_clear, is_in_bubble, refill }
 import ./bubble { Bubble, cling }
-import ./grid { Cell, Direction, cell_at, cell_count, grains_of, index }
-import ./load { Pressure, can_part, load_on }
+import ./grid { Cell, Direction, cell_at, cell_count, grains_of, height_of, index, opposite, width }
+import ./load { sand_on, weight_on }
 import ./sand { Sand }
 
 // `amounts` has the number of grains of each sand that were sealed in, and never changes.
+// `down` is the way that the sand weighs.
 pub type Tank {
   pub readonly cells: List<Cell>,
   pub readonly bubbles: List<Bubble>,
   pub readonly amounts: List<Int>,
+  pub readonly down: Direction = :south,
 } where cells.size == cell_count
   // Every sand keeps the count that it had when the tank was sealed.
   claim @amounts.size == Sand.all.size
   claim every sand: Sand { grains_of(sand, @cells) == @amounts[Int(sand)] }
   // The bubbles hold air and nothing else, so no grain is ever inside one.
   claim every at in 0..cell_count { (@cells[at] == :air) == is_in_bubble(@bubbles, at) }
+  // Unless a grain is lifted, the water that it displaces goes straight up, or to one side.
+  claim every pub method except [lift] {
+    every at in 0..cell_count {
+      if (old @cells)[at] == :water and @cells[at] is :grain(_) {
+        any way: Direction {
+          way != @down and has_changed_places(at, way, @cells, old @cells)
+        }
+      }
+    }
+  }
+  claim every pub method except [turn_to] { @down == old @down }
+
+// Whether a cell now has what its neighbor had, and the neighbor has what it had.
+spec fn has_changed_places(at: Int, way: Direction, cells: [Cell], before: [Cell]) -> Bool {
+  require 0 <= at < cell_count, cells.size == cell_count, before.size == cell_count
+
+  (x, y) = (at % width + way.dx, at / width + way.dy)
+  cells[at] == cell_at(before, x, y) and cell_at(cells, x, y) == before[at]
+}
 
 // Seals a tank that has this sand in it, and water everywhere else.
 pub fn Tank.new(filling: [Sand?]) -> Tank {
@@ -31,30 +52,72 @@ pub fn Tank.new(filling: [Sand?]) -> Tank {
 
 pub fn Tank.at(self, x: Int, y: Int) -> Cell { cell_at(@cells, x, y) }
 
-// Moves a grain to the next cell, if that holds water.
+pub fn Tank.turn_to(edit self, down: Direction) {
+  claim identical(self, Tank { ..old self, down })
+
+  @down = down
+}
+
+// Lets a grain fall or roll to the next cell, if that holds water. It can't go up this way.
 pub fn Tank.slip(edit self, x: Int, y: Int, toward: Direction) -> Bool {
-  spec from = index(x, y)
-  spec to = index(x + toward.dx, y + toward.dy)
+  spec rise = height_of(x, y, old @down) - height_of(x + toward.dx, y + toward.dy, old @down)
 
-  claim result == (old @at(x, y) is :grain(_) and old @at(x + toward.dx, y + toward.dy) == :water)
+  claim result == (toward != opposite(@down) and (old self).can_trade(x, y, toward))
+  claim if result { has_traded(x, y, toward, @cells, old @cells) } else { @cells == old @cells }
 
-  // The grain and one cell of water change places, so water rises just as far as a grain falls.
-  claim if result { @cells[to] == (old @cells)[from] and @cells[from] == :water }
-  claim @cells.count(cell => cell == :water) == (old @cells).count(cell => cell == :water)
-  claim every at in 0..cell_count {
-    (result and (at == from or at == to)) or @cells[at] == (old @cells)[at]
+  // The water rises by one cell if the grain falls, and stays level if it rolls.
+  claim if result {
+    rise == if toward == @down { 1 } else { 0 }
   }
 
+  claim @cells.count(cell => cell == :water) == (old @cells).count(cell => cell == :water)
   claim @bubbles == old @bubbles and @amounts == old @amounts
 
-  (next_x, next_y) = (x + toward.dx, y + toward.dy)
-  if @at(x, y) is not :grain(_) or @at(next_x, next_y) != :water { return false }
-  @cells.swap(index(x, y), index(next_x, next_y))
+  if toward == opposite(@down) or not @can_trade(x, y, toward) { return false }
+  @cells.swap(index(x, y), index(x + toward.dx, y + toward.dy))
   true
 }
 
+// Raises a grain to the cell above, if that holds water. world.stet says what may do this.
+pub fn Tank.lift(edit self, x: Int, y: Int) -> Bool {
+  claim result == (old self).can_trade(x, y, opposite(@down))
+  claim if result {
+    has_traded(x, y, opposite(@down), @cells, old @cells)
+  } else {
+    @cells == old @cells
+  }
+
+  claim @cells.count(cell => cell == :water) == (old @cells).count(cell => cell == :water)
+  claim @bubbles == old @bubbles and @amounts == old @amounts
+
+  up = opposite(@down)
+  if not @can_trade(x, y, up) { return false }
+  @cells.swap(index(x, y), index(x + up.dx, y + up.dy))
+  true
+}
+
+fn Tank.can_trade(self, x: Int, y: Int, toward: Direction) -> Bool {
+  @at(x, y) is :grain(_) and @at(x + toward.dx, y + toward.dy) == :water
+}
+
+// Whether a grain and the water in the next cell have changed places, and no other cell has
+// changed.
+spec fn has_traded(x: Int, y: Int, toward: Direction, cells: [Cell], before: [Cell]) -> Bool {
+  require cells.size == cell_count, before.size == cell_count
+
+  (to_x, to_y) = (x + toward.dx, y + toward.dy)
+  cell_at(before, x, y) is :grain(_)
+    and cell_at(before, to_x, to_y) == :water
+    and cell_at(cells, to_x, to_y) == cell_at(before, x, y)
+    and cell_at(cells, x, y) == :water
+    and every at in 0..cell_count {
+      at == index(x, y) or at == index(to_x, to_y) or cells[at] == before[at]
+    }
+}
+
 // Lets a grain sink below a lighter one that it lies on, as happens in sand that's stirred.
-pub fn Tank.sift(edit self, x: Int, y: Int, down: Direction) {
+pub fn Tank.sift(edit self, x: Int, y: Int) {
+  spec down = old @down
   spec upper = index(x, y)
   spec lower = index(x + down.dx, y + down.dy)
 
@@ -68,7 +131,7 @@ pub fn Tank.sift(edit self, x: Int, y: Int, down: Direction) {
 
   claim @bubbles == old @bubbles and @amounts == old @amounts
 
-  (next_x, next_y) = (x + down.dx, y + down.dy)
+  (next_x, next_y) = (x + @down.dx, y + @down.dy)
   if is_heavier(@at(x, y), @at(next_x, next_y)) { @cells.swap(index(x, y), index(next_x, next_y)) }
 }
 
@@ -78,14 +141,14 @@ fn is_heavier(one: Cell, other: Cell) -> Bool {
 
 // Moves, swells or shrinks a bubble by one cell. That's refused if a grain is in the way, or if the
 // bubble would let go of another without enough load on them.
-pub fn Tank.reshape(edit self, which: Int, next: Bubble, pressure: Pressure) -> Bool {
+pub fn Tank.reshape(edit self, which: Int, next: Bubble, push: Size = 0) -> Bool {
   require 0 <= which < @bubbles.size
   spec was = (old @bubbles)[which]
 
   claim result
     == (was.is_step_from(next)
       and is_clear(old @cells, next)
-      and (old self).can_leave(which, next, pressure))
+      and (old self).can_leave(which, next, push))
   claim if result {
     @bubbles == (old @bubbles).with_item_at(which, next)
   } else {
@@ -98,7 +161,7 @@ pub fn Tank.reshape(edit self, which: Int, next: Bubble, pressure: Pressure) -> 
   // Two bubbles part only when the load on them beats their cling.
   claim every k, other in old @bubbles {
     if k != which and was.touches(other) and not @bubbles[which].touches(@bubbles[k]) {
-      load_on(was, other, old @cells, pressure) > cling(was, other)
+      sand_on(was, other, old @cells, @down) + push > cling(was, other)
     }
   }
 
@@ -106,7 +169,7 @@ pub fn Tank.reshape(edit self, which: Int, next: Bubble, pressure: Pressure) -> 
 
   before = @bubbles[which]
   if not before.is_step_from(next) or not is_clear(@cells, next) { return false }
-  if not @can_leave(which, next, pressure) { return false }
+  if not @can_leave(which, next, push) { return false }
   @bubbles[which] = next
   refill(edit @cells, before, @bubbles)
   refill(edit @cells, next, @bubbles)
@@ -126,13 +189,13 @@ pub fn Tank.blow_in(edit self, bubble: Bubble) -> Bool {
 }
 
 // Takes a bubble out, unless another clings to it too hard.
-pub fn Tank.draw_out(edit self, which: Int, pressure: Pressure) -> Bool {
+pub fn Tank.draw_out(edit self, which: Int, push: Size = 0) -> Bool {
   require 0 <= which < @bubbles.size
   spec was = (old @bubbles)[which]
 
   claim result == every k, other in old @bubbles {
     if k != which and was.touches(other) {
-      load_on(was, other, old @cells, pressure) > cling(was, other)
+      sand_on(was, other, old @cells, @down) + push > cling(was, other)
     }
   }
 
@@ -144,22 +207,26 @@ pub fn Tank.draw_out(edit self, which: Int, pressure: Pressure) -> Bool {
 
   claim has_same_grains(@cells, old @cells) and @amounts == old @amounts
 
-  if not @can_leave(which, none, pressure) { return false }
+  if not @can_leave(which, none, push) { return false }
   gone = @bubbles.remove(which)
   refill(edit @cells, gone, @bubbles)
   true
 }
 
 // Whether a bubble can part from each one that it touches now, and wouldn't touch as `next`.
-pub fn Tank.can_leave(self, which: Int, next: Bubble?, pressure: Pressure) -> Bool {
+pub fn Tank.can_leave(self, which: Int, next: Bubble?, push: Size) -> Bool {
   bubble = @bubbles[which]
   for k, other in @bubbles {
     is_kept = next is some(moved) and moved.touches(other)
     if k == which or is_kept or not bubble.touches(other) { continue }
-    if not can_part(bubble, other, @cells, pressure) { return false }
+    if not @can_part(bubble, other, push) { return false }
   }
 
   true
+}
+
+pub fn Tank.can_part(self, one: Bubble, other: Bubble, push: Size) -> Bool {
+  weight_on(one, other, @cells, @down) + push > cling(one, other)
 }
 
 spec fn has_same_grains(cells: [Cell], before: [Cell]) -> Bool {

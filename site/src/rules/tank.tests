@@ -8,6 +8,20 @@ test "a grain changes places with the water below it" {
   expect tank.amounts == [0, 0, 1, 0, 0, 0]
 }
 
+test "whichever way is down, a grain goes up only if it's lifted" {
+  (down, x, y) = each(
+    (Direction.south, 5, 4),
+    (Direction.west, 6, 5),
+    (Direction.north, 5, 6),
+    (Direction.east, 4, 5),
+  )
+  var tank = tank_with((column, row) => if (column, row) == (5, 5) { Sand.ochre } else { none })
+  tank.turn_to(down)
+  expect not tank.slip(5, 5, opposite(down))
+  expect tank.lift(5, 5) and tank.at(x, y) == :grain(:ochre) and tank.at(5, 5) == :water
+  expect tank.slip(x, y, down) and tank.at(x, y) == :water and tank.at(5, 5) == :grain(:ochre)
+}
+
 test "a grain can't leave by the side and come back on the next row" {
   var tank = tank_with((x, _) => if x == width - 1 { Sand.iron } else { none })
   expect not tank.slip(width - 1, 5, :east)
@@ -20,11 +34,11 @@ test "a grain can't enter a bubble, and a bubble can't swallow a grain" {
   expect not tank.blow_in(Bubble { x: 50, y: 49, radius: 10 })
   expect tank.blow_in(Bubble { x: 50, y: 50, radius: 10 })
   expect not tank.slip(50, 39, :south)
-  expect not tank.reshape(0, Bubble { x: 50, y: 49, radius: 10 }, Pressure { down: :south })
-  expect not tank.reshape(0, Bubble { x: 50, y: 50, radius: 11 }, Pressure { down: :south })
+  expect not tank.reshape(0, Bubble { x: 50, y: 49, radius: 10 })
+  expect not tank.reshape(0, Bubble { x: 50, y: 50, radius: 11 })
 
   // Nor can it jump over one.
-  expect not tank.reshape(0, Bubble { x: 50, y: 20, radius: 10 }, Pressure { down: :south })
+  expect not tank.reshape(0, Bubble { x: 50, y: 20, radius: 10 })
 }
 
 // Two bubbles that just touch, with a stack of iron on top of the first. They cling with 300.
@@ -35,24 +49,25 @@ fn pair_under(stack: Int) -> Tank {
   tank
 }
 
-fn pulls_apart(take tank: Tank, pressure: Pressure) -> Bool {
-  tank.reshape(1, Bubble { x: 73, y: 100, radius: 12 }, pressure)
+fn pulls_apart(take tank: Tank, down: Direction = :south, push: Size = 0) -> Bool {
+  tank.turn_to(down)
+  tank.reshape(1, Bubble { x: 73, y: 100, radius: 12 }, push: push)
 }
 
 test "a load that only equals the cling doesn't part two bubbles, and one more grain does" {
-  expect not pulls_apart(pair_under(60), Pressure { down: :south })
-  expect pulls_apart(pair_under(61), Pressure { down: :south })
+  expect not pulls_apart(pair_under(60))
+  expect pulls_apart(pair_under(61))
 }
 
 test "a push adds to the load, and sand beneath the bubbles doesn't" {
-  expect pulls_apart(pair_under(60), Pressure { down: :south, push: 1 })
-  expect not pulls_apart(pair_under(61), Pressure { down: :north })
+  expect pulls_apart(pair_under(60), push: 1)
+  expect not pulls_apart(pair_under(61), down: :north)
 }
 
 test "drawing a bubble out leaves its neighbor whole" {
   var tank = pair_under(0)
-  expect tank.reshape(1, Bubble { x: 71, y: 100, radius: 12 }, Pressure { down: :south })
-  expect not tank.draw_out(0, Pressure { down: :south })
-  expect tank.draw_out(0, Pressure { down: :south, push: 301 })
+  expect tank.reshape(1, Bubble { x: 71, y: 100, radius: 12 })
+  expect not tank.draw_out(0)
+  expect tank.draw_out(0, push: 301)
   expect tank.at(58, 100) == :water and tank.at(59, 100) == :air
 }
