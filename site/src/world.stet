@@ -5,6 +5,7 @@ import ./motion/filling { first_filling, first_level, first_row }
 import ./motion/grains { Grains }
 import ./motion/gravity { Gravity, is_down }
 import ./motion/hand { Hand }
+import ./motion/line { is_nearest }
 import ./motion/loose { Loose }
 import ./motion/pose { Pose }
 import ./motion/progress { Progress, grains_fallen }
@@ -13,6 +14,8 @@ import ./motion/ranges { Ranges }
 import ./motion/shove { make_room }
 import ./motion/slope { Slopes }
 import ./motion/syringe { BubbleCount, usual_bubbles }
+import ./rules/grid { width }
+import ./rules/push { Sources }
 import ./rules/tank { Tank }
 import ./snapshot { Contents, Snapshot, Status }
 
@@ -27,6 +30,11 @@ claim never uses Tank.turn_to except [World.swing]
 // Only a rising current or a bubble's shove can raise a grain through the water.
 claim never uses Tank.lift except [Loose.move, make_room]
 
+// Bubbles move in just one function, which first tells the tank what may push on them.
+claim never uses Tank.expose_to except [World.move_bubbles]
+claim never uses Tank.reshape except [World.move_bubbles]
+claim never uses Tank.draw_out except [World.move_bubbles]
+
 pub unique type World {
   tank: Tank,
   grains: Grains,
@@ -40,6 +48,7 @@ pub unique type World {
   turns_itself: Bool = true,
   steps: Int = 0,
 }
+  claim @raft.bodies.size == @tank.bubbles.size
 
 export fn World.new(seed: u32) -> World {
   row = first_row(seed, usual_bubbles)
@@ -98,8 +107,7 @@ export fn World.step(edit self) {
     hand.stir(edit @current)
   }
 
-  @raft.adjust_air(edit @tank, @air, gravity)
-  @raft.step(edit @tank, gravity, @hand, is_held: @progress.is_held())
+  @move_bubbles(gravity)
   @current.step(@tank, @seconds())
   @grains.step(edit @tank, edit @current, Slopes(gravity, @raft.line))
 }
@@ -109,6 +117,35 @@ fn World.swing(edit self) -> Gravity {
   gravity = Gravity(@pose.angle)
   @tank.turn_to(gravity.down)
   gravity
+}
+
+// Whether each thing that may push on the bubbles is really there. The fingertip is the owner's,
+// the row is the raft's, and the syringe only sucks at a bubble too many, or at one that wouldn't
+// fill.
+spec fn are_real(sources: Sources, world: World) -> Bool {
+  (line, newest) = (world.raft.line, world.tank.bubbles.size - 1)
+  has_real_fingertip = if world.hand is some(hand) {
+    sources.fingertip is some(tip) and is_nearest(tip.x, hand.x) and is_nearest(tip.y, hand.y)
+  } else {
+    sources.fingertip is none
+  }
+
+  has_real_row = sources.row is some(row)
+    and is_nearest(row.west, line.y_at(0.0))
+    and is_nearest(row.east, line.y_at(F64(width)))
+  is_unwanted = newest >= world.air or (world.raft.bodies.last()?.swelling_steps else 0) > 45
+  has_real_fingertip
+    and has_real_row
+    and sources.sucked == if is_unwanted { some(newest) } else { none }
+}
+
+fn World.move_bubbles(edit self, gravity: Gravity) {
+  claim before Tank.reshape(tank, _) { are_real(tank.sources, old self) }
+  claim before Tank.draw_out(tank, _) { are_real(tank.sources, old self) }
+
+  @tank.expose_to(@raft.sources(@hand, @air))
+  @raft.adjust_air(edit @tank, @air, gravity)
+  @raft.step(edit @tank, gravity, @hand, is_held: @progress.is_held())
 }
 
 fn World.take_stock(edit self) {

@@ -2,7 +2,7 @@
 import gpu
 import graphics { RenderPass }
 import shading { Quad, Rgba, Vec2, saturate, smoothstep, vec2, white }
-import ../motion/hand { fingertip_radius }
+import ../rules/push { fingertip_radius }
 import ../snapshot { Disk }
 import ./palette { Palette }
 

@@ -55,13 +55,13 @@ pub fn Body.age(edit self) {
 }
 
 // Brings the tank's bubble along, as far as the tank allows.
-pub fn Body.lead(edit self, which: Int, edit tank: Tank, push: Size) {
+pub fn Body.lead(edit self, which: Int, edit tank: Tank) {
   for _ in 0..2 {
-    step_by(step_to(@x, tank.bubbles[which].x), 0, 0, which, edit tank, push)
-    step_by(0, step_to(@y, tank.bubbles[which].y), 0, which, edit tank, push)
+    step_by(step_to(@x, tank.bubbles[which].x), 0, 0, which, edit tank)
+    step_by(0, step_to(@y, tank.bubbles[which].y), 0, which, edit tank)
   }
 
-  step_by(0, 0, step_to(@radius, tank.bubbles[which].radius), which, edit tank, push)
+  step_by(0, 0, step_to(@radius, tank.bubbles[which].radius), which, edit tank)
   bubble = tank.bubbles[which]
   (@x, @y, @radius) =
     (on_leash(@x, bubble.x), on_leash(@y, bubble.y), on_leash(@radius, bubble.radius))
@@ -76,7 +76,7 @@ fn on_leash(wanted: F64, actual: Int) -> F64 {
   wanted.clamp(F64(actual) - leash, F64(actual) + leash)
 }
 
-fn step_by(dx: Int, dy: Int, growth: Int, which: Int, edit tank: Tank, push: Size) {
+fn step_by(dx: Int, dy: Int, growth: Int, which: Int, edit tank: Tank) {
   if dx == 0 and dy == 0 and growth == 0 { return }
   bubble = tank.bubbles[which]
   next = Bubble {
@@ -86,7 +86,7 @@ fn step_by(dx: Int, dy: Int, growth: Int, which: Int, edit tank: Tank, push: Siz
   }
 
   // There's no use in disturbing the sand for a bubble that its neighbors won't let go.
-  if not tank.can_leave(which, next, push) { return }
+  if not tank.can_leave(which, next) { return }
   make_room(edit tank, next, dy != 0)
-  _ = tank.reshape(which, next, push: push)
+  _ = tank.reshape(which, next)
 }

@@ -33,15 +33,13 @@ pub fn hold(edit bodies: [Body], joint: Joint) {
 
 // The pairs that are close to parting, but haven't the load for it. The tank won't let them go, so
 // each has to pull the other along, or both would be stuck.
-pub fn strained_bonds(bodies: [Body], tank: Tank, pushes: [Size]) -> List<(Int, Int)> {
+pub fn strained_bonds(bodies: [Body], tank: Tank) -> List<(Int, Int)> {
   var bonds = List<(Int, Int)>()
   for one, bubble in tank.bubbles {
     for other, neighbor in tank.bubbles[..one] {
       is_strained =
         bubble.touches(neighbor) and bodies[one].clearance(bodies[other]) > -resting_overlap
-      if is_strained and not tank.can_part(bubble, neighbor, pushes[one]) {
-        bonds.push((one, other))
-      }
+      if is_strained and not tank.can_part(bubble, neighbor) { bonds.push((one, other)) }
     }
   }
 

@@ -1,11 +1,9 @@
 // The owner's fingertip, which nudges bubbles and stirs the water.
+import ../rules/push { Spot, fingertip_radius }
 import ./body { Body }
 import ./current { Current, Velocity }
+import ./line { nearest_cell }
 
-pub const fingertip_radius = 7.0
-
-// A fingertip is a greater load than any two bubbles can bear.
-const firm_push = 1000
 const top_speed = 4.0
 
 // It glides toward its goal, so that it can't jump over a bubble. Places are in cells.
@@ -36,14 +34,12 @@ pub fn Hand.stir(self, edit current: Current) {
 // Moves a bubble out from under the fingertip.
 pub fn Hand.nudge(self, edit body: Body) {
   distance = body.distance_to(@x, @y)
-  overlap = body.radius + fingertip_radius - distance
+  overlap = body.radius + F64(fingertip_radius) - distance
   if overlap <= 0.0 { return }
   share = min(overlap * 0.4, 1.5) / max(distance, 0.5)
   body.x += (body.x - @x) * share
   body.y += (body.y - @y) * share
 }
 
-// What the fingertip adds to the load on a bubble, which is nothing unless they touch.
-pub fn Hand.push_on(self, body: Body) -> Size {
-  if body.distance_to(@x, @y) <= body.radius + fingertip_radius + 1.0 { firm_push } else { 0 }
-}
+// The cell that it's over.
+pub fn Hand.spot(self) -> Spot { Spot { x: nearest_cell(@x), y: nearest_cell(@y) } }

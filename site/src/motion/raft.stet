@@ -1,6 +1,7 @@
 // The row of bubbles. They float up as one raft until the sand holds them down, cling to their
 // neighbors, and are wedged apart here and there by the load.
 import ../rules/bubble { Bubble }
+import ../rules/push { Sources }
 import ../rules/tank { Tank }
 import ./body { Body }
 import ./contact { hold, jostle, keep_inside, strained_bonds, tighten }
@@ -9,12 +10,11 @@ import ./gaps { joints_of, open_by_hand, review_gaps }
 import ./gravity { Gravity }
 import ./hand { Hand }
 import ./line { Line }
-import ./syringe { BubbleCount, adjust_air, suction }
+import ./syringe { BubbleCount, adjust_air, bubble_to_draw }
 
 // Lengths are in cells, and speeds are in cells for each step.
 const rise_speed = 1.1
 const greatest_lag = 4.0
-const strain_per_cell = 100.0
 
 // A push travels one bubble along the row in each round.
 const rounds_per_step = 3
@@ -39,8 +39,7 @@ pub fn Raft.step(edit self, edit tank: Tank, gravity: Gravity, hand: Hand?, is_h
 
   @float(gravity)
   joints = joints_of(@bodies)
-  pushes = @pushes(hand)
-  bonds = strained_bonds(@bodies, tank, pushes)
+  bonds = strained_bonds(@bodies, tank)
   for _ in 0..rounds_per_step {
     @line_up(gravity)
     if hand is some(fingertip) {
@@ -55,7 +54,7 @@ pub fn Raft.step(edit self, edit tank: Tank, gravity: Gravity, hand: Hand?, is_h
 
   for which, edit body in @bodies {
     body.age()
-    body.lead(which, edit tank, pushes[which])
+    body.lead(which, edit tank)
   }
 }
 
@@ -65,25 +64,9 @@ pub fn Raft.adjust_air(edit self, edit tank: Tank, wanted: BubbleCount, gravity:
 
 pub fn Raft.open_gap_near(edit self, x: F64, y: F64) { open_by_hand(edit @bodies, x, y) }
 
-// A push on a bubble is passed on to those that it touches.
-fn Raft.pushes(self, hand: Hand?) -> List<Size> {
-  pushes = @bodies.map(body => push_on(body, @line, hand))
-  @bodies.map(body => {
-    var push: Size = 0
-    for k, other in @bodies {
-      if pushes[k] > push and body.clearance(other) < 1.0 { push = pushes[k] }
-    }
-
-    push
-  })
-}
-
-// A bubble that's caught well out of the row strains to get back, which is what undoes knots.
-fn push_on(body: Body, line: Line, hand: Hand?) -> Size {
-  out_of_line = (body.y - line.y_at(body.x)).abs() - greatest_lag - 1.0
-  strain = (out_of_line * strain_per_cell).to_int_clamped(0, 1000)
-  pull = if body.full_radius == 0.0 { suction } else { 0 }
-  strain + pull + (hand?.push_on(body) else 0)
+// What may push on the bubbles, while this many are wanted.
+pub fn Raft.sources(self, hand: Hand?, wanted: BubbleCount) -> Sources {
+  Sources { fingertip: hand?.spot(), sucked: bubble_to_draw(@bodies, wanted), row: @line.ends() }
 }
 
 // The raft rises until about a tenth of its top layer is held back. In a tilted frame, it also

@@ -21,6 +21,7 @@ test "a knot of bubbles around some sand comes undone, and rises to the top" {
   var raft = Raft(tank.bubbles, 190, 1)
   var grains = Grains(1), current = Current()
   for _ in 0..900 {
+    tank.expose_to(raft.sources(none, 30))
     raft.step(edit tank, Gravity(0.0), none)
     grains.step(edit tank, edit current, Slopes(Gravity(0.0), raft.line))
   }
@@ -38,6 +39,7 @@ test "bubbles with no load on them rise together, and none lets go" {
 
   var raft = Raft(tank.bubbles, 300, 1)
   for _ in 0..400 {
+    tank.expose_to(raft.sources(none, 30))
     raft.step(edit tank, Gravity(0.0), none)
     expect every k in 1..10 { tank.bubbles[k - 1].touches(tank.bubbles[k]) }
   }
@@ -56,6 +58,7 @@ test "a bubble that can't swell is drawn out, and blown again where it can" {
   expect tank.blow_in(Bubble { x: 300, y: 330, radius: 3 })
   var raft = Raft(tank.bubbles, first_level, 1)
   for _ in 0..120 {
+    tank.expose_to(raft.sources(none, 30))
     raft.adjust_air(edit tank, 30, Gravity(0.0))
     raft.step(edit tank, Gravity(0.0), none)
   }

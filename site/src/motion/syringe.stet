@@ -13,9 +13,6 @@ pub const usual_bubbles = 30
 pub const most_bubbles = 36
 pub type BubbleCount = Int where fewest_bubbles <= it <= most_bubbles
 
-// The syringe's suction is a greater load than any two bubbles can bear.
-pub const suction = 1000
-
 // The largest bubble fills in under 30 steps, unless sand is shut in against it.
 const most_swelling_steps = 45
 
@@ -32,11 +29,9 @@ pub fn adjust_air(
   gravity: Gravity,
 ) {
   newest = bodies.size - 1
-  if bodies.size > wanted or bodies[newest].swelling_steps > most_swelling_steps {
+  if bubble_to_draw(bodies, wanted) == newest {
     bodies[newest].full_radius = 0.0
-    if tank.bubbles[newest].radius <= 2 and tank.draw_out(newest, push: suction) {
-      bodies.truncate(newest)
-    }
+    if tank.bubbles[newest].radius <= 2 and tank.draw_out(newest) { bodies.truncate(newest) }
 
     return
   }
@@ -45,6 +40,15 @@ pub fn adjust_air(
   is_full = tank.bubbles[newest].radius == usual_radius(newest)
   bodies[newest].swelling_steps = if is_full { 0 } else { bodies[newest].swelling_steps + 1 }
   if bodies.size < wanted and is_full { blow(edit bodies, edit tank, line, gravity) }
+}
+
+pub fn bubble_to_draw(bodies: [Body], wanted: BubbleCount) -> Int? {
+  newest = bodies.size - 1
+  if bodies.size > wanted or bodies[newest].swelling_steps > most_swelling_steps {
+    newest
+  } else {
+    none
+  }
 }
 
 // A new bubble is filled in open water, under the row's widest opening that has room for it.

@@ -4,15 +4,17 @@ import ./air { is_clear, is_in_bubble, refill }
 import ./bubble { Bubble, cling }
 import ./grid { Cell, Direction, cell_at, cell_count, grains_of, height_of, index, opposite, width }
 import ./load { sand_on, weight_on }
+import ./push { Sources }
 import ./sand { Sand }
 
 // `amounts` has the number of grains of each sand that were sealed in, and never changes.
-// `down` is the way that the sand weighs.
+// `down` is the way that the sand weighs, and `sources` has all else that may press on a bubble.
 pub type Tank {
   pub readonly cells: List<Cell>,
   pub readonly bubbles: List<Bubble>,
   pub readonly amounts: List<Int>,
   pub readonly down: Direction = :south,
+  pub readonly sources: Sources = Sources {},
 } where cells.size == cell_count
   // Every sand keeps the count that it had when the tank was sealed.
   claim @amounts.size == Sand.all.size
@@ -30,6 +32,7 @@ pub type Tank {
     }
   }
   claim every pub method except [turn_to] { @down == old @down }
+  claim every pub method except [expose_to] { @sources == old @sources }
 
 // Whether a cell now has what its neighbor had, and the neighbor has what it had.
 spec fn has_changed_places(at: Int, way: Direction, cells: [Cell], before: [Cell]) -> Bool {
@@ -56,6 +59,12 @@ pub fn Tank.turn_to(edit self, down: Direction) {
   claim identical(self, Tank { ..old self, down })
 
   @down = down
+}
+
+pub fn Tank.expose_to(edit self, sources: Sources) {
+  claim identical(self, Tank { ..old self, sources })
+
+  @sources = sources
 }
 
 // Lets a grain fall or roll to the next cell, if that holds water. It can't go up this way.
@@ -141,14 +150,12 @@ fn is_heavier(one: Cell, other: Cell) -> Bool {
 
 // Moves, swells or shrinks a bubble by one cell. That's refused if a grain is in the way, or if the
 // bubble would let go of another without enough load on them.
-pub fn Tank.reshape(edit self, which: Int, next: Bubble, push: Size = 0) -> Bool {
+pub fn Tank.reshape(edit self, which: Int, next: Bubble) -> Bool {
   require 0 <= which < @bubbles.size
   spec was = (old @bubbles)[which]
 
   claim result
-    == (was.is_step_from(next)
-      and is_clear(old @cells, next)
-      and (old self).can_leave(which, next, push))
+    == (was.is_step_from(next) and is_clear(old @cells, next) and (old self).can_leave(which, next))
   claim if result {
     @bubbles == (old @bubbles).with_item_at(which, next)
   } else {
@@ -161,7 +168,7 @@ pub fn Tank.reshape(edit self, which: Int, next: Bubble, push: Size = 0) -> Bool
   // Two bubbles part only when the load on them beats their cling.
   claim every k, other in old @bubbles {
     if k != which and was.touches(other) and not @bubbles[which].touches(@bubbles[k]) {
-      sand_on(was, other, old @cells, @down) + push > cling(was, other)
+      (old self).load_beats_cling(was, other)
     }
   }
 
@@ -169,7 +176,7 @@ pub fn Tank.reshape(edit self, which: Int, next: Bubble, push: Size = 0) -> Bool
 
   before = @bubbles[which]
   if not before.is_step_from(next) or not is_clear(@cells, next) { return false }
-  if not @can_leave(which, next, push) { return false }
+  if not @can_leave(which, next) { return false }
   @bubbles[which] = next
   refill(edit @cells, before, @bubbles)
   refill(edit @cells, next, @bubbles)
@@ -189,14 +196,12 @@ pub fn Tank.blow_in(edit self, bubble: Bubble) -> Bool {
 }
 
 // Takes a bubble out, unless another clings to it too hard.
-pub fn Tank.draw_out(edit self, which: Int, push: Size = 0) -> Bool {
+pub fn Tank.draw_out(edit self, which: Int) -> Bool {
   require 0 <= which < @bubbles.size
   spec was = (old @bubbles)[which]
 
   claim result == every k, other in old @bubbles {
-    if k != which and was.touches(other) {
-      sand_on(was, other, old @cells, @down) + push > cling(was, other)
-    }
+    if k != which and was.touches(other) { (old self).load_beats_cling(was, other) }
   }
 
   claim if result {
@@ -207,26 +212,46 @@ pub fn Tank.draw_out(edit self, which: Int, push: Size = 0) -> Bool {
 
   claim has_same_grains(@cells, old @cells) and @amounts == old @amounts
 
-  if not @can_leave(which, none, push) { return false }
+  if not @can_leave(which, none) { return false }
   gone = @bubbles.remove(which)
   refill(edit @cells, gone, @bubbles)
   true
 }
 
 // Whether a bubble can part from each one that it touches now, and wouldn't touch as `next`.
-pub fn Tank.can_leave(self, which: Int, next: Bubble?, push: Size) -> Bool {
+pub fn Tank.can_leave(self, which: Int, next: Bubble?) -> Bool {
   bubble = @bubbles[which]
   for k, other in @bubbles {
     is_kept = next is some(moved) and moved.touches(other)
     if k == which or is_kept or not bubble.touches(other) { continue }
-    if not @can_part(bubble, other, push) { return false }
+    if not @can_part(bubble, other) { return false }
   }
 
   true
 }
 
-pub fn Tank.can_part(self, one: Bubble, other: Bubble, push: Size) -> Bool {
-  weight_on(one, other, @cells, @down) + push > cling(one, other)
+pub fn Tank.can_part(self, one: Bubble, other: Bubble) -> Bool {
+  claim result == @load_beats_cling(one, other)
+
+  spare = cling(one, other) - weight_on(one, other, @cells, @down)
+  if spare < 0 { return true }
+  for k, bubble in @bubbles {
+    is_involved = bubble.touches(one) and bubble.touches(other)
+    if is_involved and @sources.push_on(k, bubble, @down) > spare { return true }
+  }
+
+  false
+}
+
+// The load on two bubbles that touch is the sand on them, and at most one push. That has to be on
+// a bubble that touches both: one of the two, or a third that's wedged between them.
+spec fn Tank.load_beats_cling(self, one: Bubble, other: Bubble) -> Bool {
+  sand = sand_on(one, other, @cells, @down)
+  sand > cling(one, other) or any k, pusher in @bubbles {
+    pusher.touches(one)
+      and pusher.touches(other)
+      and sand + @sources.push_on(k, pusher, @down) > cling(one, other)
+  }
 }
 
 spec fn has_same_grains(cells: [Cell], before: [Cell]) -> Bool {

@@ -1,5 +1,7 @@
 import ../fixtures { tank_with }
+import ./bubble { Column, Row }
 import ./grid { width }
+import ./push { Coordinate, RowLine, Spot }
 
 test "a grain changes places with the water below it" {
   var tank = tank_with((x, y) => if (x, y) == (5, 5) { Sand.ochre } else { none })
@@ -49,9 +51,10 @@ fn pair_under(stack: Int) -> Tank {
   tank
 }
 
-fn pulls_apart(take tank: Tank, down: Direction = :south, push: Size = 0) -> Bool {
+fn pulls_apart(take tank: Tank, down: Direction = :south, sources: Sources = Sources {}) -> Bool {
+  tank.expose_to(sources)
   tank.turn_to(down)
-  tank.reshape(1, Bubble { x: 73, y: 100, radius: 12 }, push: push)
+  tank.reshape(1, Bubble { x: 73, y: 100, radius: 12 })
 }
 
 test "a load that only equals the cling doesn't part two bubbles, and one more grain does" {
@@ -59,15 +62,44 @@ test "a load that only equals the cling doesn't part two bubbles, and one more g
   expect pulls_apart(pair_under(61))
 }
 
+fn row_at(y: Coordinate) -> RowLine { RowLine { west: y, east: y } }
+
 test "a push adds to the load, and sand beneath the bubbles doesn't" {
-  expect pulls_apart(pair_under(60), push: 1)
+  // The row is six cells up, so each bubble strains with 100.
+  sources = Sources { row: row_at(94) }
+  expect not pulls_apart(pair_under(40), sources: sources)
+  expect pulls_apart(pair_under(41), sources: sources)
   expect not pulls_apart(pair_under(61), down: :north)
+}
+
+test "a bubble is buoyant only if it's under the row, whichever way up the frame is" {
+  (above, below) = (Sources { row: row_at(50) }, Sources { row: row_at(150) })
+  expect pulls_apart(pair_under(0), sources: above)
+  expect not pulls_apart(pair_under(0), sources: below)
+  expect not pulls_apart(pair_under(0), down: :north, sources: above)
+  expect pulls_apart(pair_under(0), down: :north, sources: below)
+
+  // This row slopes, and passes through both bubbles.
+  expect not pulls_apart(pair_under(0), sources: Sources { row: RowLine { west: 90, east: 186 } })
+}
+
+test "a fingertip parts two bubbles only if it reaches one of them" {
+  expect pulls_apart(pair_under(0), sources: Sources { fingertip: Spot { x: 50, y: 118 } })
+  expect not pulls_apart(pair_under(0), sources: Sources { fingertip: Spot { x: 50, y: 119 } })
+}
+
+test "a push on a third bubble parts two others only if it's wedged between them" {
+  (x, y, is_wedged) = each((61, 117, true), (85, 115, false), (40, 115, false))
+  var tank = pair_under(0)
+  expect tank.blow_in(Bubble { x: Column(x), y: Row(y), radius: 12 })
+  expect pulls_apart(tank, sources: Sources { sucked: 2 }) == is_wedged
 }
 
 test "drawing a bubble out leaves its neighbor whole" {
   var tank = pair_under(0)
   expect tank.reshape(1, Bubble { x: 71, y: 100, radius: 12 })
   expect not tank.draw_out(0)
-  expect tank.draw_out(0, push: 301)
+  tank.expose_to(Sources { sucked: 0 })
+  expect tank.draw_out(0)
   expect tank.at(58, 100) == :water and tank.at(59, 100) == :air
 }
