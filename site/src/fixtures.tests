@@ -25,11 +25,16 @@ pub fn plain_weight_on(one: Bubble, other: Bubble, cells: [Cell], down: Directio
   for at, cell in cells {
     :grain(sand) = cell else continue
     var x = at % width, y = at / width
+    if not is_in_line(one, x, y, down) and not is_in_line(other, x, y, down) { continue }
     while cell_at(cells, x, y) is :grain(_) { (x, y) = (x + down.dx, y + down.dy) }
     if is_within(one, x, y) or is_within(other, x, y) { total += sand.weight }
   }
 
   total
+}
+
+fn is_in_line(bubble: Bubble, x: Int, y: Int, down: Direction) -> Bool {
+  ((x - bubble.x) * down.dy + (y - bubble.y) * down.dx).abs() <= bubble.radius + 1
 }
 
 // Whether a place is less than half a cell outside a bubble's radius.

@@ -5,6 +5,7 @@ import ./fixtures { run_for, tank_with }
 import ./motion/gaps { joints_of }
 import ./motion/dice { Dice }
 import ./motion/syringe { fewest_bubbles, most_bubbles }
+import ./partings { Causes, Scene }
 import ./rules/bubble { usual_radius }
 import ./rules/grid { Direction, height, width }
 import ./rules/sand { Sand }
@@ -260,16 +261,37 @@ fn meddle(edit world: World, edit dice: Dice) {
   }
 }
 
-test "rough handling loses no grain, and puts none inside a bubble" {
+// Runs the world, and expects each parting of two bubbles to have had the load for it.
+fn run_audited(edit world: World, steps: Int, edit causes: Causes) {
+  for _ in 0..steps {
+    (cells, bubbles, line) = (copy world.tank.cells, copy world.tank.bubbles, world.raft.line)
+    is_drawing = bubbles.size > world.air or world.raft.bodies[bubbles.size - 1].swelling_steps > 45
+    world.step()
+    scene = Scene {
+      cells,
+      bubbles,
+      line,
+      down: Gravity(world.pose.angle).down,
+      hand: world.hand,
+      is_drawing,
+    }
+
+    causes.audit(scene, world.tank.bubbles)
+  }
+}
+
+test "rough handling loses no grain, puts none inside a bubble, and parts none without the load" {
   set_time_limit(5m)
   seed: u32 = each(1, 2)
-  var world = World(seed), dice = Dice(seed)
+  var world = World(seed), dice = Dice(seed), causes = Causes {}
   amounts = Sand.all.map(sand => world.tank.cells.count(cell => cell == :grain(sand)))
   for _ in 0..50 {
     meddle(edit world, edit dice)
-    for _ in 0..25 { world.step() }
+    run_audited(edit world, 25, edit causes)
     expect_rules_hold(world, amounts)
   }
+
+  expect causes.sand > 0 and causes.buoyancy > 0 and causes.fingertip > 0 and causes.syringe > 0
 }
 
 test "left alone, nearly all the sand falls into peaks, and the bubbles reach the top" {
@@ -329,11 +351,12 @@ test "a full frame of air at a tilt neither gives up nor turns over" {
 }
 
 // Leaves a world alone until its range is finished, and returns the seconds of its longest pause.
+// Every parting on the way is audited.
 fn let_fall(edit world: World) -> Int {
   (start, half_turns) = (world.seconds(), world.pose.half_turns)
-  var longest_pause = 0
+  var longest_pause = 0, causes = Causes {}
   while world.snapshot().status != :finished {
-    run_for(edit world, 1)
+    run_audited(edit world, steps_per_second, edit causes)
     expect world.seconds() - start < 30.0 * 60.0 and world.pose.half_turns == half_turns
     longest_pause = max(longest_pause, world.progress.still_seconds)
   }
@@ -389,6 +412,17 @@ test "with the most air, a whole fall ends within half an hour, and isn't finish
 
   // That's much slower than the usual fall.
   expect world.seconds() > 8.0 * 60.0
+}
+
+test "from the first step of an untouched fall, it's mostly the sand that parts bubbles" {
+  set_time_limit(10m)
+  var world = World(2), causes = Causes {}
+  while not world.progress.is_finished() and world.seconds() < 300.0 {
+    run_audited(edit world, steps_per_second, edit causes)
+  }
+
+  expect world.progress.is_finished() and causes.fingertip == 0 and causes.syringe == 0
+  expect causes.sand >= 20 and causes.buoyancy * 3 <= causes.sand
 }
 
 test "the usual fall takes three to five minutes, is left on show, and is then turned over" {
