@@ -8,7 +8,7 @@ import ./motion/hand { Hand }
 import ./motion/line { is_nearest }
 import ./motion/loose { Loose }
 import ./motion/pose { Pose }
-import ./motion/progress { Progress, grains_fallen }
+import ./motion/progress { Progress, has_run_out }
 import ./motion/raft { Raft }
 import ./motion/ranges { Ranges }
 import ./motion/shove { make_room }
@@ -49,6 +49,22 @@ pub unique type World {
   steps: Int = 0,
 }
   claim @raft.bodies.size == @tank.bubbles.size
+  // A range never becomes finished with sand left on top.
+  claim every pub method {
+    if @progress.is_finished() and @progress != old @progress { (old self).has_run_out() }
+  }
+  // Nor does the frame turn itself over. It has to be allowed to, with no fingertip on it, and for
+  // the twentieth second in a row that the range is finished.
+  claim every pub method except [turn_over] {
+    if @pose.half_turns != old @pose.half_turns {
+      (old self).has_run_out()
+        and old @turns_itself
+        and old @hand is none
+        and old @progress.finished_seconds >= 19
+    }
+  }
+
+spec fn World.has_run_out(self) -> Bool { has_run_out(@tank, @raft.line, @pose.is_upside_down()) }
 
 export fn World.new(seed: u32) -> World {
   row = first_row(seed, usual_bubbles)
@@ -83,18 +99,7 @@ export fn World.let_go(edit self) {
   if @hand.take() is some(hand) { @raft.open_gap_near(hand.x, hand.y) }
 }
 
-// Whether no more than 5% of the sand is still above the bubbles.
-spec fn has_run_out(world: World) -> Bool {
-  total = world.tank.amounts.sum()
-  above = total - grains_fallen(world.tank, world.raft.line, world.pose.is_upside_down())
-  above * 100 <= total * 5
-}
-
 export fn World.step(edit self) {
-  // The frame never turns itself over, and a range never becomes finished, with sand left on top.
-  claim if @pose.half_turns != old @pose.half_turns { has_run_out(old self) }
-  claim if @progress.is_finished() and @progress != old @progress { has_run_out(old self) }
-
   // The tank's down is the true one, for the angle that the frame is drawn at.
   claim is_down(@tank.down, @pose.angle)
 

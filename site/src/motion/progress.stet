@@ -1,7 +1,15 @@
 // How far a fall has got, and whether it's over.
-import ../rules/grid { height, width }
+import ../rules/air { is_in_bubble }
+import ../rules/bubble { Column, Row }
+import ../rules/grid { Cell, Direction, cell_count, grains_of, height, index, width }
+import ../rules/proofs/scan {
+  scan_climbs, scan_ends, scan_skips, scan_starts, lowest_level, sum_passed,
+}
+import ../rules/sand { Sand }
 import ../rules/tank { Tank }
 import ./line { Line }
+
+part proofs/progress
 
 // A last few grains may trickle for a long time, so fewer than this don't count as movement.
 const least_movement = 40
@@ -18,8 +26,62 @@ pub type Progress {
 
 pub fn Progress.new() -> Progress { Progress {} }
 
+// A grain has fallen if it's under the raft's line, and there's no bubble between it and the floor.
+spec fn has_fallen(at: Int, tank: Tank, raft: Line, is_upside_down: Bool) -> Bool {
+  if not (0 <= at < cell_count) or tank.cells[at] is not :grain(_) { return false }
+  (x, y) = (at % width, at / width)
+  (F64(y) > raft.y_at(F64(x))) != is_upside_down
+    and not is_over_a_bubble(x, y, tank, is_upside_down)
+}
+
+spec fn is_over_a_bubble(x: Int, y: Int, tank: Tank, is_upside_down: Bool) -> Bool {
+  require 0 <= x < width
+
+  any row in 0..height {
+    (if is_upside_down { row < y } else { row > y }) and is_in_bubble(tank.bubbles, index(x, row))
+  }
+}
+
+spec fn count_fallen(tank: Tank, raft: Line, is_upside_down: Bool) -> Int {
+  range_list(0, cell_count).count(at => has_fallen(at, tank, raft, is_upside_down))
+}
+
+spec fn count_grains(cells: [Cell]) -> Int { cells.count(cell => cell is :grain(_)) }
+
+// Whether no more than 5% of the grains in the tank have yet to fall.
+pub spec fn has_run_out(tank: Tank, raft: Line, is_upside_down: Bool) -> Bool {
+  total = count_grains(tank.cells)
+  (total - count_fallen(tank, raft, is_upside_down)) * 100 <= total * 5
+}
+
+// However wrong the raft's line might be, sand that the bubbles hold up can't pass for fallen.
+pub proof fn held_sand_has_not_fallen(tank: Tank, raft: Line, is_upside_down: Bool) {
+  require has_run_out(tank, raft, is_upside_down)
+  claim range_list(0, cell_count).count(at => is_held_up(at, tank, is_upside_down)) * 100
+    <= count_grains(tank.cells) * 5
+
+  held_and_fallen_are_apart(cell_count, tank, raft, is_upside_down)
+}
+
+spec fn is_held_up(at: Int, tank: Tank, is_upside_down: Bool) -> Bool {
+  0 <= at < cell_count
+    and tank.cells[at] is :grain(_)
+    and is_over_a_bubble(at % width, at / width, tank, is_upside_down)
+}
+
 // Call this once a second.
 pub fn Progress.measure(edit self, tank: Tank, raft: Line, is_upside_down: Bool) {
+  spec total = count_grains(tank.cells)
+
+  claim if total > 0 {
+    @percent == count_fallen(tank, raft, is_upside_down) * 100 / total
+  }
+
+  claim @is_finished()
+    == (@still_seconds >= 6 and total > 0 and has_run_out(tank, raft, is_upside_down))
+  claim @finished_seconds == if @is_finished() { old @finished_seconds + 1 } else { 0 }
+
+  proof amounts_add_up(tank)
   below = grains_fallen(tank, raft, is_upside_down)
   @percent = below * 100 / max(tank.amounts.sum(), 1)
   if (below - @below).abs() < least_movement {
@@ -31,17 +93,50 @@ pub fn Progress.measure(edit self, tank: Tank, raft: Line, is_upside_down: Bool)
   @finished_seconds = if @is_finished() { @finished_seconds + 1 } else { 0 }
 }
 
-// A grain has fallen if it's under the raft's line, and there's no bubble between it and the floor.
-pub fn grains_fallen(tank: Tank, raft: Line, is_upside_down: Bool) -> Size {
+fn grains_fallen(tank: Tank, raft: Line, is_upside_down: Bool) -> Size {
+  spec shares = shares_of(tank, raft, is_upside_down)
+  spec down = floor_side(is_upside_down)
+
+  claim result == count_fallen(tank, raft, is_upside_down)
+
   var fallen: Size = 0
+  proof scan_starts(shares, 0, lowest_level, down)
   for x in 0..width {
-    for up in 0..height {
-      y = if is_upside_down { up } else { height - 1 - up }
-      if raft.is_south(x, y) == is_upside_down or tank.at(x, y) == :air { break }
-      if tank.at(x, y) is :grain(_) { fallen += 1 }
-    }
+    invariant fallen == sum_passed(shares, x, lowest_level, down)
+
+    fallen += fallen_in_column(x, tank, raft, is_upside_down)
   }
 
+  proof scan_ends(shares, width, lowest_level, down)
+  proof shares_add_up(cell_count, tank, raft, is_upside_down)
+  fallen
+}
+
+// Climbs from the floor, as far as the raft's line or the first bubble.
+fn fallen_in_column(x: Column, tank: Tank, raft: Line, is_upside_down: Bool) -> Size {
+  spec shares = shares_of(tank, raft, is_upside_down)
+  spec down = floor_side(is_upside_down)
+  spec earlier = sum_passed(shares, x, lowest_level, down)
+
+  claim earlier + result == sum_passed(shares, x + 1, lowest_level, down)
+
+  var fallen: Size = 0
+  proof scan_skips(shares, x, lowest_level, x, level_at(0, is_upside_down), down)
+  for up in 0..height {
+    invariant earlier + fallen == sum_passed(shares, x, level_at(up, is_upside_down), down)
+    invariant not is_over_a_bubble(x, row_at(up, is_upside_down), tank, is_upside_down)
+
+    y = if is_upside_down { up } else { height - 1 - up }
+    if raft.is_south(x, y) == is_upside_down or tank.at(x, y) == :air {
+      proof column_ends(x, up, tank, raft, is_upside_down)
+      return fallen
+    }
+
+    proof scan_climbs(shares, x, level_at(up, is_upside_down), x, y, down)
+    if tank.at(x, y) is :grain(_) { fallen += 1 }
+  }
+
+  proof scan_skips(shares, x, level_at(height, is_upside_down), x + 1, lowest_level, down)
   fallen
 }
 

@@ -41,3 +41,15 @@ test "sand that lies on a bubble hasn't fallen, even if the bubble hangs below t
   progress.measure(tank, Line { level: 100.0 }, false)
   expect progress.percent == 90
 }
+
+test "a grain has fallen once it's past a sloping line, whichever way up the frame is" {
+  // The line is at y = 71.2 at the west end, and 128.7 at the east.
+  tank = tank_with((x, y) => match (x, y) {
+    (0, 70..=74) | (575, 120..=129) => Sand.mica
+    else => none
+  })
+
+  line = Line { level: 100.0, slope: 0.1 }
+  expect grains_fallen(tank, line, false) == 3 + 1
+  expect grains_fallen(tank, line, true) == 2 + 9
+}
