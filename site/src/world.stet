@@ -49,6 +49,8 @@ pub unique type World {
   steps: Int = 0,
 }
   claim @raft.bodies.size == @tank.bubbles.size
+  // Every sand keeps its count, since the tank is never swapped for another.
+  claim every pub method { @tank.amounts == old @tank.amounts }
   // A range never becomes finished with sand left on top.
   claim every pub method {
     if @progress.is_finished() and @progress != old @progress { (old self).has_run_out() }

@@ -361,6 +361,7 @@ fn let_fall(edit world: World) -> Int {
     longest_pause = max(longest_pause, world.progress.still_seconds)
   }
 
+  expect world.tank.down == if world.pose.is_upside_down() { :north } else { :south }
   expect grains_on_the_floor(world) * 100 >= world.tank.amounts.sum() * 95
   longest_pause
 }

@@ -17,6 +17,10 @@ pub fn usual_radius(k: Size) -> Radius { [11, 9, 13, 10, 8, 12, 10, 14, 9, 11, 8
 // Adding the radius rounds the disk outward by half a cell, so that bubbles which touch leave no
 // crack between them.
 pub fn Bubble.covers(self, x: Int, y: Int) -> Bool {
+  // The cell's middle is less than the radius and a half from the bubble's.
+  claim result
+    == (4 * ((x - @x) * (x - @x) + (y - @y) * (y - @y)) < (2 * @radius + 1) * (2 * @radius + 1))
+
   (across, down) = (x - @x, y - @y)
   across.abs() <= @radius
     and down.abs() <= @radius
@@ -32,6 +36,7 @@ pub fn Bubble.touches(self, other: Bubble) -> Bool {
 // they share, which the smaller one limits.
 pub fn cling(one: Bubble, other: Bubble) -> Int {
   claim result > 0
+  claim result == 30 * if one.radius < other.radius { one.radius } else { other.radius }
 
   cling_per_cell * min(one.radius, other.radius)
 }

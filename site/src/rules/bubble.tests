@@ -13,11 +13,16 @@ fn is_sealed(one: Bubble, other: Bubble) -> Bool {
   false
 }
 
-test "bubbles that touch leave no crack for a grain" (radius: Radius, other_radius: Radius) {
-  one = Bubble { x: 100, y: 100, radius }
-  for down in 0..=radius + other_radius {
-    var other = Bubble { x: 140, y: 100 + down, radius: other_radius }
-    while not one.touches(other) { other.x -= 1 }
-    expect is_sealed(one, other)
+// This tries every two sizes, at every place where they only just touch.
+test "bubbles that touch leave no crack for a grain" {
+  (radius, other_radius) = (Radius(each(1..=largest_radius)), Radius(each(1..=largest_radius)))
+  (one, reach) = (Bubble { x: 100, y: 100, radius }, radius + other_radius)
+  for down in -reach..=reach {
+    for across in -reach..=reach {
+      other = Bubble { x: 100 + across, y: 100 + down, radius: other_radius }
+      distance = F64(across * across + down * down).sqrt()
+      expect one.touches(other) == (distance <= F64(reach))
+      if one.touches(other) and distance > F64(reach - 2) { expect is_sealed(one, other) }
+    }
   }
 }

@@ -49,7 +49,7 @@ spec fn leads_down_to(
   }
 }
 
-spec fn weight_of(cell: Cell) -> Int {
+pub spec fn weight_of(cell: Cell) -> Int {
   if cell is :grain(sand) { sand.weight } else { 0 }
 }
 

@@ -3,7 +3,7 @@
 import ./air { is_clear, is_in_bubble, refill }
 import ./bubble { Bubble, cling }
 import ./grid { Cell, Direction, cell_at, cell_count, grains_of, height_of, index, opposite, width }
-import ./load { sand_on, weight_on }
+import ./load { sand_on, weight_of, weight_on }
 import ./push { Sources }
 import ./sand { Sand }
 
@@ -21,6 +21,17 @@ pub type Tank {
   claim every sand: Sand { grains_of(sand, @cells) == @amounts[Int(sand)] }
   // The bubbles hold air and nothing else, so no grain is ever inside one.
   claim every at in 0..cell_count { (@cells[at] == :air) == is_in_bubble(@bubbles, at) }
+  // The rest are rules of every method, so they hold of any that's added later.
+  claim every pub method { @amounts == old @amounts }
+  // A grain only ever changes places with what's in the next cell, so it can't jump a bubble.
+  claim every pub method {
+    every at in 0..cell_count {
+      if @cells[at] != (old @cells)[at]
+          and (@cells[at] is :grain(_) or (old @cells)[at] is :grain(_)) {
+        any way: Direction { has_changed_places(at, way, @cells, old @cells) }
+      }
+    }
+  }
   // Unless a grain is lifted, the water that it displaces goes straight up, or to one side.
   claim every pub method except [lift] {
     every at in 0..cell_count {
@@ -29,6 +40,18 @@ pub type Tank {
           way != @down and has_changed_places(at, way, @cells, old @cells)
         }
       }
+    }
+  }
+  // No bubble jumps, and two part only when the load on them beats their cling. draw_out renumbers
+  // the bubbles, so it has a claim of its own.
+  claim every pub method except [draw_out] {
+    @bubbles.size >= (old @bubbles).size and every k, one in old @bubbles {
+      (@bubbles[k].x - one.x).abs() + (@bubbles[k].y - one.y).abs() <= 1
+        and every j, other in old @bubbles {
+          if one.touches(other) and not @bubbles[k].touches(@bubbles[j]) {
+            (old self).load_beats_cling(one, other) or (old self).load_beats_cling(other, one)
+          }
+        }
     }
   }
   claim every pub method except [turn_to] { @down == old @down }
@@ -138,6 +161,8 @@ pub fn Tank.sift(edit self, x: Int, y: Int) {
     @cells == old @cells
   }
 
+  // The heavier grain never ends up on top.
+  claim weight_of(@at(x, y)) <= weight_of(old @at(x, y))
   claim @bubbles == old @bubbles and @amounts == old @amounts
 
   (next_x, next_y) = (x + @down.dx, y + @down.dy)
