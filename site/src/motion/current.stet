@@ -18,6 +18,12 @@ const fastest = 1.6
 pub data Velocity { x: F64, y: F64 }
 
 pub fn Velocity.is_rising(self, down: Direction) -> Bool {
+  claim result
+    == ((down.dx > 0 and @x < 0.0)
+      or (down.dx < 0 and @x > 0.0)
+      or (down.dy > 0 and @y < 0.0)
+      or (down.dy < 0 and @y > 0.0))
+
   match down {
     :south => @y < 0.0
     :west => @x > 0.0
