@@ -17,14 +17,19 @@ pub fn usual_radius(k: Size) -> Radius { [11, 9, 13, 10, 8, 12, 10, 14, 9, 11, 8
 // Adding the radius rounds the disk outward by half a cell, so that bubbles which touch leave no
 // crack between them.
 pub fn Bubble.covers(self, x: Int, y: Int) -> Bool {
-  // The cell's middle is less than the radius and a half from the bubble's.
-  claim result
-    == (4 * ((x - @x) * (x - @x) + (y - @y) * (y - @y)) < (2 * @radius + 1) * (2 * @radius + 1))
-
   (across, down) = (x - @x, y - @y)
   across.abs() <= @radius
     and down.abs() <= @radius
     and across * across + down * down <= @radius * @radius + @radius
+}
+
+// A bubble covers just the cells whose middles are less than its radius and a half from its own.
+pub proof fn covers_a_disk(bubble: Bubble, x: Column, y: Row) {
+  spec across = x - bubble.x
+  spec down = y - bubble.y
+  spec diameter = 2 * bubble.radius + 1
+
+  claim bubble.covers(x, y) == (4 * (across * across + down * down) < diameter * diameter)
 }
 
 pub fn Bubble.touches(self, other: Bubble) -> Bool {
