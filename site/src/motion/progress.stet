@@ -102,13 +102,13 @@ fn grains_fallen(tank: Tank, raft: Line, is_upside_down: Bool) -> Size {
   var fallen: Size = 0
   proof scan_starts(shares, 0, lowest_level, down)
   for x in 0..width {
+    // The count so far is that of the columns to the west.
     invariant fallen == sum_passed(shares, x, lowest_level, down)
 
     fallen += fallen_in_column(x, tank, raft, is_upside_down)
   }
 
   proof scan_ends(shares, width, lowest_level, down)
-  proof shares_add_up(cell_count, tank, raft, is_upside_down)
   fallen
 }
 

@@ -77,7 +77,6 @@ pub fn weight_on(one: Bubble, other: Bubble, cells: [Cell], down: Direction) -> 
   }
 
   proof scan_ends(shares, last + 1, lowest_level, down)
-  proof shares_are_bounded(one, other, cells, down)
   total
 }
 

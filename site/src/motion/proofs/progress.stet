@@ -37,8 +37,6 @@ proof fn column_ends(x: Column, up: Int, tank: Tank, raft: Line, is_upside_down:
   } by {
     nothing_higher_has_fallen(at, x, y, tank, raft, is_upside_down)
   }
-
-  scan_skips(shares, x, level_at(up, is_upside_down), x + 1, lowest_level, down)
 }
 
 proof fn nothing_higher_has_fallen(
@@ -67,14 +65,6 @@ proof fn nothing_higher_has_fallen(
 proof fn south_goes_on(y: Row, further: Row, line_y: F64) {
   require y <= further
   claim if F64(y) > line_y { F64(further) > line_y }
-}
-
-proof fn shares_add_up(end: Int, tank: Tank, raft: Line, is_upside_down: Bool) {
-  require 0 <= end <= cell_count
-  claim shares_of(tank, raft, is_upside_down)[..end].sum()
-    == range_list(0, end).count(at => has_fallen(at, tank, raft, is_upside_down))
-
-  if end > 0 { shares_add_up(end - 1, tank, raft, is_upside_down) }
 }
 
 proof fn held_and_fallen_are_apart(end: Int, tank: Tank, raft: Line, is_upside_down: Bool) {

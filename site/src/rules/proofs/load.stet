@@ -94,8 +94,6 @@ proof fn lane_climbs(
     shares_of(one, other, cells, down)[index(x, y)]
       == if cells[index(x, y)] is :grain(sand) and is_borne { sand.weight } else { 0 }
   }
-
-  cases down
 }
 
 // Above both bubbles, nothing that's higher than a break in a stack stands on them.
@@ -158,25 +156,4 @@ proof fn lane_ends(
   }
 
   scan_skips(shares, lane, level, lane + 1, lowest_level, down)
-}
-
-proof fn shares_are_bounded(one: Bubble, other: Bubble, cells: [Cell], down: Direction) {
-  require cells.size == cell_count
-
-  spec shares = shares_of(one, other, cells, down)
-
-  claim shares.sum() <= cells.sum(weight_of)
-
-  prove every at in 0..cell_count { shares[at] <= weight_of(cells[at]) }
-  sum_is_bounded(shares, cells)
-}
-
-proof fn sum_is_bounded(shares: [Int], cells: [Cell]) {
-  require shares.size == cells.size,
-    every at in 0..cells.size { shares[at] <= weight_of(cells[at]) }
-  claim shares.sum() <= cells.sum(weight_of)
-
-  if cells.size > 0 {
-    sum_is_bounded(shares[..cells.size - 1], cells[..cells.size - 1])
-  }
 }

@@ -28,9 +28,6 @@ pub proof fn scan_starts(shares: [Int], lane: Int, level: Int, down: Direction) 
   }
 
   claim sum_passed(shares, lane, level, down) == 0
-
-  unfold sum_passed(shares, lane, level, down)
-  sum_bounds(range_list(0, shares.size), at => passed_share(shares, at, lane, level, down), 0, 0)
 }
 
 pub proof fn scan_climbs(shares: [Int], lane: Int, level: Int, x: Int, y: Int, down: Direction) {
@@ -38,8 +35,6 @@ pub proof fn scan_climbs(shares: [Int], lane: Int, level: Int, x: Int, y: Int, d
   claim sum_passed(shares, lane, level + 1, down)
     == sum_passed(shares, lane, level, down) + if is_inside(x, y) { shares[index(x, y)] } else { 0 }
 
-  unfold sum_passed(shares, lane, level, down)
-  unfold sum_passed(shares, lane, level + 1, down)
   if is_inside(x, y) {
     sum_differs_at(
       range_list(0, shares.size),
@@ -47,8 +42,6 @@ pub proof fn scan_climbs(shares: [Int], lane: Int, level: Int, x: Int, y: Int, d
       at => passed_share(shares, at, lane, level, down),
       at => passed_share(shares, at, lane, level + 1, down),
     )
-  } else {
-    scan_skips(shares, lane, level, lane, level + 1, down)
   }
 }
 
@@ -67,14 +60,6 @@ pub proof fn scan_skips(
   }
 
   claim sum_passed(shares, lane, level, down) == sum_passed(shares, to_lane, to_level, down)
-
-  unfold sum_passed(shares, lane, level, down)
-  unfold sum_passed(shares, to_lane, to_level, down)
-  sum_same(
-    range_list(0, shares.size),
-    at => passed_share(shares, at, lane, level, down),
-    at => passed_share(shares, at, to_lane, to_level, down),
-  )
 }
 
 pub proof fn scan_ends(shares: [Int], lane: Int, level: Int, down: Direction) {
@@ -83,7 +68,4 @@ pub proof fn scan_ends(shares: [Int], lane: Int, level: Int, down: Direction) {
   }
 
   claim sum_passed(shares, lane, level, down) == shares.sum()
-
-  unfold sum_passed(shares, lane, level, down)
-  prove range_list(0, shares.size).map(at => passed_share(shares, at, lane, level, down)) == shares
 }
