@@ -50,6 +50,10 @@ pub fn Loose.move(
     @is_airborne() and (old current).at(F64(from_x), F64(from_y)).is_rising(tank.down)
   }
 
+  claim before Tank.lift(_, _, _) {
+    (old current).at(F64(from_x), F64(from_y)).is_rising(old tank.down)
+  }
+
   :grain(sand) = tank.at(@x, @y) else return false
   down = slopes.gravity.down
   if tank.at(@x + down.dx, @y + down.dy) != :water {

@@ -129,6 +129,10 @@ pub fn Tank.lift(edit self, x: Int, y: Int) -> Bool {
 }
 
 fn Tank.can_trade(self, x: Int, y: Int, toward: Direction) -> Bool {
+  claim result
+    == (cell_at(@cells, x, y) is :grain(_)
+      and cell_at(@cells, x + toward.dx, y + toward.dy) == :water)
+
   @at(x, y) is :grain(_) and @at(x + toward.dx, y + toward.dy) == :water
 }
 
@@ -245,6 +249,15 @@ pub fn Tank.draw_out(edit self, which: Int) -> Bool {
 
 // Whether a bubble can part from each one that it touches now, and wouldn't touch as `next`.
 pub fn Tank.can_leave(self, which: Int, next: Bubble?) -> Bool {
+  require 0 <= which < @bubbles.size
+  claim result == every k, other in @bubbles {
+    if k != which
+        and @bubbles[which].touches(other)
+        and not (next is some(moved) and moved.touches(other)) {
+      @load_beats_cling(@bubbles[which], other)
+    }
+  }
+
   bubble = @bubbles[which]
   for k, other in @bubbles {
     is_kept = next is some(moved) and moved.touches(other)
