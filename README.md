@@ -1,8 +1,8 @@
 # Sand Falling Through Bubbles
 
-A sand picture on a desk, drawn in the browser by WebGPU. Six sands, some water and a little air are sealed between two panes. A row of bubbles holds the sand up and lets thin streams through. Dark grains drop straight and pale ones drift on the currents, so a banded mountain grows under each gap. A fall takes three to five minutes at the usual Air of 30. With the least air it takes about one minute, and with the most it takes 10 to 15, or up to 25 at a steep tilt. The frame then turns itself over, and the range that it made joins those in the far distance.
+A sand picture on a desk, drawn in the browser by WebGPU. Six sands, some water and a little air are sealed between two panes. A row of bubbles holds the sand up and lets thin streams through. Dark grains drop straight and pale ones drift on the currents, so a banded mountain grows under each gap. A fall takes three to five minutes at the usual Air of 30. The first is partly done when the page opens, and takes about three. With the least air that one takes about a minute, and with the most about 10 to 15, or up to 25 at a steep tilt. The frame then turns itself over, and the range that it made joins those in the far distance.
 
-A range is finished once at least 95% of the sand has fallen and it has lain still for six seconds. Sand that lies on a bubble hasn't fallen, even if that bubble hangs below the row. Only a finished range makes the frame turn itself over, after some 20 seconds on show. If the sand stops sooner, the page says that the bubbles are holding it, until it runs again. That's only a pause: left alone, the sand breaks through somewhere else. The rule of cling comes first, though, so sand that's too light to part any two bubbles would stay held. In the falls that were tried, that never happened short of 95%.
+A range is finished once at least 95% of the sand has fallen, and that count has changed by fewer than 40 grains in six seconds. A grain has fallen once it's below the row, though it may still be sinking. Sand that has a bubble under it hasn't fallen, even if that bubble hangs below the row. Only a finished range makes the frame turn itself over, after some 20 seconds on show. If the sand stops sooner, the page says that the bubbles are holding it, until it runs again. That's only a pause: left alone, the sand breaks through somewhere else. The rule of cling comes first, though, so sand that's too light to part any two bubbles would stay held. In the falls that were tried, that never happened short of 95%.
 
 - **Turn it over,** and the bubbles rise to catch the sand again.
 - **Tilt it,** with the slider or by dragging the wooden frame.
@@ -16,28 +16,49 @@ To run it:
     stet prove    # proves the rules
     stet test     # runs the tests, some of them in Chromium
 
-## The rules
+## An open question
 
-The water is a grid of cells, each the size of a grain. The cells and the bubbles are in a `Tank`, which other modules can change only through its five methods. These rules are proved of those methods, so they hold whatever the rest of the program asks for.
+The spec says that two bubbles part only when "the load on them" beats their cling, and doesn't say what a load is. Here it includes the buoyancy of a bubble that's caught under the row, which is what undoes knots. That can beat any cling, and it causes about one parting in ten in a fall that nobody touches. If only sand should count there, knots need another way to come undone.
+
+## What's proved
+
+The water is a grid of cells, each the size of a grain. The cells and the bubbles are in a `Tank`, which other modules can change only through its methods. These rules are proved of those methods, so they hold whatever the rest of the program asks for.
 
 - **Every sand keeps its exact count.**
-- **A falling grain displaces its own volume of water.** It changes places with the water in the next cell, and no other cell changes. So the water goes up just as far as the grain goes down. A grain's only other move is to change places with a lighter grain next to it.
+- **A falling grain displaces its own volume of water upward.** It changes places with the water in the cell below, and no other cell changes. A grain that rolls or drifts leaves its water level. Its only other moves are to be lifted, and to change places with a grain above or below it, so that the heavier sinks.
 - **Grains never pass through a bubble.** No grain is ever in a cell that a bubble covers. Grains and bubbles move one cell at a time, and a bubble can't move, swell or appear where there's a grain.
-- **Two bubbles that touch part only when the load on them beats their cling.** That covers moving, shrinking and being drawn out. The load is the weight of the sand that's stacked on the two, plus any push. With no sand in the tank, that weight is nothing.
+- **Two bubbles that touch part only when the load on them beats their cling.** That covers moving, shrinking and being drawn out. Their cling is 30 for each cell of the smaller one's radius. The load is the sand on them, plus at most one push.
+- **The sand on two bubbles is the weight of every grain that's stacked on either,** with no water between, and each grain counts once.
+- **A push has a source.** It has to be on one of the two bubbles, or on a third that touches both. It's 1000 from a fingertip that's within a cell of that bubble, or from the syringe as it draws that bubble out. Otherwise it's buoyancy: 100 for each cell past the fifth that the bubble hangs under the row's line, up to 1000.
 
-A push comes from a fingertip, from the syringe, or from the buoyancy of a bubble that's caught out of the row. The tank takes its caller's word for the push, and for which way is down.
+The tank has to be told which way is down, and where the fingertip, the syringe and the row's line are. These are proved of the world that tells it:
 
-Bubbles are soft, and their disks overlap where they're squeezed together. So the amount of water is exact as grains move, but varies a little as bubbles do, and it changes when air is added or taken out.
+- **Down is the true one.** Of the grid's four directions, it's the one that points most steeply at the desk, for the angle in the snapshot.
+- **A grain is lifted only by a bubble's shove, or as it drifts in water that's rising.**
+- **The sources are the world's own,** to the nearest cell, whenever a bubble moves. With no fingertip down there's no push from one. The syringe sucks only at the newest bubble, and only if there are more than the slider reads, or that one wouldn't fill.
+- **A range never becomes finished, and the frame never turns itself over, while more than 5% of the sand has yet to fall.** The count of fallen grains is exact: it's those that are under the row's line, with no bubble between them and the floor. Wherever that line is, no more than 5% of the sand then has a bubble under it.
+- The frame turns itself over only if it's allowed to, with no fingertip on it, after 19 counts in a row have found the range finished. That they're a second apart is tested.
 
-One more rule is proved, of each step of the world: **a range never becomes finished, and the frame never turns itself over, while more than 5% of the sand has yet to fall.** Counting the grains that have fallen is only tested.
+### Where the proofs stop
+
+- They say what may move, and not that anything does.
+- The row's line is wherever the raft puts it. That the bubbles really float along it is only tested. In a swing, sand can hold half of them under it for a while, and those count as buoyant.
+- A shove may lift any grain. Which ones it does move is only tested, and so are the currents.
+- The place of a fingertip that's thousands of cells outside the frame is only tested.
+- The floor, for counting fallen grains, is that of the frame once it has come to rest. That it has by the end of a fall is tested.
+- Bubbles are soft, and their disks overlap where they're squeezed together. So the amount of water is exact as grains move, but varies a little as bubbles do, and it changes when air is added or taken out.
+- They end at the world. Passing on the owner's wishes, and drawing the snapshot, are tested.
+- They're about calls that return. Indexes and overflow are checked at run time wherever they aren't proved safe.
 
 ## What's only tested
 
-- The adding up of the sand on a bubble, that bubbles which touch leave no crack, and that a row with no load on it stays together.
-- All of the motion: that grains fall the way gravity points, that heavy ones drop straight while light ones drift, the slopes of heaps, the sorting of the sands, and the currents.
+- That bubbles which touch leave no crack, which is tried for every two sizes, and that a row with no load on it stays together.
+- The rule of cling is also audited from outside the tank, at every step of three whole falls, the ends of six more, and rough handling. Each parting needs the sand for it, by a slow model, or else a fingertip, the syringe or a bubble that hangs under the row.
+- All of the motion: that grains do fall, and at gravity's angle, that heavy ones drop straight while light ones drift, the slopes of heaps, the sorting of the sands, and the currents.
 - That the row meters the sand, catches it after a turn and answers to a fingertip and to the air.
 - That held sand breaks through, that a fall comes to an end, and that the frame then turns itself over. Tests leave falls alone with little and much air, at several tilts and either way up.
 - That the frame gets the air that the slider shows, even after rough handling.
+- That the tank's down points down the screen, all through a turn.
 - The picture. Tests open the page with a GPU, and look for the sands, streams, bubbles, sky, far ranges, fingertip and frame. They also work the controls and read the status line. The glitter, the stars and the desk have only been looked at.
 
 It has been run only on Chromium's software GPU, so its frame rate on a real one isn't known.
@@ -46,8 +67,9 @@ It has been run only on Chromium's software GPU, so its frame rate on a real one
 
 It's all in site/src. Start with world.stet, which steps everything and runs as Wasm.
 
-- rules/ has the tank and the proofs. Its state is all whole numbers.
+- rules/ has the tank and its claims. Its state is all whole numbers.
 - motion/ decides what ought to move: the grains, the currents, the raft of bubbles and the frame.
+- The proofs/ folder in each of those has lemmas, which a reader can skip.
 - drawing/ has the shaders, which draw a snapshot of the world.
 - app.stet, controls.stet and pointer.stet are the page.
 
