@@ -267,6 +267,25 @@ test "the help lists the keys" {
   expect tab.count(role(:dialog)) == 0
 }
 
+test "the plus key adds a bubble, where it's typed with Shift" {
+  set_time_limit(5m)
+  tab = open_page()
+  tab.press("shift++")
+  expect tab.value("Air") == "31"
+}
+
+test "holding T down turns the frame over once" {
+  set_time_limit(5m)
+  tab = open_page()
+  wait(50ms)
+  before = percent_shown(tab)
+  tab.key_down("t")
+  tab.key_repeat("t")
+  tab.key_up("t")
+  wait(1500ms)
+  expect (percent_shown(tab) + before - 100).abs() <= 2
+}
+
 test "a browser without WebGPU is told so" {
   tab = open_tab("/")
   expect tab.texts(role(:alert)) == ["This page needs a browser that has WebGPU."]
