@@ -9,7 +9,7 @@ with test_tabs
 const window_width = 638
 const window_height = 600
 
-fn open_page(seed: Int = 1) -> BrowserTab {
+pub fn open_page(seed: Int = 1) -> BrowserTab {
   tab = open_blank_tab()
   tab.add_gpu()
   tab.resize(window_width, window_height)
