@@ -53,8 +53,14 @@ pub fn tilt_to(degrees: Int) {
 }
 
 pub fn press(event: KeyEvent) {
-  if @listener.press(event, commands) is some(action) { perform(action) }
+  // The listener ignores Shift for every sign but plus, which most keyboards need it for.
+  typed = KeyEvent { ..event, shift: event.shift and event.key != "+" }
+  action = @listener.press(typed, commands) else return
+  if not event.repeat or repeats(action) { perform(action) }
 }
+
+// Whether it's done again and again while its key is held.
+fn repeats(action: Action) -> Bool { action is :tilt_left | :tilt_right | :more_air | :less_air }
 
 fn perform(action: Action) {
   match action {
