@@ -1,7 +1,7 @@
 import math { pi }
 import shading { fract }
 import ./drawing/camera { Camera }
-import ./fixtures { run_for, tank_with }
+import ./fixtures { plain_weight_on, run_for, tank_with }
 import ./motion/gaps { joints_of }
 import ./motion/dice { Dice }
 import ./motion/syringe { fewest_bubbles, most_bubbles }
@@ -436,6 +436,31 @@ test "the usual fall takes three to five minutes, is left on show, and is then t
   expect world.snapshot().status == :finished and world.pose.half_turns == 0
   run_for(edit world, 1)
   expect world.pose.half_turns == 1
+}
+
+test "tilting a finished range doesn't pull apart the bubbles that lie against the top" {
+  set_time_limit(5m)
+  var world = opened(1)
+  world.set_turns_itself(false)
+  world.set_air(fewest_bubbles)
+  while not world.progress.is_finished() { run_for(edit world, 1) }
+  expect_air_arrives(edit world, usual_bubbles)
+  expect world.tank.bubbles.count(bubble => bubble.y <= bubble.radius) >= 15
+
+  world.tilt_to(25)
+  for _ in 0..10 * steps_per_second {
+    before = copy world.tank
+    world.step()
+    for k, one in before.bubbles {
+      for j, other in before.bubbles[..k] {
+        has_parted = one.touches(other) and not world.tank.bubbles[k].touches(world.tank.bubbles[j])
+        if has_parted and one.y <= one.radius and other.y <= other.radius {
+          expect plain_weight_on(one, other, before.cells, :south)
+            > 30 * min(one.radius, other.radius)
+        }
+      }
+    }
+  }
 }
 
 // Moves the slider, and looks at the bubbles that would be drawn 15 seconds later.
