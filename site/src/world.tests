@@ -463,6 +463,26 @@ test "tilting a finished range doesn't pull apart the bubbles that lie against t
   }
 }
 
+test "however the frame is rocked, at any point of a fall, the row's line stays with its bubbles" {
+  set_time_limit(10m)
+  (seconds, is_turned) = (each(0, 30, 80), each(false, true))
+  var world = opened(2), dice = Dice(u32(seconds)), causes = Causes {}
+  world.set_turns_itself(false)
+  if is_turned { world.turn_over() }
+  world.set_air(fewest_bubbles)
+  run_for(edit world, seconds)
+  expect_air_arrives(edit world, usual_bubbles)
+  for side in [1, -1, 1, -1] {
+    world.tilt_to(side * dice.between(5.0, 40.0).to_int_clamped())
+    for _ in 0..20 {
+      run_audited(edit world, 10, edit causes)
+      (line, downward) = (world.raft.line, F64(world.tank.down.dy))
+      depths = world.tank.bubbles.map(it => (F64(it.y) - line.y_at(F64(it.x))) * downward)
+      expect depths.count(depth => depth >= 8.0) * 4 <= depths.size
+    }
+  }
+}
+
 // Moves the slider, and looks at the bubbles that would be drawn 15 seconds later.
 fn expect_air_arrives(edit world: World, bubbles: BubbleCount) {
   world.set_air(bubbles)

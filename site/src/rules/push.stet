@@ -1,7 +1,7 @@
 // The loads on a bubble that aren't sand. Nobody can hand the tank a push. It's told where the
 // things are that could push, and it works out whether they do.
 import ./bubble { Bubble }
-import ./grid { Direction, width }
+import ./grid { Direction, is_inside, width }
 
 pub const fingertip_radius = 7
 
@@ -39,6 +39,12 @@ spec fn hangs_by(depth: Int, bubble: Bubble, sources: Sources, down: Direction) 
   (down == :south and bubble.y >= row_y + depth) or (down == :north and bubble.y <= row_y - depth)
 }
 
+// Whether there are no more than five cells between the bubble and the frame above it.
+spec fn is_at_the_top(bubble: Bubble, down: Direction) -> Bool {
+  reach = bubble.radius + 6
+  not is_inside(bubble.x - down.dx * reach, bubble.y - down.dy * reach)
+}
+
 pub fn Sources.push_on(self, which: Int, bubble: Bubble, down: Direction) -> Size {
   spec is_handled = is_pressed(bubble, self) or @sucked == which
 
@@ -54,6 +60,9 @@ pub fn Sources.push_on(self, which: Int, bubble: Bubble, down: Direction) -> Siz
   }
 
   claim result % 100 == 0
+
+  // Wherever the row is said to be, a bubble that has nowhere to rise doesn't strain to get there.
+  claim if not is_handled and is_at_the_top(bubble, down) { result == 0 }
 
   if @sucked == which or (@fingertip is some(tip) and tip.touches(bubble)) { return firm_push }
   row = @row else return 0
