@@ -29,7 +29,7 @@ The water is a grid of cells, each the size of a grain. The cells and the bubble
 - **Grains never pass through a bubble.** No grain is ever in a cell that a bubble covers. Grains and bubbles move one cell at a time, and a bubble can't move, swell or appear where there's a grain.
 - **Two bubbles that touch part only when the load on them beats their cling.** That covers moving, shrinking and being drawn out. Their cling is 30 for each cell of the smaller one's radius. The load is the sand on them, plus at most one push.
 - **The sand on two bubbles is the weight of every grain that's stacked on either,** with no water between, and each grain counts once.
-- **A push has a source.** It has to be on one of the two bubbles, or on a third that touches both. It's 1000 from a fingertip that's within a cell of that bubble, or from the syringe as it draws that bubble out. Otherwise it's buoyancy: 100 for each cell past the fifth that the bubble hangs under the row's line, up to 1000.
+- **A push has a source.** It has to be on one of the two bubbles, or on a third that touches both. It's 1000 from a fingertip that's within a cell of that bubble, or from the syringe as it draws that bubble out. Otherwise it's buoyancy: 100 for each cell past the fifth that the bubble hangs under the row's line, up to 1000. Only the cells that it has room to rise through count, so a bubble within five of the top of the frame gets none.
 
 The tank has to be told which way is down, and where the fingertip, the syringe and the row's line are. These are proved of the world that tells it:
 

@@ -453,11 +453,10 @@ test "tilting a finished range doesn't pull apart the bubbles that lie against t
     world.step()
     for k, one in before.bubbles {
       for j, other in before.bubbles[..k] {
-        has_parted = one.touches(other) and not world.tank.bubbles[k].touches(world.tank.bubbles[j])
-        if has_parted and one.y <= one.radius and other.y <= other.radius {
-          expect plain_weight_on(one, other, before.cells, :south)
-            > 30 * min(one.radius, other.radius)
-        }
+        if one.y > one.radius or other.y > other.radius or not one.touches(other) { continue }
+        cling = 30 * min(one.radius, other.radius)
+        expect world.tank.bubbles[k].touches(world.tank.bubbles[j])
+          or plain_weight_on(one, other, before.cells, :south) > cling
       }
     }
   }

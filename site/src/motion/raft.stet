@@ -72,12 +72,22 @@ pub fn Raft.sources(self, hand: Hand?, wanted: BubbleCount) -> Sources {
 // The raft rises until about a tenth of its top layer is held back. In a tilted frame, it also
 // turns part of the way toward level.
 fn Raft.float(edit self, gravity: Gravity) {
-  @line.slope += (gravity.x * gravity.y * -0.25 - @line.slope) * 0.02
   downward = if gravity.y > 0.0 { 1.0 } else { -1.0 }
   front = @bodies.filter(body => not body.is_tucked_under(@bodies, downward))
-  lags = front.map(body => (body.y - @line.y_at(body.x)) * downward).sorted()
-  free_rise = greatest_lag - lags[lags.size * 9 / 10]
-  @line.level -= free_rise.clamp(0.0, gravity.y.abs() * rise_speed) * downward
+  allowed_lag = max(lag_of(front, @line, downward), greatest_lag)
+  @line.slope += (gravity.x * gravity.y * -0.25 - @line.slope) * 0.02
+  lag = lag_of(front, @line, downward)
+
+  // If the rising end is held back, the line turns about that end, and doesn't leave it behind.
+  sinking = max(lag - allowed_lag, 0.0)
+  rising = (greatest_lag - lag).clamp(0.0, gravity.y.abs() * rise_speed)
+  @line.level += (sinking - rising) * downward
+}
+
+// How far the deepest tenth of these bubbles trail the line.
+fn lag_of(bodies: [Body], line: Line, downward: F64) -> F64 {
+  lags = bodies.map(body => (body.y - line.y_at(body.x)) * downward).sorted()
+  lags[lags.size * 9 / 10]
 }
 
 // Draws each bubble toward the raft's line, and a little toward the frame's higher end.

@@ -1,7 +1,7 @@
 // The loads on a bubble that aren't sand. Nobody can hand the tank a push. It's told where the
 // things are that could push, and it works out whether they do.
 import ./bubble { Bubble }
-import ./grid { Direction, is_inside, width }
+import ./grid { Direction, height, is_inside, width }
 
 pub const fingertip_radius = 7
 
@@ -32,11 +32,13 @@ spec fn is_pressed(bubble: Bubble, sources: Sources) -> Bool {
   (tip.x - bubble.x) * (tip.x - bubble.x) + (tip.y - bubble.y) * (tip.y - bubble.y) <= reach * reach
 }
 
-// Whether the bubble's middle is at least this many cells under the row.
+// Whether the bubble's middle is at least this many cells under the row, and the frame leaves it
+// room to rise that far.
 spec fn hangs_by(depth: Int, bubble: Bubble, sources: Sources, down: Direction) -> Bool {
   row = sources.row else return false
   row_y = (row.west * (width - bubble.x) + row.east * bubble.x) / width
-  (down == :south and bubble.y >= row_y + depth) or (down == :north and bubble.y <= row_y - depth)
+  (down == :south and bubble.y - depth >= max(row_y, bubble.radius))
+    or (down == :north and bubble.y + depth <= min(row_y, height - 1 - bubble.radius))
 }
 
 // Whether there are no more than five cells between the bubble and the frame above it.
@@ -67,7 +69,8 @@ pub fn Sources.push_on(self, which: Int, bubble: Bubble, down: Direction) -> Siz
   if @sucked == which or (@fingertip is some(tip) and tip.touches(bubble)) { return firm_push }
   row = @row else return 0
   depth = (bubble.y - row.y_at(bubble.x)) * down.dy
-  ((depth - slack) * strain_per_cell).clamp(0, firm_push)
+  headroom = (if down == :north { height - 1 - bubble.y } else { bubble.y }) - bubble.radius
+  ((min(depth, headroom) - slack) * strain_per_cell).clamp(0, firm_push)
 }
 
 fn Spot.touches(self, bubble: Bubble) -> Bool {
