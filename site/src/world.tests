@@ -308,6 +308,23 @@ test "left alone, nearly all the sand falls into peaks, and the bubbles reach th
   expect (skyline.max() else 0) - (skyline.min() else 0) > 30
 }
 
+// The far ranges, once they've finished changing.
+fn far_ranges(world: World) -> List<F32> {
+  var ranges = copy world.ranges
+  for _ in 0..900 { ranges.step() }
+  ranges.shown.map(it => it.round())
+}
+
+test "turning the frame over and straight back leaves the far ranges alone" {
+  set_time_limit(120s)
+  var world = opened(1)
+  before = far_ranges(world)
+  world.turn_over()
+  run_for(edit world, 1)
+  world.turn_over()
+  expect far_ranges(world) == before
+}
+
 test "bubbles and falling grains are drawn where the tank has them" {
   set_time_limit(120s)
   var world = World(1)
