@@ -308,12 +308,7 @@ test "left alone, nearly all the sand falls into peaks, and the bubbles reach th
   expect (skyline.max() else 0) - (skyline.min() else 0) > 30
 }
 
-// The far ranges, once they've finished changing.
-fn far_ranges(world: World) -> List<F32> {
-  var ranges = copy world.ranges
-  for _ in 0..900 { ranges.step() }
-  ranges.shown.map(it => it.round())
-}
+fn far_ranges(world: World) -> List<F32> { world.ranges.remembered }
 
 test "turning the frame over and straight back leaves the far ranges alone" {
   set_time_limit(120s)
@@ -323,6 +318,25 @@ test "turning the frame over and straight back leaves the far ranges alone" {
   run_for(edit world, 1)
   world.turn_over()
   expect far_ranges(world) == before
+}
+
+test "whenever the frame is turned, a range goes into the distance whole or not at all" {
+  set_time_limit(10m)
+  seed: u32 = each(1, 2, 3)
+  var world = opened(seed), dice = Dice(seed)
+  for turn in 0..=11 {
+    // The sand is still tumbling at most of these turns, and has settled by the last.
+    steps = if turn == 11 { 700.0 } else { dice.roll().powi(2) * 700.0 }
+    for _ in 0..steps.to_int_clamped() { world.step() }
+    before = far_ranges(world)
+    world.turn_over(is_clockwise: dice.chance(0.5))
+    after = far_ranges(world)
+    if after == before and turn < 11 { continue }
+
+    expect after[width..] == before[..2 * width]
+    expect after[..width].sum() > F32(world.tank.amounts.sum()) * 0.45
+    expect every x in 1..width { (after[x] - after[x - 1]).abs() <= 12 }
+  }
 }
 
 test "bubbles and falling grains are drawn where the tank has them" {

@@ -7,7 +7,7 @@ pub const range_count = 3
 
 // The ranges are listed one after another, nearest first. Each has a height for every column, from
 // the viewer's left to right. What's `shown` eases toward what's `remembered`.
-pub type Ranges { pub readonly shown: List<F32>, remembered: List<F32> }
+pub type Ranges { pub readonly shown: List<F32>, pub readonly remembered: List<F32> }
 
 // At first there's nothing to remember, so the ranges are made up.
 pub fn Ranges.new(seed: u32) -> Ranges {
