@@ -4,7 +4,7 @@ A sand picture on a desk, drawn in the browser by WebGPU. Six sands, some water 
 
 A range is finished once at least 95% of the sand has fallen, and that count has changed by fewer than 40 grains in six seconds. A grain has fallen once it's below the row, though it may still be sinking. Sand that has a bubble under it hasn't fallen, even if that bubble hangs below the row. Only a finished range makes the frame turn itself over, after some 20 seconds on show. If the sand stops sooner, the page says that the bubbles are holding it, until it runs again. That's only a pause: left alone, the sand breaks through somewhere else. The rule of cling comes first, though, so sand that's too light to part any two bubbles would stay held. In the falls that were tried, that never happened short of 95%.
 
-- **Turn it over,** and the bubbles rise to catch the sand again.
+- **Turn it over,** and the bubbles rise to catch the sand again. The range joins those in the distance if half of the sand has fallen, and it has had ten seconds to settle since the last turn.
 - **Tilt it,** with the slider or by dragging the wooden frame.
 - **Tap the row** to start a stream there. Drag to push bubbles about, or to stir the water.
 - **Add air** for fewer streams and taller peaks, or take some out to let the sand pour. Within 15 seconds, the frame has as many bubbles as the slider reads, all of full size.

@@ -79,7 +79,7 @@ export fn World.new(seed: u32) -> World {
 fn World.seconds(self) -> F64 { F64(@steps) / F64(steps_per_second) }
 
 export fn World.turn_over(edit self, is_clockwise: Bool = true) {
-  if @progress.percent >= 50 { @ranges.remember(@tank, @pose.is_upside_down()) }
+  if @progress.has_made_a_range() { @ranges.remember(@tank, @pose.is_upside_down()) }
   @pose.turn_over(is_clockwise)
   @grains.pack(@pose.is_upside_down())
   @progress = Progress()

@@ -15,9 +15,13 @@ part proofs/progress
 const least_movement = 40
 const finished_percent = 95
 
+// After a turn, the sand that's under the row takes this long to reach the new floor.
+const settling_seconds = 10
+
 // `below` is how many grains had fallen when they last moved, and `still_seconds` is how long ago
 // that was. `finished_seconds` counts the measurements in a row that found the range finished.
 pub type Progress {
+  elapsed_seconds: Int = 0,
   pub readonly percent: Int = 0,
   below: Int = 0,
   pub readonly still_seconds: Int = 0,
@@ -81,6 +85,7 @@ pub fn Progress.measure(edit self, tank: Tank, raft: Line, is_upside_down: Bool)
     == (@still_seconds >= 6 and total > 0 and has_run_out(tank, raft, is_upside_down))
   claim @finished_seconds == if @is_finished() { old @finished_seconds + 1 } else { 0 }
 
+  @elapsed_seconds += 1
   proof amounts_add_up(tank)
   below = grains_fallen(tank, raft, is_upside_down)
   @percent = below * 100 / max(tank.amounts.sum(), 1)
@@ -138,6 +143,11 @@ fn fallen_in_column(x: Column, tank: Tank, raft: Line, is_upside_down: Bool) -> 
 
   proof scan_skips(shares, x, level_at(height, is_upside_down), x + 1, lowest_level, down)
   fallen
+}
+
+// Whether enough sand lies on the floor to be called a range, finished or not.
+pub fn Progress.has_made_a_range(self) -> Bool {
+  @percent >= 50 and @elapsed_seconds >= settling_seconds
 }
 
 fn Progress.has_stopped(self) -> Bool { @still_seconds >= 6 }
