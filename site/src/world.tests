@@ -131,6 +131,15 @@ test "a stroke through the water sets it moving the same way" {
   expect world.current.at(300.0, 200.0).x > 0.4
 }
 
+test "a fingertip that has slid off the glass doesn't stir the water" {
+  var stroked = World(1), untouched = World(1)
+  stroked.touch(-150.0, 150.0)
+  stroked.touch(-150.0, 330.0)
+  run_for(edit stroked, 1)
+  run_for(edit untouched, 1)
+  expect stroked.current.at(6.0, 250.0) == untouched.current.at(6.0, 250.0)
+}
+
 // The grains that have left the upper half after eight seconds with this many bubbles.
 fn fallen_with(bubbles: BubbleCount) -> Int {
   var world = World(1)
