@@ -58,6 +58,7 @@ pub fn Current.push(edit self, x: F64, y: F64, force: Velocity) {
   // Nothing that's outside the glass moves the water.
   claim if x < 0.0 or x > F64(width) or y < 0.0 or y > F64(height) { identical(self, old self) }
 
+  if not (0.0 <= x < F64(width) and 0.0 <= y < F64(height)) { return }
   column = (x / F64(spacing)).to_int_clamped(0, columns - 2)
   row = (y / F64(spacing)).to_int_clamped(0, rows - 2)
   at = row * columns + column
