@@ -20,7 +20,7 @@ pub fn open_page(seed: Int = 1) -> BrowserTab {
 }
 
 // Drawing in software is slow, so it's only turned on for the frame that a test looks at.
-fn draw_after(tab: BrowserTab, time: Duration) {
+pub fn draw_after(tab: BrowserTab, time: Duration) {
   tab.set_gpu_drawing(false)
   wait(time)
   tab.set_gpu_drawing(true)
@@ -28,12 +28,12 @@ fn draw_after(tab: BrowserTab, time: Duration) {
 }
 
 // The pixel that's this far from the top left corner of the glass, while the frame is level.
-fn pixel_at(tab: BrowserTab, x: Int, y: Int) -> (F64, F64) {
+pub fn pixel_at(tab: BrowserTab, x: Int, y: Int) -> (F64, F64) {
   top = (F64(window_height) - tab.bounding_box(css("main > footer")).height.round() - 360.0) / 2.0
   (F64(31 + x), top + F64(y))
 }
 
-fn color_at(tab: BrowserTab, x: Int, y: Int) -> TestColor {
+pub fn color_at(tab: BrowserTab, x: Int, y: Int) -> TestColor {
   (left, top) = pixel_at(tab, x, y)
   tab.color_at(css("canvas"), left, top)
 }
@@ -170,7 +170,7 @@ test "tilting the frame lowers one end" {
   expect is_blue(left) and left.b > 100 > right.b
 }
 
-fn point_at(tab: BrowserTab, x: Int, y: Int) {
+pub fn point_at(tab: BrowserTab, x: Int, y: Int) {
   (left, top) = pixel_at(tab, x, y)
   tab.point_at(css("canvas"), left, top)
 }

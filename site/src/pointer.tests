@@ -1,0 +1,54 @@
+import test_tabs { BrowserTab, css, wait }
+import ./app { color_at, draw_after, open_page, pixel_at, point_at }
+
+with test_tabs
+
+fn put_finger(tab: BrowserTab, finger: Int, x: Int, y: Int) {
+  (left, top) = pixel_at(tab, x, y)
+  tab.finger_down(css("canvas"), left, top, finger: finger)
+}
+
+fn slide_finger(tab: BrowserTab, finger: Int, x: Int, y: Int) {
+  (left, top) = pixel_at(tab, x, y)
+  tab.finger_move(css("canvas"), left, top, finger: finger)
+}
+
+// The place has to be in blue sky, away from any stream.
+fn shows_fingertip(tab: BrowserTab, x: Int, y: Int) -> Bool {
+  color_at(tab, x, y).r > color_at(tab, x + 12, y).r + 30
+}
+
+// A frame passes at each of a test's steps, unless the page is waiting for its GPU.
+fn between_two_frames(tab: BrowserTab, steps: fn()) {
+  tab.lose_gpu(missing_for: 1s)
+  steps()
+  wait(1950ms)
+}
+
+test "a second finger doesn't take the frame away from the first" {
+  set_time_limit(5m)
+  tab = open_page()
+  wait(50ms)
+  put_finger(tab, 1, 586, 180)
+  put_finger(tab, 2, -11, 180)
+  tab.finger_up(finger: 2)
+  slide_finger(tab, 1, 586, 233)
+  expect tab.value("Tilt") == "10"
+}
+
+test "a press that follows another within one frame lands where it's made" {
+  set_time_limit(5m)
+  tab = open_page()
+  wait(50ms)
+  point_at(tab, 520, 140)
+  tab.pointer_down()
+  wait(100ms)
+  between_two_frames(tab, () => {
+    tab.pointer_up()
+    point_at(tab, 140, 140)
+    tab.pointer_down()
+  })
+
+  draw_after(tab, 200ms)
+  expect shows_fingertip(tab, 140, 140)
+}
