@@ -121,7 +121,7 @@ fn specks_near(contents: Contents, x: Int, reach: F32) -> Int {
 }
 
 // How much the picture changes from pixel to pixel, along a short line under the bubbles.
-fn roughness(tab: BrowserTab, x: Int) -> Int {
+pub fn roughness(tab: BrowserTab, x: Int) -> Int {
   levels = List.filled_by(13, k => brightness(color_at(tab, x - 6 + k, 125)))
   List.filled_by(12, k => (levels[k + 1] - levels[k]).abs()).sum()
 }

@@ -1,5 +1,5 @@
 import test_tabs { BrowserTab, css, wait }
-import ./app { color_at, draw_after, open_page, pixel_at, point_at }
+import ./app { color_at, draw_after, open_page, pixel_at, point_at, roughness }
 
 with test_tabs
 
@@ -51,4 +51,36 @@ test "a press that follows another within one frame lands where it's made" {
 
   draw_after(tab, 200ms)
   expect shows_fingertip(tab, 140, 140)
+}
+
+test "wherever two fingers land, the first keeps its hold and the second does nothing" {
+  set_time_limit(5m)
+  (first_x, second_x) = (each(140, 586), each(520, -11))
+  tab = open_page()
+  wait(50ms)
+  put_finger(tab, 1, first_x, 180)
+  put_finger(tab, 2, second_x, 180)
+  slide_finger(tab, 2, second_x, 140)
+  tab.finger_up(finger: 2)
+  expect tab.value("Tilt") == "0"
+  slide_finger(tab, 1, first_x, 140)
+  draw_after(tab, 500ms)
+  expect tab.value("Tilt") == if first_x == 586 { "-8" } else { "0" }
+  expect shows_fingertip(tab, 140, 140) == (first_x == 140)
+}
+
+test "however many taps come within one frame, each starts a stream in its own place" {
+  set_time_limit(5m)
+  (tab, places, taps) = (open_page(), [140, 520, 285], each(1..=3))
+  wait(50ms)
+  between_two_frames(tab, () => {
+    for x in places[..taps] {
+      put_finger(tab, 1, x, 100)
+      tab.finger_up()
+    }
+  })
+
+  draw_after(tab, 3s)
+  expect places.filter(x => [x - 12, x, x + 12].any(it => roughness(tab, it) > 150))
+    == places[..taps]
 }
