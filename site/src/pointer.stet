@@ -15,26 +15,33 @@ var camera: Camera? = none
 var grip: Grip? = none
 var pointer_id = 0
 
-// A tap may be over before the next frame, so its place is kept until the world has felt it.
-var unfelt: Vec2? = none
+// A tap may be over before the next frame, so each landing and lift waits here for a frame of its
+// own. A landing is a place in the frame, and a lift is none.
+var unfelt = Deque<Vec2?>()
 
 pub fn look_through(latest: Camera) { @camera = latest }
 
 // Where the fingertip is, in the frame's cells.
 pub fn take_touch() -> Vec2? {
+  if @unfelt.pop_front() is some(touch) { return touch }
   view = try @camera
-  tap = @unfelt.take()
-  uv = if @grip is some(:glass(held)) { held } else { try tap }
+  some(:glass(uv)) = @grip else return none
   view.to_frame(view.in_room(uv))
 }
 
 pub fn press(event: PointerEvent) {
   view = @camera else return
   if event.button != 0 { return }
+
+  // The first finger keeps its hold, whatever another does.
+  if @grip is not none and event.id != @pointer_id { return }
+
+  let_go()
   at = view.in_room(uv_of(event))
   @pointer_id = event.id
   if beyond_glass(view.to_frame(at)) < 0 {
-    (@grip, @unfelt) = (Grip.glass(uv_of(event)), uv_of(event))
+    @grip = Grip.glass(uv_of(event))
+    @unfelt.push_back(view.to_frame(at))
   } else {
     @grip = Grip.frame(at, controls.tilt_degrees)
   }
@@ -51,7 +58,11 @@ pub fn move(event: PointerEvent) {
 }
 
 pub fn lift(event: PointerEvent) {
-  if event.id == @pointer_id { @grip = none }
+  if event.id == @pointer_id { let_go() }
+}
+
+fn let_go() {
+  if @grip.take() is some(:glass(_)) { @unfelt.push_back(none) }
 }
 
 fn swing_to(degrees: Int) {
