@@ -1,4 +1,4 @@
-import test_tabs { BrowserTab, css, wait }
+import test_tabs { BrowserTab, becomes_true, css, wait }
 import ./app { color_at, draw_after, open_page, pixel_at, point_at, roughness }
 
 with test_tabs
@@ -83,4 +83,20 @@ test "however many taps come within one frame, each starts a stream in its own p
   draw_after(tab, 3s)
   expect places.filter(x => [x - 12, x, x + 12].any(it => roughness(tab, it) > 150))
     == places[..taps]
+}
+
+test "a finished range isn't turned over while the owner has hold of the frame" {
+  set_time_limit(10m)
+  (tab, finished) = (open_page(), "The range is finished.")
+  tab.set_frame_rate(15)
+  tab.type("Air", "22")
+  wait(55s)
+  expect becomes_true(30s, () => tab.is_visible(finished))
+
+  put_finger(tab, 1, 586, 180)
+  wait(22s)
+  expect tab.is_visible(finished)
+  tab.finger_up()
+  wait(2s)
+  expect not tab.is_visible(finished)
 }
