@@ -85,7 +85,7 @@ test "however many taps come within one frame, each starts a stream in its own p
     == places[..taps]
 }
 
-test "a finished range isn't turned over while the owner has hold of the frame" {
+test "a finished range isn't turned over while the owner has any hold, or has asked for it not to be" {
   set_time_limit(10m)
   (tab, finished) = (open_page(), "The range is finished.")
   tab.set_frame_rate(15)
@@ -96,7 +96,19 @@ test "a finished range isn't turned over while the owner has hold of the frame" 
   put_finger(tab, 1, 586, 180)
   wait(22s)
   expect tab.is_visible(finished)
+  for x in [140, -28] {
+    tab.finger_up()
+    put_finger(tab, 1, x, 140)
+    wait(2s)
+    expect tab.is_visible(finished)
+  }
+
   tab.finger_up()
+  tab.click("Help")
+  tab.click("Turn over by itself when the sand has run out")
+  wait(2s)
+  expect tab.is_visible(finished)
+  tab.click("Turn over by itself when the sand has run out")
   wait(2s)
   expect not tab.is_visible(finished)
 }
