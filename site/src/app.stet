@@ -80,7 +80,7 @@ fn obey_controls(edit world: World) {
   for _ in 0..turns.abs() { world.turn_over(is_clockwise: turns > 0) }
   world.tilt_to(controls.tilt_degrees)
   world.set_air(controls.bubbles)
-  world.set_turns_itself(controls.turns_itself)
+  world.set_turns_itself(controls.turns_itself and not pointer.has_hold())
   if pointer.take_touch() is some(at) { world.touch(F64(at.x), F64(at.y)) } else { world.let_go() }
 }
 

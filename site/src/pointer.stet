@@ -21,6 +21,8 @@ var unfelt = Deque<Vec2?>()
 
 pub fn look_through(latest: Camera) { @camera = latest }
 
+pub fn has_hold() -> Bool { @grip is not none }
+
 // Where the fingertip is, in the frame's cells.
 pub fn take_touch() -> Vec2? {
   if @unfelt.pop_front() is some(touch) { return touch }
