@@ -18,6 +18,10 @@ fn shows_fingertip(tab: BrowserTab, x: Int, y: Int) -> Bool {
   color_at(tab, x, y).r > color_at(tab, x + 12, y).r + 30
 }
 
+fn shows_stream(tab: BrowserTab, x: Int) -> Bool {
+  [x - 12, x, x + 12].any(near => roughness(tab, near) > 150)
+}
+
 // A frame passes at each of a test's steps, unless the page is waiting for its GPU.
 fn between_two_frames(tab: BrowserTab, steps: fn()) {
   tab.lose_gpu(missing_for: 1s)
@@ -81,8 +85,7 @@ test "however many taps come within one frame, each starts a stream in its own p
   })
 
   draw_after(tab, 3s)
-  expect places.filter(x => [x - 12, x, x + 12].any(it => roughness(tab, it) > 150))
-    == places[..taps]
+  expect places.filter(x => shows_stream(tab, x)) == places[..taps]
 }
 
 test "a finished range isn't turned over while the owner has any hold, or has asked for it not to be" {
@@ -111,4 +114,21 @@ test "a finished range isn't turned over while the owner has any hold, or has as
   tab.click("Turn over by itself when the sand has run out")
   wait(2s)
   expect not tab.is_visible(finished)
+}
+
+// Each press moves the fingertip by eight cells. It starts at (288, 180), the middle of the glass.
+fn press_times(tab: BrowserTab, key: Str, times: Int) {
+  for _ in 0..times { tab.press(key) }
+}
+
+test "the keys alone can tap the row, and start a stream there" {
+  set_time_limit(5m)
+  tab = open_page()
+  draw_after(tab, 0s)
+  expect not shows_stream(tab, 288)
+  press_times(tab, "up", 10)
+  wait(500ms)
+  tab.press("f")
+  draw_after(tab, 3s)
+  expect shows_stream(tab, 288)
 }
