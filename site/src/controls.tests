@@ -46,3 +46,12 @@ test "each sign and digit also works with Shift" {
     expect settings(tab) == "{readings} bubbles dusk calm"
   }
 }
+
+test "a slider that has the focus keeps the arrows, and the other keys still work" {
+  set_time_limit(5m)
+  tab = open_page()
+  tab.press_in("Tilt", "right")
+  tab.press_in("Air", "down")
+  tab.press_in("Air", "h")
+  expect settings(tab) == "1° 29 bubbles dusk hurried"
+}

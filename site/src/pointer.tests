@@ -132,3 +132,37 @@ test "the keys alone can tap the row, and start a stream there" {
   draw_after(tab, 3s)
   expect shows_stream(tab, 288)
 }
+
+test "the arrows move a fingertip the way that they point, whichever way up the frame is" {
+  set_time_limit(5m)
+  tab = open_page()
+  if each(false, true) { tab.press("t") }
+  wait(4s)
+  for (key, times, x, y) in [
+    ("up", 4, 288, 148), ("left", 16, 160, 148), ("down", 1, 160, 156), ("right", 2, 176, 156),
+  ] {
+    press_times(tab, key, times)
+    draw_after(tab, 800ms)
+    expect shows_fingertip(tab, x, y)
+  }
+
+  for is_down in [false, true] {
+    tab.press("f")
+    draw_after(tab, 100ms)
+    expect shows_fingertip(tab, 176, 156) == is_down
+  }
+}
+
+test "the keys' fingertip stays on the glass, and gives way to a pointer" {
+  set_time_limit(5m)
+  tab = open_page()
+  wait(50ms)
+  press_times(tab, "up", 5)
+  press_times(tab, "left", 40)
+  press_times(tab, "right", 2)
+  draw_after(tab, 2s)
+  expect shows_fingertip(tab, 16, 140)
+  put_finger(tab, 1, 520, 140)
+  draw_after(tab, 100ms)
+  expect shows_fingertip(tab, 520, 140) and not shows_fingertip(tab, 16, 140)
+}
