@@ -6,7 +6,7 @@ A range is finished once at least 95% of the sand has fallen, and that count has
 
 - **Turn it over,** and the bubbles rise to catch the sand again. The range joins those in the distance if half of the sand has fallen, and it has had ten seconds to settle since the last turn.
 - **Tilt it,** with the slider or by dragging the wooden frame.
-- **Tap the row** to start a stream there. Drag to push bubbles about, or to stir the water.
+- **Tap the row** to start a stream there. Drag to push bubbles about, or to stir the water. The arrow keys slide a fingertip too, and F lifts it or puts it back.
 - **Add air** for fewer streams and taller peaks, or take some out to let the sand pour. Within 15 seconds, the frame has as many bubbles as the slider reads, all of full size.
 - Choose among four sets of colors, or hurry the fall. `?` lists the keys, and `?seed=7` in the address repeats a first picture.
 

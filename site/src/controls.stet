@@ -1,11 +1,13 @@
 // What the owner has asked for, and the panel and the keys that they ask with.
 import browser
 import icons { Icon }
+import shading { vec2 }
 import widgets/dialog
 import widgets/shortcuts { Command }
 import ./drawing/palette { Scenery }
 import ./motion/pose { steepest_degrees }
 import ./motion/syringe { BubbleCount, fewest_bubbles, most_bubbles, usual_bubbles }
+import ./pointer
 import ./snapshot { Status }
 
 type Action =
@@ -15,6 +17,8 @@ type Action =
   | level
   | more_air
   | less_air
+  | slide(right: Int, down: Int)
+  | press_or_lift
   | recolor
   | hurry
   | help
@@ -26,6 +30,11 @@ const commands: List<Command<Action>> = [
   Command { id: :level, label: "Stand it level", keys: "0" },
   Command { id: :more_air, label: "Add a bubble", keys: "plus" },
   Command { id: :less_air, label: "Take a bubble out", keys: "-" },
+  Command { id: :slide(-1, 0), label: "Slide a fingertip left", keys: "left" },
+  Command { id: :slide(1, 0), label: "Slide it right", keys: "right" },
+  Command { id: :slide(0, -1), label: "Slide it up", keys: "up" },
+  Command { id: :slide(0, 1), label: "Slide it down", keys: "down" },
+  Command { id: :press_or_lift, label: "Lift it, or put it back on the glass", keys: "f" },
   Command { id: :recolor, label: "Change the colors", keys: "c" },
   Command { id: :hurry, label: "Hurry, or stop hurrying", keys: "h" },
   Command { id: :help, label: "Show this help", keys: "?" },
@@ -60,7 +69,14 @@ pub fn press(event: KeyEvent) {
 }
 
 // Whether it's done again and again while its key is held.
-fn repeats(action: Action) -> Bool { action is :tilt_left | :tilt_right | :more_air | :less_air }
+fn repeats(action: Action) -> Bool {
+  action is :tilt_left | :tilt_right | :more_air | :less_air | :slide(_, _)
+}
+
+// A slider that has the focus needs the arrows for itself.
+fn keep_arrows(event: KeyEvent) {
+  if event.key.starts_with("Arrow") { event.stop_propagation() }
+}
 
 fn perform(action: Action) {
   match action {
@@ -70,6 +86,8 @@ fn perform(action: Action) {
     :level => tilt_to(0)
     :more_air => @bubbles = min(@bubbles + 1, most_bubbles)
     :less_air => @bubbles = max(@bubbles - 1, fewest_bubbles)
+    :slide(right, down) => pointer.slide_by_key(vec2(F32(right), F32(down)))
+    :press_or_lift => pointer.press_or_lift_by_key()
     :recolor => @scenery = Scenery.all[(Int(@scenery) + 1) % Scenery.all.size]
     :hurry => @is_hurrying = not @is_hurrying
     :help => @shows_help = true
@@ -105,12 +123,19 @@ pub view Panel(status: Status) {
           min={-steepest_degrees}
           max={steepest_degrees}
           value={edit @tilt_degrees}
+          on.keydown={keep_arrows(event)}
         />
         <span class="reading" aria-hidden="true">"{@tilt_degrees}°"</span>
       </label>
       <label>
         "Air"
-        <input type="range" min={fewest_bubbles} max={most_bubbles} value={edit @bubbles}/>
+        <input
+          type="range"
+          min={fewest_bubbles}
+          max={most_bubbles}
+          value={edit @bubbles}
+          on.keydown={keep_arrows(event)}
+        />
         <span class="reading" aria-hidden="true">"{@bubbles} bubbles"</span>
       </label>
       <select aria-label="Colors" value={edit @scenery}>

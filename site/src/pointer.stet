@@ -1,19 +1,26 @@
-// A press on the glass is a fingertip in the water. A drag anywhere else swings the frame.
+// A press on the glass is a fingertip in the water. A drag anywhere else swings the frame. The keys
+// can work the fingertip too.
 import math { pi }
 import shading { Vec2, vec2 }
 import ./controls
-import ./drawing/camera { Camera, beyond_glass }
+import ./drawing/camera { Camera, beyond_glass, glass_size }
 
 // Swinging the frame this far from level turns it over.
 const tipping_degrees = 50
 
+// At the usual rate of a held key, this is as fast as the fingertip can glide.
+const cells_per_key = 8
+
 // `uv` runs from (0, 0) to (1, 1) across the window. `from` is the place in the room where a swing
 // began.
-type Grip = glass(uv: Vec2) | frame(from: Vec2, tilt_degrees: Int)
+type Grip = glass(uv: Vec2) | frame(from: Vec2, tilt_degrees: Int) | keys
 
 var camera: Camera? = none
 var grip: Grip? = none
 var pointer_id = 0
+
+// The place in the frame where the keys have the fingertip, or last had it.
+var keyed_place = glass_size / 2
 
 // A tap may be over before the next frame, so each landing and lift waits here for a frame of its
 // own. A landing is a place in the frame, and a lift is none.
@@ -27,8 +34,11 @@ pub fn has_hold() -> Bool { @grip is not none }
 pub fn take_touch() -> Vec2? {
   if @unfelt.pop_front() is some(touch) { return touch }
   view = try @camera
-  some(:glass(uv)) = @grip else return none
-  view.to_frame(view.in_room(uv))
+  match try @grip {
+    :glass(uv) => view.to_frame(view.in_room(uv))
+    :keys => @keyed_place
+    :frame(_, _) => none
+  }
 }
 
 pub fn press(event: PointerEvent) {
@@ -36,7 +46,7 @@ pub fn press(event: PointerEvent) {
   if event.button != 0 { return }
 
   // The first finger keeps its hold, whatever another does.
-  if @grip is not none and event.id != @pointer_id { return }
+  if @grip is some(:glass(_) | :frame(_, _)) and event.id != @pointer_id { return }
 
   let_go()
   at = view.in_room(uv_of(event))
@@ -56,6 +66,7 @@ pub fn move(event: PointerEvent) {
     :glass(_) => @grip = Grip.glass(uv_of(event))
     :frame(from, tilt_degrees) =>
       swing_to(tilt_degrees + degrees_between(from, view.in_room(uv_of(event))))
+    :keys => {}
   }
 }
 
@@ -63,8 +74,25 @@ pub fn lift(event: PointerEvent) {
   if event.id == @pointer_id { let_go() }
 }
 
+// Moves the fingertip this way across the window, and puts it on the glass if it isn't there yet.
+pub fn slide_by_key(way: Vec2) {
+  view = @camera else return
+  moved = @keyed_place + view.frame_direction(way) * cells_per_key
+  @keyed_place = moved.max(Vec2.zero()).min(glass_size)
+  if @grip is none { press_or_lift_by_key() }
+}
+
+pub fn press_or_lift_by_key() {
+  if @grip is some(:keys) {
+    let_go()
+  } else if @grip is none {
+    @grip = Grip.keys
+    @unfelt.push_back(@keyed_place)
+  }
+}
+
 fn let_go() {
-  if @grip.take() is some(:glass(_)) { @unfelt.push_back(none) }
+  if @grip.take() is some(:glass(_) | :keys) { @unfelt.push_back(none) }
 }
 
 fn swing_to(degrees: Int) {
