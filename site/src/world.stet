@@ -29,6 +29,11 @@ claim never uses Tank.turn_to except [World.swing]
 
 // Only a rising current or a bubble's shove can raise a grain through the water.
 claim never uses Tank.lift except [Loose.move, make_room]
+claim never uses make_room except [World.move_bubbles]
+
+// The sand is sealed in once. A new tank could have the same counts, with every grain somewhere
+// else.
+claim never uses Tank.new except [World.new]
 
 // Bubbles move in just one function, which first tells the tank what may push on them.
 claim never uses Tank.expose_to except [World.move_bubbles]
@@ -49,7 +54,7 @@ pub unique type World {
   steps: Int = 0,
 }
   claim @raft.bodies.size == @tank.bubbles.size
-  // Every sand keeps its count, since the tank is never swapped for another.
+  // Every sand keeps its count, even if the tank were swapped for another.
   claim every pub method { @tank.amounts == old @tank.amounts }
   // A range never becomes finished with sand left on top.
   claim every pub method {
@@ -169,6 +174,8 @@ fn World.status(self) -> Status {
 
 export fn World.snapshot(self) -> Snapshot {
   claim (result.status == :finished) == @progress.is_finished()
+  claim (result.status is :held(_)) == (@progress.still_seconds >= 6 and @progress.percent < 95)
+  claim if result.status is :held(percent) | :falling(percent) { percent == @progress.percent }
   claim identical(result.angle, @pose.angle)
 
   Snapshot {

@@ -37,6 +37,16 @@ pub fn Bubble.touches(self, other: Bubble) -> Bool {
   across * across + down * down <= reach * reach
 }
 
+// The rule of cling is only about bubbles that touch, so this pins down which do: those whose
+// middles are no farther apart than their two radii.
+pub proof fn touches_within_reach(one: Bubble, other: Bubble) {
+  spec across = one.x - other.x
+  spec down = one.y - other.y
+  spec reach = one.radius + other.radius
+
+  claim one.touches(other) == (across * across + down * down <= reach * reach)
+}
+
 // The greatest load that two touching bubbles can bear without parting. It grows with the film that
 // they share, which the smaller one limits.
 pub fn cling(one: Bubble, other: Bubble) -> Int {
