@@ -76,7 +76,10 @@ spec fn World.has_run_out(self) -> Bool { has_run_out(@tank, @raft.line, @pose.i
 export fn World.new(seed: u32) -> World {
   row = first_row(seed, usual_bubbles)
   var tank = Tank(first_filling(seed, row))
-  for bubble in row { _ = tank.blow_in(bubble) }
+  for bubble in row {
+    if not tank.blow_in(bubble) { panic("the first filling leaves room for the row") }
+  }
+
   raft = Raft(tank.bubbles, first_level, seed +% 1)
   World { tank, grains: Grains(seed), raft, ranges: Ranges(seed) }
 }
