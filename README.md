@@ -1,6 +1,6 @@
 # Sand Falling Through Bubbles
 
-A sand picture on a desk, drawn in the browser by WebGPU. Six sands, some water and a little air are sealed between two panes. A row of bubbles holds the sand up and lets thin streams through. Dark grains drop straight and pale ones drift on the currents, so a banded mountain grows under each gap. A fall takes three to five minutes at the usual Air of 30. The first is partly done when the page opens, and takes about three. With the least air that one takes about a minute, and with the most about 10 to 15, or up to 25 at a steep tilt. The frame then turns itself over, and the range that it made joins those in the far distance.
+A sand picture on a desk, drawn in the browser by WebGPU. Six sands, some water and a little air are sealed between two panes. A row of bubbles holds the sand up and lets thin streams through. Dark grains drop straight and pale ones drift on the currents, so a banded mountain grows under each gap. A fall takes about three to five minutes at the usual Air of 30. The first is partly done when the page opens, and takes about three. With the least air that one takes about a minute, and with the most about 10 to 15. Later falls with the most air take 15 to 25. The frame then turns itself over, and the range that it made joins those in the far distance.
 
 A range is finished once at least 95% of the sand has fallen, and that count has changed by fewer than 40 grains in six seconds. A grain has fallen once it's below the row, though it may still be sinking. Sand that has a bubble under it hasn't fallen, even if that bubble hangs below the row. Only a finished range makes the frame turn itself over, after some 20 seconds on show. If the sand stops sooner, the page says that the bubbles are holding it, until it runs again. That's only a pause: left alone, the sand breaks through somewhere else. The rule of cling comes first, though, so sand that's too light to part any two bubbles would stay held. In the falls that were tried, that never happened short of 95%.
 
@@ -16,9 +16,12 @@ To run it:
     stet prove    # proves the rules
     stet test     # runs the tests, some of them in Chromium
 
-## An open question
+## Open questions
 
-The spec says that two bubbles part only when "the load on them" beats their cling, and doesn't say what a load is. Here it includes the buoyancy of a bubble that's caught under the row, which is what undoes knots. That can beat any cling, and it causes about one parting in ten in a fall that nobody touches. If only sand should count there, knots need another way to come undone.
+- **Is buoyancy a load?** The spec says that two bubbles part only when "the load on them" beats their cling, and doesn't say what a load is. Here it includes the buoyancy of a bubble that's caught under the row, which is what undoes knots. That can beat any cling, whichever way the two then move. It causes about one parting in ten in a fall that nobody touches, and a few with each tilt of a crowded row. If only sand should count there, knots need another way to come undone.
+- **Should a tap always start a stream?** Up to the usual air, each one that was tried did. With 33 or 36 bubbles, about one in eight had no stream five seconds later. A tap could force its way through, but a crowded row would then hold less firmly.
+- **Should the air keep its exact volume?** The spec asks that only of the sand. Squeezed bubbles overlap, so the air varies by up to 8% during a fall, and the water by under 1%. Bubbles would have to bulge to make that up.
+- **Should a picture outlast a reload?** Nothing is saved, so each visit starts with new sand and the usual settings.
 
 ## What's proved
 
@@ -37,12 +40,15 @@ The tank has to be told which way is down, and where the fingertip, the syringe 
 - **A grain is lifted only by a bubble's shove, or as it drifts in water that's rising.**
 - **The sources are the world's own,** to the nearest cell, whenever a bubble moves. With no fingertip down there's no push from one. The syringe sucks only at the newest bubble, and only if there are more than the slider reads, or that one wouldn't fill.
 - **A range never becomes finished, and the frame never turns itself over, while more than 5% of the sand has yet to fall.** The count of fallen grains is exact: it's those that are under the row's line, with no bubble between them and the floor. Wherever that line is, no more than 5% of the sand then has a bubble under it.
-- The frame turns itself over only if it's allowed to, with no fingertip on it, after 19 counts in a row have found the range finished. That they're a second apart is tested.
+- The frame turns itself over only if it's allowed to, with no fingertip on it, after 19 counts in a row have found the range finished. That they're a second apart is tested, and so is that a hold on the wood stops it too.
+- The snapshot says that the sand is held just when the count has stood still for six seconds, short of 95%.
+- A push from outside the glass doesn't move the water.
 
 ### Where the proofs stop
 
 - They say what may move, and not that anything does.
-- The row's line is wherever the raft puts it. That the bubbles really float along it is only tested. In a swing, sand can hold half of them under it for a while, and those count as buoyant.
+- The row's line is wherever the raft puts it. That the bubbles really float along it is only tested, as the frame is rocked. In a swing, sand can hold half of them under it for a while, and those count as buoyant.
+- Up and level are the grid's. In a tilted frame, a grain can roll a few cells along a row that really runs uphill.
 - A shove may lift any grain. Which ones it does move is only tested, and so are the currents.
 - The place of a fingertip that's thousands of cells outside the frame is only tested.
 - The floor, for counting fallen grains, is that of the frame once it has come to rest. That it has by the end of a fall is tested.
@@ -59,6 +65,8 @@ The tank has to be told which way is down, and where the fingertip, the syringe 
 - That held sand breaks through, that a fall comes to an end, and that the frame then turns itself over. Tests leave falls alone with little and much air, at several tilts and either way up.
 - That the frame gets the air that the slider shows, even after rough handling.
 - That the tank's down points down the screen, all through a turn.
+- That a far range is the skyline of settled sand. Where sand was still pouring thickly onto it, it comes out ragged.
+- The keys, and that each tap is felt, and that a second finger does nothing while the first is down.
 - The picture. Tests open the page with a GPU, and look for the sands, streams, bubbles, sky, far ranges, fingertip and frame. They also work the controls and read the status line. The glitter, the stars and the desk have only been looked at.
 
 It has been run only on Chromium's software GPU, so its frame rate on a real one isn't known.
