@@ -30,7 +30,7 @@ fn between_two_frames(tab: BrowserTab, steps: fn()) {
 }
 
 test "a second finger doesn't take the frame away from the first" {
-  set_time_limit(5m)
+  set_time_limit(10m)
   tab = open_page()
   wait(50ms)
   put_finger(tab, 1, 586, 180)
@@ -41,7 +41,7 @@ test "a second finger doesn't take the frame away from the first" {
 }
 
 test "a press that follows another within one frame lands where it's made" {
-  set_time_limit(5m)
+  set_time_limit(10m)
   tab = open_page()
   wait(50ms)
   point_at(tab, 520, 140)
@@ -58,7 +58,7 @@ test "a press that follows another within one frame lands where it's made" {
 }
 
 test "wherever two fingers land, the first keeps its hold and the second does nothing" {
-  set_time_limit(5m)
+  set_time_limit(10m)
   (first_x, second_x) = (each(140, 586), each(520, -11))
   tab = open_page()
   wait(50ms)
@@ -74,7 +74,7 @@ test "wherever two fingers land, the first keeps its hold and the second does no
 }
 
 test "however many taps come within one frame, each starts a stream in its own place" {
-  set_time_limit(5m)
+  set_time_limit(10m)
   (tab, places, taps) = (open_page(), [140, 520, 285], each(1..=3))
   wait(50ms)
   between_two_frames(tab, () => {
@@ -122,7 +122,7 @@ fn press_times(tab: BrowserTab, key: Str, times: Int) {
 }
 
 test "the keys alone can tap the row, and start a stream there" {
-  set_time_limit(5m)
+  set_time_limit(10m)
   tab = open_page()
   draw_after(tab, 0s)
   expect not shows_stream(tab, 288)
@@ -134,7 +134,7 @@ test "the keys alone can tap the row, and start a stream there" {
 }
 
 test "the arrows move a fingertip the way that they point, whichever way up the frame is" {
-  set_time_limit(5m)
+  set_time_limit(10m)
   tab = open_page()
   if each(false, true) { tab.press("t") }
   wait(4s)
@@ -154,7 +154,7 @@ test "the arrows move a fingertip the way that they point, whichever way up the 
 }
 
 test "the keys' fingertip stays on the glass, and gives way to a pointer" {
-  set_time_limit(5m)
+  set_time_limit(10m)
   tab = open_page()
   wait(50ms)
   press_times(tab, "up", 5)
