@@ -575,3 +575,30 @@ test "whatever has been done to the frame, it gets the air that the slider shows
     expect_air_arrives(edit world, bubbles)
   }
 }
+
+// A number that changes if any grain or bubble is somewhere else.
+fn fingerprint(world: World) -> u32 {
+  var total: u32 = 0
+  for cell in world.tank.cells {
+    total = total *% 31 +% match cell {
+      :grain(sand) => u32(Int(sand) + 1)
+      :air => 9
+      else => 0
+    }
+  }
+
+  total
+}
+
+// These are recorded, and not worked out. Only a change that's meant to alter every fall should
+// alter them.
+test "a fall that nobody touches is the same as ever, grain for grain" {
+  set_time_limit(5m)
+  (seed, air, expected) = each((1, 30, 1426693051), (2, 36, 3226020139), (3, 22, 3965776594))
+  var world = opened(u32(seed))
+  world.set_air(air)
+  run_for(edit world, 30)
+  world.turn_over()
+  run_for(edit world, 15)
+  expect fingerprint(world) == expected
+}
