@@ -7,7 +7,7 @@ import ./motion/dice { Dice }
 import ./motion/syringe { fewest_bubbles, most_bubbles }
 import ./partings { Causes, Scene }
 import ./rules/bubble { usual_radius }
-import ./rules/grid { Direction, height, width }
+import ./rules/grid { Cell, Direction, height, width }
 import ./rules/sand { Sand }
 
 fn grains_between(world: World, top: Int, bottom: Int) -> Int {
@@ -601,4 +601,39 @@ test "a fall that nobody touches is the same as ever, grain for grain" {
   world.turn_over()
   run_for(edit world, 15)
   expect fingerprint(world) == expected
+}
+
+fn tap(edit world: World, x: Int) {
+  world.touch(F64(x), world.raft.line.y_at(F64(x)))
+  world.step()
+  world.let_go()
+}
+
+// The cell in this column that's so far under the row's line.
+fn under_row(world: World, x: Int, depth: Int) -> Cell {
+  level = world.raft.line.y_at(F64(x)).round().to_int_clamped()
+  world.tank.at(x, level + depth * world.tank.down.dy)
+}
+
+// Whether at least 15 grains are within 40 cells to either side, and from 40 to 80 under the row.
+fn has_stream_at(world: World, x: Int) -> Bool {
+  var grains = 0
+  for column in x - 40..=x + 40 {
+    for depth in 40..=80 { grains += Int(under_row(world, column, depth) is :grain(_)) }
+  }
+
+  grains >= 15
+}
+
+test "a tap on a crowded row starts a stream there" {
+  set_time_limit(5m)
+  (seed, air, seconds, x) =
+    each((1, 36, 20, 88), (1, 33, 20, 408), (7, 33, 20, 408), (2, 36, 20, 568), (7, 36, 70, 368))
+
+  var world = opened(u32(seed))
+  world.set_air(air)
+  run_for(edit world, seconds)
+  tap(edit world, x)
+  run_for(edit world, 5)
+  expect has_stream_at(world, x)
 }
