@@ -166,3 +166,25 @@ test "the keys' fingertip stays on the glass, and gives way to a pointer" {
   draw_after(tab, 100ms)
   expect shows_fingertip(tab, 520, 140) and not shows_fingertip(tab, 16, 140)
 }
+
+test "a tap on a full row starts a stream there, whether it's made by a finger or by the keys" {
+  set_time_limit(10m)
+  tab = open_page()
+  press_times(tab, "shift++", 6)
+  draw_after(tab, 8s)
+  expect tab.value("Air") == "36"
+  expect not [402, 408].any(x => shows_stream(tab, x))
+  tab.set_gpu_drawing(false)
+  if each(false, true) {
+    press_times(tab, "right", 15)
+    press_times(tab, "up", 10)
+    wait(500ms)
+    tab.press("f")
+  } else {
+    put_finger(tab, 1, 408, 100)
+    tab.finger_up()
+  }
+
+  draw_after(tab, 5s)
+  expect [402, 408].any(x => shows_stream(tab, x))
+}

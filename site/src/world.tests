@@ -167,11 +167,16 @@ test "air that's taken out and put back makes bubbles of the same sizes" {
   expect world.tank.bubbles.map(bubble => bubble.radius) == radii
 }
 
-// A world whose sand is all on the floor already.
-fn finished_world() -> World {
-  var tank = tank_with((_, y) => if y >= height - 20 { Sand.quartz } else { none })
+// A world with the usual row of bubbles, and this sand.
+fn world_with(sand_at: fn(Int, Int) -> Sand?) -> World {
+  var tank = tank_with(sand_at)
   for bubble in first_row(1, usual_bubbles) { expect tank.blow_in(bubble) }
   World { tank, grains: Grains(1), raft: Raft(tank.bubbles, first_level, 1), ranges: Ranges(1) }
+}
+
+// A world whose sand is all on the floor already.
+fn finished_world() -> World {
+  world_with((_, y) => if y >= height - 20 { Sand.quartz } else { none })
 }
 
 test "a finished range is left on show, and then the frame turns itself over if it may" {
@@ -189,14 +194,11 @@ test "a finished range is left on show, and then the frame turns itself over if 
 // A world with 2,000 grains of chalk, and this share of them on the floor. The rest are too light
 // to part the bubbles, so they stay on the row for good.
 fn world_stopped_at(percent: Int) -> World {
-  var tank = tank_with((x, y) => {
+  world_with((x, y) => {
     is_above = y < 80 and 38 <= x < 538 and (79 - y) * 500 + x - 38 < (100 - percent) * 20
     is_below = (height - 1 - y) * width + x < percent * 20
     if is_above or is_below { Sand.chalk } else { none }
   })
-
-  for bubble in first_row(1, usual_bubbles) { expect tank.blow_in(bubble) }
-  World { tank, grains: Grains(1), raft: Raft(tank.bubbles, first_level, 1), ranges: Ranges(1) }
 }
 
 test "sand that stops short of 95% isn't finished, and the frame doesn't turn itself over" {
@@ -636,4 +638,126 @@ test "a tap on a crowded row starts a stream there" {
   tap(edit world, x)
   run_for(edit world, 5)
   expect has_stream_at(world, x)
+}
+
+fn twin_of(world: World) -> World {
+  World {
+    tank: world.tank,
+    grains: world.grains,
+    raft: world.raft,
+    ranges: world.ranges,
+    current: world.current,
+    pose: world.pose,
+    hand: world.hand,
+    air: world.air,
+    progress: world.progress,
+    turns_itself: world.turns_itself,
+    steps: world.steps,
+  }
+}
+
+// Whether 20 cells of sand lie on the row in this column.
+fn has_deep_sand(world: World, x: Int) -> Bool {
+  List.filled_by(50, up => under_row(world, x, -up)).count(cell => cell is :grain(_)) >= 20
+}
+
+// Up to three places where a bubble hangs under the row, both of its ends, and any other place.
+// Those without deep sand are left out.
+fn places_to_tap(world: World, edit dice: Dice) -> List<Int> {
+  (line, downward) = (world.raft.line, F64(world.tank.down.dy))
+  hanging = world.raft.bodies.filter(body => (body.y - line.y_at(body.x)) * downward > 12.0)
+  ends = [dice.between(0.0, 16.0), dice.between(560.0, 576.0)]
+  awkward =
+    (hanging[..min(hanging.size, 3)].map(body => body.x) + ends).map(x => x.to_int_clamped())
+  deep = List.filled_by(width, x => x).filter(x => has_deep_sand(world, x))
+  awkward.filter(x => deep.has(x)) + [deep[dice.between(0.0, F64(deep.size)).to_int_clamped()]]
+}
+
+// A click is over in a step, a finger rests for a moment, and the keys slide in from the water.
+fn tap_somehow(edit world: World, x: Int, edit dice: Dice, edit causes: Causes) {
+  (steps, from_depth) = [(1, 0.0), (8, 0.0), (45, 64.0)][dice.between(0.0, 3.0).to_int_clamped()]
+  y = world.raft.line.y_at(F64(x)) + dice.between(-4.0, 4.0)
+  world.touch(F64(x), y + from_depth * F64(world.tank.down.dy))
+  world.touch(F64(x), y)
+  run_audited(edit world, steps, edit causes)
+  world.let_go()
+}
+
+test "at any air and either way up, a tap under deep sand starts a stream within the rule of cling" {
+  set_time_limit(20m)
+  (air, is_turned) = (each(fewest_bubbles..=most_bubbles), each(false, true))
+  var world = opened(u32(air)), dice = Dice(u32(air)), causes = Causes {}
+  if is_turned {
+    world.set_air(fewest_bubbles)
+    while world.progress.percent < 55 { world.step() }
+    world.turn_over()
+  }
+
+  world.set_air(air)
+  run_for(edit world, 12)
+  for x in places_to_tap(world, edit dice) {
+    var tapped = twin_of(world)
+    tap_somehow(edit tapped, x, edit dice, edit causes)
+    run_audited(edit tapped, 5 * steps_per_second, edit causes)
+    expect has_stream_at(tapped, x)
+  }
+}
+
+test "taps in quick succession each start a stream, and in a full row only the last one lasts" {
+  set_time_limit(5m)
+  var world = opened(1)
+  world.set_air(most_bubbles)
+  run_for(edit world, 20)
+  places = [200, 500, 350]
+  for x in places {
+    tap(edit world, x)
+    run_for(edit world, 1)
+  }
+
+  run_for(edit world, 2)
+  for x in places {
+    expect has_stream_at(world, x)
+    run_for(edit world, 1)
+  }
+
+  run_for(edit world, 30)
+  expect [50, 200, 350, 500].filter(x => has_stream_at(world, x)) == [350]
+}
+
+test "a tap that starts no stream doesn't take the place of the only one" {
+  set_time_limit(5m)
+  var world = world_with((x, y) => if x < 250 and 20 < y < 88 { Sand.ochre } else { none })
+  world.set_air(most_bubbles)
+  run_for(edit world, 8)
+  tap(edit world, 60)
+  run_for(edit world, 6)
+  tap(edit world, each(500, 575))
+  run_for(edit world, 10)
+  expect [60, 140, 220].filter(x => has_stream_at(world, x)) == [60]
+}
+
+test "tapping one place again and again leaves the other streams running" {
+  set_time_limit(5m)
+  var world = opened(1)
+  x = dry_column(world)
+  tap(edit world, x)
+  run_for(edit world, 6)
+  others = world.raft.bodies.filter(body => body.gap_steps > 0).map(it => it.x.to_int_clamped())
+  for _ in 0..5 {
+    tap(edit world, x)
+    run_for(edit world, 1)
+  }
+
+  run_for(edit world, 10)
+  expect others.size >= 3 and (others + [x]).all(place => has_stream_at(world, place))
+}
+
+test "a tap doesn't part bubbles whose sand is too light for it" {
+  set_time_limit(5m)
+  var world = world_stopped_at(50), causes = Causes {}
+  run_for(edit world, 8)
+  world.touch(each(150.0, 300.0), world.raft.line.level)
+  world.let_go()
+  run_audited(edit world, 5 * steps_per_second, edit causes)
+  expect causes == Causes {} and world.snapshot().status == :held(50)
 }
