@@ -16,10 +16,14 @@ To run it:
     stet prove    # proves the rules
     stet test     # runs the tests, some of them in Chromium
 
+## Rules and limits
+
+- **A tap starts a stream.** If at least 20 cells of sand lie on the row there, one is running within 40 cells five seconds later, at any Air and either way up. The tap shifts the bubbles aside, in every layer, and tries the places next to it if they won't move. It adds no load, so they still part only by the rule of cling.
+- **The row has room for only a few streams,** from four at the usual Air to one at 35 or 36. Once a tap's stream is running, it takes the place of the one with the least time left. No tapped stream is replaced in its first five seconds.
+
 ## Open questions
 
 - **Is buoyancy a load?** The spec says that two bubbles part only when "the load on them" beats their cling, and doesn't say what a load is. Here it includes the buoyancy of a bubble that's caught under the row, which is what undoes knots. That can beat any cling, whichever way the two then move. It causes about one parting in ten in a fall that nobody touches, and a few with each tilt of a crowded row. If only sand should count there, knots need another way to come undone.
-- **Should a tap always start a stream?** Up to the usual air, each one that was tried did. With 33 or 36 bubbles, about one in eight had no stream five seconds later. A tap could force its way through, but a crowded row would then hold less firmly.
 - **Should the air keep its exact volume?** The spec asks that only of the sand. Squeezed bubbles overlap, so the air varies by up to 8% during a fall, and the water by under 1%. Bubbles would have to bulge to make that up.
 - **Should a picture outlast a reload?** Nothing is saved, so each visit starts with new sand and the usual settings.
 

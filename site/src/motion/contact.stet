@@ -24,11 +24,17 @@ pub fn jostle(edit bodies: [Body]) {
 pub fn hold(edit bodies: [Body], joint: Joint) {
   clearance = bodies[joint.west].clearance(bodies[joint.east])
   if bodies[joint.west].gap_steps > 0 {
-    wedge = (bodies[joint.west].gap_width - clearance).clamp(0.0, 6.0)
-    spread(edit bodies, joint.west, joint.east, wedge * stiffness)
+    gap_width = bodies[joint.west].gap_width
+    pry(edit bodies, joint.west, joint.east, gap_width)
   } else if -resting_overlap < clearance < cling_reach {
     spread(edit bodies, joint.west, joint.east, -cling_speed)
   }
+}
+
+// Pushes two bubbles apart if there's less than this much water between them.
+pub fn pry(edit bodies: [Body], one: Int, other: Int, gap_width: F64) {
+  lack = (gap_width - bodies[one].clearance(bodies[other])).clamp(0.0, 6.0)
+  spread(edit bodies, one, other, lack * stiffness)
 }
 
 // The pairs that are close to parting, but haven't the load for it. The tank won't let them go, so

@@ -1,15 +1,23 @@
 // Chooses where the sand breaks through the row. Any two bubbles could part under a deep load, but
 // each gap squeezes the rest of the row tighter, so only a few are open at once.
 import ../rules/bubble { cling }
+import ../rules/grid { width }
 import ../rules/load { weight_on }
 import ../rules/tank { Tank }
 import ./body { Body }
 import ./dice { Dice }
+import ./line { Line, nearest_cell }
+import ./wedge { Wedge }
 
 const longest_gap_steps = 14_000
 const hand_reach = 16.0
 const most_dry_reviews = 8
 const relief_reach = 70.0
+
+// A tap's gap outlasts any that the sand opens by itself. For its first five seconds, not even
+// another tap takes its place.
+const wedge_steps = longest_gap_steps + 600
+const sheltered_steps = 300
 
 // The places of two bubbles that are next to each other in the row.
 pub data Joint { west: Int, east: Int }
@@ -19,27 +27,65 @@ pub fn joints_of(bodies: [Body]) -> List<Joint> {
   List.filled_by(max(order.size - 1, 0), k => Joint { west: order[k], east: order[k + 1] })
 }
 
-pub fn review_gaps(edit bodies: [Body], tank: Tank, is_held: Bool, edit dice: Dice) {
+pub fn review_gaps(
+  edit bodies: [Body],
+  edit wedges: List<Wedge>,
+  tank: Tank,
+  is_held: Bool,
+  edit dice: Dice,
+) {
   close_dry_gaps(edit bodies, tank)
-  close_extra_gap(edit bodies)
-  open_weakest_joint(edit bodies, tank, is_held, edit dice)
+  drop_spent_wedges(edit wedges, bodies, tank)
+  merge_gaps(edit bodies, edit wedges)
+  close_extra_gap(edit bodies, edit wedges)
+  open_weakest_joint(edit bodies, wedges, tank, is_held, edit dice)
 }
 
 // Only the stream keeps a gap wedged, so it closes soon after that has run out or clogged.
 fn close_dry_gaps(edit bodies: [Body], tank: Tank) {
   for joint in joints_of(bodies) {
     edit west = bodies[joint.west]
-    is_dry = west.gap_steps > 0 and not is_pouring(joint, tank)
+    bubble = tank.bubbles[joint.west]
+    is_dry =
+      west.gap_steps > 0 and not is_pouring(bubble.x, bubble.x + bubble.radius + 16, bubble.y, tank)
     west.dry_reviews = if is_dry { west.dry_reviews + 1 } else { 0 }
     if west.dry_reviews > most_dry_reviews { west.gap_steps = 0 }
+  }
+}
+
+fn drop_spent_wedges(edit wedges: List<Wedge>, bodies: [Body], tank: Tank) {
+  for edit wedge in wedges {
+    x = nearest_cell(wedge.x)
+    is_running = wedge.is_open(bodies)
+      and tank.bubbles.min_by(bubble => (bubble.x - x).abs()) is some(lip)
+      and is_pouring(x - 13, x + 13, lip.y, tank)
+    wedge.dry_reviews = if is_running { 0 } else { wedge.dry_reviews + 1 }
+  }
+
+  wedges.retain(wedge => wedge.dry_reviews <= most_dry_reviews and wedge.steps < wedge_steps)
+}
+
+// A tap on a stream takes that gap over, so that it isn't counted twice.
+fn merge_gaps(edit bodies: [Body], edit wedges: List<Wedge>) {
+  for wedge in wedges.filter(it => it.is_running()) {
+    wedges.retain(other => other.steps <= wedge.steps or (other.x - wedge.x).abs() > 1.0)
+    for joint in joints_of(bodies) {
+      if bodies[joint.west].x < wedge.x < bodies[joint.east].x { bodies[joint.west].gap_steps = 0 }
+    }
   }
 }
 
 // If the row has room for another gap, this opens one where the load most outweighs the cling.
 // But that joint may be in a knot that can't open. So once the sand `is_held`, every joint whose
 // load beats its cling has the same chance.
-fn open_weakest_joint(edit bodies: [Body], tank: Tank, is_held: Bool, edit dice: Dice) {
-  open = bodies.filter(body => body.gap_steps > 0)
+fn open_weakest_joint(
+  edit bodies: [Body],
+  wedges: [Wedge],
+  tank: Tank,
+  is_held: Bool,
+  edit dice: Dice,
+) {
+  open = bodies.filter(body => body.gap_steps > 0).map(body => body.x) + wedges.map(it => it.x)
   if open.size >= most_gaps(bodies.size) { return }
   joints = joints_of(bodies)
   excesses = joints.map(joint => excess_load(joint, tank))
@@ -61,14 +107,10 @@ fn open_weakest_joint(edit bodies: [Body], tank: Tank, is_held: Bool, edit dice:
   }
 }
 
-// Wedges open the joint that's nearest to a place, if one is near. It takes the place of the gap
-// that had the least time left, and outlasts any that the sand opens by itself.
-pub fn open_by_hand(edit bodies: [Body], x: F64, y: F64) {
-  nearest = joints_of(bodies).min_by(joint => distance_to_joint(joint, bodies, x, y)) else return
-  if distance_to_joint(nearest, bodies, x, y) > hand_reach { return }
-  (bodies[nearest.west].gap_steps, bodies[nearest.west].gap_width) = (longest_gap_steps + 600, 7.5)
-
-  close_extra_gap(edit bodies)
+// Whether a place is near a bubble, or near the row's line, which bubbles may have sagged from.
+pub fn is_on_row(x: F64, y: F64, bodies: [Body], line: Line) -> Bool {
+  bodies.any(body => body.distance_to(x, y) - body.radius <= hand_reach)
+    or (0.0 <= x <= F64(width) and (y - line.y_at(x)).abs() <= hand_reach)
 }
 
 // The more bubbles are squeezed into the row, the fewer gaps it has room for.
@@ -79,31 +121,33 @@ table most_gaps(bubbles: Size) -> Int {
   else    => 1
 }
 
-fn close_extra_gap(edit bodies: [Body]) {
+// Closes the gap that has the least time left. A wedge only counts while sand is running through
+// it, so a tap that starts nothing stops nothing.
+fn close_extra_gap(edit bodies: [Body], edit wedges: List<Wedge>) {
   open = List.filled_by(bodies.size, k => k).filter(k => bodies[k].gap_steps > 0)
-  if open.size > most_gaps(bodies.size) and open.min_by(k => bodies[k].gap_steps) is some(oldest) {
-    bodies[oldest].gap_steps = 0
+  if open.size + wedges.count(wedge => wedge.is_running()) <= most_gaps(bodies.size) { return }
+  oldest = open.min_by(k => bodies[k].gap_steps)
+  steps_left = oldest.map(k => bodies[k].gap_steps) else wedge_steps - sheltered_steps
+  if wedges.first() is some(wedge) and wedge_steps - wedge.steps < steps_left {
+    wedges.remove(0)
+  } else if oldest is some(k) {
+    bodies[k].gap_steps = 0
   }
 }
 
-fn distance_to_joint(joint: Joint, bodies: [Body], x: F64, y: F64) -> F64 {
-  (west, east) = (bodies[joint.west], bodies[joint.east])
-  (west.distance_to(x, y) - west.radius + east.distance_to(x, y) - east.radius) / 2.0
-}
-
 // A gap eases the strain on the row near it. This runs from 0.0 at a gap to 1.0 far from any.
-fn seclusion(body: Body, open: [Body]) -> F64 {
-  min((open.map(other => (other.x - body.x).abs()).min() else relief_reach) / relief_reach, 1.0)
+fn seclusion(body: Body, open: [F64]) -> F64 {
+  min((open.map(x => (x - body.x).abs()).min() else relief_reach) / relief_reach, 1.0)
 }
 
-// Whether more than a trickle of sand is sinking just under a joint. Sand that's caught there, on
-// other bubbles, doesn't count.
-fn is_pouring(joint: Joint, tank: Tank) -> Bool {
-  (west, down) = (tank.bubbles[joint.west], tank.down)
+// Whether more than a trickle of sand is sinking between two columns, just under a bubble whose
+// middle is at this level. Sand that's caught there, on other bubbles, doesn't count.
+fn is_pouring(west: Int, east: Int, level: Int, tank: Tank) -> Bool {
+  down = tank.down
   var grains = 0
   for depth in 16..30 {
-    for x in west.x..west.x + west.radius + 16 {
-      y = west.y + depth * down.dy
+    for x in west..east {
+      y = level + depth * down.dy
       grains += Int(tank.at(x, y) is :grain(_) and tank.at(x + down.dx, y + down.dy) == :water)
     }
   }

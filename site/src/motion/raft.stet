@@ -6,11 +6,12 @@ import ../rules/tank { Tank }
 import ./body { Body }
 import ./contact { hold, jostle, keep_inside, strained_bonds, tighten }
 import ./dice { Dice }
-import ./gaps { joints_of, open_by_hand, review_gaps }
+import ./gaps { is_on_row, joints_of, review_gaps }
 import ./gravity { Gravity }
 import ./hand { Hand }
 import ./line { Line }
 import ./syringe { BubbleCount, adjust_air, bubble_to_draw }
+import ./wedge { Wedge }
 
 // Lengths are in cells, and speeds are in cells for each step.
 const rise_speed = 1.1
@@ -20,10 +21,11 @@ const greatest_lag = 4.0
 const rounds_per_step = 3
 const steps_between_reviews = 20
 
-// `bodies` is in the same order as the tank's bubbles.
+// `bodies` is in the same order as the tank's bubbles, and `wedges` is in the order of the taps.
 pub type Raft {
   pub readonly bodies: List<Body>,
   pub readonly line: Line,
+  wedges: List<Wedge> = [],
   dice: Dice,
   steps: Int = 0,
 }
@@ -35,7 +37,10 @@ pub fn Raft.new(bubbles: [Bubble], level: Int, seed: u32) -> Raft {
 // `is_held` says that the sand has stopped short of the end of its fall.
 pub fn Raft.step(edit self, edit tank: Tank, gravity: Gravity, hand: Hand?, is_held: Bool = false) {
   @steps += 1
-  if @steps % steps_between_reviews == 0 { review_gaps(edit @bodies, tank, is_held, edit @dice) }
+  for edit wedge in @wedges { wedge.age(@bodies) }
+  if @steps % steps_between_reviews == 0 {
+    review_gaps(edit @bodies, edit @wedges, tank, is_held, edit @dice)
+  }
 
   @float(gravity)
   joints = joints_of(@bodies)
@@ -49,6 +54,7 @@ pub fn Raft.step(edit self, edit tank: Tank, gravity: Gravity, hand: Hand?, is_h
     jostle(edit @bodies)
     for joint in joints { hold(edit @bodies, joint) }
     for (one, other) in bonds { tighten(edit @bodies, one, other) }
+    for edit wedge in @wedges { wedge.drive(edit @bodies) }
     keep_inside(edit @bodies)
   }
 
@@ -62,7 +68,9 @@ pub fn Raft.adjust_air(edit self, edit tank: Tank, wanted: BubbleCount, gravity:
   adjust_air(edit @bodies, edit tank, wanted, @line, gravity)
 }
 
-pub fn Raft.open_gap_near(edit self, x: F64, y: F64) { open_by_hand(edit @bodies, x, y) }
+pub fn Raft.open_gap_near(edit self, x: F64, y: F64) {
+  if is_on_row(x, y, @bodies, @line) { @wedges.push(Wedge(x)) }
+}
 
 // What may push on the bubbles, while this many are wanted.
 pub fn Raft.sources(self, hand: Hand?, wanted: BubbleCount) -> Sources {
