@@ -761,3 +761,49 @@ test "a tap doesn't part bubbles whose sand is too light for it" {
   run_audited(edit world, 5 * steps_per_second, edit causes)
   expect causes == Causes {} and world.snapshot().status == :held(50)
 }
+
+// Turns the frame over after 75 seconds, and then waits.
+fn turned_once(seed: u32, air: BubbleCount, seconds: Int) -> World {
+  var world = opened(seed)
+  world.set_air(air)
+  run_for(edit world, 75)
+  world.turn_over()
+  run_for(edit world, seconds)
+  world
+}
+
+// Turns the frame over, and returns the range that went into the distance.
+fn send_range(edit world: World) -> List<F32> {
+  before = far_ranges(world)
+  world.turn_over()
+  expect far_ranges(world)[width..] == before[..2 * width]
+  far_ranges(world)[..width]
+}
+
+fn steepest_step(skyline: [F32]) -> F32 {
+  List.filled_by(width - 1, x => (skyline[x + 1] - skyline[x]).abs()).max() else 0
+}
+
+test "a range that sand is pouring onto goes into the distance with its peaks, and no spikes" {
+  set_time_limit(10m)
+  (seed, air, seconds, x, lowest) = each((1, 22, 30, 212, 120), (2, 24, 32, 535, 130))
+  var world = turned_once(u32(seed), air, seconds)
+  skyline = send_range(edit world)
+  expect steepest_step(skyline) <= 12
+  expect F32(lowest) <= (skyline[x - 20..=x + 20].max() else 0) <= F32(lowest + 30)
+}
+
+test "a range that has settled goes into the distance just as it lies" {
+  set_time_limit(10m)
+  var world = turned_once(1, 22, 65)
+  heights = List.filled_by(width, column => {
+    var grains = 0
+    while world.tank.at(width - 1 - column, grains) is :grain(_) { grains += 1 }
+    F32(grains)
+  })
+
+  skyline = send_range(edit world)
+  expect every x in 0..width { (skyline[x] - heights[x]).abs() <= 3 }
+  summit = List.filled_by(width, x => x).max_by(x => skyline[x]) else 0
+  expect 134 <= skyline[summit] <= 140 and (summit - 208).abs() <= 5
+}
