@@ -807,3 +807,49 @@ test "a range that has settled goes into the distance just as it lies" {
   summit = List.filled_by(width, x => x).max_by(x => skyline[x]) else 0
   expect 134 <= skyline[summit] <= 140 and (summit - 208).abs() <= 5
 }
+
+// The percentage of the cells around a place that are drawn as part of a heap. The place is as the
+// viewer sees it, by its column and its height.
+fn solidity(world: World, shades: [u8], column: Int, level: Int) -> Int {
+  var cells = 0, solid = 0
+  for across in max(column - 2, 0)..=min(column + 2, width - 1) {
+    for up in max(level - 3, 0)..=max(level + 3, 0) {
+      at = (height - 1 - up) * width + across
+      cells += 1
+      solid += Int(shades[if world.pose.is_upside_down() { shades.size - 1 - at } else { at }] > 0)
+    }
+  }
+
+  solid * 100 / cells
+}
+
+test "whatever the air, the tilt and the moment, a far range is the outline of the heaps on show" {
+  set_time_limit(20m)
+  (air, tilt) = each((22, 0), (23, 0), (25, 0), (28, 0), (36, 0), (22, 25), (24, -25), (26, 10))
+  var world = opened(u32(air)), dice = Dice(u32(air)), ranges = 0
+  world.set_air(fewest_bubbles)
+  while world.progress.percent < 55 { world.step() }
+  world.set_air(air)
+  world.tilt_to(tilt)
+  for moment in 0..24 {
+    if moment == 6 { world.turn_over() }
+    for _ in 0..dice.between(30.0, 200.0).to_int_clamped() { world.step() }
+    if not world.progress.has_made_a_range() { continue }
+    var turned = twin_of(world)
+    (shades, skyline) = (world.snapshot().contents.shades, send_range(edit turned))
+    ranges += 1
+    expect steepest_step(skyline) <= 12
+    for x, level in skyline.map(cells => cells.to_int_clamped()) {
+      // There's a heap just under the outline, or just beside that on a steep flank. In a tilted
+      // frame, it may be only a film on the wall.
+      beside = [max(x - 3, 0), x, min(x + 3, width - 1)]
+      least = if tilt == 0 { 50 } else { 30 }
+      expect level < 12 or beside.any(near => solidity(world, shades, near, level - 12) >= least)
+
+      // There's none just over it, unless a tilt makes one overhang.
+      expect tilt != 0 or solidity(world, shades, x, level + 12) <= 60
+    }
+  }
+
+  expect ranges >= 6
+}

@@ -26,6 +26,9 @@ pub fn Ranges.new(seed: u32) -> Ranges {
 fn crest(along: F32, seed: F32) -> F32 { 1 - (noise(vec2(along, seed)) * 2 - 1).abs() }
 
 pub fn Ranges.remember(edit self, tank: Tank, is_upside_down: Bool) {
+  // Whatever is in the tank, the new range has no spike and no slit.
+  claim every x in 1..width { (@remembered[x] - @remembered[x - 1]).abs() <= 12 }
+
   skyline = List.filled_by(width, column => F32(heap_height(tank, column, is_upside_down)))
   @remembered = skyline + @remembered[..(range_count - 1) * width]
 }
