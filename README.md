@@ -20,6 +20,7 @@ To run it:
 
 - **A tap starts a stream.** If at least 20 cells of sand lie on the row there, one is running within 40 cells five seconds later, at any Air and either way up. The tap shifts the bubbles aside, in every layer, and tries the places next to it if they won't move. It adds no load, so they still part only by the rule of cling.
 - **The row has room for only a few streams,** from four at the usual Air to one at 35 or 36. Once a tap's stream is running, it takes the place of the one with the least time left. No tapped stream is replaced in its first five seconds.
+- **A far range is the outline of the heaps on the floor at the turn,** without the sand that's still sinking. No two neighboring columns differ by more than 12 cells, so a cliff is cut back to that, and an overhang is left out. Sand that's solid all the way from the floor to the row, as it can be on the lower wall of a tilted frame, counts as a stream. The outline runs level through it.
 
 ## Open questions
 
@@ -47,6 +48,7 @@ The tank has to be told which way is down, and where the fingertip, the syringe 
 - The frame turns itself over only if it's allowed to, with no fingertip on it, after 19 counts in a row have found the range finished. That they're a second apart is tested, and so is that a hold on the wood stops it too.
 - The snapshot says that the sand is held just when it's found to have stopped short of 95%. Finding that it has stopped is only tested.
 - A push from outside the glass doesn't move the water.
+- **In a range that goes into the distance, no two neighboring columns differ by more than 12 cells.** Cutting back its cliffs raises no column, and changes nothing if there's no cliff and no stream. Finding the heaps' heights is only tested.
 
 ### Where the proofs stop
 
@@ -69,7 +71,7 @@ The tank has to be told which way is down, and where the fingertip, the syringe 
 - That held sand breaks through, that a fall comes to an end, and that the frame then turns itself over. Tests leave falls alone with little and much air, at several tilts and either way up.
 - That the frame gets the air that the slider shows, even after rough handling.
 - That the tank's down points down the screen, all through a turn.
-- That a far range is the skyline of settled sand. Where sand was still pouring thickly onto it, it comes out ragged.
+- That a far range follows the heaps that are drawn and keeps their peaks, whether they have settled or sand is pouring onto them, level or tilted.
 - The keys, and that each tap is felt, and that a second finger does nothing while the first is down.
 - The picture. Tests open the page with a GPU, and look for the sands, streams, bubbles, sky, far ranges, fingertip and frame. They also work the controls and read the status line. The glitter, the stars and the desk have only been looked at.
 

@@ -87,7 +87,10 @@ export fn World.new(seed: u32) -> World {
 fn World.seconds(self) -> F64 { F64(@steps) / F64(steps_per_second) }
 
 export fn World.turn_over(edit self, is_clockwise: Bool = true) {
-  if @progress.has_made_a_range() { @ranges.remember(@tank, @pose.is_upside_down()) }
+  if @progress.has_made_a_range() {
+    @ranges.remember(@contents().shades, @raft.line, @pose.is_upside_down())
+  }
+
   @pose.turn_over(is_clockwise)
   @grains.pack(@pose.is_upside_down())
   @progress = Progress()
@@ -175,6 +178,8 @@ fn World.status(self) -> Status {
   if @progress.is_held() { :held(@progress.percent) } else { :falling(@progress.percent) }
 }
 
+fn World.contents(self) -> Contents { Contents(@tank.cells, @grains.loose, @raft.bodies) }
+
 export fn World.snapshot(self) -> Snapshot {
   claim (result.status == :finished) == @progress.is_finished()
   claim (result.status is :held(_)) == (@progress.still_seconds >= 6 and @progress.percent < 95)
@@ -182,7 +187,7 @@ export fn World.snapshot(self) -> Snapshot {
   claim identical(result.angle, @pose.angle)
 
   Snapshot {
-    contents: Contents(@tank.cells, @grains.loose, @raft.bodies),
+    contents: @contents(),
     ranges: @ranges.shown,
     fingertip: @hand.map(hand => vec2(F32(hand.x), F32(hand.y))),
     status: @status(),

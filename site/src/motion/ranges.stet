@@ -1,7 +1,8 @@
 // The sky remembers the last few ranges that were made, and shows them in the far distance.
 import shading { noise, vec2 }
-import ../rules/grid { height, width }
-import ../rules/tank { Tank }
+import ../rules/grid { width }
+import ./line { Line }
+import ./skyline { Height, skyline_of }
 
 pub const range_count = 3
 
@@ -25,24 +26,21 @@ pub fn Ranges.new(seed: u32) -> Ranges {
 // Folding noise over gives it sharp summits.
 fn crest(along: F32, seed: F32) -> F32 { 1 - (noise(vec2(along, seed)) * 2 - 1).abs() }
 
-pub fn Ranges.remember(edit self, tank: Tank, is_upside_down: Bool) {
-  // Whatever is in the tank, the new range has no spike and no slit.
-  claim every x in 1..width { (@remembered[x] - @remembered[x - 1]).abs() <= 12 }
+pub fn Ranges.remember(edit self, shades: [u8], raft: Line, is_upside_down: Bool) {
+  // Whatever the sand is doing, the new range has no spike and no slit. Its heights are whole
+  // numbers, so the hundredth is only the prover's allowance for floats.
+  claim every x in 1..width { (@remembered[x] - @remembered[x - 1]).abs() < 12.01 }
 
-  skyline = List.filled_by(width, column => F32(heap_height(tank, column, is_upside_down)))
-  @remembered = skyline + @remembered[..(range_count - 1) * width]
+  skyline = skyline_of(shades, raft, is_upside_down)
+  @remembered = skyline.map(cells => F32(cells)) + @remembered[..(range_count - 1) * width]
+  prove every x in 1..width { (@remembered[x] - @remembered[x - 1]).abs() < 12.01 } by {
+    floats_keep_a_step(skyline[x], skyline[x - 1])
+  }
 }
 
-fn heap_height(tank: Tank, column: Int, is_upside_down: Bool) -> Int {
-  (x, floor, up) = if is_upside_down {
-    (width - 1 - column, 0, 1)
-  } else {
-    (column, height - 1, -1)
-  }
-
-  var grains = 0
-  while tank.at(x, floor + up * grains) is :grain(_) { grains += 1 }
-  grains
+proof fn floats_keep_a_step(one: Height, other: Height) {
+  require (one - other).abs() <= 12
+  claim (F32(one) - F32(other)).abs() < 12.01
 }
 
 pub fn Ranges.step(edit self) {
