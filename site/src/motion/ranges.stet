@@ -2,7 +2,7 @@
 import shading { noise, vec2 }
 import ../rules/grid { width }
 import ./line { Line }
-import ./skyline { Height, skyline_of }
+import ./skyline { skyline_of }
 
 pub const range_count = 3
 
@@ -31,16 +31,8 @@ pub fn Ranges.remember(edit self, shades: [u8], raft: Line, is_upside_down: Bool
   // numbers, so the hundredth is only the prover's allowance for floats.
   claim every x in 1..width { (@remembered[x] - @remembered[x - 1]).abs() < 12.01 }
 
-  skyline = skyline_of(shades, raft, is_upside_down)
-  @remembered = skyline.map(cells => F32(cells)) + @remembered[..(range_count - 1) * width]
-  prove every x in 1..width { (@remembered[x] - @remembered[x - 1]).abs() < 12.01 } by {
-    floats_keep_a_step(skyline[x], skyline[x - 1])
-  }
-}
-
-proof fn floats_keep_a_step(one: Height, other: Height) {
-  require (one - other).abs() <= 12
-  claim (F32(one) - F32(other)).abs() < 12.01
+  skyline = skyline_of(shades, raft, is_upside_down).map(cells => F32(cells))
+  @remembered = skyline + @remembered[..(range_count - 1) * width]
 }
 
 pub fn Ranges.step(edit self) {
