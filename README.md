@@ -19,14 +19,12 @@ To run it:
 ## Rules and limits
 
 - **A tap starts a stream.** If at least 20 cells of sand lie on the row there, one is running within 40 cells five seconds later, at any Air and either way up. The tap shifts the bubbles aside, in every layer, and tries the places next to it if they won't move. It adds no load, so they still part only by the rule of cling.
-- **The row has room for only a few streams,** from four at the usual Air to one at 35 or 36. Once a tap's stream is running, it takes the place of the one with the least time left. No tapped stream is replaced in its first five seconds.
+- **A rare knot won't open,** because its bubbles cling too hard or have sand jammed between them. In a level frame, 2 of some 9,600 trial taps had no stream five seconds later. One was at a knot, among 1,400 at Air 36. At the other, with Air 22, the sand ran out first. In a tilted frame 5 of 890 had none, and 4 of those were among 271 at Air 36. There, a stream can also slant away from the tap. The trials leave out a row that's within 80 cells of the floor, as it can be for a while after a turn.
+- **The row has room for only a few streams,** from four at the usual Air to one at 35 or 36. If there's no room for a tap's stream, then once it's running it takes the place of the one with the least time left. No tapped stream is replaced in its first five seconds.
 - **A far range is the outline of the heaps on the floor at the turn,** without the sand that's still sinking. No two neighboring columns differ by more than 12 cells, so a cliff is cut back to that, and an overhang is left out. Sand that's solid all the way from the floor to the row, as it can be on the lower wall of a tilted frame, counts as a stream. The outline runs level through it.
-
-## Open questions
-
-- **Is buoyancy a load?** The spec says that two bubbles part only when "the load on them" beats their cling, and doesn't say what a load is. Here it includes the buoyancy of a bubble that's caught under the row, which is what undoes knots. That can beat any cling, whichever way the two then move. It causes about one parting in ten in a fall that nobody touches, and a few with each tilt of a crowded row. If only sand should count there, knots need another way to come undone.
-- **Should the air keep its exact volume?** The spec asks that only of the sand. Squeezed bubbles overlap, so the air varies by up to 8% during a fall, and the water by under 1%. Bubbles would have to bulge to make that up.
-- **Should a picture outlast a reload?** Nothing is saved, so each visit starts with new sand and the usual settings.
+- **Buoyancy is a load.** The load on two bubbles includes the buoyancy of one that's caught under the row, which is what undoes knots. That can beat any cling, whichever way the two then move. It causes about one parting in ten in a fall that nobody touches, and a few with each tilt of a crowded row.
+- **The air doesn't keep its exact volume,** as the sand does. Squeezed bubbles overlap, so the air varies by up to 8% during a fall, and the water by under 1%.
+- **Nothing outlasts a reload.** Each visit starts with new sand and the usual settings.
 
 ## What's proved
 
@@ -68,6 +66,8 @@ The tank has to be told which way is down, and where the fingertip, the syringe 
 - The rule of cling is also audited from outside the tank, at every step of three whole falls, the ends of six more, and rough handling. Each parting needs the sand for it, by a slow model, or else a fingertip, the syringe or a bubble that hangs under the row.
 - All of the motion: that grains do fall, and at gravity's angle, that heavy ones drop straight while light ones drift, the slopes of heaps, the sorting of the sands, and the currents.
 - That the row meters the sand, catches it after a turn and answers to a fingertip and to the air.
+- That a tap starts a stream: at every Air and either way up, at the row's ends and its knots, in quick succession, and through the page by a finger and by the keys. The taps at every Air are audited for cling too.
+- That three falls which nobody touches go as they were recorded, grain for grain.
 - That held sand breaks through, that a fall comes to an end, and that the frame then turns itself over. Tests leave falls alone with little and much air, at several tilts and either way up.
 - That the frame gets the air that the slider shows, even after rough handling.
 - That the tank's down points down the screen, all through a turn.
@@ -82,7 +82,7 @@ It has been run only on Chromium's software GPU, so its frame rate on a real one
 It's all in site/src. Start with world.stet, which steps everything and runs as Wasm.
 
 - rules/ has the tank and its claims. Its state is all whole numbers.
-- motion/ decides what ought to move: the grains, the currents, the raft of bubbles and the frame.
+- motion/ decides what ought to move: the grains, the currents, the raft of bubbles and the frame. A tap's gap is in wedge.stet, and a far range's outline is in skyline.stet.
 - The proofs/ folder in each of those has lemmas, which a reader can skip.
 - drawing/ has the shaders, which draw a snapshot of the world.
 - app.stet, controls.stet and pointer.stet are the page.
