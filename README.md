@@ -7,6 +7,7 @@ A range is finished once at least 95% of the sand has fallen, and that count has
 - **Turn it over,** and the bubbles rise to catch the sand again. The range joins those in the distance if half of the sand has fallen, and it has had ten seconds to settle since the last turn.
 - **Tilt it,** with the slider or by dragging the wooden frame.
 - **Tap the row** to start a stream there. Drag to push bubbles about, or to stir the water. The arrow keys slide a fingertip too, and F lifts it or puts it back.
+- **Mark where the peaks go.** Press Mark or M, and tap the glass. The sand then pours at the marks.
 - **Add air** for fewer streams and taller peaks, or take some out to let the sand pour. Within 15 seconds, the frame has as many bubbles as the slider reads, all of full size.
 - Choose among four sets of colors, or hurry the fall. `?` lists the keys, and `?seed=7` in the address repeats a first picture.
 
@@ -25,6 +26,22 @@ To run it:
 - **Buoyancy is a load.** The load on two bubbles includes the buoyancy of one that's caught under the row, which is what undoes knots. That can beat any cling, whichever way the two then move. It causes about one parting in ten in a fall that nobody touches, and a few with each tilt of a crowded row.
 - **The air doesn't keep its exact volume,** as the sand does. Squeezed bubbles overlap, so the air varies by up to 8% during a fall, and the water by under 1%.
 - **Nothing outlasts a reload.** Each visit starts with new sand and the usual settings.
+
+## Marks
+
+Distances are in cells, across from the left of the glass as it's seen.
+
+- **While marking is on, a tap on the glass sets a mark in that column,** and touches neither water nor bubbles. With the keys, the arrows choose the place and F taps. A tap within 20 of a mark removes it. A fifth mark is refused, and so is one that's less than 60 from another, and the status line says why. Clear marks removes them all.
+- **A mark keeps its place as it's seen,** through tilts and turns. It shows as a pin at the top of the glass, with a faint line to the floor while marking is on.
+- **The oldest marks are live,** as many as the row has room for streams at that Air. The others are dim until there's room.
+- **A live mark starts a stream as a tap would, and has no time limit.** It runs whenever sand reaches it. It adds no load, so bubbles still part only by the rule of cling.
+- **While any mark is set, the row opens no gap by itself,** however long the sand is held. Those that it had opened close within ten seconds, and so does that of a mark which is removed or goes dim.
+- **A tap never takes a live mark's place.** If there's no room for its stream, that closes after its first five seconds. A live mark does take a tapped stream's place, once those are over.
+- **The peaks grow at the marks.** In a level frame with Air 30 or more and one or two live marks, the tallest peaks after four minutes are within 30 of them in at least nine falls of ten, even if they were set before a turn.
+- **Sand may still leak** where the row is too short to reach the walls, or is upset by a turn.
+- **Marks often leave sand on top.** If it stops short of 95%, the range isn't finished, and the status line says that the marks have run dry.
+- **While any mark is set, the frame never turns itself over.** Once the last is gone, the row chooses for itself again, and a finished range gets its full 20 seconds on show.
+- **If no mark is ever set, marks change nothing** in how anything moves.
 
 ## What's proved
 
