@@ -15,6 +15,7 @@ import ./motion/shove { make_room }
 import ./motion/slope { Slopes }
 import ./motion/syringe { BubbleCount, usual_bubbles }
 import ./rules/grid { width }
+import ./rules/marks { Marks }
 import ./rules/push { Sources }
 import ./rules/tank { Tank }
 import ./snapshot { Contents, Snapshot, Status }
@@ -40,6 +41,7 @@ claim never uses Tank.expose_to except [World.move_bubbles]
 claim never uses Tank.reshape except [World.move_bubbles]
 claim never uses Tank.draw_out except [World.move_bubbles]
 
+// `unmarked_steps` counts the steps since there was last a mark.
 pub unique type World {
   tank: Tank,
   grains: Grains,
@@ -51,6 +53,8 @@ pub unique type World {
   air: BubbleCount = usual_bubbles,
   progress: Progress = Progress(),
   turns_itself: Bool = true,
+  marks: Marks = Marks(),
+  unmarked_steps: Int = 0,
   steps: Int = 0,
 }
   claim @raft.bodies.size == @tank.bubbles.size
@@ -61,15 +65,24 @@ pub unique type World {
     if @progress.is_finished() and @progress != old @progress { (old self).has_run_out() }
   }
   // Nor does the frame turn itself over. It has to be allowed to, with no fingertip on it, and for
-  // the twentieth second in a row that the range is finished.
+  // the twentieth second in a row that the range is finished. There's no mark, and hasn't been for
+  // 20 seconds.
   claim every pub method except [turn_over] {
     if @pose.half_turns != old @pose.half_turns {
       (old self).has_run_out()
         and old @turns_itself
         and old @hand is none
         and old @progress.finished_seconds >= 19
+        and old @marks.columns.is_empty()
+        and old @unmarked_steps >= 20 * 60
     }
   }
+  claim @marks.columns.is_empty() or @unmarked_steps == 0
+  claim every pub method {
+    @unmarked_steps == 0 or @unmarked_steps - old @unmarked_steps == @steps - old @steps
+  }
+  // Nothing but the owner moves a mark or takes one away.
+  claim every pub method except [set_marks] { @marks == old @marks }
 
 spec fn World.has_run_out(self) -> Bool { has_run_out(@tank, @raft.line, @pose.is_upside_down()) }
 
@@ -102,6 +115,13 @@ export fn World.set_air(edit self, bubbles: BubbleCount) { @air = bubbles }
 
 export fn World.set_turns_itself(edit self, turns_itself: Bool) { @turns_itself = turns_itself }
 
+export fn World.set_marks(edit self, marks: Marks) {
+  claim @marks == marks
+
+  @marks = marks
+  if not marks.columns.is_empty() { @unmarked_steps = 0 }
+}
+
 // Puts a fingertip at this place in the frame, or draws it there if it's down already.
 export fn World.touch(edit self, x: F64, y: F64) {
   @hand = Hand { ..(@hand else Hand(x, y)), goal_x: x, goal_y: y }
@@ -118,6 +138,7 @@ export fn World.step(edit self) {
 
   if @steps % steps_per_second == 0 { @take_stock() }
   @steps += 1
+  if @marks.columns.is_empty() { @unmarked_steps += 1 }
   @ranges.step()
   gravity = @swing()
   if edit @hand is some(hand) {
@@ -168,9 +189,8 @@ fn World.move_bubbles(edit self, gravity: Gravity) {
 
 fn World.take_stock(edit self) {
   @progress.measure(@tank, @raft.line, @pose.is_upside_down())
-  if @turns_itself and @hand is none and @progress.finished_seconds >= showing_seconds {
-    @turn_over()
-  }
+  shown_seconds = min(@progress.finished_seconds, @unmarked_steps / steps_per_second)
+  if @turns_itself and @hand is none and shown_seconds >= showing_seconds { @turn_over() }
 }
 
 fn World.status(self) -> Status {

@@ -8,6 +8,7 @@ import ./motion/syringe { fewest_bubbles, most_bubbles }
 import ./partings { Causes, Scene }
 import ./rules/bubble { usual_radius }
 import ./rules/grid { Cell, Direction, height, width }
+import ./rules/marks { marks_at }
 import ./rules/sand { Sand }
 
 fn grains_between(world: World, top: Int, bottom: Int) -> Int {
@@ -652,6 +653,8 @@ fn twin_of(world: World) -> World {
     air: world.air,
     progress: world.progress,
     turns_itself: world.turns_itself,
+    marks: world.marks,
+    unmarked_steps: world.unmarked_steps,
     steps: world.steps,
   }
 }
@@ -852,4 +855,31 @@ test "whatever the air, the tilt and the moment, a far range is the outline of t
   }
 
   expect ranges >= 6
+}
+
+test "a mark keeps a finished range on show, and it gets its full 20 seconds once that's gone" {
+  set_time_limit(10m)
+  var world = opened(1)
+  world.set_air(22)
+  while not world.progress.is_finished() { world.step() }
+  world.set_marks(marks_at([288]))
+  run_for(edit world, 120)
+  expect world.snapshot().status == :finished and world.pose.half_turns == 0
+  world.set_marks(Marks())
+  run_for(edit world, 18)
+  expect world.pose.half_turns == 0
+  run_for(edit world, 7)
+  expect world.pose.half_turns == 1
+}
+
+test "even a mark that's gone within a step starts the 20 seconds again" {
+  set_time_limit(120s)
+  var world = finished_world()
+  run_for(edit world, 20)
+  world.set_marks(marks_at([288]))
+  world.set_marks(Marks())
+  run_for(edit world, 20)
+  expect world.pose.half_turns == 0
+  run_for(edit world, 1)
+  expect world.pose.half_turns == 1
 }
