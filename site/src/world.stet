@@ -14,8 +14,9 @@ import ./motion/ranges { Ranges }
 import ./motion/shove { make_room }
 import ./motion/slope { Slopes }
 import ./motion/syringe { BubbleCount, usual_bubbles }
+import ./rules/bubble { Column }
 import ./rules/grid { width }
-import ./rules/marks { Marks }
+import ./rules/marks { Marks, Refusal }
 import ./rules/push { Sources }
 import ./rules/tank { Tank }
 import ./snapshot { Contents, Snapshot, Status }
@@ -82,7 +83,7 @@ pub unique type World {
     @unmarked_steps == 0 or @unmarked_steps - old @unmarked_steps == @steps - old @steps
   }
   // Nothing but the owner moves a mark or takes one away.
-  claim every pub method except [set_marks] { @marks == old @marks }
+  claim every pub method except [tap_mark, clear_marks] { @marks == old @marks }
 
 spec fn World.has_run_out(self) -> Bool { has_run_out(@tank, @raft.line, @pose.is_upside_down()) }
 
@@ -115,11 +116,16 @@ export fn World.set_air(edit self, bubbles: BubbleCount) { @air = bubbles }
 
 export fn World.set_turns_itself(edit self, turns_itself: Bool) { @turns_itself = turns_itself }
 
-export fn World.set_marks(edit self, marks: Marks) {
-  claim @marks == marks
+// Sets or removes a mark. The column counts from the left of the glass as it's seen.
+export fn World.tap_mark(edit self, x: Column) -> Refusal? {
+  @unmarked_steps = 0
+  @marks.tap(x)
+}
 
-  @marks = marks
-  if not marks.columns.is_empty() { @unmarked_steps = 0 }
+export fn World.clear_marks(edit self) {
+  claim @marks.columns.is_empty()
+
+  @marks = Marks()
 }
 
 // Puts a fingertip at this place in the frame, or draws it there if it's down already.

@@ -8,7 +8,6 @@ import ./motion/syringe { fewest_bubbles, most_bubbles }
 import ./partings { Causes, Scene }
 import ./rules/bubble { usual_radius }
 import ./rules/grid { Cell, Direction, height, width }
-import ./rules/marks { marks_at }
 import ./rules/sand { Sand }
 
 fn grains_between(world: World, top: Int, bottom: Int) -> Int {
@@ -857,15 +856,19 @@ test "whatever the air, the tilt and the moment, a far range is the outline of t
   expect ranges >= 6
 }
 
+fn mark(edit world: World, columns: [Int]) {
+  for x in columns { expect world.tap_mark(x) is none }
+}
+
 test "a mark keeps a finished range on show, and it gets its full 20 seconds once that's gone" {
   set_time_limit(10m)
   var world = opened(1)
   world.set_air(22)
   while not world.progress.is_finished() { world.step() }
-  world.set_marks(marks_at([288]))
+  mark(edit world, [288])
   run_for(edit world, 120)
   expect world.snapshot().status == :finished and world.pose.half_turns == 0
-  world.set_marks(Marks())
+  world.clear_marks()
   run_for(edit world, 18)
   expect world.pose.half_turns == 0
   run_for(edit world, 7)
@@ -876,8 +879,8 @@ test "even a mark that's gone within a step starts the 20 seconds again" {
   set_time_limit(120s)
   var world = finished_world()
   run_for(edit world, 20)
-  world.set_marks(marks_at([288]))
-  world.set_marks(Marks())
+  mark(edit world, [288])
+  world.clear_marks()
   run_for(edit world, 20)
   expect world.pose.half_turns == 0
   run_for(edit world, 1)

@@ -1,4 +1,4 @@
-pub fn marks_at(columns: [Int]) -> Marks {
+fn marks_at(columns: [Int]) -> Marks {
   var marks = Marks()
   for x in columns { expect marks.tap(x) is none }
   marks
