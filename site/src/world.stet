@@ -2,6 +2,7 @@
 import shading { vec2 }
 import ./motion/current { Current }
 import ./motion/filling { first_filling, first_level, first_row }
+import ./motion/gaps { most_gaps }
 import ./motion/grains { Grains }
 import ./motion/gravity { Gravity, is_down }
 import ./motion/hand { Hand }
@@ -152,9 +153,15 @@ export fn World.step(edit self) {
     hand.stir(edit @current)
   }
 
+  @raft.pour_at(@live_marks().map(x => F64(if @pose.is_upside_down() { width - 1 - x } else { x })))
   @move_bubbles(gravity)
   @current.step(@tank, @seconds())
   @grains.step(edit @tank, edit @current, Slopes(gravity, @raft.line))
+}
+
+// The oldest marks, as many as the row has room for.
+fn World.live_marks(self) -> [Column] {
+  @marks.columns[..min(@marks.columns.size, most_gaps(@air))]
 }
 
 fn World.swing(edit self) -> Gravity {

@@ -886,3 +886,98 @@ test "even a mark that's gone within a step starts the 20 seconds again" {
   run_for(edit world, 1)
   expect world.pose.half_turns == 1
 }
+
+fn marked(seed: u32, air: BubbleCount, columns: [Int]) -> World {
+  var world = opened(seed)
+  world.set_air(air)
+  mark(edit world, columns)
+  world
+}
+
+// The tank's column that's this far from the left as it's seen, once the frame is at rest.
+fn in_tank(world: World, x: Int) -> Int {
+  if world.tank.down == :north { width - 1 - x } else { x }
+}
+
+// Those of these places, as they're seen, where a stream is running.
+fn streams_among(world: World, places: [Int]) -> List<Int> {
+  places.filter(x => has_stream_at(world, in_tank(world, x)))
+}
+
+test "only the oldest mark runs in a full row, and the next comes alive when there's room" {
+  set_time_limit(5m)
+  var world = marked(1, 36, [430, 140])
+  run_for(edit world, 20)
+  expect streams_among(world, [140, 430]) == [430]
+  world.set_air(33)
+  run_for(edit world, 20)
+  expect streams_among(world, [140, 430]) == [140, 430]
+}
+
+test "a tap that there's no room for runs for five seconds, and leaves the mark its place" {
+  set_time_limit(5m)
+  var world = marked(1, 36, [288])
+  run_for(edit world, 20)
+  tap(edit world, 88)
+  run_for(edit world, 5)
+  expect streams_among(world, [88, 288]) == [88, 288]
+  run_for(edit world, 15)
+  expect streams_among(world, [88, 288]) == [288]
+}
+
+test "a tap that there's room for lasts beside a mark, until another tap takes its place" {
+  set_time_limit(5m)
+  var world = marked(1, 33, [288])
+  run_for(edit world, 5)
+  tap(edit world, 88)
+  run_for(edit world, 20)
+  expect streams_among(world, [88, 288, 488]) == [88, 288]
+  tap(edit world, 488)
+  run_for(edit world, 20)
+  expect streams_among(world, [88, 288, 488]) == [288, 488]
+}
+
+test "a mark takes a tapped stream's place, once that has had its five seconds" {
+  set_time_limit(5m)
+  var world = marked(1, 36, [])
+  run_for(edit world, 20)
+  tap(edit world, 88)
+  mark(edit world, [288])
+  run_for(edit world, 5)
+  expect streams_among(world, [88, 288]) == [88, 288] and falling_near(world, 88) > 20
+  run_for(edit world, 15)
+  expect streams_among(world, [88, 288]) == [288]
+}
+
+test "a mark pours at the same place, as it's seen, after a turn" {
+  set_time_limit(5m)
+  var world = marked(2, 30, [150])
+  run_for(edit world, 60)
+  world.turn_over()
+  run_for(edit world, 40)
+  expect streams_among(world, [150]) == [150]
+}
+
+test "a mark leaves sand on top for good, and the fall goes on to its end once it's cleared" {
+  set_time_limit(20m)
+  var world = marked(1, 30, [150])
+  for _ in 0..600 {
+    run_for(edit world, 1)
+    expect not world.progress.is_finished() and world.pose.half_turns == 0
+  }
+
+  expect world.progress.percent < 90
+  world.clear_marks()
+  _ = let_fall(edit world)
+  run_for(edit world, 20)
+  expect world.pose.half_turns == 1 and world.seconds() <= 1204.0
+}
+
+test "a mark doesn't part bubbles whose sand is too light for it" {
+  set_time_limit(5m)
+  var world = world_stopped_at(50), causes = Causes {}
+  run_for(edit world, 8)
+  mark(edit world, [150, 300])
+  run_audited(edit world, 20 * steps_per_second, edit causes)
+  expect causes == Causes {} and world.snapshot().status == :held(50)
+}

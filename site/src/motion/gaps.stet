@@ -27,18 +27,22 @@ pub fn joints_of(bodies: [Body]) -> List<Joint> {
   List.filled_by(max(order.size - 1, 0), k => Joint { west: order[k], east: order[k + 1] })
 }
 
+// `spouts` are the gaps of the live marks. They have their places first, and no review closes one.
 pub fn review_gaps(
   edit bodies: [Body],
   edit wedges: List<Wedge>,
+  spouts: [Wedge],
   tank: Tank,
   is_held: Bool,
   edit dice: Dice,
 ) {
   close_dry_gaps(edit bodies, tank)
   drop_spent_wedges(edit wedges, bodies, tank)
-  merge_gaps(edit bodies, edit wedges)
-  close_extra_gap(edit bodies, edit wedges)
-  open_weakest_joint(edit bodies, wedges, tank, is_held, edit dice)
+  merge_gaps(edit bodies, edit wedges, spouts)
+  close_extra_gap(edit bodies, edit wedges, most_gaps(bodies.size) - spouts.size)
+  if spouts.is_empty() {
+    open_weakest_joint(edit bodies, wedges, tank, is_held, edit dice)
+  }
 }
 
 // Only the stream keeps a gap wedged, so it closes soon after that has run out or clogged.
@@ -65,8 +69,9 @@ fn drop_spent_wedges(edit wedges: List<Wedge>, bodies: [Body], tank: Tank) {
   wedges.retain(wedge => wedge.dry_reviews <= most_dry_reviews and wedge.steps < wedge_steps)
 }
 
-// A tap on a stream takes that gap over, so that it isn't counted twice.
-fn merge_gaps(edit bodies: [Body], edit wedges: List<Wedge>) {
+// A tap on a stream takes that gap over, so that it isn't counted twice. But a mark keeps its own.
+fn merge_gaps(edit bodies: [Body], edit wedges: List<Wedge>, spouts: [Wedge]) {
+  wedges.retain(wedge => spouts.all(spout => (spout.x - wedge.x).abs() > 1.0))
   for wedge in wedges.filter(it => it.is_running()) {
     wedges.retain(other => other.steps <= wedge.steps or (other.x - wedge.x).abs() > 1.0)
     for joint in joints_of(bodies) {
@@ -114,7 +119,7 @@ pub fn is_on_row(x: F64, y: F64, bodies: [Body], line: Line) -> Bool {
 }
 
 // The more bubbles are squeezed into the row, the fewer gaps it has room for.
-table most_gaps(bubbles: Size) -> Int {
+pub table most_gaps(bubbles: Size) -> Int {
   0..=30  => 4
   31..=32 => 3
   33..=34 => 2
@@ -123,9 +128,9 @@ table most_gaps(bubbles: Size) -> Int {
 
 // Closes the gap that has the least time left. A wedge only counts while sand is running through
 // it, so a tap that starts nothing stops nothing.
-fn close_extra_gap(edit bodies: [Body], edit wedges: List<Wedge>) {
+fn close_extra_gap(edit bodies: [Body], edit wedges: List<Wedge>, room: Int) {
   open = List.filled_by(bodies.size, k => k).filter(k => bodies[k].gap_steps > 0)
-  if open.size + wedges.count(wedge => wedge.is_running()) <= most_gaps(bodies.size) { return }
+  if open.size + wedges.count(wedge => wedge.is_running()) <= room { return }
   oldest = open.min_by(k => bodies[k].gap_steps)
   steps_left = oldest.map(k => bodies[k].gap_steps) else wedge_steps - sheltered_steps
   if wedges.first() is some(wedge) and wedge_steps - wedge.steps < steps_left {

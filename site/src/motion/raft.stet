@@ -22,10 +22,12 @@ const rounds_per_step = 3
 const steps_between_reviews = 20
 
 // `bodies` is in the same order as the tank's bubbles, and `wedges` is in the order of the taps.
+// `spouts` has a wedge for each live mark, which stays for as long as that does, even if it's dry.
 pub type Raft {
   pub readonly bodies: List<Body>,
   pub readonly line: Line,
   wedges: List<Wedge> = [],
+  spouts: List<Wedge> = [],
   dice: Dice,
   steps: Int = 0,
 }
@@ -38,8 +40,9 @@ pub fn Raft.new(bubbles: [Bubble], level: Int, seed: u32) -> Raft {
 pub fn Raft.step(edit self, edit tank: Tank, gravity: Gravity, hand: Hand?, is_held: Bool = false) {
   @steps += 1
   for edit wedge in @wedges { wedge.age(@bodies) }
+  for edit spout in @spouts { spout.age(@bodies) }
   if @steps % steps_between_reviews == 0 {
-    review_gaps(edit @bodies, edit @wedges, tank, is_held, edit @dice)
+    review_gaps(edit @bodies, edit @wedges, @spouts, tank, is_held, edit @dice)
   }
 
   @float(gravity)
@@ -55,6 +58,7 @@ pub fn Raft.step(edit self, edit tank: Tank, gravity: Gravity, hand: Hand?, is_h
     for joint in joints { hold(edit @bodies, joint) }
     for (one, other) in bonds { tighten(edit @bodies, one, other) }
     for edit wedge in @wedges { wedge.drive(edit @bodies) }
+    for edit spout in @spouts { spout.drive(edit @bodies) }
     keep_inside(edit @bodies)
   }
 
@@ -66,6 +70,13 @@ pub fn Raft.step(edit self, edit tank: Tank, gravity: Gravity, hand: Hand?, is_h
 
 pub fn Raft.adjust_air(edit self, edit tank: Tank, wanted: BubbleCount, gravity: Gravity) {
   adjust_air(edit @bodies, edit tank, wanted, @line, gravity)
+}
+
+// Keeps a gap at each of these places, and lets go of any that the sand opened by itself.
+pub fn Raft.pour_at(edit self, marks: [F64]) {
+  @spouts = marks.map(x => @spouts.first_where(spout => spout.tapped_x == x) else Wedge(x))
+  if marks.is_empty() { return }
+  for edit body in @bodies { body.gap_steps = 0 }
 }
 
 pub fn Raft.open_gap_near(edit self, x: F64, y: F64) {

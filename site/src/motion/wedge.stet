@@ -1,6 +1,6 @@
-// The gap that a tap opens. In a crowded row it isn't enough to part two neighbors, since others
-// lie over and under them, and the squeeze would shut it again. So this clears a lane through every
-// layer. It adds no load: the tank still decides whether any two bubbles may part.
+// The gap that a tap or a mark opens. In a crowded row it isn't enough to part two neighbors, since
+// others lie over and under them, and the squeeze would shut it again. So this clears a lane
+// through every layer. It adds no load: the tank still decides whether any two bubbles may part.
 import ../rules/grid { width }
 import ./body { Body }
 import ./contact { pry }
@@ -16,7 +16,7 @@ const steps_per_try = 20
 // `x` is the middle of the lane, `steps` is how long ago the tap was, and `tries` counts the places
 // that wouldn't open.
 pub type Wedge {
-  tapped_x: F64,
+  pub readonly tapped_x: F64,
   pub readonly x: F64,
   pub readonly steps: Int = 0,
   tries: Int = 0,
