@@ -958,7 +958,7 @@ test "a mark pours at the same place, as it's seen, after a turn" {
   expect streams_among(world, [150]) == [150]
 }
 
-test "a mark leaves sand on top for good, and the fall goes on to its end once it's cleared" {
+test "a mark runs dry with sand on top, until a tilt brings more or it's cleared" {
   set_time_limit(20m)
   var world = marked(1, 30, [150])
   for _ in 0..600 {
@@ -966,11 +966,21 @@ test "a mark leaves sand on top for good, and the fall goes on to its end once i
     expect not world.progress.is_finished() and world.pose.half_turns == 0
   }
 
-  expect world.progress.percent < 90
+  expect world.snapshot().status is :held(0..=89) and streams_among(world, [150]).is_empty()
+
+  // A tilt brings only a trickle, which is thinner than a stream.
+  var tilted = twin_of(world)
+  tilted.tilt_to(-20)
+  run_for(edit tilted, 15)
+  trickle = coming_through(tilted)
+  expect tilted.snapshot().status is :falling(_)
+  expect not trickle.is_empty() and trickle.all(x => (x - 150).abs() <= 40)
+
   world.clear_marks()
+  deadline = world.seconds() + 600.0
   _ = let_fall(edit world)
-  run_for(edit world, 20)
-  expect world.pose.half_turns == 1 and world.seconds() <= 1204.0
+  while world.pose.half_turns == 0 and world.seconds() < deadline { world.step() }
+  expect world.seconds() < deadline
 }
 
 test "a mark doesn't part bubbles whose sand is too light for it" {
@@ -980,4 +990,139 @@ test "a mark doesn't part bubbles whose sand is too light for it" {
   mark(edit world, [150, 300])
   run_audited(edit world, 20 * steps_per_second, edit causes)
   expect causes == Causes {} and world.snapshot().status == :held(50)
+}
+
+// The height of the heaps that are drawn in each column, as it's seen.
+fn heaps_of(world: World) -> List<Int> {
+  (shades, is_upside_down) = (world.snapshot().contents.shades, world.tank.down == :north)
+  List.filled_by(width, x => {
+    var up = 0
+    while shades[(if is_upside_down { up } else { height - 1 - up }) * width + in_tank(world, x)]
+        > 0 {
+      up += 1
+    }
+
+    up
+  })
+}
+
+// The columns that are the highest within 30 to either side, from the tallest down. A level summit
+// counts once.
+fn peaks_of(heaps: [Int]) -> List<Int> {
+  var peaks = List<Int>()
+  for x in List.filled_by(width, k => k).sorted_by(k => -heaps[k]) {
+    is_highest = heaps[max(x - 30, 0)..min(x + 31, width)].all(other => other <= heaps[x])
+    if is_highest and peaks.all(peak => (peak - x).abs() > 30) { peaks.push(x) }
+  }
+
+  peaks
+}
+
+fn has_peaks_at(heaps: [Int], marks: [Int], lowest: Int = 0) -> Bool {
+  tallest = peaks_of(heaps)[..marks.size]
+  marks.all(x => tallest.any(peak => (peak - x).abs() <= 30 and heaps[peak] >= lowest))
+}
+
+test "one mark makes one tall peak" {
+  set_time_limit(10m)
+  var world = marked(1, 30, [150])
+  run_for(edit world, 20)
+  expect streams_among(world, [150, 300, 400, 500]) == [150]
+  run_for(edit world, 220)
+  heaps = heaps_of(world)
+  expect has_peaks_at(heaps, [150], lowest: 150) and heaps[400..].all(heap => heap <= 90)
+}
+
+test "two marks make two peaks, with a valley between them" {
+  set_time_limit(10m)
+  var world = marked(2, 30, [140, 430])
+  run_for(edit world, 240)
+  heaps = heaps_of(world)
+  expect has_peaks_at(heaps, [140, 430], lowest: 140) and heaps[140..430].any(heap => heap < 90)
+}
+
+// Each of these once went wrong, by a leak, by a gap that drifted, or by two peaks that merged.
+test "the peaks grow at marks that are close together, by a wall, or set before a turn" {
+  set_time_limit(20m)
+  (seed, air, first, second, turn_after) = each(
+    (8, 31, 486, some(546), none),
+    (16, 31, 180, some(240), none),
+    (8, 31, 486, some(546), some(60)),
+    (13, 36, 518, none, some(60)),
+  )
+
+  var marks: List<Int> = [first]
+  if second is some(x) { marks.push(x) }
+  var world = marked(u32(seed), air, marks)
+  if turn_after is some(seconds) {
+    run_for(edit world, seconds)
+    world.turn_over()
+  }
+
+  run_for(edit world, 30)
+  expect not leaks_apart_from(world, marks)
+  run_for(edit world, 210)
+  expect has_peaks_at(heaps_of(world), marks)
+}
+
+// The column, as it's seen, of each grain that's sinking just under the row.
+fn coming_through(world: World) -> List<Int> {
+  sinking = world.grains.loose.filter(grain => {
+    depth = (F64(grain.y) - world.raft.line.y_at(F64(grain.x))) * F64(world.tank.down.dy)
+    grain.is_airborne() and 12.0 < depth < 30.0
+  })
+
+  sinking.map(grain => in_tank(world, grain.x))
+}
+
+fn leaks_apart_from(world: World, places: [Int]) -> Bool {
+  coming_through(world).count(x => places.all(place => (place - x).abs() > 45)) >= 8
+}
+
+test "at any air and either way up, a mark starts a stream within the rule of cling, and other gaps close" {
+  set_time_limit(20m)
+  (air, is_turned) = (each(22, 26, 30, 32, 34, 36), each(false, true))
+  var world = opened(u32(air)), dice = Dice(u32(air)), causes = Causes {}
+  if is_turned {
+    world.set_air(fewest_bubbles)
+    while world.progress.percent < 55 { world.step() }
+    world.turn_over()
+  }
+
+  world.set_air(air)
+  run_for(edit world, 12)
+  for x in places_to_tap(world, edit dice).map(it => in_tank(world, it)) {
+    var twin = twin_of(world)
+    mark(edit twin, [x])
+    run_audited(edit twin, 5 * steps_per_second, edit causes)
+    expect streams_among(twin, [x]) == [x]
+    run_audited(edit twin, 5 * steps_per_second, edit causes)
+    expect air < usual_bubbles or not leaks_apart_from(twin, [x])
+  }
+}
+
+test "the gap of a mark that's removed, or that goes dim, closes within ten seconds" {
+  set_time_limit(5m)
+  var world = marked(each(1, 2), 33, [430, 140])
+  run_for(edit world, 15)
+  expect streams_among(world, [140, 430]) == [140, 430]
+  if each(false, true) { world.set_air(36) } else { mark(edit world, [140]) }
+  run_for(edit world, 10)
+  expect streams_among(world, [140, 430]) == [430] and not leaks_apart_from(world, [430])
+}
+
+test "rough handling of a marked row loses no grain, parts no bubbles unloaded, and gets its air" {
+  set_time_limit(10m)
+  seed: u32 = each(1, 2, 3)
+  var world = marked(seed, 30, [0, 575]), dice = Dice(seed), causes = Causes {}
+  amounts = copy world.tank.amounts
+  for _ in 0..50 {
+    meddle(edit world, edit dice)
+    _ = world.tap_mark(dice.between(21.0, 576.0).to_int_clamped())
+    run_audited(edit world, 25, edit causes)
+    expect_rules_hold(world, amounts)
+    expect world.raft.bodies.all(body => body.gap_steps == 0)
+  }
+
+  expect_air_arrives(edit world, most_bubbles)
 }

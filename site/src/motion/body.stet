@@ -54,14 +54,19 @@ pub fn Body.age(edit self) {
   @radius += (@full_radius - @radius).clamp(-0.4, 0.5)
 }
 
-// Brings the tank's bubble along, as far as the tank allows.
-pub fn Body.lead(edit self, which: Int, edit tank: Tank) {
+// Brings the tank's bubble along, as far as the tank allows. While the row `is_mending` a leak, it
+// tries harder to get through the sand.
+pub fn Body.lead(edit self, which: Int, edit tank: Tank, is_mending: Bool) {
   for _ in 0..2 {
-    step_by(step_to(@x, tank.bubbles[which].x), 0, 0, which, edit tank)
-    step_by(0, step_to(@y, tank.bubbles[which].y), 0, which, edit tank)
+    dx = step_to(@x, tank.bubbles[which].x)
+    is_jammed = step_by(dx, 0, 0, which, edit tank, is_mending)
+
+    // One grain that's nipped between two bubbles pins them both, until one of them backs off.
+    if is_mending and is_jammed { @x = F64(tank.bubbles[which].x - dx) }
+    _ = step_by(0, step_to(@y, tank.bubbles[which].y), 0, which, edit tank, is_mending)
   }
 
-  step_by(0, 0, step_to(@radius, tank.bubbles[which].radius), which, edit tank)
+  _ = step_by(0, 0, step_to(@radius, tank.bubbles[which].radius), which, edit tank, is_mending)
   bubble = tank.bubbles[which]
   (@x, @y, @radius) =
     (on_leash(@x, bubble.x), on_leash(@y, bubble.y), on_leash(@radius, bubble.radius))
@@ -76,17 +81,18 @@ fn on_leash(wanted: F64, actual: Int) -> F64 {
   wanted.clamp(F64(actual) - leash, F64(actual) + leash)
 }
 
-fn step_by(dx: Int, dy: Int, growth: Int, which: Int, edit tank: Tank) {
-  if dx == 0 and dy == 0 and growth == 0 { return }
+// Returns whether sand stopped it.
+fn step_by(dx: Int, dy: Int, growth: Int, which: Int, edit tank: Tank, is_mending: Bool) -> Bool {
+  if dx == 0 and dy == 0 and growth == 0 { return false }
   bubble = tank.bubbles[which]
   next = Bubble {
-    x: Column.of(bubble.x + dx) else return,
-    y: Row.of(bubble.y + dy) else return,
-    radius: Radius.of(bubble.radius + growth) else return,
+    x: Column.of(bubble.x + dx) else return false,
+    y: Row.of(bubble.y + dy) else return false,
+    radius: Radius.of(bubble.radius + growth) else return false,
   }
 
   // There's no use in disturbing the sand for a bubble that its neighbors won't let go.
-  if not tank.can_leave(which, next) { return }
-  make_room(edit tank, next, dy != 0)
-  _ = tank.reshape(which, next)
+  if not tank.can_leave(which, next) { return false }
+  make_room(edit tank, next, dy != 0, digs: is_mending)
+  not tank.reshape(which, next)
 }

@@ -57,6 +57,14 @@ pub fn tighten(edit bodies: [Body], one: Int, other: Int) {
   if stretch > 0.0 { spread(edit bodies, one, other, stretch * -0.5) }
 }
 
+// Brings two bubbles nearer to resting against each other, however far apart they are.
+pub fn draw_together(edit bodies: [Body], one: Int, other: Int, top_speed: F64) {
+  stretch = bodies[one].clearance(bodies[other]) + resting_overlap
+  if stretch > 0.0 {
+    spread(edit bodies, one, other, -min(stretch * 0.5, top_speed))
+  }
+}
+
 fn spread(edit bodies: [Body], one: Int, other: Int, distance: F64) {
   (dx, dy) = (bodies[other].x - bodies[one].x, bodies[other].y - bodies[one].y)
   share = distance / max((dx * dx + dy * dy).sqrt(), 0.1)

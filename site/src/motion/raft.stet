@@ -10,8 +10,9 @@ import ./gaps { is_on_row, joints_of, review_gaps }
 import ./gravity { Gravity }
 import ./hand { Hand }
 import ./line { Line }
+import ./seams { seams_of }
 import ./syringe { BubbleCount, adjust_air, bubble_to_draw }
-import ./wedge { Wedge }
+import ./wedge { Wedge, aim_for }
 
 // Lengths are in cells, and speeds are in cells for each step.
 const rise_speed = 1.1
@@ -40,7 +41,11 @@ pub fn Raft.new(bubbles: [Bubble], level: Int, seed: u32) -> Raft {
 pub fn Raft.step(edit self, edit tank: Tank, gravity: Gravity, hand: Hand?, is_held: Bool = false) {
   @steps += 1
   for edit wedge in @wedges { wedge.age(@bodies) }
-  for edit spout in @spouts { spout.age(@bodies) }
+  for edit spout in @spouts {
+    spout.age(@bodies)
+    spout.return_if_astray()
+  }
+
   if @steps % steps_between_reviews == 0 {
     review_gaps(edit @bodies, edit @wedges, @spouts, tank, is_held, edit @dice)
   }
@@ -48,6 +53,8 @@ pub fn Raft.step(edit self, edit tank: Tank, gravity: Gravity, hand: Hand?, is_h
   @float(gravity)
   joints = joints_of(@bodies)
   bonds = strained_bonds(@bodies, tank)
+  seams = if @spouts.is_empty() { [] } else { seams_of(@bodies, @spouts + @wedges) }
+  is_mending = seams.any(seam => seam.is_open(tank.bubbles))
   for _ in 0..rounds_per_step {
     @line_up(gravity)
     if hand is some(fingertip) {
@@ -56,15 +63,16 @@ pub fn Raft.step(edit self, edit tank: Tank, gravity: Gravity, hand: Hand?, is_h
 
     jostle(edit @bodies)
     for joint in joints { hold(edit @bodies, joint) }
+    for seam in seams { seam.close(edit @bodies) }
     for (one, other) in bonds { tighten(edit @bodies, one, other) }
     for edit wedge in @wedges { wedge.drive(edit @bodies) }
-    for edit spout in @spouts { spout.drive(edit @bodies) }
+    for edit spout in @spouts { spout.drive(edit @bodies, is_anchored: true) }
     keep_inside(edit @bodies)
   }
 
   for which, edit body in @bodies {
     body.age()
-    body.lead(which, edit tank)
+    body.lead(which, edit tank, is_mending)
   }
 }
 
@@ -74,7 +82,9 @@ pub fn Raft.adjust_air(edit self, edit tank: Tank, wanted: BubbleCount, gravity:
 
 // Keeps a gap at each of these places, and lets go of any that the sand opened by itself.
 pub fn Raft.pour_at(edit self, marks: [F64]) {
-  @spouts = marks.map(x => @spouts.first_where(spout => spout.tapped_x == x) else Wedge(x))
+  @spouts = marks
+    .map(x => aim_for(x, marks))
+    .map(x => @spouts.first_where(spout => spout.tapped_x == x) else Wedge(x))
   if marks.is_empty() { return }
   for edit body in @bodies { body.gap_steps = 0 }
 }

@@ -34,3 +34,18 @@ test "a grain that can't be pushed straight up is pushed aside" {
   make_room(edit tank, risen, true)
   expect tank.at(53, 47) == :water and tank.at(54, 47) == :grain(:iron)
 }
+
+test "a bubble that digs gets by under sand that's packed against the frame" {
+  digs = each(false, true)
+  bubble = Bubble { x: 50, y: 58, radius: 10 }
+  var tank = tank_with((x, y) => if x < 100 and y < 58 and not bubble.covers(x, y) {
+    Sand.iron
+  } else {
+    none
+  })
+
+  expect tank.blow_in(bubble)
+  next = Bubble { ..bubble, x: 51 }
+  make_room(edit tank, next, false, digs: digs)
+  expect tank.reshape(0, next) == digs
+}

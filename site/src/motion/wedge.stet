@@ -13,6 +13,12 @@ const east_wall = F64(width - 1)
 
 const steps_per_try = 20
 
+// These keep a peak at its mark. The speed is in cells for each round.
+const leeway = 15.0
+const clear_spacing = 110.0
+const anchor_speed = 0.3
+const steps_between_returns = 360
+
 // `x` is the middle of the lane, `steps` is how long ago the tap was, and `tries` counts the places
 // that wouldn't open.
 pub type Wedge {
@@ -40,6 +46,13 @@ pub fn Wedge.age(edit self, bodies: [Body]) {
   if not near.is_empty() { @x = near[@tries % near.size] }
 }
 
+// A lane that has been carried off, or that would only open some way off, starts again.
+pub fn Wedge.return_if_astray(edit self) {
+  if @steps % steps_between_returns == 0 and (@x - @tapped_x).abs() > leeway {
+    (@x, @tries) = (@tapped_x, 0)
+  }
+}
+
 // A place between each two bubbles, and between each wall and the bubble that's next to it.
 fn places_between(bodies: [Body]) -> List<F64> {
   xs = ([0.0] + bodies.map(body => body.x) + [east_wall]).sorted()
@@ -54,7 +67,8 @@ pub fn Wedge.is_open(self, bodies: [Body]) -> Bool {
     and east.all(body => body.x - body.radius >= narrowest_way)
 }
 
-pub fn Wedge.drive(edit self, edit bodies: [Body]) {
+// An anchored lane draws the row along with it, toward the place that was tapped.
+pub fn Wedge.drive(edit self, edit bodies: [Body], is_anchored: Bool = false) {
   // This presses a hanging bubble down as well as aside, which frees the sand that's nipped on it.
   for one in 0..bodies.size {
     for other in 0..bodies.size {
@@ -63,7 +77,11 @@ pub fn Wedge.drive(edit self, edit bodies: [Body]) {
   }
 
   // The lane floats with the row, so that one side can give way if the other is stuck.
-  middle = @middle(bodies)
+  var middle = @middle(bodies)
+  if is_anchored {
+    middle = within_walls(middle + ((@tapped_x - middle) * 0.05).clamp(-anchor_speed, anchor_speed))
+  }
+
   for edit body in bodies {
     reach = body.radius + lane_width / 2.0
     body.x = if body.x < @x { min(body.x, middle - reach) } else { max(body.x, middle + reach) }
@@ -83,5 +101,20 @@ fn Wedge.middle(self, bodies: [Body]) -> F64 {
     }
   }
 
-  ((west + east) / 2.0).clamp(lane_width / 2.0, east_wall - lane_width / 2.0)
+  within_walls((west + east) / 2.0)
+}
+
+fn within_walls(x: F64) -> F64 { x.clamp(lane_width / 2.0, east_wall - lane_width / 2.0) }
+
+// Where to open a mark's gap. Two streams that are close together draw each other in, and would
+// make just one peak, so each is aimed a little away from the other.
+pub fn aim_for(mark: F64, marks: [F64]) -> F64 {
+  var aim = mark
+  for other in marks {
+    shift = ((clear_spacing - (mark - other).abs()) / 2.0).clamp(0.0, leeway)
+    if other < mark { aim += shift }
+    if other > mark { aim -= shift }
+  }
+
+  aim.clamp(0.0, east_wall)
 }
