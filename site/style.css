@@ -15,6 +15,7 @@ main > footer {
 
 .controls { display: flex; flex-wrap: wrap; align-items: center; justify-content: center; gap: 0.5rem 1.25rem; }
 .controls label { display: flex; align-items: center; gap: 0.5rem; }
+.controls .marking { display: flex; gap: 0.25rem; }
 .controls input[type=range] { width: 7rem; }
 .controls .reading { min-width: 2.2em; color: var(--muted-foreground); font-variant-numeric: tabular-nums; }
 

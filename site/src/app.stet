@@ -23,6 +23,7 @@ const head_start = 4 * steps_per_second
 
 var screen: HTMLCanvasElement? = none
 var status = Status.falling(0)
+var has_marks = false
 var has_gpu: Bool? = none
 
 // A browser may take its GPU away, as after a long sleep, and then have none for a while.
@@ -61,11 +62,12 @@ task play {
 
     snapshot = world.snapshot()
     @status = snapshot.status
+    @has_marks = not snapshot.pins.is_empty()
     palette.fade_to(controls.scenery.palette, F32(min(elapsed * 4.0, 1.0)))
     graphics.resize_to_display(canvas)
     camera = camera_for(canvas, snapshot.angle)
     pointer.look_through(camera)
-    scene.draw(snapshot, camera, palette, canvas)
+    scene.draw(snapshot, camera, palette, controls.is_marking, canvas)
   }
 }
 
@@ -80,6 +82,13 @@ fn obey_controls(edit world: World) {
   for _ in 0..turns.abs() { world.turn_over(is_clockwise: turns > 0) }
   world.tilt_to(controls.tilt_degrees)
   world.set_air(controls.bubbles)
+  for wish in controls.take_mark_wishes() {
+    match wish {
+      :tap(x) => controls.report(world.tap_mark(x))
+      :clear => world.clear_marks()
+    }
+  }
+
   world.set_turns_itself(controls.turns_itself and not pointer.has_hold())
   if pointer.take_touch() is some(at) { world.touch(F64(at.x), F64(at.y)) } else { world.let_go() }
 }
@@ -103,7 +112,7 @@ view Page() {
     if @has_gpu == false {
       <p role="alert">"This page needs a browser that has WebGPU."</p>
     } else {
-      <Panel status={@status}/>
+      <Panel status={@status} has_marks={@has_marks}/>
     }
   </main>
 }

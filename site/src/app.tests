@@ -263,6 +263,7 @@ test "the help lists the keys" {
   tab = open_page()
   tab.press("?")
   expect tab.has_text(role(:dialog), "Turn the frame over")
+  expect tab.has_text(role(:dialog), "The sand then pours at your marks")
   tab.click("Close")
   expect tab.count(role(:dialog)) == 0
 }

@@ -8,6 +8,8 @@ import ./drawing/palette { Scenery }
 import ./motion/pose { steepest_degrees }
 import ./motion/syringe { BubbleCount, fewest_bubbles, most_bubbles, usual_bubbles }
 import ./pointer
+import ./rules/bubble { Column }
+import ./rules/marks { Refusal }
 import ./snapshot { Status }
 
 type Action =
@@ -19,9 +21,12 @@ type Action =
   | less_air
   | slide(right: Int, down: Int)
   | press_or_lift
+  | mark
   | recolor
   | hurry
   | help
+
+pub type MarkWish = tap(Column) | clear
 
 const commands: List<Command<Action>> = [
   Command { id: :turn_over, label: "Turn the frame over", keys: "t" },
@@ -35,6 +40,7 @@ const commands: List<Command<Action>> = [
   Command { id: :slide(0, -1), label: "Slide it up", keys: "up" },
   Command { id: :slide(0, 1), label: "Slide it down", keys: "down" },
   Command { id: :press_or_lift, label: "Lift it, or put it back on the glass", keys: "f" },
+  Command { id: :mark, label: "Mark, or stop marking", keys: "m" },
   Command { id: :recolor, label: "Change the colors", keys: "c" },
   Command { id: :hurry, label: "Hurry, or stop hurrying", keys: "h" },
   Command { id: :help, label: "Show this help", keys: "?" },
@@ -45,8 +51,11 @@ pub var bubbles: BubbleCount = usual_bubbles
 pub var turns_itself = true
 pub var scenery = Scenery.dusk
 pub var is_hurrying = false
+pub var is_marking = false
 pub var panel: HTMLElement? = none
 var turns_wanted = 0
+var mark_wishes = List<MarkWish>()
+var refusal: Refusal? = none
 var shows_help = false
 var listener = shortcuts.Listener()
 
@@ -55,6 +64,25 @@ pub fn take_turns() -> Int { replace(edit @turns_wanted, 0) }
 
 pub fn turn_over(is_clockwise: Bool) {
   @turns_wanted += if is_clockwise { 1 } else { -1 }
+}
+
+// What has been asked of the marks since the last call, in order.
+pub fn take_mark_wishes() -> List<MarkWish> { replace(edit @mark_wishes, []) }
+
+pub fn tap_mark(x: Column) { @mark_wishes.push(:tap(x)) }
+
+fn clear_marks() {
+  @mark_wishes.push(:clear)
+  @refusal = none
+}
+
+// Says for a few seconds why the latest mark was refused, if it was.
+pub action report(latest: Refusal?) {
+  restart if running
+
+  @refusal = latest
+  await sleep(5s)
+  @refusal = none
 }
 
 pub fn tilt_to(degrees: Int) {
@@ -88,16 +116,33 @@ fn perform(action: Action) {
     :less_air => @bubbles = max(@bubbles - 1, fewest_bubbles)
     :slide(right, down) => pointer.slide_by_key(vec2(F32(right), F32(down)))
     :press_or_lift => pointer.press_or_lift_by_key()
+    :mark => @is_marking = not @is_marking
     :recolor => @scenery = Scenery.all[(Int(@scenery) + 1) % Scenery.all.size]
     :hurry => @is_hurrying = not @is_hurrying
     :help => @shows_help = true
   }
 }
 
-pub view Panel(status: Status) {
+pub view Panel(status: Status, has_marks: Bool) {
   <footer on.mount={@panel = element}>
     <p class="status-line">
       match status {
+        _ if @refusal == some(:too_many) => {
+          <b>"Four marks is the most."</b>
+          " Tap one to remove it."
+        }
+        _ if @refusal == some(:too_near) => {
+          <b>"That's too near another mark."</b>
+          " Tap farther from it."
+        }
+        :held(percent) if has_marks => {
+          <b>"{percent}% has fallen."</b>
+          " The marks have run dry. Set another, or clear them."
+        }
+        :falling(percent) if @is_marking => {
+          <b>"{percent}% has fallen."</b>
+          " Tap the glass to set a mark, or tap a mark to remove it."
+        }
         :falling(percent) => {
           <b>"{percent}% has fallen."</b>
           " Tap the bubbles to start a stream, or drag the frame to tilt it."
@@ -138,6 +183,12 @@ pub view Panel(status: Status) {
         />
         <span class="reading" aria-hidden="true">"{@bubbles} bubbles"</span>
       </label>
+      <div class="marking">
+        <button class="ghost" aria-pressed={@is_marking} on.click={perform(:mark)}>
+          <Icon name={icons.map_pin}/>"Mark"
+        </button>
+        <button class="ghost" on.click={clear_marks()}>"Clear marks"</button>
+      </div>
       <select aria-label="Colors" value={edit @scenery}>
         for choice in Scenery.all {
           <option value={choice.name}>{choice.label}</option>
@@ -165,6 +216,14 @@ view Help(on.close) {
       <li>"Drag through the water to blow the light sand aside."</li>
       <li>"Drag the wooden frame to tilt it, and keep going to turn it over."</li>
       <li>"Add air for fewer streams and taller peaks, or take some out to let the sand pour."</li>
+      <li>
+        "Press Mark, and tap the glass where you want a peak. The sand then pours at your marks. "
+        "You can set four, and a tap on one removes it. With the keys, the arrows aim and F taps."
+      </li>
+      <li>
+        "A dim pin is waiting for room, so take some air out. "
+        "The frame won't turn itself over until you clear the marks."
+      </li>
     </ul>
     <label>
       <input type="checkbox" role="switch" checked={edit @turns_itself}/>

@@ -55,3 +55,16 @@ test "a slider that has the focus keeps the arrows, and the other keys still wor
   tab.press_in("Air", "h")
   expect settings(tab) == "1° 29 bubbles dusk hurried"
 }
+
+test "the controls fit an upright phone, and the frame doesn't move when marking begins" {
+  set_time_limit(5m)
+  (tab, across, footer) = (open_page(), each(320, 390), css("main > footer"))
+  tab.resize(across, 660)
+  before = tab.bounding_box(footer).height
+  tab.click("Mark")
+  expect tab.bounding_box(footer).height == before and before < 330.0
+  for control in ["Turn over", "Tilt", "Air", "Mark", "Clear marks", "Colors", "Hurry", "Help"] {
+    box = tab.bounding_box(control)
+    expect box.x >= 0.0 and box.x + box.width <= F64(across) and box.y + box.height <= 660.0
+  }
+}

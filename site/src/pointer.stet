@@ -1,9 +1,10 @@
-// A press on the glass is a fingertip in the water. A drag anywhere else swings the frame. The keys
-// can work the fingertip too.
+// A press on the glass is a fingertip in the water, or a mark while marking is on. A drag anywhere
+// else swings the frame. The keys can work the fingertip too.
 import math { pi }
 import shading { Vec2, vec2 }
 import ./controls
 import ./drawing/camera { Camera, beyond_glass, glass_size }
+import ./rules/grid { width }
 
 // Swinging the frame this far from level turns it over.
 const tipping_degrees = 50
@@ -13,7 +14,7 @@ const cells_per_key = 8
 
 // `uv` runs from (0, 0) to (1, 1) across the window. `from` is the place in the room where a swing
 // began.
-type Grip = glass(uv: Vec2) | frame(from: Vec2, tilt_degrees: Int) | keys
+type Grip = glass(uv: Vec2) | frame(from: Vec2, tilt_degrees: Int) | keys | mark
 
 var camera: Camera? = none
 var grip: Grip? = none
@@ -37,7 +38,7 @@ pub fn take_touch() -> Vec2? {
   match try @grip {
     :glass(uv) => view.to_frame(view.in_room(uv))
     :keys => @keyed_place
-    :frame(_, _) => none
+    :frame(_, _) | :mark => none
   }
 }
 
@@ -46,12 +47,16 @@ pub fn press(event: PointerEvent) {
   if event.button != 0 { return }
 
   // The first finger keeps its hold, whatever another does.
-  if @grip is some(:glass(_) | :frame(_, _)) and event.id != @pointer_id { return }
+  if @grip is some(:glass(_) | :frame(_, _) | :mark) and event.id != @pointer_id { return }
 
   let_go()
   at = view.in_room(uv_of(event))
   @pointer_id = event.id
-  if beyond_glass(view.to_frame(at)) < 0 {
+  is_on_glass = beyond_glass(view.to_frame(at)) < 0
+  if is_on_glass and controls.is_marking {
+    @grip = Grip.mark
+    tap_mark(view.to_frame(at))
+  } else if is_on_glass {
     @grip = Grip.glass(uv_of(event))
     @unfelt.push_back(view.to_frame(at))
   } else {
@@ -66,7 +71,7 @@ pub fn move(event: PointerEvent) {
     :glass(_) => @grip = Grip.glass(uv_of(event))
     :frame(from, tilt_degrees) =>
       swing_to(tilt_degrees + degrees_between(from, view.in_room(uv_of(event))))
-    :keys => {}
+    :keys | :mark => {}
   }
 }
 
@@ -89,6 +94,11 @@ pub fn press_or_lift_by_key() {
     @grip = Grip.keys
     @unfelt.push_back(@keyed_place)
   }
+}
+
+fn tap_mark(in_frame: Vec2) {
+  view = @camera else return
+  controls.tap_mark(view.as_seen(in_frame).x.round().to_int_clamped(0, width - 1))
 }
 
 fn let_go() {

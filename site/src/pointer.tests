@@ -188,3 +188,98 @@ test "a tap on a full row starts a stream there, whether it's made by a finger o
   draw_after(tab, 5s)
   expect [402, 408].any(x => shows_stream(tab, x))
 }
+
+fn tap_glass(tab: BrowserTab, x: Int, y: Int = 200) {
+  put_finger(tab, 1, x, y)
+  tab.finger_up()
+}
+
+// Draws one more picture, and no others.
+fn look(tab: BrowserTab, after: Duration = 50ms) {
+  draw_after(tab, after)
+  tab.set_gpu_drawing(false)
+}
+
+// A live pin is white with a red eye, and a dim one is gray. Both have a black outline.
+fn pin_at(tab: BrowserTab, x: Int) -> Text {
+  (eye, face) = (color_at(tab, x, 9), color_at(tab, x, 15))
+
+  // The outline is one pixel wide, and a pixel's corner may be read as its neighbor.
+  (left, top) = pixel_at(tab, x + 6, 9)
+  edge = tab.color_at(css("canvas"), left + 0.5, top + 0.5)
+  if edge.r > 90 or (face.r - face.b).abs() > 3 { return "none" }
+  if face.r > 230 and eye.r > eye.g + 120 { return "bright" }
+  if 100 < face.r < 160 and eye.r < 80 { "dim" } else { "none" }
+}
+
+fn pins_at(tab: BrowserTab, places: [Int]) -> Text {
+  look(tab)
+  places.map(x => pin_at(tab, x)).join(" ")
+}
+
+test "taps set and remove marks, and the status line says why one is refused" {
+  set_time_limit(10m)
+  (tab, line, places) = (open_page(), css(".status-line"), [100, 160, 250, 400, 520])
+  wait(50ms)
+  tab.press("m")
+  expect tab.attribute("Mark", "aria-pressed") == "true"
+  for (x, y) in [(100, 5), (250, 104), (400, 355)] { tap_glass(tab, x, y: y) }
+  expect pins_at(tab, places) == "bright none bright bright none"
+
+  tap_glass(tab, 159)
+  expect pins_at(tab, [159]) == "none"
+  expect tab.texts(line) == ["That's too near another mark. Tap farther from it."]
+  tap_glass(tab, 160)
+  wait(100ms)
+  expect tab.has_text(line, "Tap the glass to set a mark")
+  tap_glass(tab, 520)
+  expect pins_at(tab, places) == "bright bright bright bright none"
+  expect tab.texts(line) == ["Four marks is the most. Tap one to remove it."]
+  wait(5s)
+  expect tab.has_text(line, "has fallen")
+
+  tap_glass(tab, 120)
+  expect pins_at(tab, places) == "none bright bright bright none"
+  tab.click("Clear marks")
+  expect pins_at(tab, places) == "none none none none none"
+}
+
+test "a dim mark touches nothing, shows in all the colors, and has a line only while marking" {
+  set_time_limit(10m)
+  tab = open_page()
+  tab.type("Air", "36")
+  tab.click("Mark")
+  tap_glass(tab, 430)
+  put_finger(tab, 1, 140, 140)
+  put_finger(tab, 2, 288, 140)
+  look(tab)
+  expect not shows_fingertip(tab, 144, 140) and pin_at(tab, 288) == "none"
+  slide_finger(tab, 1, 140, 100)
+  wait(500ms)
+  tab.finger_up(finger: 2)
+  tab.finger_up()
+  for _ in 0..4 {
+    tab.press("c")
+    wait(1s)
+    expect pins_at(tab, [140, 430]) == "dim bright" and roughness(tab, 140) > 60
+  }
+
+  tab.click("Mark")
+  expect pins_at(tab, [140, 430]) == "dim bright" and roughness(tab, 140) < 30
+  tab.type("Air", "33")
+  expect pins_at(tab, [140, 430]) == "bright bright"
+}
+
+test "a mark keeps its place through a turn, and a tap finds it there" {
+  set_time_limit(10m)
+  tab = open_page(seed: 2)
+  wait(50ms)
+  tab.click("Mark")
+  tap_glass(tab, 150)
+  expect pins_at(tab, [150, 425]) == "bright none"
+  tab.click("Turn over")
+  wait(10s)
+  expect pins_at(tab, [150, 425]) == "bright none"
+  for x in [209, 210, 130] { tap_glass(tab, x) }
+  expect pins_at(tab, [150, 210]) == "none bright"
+}

@@ -11,12 +11,16 @@ pub data Disk { center: Vec2, radius: F32 }
 // `shades` has a shade for each cell. Every grain is either there or among the specks.
 pub data Contents { shades: List<u8>, specks: List<Speck>, disks: List<Disk> }
 
+// A mark, by its column as it's seen.
+pub data Pin { x: Int, is_live: Bool }
+
 pub type Status = falling(percent: Int) | held(percent: Int) | finished
 
 pub data Snapshot {
   contents: Contents,
   ranges: List<F32>,
   fingertip: Vec2?,
+  pins: List<Pin>,
   status: Status,
   angle: F64,
   seconds: F64,

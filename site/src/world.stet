@@ -20,7 +20,7 @@ import ./rules/grid { width }
 import ./rules/marks { Marks, Refusal }
 import ./rules/push { Sources }
 import ./rules/tank { Tank }
-import ./snapshot { Contents, Snapshot, Status }
+import ./snapshot { Contents, Pin, Snapshot, Status }
 
 pub const steps_per_second = 60
 
@@ -219,10 +219,20 @@ export fn World.snapshot(self) -> Snapshot {
   claim if result.status is :held(percent) | :falling(percent) { percent == @progress.percent }
   claim identical(result.angle, @pose.angle)
 
+  // Each mark has a pin. Four are live up to Air 30, and one fewer for each two bubbles after that.
+  claim result.pins.size == @marks.columns.size
+  claim every k, pin in result.pins {
+    pin.x == @marks.columns[k] and pin.is_live == (@air <= 36 - 2 * k)
+  }
+
   Snapshot {
     contents: @contents(),
     ranges: @ranges.shown,
     fingertip: @hand.map(hand => vec2(F32(hand.x), F32(hand.y))),
+    pins: List.filled_by(@marks.columns.size, k => Pin {
+      x: @marks.columns[k],
+      is_live: k < @live_marks().size,
+    }),
     status: @status(),
     angle: @pose.angle,
     seconds: @seconds(),

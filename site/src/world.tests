@@ -909,9 +909,11 @@ test "only the oldest mark runs in a full row, and the next comes alive when the
   var world = marked(1, 36, [430, 140])
   run_for(edit world, 20)
   expect streams_among(world, [140, 430]) == [430]
+  expect world.snapshot().pins == [Pin { x: 430, is_live: true }, Pin { x: 140, is_live: false }]
   world.set_air(33)
   run_for(edit world, 20)
   expect streams_among(world, [140, 430]) == [140, 430]
+  expect world.snapshot().pins.all(pin => pin.is_live)
 }
 
 test "a tap that there's no room for runs for five seconds, and leaves the mark its place" {

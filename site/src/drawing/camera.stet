@@ -36,6 +36,12 @@ pub fn Camera.frame_direction(self, in_room: Vec2) -> Vec2 {
   in_room.rotate(vec2(@axis.x, -@axis.y))
 }
 
+// A place in the frame, measured from the corner of the glass that's seen at the top left. This
+// also converts such a place back.
+pub fn Camera.as_seen(self, in_frame: Vec2) -> Vec2 {
+  if @axis.x < 0 { glass_size - in_frame } else { in_frame }
+}
+
 // How far a place in the frame is outside the glass. It's negative on the glass.
 pub fn beyond_glass(in_frame: Vec2) -> F32 {
   beyond = (in_frame - glass_size / 2).abs() - glass_size / 2

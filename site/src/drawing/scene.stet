@@ -9,13 +9,20 @@ import ./bed { draw_heaps, draw_specks, glitter, over_heaps }
 import ./camera { Camera, glass_size }
 import ./foam { draw_bubbles, draw_fingertip }
 import ./palette { Palette }
+import ./pins { draw_pins }
 import ./room { room_color, to_lamp }
 import ./sky { sky_color }
 
-pub fn draw(snapshot: Snapshot, camera: Camera, palette: Palette, canvas: HTMLCanvasElement) {
+pub fn draw(
+  snapshot: Snapshot,
+  camera: Camera,
+  palette: Palette,
+  is_marking: Bool,
+  canvas: HTMLCanvasElement,
+) {
   var frame = Frame.new(canvas)
   pixel_size = camera.view.size.y / F32(frame.height)
-  picture = draw_picture(edit frame, snapshot, camera, palette, pixel_size)
+  picture = draw_picture(edit frame, snapshot, camera, palette, is_marking, pixel_size)
   frame.render_to_screen(black, (edit pass) => {
     pass.camera = camera.view
     pass.fill(pixel => room_color(pixel.position_2d(), camera, picture, palette, pixel_size))
@@ -27,6 +34,7 @@ fn draw_picture(
   snapshot: Snapshot,
   camera: Camera,
   palette: Palette,
+  is_marking: Bool,
   pixel_size: F32,
 ) -> Texture {
   shades = gpu.Buffer.of(snapshot.contents.shades)
@@ -53,6 +61,7 @@ fn draw_picture(
       draw_specks(edit pass, snapshot.contents.specks, palette)
       draw_bubbles(edit pass, snapshot.contents.disks, to_light, palette)
       if snapshot.fingertip is some(at) { draw_fingertip(edit pass, at) }
+      draw_pins(edit pass, snapshot.pins, camera, is_marking)
     },
   )
 }
