@@ -6,6 +6,7 @@ import shading { vec2 }
 import site
 import ./controls { Panel }
 import ./drawing/camera { Camera }
+import ./drawing/pins { Marking }
 import ./drawing/scene
 import ./pointer
 import ./snapshot { Status }
@@ -67,7 +68,13 @@ task play {
     graphics.resize_to_display(canvas)
     camera = camera_for(canvas, snapshot.angle)
     pointer.look_through(camera)
-    scene.draw(snapshot, camera, palette, controls.is_marking, canvas)
+    scene.draw(
+      snapshot,
+      camera,
+      palette,
+      Marking { is_on: controls.is_marking, aim: pointer.aim() },
+      canvas,
+    )
   }
 }
 
@@ -90,7 +97,11 @@ fn obey_controls(edit world: World) {
   }
 
   world.set_turns_itself(controls.turns_itself and not pointer.has_hold())
-  if pointer.take_touch() is some(at) { world.touch(F64(at.x), F64(at.y)) } else { world.let_go() }
+  match pointer.take_touch() {
+    :at(place) => world.touch(F64(place.x), F64(place.y))
+    :lifted => world.let_go()
+    :withdrawn => world.let_go(taps: false)
+  }
 }
 
 fn camera_for(canvas: HTMLCanvasElement, angle: F64) -> Camera {

@@ -291,3 +291,26 @@ test "a browser without WebGPU is told so" {
   tab = open_tab("/")
   expect tab.texts(role(:alert)) == ["This page needs a browser that has WebGPU."]
 }
+
+test "the page says when the marks have run dry, and the sand runs again once they're cleared" {
+  set_time_limit(20m)
+  (tab, line) = (open_page(), css(".status-line"))
+  wait(50ms)
+  tab.set_frame_rate(15)
+  tab.type("Air", "22")  // This leaves less sand, since a mark can trickle for many minutes.
+  wait(30s)
+  tab.type("Air", "30")
+  tab.click("Mark")
+  point_at(tab, 10, 200)
+  tab.pointer_down()
+  tab.pointer_up()
+
+  // The mark is at the high end, so little sand reaches it.
+  tab.type("Tilt", "25")
+  expect becomes_true(
+    4m,
+    () => tab.has_text(line, "The marks have run dry. Set another, or clear them."),
+  )
+  tab.click("Clear marks")
+  expect becomes_true(10s, () => tab.has_text(line, "Tap the glass"))
+}

@@ -116,7 +116,10 @@ fn perform(action: Action) {
     :less_air => @bubbles = max(@bubbles - 1, fewest_bubbles)
     :slide(right, down) => pointer.slide_by_key(vec2(F32(right), F32(down)))
     :press_or_lift => pointer.press_or_lift_by_key()
-    :mark => @is_marking = not @is_marking
+    :mark => {
+      @is_marking = not @is_marking
+      pointer.withdraw()
+    }
     :recolor => @scenery = Scenery.all[(Int(@scenery) + 1) % Scenery.all.size]
     :hurry => @is_hurrying = not @is_hurrying
     :help => @shows_help = true

@@ -16,29 +16,48 @@ const cells_per_key = 8
 // began.
 type Grip = glass(uv: Vec2) | frame(from: Vec2, tilt_degrees: Int) | keys | mark
 
+// A fingertip that's lifted taps the glass, and one that's withdrawn doesn't.
+pub type Touch = at(Vec2) | lifted | withdrawn
+
 var camera: Camera? = none
 var grip: Grip? = none
 var pointer_id = 0
 
-// The place in the frame where the keys have the fingertip, or last had it.
+// The place in the frame where the keys have the fingertip, or last had it. While marking is on,
+// it's where they aim.
 var keyed_place = glass_size / 2
+var is_aiming = false
 
 // A tap may be over before the next frame, so each landing and lift waits here for a frame of its
-// own. A landing is a place in the frame, and a lift is none.
-var unfelt = Deque<Vec2?>()
+// own.
+var unfelt = Deque<Touch>()
 
 pub fn look_through(latest: Camera) { @camera = latest }
 
 pub fn has_hold() -> Bool { @grip is not none }
 
 // Where the fingertip is, in the frame's cells.
-pub fn take_touch() -> Vec2? {
+pub fn take_touch() -> Touch {
   if @unfelt.pop_front() is some(touch) { return touch }
-  view = try @camera
-  match try @grip {
-    :glass(uv) => view.to_frame(view.in_room(uv))
-    :keys => @keyed_place
-    :frame(_, _) | :mark => none
+  view = @camera else return :lifted
+  match @grip else return :lifted {
+    :glass(uv) => :at(view.to_frame(view.in_room(uv)))
+    :keys => :at(@keyed_place)
+    :frame(_, _) | :mark => :lifted
+  }
+}
+
+// Where the keys would set a mark, if they're being used for that.
+pub fn aim() -> Vec2? {
+  if @is_aiming { @keyed_place } else { none }
+}
+
+// Call this when marking is switched on or off. It takes any fingertip out of the water.
+pub fn withdraw() {
+  @is_aiming = false
+  if @grip is some(:glass(_) | :keys) {
+    @grip = none
+    @unfelt.push_back(:withdrawn)
   }
 }
 
@@ -51,14 +70,14 @@ pub fn press(event: PointerEvent) {
 
   let_go()
   at = view.in_room(uv_of(event))
-  @pointer_id = event.id
+  (@pointer_id, @is_aiming) = (event.id, false)
   is_on_glass = beyond_glass(view.to_frame(at)) < 0
   if is_on_glass and controls.is_marking {
     @grip = Grip.mark
     tap_mark(view.to_frame(at))
   } else if is_on_glass {
     @grip = Grip.glass(uv_of(event))
-    @unfelt.push_back(view.to_frame(at))
+    @unfelt.push_back(:at(view.to_frame(at)))
   } else {
     @grip = Grip.frame(at, controls.tilt_degrees)
   }
@@ -84,15 +103,19 @@ pub fn slide_by_key(way: Vec2) {
   view = @camera else return
   moved = @keyed_place + view.frame_direction(way) * cells_per_key
   @keyed_place = moved.max(Vec2.zero()).min(glass_size)
-  if @grip is none { press_or_lift_by_key() }
+  @is_aiming = controls.is_marking
+  if @grip is none and not @is_aiming { press_or_lift_by_key() }
 }
 
 pub fn press_or_lift_by_key() {
-  if @grip is some(:keys) {
+  if controls.is_marking {
+    @is_aiming = true
+    tap_mark(@keyed_place)
+  } else if @grip is some(:keys) {
     let_go()
   } else if @grip is none {
     @grip = Grip.keys
-    @unfelt.push_back(@keyed_place)
+    @unfelt.push_back(:at(@keyed_place))
   }
 }
 
@@ -102,7 +125,7 @@ fn tap_mark(in_frame: Vec2) {
 }
 
 fn let_go() {
-  if @grip.take() is some(:glass(_) | :keys) { @unfelt.push_back(none) }
+  if @grip.take() is some(:glass(_) | :keys) { @unfelt.push_back(:lifted) }
 }
 
 fn swing_to(degrees: Int) {

@@ -283,3 +283,36 @@ test "a mark keeps its place through a turn, and a tap finds it there" {
   for x in [209, 210, 130] { tap_glass(tab, x) }
   expect pins_at(tab, [150, 210]) == "none bright"
 }
+
+fn shows_sight(tab: BrowserTab, x: Int, y: Int) -> Bool {
+  color_at(tab, x, y).r > 230 and color_at(tab, x, y).b > 230
+}
+
+test "the keys alone can set a mark and remove it, whichever way up the frame is" {
+  set_time_limit(10m)
+  tab = open_page()
+  if each(false, true) { tab.press("t") }
+  wait(4s)
+  tab.press("m")
+  press_times(tab, "left", 16)
+  expect pins_at(tab, [160]) == "none" and shows_sight(tab, 160, 180)
+  tab.press("f")
+  expect pins_at(tab, [160]) == "bright"
+  press_times(tab, "right", 2)
+  tab.press("f")
+  tab.press("m")
+  expect pins_at(tab, [160, 176]) == "none none" and not shows_sight(tab, 176, 180)
+}
+
+test "a fingertip that's at the row when marking begins leaves no stream, and nor does aiming" {
+  set_time_limit(10m)
+  tab = open_page()
+  wait(50ms)
+  press_times(tab, "up", 8)
+  wait(500ms)
+  starts_marking = each(false, true)
+  tab.press(if starts_marking { "m" } else { "f" })
+  if starts_marking { press_times(tab, "up", 3) }
+  look(tab, after: 3s)
+  expect shows_stream(tab, 288) != starts_marking
+}

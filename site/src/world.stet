@@ -134,9 +134,9 @@ export fn World.touch(edit self, x: F64, y: F64) {
   @hand = Hand { ..(@hand else Hand(x, y)), goal_x: x, goal_y: y }
 }
 
-// A fingertip that's lifted from the row leaves a gap behind it.
-export fn World.let_go(edit self) {
-  if @hand.take() is some(hand) { @raft.open_gap_near(hand.x, hand.y) }
+// A fingertip that's lifted from the row leaves a gap behind it, if it `taps`.
+export fn World.let_go(edit self, taps: Bool = true) {
+  if @hand.take() is some(hand) and taps { @raft.open_gap_near(hand.x, hand.y) }
 }
 
 export fn World.step(edit self) {

@@ -13,6 +13,9 @@ const outline: F32 = 1.6
 
 const live_color = srgb(0xff3b30)
 
+// `aim` is the place in the frame that the keys have chosen.
+pub data Marking { is_on: Bool, aim: Vec2? }
+
 // `glow` is 1.0 for a live mark, and 0.0 for a dim one.
 data Shown { x: F32, glow: F32 }
 
@@ -47,6 +50,19 @@ pub fn draw_pins(edit pass: RenderPass, pins: [Pin], camera: Camera, has_lines: 
       pin.glow,
       opacity,
     ),
+  )
+}
+
+// A cross, so that it isn't taken for a fingertip.
+pub fn draw_sight(edit pass: RenderPass, at: Vec2) {
+  pass.draw_quads(
+    gpu.Buffer.of([at]),
+    :alpha,
+    center => Quad.square(center, 9),
+    (pixel, center) => {
+      away = (pixel.position_2d() - center).abs()
+      line_color(min(away.x, away.y) * 0.7, 1)
+    },
   )
 }
 

@@ -9,7 +9,7 @@ import ./bed { draw_heaps, draw_specks, glitter, over_heaps }
 import ./camera { Camera, glass_size }
 import ./foam { draw_bubbles, draw_fingertip }
 import ./palette { Palette }
-import ./pins { draw_pins }
+import ./pins { Marking, draw_pins, draw_sight }
 import ./room { room_color, to_lamp }
 import ./sky { sky_color }
 
@@ -17,12 +17,12 @@ pub fn draw(
   snapshot: Snapshot,
   camera: Camera,
   palette: Palette,
-  is_marking: Bool,
+  marking: Marking,
   canvas: HTMLCanvasElement,
 ) {
   var frame = Frame.new(canvas)
   pixel_size = camera.view.size.y / F32(frame.height)
-  picture = draw_picture(edit frame, snapshot, camera, palette, is_marking, pixel_size)
+  picture = draw_picture(edit frame, snapshot, camera, palette, marking, pixel_size)
   frame.render_to_screen(black, (edit pass) => {
     pass.camera = camera.view
     pass.fill(pixel => room_color(pixel.position_2d(), camera, picture, palette, pixel_size))
@@ -34,7 +34,7 @@ fn draw_picture(
   snapshot: Snapshot,
   camera: Camera,
   palette: Palette,
-  is_marking: Bool,
+  marking: Marking,
   pixel_size: F32,
 ) -> Texture {
   shades = gpu.Buffer.of(snapshot.contents.shades)
@@ -61,7 +61,8 @@ fn draw_picture(
       draw_specks(edit pass, snapshot.contents.specks, palette)
       draw_bubbles(edit pass, snapshot.contents.disks, to_light, palette)
       if snapshot.fingertip is some(at) { draw_fingertip(edit pass, at) }
-      draw_pins(edit pass, snapshot.pins, camera, is_marking)
+      draw_pins(edit pass, snapshot.pins, camera, marking.is_on)
+      if marking.aim is some(at) { draw_sight(edit pass, at) }
     },
   )
 }
