@@ -2,7 +2,7 @@
 import shading { vec2 }
 import ./motion/current { Current }
 import ./motion/filling { first_filling, first_level, first_row }
-import ./motion/gaps { most_gaps }
+import ./motion/gaps { most_gaps, open_weakest_joint }
 import ./motion/grains { Grains }
 import ./motion/gravity { Gravity, is_down }
 import ./motion/hand { Hand }
@@ -42,6 +42,9 @@ claim never uses Tank.new except [World.new]
 claim never uses Tank.expose_to except [World.move_bubbles]
 claim never uses Tank.reshape except [World.move_bubbles]
 claim never uses Tank.draw_out except [World.move_bubbles]
+
+// The row only ever opens a gap by itself in a step, which says when it may.
+claim never uses open_weakest_joint except [World.step]
 
 // `unmarked_steps` counts the steps since there was last a mark.
 pub unique type World {
@@ -142,6 +145,12 @@ export fn World.let_go(edit self, taps: Bool = true) {
 export fn World.step(edit self) {
   // The tank's down is the true one, for the angle that the frame is drawn at.
   claim is_down(@tank.down, @pose.angle)
+
+  // While a mark is set, the row opens no gap by itself.
+  claim before open_weakest_joint(_, _, _, _, _) { old @marks.columns.is_empty() }
+
+  // Each live mark keeps a place in the row, whatever has been tapped and however long it has run.
+  claim @raft.spouts.size == @live_marks().size
 
   if @steps % steps_per_second == 0 { @take_stock() }
   @steps += 1

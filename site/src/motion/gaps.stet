@@ -83,7 +83,7 @@ fn merge_gaps(edit bodies: [Body], edit wedges: List<Wedge>, spouts: [Wedge]) {
 // If the row has room for another gap, this opens one where the load most outweighs the cling.
 // But that joint may be in a knot that can't open. So once the sand `is_held`, every joint whose
 // load beats its cling has the same chance.
-fn open_weakest_joint(
+pub fn open_weakest_joint(
   edit bodies: [Body],
   wedges: [Wedge],
   tank: Tank,

@@ -6,7 +6,7 @@ import ../rules/tank { Tank }
 import ./body { Body }
 import ./contact { hold, jostle, keep_inside, strained_bonds, tighten }
 import ./dice { Dice }
-import ./gaps { is_on_row, joints_of, review_gaps }
+import ./gaps { is_on_row, joints_of, open_weakest_joint, review_gaps }
 import ./gravity { Gravity }
 import ./hand { Hand }
 import ./line { Line }
@@ -28,7 +28,7 @@ pub type Raft {
   pub readonly bodies: List<Body>,
   pub readonly line: Line,
   wedges: List<Wedge> = [],
-  spouts: List<Wedge> = [],
+  pub readonly spouts: List<Wedge> = [],
   dice: Dice,
   steps: Int = 0,
 }
@@ -39,6 +39,10 @@ pub fn Raft.new(bubbles: [Bubble], level: Int, seed: u32) -> Raft {
 
 // `is_held` says that the sand has stopped short of the end of its fall.
 pub fn Raft.step(edit self, edit tank: Tank, gravity: Gravity, hand: Hand?, is_held: Bool = false) {
+  claim @bodies.size == (old @bodies).size and tank.bubbles.size == (old tank.bubbles).size
+  claim @spouts.size == (old @spouts).size
+  claim before open_weakest_joint(_, _, _, _, _) { (old @spouts).is_empty() }
+
   @steps += 1
   for edit wedge in @wedges { wedge.age(@bodies) }
   for edit spout in @spouts {
@@ -82,6 +86,11 @@ pub fn Raft.adjust_air(edit self, edit tank: Tank, wanted: BubbleCount, gravity:
 
 // Keeps a gap at each of these places, and lets go of any that the sand opened by itself.
 pub fn Raft.pour_at(edit self, marks: [F64]) {
+  claim @spouts.size == marks.size
+  claim if not marks.is_empty() {
+    every body in @bodies { body.gap_steps == 0 }
+  }
+
   @spouts = marks
     .map(x => aim_for(x, marks))
     .map(x => @spouts.first_where(spout => spout.tapped_x == x) else Wedge(x))

@@ -28,6 +28,8 @@ pub fn adjust_air(
   line: Line,
   gravity: Gravity,
 ) {
+  claim bodies.size - tank.bubbles.size == (old bodies).size - (old tank.bubbles).size
+
   newest = bodies.size - 1
   if bubble_to_draw(bodies, wanted) == newest {
     bodies[newest].full_radius = 0.0
@@ -53,6 +55,8 @@ pub fn bubble_to_draw(bodies: [Body], wanted: BubbleCount) -> Int? {
 
 // A new bubble is filled in open water, under the row's widest opening that has room for it.
 fn blow(edit bodies: List<Body>, edit tank: Tank, line: Line, gravity: Gravity) {
+  claim bodies.size - tank.bubbles.size == (old bodies).size - (old tank.bubbles).size
+
   joints = joints_of(bodies).sorted_by(joint => -opening(bodies[joint.west], bodies[joint.east]))
   for depth in [60.0, 40.0, 25.0] {
     for joint in joints {
