@@ -2,7 +2,7 @@
 
 A sand picture on a desk, drawn in the browser by WebGPU. Six sands, some water and a little air are sealed between two panes. A row of bubbles holds the sand up and lets thin streams through. Dark grains drop straight and pale ones drift on the currents, so a banded mountain grows under each gap. A fall takes about three to five minutes at the usual Air of 30. The first is partly done when the page opens, and takes about three. With the least air that one takes about a minute, and with the most about 10 to 15, or up to 25 at a steep tilt. Later falls with the most air take 15 to 25. The frame then turns itself over, and the range that it made joins those in the far distance.
 
-A range is finished once at least 95% of the sand has fallen, and that count has changed by fewer than 40 grains in six seconds. A grain has fallen once it's below the row, though it may still be sinking. Sand that has a bubble under it hasn't fallen, even if that bubble hangs below the row. Only a finished range makes the frame turn itself over, after some 20 seconds on show. If the sand stops sooner, the page says that the bubbles are holding it, until it runs again. That's only a pause: left alone, the sand breaks through somewhere else. The rule of cling comes first, though, so sand that's too light to part any two bubbles would stay held. In the falls that were tried, that never happened short of 95%.
+A range is finished once at least 95% of the sand has fallen, and that count has changed by fewer than 40 grains in six seconds. A grain has fallen once it's below the row, though it may still be sinking. Sand that has a bubble under it hasn't fallen, even if that bubble hangs below the row. Only a finished range makes the frame turn itself over, after some 20 seconds on show. If the sand stops sooner, the page says that the bubbles are holding it, until it runs again. That's only a pause: unless a mark is set, the sand breaks through somewhere else. The rule of cling comes first, though, so sand that's too light to part any two bubbles would stay held. In the falls that were tried, that never happened short of 95%.
 
 - **Turn it over,** and the bubbles rise to catch the sand again. The range joins those in the distance if half of the sand has fallen, and it has had ten seconds to settle since the last turn.
 - **Tilt it,** with the slider or by dragging the wooden frame.
@@ -21,24 +21,24 @@ To run it:
 
 - **A tap starts a stream.** If at least 20 cells of sand lie on the row there, one is running within 40 cells five seconds later, at any Air and either way up. The tap shifts the bubbles aside, in every layer, and tries the places next to it if they won't move. It adds no load, so they still part only by the rule of cling.
 - **A rare knot won't open,** because its bubbles cling too hard or have sand jammed between them. In a level frame, 2 of some 9,600 trial taps had no stream five seconds later. One was at a knot, among 1,400 at Air 36. At the other, with Air 22, the sand ran out first. In a tilted frame 5 of 890 had none, and 4 of those were among 271 at Air 36. There, a stream can also slant away from the tap. The trials leave out a row that's within 80 cells of the floor, as it can be for a while after a turn.
-- **The row has room for only a few streams,** from four at the usual Air to one at 35 or 36. If there's no room for a tap's stream, then once it's running it takes the place of the one with the least time left. No tapped stream is replaced in its first five seconds.
+- **The row has room for only a few streams,** from four at the usual Air to one at 35 or 36. If there's no room for a tap's stream, then once it's running it takes the place of the one with the least time left, but never a mark's. No tapped stream is replaced in its first five seconds.
 - **A far range is the outline of the heaps on the floor at the turn,** without the sand that's still sinking. No two neighboring columns differ by more than 12 cells, so a cliff is cut back to that, and an overhang is left out. Sand that's solid all the way from the floor to the row, as it can be on the lower wall of a tilted frame, counts as a stream. The outline runs level through it.
 - **Buoyancy is a load.** The load on two bubbles includes the buoyancy of one that's caught under the row, which is what undoes knots. That can beat any cling, whichever way the two then move. It causes about one parting in ten in a fall that nobody touches, and a few with each tilt of a crowded row.
 - **The air doesn't keep its exact volume,** as the sand does. Squeezed bubbles overlap, so the air varies by up to 8% during a fall, and the water by under 1%.
-- **Nothing outlasts a reload.** Each visit starts with new sand and the usual settings.
+- **Nothing outlasts a reload.** Each visit starts with new sand, the usual settings and no marks.
 
 ## Marks
 
 Distances are in cells, across from the left of the glass as it's seen.
 
-- **While marking is on, a tap on the glass sets a mark in that column,** and touches neither water nor bubbles. With the keys, the arrows choose the place and F taps. A tap within 20 of a mark removes it. A fifth mark is refused, and so is one that's less than 60 from another, and the status line says why. Clear marks removes them all.
+- **While marking is on, a tap on the glass sets a mark in that column,** and touches neither water nor bubbles. With the keys, the arrows choose the place and F taps. A tap within 20 of a mark removes it. A fifth mark is refused, and so is one that's less than 60 from another, and the status line says why. Clear marks removes them all. Switching marking on takes any fingertip out of the water, without a tap.
 - **A mark keeps its place as it's seen,** through tilts and turns. It shows as a pin at the top of the glass, with a faint line to the floor while marking is on.
-- **The oldest marks are live,** as many as the row has room for streams at that Air. The others are dim until there's room.
-- **A live mark starts a stream as a tap would, and has no time limit.** It runs whenever sand reaches it. It adds no load, so bubbles still part only by the rule of cling.
-- **While any mark is set, the row opens no gap by itself,** however long the sand is held. Those that it had opened close within ten seconds, and so does that of a mark which is removed or goes dim.
+- **The oldest marks are live,** as many as the row has room for streams at that Air. The others are dim until there's room. A live mark keeps its place even while it's dry.
+- **A live mark starts a stream as a tap would, and has no time limit.** It runs whenever sand reaches it. It adds no load, so bubbles still part only by the rule of cling. Of 1,311 trial marks, 4 had no stream five seconds later, and of taps at the same places 1 had none.
+- **While any mark is set, the row opens no gap by itself,** however long the sand is held. Those that it had opened close within ten seconds, and so does that of a mark which is removed or goes dim. Of 1,311 trial marks from Air 30 up, level and tilted, 3 left sand leaking after that time, each in a row that a turn had upset.
 - **A tap never takes a live mark's place.** If there's no room for its stream, that closes after its first five seconds. A live mark does take a tapped stream's place, once those are over.
-- **The peaks grow at the marks.** In a level frame with Air 30 or more and one or two live marks, the tallest peaks after four minutes are within 30 of them in at least nine falls of ten, even if they were set before a turn.
-- **Sand may still leak** where the row is too short to reach the walls, or is upset by a turn.
+- **The peaks grow at the marks.** In a level frame with Air 30 or more and one or two live marks, the tallest peaks after four minutes are within 30 of them in at least nine falls of ten, even if they were set before a turn. They were in all of 280 trial falls, 210 of which began with a turn. Two marks that are less than 110 apart each pour up to 15 farther from the other, or their peaks would merge.
+- **Sand may still leak** where the row is too short to reach the walls, or is upset by a turn. From Air 30 up, sand came through more than 45 from any mark, after the first ten seconds, in none of 70 trial falls without a turn and in 10 of 210 with one. Only two of those lasted over eight seconds. A short row's slack is drawn to the marks, so with less air their gaps are wide, and their mountains broad.
 - **Marks often leave sand on top.** If it stops short of 95%, the range isn't finished, and the status line says that the marks have run dry.
 - **While any mark is set, the frame never turns itself over.** Once the last is gone, the row chooses for itself again, and a finished range gets its full 20 seconds on show.
 - **If no mark is ever set, marks change nothing** in how anything moves.
@@ -61,6 +61,10 @@ The tank has to be told which way is down, and where the fingertip, the syringe 
 - **The sources are the world's own,** to the nearest cell, whenever a bubble moves. With no fingertip down there's no push from one. The syringe sucks only at the newest bubble, and only if there are more than the slider reads, or that one wouldn't fill.
 - **A range never becomes finished, and the frame never turns itself over, while more than 5% of the sand has yet to fall.** The count of fallen grains is exact: it's those that are under the row's line, with no bubble between them and the floor. Wherever that line is, no more than 5% of the sand then has a bubble under it.
 - The frame turns itself over only if it's allowed to, with no fingertip on it, after 19 counts in a row have found the range finished. That they're a second apart is tested, and so is that a hold on the wood stops it too.
+- **The frame never turns itself over while a mark is set,** or in the 1,200 steps, which is 20 seconds, after the last is gone.
+- **While a mark is set, the row never chooses a gap of its own.** Each live mark has a place in the row at every step, whatever has been tapped. That the bubbles then really open there, and close up everywhere else, is only tested.
+- **A mark adds no load,** since the sources above are the only ones that the tank is told of.
+- There are at most four marks, at least 60 apart. A tap removes, refuses or sets one just as the rules above say, and only that or clearing them changes the marks. The snapshot has a pin for each, and just the oldest are live: four up to Air 30, and one fewer for each two bubbles more. Which column of the tank a mark is over is only tested.
 - The snapshot says that the sand is held just when it's found to have stopped short of 95%. Finding that it has stopped is only tested.
 - A push from outside the glass doesn't move the water.
 - **In a range that goes into the distance, no two neighboring columns differ by more than 12 cells.** Cutting back its cliffs raises no column, and changes nothing if there's no cliff and no stream. Finding the heaps' heights is only tested.
@@ -84,13 +88,14 @@ The tank has to be told which way is down, and where the fingertip, the syringe 
 - All of the motion: that grains do fall, and at gravity's angle, that heavy ones drop straight while light ones drift, the slopes of heaps, the sorting of the sands, and the currents.
 - That the row meters the sand, catches it after a turn and answers to a fingertip and to the air.
 - That a tap starts a stream: at every Air and either way up, at the row's ends and its knots, in quick succession, and through the page by a finger and by the keys. The taps at every Air are audited for cling too.
+- That a mark starts a stream, at six Airs and either way up, that other gaps close, that taps and marks share the row, and that the peaks grow at the marks. Marks are audited for cling too. The figures for trials come from runs that aren't among the tests.
 - That three falls which nobody touches go as they were recorded, grain for grain.
 - That held sand breaks through, that a fall comes to an end, and that the frame then turns itself over. Tests leave falls alone with little and much air, at several tilts and either way up.
 - That the frame gets the air that the slider shows, even after rough handling.
 - That the tank's down points down the screen, all through a turn.
 - That a far range follows the heaps that are drawn and keeps their peaks, whether they have settled or sand is pouring onto them, level or tilted.
 - The keys, and that each tap is felt, and that a second finger does nothing while the first is down.
-- The picture. Tests open the page with a GPU, and look for the sands, streams, bubbles, sky, far ranges, fingertip and frame. They also work the controls and read the status line. The glitter, the stars and the desk have only been looked at.
+- The picture. Tests open the page with a GPU, and look for the sands, streams, bubbles, sky, far ranges, fingertip, pins and frame. They also work the controls and read the status line. The glitter, the stars and the desk have only been looked at.
 
 It has been run only on Chromium's software GPU, so its frame rate on a real one isn't known.
 
@@ -98,8 +103,8 @@ It has been run only on Chromium's software GPU, so its frame rate on a real one
 
 It's all in site/src. Start with world.stet, which steps everything and runs as Wasm.
 
-- rules/ has the tank and its claims. Its state is all whole numbers.
-- motion/ decides what ought to move: the grains, the currents, the raft of bubbles and the frame. A tap's gap is in wedge.stet, and a far range's outline is in skyline.stet.
+- rules/ has the tank, the marks and their claims. Its state is all whole numbers.
+- motion/ decides what ought to move: the grains, the currents, the raft of bubbles and the frame. A tap's or a mark's gap is in wedge.stet, what keeps a marked row shut is in seams.stet, and a far range's outline is in skyline.stet.
 - The proofs/ folder in each of those has lemmas, which a reader can skip.
 - drawing/ has the shaders, which draw a snapshot of the world.
 - app.stet, controls.stet and pointer.stet are the page.
