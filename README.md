@@ -34,11 +34,11 @@ Distances are in cells, across from the left of the glass as it's seen.
 - **While marking is on, a tap on the glass sets a mark in that column,** and touches neither water nor bubbles. With the keys, the arrows choose the place and F taps. A tap within 20 of a mark removes it. A fifth mark is refused, and so is one that's less than 60 from another, and the status line says why. Clear marks removes them all. Switching marking on takes any fingertip out of the water, without a tap.
 - **A mark keeps its place as it's seen,** through tilts and turns. It shows as a pin at the top of the glass, with a faint line to the floor while marking is on.
 - **The oldest marks are live,** as many as the row has room for streams at that Air. The others are dim until there's room. A live mark keeps its place even while it's dry.
-- **A live mark starts a stream as a tap would, and has no time limit.** It runs whenever sand reaches it. It adds no load, so bubbles still part only by the rule of cling. Of 1,311 trial marks, 4 had no stream five seconds later, and of taps at the same places 1 had none.
-- **While any mark is set, the row opens no gap by itself,** however long the sand is held. Those that it had opened close within ten seconds, and so does that of a mark which is removed or goes dim. Of 1,311 trial marks from Air 30 up, level and tilted, 3 left sand leaking after that time, each in a row that a turn had upset.
+- **A live mark starts a stream as a tap would, and has no time limit.** It runs whenever sand reaches it. It adds no load, so bubbles still part only by the rule of cling. All of 1,540 trial marks under deep sand had a stream five seconds later, at every Air and either way up.
+- **While any mark is set, the row opens no gap by itself,** however long the sand is held. Those that it had opened close within ten seconds, and so does that of a mark which is removed or goes dim. Of 1,311 trial marks from Air 30 up, level and tilted, 2 left sand leaking after that time, each in a row that a turn had upset.
 - **A tap never takes a live mark's place.** If there's no room for its stream, that closes after its first five seconds. A live mark does take a tapped stream's place, once those are over.
-- **The peaks grow at the marks.** In a level frame with Air 30 or more and one or two live marks, the tallest peaks after four minutes are within 30 of them in at least nine falls of ten, even if they were set before a turn. They were in all of 280 trial falls, 210 of which began with a turn. Two marks that are less than 110 apart each pour up to 15 farther from the other, or their peaks would merge.
-- **Sand may still leak** where the row is too short to reach the walls, or is upset by a turn. From Air 30 up, sand came through more than 45 from any mark, after the first ten seconds, in none of 70 trial falls without a turn and in 10 of 210 with one. Only two of those lasted over eight seconds. A short row's slack is drawn to the marks, so with less air their gaps are wide, and their mountains broad.
+- **The peaks grow at the marks.** In a level frame with Air 30 or more and one or two live marks, the tallest peaks after four minutes are within 30 of them in at least nine falls of ten, even if they were set before a turn. They were in all of 112 trial falls, 84 of which began with a turn. Two marks that are less than 110 apart each pour up to 15 farther from the other, or their peaks would merge.
+- **Sand may still leak** where the row is too short to reach the walls, or is upset by a turn. From Air 30 up, sand came through more than 45 from any mark, after the first ten seconds, in none of 28 trial falls without a turn and in 6 of 84 with one. Five of those lasted a second, and one, at a wall, for about two minutes. A short row's slack is drawn to the marks, so with less air their gaps are wide, and their mountains broad.
 - **Marks often leave sand on top.** If it stops short of 95%, the range isn't finished, and the status line says that the marks have run dry.
 - **While any mark is set, the frame never turns itself over.** Once the last is gone, the row chooses for itself again, and a finished range gets its full 20 seconds on show.
 - **If no mark is ever set, marks change nothing** in how anything moves.

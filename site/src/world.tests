@@ -1128,3 +1128,15 @@ test "rough handling of a marked row loses no grain, parts no bubbles unloaded, 
 
   expect_air_arrives(edit world, most_bubbles)
 }
+
+test "a mark's gap that slips toward a hole by the wall comes back in time to start its stream" {
+  set_time_limit(5m)
+  var world = marked(108, fewest_bubbles, [])
+  while world.progress.percent < 60 { world.step() }
+  world.turn_over()
+  world.set_air(33)
+  run_for(edit world, 28)
+  mark(edit world, [73])
+  run_for(edit world, 5)
+  expect streams_among(world, [73]) == [73]
+}

@@ -46,11 +46,11 @@ pub fn Wedge.age(edit self, bodies: [Body]) {
   if not near.is_empty() { @x = near[@tries % near.size] }
 }
 
-// A lane that has been carried off, or that would only open some way off, starts again.
+// A lane that has been carried off, or that would only open some way off, starts again. One that's
+// only a little astray is given time to be drawn back.
 pub fn Wedge.return_if_astray(edit self) {
-  if @steps % steps_between_returns == 0 and (@x - @tapped_x).abs() > leeway {
-    (@x, @tries) = (@tapped_x, 0)
-  }
+  allowed = if @steps % steps_between_returns == 0 { leeway } else { 2.0 * leeway }
+  if (@x - @tapped_x).abs() > allowed { (@x, @tries) = (@tapped_x, 0) }
 }
 
 // A place between each two bubbles, and between each wall and the bubble that's next to it.
