@@ -2,9 +2,10 @@
 
 A sand picture on a desk, drawn in the browser by WebGPU. Six sands, some water and a little air are sealed between two panes. A row of bubbles holds the sand up and lets thin streams through. Dark grains drop straight and pale ones drift on the currents, so a banded mountain grows under each gap. A fall takes about three to five minutes at the usual Air of 30. The first is partly done when the page opens, and takes about three. With the least air that one takes about a minute, and with the most about 10 to 15, or up to 25 at a steep tilt. Later falls with the most air take 15 to 25. The frame then turns itself over, and the range that it made joins those in the far distance.
 
-A range is finished once at least 95% of the sand has fallen, and that count has changed by fewer than 40 grains in six seconds. A grain has fallen once it's below the row, though it may still be sinking. Sand that has a bubble under it hasn't fallen, even if that bubble hangs below the row. Only a finished range makes the frame turn itself over, after some 20 seconds on show. If the sand stops sooner, the page says that the bubbles are holding it, until it runs again. That's only a pause: unless a mark is set, the sand breaks through somewhere else. The rule of cling comes first, though, so sand that's too light to part any two bubbles would stay held. In the falls that were tried, that never happened short of 95%.
+A range is finished once at least 95% of the sand has fallen, and that count has changed by fewer than 40 grains in six seconds. A grain has fallen once it's below the row, though it may still be sinking. Sand that has a bubble under it hasn't fallen, even if that bubble hangs below the row. Only a finished range makes the frame turn itself over, after some 20 seconds on show, or longer if Turns says so. If the sand stops sooner, the page says that the bubbles are holding it, until it runs again. That's only a pause: unless a mark is set, the sand breaks through somewhere else. The rule of cling comes first, though, so sand that's too light to part any two bubbles would stay held. In the falls that were tried, that never happened short of 95%.
 
 - **Turn it over,** and the bubbles rise to catch the sand again. The range joins those in the distance if half of the sand has fallen, and it has had ten seconds to settle since the last turn.
+- **Choose when it turns itself over,** with Turns: Soon, every 5, 10 or 30 minutes, or Never.
 - **Tilt it,** with the slider or by dragging the wooden frame.
 - **Tap the row** to start a stream there. Drag to push bubbles about, or to stir the water. The arrow keys slide a fingertip too, and F lifts it or puts it back.
 - **Mark where the peaks go.** Press Mark or M, and tap the glass. The sand then pours at the marks.
@@ -26,6 +27,14 @@ To run it:
 - **Buoyancy is a load.** The load on two bubbles includes the buoyancy of one that's caught under the row, which is what undoes knots. That can beat any cling, whichever way the two then move. It causes about one parting in ten in a fall that nobody touches, and a few with each tilt of a crowded row.
 - **The air doesn't keep its exact volume,** as the sand does. Squeezed bubbles overlap, so the air varies by up to 8% during a fall, and the water by under 1%.
 - **Nothing outlasts a reload.** Each visit starts with new sand, the usual settings and no marks.
+
+## Turns
+
+- **With Soon, a finished range is turned over after its 20 seconds on show.** Each visit starts with that. With Never, the frame doesn't turn itself over at all.
+- **With a time chosen, a turn is due once that long has passed since the last one,** or since the page opened. The frame never turns itself over sooner. A turn by hand starts the time again. A tilt or a change of choice doesn't, so a time that has passed already is due at once.
+- **A turn that's due still waits for all that Soon waits for:** a range that's finished and has had its 20 seconds on show, no hold on the frame, and no mark for 20 seconds. It then comes within a second, and the time starts again from there. So a fall that takes longer than the time, as one with much air does, isn't cut short.
+- **The clock keeps the picture's time.** Hurry makes it three times as fast, and it waits while the page is hidden. The four seconds that the sand has fallen before the first picture don't count.
+- **With a time chosen, the status line for a finished range counts down to the turn,** in seconds that are rounded up. That's to the end of the time or of the 20 seconds, whichever is later. If a mark is set, or the count has run out under a hold, the line says what the frame is waiting for.
 
 ## Marks
 
