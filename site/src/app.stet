@@ -96,7 +96,8 @@ fn obey_controls(edit world: World) {
     }
   }
 
-  world.set_turns_itself(controls.turns_itself and not pointer.has_hold())
+  world.set_turns(controls.turns)
+  world.set_gripped(pointer.has_hold())
   match pointer.take_touch() {
     :at(place) => world.touch(F64(place.x), F64(place.y))
     :lifted => world.let_go()

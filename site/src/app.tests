@@ -7,7 +7,7 @@ with test_tabs
 
 // In a window this wide, a cell of a level frame is one pixel.
 const window_width = 638
-const window_height = 600
+const window_height = 640
 
 pub fn open_page(seed: Int = 1) -> BrowserTab {
   tab = open_blank_tab()
@@ -38,9 +38,9 @@ pub fn color_at(tab: BrowserTab, x: Int, y: Int) -> TestColor {
   tab.color_at(css("canvas"), left, top)
 }
 
-fn is_blue(color: TestColor) -> Bool { color.b > color.r + 25 }
+pub fn is_blue(color: TestColor) -> Bool { color.b > color.r + 25 }
 
-fn is_wood(color: TestColor) -> Bool { 130 > color.r > color.g > color.b > 5 }
+pub fn is_wood(color: TestColor) -> Bool { 130 > color.r > color.g > color.b > 5 }
 
 fn brightness(color: TestColor) -> Int { color.r + color.g + color.b }
 

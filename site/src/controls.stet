@@ -10,6 +10,7 @@ import ./motion/syringe { BubbleCount, fewest_bubbles, most_bubbles, usual_bubbl
 import ./pointer
 import ./rules/bubble { Column }
 import ./rules/marks { Refusal }
+import ./rules/turns { Turns }
 import ./snapshot { Status }
 
 type Action =
@@ -48,7 +49,7 @@ const commands: List<Command<Action>> = [
 
 pub var tilt_degrees = 0
 pub var bubbles: BubbleCount = usual_bubbles
-pub var turns_itself = true
+pub var turns = Turns.soon
 pub var scenery = Scenery.dusk
 pub var is_hurrying = false
 pub var is_marking = false
@@ -165,6 +166,14 @@ pub view Panel(status: Status, has_marks: Bool) {
         <Icon name={icons.rotate_cw}/>"Turn over"
       </button>
       <label>
+        "Turns"
+        <select value={edit @turns}>
+          for choice in Turns.all {
+            <option value={choice.name}>{choice.label}</option>
+          }
+        </select>
+      </label>
+      <label>
         "Tilt"
         <input
           type="range"
@@ -227,11 +236,11 @@ view Help(on.close) {
         "A dim pin is waiting for room, so take some air out. "
         "The frame won't turn itself over until you clear the marks."
       </li>
+      <li>
+        "Turns sets when the frame turns itself over. Soon is 20 seconds after a range is finished, "
+        "and Never leaves it to you."
+      </li>
     </ul>
-    <label>
-      <input type="checkbox" role="switch" checked={edit @turns_itself}/>
-      "Turn over by itself when the sand has run out"
-    </label>
     <shortcuts.Sheet commands={commands}/>
     <footer><button on.click={on.close()}>"Close"</button></footer>
   </dialog.Dialog>

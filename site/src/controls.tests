@@ -1,5 +1,5 @@
 import test_tabs { BrowserTab, css, role }
-import ./app { open_page }
+import ./app { draw_after, is_blue, is_wood, open_page }
 
 with test_tabs
 
@@ -56,6 +56,10 @@ test "a slider that has the focus keeps the arrows, and the other keys still wor
   expect settings(tab) == "1° 29 bubbles dusk hurried"
 }
 
+const control_names: List<Text> = [
+  "Turn over", "Turns", "Tilt", "Air", "Mark", "Clear marks", "Colors", "Hurry", "Help",
+]
+
 test "the controls fit an upright phone, and the frame doesn't move when marking begins" {
   set_time_limit(5m)
   (tab, across, footer) = (open_page(), each(320, 390), css("main > footer"))
@@ -63,8 +67,35 @@ test "the controls fit an upright phone, and the frame doesn't move when marking
   before = tab.bounding_box(footer).height
   tab.click("Mark")
   expect tab.bounding_box(footer).height == before and before < 330.0
-  for control in ["Turn over", "Tilt", "Air", "Mark", "Clear marks", "Colors", "Hurry", "Help"] {
+  for control in control_names {
     box = tab.bounding_box(control)
     expect box.x >= 0.0 and box.x + box.width <= F64(across) and box.y + box.height <= 660.0
   }
+}
+
+test "on a phone, Turns reads Soon, and every control is wholly on show under the frame" {
+  set_time_limit(5m)
+  tab = open_page()
+  tab.resize(390, 800)
+  draw_after(tab, 0s)
+  tab.set_gpu_drawing(false)
+  expect tab.value("Turns") == "soon"
+
+  // At this width the frame is 244 high, with 12 of wood all round. Over it is the blue wall.
+  top = (tab.bounding_box(css("main > footer")).y - 244.0) / 2.0
+  expect is_blue(tab.color_at(css("canvas"), 195.0, top - 6.0))
+  expect [6.0, 238.0].all(down => is_wood(tab.color_at(css("canvas"), 195.0, top + down)))
+  for control in control_names {
+    box = tab.bounding_box(control)
+    expect box.x >= 0.0 and box.x + box.width <= 390.0
+    expect box.y >= top + 244.0 and box.y + box.height <= 800.0
+  }
+}
+
+test "the help explains Turns, and has no switch" {
+  set_time_limit(5m)
+  tab = open_page()
+  tab.click("Help")
+  expect tab.has_text(role(:dialog), "Turns sets when the frame turns itself over")
+  expect tab.count(css("dialog input")) == 0
 }

@@ -107,11 +107,10 @@ test "a finished range isn't turned over while the owner has any hold, or has as
   }
 
   tab.finger_up()
-  tab.click("Help")
-  tab.click("Turn over by itself when the sand has run out")
+  tab.type("Turns", "Never")
   wait(2s)
   expect tab.is_visible(finished)
-  tab.click("Turn over by itself when the sand has run out")
+  tab.type("Turns", "Soon")
   wait(2s)
   expect not tab.is_visible(finished)
 }

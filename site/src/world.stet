@@ -20,6 +20,7 @@ import ./rules/grid { width }
 import ./rules/marks { Marks, Refusal }
 import ./rules/push { Sources }
 import ./rules/tank { Tank }
+import ./rules/turns { Turns }
 import ./snapshot { Contents, Pin, Snapshot, Status }
 
 pub const steps_per_second = 60
@@ -46,7 +47,8 @@ claim never uses Tank.draw_out except [World.move_bubbles]
 // The row only ever opens a gap by itself in a step, which says when it may.
 claim never uses open_weakest_joint except [World.step]
 
-// `unmarked_steps` counts the steps since there was last a mark.
+// `is_gripped` says that the owner has a hold on the glass or the wood. `unmarked_steps` counts the
+// steps since there was last a mark.
 pub unique type World {
   tank: Tank,
   grains: Grains,
@@ -57,7 +59,8 @@ pub unique type World {
   hand: Hand? = none,
   air: BubbleCount = usual_bubbles,
   progress: Progress = Progress(),
-  turns_itself: Bool = true,
+  turns: Turns = :soon,
+  is_gripped: Bool = false,
   marks: Marks = Marks(),
   unmarked_steps: Int = 0,
   steps: Int = 0,
@@ -69,13 +72,14 @@ pub unique type World {
   claim every pub method {
     if @progress.is_finished() and @progress != old @progress { (old self).has_run_out() }
   }
-  // Nor does the frame turn itself over. It has to be allowed to, with no fingertip on it, and for
+  // Nor does the frame turn itself over. It has to be allowed to, with no hold on it, and for
   // the twentieth second in a row that the range is finished. There's no mark, and hasn't been for
   // 20 seconds.
   claim every pub method except [turn_over] {
     if @pose.half_turns != old @pose.half_turns {
       (old self).has_run_out()
-        and old @turns_itself
+        and old @turns != :by_hand
+        and not old @is_gripped
         and old @hand is none
         and old @progress.finished_seconds >= 19
         and old @marks.columns.is_empty()
@@ -118,7 +122,9 @@ export fn World.tilt_to(edit self, degrees: Int) { @pose.tilt_to(degrees) }
 
 export fn World.set_air(edit self, bubbles: BubbleCount) { @air = bubbles }
 
-export fn World.set_turns_itself(edit self, turns_itself: Bool) { @turns_itself = turns_itself }
+export fn World.set_turns(edit self, turns: Turns) { @turns = turns }
+
+export fn World.set_gripped(edit self, is_gripped: Bool) { @is_gripped = is_gripped }
 
 // Sets or removes a mark. The column counts from the left of the glass as it's seen.
 export fn World.tap_mark(edit self, x: Column) -> Refusal? {
@@ -212,7 +218,8 @@ fn World.move_bubbles(edit self, gravity: Gravity) {
 fn World.take_stock(edit self) {
   @progress.measure(@tank, @raft.line, @pose.is_upside_down())
   shown_seconds = min(@progress.finished_seconds, @unmarked_steps / steps_per_second)
-  if @turns_itself and @hand is none and shown_seconds >= showing_seconds { @turn_over() }
+  is_let_alone = @hand is none and not @is_gripped
+  if @turns == :soon and is_let_alone and shown_seconds >= showing_seconds { @turn_over() }
 }
 
 fn World.status(self) -> Status {

@@ -183,7 +183,7 @@ test "a finished range is left on show, and then the frame turns itself over if 
   set_time_limit(120s)
   may_turn = each(true, false)
   var world = finished_world()
-  world.set_turns_itself(may_turn)
+  world.set_turns(if may_turn { :soon } else { :by_hand })
   run_for(edit world, 20)
   expect world.snapshot().status == :finished and not world.pose.is_upside_down()
   run_for(edit world, 7)
@@ -483,7 +483,7 @@ test "the usual fall takes three to five minutes, is left on show, and is then t
 test "tilting a finished range doesn't pull apart the bubbles that lie against the top" {
   set_time_limit(5m)
   var world = opened(1)
-  world.set_turns_itself(false)
+  world.set_turns(:by_hand)
   world.set_air(fewest_bubbles)
   while not world.progress.is_finished() { run_for(edit world, 1) }
   expect_air_arrives(edit world, usual_bubbles)
@@ -508,7 +508,7 @@ test "however the frame is rocked, at any point of a fall, the row's line stays 
   set_time_limit(10m)
   (seconds, is_turned) = (each(0, 30, 80), each(false, true))
   var world = opened(2), dice = Dice(u32(seconds)), causes = Causes {}
-  world.set_turns_itself(false)
+  world.set_turns(:by_hand)
   if is_turned { world.turn_over() }
   world.set_air(fewest_bubbles)
   run_for(edit world, seconds)
@@ -651,7 +651,8 @@ fn twin_of(world: World) -> World {
     hand: world.hand,
     air: world.air,
     progress: world.progress,
-    turns_itself: world.turns_itself,
+    turns: world.turns,
+    is_gripped: world.is_gripped,
     marks: world.marks,
     unmarked_steps: world.unmarked_steps,
     steps: world.steps,
