@@ -10,7 +10,7 @@ import ./drawing/pins { Marking }
 import ./drawing/scene
 import ./pointer
 import ./snapshot { Status }
-import ./world { World, steps_per_second }
+import ./world { World, head_start, steps_per_second }
 
 // The world runs several times faster as Wasm than as JavaScript.
 const config = site.Config { wasm: ["site/src/world"] }
@@ -18,9 +18,6 @@ const config = site.Config { wasm: ["site/src/world"] }
 // A slow device falls behind, and doesn't try to catch up by more than this many steps in a frame.
 const most_steps_due = 4.25
 const hurried_pace = 3.0
-
-// The streams are already falling in the first picture.
-const head_start = 4 * steps_per_second
 
 var screen: HTMLCanvasElement? = none
 var status = Status.falling(0)

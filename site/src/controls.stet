@@ -240,6 +240,11 @@ view Help(on.close) {
         "Turns sets when the frame turns itself over. Soon is 20 seconds after a range is finished, "
         "and Never leaves it to you."
       </li>
+      <li>
+        "Choose a time, and it turns that long after its last turn, as an hourglass does. "
+        "It always waits for the range to finish, and shows it for at least 20 seconds. "
+        "Hurry speeds the clock up."
+      </li>
     </ul>
     <shortcuts.Sheet commands={commands}/>
     <footer><button on.click={on.close()}>"Close"</button></footer>

@@ -92,10 +92,27 @@ test "on a phone, Turns reads Soon, and every control is wholly on show under th
   }
 }
 
+test "the keys can work Turns, and each visit starts with Soon" {
+  set_time_limit(5m)
+  tab = open_page()
+  expect tab.texts(css("label option"))
+    == ["Soon", "Every 5 minutes", "Every 10 minutes", "Every 30 minutes", "Never"]
+  tab.press_in("Turn over", "tab")
+  expect tab.is_focused("Turns")
+  for choice in ["every_5", "every_10", "every_30", "by_hand"] {
+    tab.press("down")
+    expect tab.value("Turns") == choice
+  }
+
+  tab.reload()
+  expect tab.value("Turns") == "soon"
+}
+
 test "the help explains Turns, and has no switch" {
   set_time_limit(5m)
   tab = open_page()
   tab.click("Help")
   expect tab.has_text(role(:dialog), "Turns sets when the frame turns itself over")
+  expect tab.has_text(role(:dialog), "it turns that long after its last turn")
   expect tab.count(css("dialog input")) == 0
 }

@@ -25,7 +25,10 @@ import ./snapshot { Contents, Pin, Snapshot, Status }
 
 pub const steps_per_second = 60
 
-// A finished range is left on show for this long before the frame turns itself over.
+// The page opens after this many steps, so the streams are already falling in the first picture.
+pub const head_start = 4 * steps_per_second
+
+// A finished range is left on show for at least this long before the frame turns itself over.
 const showing_seconds = 20
 
 // Only the turning of the frame decides which way is down.
@@ -48,7 +51,8 @@ claim never uses Tank.draw_out except [World.move_bubbles]
 claim never uses open_weakest_joint except [World.step]
 
 // `is_gripped` says that the owner has a hold on the glass or the wood. `unmarked_steps` counts the
-// steps since there was last a mark.
+// steps since there was last a mark. `turned_at` is the step of the last turn, or else the one at
+// which the page opens.
 pub unique type World {
   tank: Tank,
   grains: Grains,
@@ -63,6 +67,7 @@ pub unique type World {
   is_gripped: Bool = false,
   marks: Marks = Marks(),
   unmarked_steps: Int = 0,
+  turned_at: Int = head_start,
   steps: Int = 0,
 }
   claim @raft.bodies.size == @tank.bubbles.size
@@ -116,6 +121,7 @@ export fn World.turn_over(edit self, is_clockwise: Bool = true) {
   @pose.turn_over(is_clockwise)
   @grains.pack(@pose.is_upside_down())
   @progress = Progress()
+  @turned_at = @steps
 }
 
 export fn World.tilt_to(edit self, degrees: Int) { @pose.tilt_to(degrees) }
@@ -217,9 +223,16 @@ fn World.move_bubbles(edit self, gravity: Gravity) {
 
 fn World.take_stock(edit self) {
   @progress.measure(@tank, @raft.line, @pose.is_upside_down())
+  if @seconds_to_turn() == 0 and @hand is none and not @is_gripped { @turn_over() }
+}
+
+// How long it is until the time is up and the range has had its showing, rounded up. It's none if
+// no turn is on its way.
+fn World.seconds_to_turn(self) -> Int? {
+  if not @progress.is_finished() or not @marks.columns.is_empty() { return none }
+  due_at = @turned_at + (try @turns.minutes) * 60 * steps_per_second
   shown_seconds = min(@progress.finished_seconds, @unmarked_steps / steps_per_second)
-  is_let_alone = @hand is none and not @is_gripped
-  if @turns == :soon and is_let_alone and shown_seconds >= showing_seconds { @turn_over() }
+  max((due_at - @steps).ceil_div(steps_per_second), max(showing_seconds - shown_seconds, 0))
 }
 
 fn World.status(self) -> Status {

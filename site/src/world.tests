@@ -655,6 +655,7 @@ fn twin_of(world: World) -> World {
     is_gripped: world.is_gripped,
     marks: world.marks,
     unmarked_steps: world.unmarked_steps,
+    turned_at: world.turned_at,
     steps: world.steps,
   }
 }
@@ -1140,4 +1141,126 @@ test "a mark's gap that slips toward a hole by the wall comes back in time to st
   mark(edit world, [73])
   run_for(edit world, 5)
   expect streams_among(world, [73]) == [73]
+}
+
+fn timed(seed: u32, air: BubbleCount, turns: Turns) -> World {
+  var world = opened(seed)
+  world.set_air(air)
+  world.set_turns(turns)
+  world
+}
+
+// Runs until this long after the page opened, which is four seconds into the fall.
+fn run_until(edit world: World, minutes: Int, seconds: Int) {
+  while world.steps < (4 + minutes * 60 + seconds) * 60 { world.step() }
+}
+
+// Expects the frame to turn itself over in the step that begins at this time, and no sooner.
+fn expect_turn_at(edit world: World, minutes: Int, seconds: Int) {
+  before = world.pose.half_turns
+  run_until(edit world, minutes, seconds)
+  expect world.pose.half_turns == before
+  world.step()
+  expect world.pose.half_turns == before + 1
+}
+
+test "every 5 minutes, the frame turns over at 5:00 and again at 10:00" {
+  set_time_limit(20m)
+  var world = timed(1, 22, :every_5)
+  run_until(edit world, 1, 30)
+  expect world.snapshot().status == :finished and world.pose.half_turns == 0
+  expect_turn_at(edit world, 5, 0)
+  expect_turn_at(edit world, 10, 0)
+  run_until(edit world, 10, 10)
+  expect world.pose.half_turns == 2
+}
+
+test "every 10 minutes, the frame turns over at 10:00, and that range is the nearest far one" {
+  set_time_limit(20m)
+  var world = timed(2, 30, :every_10)
+  before = far_ranges(world)
+  run_until(edit world, 9, 50)
+  heaps = heaps_of(world)
+  expect world.pose.half_turns == 0
+  expect_turn_at(edit world, 10, 0)
+  run_until(edit world, 10, 10)
+  expect far_ranges(world)[width..] == before[..2 * width]
+  shown = world.snapshot().ranges
+  expect every x in 0..width { (shown[x] - F32(heaps[x])).abs() <= 3 }
+}
+
+test "a turn by hand starts the time again" {
+  set_time_limit(20m)
+  var world = timed(1, 22, :every_5)
+  run_until(edit world, 2, 0)
+  world.turn_over()
+  expect_turn_at(edit world, 7, 0)
+}
+
+test "a time that has passed already is due at once, and one that hasn't isn't" {
+  set_time_limit(20m)
+  var world = timed(1, 22, :by_hand)
+  run_until(edit world, 7, 0)
+  expect world.snapshot().status == :finished and world.pose.half_turns == 0
+
+  var patient = twin_of(world)
+  patient.set_turns(:every_10)
+  world.set_turns(:every_5)
+  run_until(edit patient, 7, 2)
+  run_until(edit world, 7, 2)
+  expect patient.pose.half_turns == 0 and world.pose.half_turns == 1 and world.pose.angle > 1.0
+}
+
+test "neither a tilt nor a change of choice starts the time again" {
+  set_time_limit(20m)
+  var world = finished_world()
+  world.set_turns(:every_10)
+  run_until(edit world, 1, 0)
+  world.tilt_to(20)
+  world.set_turns(:every_30)
+  expect_turn_at(edit world, 30, 0)
+}
+
+test "a turn that's due waits for the fall to finish, and for its 20 seconds on show" {
+  set_time_limit(20m)
+  var world = timed(5, 36, :every_5)
+  run_until(edit world, 5, 10)
+  expect world.snapshot().status != :finished and world.pose.half_turns == 0
+
+  // From here on it goes just as it would with Soon.
+  world.set_air(fewest_bubbles)
+  var soon = twin_of(world)
+  soon.set_turns(:soon)
+  while soon.pose.half_turns == 0 {
+    soon.step()
+    world.step()
+    expect world.pose.half_turns == soon.pose.half_turns
+  }
+
+  expect fingerprint(world) == fingerprint(soon)
+}
+
+test "a turn that's due waits for a hold to end, and for 20 seconds after a mark" {
+  set_time_limit(20m)
+  var world = finished_world()
+  world.set_turns(:every_5)
+  run_until(edit world, 4, 58)
+  var touched = twin_of(world), gripped = twin_of(world)
+  touched.touch(288.0, 200.0)
+  run_until(edit touched, 5, 10)
+  touched.let_go()
+  expect touched.pose.half_turns == 0
+  expect_turn_at(edit touched, 5, 10)
+
+  gripped.set_gripped(true)
+  run_until(edit gripped, 5, 10)
+  gripped.set_gripped(false)
+  expect gripped.pose.half_turns == 0
+  expect_turn_at(edit gripped, 5, 10)
+
+  mark(edit world, [288])
+  run_until(edit world, 5, 30)
+  world.clear_marks()
+  expect world.pose.half_turns == 0
+  expect_turn_at(edit world, 5, 50)
 }
