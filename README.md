@@ -33,7 +33,7 @@ To run it:
 - **With Soon, a finished range is turned over after its 20 seconds on show.** Each visit starts with that. With Never, the frame doesn't turn itself over at all.
 - **With a time chosen, a turn is due once that long has passed since the last one,** or since the page opened. The frame never turns itself over sooner. A turn by hand starts the time again. A tilt or a change of choice doesn't, so a time that has passed already is due at once.
 - **A turn that's due still waits for all that Soon waits for:** a range that's finished and has had its 20 seconds on show, no hold on the frame, and no mark for 20 seconds. It then comes within a second, and the time starts again from there. So a fall that takes longer than the time, as one with much air does, isn't cut short.
-- **The clock keeps the picture's time.** Hurry makes it three times as fast, and it waits while the page is hidden. The four seconds that the sand has fallen before the first picture don't count.
+- **The clock keeps the picture's time.** Hurry speeds it up, and it waits while the page is hidden. On a device that draws fewer than about 20 frames a second, it falls behind with the sand. The four seconds that the sand has fallen before the first picture don't count.
 - **With a time chosen, the status line for a finished range counts down to the turn,** in seconds that are rounded up. That's to the end of the time or of the 20 seconds, whichever is later. If a mark is set, or the count has run out under a hold, the line says what the frame is waiting for.
 
 ## Marks

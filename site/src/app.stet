@@ -21,6 +21,7 @@ const hurried_pace = 3.0
 
 var screen: HTMLCanvasElement? = none
 var status = Status.falling(0)
+var countdown: Int? = none
 var has_marks = false
 var has_gpu: Bool? = none
 
@@ -60,6 +61,7 @@ task play {
 
     snapshot = world.snapshot()
     @status = snapshot.status
+    @countdown = snapshot.countdown
     @has_marks = not snapshot.pins.is_empty()
     palette.fade_to(controls.scenery.palette, F32(min(elapsed * 4.0, 1.0)))
     graphics.resize_to_display(canvas)
@@ -121,7 +123,7 @@ view Page() {
     if @has_gpu == false {
       <p role="alert">"This page needs a browser that has WebGPU."</p>
     } else {
-      <Panel status={@status} has_marks={@has_marks}/>
+      <Panel status={@status} countdown={@countdown} has_marks={@has_marks}/>
     }
   </main>
 }

@@ -127,7 +127,17 @@ fn perform(action: Action) {
   }
 }
 
-pub view Panel(status: Status, has_marks: Bool) {
+// What the status line says will become of a finished range.
+fn what_comes_next(countdown: Int?, has_marks: Bool) -> Text {
+  match countdown {
+    some(0) if pointer.has_hold() => "It turns over when you let go."
+    some(seconds) => "It turns over in {seconds / 60}:{(seconds % 60).zero_pad(2)}."
+    none if has_marks and @turns.is_timed() => "Clear the marks to let it turn over."
+    none => "Turn it over to make another."
+  }
+}
+
+pub view Panel(status: Status, countdown: Int?, has_marks: Bool) {
   <footer on.mount={@panel = element}>
     <p class="status-line">
       match status {
@@ -157,7 +167,7 @@ pub view Panel(status: Status, has_marks: Bool) {
         }
         :finished => {
           <b>"The range is finished."</b>
-          " Turn it over to make another."
+          " {what_comes_next(countdown, has_marks)}"
         }
       }
     </p>

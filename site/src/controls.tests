@@ -1,5 +1,5 @@
-import test_tabs { BrowserTab, css, role }
-import ./app { draw_after, is_blue, is_wood, open_page }
+import test_tabs { BrowserTab, css, role, wait }
+import ./app { draw_after, is_blue, is_wood, open_page, point_at }
 
 with test_tabs
 
@@ -115,4 +115,77 @@ test "the help explains Turns, and has no switch" {
   expect tab.has_text(role(:dialog), "Turns sets when the frame turns itself over")
   expect tab.has_text(role(:dialog), "it turns that long after its last turn")
   expect tab.count(css("dialog input")) == 0
+}
+
+fn status_line(tab: BrowserTab) -> Text { tab.texts(css(".status-line"))[0] }
+
+// With 20 frames a second or more, the picture keeps real time.
+fn open_timed(choice: Str, frame_rate: Int = 20) -> BrowserTab {
+  tab = open_page()
+  tab.set_frame_rate(frame_rate)
+  tab.type("Air", "22")
+  tab.type("Turns", choice)
+  tab
+}
+
+test "the status line counts down to the turn, by a clock that waits while the page is hidden" {
+  set_time_limit(20m)
+  tab = open_timed("Every 5 minutes")
+  wait(115s)
+  expect status_line(tab) == "The range is finished. It turns over in 3:05."
+  tab.hide()
+  wait(10m)
+  tab.show()
+  wait(65s)
+  expect status_line(tab) == "The range is finished. It turns over in 2:00."
+  for (choice, words) in [
+    ("Every 30 minutes", "It turns over in 27:00."),
+    ("Never", "Turn it over to make another."),
+  ] {
+    tab.type("Turns", choice)
+    wait(100ms)
+    expect status_line(tab) == "The range is finished. {words}"
+  }
+}
+
+test "with Never a finished range stays, until a time is chosen that has passed already" {
+  set_time_limit(20m)
+  tab = open_timed("Never")
+  wait(7m)
+  expect status_line(tab) == "The range is finished. Turn it over to make another."
+  tab.type("Turns", "Every 5 minutes")
+  wait(2s)
+  expect tab.has_text(css(".status-line"), "has fallen")
+}
+
+test "hurrying makes five minutes pass in 1:40" {
+  set_time_limit(20m)
+  tab = open_timed("Every 5 minutes", frame_rate: 60)
+  tab.click("Hurry")
+  wait(90s)
+  expect status_line(tab) == "The range is finished. It turns over in 0:30."
+  wait(9s)
+  expect status_line(tab) == "The range is finished. It turns over in 0:03."
+  wait(11s)
+  expect tab.has_text(css(".status-line"), "has fallen")
+}
+
+test "the status line says when a turn is waiting for the marks, or for a hold to end" {
+  set_time_limit(20m)
+  tab = open_timed("Every 5 minutes")
+  wait(285s)
+  tab.press_in("Mark", "m")
+  tab.press("f")
+  wait(20s)
+  expect status_line(tab) == "The range is finished. Clear the marks to let it turn over."
+  tab.click("Clear marks")
+  point_at(tab, 586, 180)
+  tab.pointer_down()
+  wait(200ms)
+  expect status_line(tab) == "The range is finished. It turns over in 0:20."
+  wait(25s)
+  expect status_line(tab) == "The range is finished. It turns over when you let go."
+  tab.pointer_up()
+  wait(2s)
+  expect tab.has_text(css(".status-line"), "has fallen")
 }

@@ -106,6 +106,7 @@ test "a finished range isn't turned over while the owner has any hold, or has as
     expect tab.is_visible(finished)
   }
 
+  expect tab.texts(css(".status-line")) == ["{finished} Turn it over to make another."]
   tab.finger_up()
   tab.type("Turns", "Never")
   wait(2s)

@@ -16,12 +16,15 @@ pub data Pin { x: Int, is_live: Bool }
 
 pub type Status = falling(percent: Int) | held(percent: Int) | finished
 
+// `countdown` is the seconds until the frame turns itself over, if a time is chosen and a turn is
+// on its way.
 pub data Snapshot {
   contents: Contents,
   ranges: List<F32>,
   fingertip: Vec2?,
   pins: List<Pin>,
   status: Status,
+  countdown: Int?,
   angle: F64,
   seconds: F64,
 }

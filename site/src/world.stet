@@ -263,6 +263,7 @@ export fn World.snapshot(self) -> Snapshot {
       is_live: k < @live_marks().size,
     }),
     status: @status(),
+    countdown: if @turns.is_timed() { @seconds_to_turn() } else { none },
     angle: @pose.angle,
     seconds: @seconds(),
   }

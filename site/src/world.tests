@@ -1169,7 +1169,10 @@ test "every 5 minutes, the frame turns over at 5:00 and again at 10:00" {
   var world = timed(1, 22, :every_5)
   run_until(edit world, 1, 30)
   expect world.snapshot().status == :finished and world.pose.half_turns == 0
+  run_until(edit world, 3, 0)
+  expect world.snapshot().countdown == 120
   expect_turn_at(edit world, 5, 0)
+  expect world.snapshot().countdown is none
   expect_turn_at(edit world, 10, 0)
   run_until(edit world, 10, 10)
   expect world.pose.half_turns == 2
@@ -1209,6 +1212,34 @@ test "a time that has passed already is due at once, and one that hasn't isn't" 
   run_until(edit patient, 7, 2)
   run_until(edit world, 7, 2)
   expect patient.pose.half_turns == 0 and world.pose.half_turns == 1 and world.pose.angle > 1.0
+}
+
+test "choosing a longer time puts the turn off" {
+  set_time_limit(20m)
+  var world = timed(1, 22, :every_5)
+  run_until(edit world, 3, 0)
+  world.set_turns(:every_30)
+  expect world.snapshot().countdown == 27 * 60
+  run_until(edit world, 5, 10)
+  expect world.pose.half_turns == 0
+}
+
+test "the countdown is right to a second, even for a range that's finished near the time or after" {
+  set_time_limit(20m)
+  var world = world_stopped_at(50), counts = List<(Int, Int)>()
+  world.set_turns(:every_5)
+
+  // A turn by hand seldom comes on a whole second.
+  world.turned_at = 77
+  run_until(edit world, 4, each(15, 45, 70))
+  world.tank = finished_world().tank
+  while world.pose.half_turns == 0 {
+    if world.snapshot().countdown is some(seconds) { counts.push((world.steps, seconds)) }
+    world.step()
+  }
+
+  expect counts.size >= 19 * 60 and world.steps > 77 + 5 * 60 * 60
+  expect every (step, seconds) in counts { (step + seconds * 60 - world.turned_at).abs() <= 60 }
 }
 
 test "neither a tilt nor a change of choice starts the time again" {

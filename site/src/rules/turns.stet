@@ -8,3 +8,5 @@ pub table Turns | label: Str         | minutes: Int? {
   every_30      | "Every 30 minutes" | 30
   by_hand       | "Never"            | none
 }
+
+pub fn Turns.is_timed(self) -> Bool { self is not :soon | :by_hand }
