@@ -91,6 +91,19 @@ pub unique type World {
         and old @unmarked_steps >= 20 * 60
     }
   }
+  // It never turns itself over before the chosen time is up.
+  claim every pub method except [turn_over] {
+    if @pose.half_turns != old @pose.half_turns {
+      (old self).steps_since_turn() >= chosen_steps(old @turns) or old @turns == :soon
+    }
+  }
+  // Each turn starts the time again, and nothing else does. Only a step moves the clock on.
+  claim every pub method {
+    @turned_at == if @pose.half_turns != old @pose.half_turns { old @steps } else { old @turned_at }
+  }
+  claim every pub method except [step] { @steps == old @steps }
+  claim every pub method except [set_turns] { @turns == old @turns }
+  claim 0 <= @unmarked_steps <= @steps and @turned_at <= max(@steps, head_start)
   claim @marks.columns.is_empty() or @unmarked_steps == 0
   claim every pub method {
     @unmarked_steps == 0 or @unmarked_steps - old @unmarked_steps == @steps - old @steps
@@ -100,7 +113,21 @@ pub unique type World {
 
 spec fn World.has_run_out(self) -> Bool { has_run_out(@tank, @raft.line, @pose.is_upside_down()) }
 
+spec fn World.steps_since_turn(self) -> Int { @steps - @turned_at }
+
+spec fn chosen_steps(turns: Turns) -> Int {
+  match turns {
+    :every_5 => 5 * 60 * 60
+    :every_10 => 10 * 60 * 60
+    :every_30 => 30 * 60 * 60
+    :soon | :by_hand => 0
+  }
+}
+
 export fn World.new(seed: u32) -> World {
+  // The time doesn't start until the page opens.
+  claim result.steps_since_turn() == -head_start
+
   row = first_row(seed, usual_bubbles)
   var tank = Tank(first_filling(seed, row))
   for bubble in row {
@@ -128,7 +155,11 @@ export fn World.tilt_to(edit self, degrees: Int) { @pose.tilt_to(degrees) }
 
 export fn World.set_air(edit self, bubbles: BubbleCount) { @air = bubbles }
 
-export fn World.set_turns(edit self, turns: Turns) { @turns = turns }
+export fn World.set_turns(edit self, turns: Turns) {
+  claim @turns == turns
+
+  @turns = turns
+}
 
 export fn World.set_gripped(edit self, is_gripped: Bool) { @is_gripped = is_gripped }
 
@@ -163,6 +194,21 @@ export fn World.step(edit self) {
 
   // Each live mark keeps a place in the row, whatever has been tapped and however long it has run.
   claim @raft.spouts.size == @live_marks().size
+
+  // The clock keeps the picture's time, and is read once a second. A turn that's due is never put
+  // off, unless it has something to wait for.
+  claim @steps == old @steps + 1
+  claim if old @steps % 60 == 0 and @pose.half_turns == old @pose.half_turns {
+    @turns == :by_hand
+      or (@turns != :soon and (old self).steps_since_turn() < chosen_steps(@turns))
+      or @progress.finished_seconds < 20
+      or old @unmarked_steps < 20 * 60
+      or old @hand is not none
+      or old @is_gripped
+  }
+
+  // The owner is never surprised by a turn while the countdown has more than a second to go.
+  claim if @pose.half_turns != old @pose.half_turns { ((old self).seconds_to_turn() else 0) <= 1 }
 
   if @steps % steps_per_second == 0 { @take_stock() }
   @steps += 1
@@ -247,6 +293,18 @@ export fn World.snapshot(self) -> Snapshot {
   claim (result.status is :held(_)) == (@progress.still_seconds >= 6 and @progress.percent < 95)
   claim if result.status is :held(percent) | :falling(percent) { percent == @progress.percent }
   claim identical(result.angle, @pose.angle)
+
+  // With a time chosen and no mark, a finished range has a countdown. It's the fewest seconds that
+  // cover both the rest of that time and the rest of the range's showing.
+  spec is_counting = @turns is :every_5 | :every_10 | :every_30
+    and result.status == :finished
+    and @marks.columns.is_empty()
+  spec steps_left = max(
+    max(chosen_steps(@turns) - @steps_since_turn(), 0),
+    max((20 - @progress.finished_seconds) * 60, 20 * 60 - @unmarked_steps),
+  )
+  claim (result.countdown is not none) == is_counting
+  claim if result.countdown is some(seconds) { steps_left <= seconds * 60 < steps_left + 60 }
 
   // Each mark has a pin. Four are live up to Air 30, and one fewer for each two bubbles after that.
   claim result.pins.size == @marks.columns.size
