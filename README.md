@@ -69,7 +69,10 @@ The tank has to be told which way is down, and where the fingertip, the syringe 
 - **A grain is lifted only by a bubble's shove, or as it drifts in water that's rising.**
 - **The sources are the world's own,** to the nearest cell, whenever a bubble moves. With no fingertip down there's no push from one. The syringe sucks only at the newest bubble, and only if there are more than the slider reads, or that one wouldn't fill.
 - **A range never becomes finished, and the frame never turns itself over, while more than 5% of the sand has yet to fall.** The count of fallen grains is exact: it's those that are under the row's line, with no bubble between them and the floor. Wherever that line is, no more than 5% of the sand then has a bubble under it.
-- The frame turns itself over only if it's allowed to, with no fingertip on it, after 19 counts in a row have found the range finished. That they're a second apart is tested, and so is that a hold on the wood stops it too.
+- The frame turns itself over only if Turns isn't Never, with no fingertip on it, after 19 counts in a row have found the range finished. That they're a second apart is tested, and so is that a hold on the wood stops it too.
+- **With a time chosen, the frame never turns itself over before that time is up,** at 60 steps to the second. Each turn starts the time again, and nothing else does. The first starts after the head start. That the page opens just then, and steps at that pace, is only tested.
+- **A turn that's due isn't put off.** Once a second the frame turns itself over, unless Turns is Never, the time isn't up, the range hasn't been finished for 20 counts, there has been a mark in the last 20 seconds, or the owner has a hold.
+- The snapshot has a countdown just when a time is chosen, the range is finished and no mark is set. It's the rest of the time or of the 20 seconds, whichever is longer, rounded up. The frame never turns itself over while that's more than one second. Writing it as minutes and seconds is only tested.
 - **The frame never turns itself over while a mark is set,** or in the 1,200 steps, which is 20 seconds, after the last is gone.
 - **While a mark is set, the row never chooses a gap of its own.** Each live mark has a place in the row at every step, whatever has been tapped. That the bubbles then really open there, and close up everywhere else, is only tested.
 - **A mark adds no load,** since the sources above are the only ones that the tank is told of.
@@ -100,6 +103,7 @@ The tank has to be told which way is down, and where the fingertip, the syringe 
 - That a mark starts a stream, at six Airs and either way up, that other gaps close, that taps and marks share the row, and that the peaks grow at the marks. Marks are audited for cling too. The figures for trials come from runs that aren't among the tests.
 - That three falls which nobody touches go as they were recorded, grain for grain.
 - That held sand breaks through, that a fall comes to an end, and that the frame then turns itself over. Tests leave falls alone with little and much air, at several tilts and either way up.
+- That each of the three times turns the frame on the second, that Hurry speeds the clock up and a hidden page stops it, and that the controls fit a phone without covering the frame.
 - That the frame gets the air that the slider shows, even after rough handling.
 - That the tank's down points down the screen, all through a turn.
 - That a far range follows the heaps that are drawn and keeps their peaks, whether they have settled or sand is pouring onto them, level or tilted.
@@ -112,10 +116,10 @@ It has been run only on Chromium's software GPU, so its frame rate on a real one
 
 It's all in site/src. Start with world.stet, which steps everything and runs as Wasm.
 
-- rules/ has the tank, the marks and their claims. Its state is all whole numbers.
+- rules/ has the tank, the marks and their claims, and the choices of Turns. Its state is all whole numbers.
 - motion/ decides what ought to move: the grains, the currents, the raft of bubbles and the frame. A tap's or a mark's gap is in wedge.stet, what keeps a marked row shut is in seams.stet, and a far range's outline is in skyline.stet.
 - The proofs/ folder in each of those has lemmas, which a reader can skip.
 - drawing/ has the shaders, which draw a snapshot of the world.
 - app.stet, controls.stet and pointer.stet are the page.
 
-The page uses Stet's look, icons, dialog and shortcuts. It leaves out extra/gestures and extra/zoomable, since nothing here pans or zooms, and a fingertip has to act as soon as it lands. It has no tooltips, since every control but Help shows its own words.
+The page uses Stet's look, icons, dialog and shortcuts. It leaves out extra/gestures and extra/zoomable, since nothing here pans or zooms, and a fingertip has to act as soon as it lands. It has no tooltips, since every control but Help shows its own words. Turns and Colors are the browser's own selects, since their choices are plain words.
