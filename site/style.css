@@ -19,9 +19,10 @@ main > footer {
 .controls input[type=range] { width: 7rem; }
 .controls .reading { min-width: 2.2em; color: var(--muted-foreground); font-variant-numeric: tabular-nums; }
 
-.status-line { margin: 0 0 0.6rem; text-align: center; color: var(--muted-foreground); font-size: 0.875rem; }
-.status-line b { color: var(--foreground); font-weight: 500; font-variant-numeric: tabular-nums; }
+.status-line { margin: 0 0 0.6rem; text-align: center; color: var(--muted-foreground); font-size: 0.875rem; font-variant-numeric: tabular-nums; }
+.status-line b { color: var(--foreground); font-weight: 500; }
 .controls select { width: auto; }
+dialog h2 { outline: none; }
 
 /* The line has room to wrap on a phone, so that the frame doesn't move when its words change. */
 @media (max-width: 560px) { .status-line { min-height: 2lh; } }

@@ -229,7 +229,8 @@ pub view Panel(status: Status, countdown: Int?, has_marks: Bool) {
 
 view Help(on.close) {
   <dialog.Dialog aria-label="Help" on.close={on.close()}>
-    <h2>"Sand Falling Through Bubbles"</h2>
+    // Otherwise Close gets the focus, and a short window opens at the end.
+    <h2 tabindex="-1" autofocus>"Sand Falling Through Bubbles"</h2>
     <p>"The bubbles hold the sand up, and a mountain grows under each gap between them."</p>
     <ul>
       <li>

@@ -117,6 +117,17 @@ test "the help explains Turns, and has no switch" {
   expect tab.count(css("dialog input")) == 0
 }
 
+test "on a phone, the help opens at its top, and the keys can close it" {
+  set_time_limit(5m)
+  tab = open_page()
+  tab.resize(390, 800)
+  tab.press("?")
+  expect tab.bounding_box(css("dialog h2")).y > 0.0
+  tab.press("tab")
+  tab.press("enter")
+  expect tab.count(role(:dialog)) == 0
+}
+
 fn status_line(tab: BrowserTab) -> Text { tab.texts(css(".status-line"))[0] }
 
 // With 20 frames a second or more, the picture keeps real time.
