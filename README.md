@@ -122,4 +122,4 @@ It's all in site/src. Start with world.stet, which steps everything and runs as 
 - drawing/ has the shaders, which draw a snapshot of the world.
 - app.stet, controls.stet and pointer.stet are the page.
 
-The page uses Stet's look, icons, dialog and shortcuts. It leaves out extra/gestures and extra/zoomable, since nothing here pans or zooms, and a fingertip has to act as soon as it lands. It has no tooltips, since every control but Help shows its own words. Turns and Colors are the browser's own selects, since their choices are plain words.
+The page uses Stet's look, icons, dialog and shortcuts. It leaves out extra/gestures and extra/zoomable, since nothing here pans or zooms, and a fingertip has to act as soon as it lands. It has no tooltips, since every control but Help shows its own words. Turns and Colors are plain selects, and not those of widgets/menus, since their choices need no markup.
