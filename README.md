@@ -65,32 +65,41 @@ The water is a grid of cells, each the size of a grain. The cells and the bubble
 
 The tank has to be told which way is down, and where the fingertip, the syringe and the row's line are. These are proved of the world that tells it:
 
-- **Down is the true one.** Of the grid's four directions, it's the one that points most steeply at the desk, for the angle in the snapshot.
+- **Down is the true one.** Of the grid's four directions, it's the one that points most steeply at the desk, for the angle that the frame is drawn at.
 - **A grain is lifted only by a bubble's shove, or as it drifts in water that's rising.**
 - **The sources are the world's own,** to the nearest cell, whenever a bubble moves. With no fingertip down there's no push from one. The syringe sucks only at the newest bubble, and only if there are more than the slider reads, or that one wouldn't fill.
-- **A range never becomes finished, and the frame never turns itself over, while more than 5% of the sand has yet to fall.** The count of fallen grains is exact: it's those that are under the row's line, with no bubble between them and the floor. Wherever that line is, no more than 5% of the sand then has a bubble under it.
-- The frame turns itself over only if Turns isn't Never, with no fingertip on it, after 19 counts in a row have found the range finished. That they're a second apart is tested, and so is that a hold on the wood stops it too.
-- **With a time chosen, the frame never turns itself over before that time is up,** at 60 steps to the second. Each turn starts the time again, and nothing else does. The first starts after the head start. That the page opens just then, and steps at that pace, is only tested.
-- **A turn that's due isn't put off.** Once a second the frame turns itself over, unless Turns is Never, the time isn't up, the range hasn't been finished for 20 counts, there has been a mark in the last 20 seconds, or the owner has a hold.
-- The snapshot has a countdown just when a time is chosen, the range is finished and no mark is set. It's the rest of the time or of the 20 seconds, whichever is longer, rounded up. The frame never turns itself over while that's more than one second. Writing it as minutes and seconds is only tested.
-- **The frame never turns itself over while a mark is set,** or in the 1,200 steps, which is 20 seconds, after the last is gone.
-- **While a mark is set, the row never chooses a gap of its own.** Each live mark has a place in the row at every step, whatever has been tapped. That the bubbles then really open there, and close up everywhere else, is only tested.
-- **A mark adds no load,** since the sources above are the only ones that the tank is told of.
-- There are at most four marks, at least 60 apart. A tap removes, refuses or sets one just as the rules above say, and only that or clearing them changes the marks. The snapshot has a pin for each, and just the oldest are live: four up to Air 30, and one fewer for each two bubbles more. Which column of the tank a mark is over is only tested.
-- The snapshot says that the sand is held just when it's found to have stopped short of 95%. Finding that it has stopped is only tested.
 - A push from outside the glass doesn't move the water.
+
+These are proved of the end of a fall, and of Turns:
+
+- **A range never becomes finished, and the frame never turns itself over, while more than 5% of the sand has yet to fall.** The count of fallen grains is exact: it's those that are under the row's line, with no bubble between them and the floor. Wherever that line is, no more than 5% of the sand then has a bubble under it.
+- The sand is said to be held just when it's found to have stopped short of 95%.
+- **With a time chosen, the frame never turns itself over before that time is up.** Each turn starts the time again, and nothing else does. With Never, it doesn't turn itself over at all.
+- **It never turns itself over while the owner has a hold on it, while a mark is set,** or for 20 seconds after the last mark is gone. A fingertip that the keys left on the glass is a hold.
+- **It never turns itself over until the range has been finished for 19 seconds on end.** The rule is 20, but only 19 is proved, and that's all that a range gets today.
+- **Nothing else puts a turn off.** Once all of those allow it, the frame turns within a second. Nothing is proved of how long they take, so a turn can come long after its time.
+- There's a countdown just when a time is chosen, the range is finished and no mark is set. It's the rest of the time or of the showing, whichever is longer, rounded up. The frame never turns itself over while that's more than one second. But the turn may come later than it says, as when more sand falls.
+
+These are proved of marks and far ranges:
+
+- **While a mark is set, the row never chooses a gap of its own.** It keeps one place for each live mark, whatever has been tapped. That the bubbles really open at the mark, and close up everywhere else, is only tested.
+- **A mark adds no load,** since the sources above are the only ones that the tank is told of.
+- There are at most four marks, at least 60 apart. A tap removes, refuses or sets one just as the rules above say, and only that or clearing them changes the marks.
+- Each mark has a pin, and just the oldest are live: four up to Air 30, three up to 32, two up to 34, and then one.
 - **In a range that goes into the distance, no two neighboring columns differ by more than 12 cells.** Cutting back its cliffs raises no column, and changes nothing if there's no cliff and no stream. Finding the heaps' heights is only tested.
 
 ### Where the proofs stop
 
-- They say what may move, and not that anything does.
+- Finding that the sand has stopped is only tested. That decides when a range is finished or held, and so when the countdown shows and a turn may come. REVIEWS.md has a bug in it.
+- The proofs count time in steps of the world and in counts of the sand. It's only tested that a second has 60 steps and one count, and that the clock starts as the page opens.
+- They say which grains and bubbles may move, and not that any do.
 - The row's line is wherever the raft puts it. That the bubbles really float along it is only tested, as the frame is rocked. In a swing, sand can hold half of them under it for a while, and those count as buoyant.
 - Up and level are the grid's. In a tilted frame, a grain can roll a few cells along a row that really runs uphill.
 - A shove may lift any grain. Which ones it does move is only tested, and so are the currents.
 - The place of a fingertip that's thousands of cells outside the frame is only tested.
 - The floor, for counting fallen grains, is that of the frame once it has come to rest. That it has by the end of a fall is tested.
 - Bubbles are soft, and their disks overlap where they're squeezed together. So the amount of water is exact as grains move, but varies a little as bubbles do, and it changes when air is added or taken out.
-- They end at the world. Passing on the owner's wishes, and drawing the snapshot, are tested.
+- They end at the world. It's only tested that it gets the owner's settings, taps and holds as they were made, and that the picture and the status line show what it holds.
 - They're about calls that return. Indexes and overflow are checked at run time wherever they aren't proved safe.
 
 ## What's only tested
