@@ -27,3 +27,29 @@ Nothing panicked, no grain was lost where they were counted, and no timed turn c
 - **"0% has fallen. The marks have run dry." can show just after a turn,** with all of the sand on its way to the mark. With seed 1, wait for the range to finish, turn it over, set Tilt to -25 and mark 570. It shows for three seconds. In level frames it showed after 1 of 32 turns.
 - **While Turns or Colors has the focus, as after choosing from it, the page's keys are dead.** H, ] and ? did nothing. The arrows change the choice, so Up turns Every 5 minutes into Soon. A click on the picture brings the keys back.
 - **On a small phone held sideways, 568 by 270, the status line is written over the foot of the frame.** Upright phones down to 320 by 568 fit.
+
+## 2027-01-09, a second look, mostly away from Turns
+
+The code is the same as above, so those two bugs still stand. **I found no new bug.**
+
+**Tried on the page, in Chromium:** a release over the controls and under Help, the keys while Help is open, a double click on Turn over, other keyboards, 10 to 144 frames a second, the controls at every width from 320 to 1299, marks by touch on a phone that's then turned sideways, and losing the GPU with settings made. Through 200 random drags and bursts of keys, each sand kept its exact count in what was sent to the GPU.
+
+**Tried on a native build of the world:**
+
+- 23 hours left alone, with six of them in one run. All 235 falls ended, at Airs from 22 to 36, level and tilted.
+- 1,017 falls whose last sand was made hard to drain, by adding air late, rocking the frame or taking a turn back. All ended.
+- 323 taps that were held for up to a second, and up to 12 cells off the row's line. Each had its stream.
+- 72 sessions of spinning, tumbling, mashed taps, bubbles pushed to the floor, and Air changed under a resting fingertip. The row always recovered.
+- 360 marked rows from Air 30 up, after drags, taps, tilts and changes of Air. None kept leaking.
+- 80 falls with marks at a wall, close together or set before a turn. The peaks were at the marks in 79.
+- Far ranges of heaps up to 300 high, which followed the heaps.
+
+### For the owner to decide
+
+- **A mountain made with one mark often doesn't go into the distance.** Open `?seed=1`, and when the range is finished press M, F, M and T. Four minutes later one peak fills half of the glass's height, and the line says 41%. Turn it over, and the far ranges don't change. README.md does ask for half of the sand, but the page never says so. In 12 such falls, 23% to 42% had fallen by then, under peaks from 151 to 197 high. With the mark at 16, two of three were still short of half after 20 minutes.
+- **"Set another" is advice that can't work at Air 35 or 36.** Open `?seed=1`, set Air to 36, and press M, Left 34 times, F and M. At 9:41 the line says "The marks have run dry. Set another, or clear them." Set one at 416, under deep sand. Its pin is dim, since the dry mark keeps the only place, and a minute later it's still 58%. Removing the first mark or taking air out is what's needed, and the line names neither.
+- **With less air than usual, a removed mark keeps pouring.** README.md says that its gap closes within ten seconds while a mark is set, and also that a short row may leak. Natively, with seed 440 and Air 24, mark 71. After 15 seconds, mark 522 and remove the first. Sand still pours at 71 half a minute later. At Air 28, a cleared mark was still pouring that long after in 9 of 12 trials. From Air 30 up it was in none of 48.
+- **"Only a pause" can last two minutes.** Natively, with seed 1504, start at Air 26, and at 0:40 set Air 36 and Tilt -25. The sand is held at 89% from 1:08 to 2:59. Two of the 1,017 falls were held for over a minute.
+- **If a mouse's release is lost, merely moving it turns the frame over.** I pressed on the wood and withheld the release, as a context menu might, though I couldn't open a real one here. With no button down, the frame then tilted after the pointer, and turned over when that reached the foot of the frame.
+- **Hurry is weaker on a slow screen.** It gives three times the pace at 60 frames a second, twice at 30, 1.3 times at 20, and nothing at 15.
+- **A sign that's typed with Alt does nothing.** Some Mac keyboards need Option for [ and ], so they'd have no keys for Tilt. AltGr worked, unless it came with Ctrl and Alt. These were made-up key events, and not real keyboards.
