@@ -1295,3 +1295,51 @@ test "a turn that's due waits for a hold to end, and for 20 seconds after a mark
   expect world.pose.half_turns == 0
   expect_turn_at(edit world, 5, 50)
 }
+
+fn run_until_finished(edit world: World) {
+  while world.status() != :finished { world.step() }
+}
+
+// How long ago the page opened.
+fn clock(world: World) -> Duration { Duration.from_ms((world.steps - 4 * 60) * 1000 / 60) }
+
+test "a last few grains don't take back a finished range" {
+  set_time_limit(10m)
+  var world = opened(68)
+  run_until_finished(edit world)
+  expect clock(world) <= 3m + 20s
+  while world.pose.half_turns == 0 {
+    expect world.status() == :finished
+    world.step()
+  }
+}
+
+test "a late spill of some 55 grains doesn't take back the countdown" {
+  set_time_limit(10m)
+  var world = timed(78, 30, :every_5)
+  run_until(edit world, 2, 55)
+  for left in reverse 1..=125 {
+    expect world.snapshot().countdown == left
+    run_for(edit world, 1)
+  }
+
+  expect_turn_at(edit world, 5, 0)
+}
+
+test "a dry mark is said to be dry for as long as it only trickles, and until another pours" {
+  set_time_limit(20m)
+  var world = marked(1, 30, [150])
+  while world.status() is :falling(_) { world.step() }
+  expect clock(world) < 12m
+  var percents = List<Int>()
+  while clock(world) < 20m {
+    :held(percent) = world.snapshot().status else panic("it's said to fall at {clock(world)}")
+    percents.push(percent)
+    run_for(edit world, 1)
+  }
+
+  expect percents[percents.size - 1] >= percents[0] + 3
+  mark(edit world, [450])
+  run_for(edit world, 10)
+  expect world.snapshot().status is :falling(_)
+}
