@@ -9,7 +9,7 @@ import ./motion/hand { Hand }
 import ./motion/line { is_nearest }
 import ./motion/loose { Loose }
 import ./motion/pose { Pose }
-import ./motion/progress { Progress, has_run_out }
+import ./motion/progress { Progress, has_changed_by, has_run_out }
 import ./motion/raft { Raft }
 import ./motion/ranges { Ranges }
 import ./motion/shove { make_room }
@@ -47,6 +47,9 @@ claim never uses Tank.expose_to except [World.move_bubbles]
 claim never uses Tank.reshape except [World.move_bubbles]
 claim never uses Tank.draw_out except [World.move_bubbles]
 
+// Only a step counts the fallen grains, so the counts are a second apart.
+claim never uses Progress.measure except [World.step]
+
 // The row only ever opens a gap by itself in a step, which says when it may.
 claim never uses open_weakest_joint except [World.step]
 
@@ -73,6 +76,13 @@ pub unique type World {
   claim @raft.bodies.size == @tank.bubbles.size
   // Every sand keeps its count, even if the tank were swapped for another.
   claim every pub method { @tank.amounts == old @tank.amounts }
+  // Sand that has stopped is never said to be falling again before a turn, unless the count has
+  // changed by 100 in six seconds.
+  claim every pub method {
+    if old @progress.has_stopped() and @pose.half_turns == old @pose.half_turns {
+      @progress.has_stopped() or has_changed_by(100, @progress.counts)
+    }
+  }
   // A range never becomes finished with sand left on top.
   claim every pub method {
     if @progress.is_finished() and @progress != old @progress { (old self).has_run_out() }
@@ -195,6 +205,9 @@ export fn World.step(edit self) {
   // Each live mark keeps a place in the row, whatever has been tapped and however long it has run.
   claim @raft.spouts.size == @live_marks().size
 
+  // The fallen grains are counted once in every 60 steps.
+  claim Progress.measure.calls.size == Int(old @steps % 60 == 0)
+
   // The clock keeps the picture's time, and is read once a second. A turn that's due is never put
   // off, unless it has something to wait for.
   claim @steps == old @steps + 1
@@ -290,7 +303,8 @@ fn World.contents(self) -> Contents { Contents(@tank.cells, @grains.loose, @raft
 
 export fn World.snapshot(self) -> Snapshot {
   claim (result.status == :finished) == @progress.is_finished()
-  claim (result.status is :held(_)) == (@progress.still_seconds >= 6 and @progress.percent < 95)
+  claim (result.status is :held(_)) == (@progress.has_stopped() and @progress.percent < 95)
+  claim (result.status is :falling(_)) == not @progress.has_stopped()
   claim if result.status is :held(percent) | :falling(percent) { percent == @progress.percent }
   claim identical(result.angle, @pose.angle)
 

@@ -11,6 +11,9 @@ import ./line { Line }
 
 part proofs/progress
 
+// The sand is judged by how much the count of fallen grains has changed in this long.
+const watched_seconds = 6
+
 // A last few grains may trickle for a long time, so fewer than this don't count as movement.
 const least_movement = 40
 const finished_percent = 95
@@ -18,15 +21,19 @@ const finished_percent = 95
 // After a turn, the sand that's under the row takes this long to reach the new floor.
 const settling_seconds = 10
 
-// `below` is how many grains had fallen when they last moved, and `still_seconds` is how long ago
-// that was. `finished_seconds` counts the measurements in a row that found the range finished.
+// `counts` has how many grains had fallen at each measurement of the last six seconds, oldest
+// first. `below` is how many grains had fallen when they last moved, and `still_seconds` is how
+// long ago that was. `finished_seconds` counts the measurements in a row that found the range
+// finished.
 pub type Progress {
   elapsed_seconds: Int = 0,
   pub readonly percent: Int = 0,
+  pub readonly counts: List<Size> = [],
   below: Int = 0,
   pub readonly still_seconds: Int = 0,
   pub readonly finished_seconds: Int = 0,
 }
+  claim @counts.size <= 7
 
 pub fn Progress.new() -> Progress { Progress {} }
 
@@ -73,6 +80,13 @@ spec fn is_held_up(at: Int, tank: Tank, is_upside_down: Bool) -> Bool {
     and is_over_a_bubble(at % width, at / width, tank, is_upside_down)
 }
 
+// Whether any two of these counts are at least this far apart.
+pub spec fn has_changed_by(grains: Int, counts: [Size]) -> Bool {
+  any one in counts {
+    any other in counts { one - other >= grains }
+  }
+}
+
 // Call this once a second.
 pub fn Progress.measure(edit self, tank: Tank, raft: Line, is_upside_down: Bool) {
   spec total = count_grains(tank.cells)
@@ -81,14 +95,24 @@ pub fn Progress.measure(edit self, tank: Tank, raft: Line, is_upside_down: Bool)
     @percent == count_fallen(tank, raft, is_upside_down) * 100 / total
   }
 
-  claim @is_finished()
-    == (@still_seconds >= 6 and total > 0 and has_run_out(tank, raft, is_upside_down))
+  // Six seconds have seven counts, with one at each end.
+  spec earlier = (old @counts)[max((old @counts).size - 6, 0)..]
+  claim @counts.size == earlier.size + 1 and @counts[..earlier.size] == earlier
+  claim @counts[earlier.size] == count_fallen(tank, raft, is_upside_down)
+  claim if not old @has_stopped() {
+    @has_stopped() == (@counts.size == 7 and not has_changed_by(40, @counts))
+  }
+
+  claim if old @has_stopped() { @has_stopped() == not has_changed_by(100, @counts) }
+  claim @is_finished() == (@has_stopped() and total > 0 and has_run_out(tank, raft, is_upside_down))
   claim @finished_seconds == if @is_finished() { old @finished_seconds + 1 } else { 0 }
 
   @elapsed_seconds += 1
   proof amounts_add_up(tank)
   below = grains_fallen(tank, raft, is_upside_down)
   @percent = below * 100 / max(tank.amounts.sum(), 1)
+  if @counts.size > watched_seconds { @counts.remove(0) }
+  @counts.push(below)
   if (below - @below).abs() < least_movement {
     @still_seconds += 1
   } else {
@@ -150,7 +174,7 @@ pub fn Progress.has_made_a_range(self) -> Bool {
   @percent >= 50 and @elapsed_seconds >= settling_seconds
 }
 
-fn Progress.has_stopped(self) -> Bool { @still_seconds >= 6 }
+pub fn Progress.has_stopped(self) -> Bool { @still_seconds >= 6 }
 
 pub fn Progress.is_finished(self) -> Bool { @has_stopped() and @percent >= finished_percent }
 
