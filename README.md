@@ -2,7 +2,7 @@
 
 A sand picture on a desk, drawn in the browser by WebGPU. Six sands, some water and a little air are sealed between two panes. A row of bubbles holds the sand up and lets thin streams through. Dark grains drop straight and pale ones drift on the currents, so a banded mountain grows under each gap. A fall takes about three to five minutes at the usual Air of 30. The first is partly done when the page opens, and takes about three. With the least air that one takes about a minute, and with the most about 10 to 15, or up to 25 at a steep tilt. Later falls with the most air take 15 to 25. The frame then turns itself over, and the range that it made joins those in the far distance.
 
-A range is finished once at least 95% of the sand has fallen, and that count has changed by fewer than 40 grains in six seconds. A grain has fallen once it's below the row, though it may still be sinking. Sand that has a bubble under it hasn't fallen, even if that bubble hangs below the row. Only a finished range makes the frame turn itself over, after some 20 seconds on show, or longer if Turns says so. If the sand stops sooner, the page says that the bubbles are holding it, until it runs again. That's only a pause: unless a mark is set, the sand breaks through somewhere else. The rule of cling comes first, though, so sand that's too light to part any two bubbles would stay held. In the falls that were tried, that never happened short of 95%.
+A range is finished once the sand has stopped, with at least 95% of it fallen. A grain has fallen once it's below the row, though it may still be sinking. Sand that has a bubble under it hasn't fallen, even if that bubble hangs below the row. Only a finished range makes the frame turn itself over, after some 20 seconds on show, or longer if Turns says so. If the sand stops sooner, the page says that the bubbles are holding it, until it runs again. That's only a pause: unless a mark is set, the sand breaks through somewhere else. The rule of cling comes first, though, so sand that's too light to part any two bubbles would stay held. In the falls that were tried, that never happened short of 95%.
 
 - **Turn it over,** and the bubbles rise to catch the sand again. The range joins those in the distance if half of the sand has fallen, and it has had ten seconds to settle since the last turn.
 - **Choose when it turns itself over,** with Turns: Soon, every 5, 10 or 30 minutes, or Never.
@@ -20,6 +20,7 @@ To run it:
 
 ## Rules and limits
 
+- **Sand has stopped once the count of fallen grains has changed by fewer than 40 in six seconds.** It stays stopped until that count changes by 100 or more in six seconds, or the frame is turned over. A slower trickle takes back neither the message nor the countdown, though the share that's shown follows it, and can carry held sand to a finished range. The count is taken once a second, and its change is the highest less the lowest, so one that goes up and comes back has changed.
 - **A tap starts a stream.** If at least 20 cells of sand lie on the row there, one is running within 40 cells five seconds later, at any Air and either way up. The tap shifts the bubbles aside, in every layer, and tries the places next to it if they won't move. It adds no load, so they still part only by the rule of cling.
 - **A rare knot won't open,** because its bubbles cling too hard or have sand jammed between them. In a level frame, 2 of some 9,600 trial taps had no stream five seconds later. One was at a knot, among 1,400 at Air 36. At the other, with Air 22, the sand ran out first. In a tilted frame 5 of 890 had none, and 4 of those were among 271 at Air 36. There, a stream can also slant away from the tap. The trials leave out a row that's within 80 cells of the floor, as it can be for a while after a turn.
 - **The row has room for only a few streams,** from four at the usual Air to one at 35 or 36. If there's no room for a tap's stream, then once it's running it takes the place of the one with the least time left, but never a mark's. No tapped stream is replaced in its first five seconds.
@@ -73,7 +74,8 @@ The tank has to be told which way is down, and where the fingertip, the syringe 
 These are proved of the end of a fall, and of Turns:
 
 - **A range never becomes finished, and the frame never turns itself over, while more than 5% of the sand has yet to fall.** The count of fallen grains is exact: it's those that are under the row's line, with no bubble between them and the floor. Wherever that line is, no more than 5% of the sand then has a bubble under it.
-- The sand is said to be held just when it's found to have stopped short of 95%.
+- **Sand stops just when its count has changed by fewer than 40 in six seconds. It's never said to be falling again before a turn, unless the count has changed by 100 in six seconds,** and then it always is.
+- The sand is said to be held just when it has stopped short of 95%.
 - **With a time chosen, the frame never turns itself over before that time is up.** Each turn starts the time again, and nothing else does. With Never, it doesn't turn itself over at all.
 - **It never turns itself over while the owner has a hold on it, while a mark is set,** or for 20 seconds after the last mark is gone. A fingertip that the keys left on the glass is a hold.
 - **It never turns itself over until the range has been finished for 19 seconds on end.** The rule is 20, but only 19 is proved, and that's all that a range gets today.
@@ -90,7 +92,6 @@ These are proved of marks and far ranges:
 
 ### Where the proofs stop
 
-- Finding that the sand has stopped is only tested. That decides when a range is finished or held, and so when the countdown shows and a turn may come. REVIEWS.md has a bug in it.
 - The proofs count time in steps of the world and in counts of the sand. It's only tested that a second has 60 steps and one count, and that the clock starts as the page opens.
 - They say which grains and bubbles may move, and not that any do.
 - The row's line is wherever the raft puts it. That the bubbles really float along it is only tested, as the frame is rocked. In a swing, sand can hold half of them under it for a while, and those count as buoyant.

@@ -79,8 +79,8 @@ pub unique type World {
   // Sand that has stopped is never said to be falling again before a turn, unless the count has
   // changed by 100 in six seconds.
   claim every pub method {
-    if old @progress.has_stopped() and @pose.half_turns == old @pose.half_turns {
-      @progress.has_stopped() or has_changed_by(100, @progress.counts)
+    if old @progress.has_stopped and @pose.half_turns == old @pose.half_turns {
+      @progress.has_stopped or has_changed_by(100, @progress.counts)
     }
   }
   // A range never becomes finished with sand left on top.
@@ -303,8 +303,8 @@ fn World.contents(self) -> Contents { Contents(@tank.cells, @grains.loose, @raft
 
 export fn World.snapshot(self) -> Snapshot {
   claim (result.status == :finished) == @progress.is_finished()
-  claim (result.status is :held(_)) == (@progress.has_stopped() and @progress.percent < 95)
-  claim (result.status is :falling(_)) == not @progress.has_stopped()
+  claim (result.status is :held(_)) == (@progress.has_stopped and @progress.percent < 95)
+  claim (result.status is :falling(_)) == not @progress.has_stopped
   claim if result.status is :held(percent) | :falling(percent) { percent == @progress.percent }
   claim identical(result.angle, @pose.angle)
 

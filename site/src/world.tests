@@ -230,8 +230,11 @@ test "a range that a last trickle finishes, after a long stop, is still left on 
 
   // Twenty more grains are too few to count as movement.
   world.tank = world_stopped_at(95).tank
-  for _ in 0..19 { world.take_stock() }
-  expect world.snapshot().status == :finished and world.progress.still_seconds > 40
+  for _ in 0..19 {
+    world.take_stock()
+    expect world.snapshot().status == :finished
+  }
+
   world.take_stock()
   expect world.pose.is_upside_down()
 }
@@ -392,15 +395,16 @@ test "a full frame of air at a tilt neither gives up nor turns over" {
   expect percents[120] > percents[15]
 }
 
-// Leaves a world alone until its range is finished, and returns the seconds of its longest pause.
-// Every parting on the way is audited.
+// Leaves a world alone until its range is finished, and returns the most seconds on end for which
+// its sand was said to be held. Every parting on the way is audited.
 fn let_fall(edit world: World) -> Int {
   (start, half_turns) = (world.seconds(), world.pose.half_turns)
-  var longest_pause = 0, causes = Causes {}
+  var pause = 0, longest_pause = 0, causes = Causes {}
   while world.snapshot().status != :finished {
     run_audited(edit world, steps_per_second, edit causes)
     expect world.seconds() - start < 30.0 * 60.0 and world.pose.half_turns == half_turns
-    longest_pause = max(longest_pause, world.progress.still_seconds)
+    pause = if world.progress.is_held() { pause + 1 } else { 0 }
+    longest_pause = max(longest_pause, pause)
   }
 
   expect world.tank.down == if world.pose.is_upside_down() { :north } else { :south }
@@ -444,7 +448,7 @@ test "at any air and tilt, and either way up, a stop is only a pause and the fal
 
   while world.progress.percent < 84 { world.step() }
   world.set_air(air)
-  expect let_fall(edit world) < 60
+  expect let_fall(edit world) < 55
 }
 
 test "with the most air, a whole fall ends within half an hour, and isn't finished early" {
@@ -472,7 +476,7 @@ test "the usual fall takes three to five minutes, is left on show, and is then t
   set_time_limit(10m)
   var world = opened(1)
   start = world.seconds()
-  expect let_fall(edit world) == 6
+  expect let_fall(edit world) == 0
   expect 180.0 <= world.seconds() - start <= 300.0
   run_for(edit world, 18)
   expect world.snapshot().status == :finished and world.pose.half_turns == 0
@@ -972,12 +976,12 @@ test "a mark runs dry with sand on top, until a tilt brings more or it's cleared
 
   expect world.snapshot().status is :held(0..=89) and streams_among(world, [150]).is_empty()
 
-  // A tilt brings only a trickle, which is thinner than a stream.
+  // A tilt brings only a trickle, which is thinner than a stream, and too slow to count as one.
   var tilted = twin_of(world)
   tilted.tilt_to(-20)
   run_for(edit tilted, 15)
-  trickle = coming_through(tilted)
-  expect tilted.snapshot().status is :falling(_)
+  (trickle, counts) = (coming_through(tilted), tilted.progress.counts)
+  expect 40 <= counts[6] - counts[0] < 100 and tilted.snapshot().status is :held(_)
   expect not trickle.is_empty() and trickle.all(x => (x - 150).abs() <= 40)
 
   world.clear_marks()

@@ -14,8 +14,11 @@ part proofs/progress
 // The sand is judged by how much the count of fallen grains has changed in this long.
 const watched_seconds = 6
 
-// A last few grains may trickle for a long time, so fewer than this don't count as movement.
+// A last few grains may trickle for a long time, so fewer than this don't count as movement. It
+// takes more to start the sand again, or a trickle of about that size would keep stopping and
+// starting.
 const least_movement = 40
+const least_restart = 100
 const finished_percent = 95
 
 // After a turn, the sand that's under the row takes this long to reach the new floor.
@@ -29,8 +32,7 @@ pub type Progress {
   elapsed_seconds: Int = 0,
   pub readonly percent: Int = 0,
   pub readonly counts: List<Size> = [],
-  below: Int = 0,
-  pub readonly still_seconds: Int = 0,
+  pub readonly has_stopped: Bool = false,
   pub readonly finished_seconds: Int = 0,
 }
   claim @counts.size <= 7
@@ -99,12 +101,12 @@ pub fn Progress.measure(edit self, tank: Tank, raft: Line, is_upside_down: Bool)
   spec earlier = (old @counts)[max((old @counts).size - 6, 0)..]
   claim @counts.size == earlier.size + 1 and @counts[..earlier.size] == earlier
   claim @counts[earlier.size] == count_fallen(tank, raft, is_upside_down)
-  claim if not old @has_stopped() {
-    @has_stopped() == (@counts.size == 7 and not has_changed_by(40, @counts))
+  claim if not old @has_stopped {
+    @has_stopped == (@counts.size == 7 and not has_changed_by(40, @counts))
   }
 
-  claim if old @has_stopped() { @has_stopped() == not has_changed_by(100, @counts) }
-  claim @is_finished() == (@has_stopped() and total > 0 and has_run_out(tank, raft, is_upside_down))
+  claim if old @has_stopped { @has_stopped == not has_changed_by(100, @counts) }
+  claim @is_finished() == (@has_stopped and total > 0 and has_run_out(tank, raft, is_upside_down))
   claim @finished_seconds == if @is_finished() { old @finished_seconds + 1 } else { 0 }
 
   @elapsed_seconds += 1
@@ -113,10 +115,11 @@ pub fn Progress.measure(edit self, tank: Tank, raft: Line, is_upside_down: Bool)
   @percent = below * 100 / max(tank.amounts.sum(), 1)
   if @counts.size > watched_seconds { @counts.remove(0) }
   @counts.push(below)
-  if (below - @below).abs() < least_movement {
-    @still_seconds += 1
+  change = (@counts.max() else below) - (@counts.min() else below)
+  @has_stopped = if @has_stopped {
+    change < least_restart
   } else {
-    (@below, @still_seconds) = (below, 0)
+    @counts.size > watched_seconds and change < least_movement
   }
 
   @finished_seconds = if @is_finished() { @finished_seconds + 1 } else { 0 }
@@ -174,9 +177,7 @@ pub fn Progress.has_made_a_range(self) -> Bool {
   @percent >= 50 and @elapsed_seconds >= settling_seconds
 }
 
-pub fn Progress.has_stopped(self) -> Bool { @still_seconds >= 6 }
-
-pub fn Progress.is_finished(self) -> Bool { @has_stopped() and @percent >= finished_percent }
+pub fn Progress.is_finished(self) -> Bool { @has_stopped and @percent >= finished_percent }
 
 // Whether the sand has stopped short of the end.
-pub fn Progress.is_held(self) -> Bool { @has_stopped() and @percent < finished_percent }
+pub fn Progress.is_held(self) -> Bool { @has_stopped and @percent < finished_percent }

@@ -53,3 +53,40 @@ test "a grain has fallen once it's past a sloping line, whichever way up the fra
   expect grains_fallen(tank, line, false) == 3 + 1
   expect grains_fallen(tank, line, true) == 2 + 9
 }
+
+// Measures once for each of these counts of fallen grains, out of 2,000. It returns a letter for
+// each: "-" while the sand is falling, "h" while it's held, and "f" while the range is finished.
+fn verdicts(counts: [Int]) -> Text {
+  var progress = Progress(), letters = ""
+  for count in counts {
+    tank = tank_with((x, y) => {
+      is_above = y * width + x < 2000 - count
+      if is_above or (height - 1 - y) * width + x < count { Sand.ochre } else { none }
+    })
+
+    progress.measure(tank, Line { level: 100.0 }, false)
+    letters.add(if progress.is_finished() { "f" } else if progress.is_held() { "h" } else { "-" })
+  }
+
+  letters
+}
+
+test "sand stops once the count has changed by fewer than 40 in six whole seconds, either way" {
+  expect verdicts([0, 0, 0, 0, 0, 0, 39]) == "------h"
+  expect verdicts([0, 1, 1, 1, 1, 1, 40, 40]) == "-------h"
+  expect verdicts([40, 1, 1, 1, 1, 1, 0, 0]) == "-------h"
+
+  // A count that has come back to where it was has still changed.
+  expect verdicts([50, 90, 50, 50, 50, 50, 50, 50, 50]) == "--------h"
+}
+
+test "stopped sand stays stopped until the count changes by 100 in six seconds, either way" {
+  stop: List<Int> = List.filled(7, 500)
+  expect verdicts(stop + [599, 599, 599, 599, 599, 599, 698]) == "------hhhhhhhh"
+  expect verdicts(stop + [510, 520, 530, 540, 550, 600, 600]) == "------hhhhhh--"
+  expect verdicts(stop + [401, 400]) == "------hh-"
+}
+
+test "a trickle carries stopped sand from held to finished, and back" {
+  expect verdicts(List.filled(7, 1850) + [1899, 1900, 1899]) == "------hhfh"
+}
