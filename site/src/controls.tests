@@ -128,10 +128,10 @@ test "on a phone, the help opens at its top, and the keys can close it" {
   expect tab.count(role(:dialog)) == 0
 }
 
-fn status_line(tab: BrowserTab) -> Text { tab.texts(css(".status-line"))[0] }
+pub fn status_line(tab: BrowserTab) -> Text { tab.texts(css(".status-line"))[0] }
 
 // With 20 frames a second or more, the picture keeps real time.
-fn open_timed(choice: Str, frame_rate: Int = 20) -> BrowserTab {
+pub fn open_timed(choice: Str, frame_rate: Int = 20) -> BrowserTab {
   tab = open_page()
   tab.set_frame_rate(frame_rate)
   tab.type("Air", "22")

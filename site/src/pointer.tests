@@ -1,5 +1,6 @@
 import test_tabs { BrowserTab, becomes_true, css, wait }
 import ./app { color_at, draw_after, open_page, pixel_at, point_at, roughness }
+import ./controls { open_timed, status_line }
 
 with test_tabs
 
@@ -315,4 +316,35 @@ test "a fingertip that's at the row when marking begins leaves no stream, and no
   if starts_marking { press_times(tab, "up", 3) }
   look(tab, after: 3s)
   expect shows_stream(tab, 288) != starts_marking
+}
+
+// The sky in the middle of the glass is pink, so a fingertip there is bluer than what's beside it.
+fn shows_fingertip_in_haze(tab: BrowserTab, x: Int, y: Int) -> Bool {
+  color_at(tab, x, y).b > color_at(tab, x + 12, y).b + 30
+}
+
+test "a stray arrow key leaves a fingertip for 20 seconds, and the frame still turns on time" {
+  set_time_limit(20m)
+  tab = open_timed("Every 5 minutes")
+  wait(1s)
+  tab.press_in("Hurry", "down")
+  look(tab, after: 18s)
+  expect shows_fingertip_in_haze(tab, 288, 188)
+  look(tab, after: 4s)
+  expect not shows_fingertip_in_haze(tab, 288, 188)
+  wait(275s)
+  expect status_line(tab) == "The range is finished. It turns over in 0:02."
+  wait(3800ms)
+  expect tab.has_text(css(".status-line"), "has fallen")
+}
+
+test "a fingertip that the keys have just left on the glass puts a turn off until it's gone" {
+  set_time_limit(20m)
+  tab = open_timed("Every 5 minutes")
+  wait(290s)
+  tab.press_in("Hurry", "down")
+  wait(18s)
+  expect status_line(tab) == "The range is finished. It turns over when you let go."
+  wait(5s)
+  expect tab.has_text(css(".status-line"), "has fallen")
 }
