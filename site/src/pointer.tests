@@ -1,6 +1,7 @@
 import test_tabs { BrowserTab, becomes_true, css, wait }
 import ./app { color_at, draw_after, open_page, pixel_at, point_at, roughness }
 import ./controls { open_timed, status_line }
+import ./motion/dice { Dice }
 
 with test_tabs
 
@@ -347,4 +348,64 @@ test "a fingertip that the keys have just left on the glass puts a turn off unti
   expect status_line(tab) == "The range is finished. It turns over when you let go."
   wait(5s)
   expect tab.has_text(css(".status-line"), "has fallen")
+}
+
+// Lets six real seconds pass, mostly on a screen so slow that the sand gets far fewer.
+fn look_in_six_seconds(tab: BrowserTab, is_hidden: Bool) {
+  tab.set_frame_rate(2)
+  if is_hidden { tab.hide() }
+  wait(5s)
+  tab.show()
+  tab.set_frame_rate(20)
+  look(tab, after: 950ms)
+}
+
+test "whatever is pressed, only a finger or a key of the last 20 real seconds has a fingertip down" {
+  set_time_limit(20m)
+  tab = open_page()
+  wait(50ms)
+  press_times(tab, "up", 4)
+
+  // `keyed_seconds` is how long ago a key last worked the fingertip, if that's on the glass.
+  var dice = Dice(each(2, 8, 10)), x = 288, keyed_seconds: Int? = 0, is_touching = false, lapses = 0
+  for _ in 0..30 {
+    choice = dice.between(0.0, 12.0).to_int_clamped()
+    match choice {
+      0 | 1 => {
+        tab.press(if x == 288 { "left" } else { "right" })
+        (x, keyed_seconds) = (if x == 288 { 280 } else { 288 }, some(0))
+      }
+      2 => {
+        tab.press("f")
+        keyed_seconds = if keyed_seconds is none { 0 } else { none }
+      }
+      3 => {
+        if is_touching { tab.finger_up() } else { put_finger(tab, 1, 140, 148) }
+        is_touching = not is_touching
+      }
+      4 => tab.press("h")
+      5 => tab.press("0")
+      else => {}
+    }
+
+    look_in_six_seconds(tab, choice == 6)
+    keyed_seconds = if is_touching { none } else { keyed_seconds.map(seconds => seconds + 6) }
+    if keyed_seconds is some(20..) { (keyed_seconds, lapses) = (none, lapses + 1) }
+    expect shows_fingertip(tab, x, 148) == (keyed_seconds is not none)
+    expect shows_fingertip(tab, 140, 148) == is_touching
+  }
+
+  expect lapses > 0
+}
+
+test "a fingertip that leaves the row by itself starts no stream" {
+  set_time_limit(10m)
+  tab = open_page()
+  wait(50ms)
+  press_times(tab, "up", 8)
+  is_lifted = each(false, true)
+  wait(19s)
+  if is_lifted { tab.press("f") }
+  look(tab, after: 5s)
+  expect shows_stream(tab, 288) == is_lifted
 }
