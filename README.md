@@ -22,6 +22,7 @@ To run it:
 
 - **Sand has stopped once the count of fallen grains has changed by fewer than 40 in six seconds.** It stays stopped until that count changes by 100 or more in six seconds, or the frame is turned over. A slower trickle takes back neither the message nor the countdown, though the share that's shown follows it, and can carry held sand to a finished range. The count is taken once a second, and its change is the highest less the lowest, so one that goes up and comes back has changed.
 - **A tap starts a stream.** If at least 20 cells of sand lie on the row there, one is running within 40 cells five seconds later, at any Air and either way up. The tap shifts the bubbles aside, in every layer, and tries the places next to it if they won't move. It adds no load, so they still part only by the rule of cling.
+- **A fingertip that the keys put on the glass leaves by itself,** without a tap, after 20 real seconds with no press of an arrow or F. Hurry doesn't shorten those, and they go on while the page is hidden. Until then it's a hold, and the next such key brings it back from where it was. A hold by a mouse or a finger has no limit.
 - **A rare knot won't open,** because its bubbles cling too hard or have sand jammed between them. In a level frame, 2 of some 9,600 trial taps had no stream five seconds later. One was at a knot, among 1,400 at Air 36. At the other, with Air 22, the sand ran out first. In a tilted frame 5 of 890 had none, and 4 of those were among 271 at Air 36. There, a stream can also slant away from the tap. The trials leave out a row that's within 80 cells of the floor, as it can be for a while after a turn.
 - **The row has room for only a few streams,** from four at the usual Air to one at 35 or 36. If there's no room for a tap's stream, then once it's running it takes the place of the one with the least time left, but never a mark's. No tapped stream is replaced in its first five seconds.
 - **A far range is the outline of the heaps on the floor at the turn,** without the sand that's still sinking. No two neighboring columns differ by more than 12 cells, so a cliff is cut back to that, and an overhang is left out. Sand that's solid all the way from the floor to the row, as it can be on the lower wall of a tilted frame, counts as a stream. The outline runs level through it.
@@ -77,7 +78,7 @@ These are proved of the end of a fall, and of Turns:
 - **Sand stops just when its count has changed by fewer than 40 in six seconds. It's never said to be falling again before a turn, unless the count has changed by 100 in six seconds,** and then it always is.
 - The sand is said to be held just when it has stopped short of 95%.
 - **With a time chosen, the frame never turns itself over before that time is up.** Each turn starts the time again, and nothing else does. With Never, it doesn't turn itself over at all.
-- **It never turns itself over while the owner has a hold on it, while a mark is set,** or for 20 seconds after the last mark is gone. A fingertip that the keys left on the glass is a hold.
+- **It never turns itself over while the owner has a hold on it, while a mark is set,** or for 20 seconds after the last mark is gone. A fingertip that the keys put on the glass is a hold, for as long as it's there.
 - **It never turns itself over until the range has been finished for 19 seconds on end.** The rule is 20, but only 19 is proved, and that's all that a range gets today.
 - **Nothing else puts a turn off.** Once all of those allow it, the frame turns within a second. Nothing is proved of how long they take, so a turn can come long after its time.
 - There's a countdown just when a time is chosen, the range is finished and no mark is set. It's the rest of the time or of the showing, whichever is longer, rounded up. The frame never turns itself over while that's more than one second. But the turn may come later than it says, as when more sand falls.
@@ -118,6 +119,7 @@ These are proved of marks and far ranges:
 - That the tank's down points down the screen, all through a turn.
 - That a far range follows the heaps that are drawn and keeps their peaks, whether they have settled or sand is pouring onto them, level or tilted.
 - The keys, and that each tap is felt, and that a second finger does nothing while the first is down.
+- That the keys' fingertip leaves after 20 real seconds, without a tap, and that a finger's doesn't.
 - The picture. Tests open the page with a GPU, and look for the sands, streams, bubbles, sky, far ranges, fingertip, pins and frame. They also work the controls and read the status line. The glitter, the stars and the desk have only been looked at.
 
 It has been run only on Chromium's software GPU, so its frame rate on a real one isn't known.

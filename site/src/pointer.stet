@@ -12,6 +12,9 @@ const tipping_degrees = 50
 // At the usual rate of a held key, this is as fast as the fingertip can glide.
 const cells_per_key = 8
 
+// Nobody lets go of a fingertip that a stray key put down, so it leaves after this long.
+const keyed_time = 20s
+
 // `uv` runs from (0, 0) to (1, 1) across the window. `from` is the place in the room where a swing
 // began.
 type Grip = glass(uv: Vec2) | frame(from: Vec2, tilt_degrees: Int) | keys | mark
@@ -52,7 +55,8 @@ pub fn aim() -> Vec2? {
   if @is_aiming { @keyed_place } else { none }
 }
 
-// Call this when marking is switched on or off. It takes any fingertip out of the water.
+// Takes any fingertip out of the water, without a tap. Call this when marking is switched on or
+// off.
 pub fn withdraw() {
   @is_aiming = false
   if @grip is some(:glass(_) | :keys) {
@@ -105,6 +109,7 @@ pub fn slide_by_key(way: Vec2) {
   @keyed_place = moved.max(Vec2.zero()).min(glass_size)
   @is_aiming = controls.is_marking
   if @grip is none and not @is_aiming { press_or_lift_by_key() }
+  withdraw_when_idle()
 }
 
 pub fn press_or_lift_by_key() {
@@ -116,7 +121,16 @@ pub fn press_or_lift_by_key() {
   } else if @grip is none {
     @grip = Grip.keys
     @unfelt.push_back(:at(@keyed_place))
+    withdraw_when_idle()
   }
+}
+
+// This goes by real time, and not by the picture's. Each call starts it again.
+action withdraw_when_idle() {
+  restart if running
+
+  await sleep(keyed_time)
+  if @grip is some(:keys) { withdraw() }
 }
 
 fn tap_mark(in_frame: Vec2) {

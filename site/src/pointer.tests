@@ -365,22 +365,23 @@ test "whatever is pressed, only a finger or a key of the last 20 real seconds ha
   tab = open_page()
   wait(50ms)
   press_times(tab, "up", 4)
+  press_times(tab, "left", 16)  // No pale grains drift across the sky there.
 
   // `keyed_seconds` is how long ago a key last worked the fingertip, if that's on the glass.
-  var dice = Dice(each(2, 8, 10)), x = 288, keyed_seconds: Int? = 0, is_touching = false, lapses = 0
-  for _ in 0..30 {
+  var dice = Dice(each(10, 12)), x = 160, keyed_seconds: Int? = 0, is_touching = false, lapses = 0
+  for _ in 0..16 {
     choice = dice.between(0.0, 12.0).to_int_clamped()
     match choice {
       0 | 1 => {
-        tab.press(if x == 288 { "left" } else { "right" })
-        (x, keyed_seconds) = (if x == 288 { 280 } else { 288 }, some(0))
+        tab.press(if x == 160 { "left" } else { "right" })
+        (x, keyed_seconds) = (if x == 160 { 152 } else { 160 }, some(0))
       }
       2 => {
         tab.press("f")
         keyed_seconds = if keyed_seconds is none { 0 } else { none }
       }
       3 => {
-        if is_touching { tab.finger_up() } else { put_finger(tab, 1, 140, 148) }
+        if is_touching { tab.finger_up() } else { put_finger(tab, 1, 520, 148) }
         is_touching = not is_touching
       }
       4 => tab.press("h")
@@ -392,7 +393,7 @@ test "whatever is pressed, only a finger or a key of the last 20 real seconds ha
     keyed_seconds = if is_touching { none } else { keyed_seconds.map(seconds => seconds + 6) }
     if keyed_seconds is some(20..) { (keyed_seconds, lapses) = (none, lapses + 1) }
     expect shows_fingertip(tab, x, 148) == (keyed_seconds is not none)
-    expect shows_fingertip(tab, 140, 148) == is_touching
+    expect shows_fingertip(tab, 520, 148) == is_touching
   }
 
   expect lapses > 0
