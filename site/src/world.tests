@@ -1347,3 +1347,21 @@ test "a dry mark is said to be dry for as long as it only trickles, and until an
   run_for(edit world, 10)
   expect world.snapshot().status is :falling(_)
 }
+
+test "a mountain that one mark has made goes into the distance, but its first low heap doesn't" {
+  set_time_limit(10m)
+  var world = opened(1)
+  run_until_finished(edit world)
+  mark(edit world, [288])
+  world.turn_over()
+  run_for(edit world, 60)
+  var early = twin_of(world)
+  expect heaps_of(early).all(heap => heap < 100)
+  early.turn_over()
+  expect far_ranges(early) == far_ranges(world)
+
+  run_for(edit world, 180)
+  expect world.snapshot().status is :falling(0..=49)
+  skyline = send_range(edit world).map(cells => cells.to_int_clamped())
+  expect has_peaks_at(skyline, [288], lowest: 150)
+}
