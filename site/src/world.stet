@@ -13,6 +13,7 @@ import ./motion/progress { Progress, has_changed_by, has_run_out }
 import ./motion/raft { Raft }
 import ./motion/ranges { Ranges }
 import ./motion/shove { make_room }
+import ./motion/skyline { skyline_of }
 import ./motion/slope { Slopes }
 import ./motion/syringe { BubbleCount, usual_bubbles }
 import ./rules/bubble { Column }
@@ -49,6 +50,9 @@ claim never uses Tank.draw_out except [World.move_bubbles]
 
 // Only a step counts the fallen grains, so the counts are a second apart.
 claim never uses Progress.measure except [World.step]
+
+// Only a turn sends a range into the distance.
+claim never uses Ranges.remember except [World.turn_over]
 
 // The row only ever opens a gap by itself in a step, which says when it may.
 claim never uses open_weakest_joint except [World.step]
@@ -151,6 +155,13 @@ export fn World.new(seed: u32) -> World {
 fn World.seconds(self) -> F64 { F64(@steps) / F64(steps_per_second) }
 
 export fn World.turn_over(edit self, is_clockwise: Bool = true) {
+  // A range that has settled joins those in the distance just if half of the sand has fallen, or
+  // its outline is at least 120 high somewhere.
+  spec outline =
+    skyline_of((old self).contents().shades, old @raft.line, old @pose.is_upside_down())
+  spec is_a_range = old @progress.percent >= 50 or any cells in outline { cells >= 120 }
+  claim Ranges.remember.calls.size == Int(old @progress.elapsed_seconds >= 10 and is_a_range)
+
   if @progress.has_made_a_range() {
     @ranges.remember(@contents().shades, @raft.line, @pose.is_upside_down())
   }

@@ -29,7 +29,7 @@ const settling_seconds = 10
 // long ago that was. `finished_seconds` counts the measurements in a row that found the range
 // finished.
 pub type Progress {
-  elapsed_seconds: Int = 0,
+  pub readonly elapsed_seconds: Int = 0,
   pub readonly percent: Int = 0,
   pub readonly counts: List<Size> = [],
   pub readonly has_stopped: Bool = false,
