@@ -4,7 +4,7 @@ A sand picture on a desk, drawn in the browser by WebGPU. Six sands, some water 
 
 A range is finished once the sand has stopped, with at least 95% of it fallen. A grain has fallen once it's below the row, though it may still be sinking. Sand that has a bubble under it hasn't fallen, even if that bubble hangs below the row. Only a finished range makes the frame turn itself over, after some 20 seconds on show, or longer if Turns says so. If the sand stops sooner, the page says that the bubbles are holding it, until it runs again. That's only a pause: unless a mark is set, the sand breaks through somewhere else. The rule of cling comes first, though, so sand that's too light to part any two bubbles would stay held. In the falls that were tried, that never happened short of 95%.
 
-- **Turn it over,** and the bubbles rise to catch the sand again. The range joins those in the distance if half of the sand has fallen, and it has had ten seconds to settle since the last turn.
+- **Turn it over,** and the bubbles rise to catch the sand again. The range joins those in the distance if half of the sand has fallen, or if its outline there would be at least 120 cells high somewhere, which is a third of the glass. Either way, it needs ten seconds to settle after the last turn.
 - **Choose when it turns itself over,** with Turns: Soon, every 5, 10 or 30 minutes, or Never.
 - **Tilt it,** with the slider or by dragging the wooden frame.
 - **Tap the row** to start a stream there. Drag to push bubbles about, or to stir the water. The arrow keys slide a fingertip too, and F lifts it or puts it back.
@@ -89,6 +89,7 @@ These are proved of marks and far ranges:
 - **A mark adds no load,** since the sources above are the only ones that the tank is told of.
 - There are at most four marks, at least 60 apart. A tap removes, refuses or sets one just as the rules above say, and only that or clearing them changes the marks.
 - Each mark has a pin, and just the oldest are live: four up to Air 30, three up to 32, two up to 34, and then one.
+- **A turn sends a range into the distance just when it has had its ten seconds, and either half of the sand has fallen or its outline is at least 120 high somewhere.** The share is the one that was last counted.
 - **In a range that goes into the distance, no two neighboring columns differ by more than 12 cells.** Cutting back its cliffs raises no column, and changes nothing if there's no cliff and no stream. Finding the heaps' heights is only tested.
 
 ### Where the proofs stop

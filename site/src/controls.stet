@@ -238,6 +238,11 @@ view Help(on.close) {
       </li>
       <li>"Drag through the water to blow the light sand aside."</li>
       <li>"Drag the wooden frame to tilt it, and keep going to turn it over."</li>
+      <li>
+        "When it's turned over, your range joins those in the distance if half of the sand has "
+        "fallen, or a peak is at least a third as high as the glass. "
+        "It needs ten seconds to settle first."
+      </li>
       <li>"Add air for fewer streams and taller peaks, or take some out to let the sand pour."</li>
       <li>
         "Press Mark, and tap the glass where you want a peak. The sand then pours at your marks. "

@@ -117,6 +117,15 @@ test "the help explains Turns, and has no switch" {
   expect tab.count(css("dialog input")) == 0
 }
 
+test "the help says which ranges go into the distance" {
+  set_time_limit(5m)
+  tab = open_page()
+  tab.click("Help")
+  expect tab.has_text(role(:dialog), "joins those in the distance if half of the sand has fallen")
+  expect tab.has_text(role(:dialog), "or a peak is at least a third as high as the glass")
+  expect tab.has_text(role(:dialog), "It needs ten seconds to settle")
+}
+
 test "on a phone, the help opens at its top, and the keys can close it" {
   set_time_limit(5m)
   tab = open_page()

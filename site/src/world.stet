@@ -161,11 +161,10 @@ export fn World.turn_over(edit self, is_clockwise: Bool = true) {
     skyline_of((old self).contents().shades, old @raft.line, old @pose.is_upside_down())
   spec is_a_range = old @progress.percent >= 50 or any cells in outline { cells >= 120 }
   claim Ranges.remember.calls.size == Int(old @progress.elapsed_seconds >= 10 and is_a_range)
+  claim before Ranges.remember(_, sent) { sent == outline }
 
-  if @progress.has_made_a_range() {
-    @ranges.remember(@contents().shades, @raft.line, @pose.is_upside_down())
-  }
-
+  skyline = skyline_of(@contents().shades, @raft.line, @pose.is_upside_down())
+  if @progress.has_made_a_range(skyline) { @ranges.remember(skyline) }
   @pose.turn_over(is_clockwise)
   @grains.pack(@pose.is_upside_down())
   @progress = Progress()

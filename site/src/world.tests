@@ -842,9 +842,11 @@ test "whatever the air, the tilt and the moment, a far range is the outline of t
   for moment in 0..24 {
     if moment == 6 { world.turn_over() }
     for _ in 0..dice.between(30.0, 200.0).to_int_clamped() { world.step() }
-    if not world.progress.has_made_a_range() { continue }
+    shades = world.snapshot().contents.shades
+    outline = skyline_of(shades, world.raft.line, world.pose.is_upside_down())
+    if not world.progress.has_made_a_range(outline) { continue }
     var turned = twin_of(world)
-    (shades, skyline) = (world.snapshot().contents.shades, send_range(edit turned))
+    skyline = send_range(edit turned)
     ranges += 1
     expect steepest_step(skyline) <= 12
     for x, level in skyline.map(cells => cells.to_int_clamped()) {

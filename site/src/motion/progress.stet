@@ -8,6 +8,7 @@ import ../rules/proofs/scan {
 import ../rules/sand { Sand }
 import ../rules/tank { Tank }
 import ./line { Line }
+import ./skyline { Height }
 
 part proofs/progress
 
@@ -23,6 +24,9 @@ const finished_percent = 95
 
 // After a turn, the sand that's under the row takes this long to reach the new floor.
 const settling_seconds = 10
+
+// A peak this many cells high makes a range by itself, however little of the sand it has.
+const mountain_height = 120
 
 // `counts` has how many grains had fallen at each measurement of the last six seconds, oldest
 // first. `below` is how many grains had fallen when they last moved, and `still_seconds` is how
@@ -172,9 +176,11 @@ fn fallen_in_column(x: Column, tank: Tank, raft: Line, is_upside_down: Bool) -> 
   fallen
 }
 
-// Whether enough sand lies on the floor to be called a range, finished or not.
-pub fn Progress.has_made_a_range(self) -> Bool {
-  @percent >= 50 and @elapsed_seconds >= settling_seconds
+// Whether enough sand lies on the floor to be called a range, finished or not. `skyline` is the
+// outline of that sand.
+pub fn Progress.has_made_a_range(self, skyline: [Height]) -> Bool {
+  (@percent >= 50 or skyline.any(cells => cells >= mountain_height))
+    and @elapsed_seconds >= settling_seconds
 }
 
 pub fn Progress.is_finished(self) -> Bool { @has_stopped and @percent >= finished_percent }

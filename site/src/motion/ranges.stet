@@ -1,8 +1,7 @@
 // The sky remembers the last few ranges that were made, and shows them in the far distance.
 import shading { noise, vec2 }
 import ../rules/grid { width }
-import ./line { Line }
-import ./skyline { skyline_of }
+import ./skyline { Height }
 
 pub const range_count = 3
 
@@ -26,13 +25,15 @@ pub fn Ranges.new(seed: u32) -> Ranges {
 // Folding noise over gives it sharp summits.
 fn crest(along: F32, seed: F32) -> F32 { 1 - (noise(vec2(along, seed)) * 2 - 1).abs() }
 
-pub fn Ranges.remember(edit self, shades: [u8], raft: Line, is_upside_down: Bool) {
+pub fn Ranges.remember(edit self, skyline: [Height]) {
+  proved require skyline.size == width
+  proved require every x in 1..width { (skyline[x] - skyline[x - 1]).abs() <= 12 }
+
   // Whatever the sand is doing, the new range has no spike and no slit. Its heights are whole
   // numbers, so the hundredth is only the prover's allowance for floats.
   claim every x in 1..width { (@remembered[x] - @remembered[x - 1]).abs() < 12.01 }
 
-  skyline = skyline_of(shades, raft, is_upside_down).map(cells => F32(cells))
-  @remembered = skyline + @remembered[..(range_count - 1) * width]
+  @remembered = skyline.map(cells => F32(cells)) + @remembered[..(range_count - 1) * width]
 }
 
 pub fn Ranges.step(edit self) {

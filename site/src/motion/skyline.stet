@@ -2,7 +2,7 @@
 import ../rules/grid { height, index, width }
 import ./line { Line }
 
-type Height = Int where 0 <= it <= height
+pub type Height = Int where 0 <= it <= height
 
 // No two neighboring columns differ by more than this many cells.
 const steepest_step = 12
