@@ -292,8 +292,8 @@ test "a browser without WebGPU is told so" {
   expect tab.texts(role(:alert)) == ["This page needs a browser that has WebGPU."]
 }
 
-test "the page says when the marks have run dry, and the sand runs again once they're cleared" {
-  set_time_limit(20m)
+// A page with the usual Air and one mark, at 10, which has just run dry.
+fn open_dry() -> BrowserTab {
   (tab, line) = (open_page(), css(".status-line"))
   wait(50ms)
   tab.set_frame_rate(15)
@@ -311,6 +311,26 @@ test "the page says when the marks have run dry, and the sand runs again once th
     4m,
     () => tab.has_text(line, "The marks have run dry. Set another, or clear them."),
   )
+  tab
+}
+
+test "the page says when the marks have run dry, and the sand runs again once they're cleared" {
+  set_time_limit(20m)
+  tab = open_dry()
   tab.click("Clear marks")
-  expect becomes_true(10s, () => tab.has_text(line, "Tap the glass"))
+  expect becomes_true(10s, () => tab.has_text(css(".status-line"), "Tap the glass"))
+}
+
+test "the page doesn't advise another mark while that would be dim" {
+  set_time_limit(20m)
+  tab = open_dry()
+  for (air, advice) in [
+    ("36", "Remove a bright pin to make room, or clear them."),
+    ("34", "Set another, or clear them."),
+  ] {
+    tab.type("Air", air)
+    wait(100ms)
+    expect tab.texts(css(".status-line"))
+      == ["{percent_shown(tab)}% has fallen. The marks have run dry. {advice}"]
+  }
 }
