@@ -17,12 +17,13 @@ pub data Pin { x: Int, is_live: Bool }
 pub type Status = falling(percent: Int) | held(percent: Int) | finished
 
 // `countdown` is the seconds until the frame turns itself over, if a time is chosen and a turn is
-// on its way.
+// on its way. `has_room_for_mark` says that one more mark would be live.
 pub data Snapshot {
   contents: Contents,
   ranges: List<F32>,
   fingertip: Vec2?,
   pins: List<Pin>,
+  has_room_for_mark: Bool,
   status: Status,
   countdown: Int?,
   angle: F64,

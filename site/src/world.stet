@@ -336,6 +336,9 @@ export fn World.snapshot(self) -> Snapshot {
     pin.x == @marks.columns[k] and pin.is_live == (@air <= 36 - 2 * k)
   }
 
+  // There's said to be room for another mark just if it would be neither a fifth nor dim.
+  claim result.has_room_for_mark == (result.pins.size < 4 and @air <= 36 - 2 * result.pins.size)
+
   Snapshot {
     contents: @contents(),
     ranges: @ranges.shown,
@@ -344,6 +347,7 @@ export fn World.snapshot(self) -> Snapshot {
       x: @marks.columns[k],
       is_live: k < @live_marks().size,
     }),
+    has_room_for_mark: true,
     status: @status(),
     countdown: if @turns.is_timed() { @seconds_to_turn() } else { none },
     angle: @pose.angle,

@@ -1367,3 +1367,17 @@ test "a mountain that one mark has made goes into the distance, but its first lo
   skyline = send_range(edit world).map(cells => cells.to_int_clamped())
   expect has_peaks_at(skyline, [288], lowest: 150)
 }
+
+test "at any air, there's said to be room for another mark just if setting it gives a bright pin" {
+  set_time_limit(5m)
+  var world = finished_world()
+  for air in fewest_bubbles..=most_bubbles {
+    world.set_air(air)
+    world.clear_marks()
+    for x in [50, 150, 250, 350, 450] {
+      has_room = world.snapshot().has_room_for_mark
+      _ = world.tap_mark(x)
+      expect has_room == world.snapshot().pins.has(Pin { x, is_live: true })
+    }
+  }
+}
