@@ -50,7 +50,7 @@ Distances are in cells, across from the left of the glass as it's seen.
 - **A tap never takes a live mark's place.** If there's no room for its stream, that closes after its first five seconds. A live mark does take a tapped stream's place, once those are over.
 - **The peaks grow at the marks.** In a level frame with Air 30 or more and one or two live marks, the tallest peaks after four minutes are within 30 of them in at least nine falls of ten, even if they were set before a turn. They were in all of 112 trial falls, 84 of which began with a turn. Two marks that are less than 110 apart each pour up to 15 farther from the other, or their peaks would merge.
 - **Sand may still leak** where the row is too short to reach the walls, or is upset by a turn. From Air 30 up, sand came through more than 45 from any mark, after the first ten seconds, in none of 28 trial falls without a turn and in 6 of 84 with one. Five of those lasted a second, and one, at a wall, for about two minutes. A short row's slack is drawn to the marks, so with less air their gaps are wide, and their mountains broad.
-- **Marks often leave sand on top.** If it stops short of 95%, the range isn't finished, and the status line says that the marks have run dry.
+- **Marks often leave sand on top.** If it stops short of 95%, the range isn't finished, and the status line says that the marks have run dry. It advises setting another, unless that would be dim or a fifth. Then it advises removing a bright pin to make room.
 - **While any mark is set, the frame never turns itself over.** Once the last is gone, the row chooses for itself again, and a finished range gets its full 20 seconds on show.
 - **If no mark is ever set, marks change nothing** in how anything moves.
 
@@ -88,7 +88,7 @@ These are proved of marks and far ranges:
 - **While a mark is set, the row never chooses a gap of its own.** It keeps one place for each live mark, whatever has been tapped. That the bubbles really open at the mark, and close up everywhere else, is only tested.
 - **A mark adds no load,** since the sources above are the only ones that the tank is told of.
 - There are at most four marks, at least 60 apart. A tap removes, refuses or sets one just as the rules above say, and only that or clearing them changes the marks.
-- Each mark has a pin, and just the oldest are live: four up to Air 30, three up to 32, two up to 34, and then one.
+- Each mark has a pin, and just the oldest are live: four up to Air 30, three up to 32, two up to 34, and then one. The page is told that there's room for another just when that would be live.
 - **A turn sends a range into the distance just when it has had its ten seconds, and either half of the sand has fallen or its outline is at least 120 high somewhere.** The share is the one that was last counted.
 - **In a range that goes into the distance, no two neighboring columns differ by more than 12 cells.** Cutting back its cliffs raises no column, and changes nothing if there's no cliff and no stream. Finding the heaps' heights is only tested.
 

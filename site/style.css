@@ -25,4 +25,5 @@ main > footer {
 dialog h2 { outline: none; }
 
 /* The line has room to wrap on a phone, so that the frame doesn't move when its words change. */
-@media (max-width: 560px) { .status-line { min-height: 2lh; } }
+@media (max-width: 600px) { .status-line { min-height: 2lh; } }
+@media (max-width: 340px) { .status-line { font-size: 0.8125rem; } }

@@ -23,6 +23,7 @@ var screen: HTMLCanvasElement? = none
 var status = Status.falling(0)
 var countdown: Int? = none
 var has_marks = false
+var has_room_for_mark = true
 var has_gpu: Bool? = none
 
 // A browser may take its GPU away, as after a long sleep, and then have none for a while.
@@ -63,6 +64,7 @@ task play {
     @status = snapshot.status
     @countdown = snapshot.countdown
     @has_marks = not snapshot.pins.is_empty()
+    @has_room_for_mark = snapshot.has_room_for_mark
     palette.fade_to(controls.scenery.palette, F32(min(elapsed * 4.0, 1.0)))
     graphics.resize_to_display(canvas)
     camera = camera_for(canvas, snapshot.angle)
@@ -123,7 +125,12 @@ view Page() {
     if @has_gpu == false {
       <p role="alert">"This page needs a browser that has WebGPU."</p>
     } else {
-      <Panel status={@status} countdown={@countdown} has_marks={@has_marks}/>
+      <Panel
+        status={@status}
+        countdown={@countdown}
+        has_marks={@has_marks}
+        has_room_for_mark={@has_room_for_mark}
+      />
     }
   </main>
 }

@@ -334,3 +334,17 @@ test "the page doesn't advise another mark while that would be dim" {
       == ["{percent_shown(tab)}% has fallen. The marks have run dry. {advice}"]
   }
 }
+
+test "the longest advice takes no more room than a short one, so the frame doesn't move" {
+  set_time_limit(20m)
+  (tab, footer) = (open_dry(), css("main > footer"))
+  for across in [320, 341, 570, 601] {
+    tab.resize(across, 660)
+    tab.type("Air", "30")
+    wait(100ms)
+    before = tab.bounding_box(footer).height
+    tab.type("Air", "36")
+    wait(100ms)
+    expect tab.has_text(footer, "Remove a bright pin") and tab.bounding_box(footer).height == before
+  }
+}

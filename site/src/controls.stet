@@ -137,7 +137,7 @@ fn what_comes_next(countdown: Int?, has_marks: Bool) -> Text {
   }
 }
 
-pub view Panel(status: Status, countdown: Int?, has_marks: Bool) {
+pub view Panel(status: Status, countdown: Int?, has_marks: Bool, has_room_for_mark: Bool) {
   <footer on.mount={@panel = element}>
     <p class="status-line">
       match status {
@@ -149,9 +149,13 @@ pub view Panel(status: Status, countdown: Int?, has_marks: Bool) {
           <b>"That's too near another mark."</b>
           " Tap farther from it."
         }
-        :held(percent) if has_marks => {
+        :held(percent) if has_marks and has_room_for_mark => {
           <b>"{percent}% has fallen."</b>
           " The marks have run dry. Set another, or clear them."
+        }
+        :held(percent) if has_marks => {
+          <b>"{percent}% has fallen."</b>
+          " The marks have run dry. Remove a bright pin to make room, or clear them."
         }
         :falling(percent) if @is_marking => {
           <b>"{percent}% has fallen."</b>

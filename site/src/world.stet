@@ -347,7 +347,7 @@ export fn World.snapshot(self) -> Snapshot {
       x: @marks.columns[k],
       is_live: k < @live_marks().size,
     }),
-    has_room_for_mark: true,
+    has_room_for_mark: @marks.columns.size < most_gaps(@air),
     status: @status(),
     countdown: if @turns.is_timed() { @seconds_to_turn() } else { none },
     angle: @pose.angle,

@@ -1381,3 +1381,15 @@ test "at any air, there's said to be room for another mark just if setting it gi
     }
   }
 }
+
+test "a dry mark that has the only place leaves no room, and one that's set instead pours" {
+  set_time_limit(20m)
+  var world = marked(1, 36, [16])
+  while world.status() is :falling(_) { world.step() }
+  percent = world.progress.percent
+  expect world.snapshot().status == :held(percent) and not world.snapshot().has_room_for_mark
+  mark(edit world, [16, 416])
+  expect world.snapshot().pins == [Pin { x: 416, is_live: true }]
+  run_for(edit world, 60)
+  expect world.progress.percent >= percent + 5
+}
