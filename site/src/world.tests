@@ -1313,11 +1313,14 @@ test "a last few grains don't take back a finished range" {
   set_time_limit(10m)
   var world = opened(68)
   run_until_finished(edit world)
-  expect clock(world) <= 3m + 20s
+  finished_at = clock(world)
+  expect finished_at <= 3m + 20s
   while world.pose.half_turns == 0 {
     expect world.status() == :finished
     world.step()
   }
+
+  expect 20s <= clock(world) - finished_at <= 21s
 }
 
 test "a late spill of some 55 grains doesn't take back the countdown" {
@@ -1392,4 +1395,33 @@ test "a dry mark that has the only place leaves no room, and one that's set inst
   expect world.snapshot().pins == [Pin { x: 416, is_live: true }]
   run_for(edit world, 60)
   expect world.progress.percent >= percent + 5
+}
+
+test "a finished range gets all of its 20 seconds on show" {
+  set_time_limit(5m)
+  var world = timed(1, 22, :soon)
+  run_until_finished(edit world)
+  finished_at = clock(world)
+  while world.pose.half_turns == 0 { world.step() }
+  expect clock(world) - finished_at == 20s
+}
+
+test "the countdown for a range that's finished late starts with all 20 seconds" {
+  set_time_limit(20m)
+  var world = timed(1, 34, :every_5)
+  run_until_finished(edit world)
+  expect clock(world) > 5m and world.snapshot().countdown == 20
+}
+
+test "a range needs all of its ten seconds to settle, wherever in a second the last turn came" {
+  set_time_limit(5m)
+  var world = world_with((_, y) => if y < 20 { Sand.iron } else { none })
+  for _ in 0..each(0, 1, 59) { world.step() }
+  world.turn_over()
+  for _ in 0..599 { world.step() }
+  var early = twin_of(world)
+  early.turn_over()
+  expect far_ranges(early) == far_ranges(world)
+  world.step()
+  expect send_range(edit world).any(cells => cells >= 20)
 }
