@@ -58,8 +58,9 @@ claim never uses Ranges.remember except [World.turn_over]
 claim never uses open_weakest_joint except [World.step]
 
 // `is_gripped` says that the owner has a hold on the glass or the wood. `unmarked_steps` counts the
-// steps since there was last a mark. `turned_at` is the step of the last turn, or else the one at
-// which the page opens.
+// steps since there was last a mark, `finished_steps` those for which the range has been finished,
+// and `fall_steps` those since the fall began. `turned_at` is the step of the last turn, or else
+// the one at which the page opens.
 pub unique type World {
   tank: Tank,
   grains: Grains,
@@ -74,6 +75,8 @@ pub unique type World {
   is_gripped: Bool = false,
   marks: Marks = Marks(),
   unmarked_steps: Int = 0,
+  finished_steps: Int = 0,
+  fall_steps: Int = 0,
   turned_at: Int = head_start,
   steps: Int = 0,
 }
@@ -91,16 +94,16 @@ pub unique type World {
   claim every pub method {
     if @progress.is_finished() and @progress != old @progress { (old self).has_run_out() }
   }
-  // Nor does the frame turn itself over. It has to be allowed to, with no hold on it, and for
-  // the twentieth second in a row that the range is finished. There's no mark, and hasn't been for
-  // 20 seconds.
+  // Nor does the frame turn itself over. It has to be allowed to, with no hold on it, and the range
+  // has to have been finished for 20 seconds on end. There's no mark, and hasn't been for 20
+  // seconds.
   claim every pub method except [turn_over] {
     if @pose.half_turns != old @pose.half_turns {
       (old self).has_run_out()
         and old @turns != :by_hand
         and not old @is_gripped
         and old @hand is none
-        and old @progress.finished_seconds >= 19
+        and old @finished_steps >= 20 * 60
         and old @marks.columns.is_empty()
         and old @unmarked_steps >= 20 * 60
     }
@@ -121,6 +124,16 @@ pub unique type World {
   claim @marks.columns.is_empty() or @unmarked_steps == 0
   claim every pub method {
     @unmarked_steps == 0 or @unmarked_steps - old @unmarked_steps == @steps - old @steps
+  }
+  // A showing and a fall are each timed by the steps that they have really had.
+  claim 0 <= @finished_steps <= @fall_steps <= @steps
+  claim @progress.is_finished() or @finished_steps == 0
+  claim every pub method {
+    if @progress.is_finished() { @finished_steps == old @finished_steps + @steps - old @steps }
+  }
+  claim every pub method {
+    @fall_steps - (@steps - old @steps)
+      == if @pose.half_turns != old @pose.half_turns { 0 } else { old @fall_steps }
   }
   // Nothing but the owner moves a mark or takes one away.
   claim every pub method except [tap_mark, clear_marks] { @marks == old @marks }
@@ -160,7 +173,7 @@ export fn World.turn_over(edit self, is_clockwise: Bool = true) {
   spec outline =
     skyline_of((old self).contents().shades, old @raft.line, old @pose.is_upside_down())
   spec is_a_range = old @progress.percent >= 50 or any cells in outline { cells >= 120 }
-  claim Ranges.remember.calls.size == Int(old @progress.elapsed_seconds >= 10 and is_a_range)
+  claim Ranges.remember.calls.size == Int(old @fall_steps >= 10 * 60 and is_a_range)
   claim before Ranges.remember(_, sent) { sent == outline }
 
   skyline = skyline_of(@contents().shades, @raft.line, @pose.is_upside_down())
@@ -168,7 +181,7 @@ export fn World.turn_over(edit self, is_clockwise: Bool = true) {
   @pose.turn_over(is_clockwise)
   @grains.pack(@pose.is_upside_down())
   @progress = Progress()
-  @turned_at = @steps
+  (@turned_at, @finished_steps, @fall_steps) = (@steps, 0, 0)
 }
 
 export fn World.tilt_to(edit self, degrees: Int) { @pose.tilt_to(degrees) }
@@ -224,7 +237,7 @@ export fn World.step(edit self) {
   claim if old @steps % 60 == 0 and @pose.half_turns == old @pose.half_turns {
     @turns == :by_hand
       or (@turns != :soon and (old self).steps_since_turn() < chosen_steps(@turns))
-      or @progress.finished_seconds < 20
+      or @finished_steps <= 20 * 60
       or old @unmarked_steps < 20 * 60
       or old @hand is not none
       or old @is_gripped
@@ -235,6 +248,8 @@ export fn World.step(edit self) {
 
   if @steps % steps_per_second == 0 { @take_stock() }
   @steps += 1
+  @fall_steps += 1
+  if @progress.is_finished() { @finished_steps += 1 }
   if @marks.columns.is_empty() { @unmarked_steps += 1 }
   @ranges.step()
   gravity = @swing()
@@ -292,6 +307,7 @@ fn World.move_bubbles(edit self, gravity: Gravity) {
 
 fn World.take_stock(edit self) {
   @progress.measure(@tank, @raft.line, @pose.is_upside_down())
+  if not @progress.is_finished() { @finished_steps = 0 }
   if @seconds_to_turn() == 0 and @hand is none and not @is_gripped { @turn_over() }
 }
 
@@ -325,7 +341,7 @@ export fn World.snapshot(self) -> Snapshot {
     and @marks.columns.is_empty()
   spec steps_left = max(
     max(chosen_steps(@turns) - @steps_since_turn(), 0),
-    max((20 - @progress.finished_seconds) * 60, 20 * 60 - @unmarked_steps),
+    20 * 60 - min(@finished_steps, @unmarked_steps),
   )
   claim (result.countdown is not none) == is_counting
   claim if result.countdown is some(seconds) { steps_left <= seconds * 60 < steps_left + 60 }

@@ -659,6 +659,8 @@ fn twin_of(world: World) -> World {
     is_gripped: world.is_gripped,
     marks: world.marks,
     unmarked_steps: world.unmarked_steps,
+    finished_steps: world.finished_steps,
+    fall_steps: world.fall_steps,
     turned_at: world.turned_at,
     steps: world.steps,
   }
