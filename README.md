@@ -2,7 +2,7 @@
 
 A sand picture on a desk, drawn in the browser by WebGPU. Six sands, some water and a little air are sealed between two panes. A row of bubbles holds the sand up and lets thin streams through. Dark grains drop straight and pale ones drift on the currents, so a banded mountain grows under each gap. A fall takes about three to five minutes at the usual Air of 30. The first is partly done when the page opens, and takes about three. With the least air that one takes about a minute, and with the most about 10 to 15, or up to 25 at a steep tilt. Later falls with the most air take 15 to 25. The frame then turns itself over, and the range that it made joins those in the far distance.
 
-A range is finished once the sand has stopped, with at least 95% of it fallen. A grain has fallen once it's below the row, though it may still be sinking. Sand that has a bubble under it hasn't fallen, even if that bubble hangs below the row. Only a finished range makes the frame turn itself over, after some 20 seconds on show, or longer if Turns says so. If the sand stops sooner, the page says that the bubbles are holding it, until it runs again. That's only a pause: unless a mark is set, the sand breaks through somewhere else. The rule of cling comes first, though, so sand that's too light to part any two bubbles would stay held. In the falls that were tried, that never happened short of 95%.
+A range is finished once the sand has stopped, with at least 95% of it fallen. A grain has fallen once it's below the row, though it may still be sinking. Sand that has a bubble under it hasn't fallen, even if that bubble hangs below the row. Only a finished range makes the frame turn itself over, after 20 seconds on show, or longer if Turns says so. If the sand stops sooner, the page says that the bubbles are holding it, until it runs again. That's only a pause: unless a mark is set, the sand breaks through somewhere else. The rule of cling comes first, though, so sand that's too light to part any two bubbles would stay held. In the falls that were tried, that never happened short of 95%.
 
 - **Turn it over,** and the bubbles rise to catch the sand again. The range joins those in the distance if half of the sand has fallen, or if its outline there would be at least 120 cells high somewhere, which is a third of the glass. Either way, it needs ten seconds to settle after the last turn.
 - **Choose when it turns itself over,** with Turns: Soon, every 5, 10 or 30 minutes, or Never.
@@ -79,7 +79,7 @@ These are proved of the end of a fall, and of Turns:
 - The sand is said to be held just when it has stopped short of 95%.
 - **With a time chosen, the frame never turns itself over before that time is up.** Each turn starts the time again, and nothing else does. With Never, it doesn't turn itself over at all.
 - **It never turns itself over while the owner has a hold on it, while a mark is set,** or for 20 seconds after the last mark is gone. A fingertip that the keys put on the glass is a hold, for as long as it's there.
-- **It never turns itself over until the range has been finished for 19 seconds on end.** The rule is 20, but only 19 is proved, and that's all that a range gets today.
+- **It never turns itself over until the range has been finished for 20 seconds on end.**
 - **Nothing else puts a turn off.** Once all of those allow it, the frame turns within a second. Nothing is proved of how long they take, so a turn can come long after its time.
 - There's a countdown just when a time is chosen, the range is finished and no mark is set. It's the rest of the time or of the showing, whichever is longer, rounded up. The frame never turns itself over while that's more than one second. But the turn may come later than it says, as when more sand falls.
 
@@ -94,7 +94,7 @@ These are proved of marks and far ranges:
 
 ### Where the proofs stop
 
-- The proofs count time in steps of the world and in counts of the sand. It's only tested that a second has 60 steps and one count, and that the clock starts as the page opens.
+- The proofs count time in steps of the world, with one count of the sand in every 60. It's only tested that a second has 60 steps, and that the clock starts as the page opens.
 - They say which grains and bubbles may move, and not that any do.
 - The row's line is wherever the raft puts it. That the bubbles really float along it is only tested, as the frame is rocked. In a swing, sand can hold half of them under it for a while, and those count as buoyant.
 - Up and level are the grid's. In a tilted frame, a grain can roll a few cells along a row that really runs uphill.

@@ -32,6 +32,9 @@ pub const head_start = 4 * steps_per_second
 // A finished range is left on show for at least this long before the frame turns itself over.
 const showing_seconds = 20
 
+// After a turn, the sand that's under the row takes this long to reach the new floor.
+const settling_seconds = 10
+
 // Only the turning of the frame decides which way is down.
 claim never uses Tank.turn_to except [World.swing]
 
@@ -177,7 +180,8 @@ export fn World.turn_over(edit self, is_clockwise: Bool = true) {
   claim before Ranges.remember(_, sent) { sent == outline }
 
   skyline = skyline_of(@contents().shades, @raft.line, @pose.is_upside_down())
-  if @progress.has_made_a_range(skyline) { @ranges.remember(skyline) }
+  has_settled = @fall_steps >= settling_seconds * steps_per_second
+  if has_settled and @progress.has_made_a_range(skyline) { @ranges.remember(skyline) }
   @pose.turn_over(is_clockwise)
   @grains.pack(@pose.is_upside_down())
   @progress = Progress()
@@ -316,7 +320,7 @@ fn World.take_stock(edit self) {
 fn World.seconds_to_turn(self) -> Int? {
   if not @progress.is_finished() or not @marks.columns.is_empty() { return none }
   due_at = @turned_at + (try @turns.minutes) * 60 * steps_per_second
-  shown_seconds = min(@progress.finished_seconds, @unmarked_steps / steps_per_second)
+  shown_seconds = min(@finished_steps, @unmarked_steps) / steps_per_second
   max((due_at - @steps).ceil_div(steps_per_second), max(showing_seconds - shown_seconds, 0))
 }
 

@@ -230,12 +230,12 @@ test "a range that a last trickle finishes, after a long stop, is still left on 
 
   // Twenty more grains are too few to count as movement.
   world.tank = world_stopped_at(95).tank
-  for _ in 0..19 {
-    world.take_stock()
+  for _ in 0..20 {
+    run_for(edit world, 1)
     expect world.snapshot().status == :finished
   }
 
-  world.take_stock()
+  world.step()
   expect world.pose.is_upside_down()
 }
 
@@ -478,7 +478,7 @@ test "the usual fall takes three to five minutes, is left on show, and is then t
   start = world.seconds()
   expect let_fall(edit world) == 0
   expect 180.0 <= world.seconds() - start <= 300.0
-  run_for(edit world, 18)
+  run_for(edit world, 19)
   expect world.snapshot().status == :finished and world.pose.half_turns == 0
   run_for(edit world, 1)
   expect world.pose.half_turns == 1
@@ -844,11 +844,11 @@ test "whatever the air, the tilt and the moment, a far range is the outline of t
   for moment in 0..24 {
     if moment == 6 { world.turn_over() }
     for _ in 0..dice.between(30.0, 200.0).to_int_clamped() { world.step() }
-    shades = world.snapshot().contents.shades
-    outline = skyline_of(shades, world.raft.line, world.pose.is_upside_down())
-    if not world.progress.has_made_a_range(outline) { continue }
     var turned = twin_of(world)
-    skyline = send_range(edit turned)
+    turned.turn_over()
+    if far_ranges(turned) == far_ranges(world) { continue }
+    expect far_ranges(turned)[width..] == far_ranges(world)[..2 * width]
+    (shades, skyline) = (world.snapshot().contents.shades, far_ranges(turned)[..width])
     ranges += 1
     expect steepest_step(skyline) <= 12
     for x, level in skyline.map(cells => cells.to_int_clamped()) {
@@ -1246,7 +1246,7 @@ test "the countdown is right to a second, even for a range that's finished near 
     world.step()
   }
 
-  expect counts.size >= 19 * 60 and world.steps > 77 + 5 * 60 * 60
+  expect counts.size >= 20 * 60 and world.steps > 77 + 5 * 60 * 60
   expect every (step, seconds) in counts { (step + seconds * 60 - world.turned_at).abs() <= 60 }
 }
 

@@ -22,22 +22,15 @@ const least_movement = 40
 const least_restart = 100
 const finished_percent = 95
 
-// After a turn, the sand that's under the row takes this long to reach the new floor.
-const settling_seconds = 10
-
 // A peak this many cells high makes a range by itself, however little of the sand it has.
 const mountain_height = 120
 
 // `counts` has how many grains had fallen at each measurement of the last six seconds, oldest
-// first. `below` is how many grains had fallen when they last moved, and `still_seconds` is how
-// long ago that was. `finished_seconds` counts the measurements in a row that found the range
-// finished.
+// first.
 pub type Progress {
-  pub readonly elapsed_seconds: Int = 0,
   pub readonly percent: Int = 0,
   pub readonly counts: List<Size> = [],
   pub readonly has_stopped: Bool = false,
-  pub readonly finished_seconds: Int = 0,
 }
   claim @counts.size <= 7
 
@@ -111,9 +104,7 @@ pub fn Progress.measure(edit self, tank: Tank, raft: Line, is_upside_down: Bool)
 
   claim if old @has_stopped { @has_stopped == not has_changed_by(100, @counts) }
   claim @is_finished() == (@has_stopped and total > 0 and has_run_out(tank, raft, is_upside_down))
-  claim @finished_seconds == if @is_finished() { old @finished_seconds + 1 } else { 0 }
 
-  @elapsed_seconds += 1
   proof amounts_add_up(tank)
   below = grains_fallen(tank, raft, is_upside_down)
   @percent = below * 100 / max(tank.amounts.sum(), 1)
@@ -125,8 +116,6 @@ pub fn Progress.measure(edit self, tank: Tank, raft: Line, is_upside_down: Bool)
   } else {
     @counts.size > watched_seconds and change < least_movement
   }
-
-  @finished_seconds = if @is_finished() { @finished_seconds + 1 } else { 0 }
 }
 
 fn grains_fallen(tank: Tank, raft: Line, is_upside_down: Bool) -> Size {
@@ -179,8 +168,7 @@ fn fallen_in_column(x: Column, tank: Tank, raft: Line, is_upside_down: Bool) -> 
 // Whether enough sand lies on the floor to be called a range, finished or not. `skyline` is the
 // outline of that sand.
 pub fn Progress.has_made_a_range(self, skyline: [Height]) -> Bool {
-  (@percent >= 50 or skyline.any(cells => cells >= mountain_height))
-    and @elapsed_seconds >= settling_seconds
+  @percent >= 50 or skyline.any(cells => cells >= mountain_height)
 }
 
 pub fn Progress.is_finished(self) -> Bool { @has_stopped and @percent >= finished_percent }
