@@ -75,7 +75,8 @@ The tank has to be told which way is down, and where the fingertip, the syringe 
 These are proved of the end of a fall, and of Turns:
 
 - **A range never becomes finished, and the frame never turns itself over, while more than 5% of the sand has yet to fall.** The count of fallen grains is exact: it's those that are under the row's line, with no bubble between them and the floor. Wherever that line is, no more than 5% of the sand then has a bubble under it.
-- **Sand stops just when its count has changed by fewer than 40 in six seconds. It's never said to be falling again before a turn, unless the count has changed by 100 in six seconds,** and then it always is.
+- Falling sand stops just when its count has changed by fewer than 40 in six seconds.
+- **Sand that has stopped is never said to be falling again before a turn, unless the count has changed by 100 in six seconds.** Once it has, the sand is said to be falling.
 - The sand is said to be held just when it has stopped short of 95%.
 - **With a time chosen, the frame never turns itself over before that time is up.** Each turn starts the time again, and nothing else does. With Never, it doesn't turn itself over at all.
 - **It never turns itself over while the owner has a hold on it, while a mark is set,** or for 20 seconds after the last mark is gone. A fingertip that the keys put on the glass is a hold, for as long as it's there.
@@ -89,7 +90,7 @@ These are proved of marks and far ranges:
 - **A mark adds no load,** since the sources above are the only ones that the tank is told of.
 - There are at most four marks, at least 60 apart. A tap removes, refuses or sets one just as the rules above say, and only that or clearing them changes the marks.
 - Each mark has a pin, and just the oldest are live: four up to Air 30, three up to 32, two up to 34, and then one. The page is told that there's room for another just when that would be live.
-- **A turn sends a range into the distance just when it has had its ten seconds, and either half of the sand has fallen or its outline is at least 120 high somewhere.** The share is the one that was last counted.
+- **A turn sends a range into the distance just when it has had its ten seconds, and either half of the sand has fallen or its outline is at least 120 high somewhere.** The share is the one that was last counted, and finding the outline is only tested.
 - **In a range that goes into the distance, no two neighboring columns differ by more than 12 cells.** Cutting back its cliffs raises no column, and changes nothing if there's no cliff and no stream. Finding the heaps' heights is only tested.
 
 ### Where the proofs stop
@@ -113,6 +114,7 @@ These are proved of marks and far ranges:
 - That the row meters the sand, catches it after a turn and answers to a fingertip and to the air.
 - That a tap starts a stream: at every Air and either way up, at the row's ends and its knots, in quick succession, and through the page by a finger and by the keys. The taps at every Air are audited for cling too.
 - That a mark starts a stream, at six Airs and either way up, that other gaps close, that taps and marks share the row, and that the peaks grow at the marks. Marks are audited for cling too. The figures for trials come from runs that aren't among the tests.
+- That the line gives the right advice for dry marks, that a mark which is set as it advises does pour, and that a mountain made with one mark goes into the distance.
 - That three falls which nobody touches go as they were recorded, grain for grain.
 - That held sand breaks through, that a fall comes to an end, and that the frame then turns itself over. Tests leave falls alone with little and much air, at several tilts and either way up.
 - That each of the three times turns the frame on the second, that Hurry speeds the clock up and a hidden page stops it, and that the controls fit a phone without covering the frame.

@@ -1,5 +1,7 @@
 # Reviews
 
+Each review describes the program as it was then. Since these two, both bugs have been fixed, and so have four of the other points: the arrow key that stopped the timer, the late spill, the mountain made with one mark, and "Set another".
+
 ## 2027-01-09, after Turns was added
 
 Times are from the first picture, without Hurry. The settings are the usual ones unless they're given.

@@ -93,6 +93,8 @@ pub unique type World {
       @progress.has_stopped or has_changed_by(100, @progress.counts)
     }
   }
+  // Nothing but a count or a turn changes what's known of the fall.
+  claim every pub method except [step, turn_over] { @progress == old @progress }
   // A range never becomes finished with sand left on top.
   claim every pub method {
     if @progress.is_finished() and @progress != old @progress { (old self).has_run_out() }
@@ -234,6 +236,7 @@ export fn World.step(edit self) {
 
   // The fallen grains are counted once in every 60 steps.
   claim Progress.measure.calls.size == Int(old @steps % 60 == 0)
+  claim old @steps % 60 == 0 or @progress == old @progress
 
   // The clock keeps the picture's time, and is read once a second. A turn that's due is never put
   // off, unless it has something to wait for.
