@@ -54,6 +54,15 @@ Distances are in cells, across from the left of the glass as it's seen.
 - **While any mark is set, the frame never turns itself over.** Once the last is gone, the row chooses for itself again, and a finished range gets its full 20 seconds on show.
 - **If no mark is ever set, marks change nothing** in how anything moves.
 
+## Known limits
+
+- Below Air 30, a mark that has been removed can go on pouring for longer than ten seconds.
+- A pause in the fall can last about two minutes. With much air, a spill can take back a finished range several times.
+- The marks can be called dry for some seconds just after a turn.
+- The page's keys do nothing while Turns or Colors has the focus, or with Alt down.
+- Hurry is weaker below 60 frames a second.
+- In a window as low as 568 by 270, the status line covers the foot of the frame.
+
 ## What's proved
 
 The water is a grid of cells, each the size of a grain. The cells and the bubbles are in a `Tank`, which other modules can change only through its methods. These rules are proved of those methods, so they hold whatever the rest of the program asks for.
