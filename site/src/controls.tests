@@ -29,6 +29,20 @@ test "each key of a setting works, and only a slider's repeats while it's held" 
   }
 }
 
+test "C goes round the colors, and the keys for Air and Tilt stop at the sliders' ends" {
+  set_time_limit(5m)
+  tab = open_page()
+  for colors in ["glacier", "jade", "nebula", "dusk"] {
+    tab.press("c")
+    expect tab.value("Colors") == colors
+  }
+
+  for (key, times, readings) in [("-", 9, "0° 22"), ("shift++", 15, "0° 36"), ("[", 6, "-25° 36")] {
+    for _ in 0..times { tab.press(key) }
+    expect settings(tab) == "{readings} bubbles dusk calm"
+  }
+}
+
 // Keyboards differ in which signs and digits need Shift.
 test "each sign and digit also works with Shift" {
   set_time_limit(5m)

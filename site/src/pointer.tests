@@ -410,3 +410,19 @@ test "a fingertip that leaves the row by itself starts no stream" {
   look(tab, after: 5s)
   expect shows_stream(tab, 288) == is_lifted
 }
+
+test "a finished range comes before the hint for marking, and a refusal before either" {
+  set_time_limit(10m)
+  (tab, finished) = (open_timed("Soon"), "The range is finished. Turn it over to make another.")
+  tab.click("Mark")
+  wait(68s)
+  expect status_line(tab) == finished
+  tap_glass(tab, 288)
+  wait(100ms)
+  expect status_line(tab) == finished
+  tap_glass(tab, 256)
+  wait(100ms)
+  expect status_line(tab) == "That's too near another mark. Tap farther from it."
+  tab.click("Clear marks")
+  expect becomes_true(1s, () => status_line(tab) == finished)
+}

@@ -1427,3 +1427,59 @@ test "a range needs all of its ten seconds to settle, wherever in a second the l
   world.step()
   expect send_range(edit world).any(cells => cells >= 20)
 }
+
+// The count of fallen grains that's taken in the step which begins at this time.
+fn count_at(edit world: World, minutes: Int, seconds: Int) -> Int {
+  run_until(edit world, minutes, seconds)
+  world.step()
+  world.progress.counts.last() else panic("nothing has been counted")
+}
+
+test "a fall with a mark and a tap is the same as ever, to the grain" {
+  set_time_limit(5m)
+  var world = marked(1, 33, [140])
+  run_until(edit world, 0, 10)
+  tap(edit world, 408)
+  expect count_at(edit world, 1, 0) == 36_587
+}
+
+test "a tilted fall that's marked, turned and cleared is the same as ever, to the grain" {
+  set_time_limit(10m)
+  var world = marked(2, 30, [200, 270])
+  world.tilt_to(10)
+  run_until(edit world, 0, 45)
+  world.turn_over()
+  expect count_at(edit world, 1, 30) == 47_416
+  run_until(edit world, 1, 40)
+  world.clear_marks()
+  expect count_at(edit world, 2, 0) == 57_001
+}
+
+test "a fall with two taps on a full row is the same as ever, to the grain" {
+  set_time_limit(5m)
+  var world = marked(3, 36, [])
+  for (seconds, x) in [(20, 88), (30, 488)] {
+    run_until(edit world, 0, seconds)
+    tap(edit world, x)
+  }
+
+  expect count_at(edit world, 1, 0) == 33_837
+}
+
+test "removing a bright pin gives its place to the oldest dim one" {
+  set_time_limit(120s)
+  var world = marked(1, 36, [430, 140, 288])
+  expect world.snapshot().pins.map(pin => (pin.x, pin.is_live))
+    == [(430, true), (140, false), (288, false)]
+  mark(edit world, [430])
+  expect world.snapshot().pins == [Pin { x: 140, is_live: true }, Pin { x: 288, is_live: false }]
+}
+
+test "four dry marks leave no room for a fifth, until one is removed" {
+  set_time_limit(10m)
+  var world = marked(5, 30, [70, 210, 360, 500])
+  run_until(edit world, 3, 0)
+  expect world.snapshot().status == :held(94) and not world.snapshot().has_room_for_mark
+  mark(edit world, [360])
+  expect world.snapshot().has_room_for_mark
+}
