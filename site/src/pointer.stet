@@ -55,8 +55,8 @@ pub fn aim() -> Vec2? {
   if @is_aiming { @keyed_place } else { none }
 }
 
-// Takes any fingertip out of the water, without a tap. Call this when marking is switched on or
-// off.
+// Takes any fingertip out of the water, without a tap, and stops aiming. That happens when marking
+// is switched on or off, and when the keys have left their fingertip idle.
 pub fn withdraw() {
   @is_aiming = false
   if @grip is some(:glass(_) | :keys) {

@@ -53,9 +53,9 @@ pub fn Grains.pack(edit self, is_south: Bool) {
   (@packed_until, @is_south_packed) = (@steps + soaking_steps, is_south)
 }
 
-fn Grains.loosen(edit self, x: Int, y: Int, raft: Line) {
+fn Grains.loosen(edit self, x: Int, y: Int, line: Line) {
   if @is_loose[index(x, y)] or not @dice.chance(@ease) { return }
-  if @steps < @packed_until and raft.is_south(x, y) == @is_south_packed {
+  if @steps < @packed_until and line.is_south(x, y) == @is_south_packed {
     soaked = 1.0 - F64(@packed_until - @steps) / F64(soaking_steps)
     if not @dice.chance(0.03 + soaked.powi(5)) { return }
   }
@@ -77,7 +77,7 @@ fn Grains.search_rows(edit self, tank: Tank, slopes: Slopes) {
   for y in @steps % sweep_steps..height by sweep_steps {
     for x in 0..width {
       if tank.at(x, y) is :grain(sand) and slopes.is_unsteady(tank, x, y, sand) {
-        @loosen(x, y, slopes.raft)
+        @loosen(x, y, slopes.line)
       }
     }
   }
@@ -90,6 +90,6 @@ fn Grains.fill_hole(edit self, x: Int, y: Int, edit tank: Tank, slopes: Slopes) 
   for (across, up) in [(0, 1), (-1, 1), (1, 1), (-1, 0), (1, 0)] {
     near_x = hole_x + right.dx * across - down.dx * up
     near_y = hole_y + right.dy * across - down.dy * up
-    if tank.at(near_x, near_y) is :grain(_) { @loosen(near_x, near_y, slopes.raft) }
+    if tank.at(near_x, near_y) is :grain(_) { @loosen(near_x, near_y, slopes.line) }
   }
 }

@@ -37,10 +37,10 @@ pub type Progress {
 pub fn Progress.new() -> Progress { Progress {} }
 
 // A grain has fallen if it's under the raft's line, and there's no bubble between it and the floor.
-spec fn has_fallen(at: Int, tank: Tank, raft: Line, is_upside_down: Bool) -> Bool {
+spec fn has_fallen(at: Int, tank: Tank, line: Line, is_upside_down: Bool) -> Bool {
   if not (0 <= at < cell_count) or tank.cells[at] is not :grain(_) { return false }
   (x, y) = (at % width, at / width)
-  (F64(y) > raft.y_at(F64(x))) != is_upside_down
+  (F64(y) > line.y_at(F64(x))) != is_upside_down
     and not is_over_a_bubble(x, y, tank, is_upside_down)
 }
 
@@ -52,25 +52,25 @@ spec fn is_over_a_bubble(x: Int, y: Int, tank: Tank, is_upside_down: Bool) -> Bo
   }
 }
 
-spec fn count_fallen(tank: Tank, raft: Line, is_upside_down: Bool) -> Int {
-  range_list(0, cell_count).count(at => has_fallen(at, tank, raft, is_upside_down))
+spec fn count_fallen(tank: Tank, line: Line, is_upside_down: Bool) -> Int {
+  range_list(0, cell_count).count(at => has_fallen(at, tank, line, is_upside_down))
 }
 
 spec fn count_grains(cells: [Cell]) -> Int { cells.count(cell => cell is :grain(_)) }
 
 // Whether no more than 5% of the grains in the tank have yet to fall.
-pub spec fn has_run_out(tank: Tank, raft: Line, is_upside_down: Bool) -> Bool {
+pub spec fn has_run_out(tank: Tank, line: Line, is_upside_down: Bool) -> Bool {
   total = count_grains(tank.cells)
-  (total - count_fallen(tank, raft, is_upside_down)) * 100 <= total * 5
+  (total - count_fallen(tank, line, is_upside_down)) * 100 <= total * 5
 }
 
 // However wrong the raft's line might be, sand that the bubbles hold up can't pass for fallen.
-pub proof fn held_sand_has_not_fallen(tank: Tank, raft: Line, is_upside_down: Bool) {
-  require has_run_out(tank, raft, is_upside_down)
+pub proof fn held_sand_has_not_fallen(tank: Tank, line: Line, is_upside_down: Bool) {
+  require has_run_out(tank, line, is_upside_down)
   claim range_list(0, cell_count).count(at => is_held_up(at, tank, is_upside_down)) * 100
     <= count_grains(tank.cells) * 5
 
-  held_and_fallen_are_apart(cell_count, tank, raft, is_upside_down)
+  held_and_fallen_are_apart(cell_count, tank, line, is_upside_down)
 }
 
 spec fn is_held_up(at: Int, tank: Tank, is_upside_down: Bool) -> Bool {
@@ -87,26 +87,26 @@ pub spec fn has_changed_by(grains: Int, counts: [Size]) -> Bool {
 }
 
 // Call this once a second.
-pub fn Progress.measure(edit self, tank: Tank, raft: Line, is_upside_down: Bool) {
+pub fn Progress.measure(edit self, tank: Tank, line: Line, is_upside_down: Bool) {
   spec total = count_grains(tank.cells)
 
   claim if total > 0 {
-    @percent == count_fallen(tank, raft, is_upside_down) * 100 / total
+    @percent == count_fallen(tank, line, is_upside_down) * 100 / total
   }
 
   // Six seconds have seven counts, with one at each end.
   spec earlier = (old @counts)[max((old @counts).size - 6, 0)..]
   claim @counts.size == earlier.size + 1 and @counts[..earlier.size] == earlier
-  claim @counts[earlier.size] == count_fallen(tank, raft, is_upside_down)
+  claim @counts[earlier.size] == count_fallen(tank, line, is_upside_down)
   claim if not old @has_stopped {
     @has_stopped == (@counts.size == 7 and not has_changed_by(40, @counts))
   }
 
   claim if old @has_stopped { @has_stopped == not has_changed_by(100, @counts) }
-  claim @is_finished() == (@has_stopped and total > 0 and has_run_out(tank, raft, is_upside_down))
+  claim @is_finished() == (@has_stopped and total > 0 and has_run_out(tank, line, is_upside_down))
 
   proof amounts_add_up(tank)
-  below = grains_fallen(tank, raft, is_upside_down)
+  below = grains_fallen(tank, line, is_upside_down)
   @percent = below * 100 / max(tank.amounts.sum(), 1)
   if @counts.size > watched_seconds { @counts.remove(0) }
   @counts.push(below)
@@ -118,11 +118,11 @@ pub fn Progress.measure(edit self, tank: Tank, raft: Line, is_upside_down: Bool)
   }
 }
 
-fn grains_fallen(tank: Tank, raft: Line, is_upside_down: Bool) -> Size {
-  spec shares = shares_of(tank, raft, is_upside_down)
+fn grains_fallen(tank: Tank, line: Line, is_upside_down: Bool) -> Size {
+  spec shares = shares_of(tank, line, is_upside_down)
   spec down = floor_side(is_upside_down)
 
-  claim result == count_fallen(tank, raft, is_upside_down)
+  claim result == count_fallen(tank, line, is_upside_down)
 
   var fallen: Size = 0
   proof scan_starts(shares, 0, lowest_level, down)
@@ -130,7 +130,7 @@ fn grains_fallen(tank: Tank, raft: Line, is_upside_down: Bool) -> Size {
     // The count so far is that of the columns to the west.
     invariant fallen == sum_passed(shares, x, lowest_level, down)
 
-    fallen += fallen_in_column(x, tank, raft, is_upside_down)
+    fallen += fallen_in_column(x, tank, line, is_upside_down)
   }
 
   proof scan_ends(shares, width, lowest_level, down)
@@ -138,8 +138,8 @@ fn grains_fallen(tank: Tank, raft: Line, is_upside_down: Bool) -> Size {
 }
 
 // Climbs from the floor, as far as the raft's line or the first bubble.
-fn fallen_in_column(x: Column, tank: Tank, raft: Line, is_upside_down: Bool) -> Size {
-  spec shares = shares_of(tank, raft, is_upside_down)
+fn fallen_in_column(x: Column, tank: Tank, line: Line, is_upside_down: Bool) -> Size {
+  spec shares = shares_of(tank, line, is_upside_down)
   spec down = floor_side(is_upside_down)
   spec earlier = sum_passed(shares, x, lowest_level, down)
 
@@ -152,8 +152,8 @@ fn fallen_in_column(x: Column, tank: Tank, raft: Line, is_upside_down: Bool) -> 
     invariant not is_over_a_bubble(x, row_at(up, is_upside_down), tank, is_upside_down)
 
     y = if is_upside_down { up } else { height - 1 - up }
-    if raft.is_south(x, y) == is_upside_down or tank.at(x, y) == :air {
-      proof column_ends(x, up, tank, raft, is_upside_down)
+    if line.is_south(x, y) == is_upside_down or tank.at(x, y) == :air {
+      proof column_ends(x, up, tank, line, is_upside_down)
       return fallen
     }
 

@@ -7,10 +7,10 @@ import ./skyline { skyline_of }
 
 test "a range is remembered as the viewer saw it, and the others move back" {
   tank = tank_with((x, y) => if (x < 10 and y < 30) or y >= height - 5 { Sand.iron } else { none })
-  (shades, raft) = (Contents(tank.cells, [], []).shades, Line { level: 180.0 })
+  (shades, line) = (Contents(tank.cells, [], []).shades, Line { level: 180.0 })
   var ranges = Ranges(1)
-  ranges.remember(skyline_of(shades, raft, false))
-  ranges.remember(skyline_of(shades, raft, true))
+  ranges.remember(skyline_of(shades, line, false))
+  ranges.remember(skyline_of(shades, line, true))
   for _ in 0..600 { ranges.step() }
 
   heights = [0, width - 1, width, 2 * width - 1].map(at => ranges.shown[at].round())

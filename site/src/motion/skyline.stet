@@ -19,15 +19,15 @@ const in_stream = height
 
 // The height of each column, from the viewer's left to right. `shades` is a snapshot's, which is 0
 // wherever there's no sand, or only a grain that's sinking.
-pub fn skyline_of(shades: [u8], raft: Line, is_upside_down: Bool) -> List<Height> {
+pub fn skyline_of(shades: [u8], line: Line, is_upside_down: Bool) -> List<Height> {
   claim result.size == width
   claim every x in 1..width { (result[x] - result[x - 1]).abs() <= 12 }
 
-  heights = List.filled_by(width, column => heap_height(column, shades, raft, is_upside_down))
+  heights = List.filled_by(width, column => heap_height(column, shades, line, is_upside_down))
   without_cliffs(without_needles(heights))
 }
 
-fn heap_height(column: Int, shades: [u8], raft: Line, is_upside_down: Bool) -> Height {
+fn heap_height(column: Int, shades: [u8], line: Line, is_upside_down: Bool) -> Height {
   x = if is_upside_down { width - 1 - column } else { column }
   var top: Height = 0, water = 0
   for up in 0..height {
@@ -35,7 +35,7 @@ fn heap_height(column: Int, shades: [u8], raft: Line, is_upside_down: Bool) -> H
     water = if shades[index(x, y)] > 0 { max(water - 1, 0) } else { water + 1 }
     if water > deepest_drop { break }
     if water > 0 { continue }
-    if raft.is_south(x, y) == is_upside_down { return in_stream }
+    if line.is_south(x, y) == is_upside_down { return in_stream }
     top = up + 1
   }
 

@@ -16,18 +16,19 @@ const resting_share = 0.8
 // Above the raft, the rising water keeps the sand slick, and it runs this many times as far.
 const slickness = 4.0
 
-// Each sand's reach to either side. In a tilted frame, it's longer on the side that's lower.
+// Each sand's reach to either side. In a tilted frame, it's longer on the side that's lower. `line`
+// is the one that the row floats along.
 pub type Slopes {
   pub readonly gravity: Gravity,
   to_left: List<F64>,
   to_right: List<F64>,
-  pub readonly raft: Line,
+  pub readonly line: Line,
 }
 
-pub fn Slopes.new(gravity: Gravity, raft: Line) -> Slopes {
+pub fn Slopes.new(gravity: Gravity, line: Line) -> Slopes {
   Slopes {
     gravity,
-    raft,
+    line,
     to_left: Sand.all.map(sand => reach_of(sand, -gravity.lean)),
     to_right: Sand.all.map(sand => reach_of(sand, gravity.lean)),
   }
@@ -59,7 +60,7 @@ pub fn Slopes.has_drop(
   full_reach = if side == @gravity.left { @to_left[Int(sand)] } else { @to_right[Int(sand)] }
   reach = if tank.at(x + down.dx, y + down.dy) == :air {
     longest_reach  // Nothing grips on a bubble.
-  } else if @raft.is_south(x, y) == (@gravity.y < 0.0) {
+  } else if @line.is_south(x, y) == (@gravity.y < 0.0) {
     full_reach * slickness
   } else if is_rolling {
     full_reach

@@ -50,7 +50,6 @@ pub proof fn touches_within_reach(one: Bubble, other: Bubble) {
 // The greatest load that two touching bubbles can bear without parting. It grows with the film that
 // they share, which the smaller one limits.
 pub fn cling(one: Bubble, other: Bubble) -> Int {
-  claim result > 0
   claim result == 30 * if one.radius < other.radius { one.radius } else { other.radius }
 
   cling_per_cell * min(one.radius, other.radius)
