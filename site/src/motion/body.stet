@@ -2,7 +2,7 @@
 // a body only ever gets a little ahead of it.
 import ../rules/bubble { Bubble, Column, Radius, Row }
 import ../rules/tank { Tank }
-import ./shove { make_room }
+import ./shove { Effort, make_room }
 
 // A bubble steps once its body is this many cells ahead, and the body can't go beyond the leash.
 const lead = 0.6
@@ -54,19 +54,18 @@ pub fn Body.age(edit self) {
   @radius += (@full_radius - @radius).clamp(-0.4, 0.5)
 }
 
-// Brings the tank's bubble along, as far as the tank allows. While the row `is_mending` a leak, it
-// tries harder to get through the sand.
-pub fn Body.lead(edit self, which: Int, edit tank: Tank, is_mending: Bool) {
+// Brings the tank's bubble along, as far as the tank allows.
+pub fn Body.lead(edit self, which: Int, edit tank: Tank, effort: Effort) {
   for _ in 0..2 {
     dx = step_to(@x, tank.bubbles[which].x)
-    is_jammed = step_by(dx, 0, 0, which, edit tank, is_mending)
+    is_jammed = step_by(dx, 0, 0, which, edit tank, effort)
 
     // One grain that's nipped between two bubbles pins them both, until one of them backs off.
-    if is_mending and is_jammed { @x = F64(tank.bubbles[which].x - dx) }
-    _ = step_by(0, step_to(@y, tank.bubbles[which].y), 0, which, edit tank, is_mending)
+    if effort == :dig and is_jammed { @x = F64(tank.bubbles[which].x - dx) }
+    _ = step_by(0, step_to(@y, tank.bubbles[which].y), 0, which, edit tank, effort)
   }
 
-  _ = step_by(0, 0, step_to(@radius, tank.bubbles[which].radius), which, edit tank, is_mending)
+  _ = step_by(0, 0, step_to(@radius, tank.bubbles[which].radius), which, edit tank, effort)
   bubble = tank.bubbles[which]
   (@x, @y, @radius) =
     (on_leash(@x, bubble.x), on_leash(@y, bubble.y), on_leash(@radius, bubble.radius))
@@ -82,7 +81,7 @@ fn on_leash(wanted: F64, actual: Int) -> F64 {
 }
 
 // Returns whether sand stopped it.
-fn step_by(dx: Int, dy: Int, growth: Int, which: Int, edit tank: Tank, is_mending: Bool) -> Bool {
+fn step_by(dx: Int, dy: Int, growth: Int, which: Int, edit tank: Tank, effort: Effort) -> Bool {
   if dx == 0 and dy == 0 and growth == 0 { return false }
   bubble = tank.bubbles[which]
   next = Bubble {
@@ -93,6 +92,6 @@ fn step_by(dx: Int, dy: Int, growth: Int, which: Int, edit tank: Tank, is_mendin
 
   // There's no use in disturbing the sand for a bubble that its neighbors won't let go.
   if not tank.can_leave(which, next) { return false }
-  make_room(edit tank, next, dy != 0, digs: is_mending)
+  make_room(edit tank, which, next, effort)
   not tank.reshape(which, next)
 }

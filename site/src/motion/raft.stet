@@ -11,6 +11,7 @@ import ./gravity { Gravity }
 import ./hand { Hand }
 import ./line { Line }
 import ./seams { seams_of }
+import ./shove { Effort }
 import ./syringe { BubbleCount, adjust_air, bubble_to_draw }
 import ./wedge { Wedge, aim_for }
 
@@ -58,7 +59,9 @@ pub fn Raft.step(edit self, edit tank: Tank, gravity: Gravity, hand: Hand?, is_h
   joints = joints_of(@bodies)
   bonds = strained_bonds(@bodies, tank)
   seams = if @spouts.is_empty() { [] } else { seams_of(@bodies, @spouts + @wedges) }
-  is_mending = seams.any(seam => seam.is_open(tank.bubbles))
+
+  // Bubbles try harder to get through the sand while there's a leak to mend.
+  effort = if seams.any(seam => seam.is_open(tank.bubbles)) { Effort.dig } else { Effort.push }
   for _ in 0..rounds_per_step {
     @line_up(gravity)
     if hand is some(fingertip) {
@@ -76,7 +79,7 @@ pub fn Raft.step(edit self, edit tank: Tank, gravity: Gravity, hand: Hand?, is_h
 
   for which, edit body in @bodies {
     body.age()
-    body.lead(which, edit tank, is_mending)
+    body.lead(which, edit tank, effort)
   }
 }
 

@@ -7,18 +7,29 @@ import ../rules/tank { Tank }
 // A grain in a corner looks this many cells around it for water.
 const widest_search = 24
 
+// How hard a bubble tries to get through the sand. If it digs, a grain in a corner can also leave
+// by way of the cells that the bubble is about to cover, or by lifting a stack that's near it.
+pub type Effort = push | dig
+
+// A bubble's wish to be at `next`. If it `keeps_headroom`, it won't pack a tall stack against the
+// frame.
+data Shove { next: Bubble, effort: Effort, keeps_headroom: Bool }
+
 // One grain's part in a shove. The moves of a shove begin with the grain that's next to the water.
 data Move { x: Int, y: Int, toward: Direction }
 
-// Clears the grains from where `next` would be. If any of them is stuck, it leaves them all alone.
-// With `keeps_headroom`, it won't pack a tall stack against the frame.
-// If it `digs`, a grain in a corner can also leave by way of the cells that the bubble is about to
-// cover, or by lifting a stack that's near it.
-pub fn make_room(edit tank: Tank, next: Bubble, keeps_headroom: Bool, digs: Bool = false) {
+// Clears the grains from where this bubble would be `next`. If any of them is stuck, it leaves them
+// all alone.
+pub fn make_room(edit tank: Tank, which: Int, next: Bubble, effort: Effort) {
   blocked = cells_in_the_way(tank, next)
-  if blocked.any(((x, y)) => way_out(tank, x, y, next, keeps_headroom, digs) is none) { return }
+
+  // A bubble that rises or sinks has to leave headroom. That's judged before any grain moves.
+  trial = Shove { next, effort, keeps_headroom: next.y != tank.bubbles[which].y }
+  if blocked.any(((x, y)) => trial.way_out(tank, x, y) is none) { return }
+
+  shove = Shove { ..trial, keeps_headroom: false }
   for (x, y) in blocked {
-    moves = way_out(tank, x, y, next, false, digs) else return
+    moves = shove.way_out(tank, x, y) else return
     for move in moves {
       is_upward = move.toward == opposite(tank.down)
       _ = if is_upward { tank.lift(move.x, move.y) } else { tank.slip(move.x, move.y, move.toward) }
@@ -38,25 +49,23 @@ fn cells_in_the_way(tank: Tank, next: Bubble) -> List<(Int, Int)> {
   cells.sorted_by(((_, y)) => (y - next.y).abs())
 }
 
-fn way_out(
-  tank: Tank,
-  x: Int,
-  y: Int,
-  next: Bubble,
-  keeps_headroom: Bool,
-  digs: Bool,
-) -> List<Move>? {
-  outward = if y < next.y { Direction.north } else { Direction.south }
-  if straight_way(tank, x, y, outward, keeps_headroom) is some(moves) { return moves }
-  detour(tank, x, y, next, keeps_headroom, digs)
+// A grain goes straight out if it can, or else by a winding way, or else by lifting a stack.
+fn Shove.way_out(self, tank: Tank, x: Int, y: Int) -> List<Move>? {
+  outward = if y < @next.y { Direction.north } else { Direction.south }
+  if @straight_way(tank, x, y, outward) is some(moves) { return moves }
+  match @search_around(tank, x, y) {
+    :water(moves) => moves
+    :more_sand(reached) if @effort == :dig => @way_by_a_stack(tank, reached)
+    :more_sand(_) | :dead_end => none
+  }
 }
 
-fn straight_way(tank: Tank, x: Int, y: Int, way: Direction, keeps_headroom: Bool) -> List<Move>? {
+fn Shove.straight_way(self, tank: Tank, x: Int, y: Int, way: Direction) -> List<Move>? {
   length = grains_in_line(tank, x, y, way)
   (end_x, end_y) = (x + way.dx * length, y + way.dy * length)
 
   // Sand that's packed solid would pin the bubbles, and they'd never be able to part.
-  headroom = if keeps_headroom { min(length / 4, 6) } else { 0 }
+  headroom = if @keeps_headroom { min(length / 4, 6) } else { 0 }
   is_open = tank.at(end_x, end_y) == :water and tank.at(end_x, end_y + way.dy * headroom) != :frame
   if is_open { moves_in_line(x, y, way, length) } else { none }
 }
@@ -75,55 +84,53 @@ fn moves_in_line(x: Int, y: Int, way: Direction, length: Int) -> List<Move> {
 // A cell that a search has reached, by a move from the one at `from` in its list.
 data Reached { x: Int, y: Int, from: Int, toward: Direction, is_water: Bool = false }
 
-// The shortest winding way to some water that the bubble won't cover.
-fn detour(
-  tank: Tank,
-  x: Int,
-  y: Int,
-  next: Bubble,
-  keeps_headroom: Bool,
-  digs: Bool,
-) -> List<Move>? {
+// A search ends at some water, or runs out of cells, or stops with more sand ahead of it.
+type Finding = water(List<Move>) | dead_end | more_sand(List<Reached>)
+
+// Looks for the shortest winding way to some water that the bubble won't cover.
+fn Shove.search_around(self, tank: Tank, x: Int, y: Int) -> Finding {
   var reached: List<Reached> = [Reached { x, y, from: 0, toward: :south }]
   for from in 0..widest_search {
-    here = copy (try reached.get(from))
+    here = copy (reached.get(from) else return :dead_end)
     for toward in Direction.all {
       step = Reached { x: here.x + toward.dx, y: here.y + toward.dy, from, toward }
-      is_covered = next.covers(step.x, step.y)
-      if (is_covered and not digs) or reached.any(seen => seen.x == step.x and seen.y == step.y) {
-        continue
-      }
+      is_covered = @next.covers(step.x, step.y)
+      if is_covered and @effort != :dig { continue }
+      if reached.any(seen => seen.x == step.x and seen.y == step.y) { continue }
 
       match tank.at(step.x, step.y) {
         :water if is_covered => reached.push(Reached { ..step, is_water: true })
-        :water => return moves_to(step, reached)
+        :water => return :water(moves_to(step, reached))
         :grain(_) => reached.push(step)
         else => {}
       }
     }
   }
 
+  :more_sand(reached)
+}
+
+// Lifts the nearest stack that stands on one of these cells, unless that's under the bubble.
+fn Shove.way_by_a_stack(self, tank: Tank, reached: [Reached]) -> List<Move>? {
   // While the frame is on end, no sand is on top of the row.
-  if not digs or tank.down.dy == 0 { return none }
+  if tank.down.dy == 0 { return none }
   for foot in reached[1..] {
-    is_under = (foot.x - next.x).abs() <= next.radius and (foot.y - next.y) * tank.down.dy > 0
+    is_under = (foot.x - @next.x).abs() <= @next.radius and (foot.y - @next.y) * tank.down.dy > 0
     if foot.is_water or is_under { continue }
-    if way_up(tank, foot.x, foot.y, keeps_headroom) is some(moves) {
-      return moves + moves_to(foot, reached)
-    }
+    if @way_up(tank, foot.x, foot.y) is some(moves) { return moves + moves_to(foot, reached) }
   }
 
   none
 }
 
 // Lifts a stack. If that's packed against the frame, the grains along the top make way for it.
-fn way_up(tank: Tank, x: Int, y: Int, keeps_headroom: Bool) -> List<Move>? {
+fn Shove.way_up(self, tank: Tank, x: Int, y: Int) -> List<Move>? {
   up = opposite(tank.down)
-  if straight_way(tank, x, y, up, keeps_headroom) is some(moves) { return moves }
-  if keeps_headroom { return none }
+  if @straight_way(tank, x, y, up) is some(moves) { return moves }
+  if @keeps_headroom { return none }
   rise = grains_in_line(tank, x, y, up) - 1
   asides =
-    [Direction.west, :east].filter_map(side => straight_way(tank, x, y + up.dy * rise, side, false))
+    [Direction.west, :east].filter_map(side => @straight_way(tank, x, y + up.dy * rise, side))
   (try asides.min_by(moves => moves.size)) + moves_in_line(x, y, up, rise)
 }
 

@@ -17,26 +17,26 @@ const risen = Bubble { x: 50, y: 57, radius: 10 }
 
 test "a rising bubble lifts the stack that's on it, and its layers stay in order" {
   var tank = tank_with_stack(30)
-  make_room(edit tank, risen, true)
+  make_room(edit tank, 0, risen, :push)
   expect [47, 46, 39, 38, 29, 28].map(y => tank.at(50, y))
     == [:water, :grain(:iron), :grain(:iron), :grain(:chalk), :grain(:chalk), :water]
 }
 
 test "a stack that reaches the frame isn't lifted" {
   var tank = tank_with_stack(0)
-  make_room(edit tank, risen, true)
+  make_room(edit tank, 0, risen, :push)
   expect tank.at(50, 46) == :grain(:iron) and tank.at(50, 39) == :grain(:chalk)
 }
 
 test "a grain that can't be pushed straight up is pushed aside" {
   var tank = tank_with((x, y) => if x == 53 and y <= 47 { Sand.iron } else { none })
   expect tank.blow_in(Bubble { x: 50, y: 58, radius: 10 })
-  make_room(edit tank, risen, true)
+  make_room(edit tank, 0, risen, :push)
   expect tank.at(53, 47) == :water and tank.at(54, 47) == :grain(:iron)
 }
 
 test "a bubble that digs gets by under sand that's packed against the frame" {
-  digs = each(false, true)
+  effort = each(Effort.push, Effort.dig)
   bubble = Bubble { x: 50, y: 58, radius: 10 }
   var tank = tank_with((x, y) => if x < 100 and y < 58 and not bubble.covers(x, y) {
     Sand.iron
@@ -46,6 +46,6 @@ test "a bubble that digs gets by under sand that's packed against the frame" {
 
   expect tank.blow_in(bubble)
   next = Bubble { ..bubble, x: 51 }
-  make_room(edit tank, next, false, digs: digs)
-  expect tank.reshape(0, next) == digs
+  make_room(edit tank, 0, next, effort)
+  expect tank.reshape(0, next) == (effort == :dig)
 }
