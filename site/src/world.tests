@@ -2,7 +2,7 @@ import math { pi }
 import shading { fract }
 import ./drawing/camera { Camera }
 import ./fixtures { plain_weight_on, run_for, tank_with }
-import ./motion/gaps { joints_of }
+import ./motion/contact { joints_of }
 import ./motion/dice { Dice }
 import ./motion/syringe { fewest_bubbles, most_bubbles }
 import ./partings { Causes, Scene }

@@ -2,13 +2,20 @@
 import ../rules/grid { height, width }
 import ../rules/tank { Tank }
 import ./body { Body }
-import ./gaps { Joint }
 
 // Lengths are in cells, and speeds are in cells for each round.
 const resting_overlap = 2.0
 const cling_reach = 6.0
 const cling_speed = 0.06
 const stiffness = 0.22
+
+// The places of two bubbles that are next to each other in the row.
+pub data Joint { west: Int, east: Int }
+
+pub fn joints_of(bodies: [Body]) -> List<Joint> {
+  order = List.filled_by(bodies.size, k => k).sorted_by(k => bodies[k].x)
+  List.filled_by(max(order.size - 1, 0), k => Joint { west: order[k], east: order[k + 1] })
+}
 
 // Bubbles that are squeezed together push each other away.
 pub fn jostle(edit bodies: [Body]) {
@@ -52,13 +59,8 @@ pub fn strained_bonds(bodies: [Body], tank: Tank) -> List<(Int, Int)> {
   bonds
 }
 
-pub fn tighten(edit bodies: [Body], one: Int, other: Int) {
-  stretch = bodies[one].clearance(bodies[other]) + resting_overlap
-  if stretch > 0.0 { spread(edit bodies, one, other, stretch * -0.5) }
-}
-
 // Brings two bubbles nearer to resting against each other, however far apart they are.
-pub fn draw_together(edit bodies: [Body], one: Int, other: Int, top_speed: F64) {
+pub fn draw_together(edit bodies: [Body], one: Int, other: Int, top_speed: F64 = F64.infinity()) {
   stretch = bodies[one].clearance(bodies[other]) + resting_overlap
   if stretch > 0.0 {
     spread(edit bodies, one, other, -min(stretch * 0.5, top_speed))

@@ -5,6 +5,7 @@ import ../rules/grid { width }
 import ../rules/load { weight_on }
 import ../rules/tank { Tank }
 import ./body { Body }
+import ./contact { Joint, joints_of }
 import ./dice { Dice }
 import ./line { Line, nearest_cell }
 import ./wedge { Wedge }
@@ -18,14 +19,6 @@ const relief_reach = 70.0
 // another tap takes its place.
 const wedge_steps = longest_gap_steps + 600
 const sheltered_steps = 300
-
-// The places of two bubbles that are next to each other in the row.
-pub data Joint { west: Int, east: Int }
-
-pub fn joints_of(bodies: [Body]) -> List<Joint> {
-  order = List.filled_by(bodies.size, k => k).sorted_by(k => bodies[k].x)
-  List.filled_by(max(order.size - 1, 0), k => Joint { west: order[k], east: order[k + 1] })
-}
 
 // `spouts` are the gaps of the live marks. They have their places first, and no review closes one.
 pub fn review_gaps(

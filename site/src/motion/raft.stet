@@ -4,9 +4,9 @@ import ../rules/bubble { Bubble }
 import ../rules/push { Sources }
 import ../rules/tank { Tank }
 import ./body { Body }
-import ./contact { hold, jostle, keep_inside, strained_bonds, tighten }
+import ./contact { draw_together, hold, joints_of, jostle, keep_inside, strained_bonds }
 import ./dice { Dice }
-import ./gaps { is_on_row, joints_of, open_weakest_joint, review_gaps }
+import ./gaps { is_on_row, open_weakest_joint, review_gaps }
 import ./gravity { Gravity }
 import ./hand { Hand }
 import ./line { Line }
@@ -71,7 +71,7 @@ pub fn Raft.step(edit self, edit tank: Tank, gravity: Gravity, hand: Hand?, is_h
     jostle(edit @bodies)
     for joint in joints { hold(edit @bodies, joint) }
     for seam in seams { seam.close(edit @bodies) }
-    for (one, other) in bonds { tighten(edit @bodies, one, other) }
+    for (one, other) in bonds { draw_together(edit @bodies, one, other) }
     for edit wedge in @wedges { wedge.drive(edit @bodies) }
     for edit spout in @spouts { spout.drive(edit @bodies, is_anchored: true) }
     keep_inside(edit @bodies)

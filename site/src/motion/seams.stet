@@ -63,7 +63,7 @@ pub fn Seam.is_open(self, bubbles: [Bubble]) -> Bool {
 
 pub fn Seam.close(self, edit bodies: [Body]) {
   match self {
-    :between(one, other) => draw_together(edit bodies, one, other, closing_speed)
+    :between(one, other) => draw_together(edit bodies, one, other, top_speed: closing_speed)
     :west_wall(k) => bodies[k].x -= closing_speed
     :east_wall(k) => bodies[k].x += closing_speed
   }

@@ -4,7 +4,7 @@ import ../rules/bubble { Bubble, Column, Row, usual_radius }
 import ../rules/grid { width }
 import ../rules/tank { Tank }
 import ./body { Body }
-import ./gaps { joints_of }
+import ./contact { joints_of }
 import ./gravity { Gravity }
 import ./line { Line }
 
