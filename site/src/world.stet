@@ -232,7 +232,7 @@ export fn World.step(edit self) {
   claim before open_weakest_joint(_, _, _, _, _) { old @marks.columns.is_empty() }
 
   // Each live mark keeps a place in the row, whatever has been tapped and however long it has run.
-  claim @raft.spouts.size == @live_marks().size
+  claim @raft.by_marks.size == @live_marks().size
 
   // The fallen grains are counted once in every 60 steps.
   claim Progress.measure.calls.size == Int(old @steps % 60 == 0)

@@ -2,6 +2,7 @@
 // a body only ever gets a little ahead of it.
 import ../rules/bubble { Bubble, Column, Radius, Row }
 import ../rules/tank { Tank }
+import ./gaps/stream { Stream }
 import ./shove { Effort, make_room }
 
 // A bubble steps once its body is this many cells ahead, and the body can't go beyond the leash.
@@ -20,7 +21,7 @@ pub data Body {
   swelling_steps: Int = 0,
   gap_steps: Int = 0,
   gap_width: F64 = 0.0,
-  dry_reviews: Int = 0,
+  stream: Stream = Stream(),
 }
 
 pub fn Body.of(bubble: Bubble) -> Body {

@@ -7,13 +7,14 @@ import ./body { Body }
 import ./contact { draw_together, hold, joints_of, jostle, keep_inside, strained_bonds }
 import ./dice { Dice }
 import ./gaps { is_on_row, open_weakest_joint, review_gaps }
+import ./gaps/mark_gap { MarkGap, aim_for }
+import ./gaps/tap_gap { TapGap }
 import ./gravity { Gravity }
 import ./hand { Hand }
 import ./line { Line }
 import ./seams { seams_of }
 import ./shove { Effort }
 import ./syringe { BubbleCount, adjust_air, bubble_to_draw }
-import ./wedge { Wedge, aim_for }
 
 // Lengths are in cells, and speeds are in cells for each step.
 const rise_speed = 1.1
@@ -23,13 +24,12 @@ const greatest_lag = 4.0
 const rounds_per_step = 3
 const steps_between_reviews = 20
 
-// `bodies` is in the same order as the tank's bubbles, and `wedges` is in the order of the taps.
-// `spouts` has a wedge for each live mark, which stays for as long as that does, even if it's dry.
+// `bodies` is in the same order as the tank's bubbles, and `by_taps` has the oldest gap first.
 pub type Raft {
   pub readonly bodies: List<Body>,
   pub readonly line: Line,
-  wedges: List<Wedge> = [],
-  pub readonly spouts: List<Wedge> = [],
+  by_taps: List<TapGap> = [],
+  pub readonly by_marks: List<MarkGap> = [],
   dice: Dice,
   steps: Int = 0,
 }
@@ -41,24 +41,24 @@ pub fn Raft.new(bubbles: [Bubble], level: Int, seed: u32) -> Raft {
 // `is_held` says that the sand has stopped short of the end of its fall.
 pub fn Raft.step(edit self, edit tank: Tank, gravity: Gravity, hand: Hand?, is_held: Bool = false) {
   claim @bodies.size == (old @bodies).size and tank.bubbles.size == (old tank.bubbles).size
-  claim @spouts.size == (old @spouts).size
-  claim before open_weakest_joint(_, _, _, _, _) { (old @spouts).is_empty() }
+  claim @by_marks.size == (old @by_marks).size
+  claim before open_weakest_joint(_, _, _, _, _) { (old @by_marks).is_empty() }
 
   @steps += 1
-  for edit wedge in @wedges { wedge.age(@bodies) }
-  for edit spout in @spouts {
-    spout.age(@bodies)
-    spout.return_if_astray()
-  }
-
+  for edit gap in @by_taps { gap.age(@bodies) }
+  for edit gap in @by_marks { gap.age(@bodies) }
   if @steps % steps_between_reviews == 0 {
-    review_gaps(edit @bodies, edit @wedges, @spouts, tank, is_held, edit @dice)
+    review_gaps(edit @bodies, edit @by_taps, @by_marks, tank, is_held, edit @dice)
   }
 
   @float(gravity)
   joints = joints_of(@bodies)
   bonds = strained_bonds(@bodies, tank)
-  seams = if @spouts.is_empty() { [] } else { seams_of(@bodies, @spouts + @wedges) }
+  seams = if @by_marks.is_empty() {
+    []
+  } else {
+    seams_of(@bodies, @by_marks.map(gap => gap.wedge.x) + @by_taps.map(gap => gap.wedge.x))
+  }
 
   // Bubbles try harder to get through the sand while there's a leak to mend.
   effort = if seams.any(seam => seam.is_open(tank.bubbles)) { Effort.dig } else { Effort.push }
@@ -72,8 +72,8 @@ pub fn Raft.step(edit self, edit tank: Tank, gravity: Gravity, hand: Hand?, is_h
     for joint in joints { hold(edit @bodies, joint) }
     for seam in seams { seam.close(edit @bodies) }
     for (one, other) in bonds { draw_together(edit @bodies, one, other) }
-    for edit wedge in @wedges { wedge.drive(edit @bodies) }
-    for edit spout in @spouts { spout.drive(edit @bodies, is_anchored: true) }
+    for edit gap in @by_taps { gap.hold_open(edit @bodies) }
+    for edit gap in @by_marks { gap.hold_open(edit @bodies) }
     keep_inside(edit @bodies)
   }
 
@@ -89,20 +89,20 @@ pub fn Raft.adjust_air(edit self, edit tank: Tank, wanted: BubbleCount, gravity:
 
 // Keeps a gap at each of these places, and lets go of any that the sand opened by itself.
 pub fn Raft.pour_at(edit self, marks: [F64]) {
-  claim @spouts.size == marks.size
+  claim @by_marks.size == marks.size
   claim if not marks.is_empty() {
     every body in @bodies { body.gap_steps == 0 }
   }
 
-  @spouts = marks
+  @by_marks = marks
     .map(x => aim_for(x, marks))
-    .map(x => @spouts.first_where(spout => spout.tapped_x == x) else Wedge(x))
+    .map(x => @by_marks.first_where(gap => gap.wedge.goal_x == x) else MarkGap(x))
   if marks.is_empty() { return }
   for edit body in @bodies { body.gap_steps = 0 }
 }
 
 pub fn Raft.open_gap_near(edit self, x: F64, y: F64) {
-  if is_on_row(x, y, @bodies, @line) { @wedges.push(Wedge(x)) }
+  if is_on_row(x, y, @bodies, @line) { @by_taps.push(TapGap(x)) }
 }
 
 // What may push on the bubbles, while this many are wanted.

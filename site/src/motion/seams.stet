@@ -1,11 +1,10 @@
-// Keeps a marked row shut everywhere but at its lanes. Left to itself, a row that has bunched up
+// Keeps a marked row shut everywhere but at its gaps. Left to itself, a row that has bunched up
 // comes away from a wall, or keeps a hole that's too wide for its cling to reach across. This draws
-// each stretch of it together, so that any slack goes to the lanes.
+// each stretch of it together, so that any slack goes to the gaps.
 import ../rules/bubble { Bubble }
 import ../rules/grid { width }
 import ./body { Body }
 import ./contact { draw_together }
-import ./wedge { Wedge }
 
 // In cells for each round.
 const closing_speed = 0.5
@@ -13,16 +12,16 @@ const closing_speed = 0.5
 // Two bubbles, or a bubble and a wall, that have to touch for the sand to be held.
 pub type Seam = between(Int, Int) | west_wall(Int) | east_wall(Int)
 
-// `lanes` are the gaps that are to stay open.
-pub fn seams_of(bodies: [Body], lanes: [Wedge]) -> List<Seam> {
-  var stretches = List.filled(lanes.size + 1, List<Int>())
+// `gaps` has the x of each one that's to stay open.
+pub fn seams_of(bodies: [Body], gaps: [F64]) -> List<Seam> {
+  var stretches = List.filled(gaps.size + 1, List<Int>())
   for k, body in bodies {
-    if body.swelling_steps == 0 { stretches[lanes.count(lane => lane.x <= body.x)].push(k) }
+    if body.swelling_steps == 0 { stretches[gaps.count(x => x <= body.x)].push(k) }
   }
 
   var seams = stretches.flat_map(stretch => seams_within(stretch, bodies))
   westmost = stretches[0].min_by(k => bodies[k].x - bodies[k].radius)
-  eastmost = stretches[lanes.size].max_by(k => bodies[k].x + bodies[k].radius)
+  eastmost = stretches[gaps.size].max_by(k => bodies[k].x + bodies[k].radius)
   if westmost is some(k) { seams.push(:west_wall(k)) }
   if eastmost is some(k) { seams.push(:east_wall(k)) }
   seams
