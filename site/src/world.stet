@@ -2,7 +2,8 @@
 import shading { vec2 }
 import ./motion/current { Current }
 import ./motion/filling { first_filling, first_level, first_row }
-import ./motion/gaps { most_gaps, open_weakest_joint }
+import ./motion/gaps { most_gaps }
+import ./motion/gaps/sand_gap { open_weakest_joint }
 import ./motion/grains { Grains }
 import ./motion/gravity { Gravity, is_down }
 import ./motion/hand { Hand }
@@ -221,7 +222,7 @@ export fn World.touch(edit self, x: F64, y: F64) {
 
 // A fingertip that's lifted from the row leaves a gap behind it, if it `taps`.
 export fn World.let_go(edit self, taps: Bool = true) {
-  if @hand.take() is some(hand) and taps { @raft.open_gap_near(hand.x, hand.y) }
+  if @hand.take() is some(hand) and taps { @raft.tap(hand.x, hand.y) }
 }
 
 export fn World.step(edit self) {
@@ -229,10 +230,10 @@ export fn World.step(edit self) {
   claim is_down(@tank.down, @pose.angle)
 
   // While a mark is set, the row opens no gap by itself.
-  claim before open_weakest_joint(_, _, _, _, _) { old @marks.columns.is_empty() }
+  claim before open_weakest_joint(_, _, _, _, _, _) { old @marks.columns.is_empty() }
 
   // Each live mark keeps a place in the row, whatever has been tapped and however long it has run.
-  claim @raft.by_marks.size == @live_marks().size
+  claim @raft.gaps.by_marks.size == @live_marks().size
 
   // The fallen grains are counted once in every 60 steps.
   claim Progress.measure.calls.size == Int(old @steps % 60 == 0)

@@ -752,7 +752,10 @@ test "tapping one place again and again leaves the other streams running" {
   x = dry_column(world)
   tap(edit world, x)
   run_for(edit world, 6)
-  others = world.raft.bodies.filter(body => body.gap_steps > 0).map(it => it.x.to_int_clamped())
+  others = List
+    .filled_by(world.raft.bodies.size, k => k)
+    .filter(k => world.raft.gaps.by_sand[k].is_open())
+    .map(k => world.raft.bodies[k].x.to_int_clamped())
   for _ in 0..5 {
     tap(edit world, x)
     run_for(edit world, 1)
@@ -1133,7 +1136,7 @@ test "rough handling of a marked row loses no grain, parts no bubbles unloaded, 
     _ = world.tap_mark(dice.between(21.0, 576.0).to_int_clamped())
     run_audited(edit world, 25, edit causes)
     expect_rules_hold(world, amounts)
-    expect world.raft.bodies.all(body => body.gap_steps == 0)
+    expect world.raft.gaps.by_sand.all(gap => gap.steps_left == 0)
   }
 
   expect_air_arrives(edit world, most_bubbles)

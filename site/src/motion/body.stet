@@ -2,7 +2,6 @@
 // a body only ever gets a little ahead of it.
 import ../rules/bubble { Bubble, Column, Radius, Row }
 import ../rules/tank { Tank }
-import ./gaps/stream { Stream }
 import ./shove { Effort, make_room }
 
 // A bubble steps once its body is this many cells ahead, and the body can't go beyond the leash.
@@ -11,18 +10,7 @@ const leash = 0.9
 
 // A bubble swells or shrinks toward its `full_radius`. `swelling_steps` is how long the syringe has
 // been filling it, and is 0 once it's full.
-// `gap_steps` is how much longer sand will wedge open the gap on this bubble's east side, and
-// `gap_width` is how wide it would be if the rest of the row didn't push back.
-pub data Body {
-  x: F64,
-  y: F64,
-  radius: F64,
-  full_radius: F64,
-  swelling_steps: Int = 0,
-  gap_steps: Int = 0,
-  gap_width: F64 = 0.0,
-  stream: Stream = Stream(),
-}
+pub data Body { x: F64, y: F64, radius: F64, full_radius: F64, swelling_steps: Int = 0 }
 
 pub fn Body.of(bubble: Bubble) -> Body {
   Body {
@@ -50,10 +38,7 @@ pub fn Body.is_tucked_under(self, others: [Body], downward: F64) -> Bool {
   above.size >= 2 or above.any(other => (@y - other.y).abs() > (@x - other.x).abs() * 1.5)
 }
 
-pub fn Body.age(edit self) {
-  @gap_steps = max(@gap_steps - 1, 0)
-  @radius += (@full_radius - @radius).clamp(-0.4, 0.5)
-}
+pub fn Body.swell(edit self) { @radius += (@full_radius - @radius).clamp(-0.4, 0.5) }
 
 // Brings the tank's bubble along, as far as the tank allows.
 pub fn Body.lead(edit self, which: Int, edit tank: Tank, effort: Effort) {

@@ -27,13 +27,11 @@ pub fn jostle(edit bodies: [Body]) {
   }
 }
 
-// Neighbors are wedged apart if sand is pouring between them, and otherwise drawn together.
-pub fn hold(edit bodies: [Body], joint: Joint) {
-  clearance = bodies[joint.west].clearance(bodies[joint.east])
-  if bodies[joint.west].gap_steps > 0 {
-    gap_width = bodies[joint.west].gap_width
-    pry(edit bodies, joint.west, joint.east, gap_width)
-  } else if -resting_overlap < clearance < cling_reach {
+// Neighbors are pushed apart if the sand has opened a gap between them, and otherwise they cling.
+pub fn hold(edit bodies: [Body], joint: Joint, gap_width: F64?) {
+  if gap_width is some(wanted) {
+    pry(edit bodies, joint.west, joint.east, wanted)
+  } else if -resting_overlap < bodies[joint.west].clearance(bodies[joint.east]) < cling_reach {
     spread(edit bodies, joint.west, joint.east, -cling_speed)
   }
 }

@@ -1,8 +1,8 @@
 // The gap that a tap opens.
 import ../../rules/tank { Tank }
 import ../body { Body }
-import ../gaps { longest_gap_steps }
 import ../line { nearest_cell }
+import ./sand_gap { longest_gap_steps }
 import ./stream { Stream, is_pouring }
 import ./wedge { Wedge }
 
