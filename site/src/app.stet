@@ -9,8 +9,9 @@ import ./drawing/camera { Camera }
 import ./drawing/pins { Marking }
 import ./drawing/scene
 import ./pointer
+import ./rules/clock { head_start, steps_per_second }
 import ./snapshot { Status }
-import ./world { World, head_start, steps_per_second }
+import ./world { World }
 
 // The world runs several times faster as Wasm than as JavaScript.
 const config = site.Config { wasm: ["site/src/world"] }

@@ -18,20 +18,13 @@ import ./motion/skyline { skyline_of }
 import ./motion/slope { Slopes }
 import ./motion/syringe { BubbleCount, usual_bubbles }
 import ./rules/bubble { Column }
+import ./rules/clock { PictureClock, head_start }
 import ./rules/grid { width }
 import ./rules/marks { Marks, Refusal }
 import ./rules/push { Sources }
 import ./rules/tank { Tank }
 import ./rules/turns { Turns }
 import ./snapshot { Contents, Pin, Snapshot, Status }
-
-pub const steps_per_second = 60
-
-// The page opens after this many steps, so the streams are already falling in the first picture.
-pub const head_start = 4 * steps_per_second
-
-// A finished range is left on show for at least this long before the frame turns itself over.
-const showing_seconds = 20
 
 // After a turn, the sand that's under the row takes this long to reach the new floor.
 const settling_seconds = 10
@@ -61,10 +54,7 @@ claim never uses Ranges.remember except [World.turn_over]
 // The row only ever opens a gap by itself in a step, which says when it may.
 claim never uses open_weakest_joint except [World.step]
 
-// `is_gripped` says that the owner has a hold on the glass or the wood. `unmarked_steps` counts the
-// steps since there was last a mark, `finished_steps` those for which the range has been finished,
-// and `fall_steps` those since the fall began. `turned_at` is the step of the last turn, or else
-// the one at which the page opens.
+// `is_gripped` says that the owner has a hold on the glass or the wood.
 pub unique type World {
   tank: Tank,
   grains: Grains,
@@ -78,75 +68,80 @@ pub unique type World {
   turns: Turns = :soon,
   is_gripped: Bool = false,
   marks: Marks = Marks(),
-  unmarked_steps: Int = 0,
-  finished_steps: Int = 0,
-  fall_steps: Int = 0,
-  turned_at: Int = head_start,
-  steps: Int = 0,
+  clock: PictureClock = PictureClock(),
 }
-  claim @raft.bodies.size == @tank.bubbles.size
-  // Every sand keeps its count, even if the tank were swapped for another.
+  // The sand. Each keeps its count, even if the tank were swapped for another.
   claim every pub method { @tank.amounts == old @tank.amounts }
-  // Sand that has stopped is never said to be falling again before a turn, unless the count has
-  // changed by 100 in six seconds.
-  claim every pub method {
-    if old @progress.has_stopped and @pose.half_turns == old @pose.half_turns {
-      @progress.has_stopped or has_changed_by(100, @progress.counts)
-    }
-  }
-  // Nothing but a count or a turn changes what's known of the fall.
+  claim @raft.bodies.size == @tank.bubbles.size
+
+  // The fall. Only a count or a turn changes what's known of it. Sand that has stopped stays so
+  // until it really runs, and a range never becomes finished with sand left on top.
   claim every pub method except [step, turn_over] { @progress == old @progress }
-  // A range never becomes finished with sand left on top.
+  claim every pub method {
+    if not has_turned(old self, self) { keeps_its_stop(old self, self) }
+  }
   claim every pub method {
     if @progress.is_finished() and @progress != old @progress { (old self).has_run_out() }
   }
-  // Nor does the frame turn itself over. It has to be allowed to, with no hold on it, and the range
-  // has to have been finished for 20 seconds on end. There's no mark, and hasn't been for 20
-  // seconds.
-  claim every pub method except [turn_over] {
-    if @pose.half_turns != old @pose.half_turns {
-      (old self).has_run_out()
-        and old @turns != :by_hand
-        and not old @is_gripped
-        and old @hand is none
-        and old @finished_steps >= 20 * 60
-        and old @marks.columns.is_empty()
-        and old @unmarked_steps >= 20 * 60
-    }
-  }
-  // It never turns itself over before the chosen time is up.
-  claim every pub method except [turn_over] {
-    if @pose.half_turns != old @pose.half_turns {
-      (old self).steps_since_turn() >= chosen_steps(old @turns) or old @turns == :soon
-    }
-  }
-  // Each turn starts the time again, and nothing else does. Only a step moves the clock on.
+
+  // The clock. Only a step moves it on, and the frame turns itself over only when it may.
+  claim every pub method except [step] { @clock.steps == old @clock.steps }
   claim every pub method {
-    @turned_at == if @pose.half_turns != old @pose.half_turns { old @steps } else { old @turned_at }
+    times_the_turn(old self, self) and times_the_showing(old self, self)
   }
-  claim every pub method except [step] { @steps == old @steps }
+  claim @clock.shown_steps == 0 or (@progress.is_finished() and @marks.columns.is_empty())
+  claim every pub method except [turn_over] {
+    if has_turned(old self, self) { (old self).may_turn_itself_over() }
+  }
+
+  // The owner's choices. Nothing else changes Turns, moves a mark or takes one away.
   claim every pub method except [set_turns] { @turns == old @turns }
-  claim 0 <= @unmarked_steps <= @steps and @turned_at <= max(@steps, head_start)
-  claim @marks.columns.is_empty() or @unmarked_steps == 0
-  claim every pub method {
-    @unmarked_steps == 0 or @unmarked_steps - old @unmarked_steps == @steps - old @steps
-  }
-  // A showing and a fall are each timed by the steps that they have really had.
-  claim 0 <= @finished_steps <= @fall_steps <= @steps
-  claim @progress.is_finished() or @finished_steps == 0
-  claim every pub method {
-    if @progress.is_finished() { @finished_steps == old @finished_steps + @steps - old @steps }
-  }
-  claim every pub method {
-    @fall_steps - (@steps - old @steps)
-      == if @pose.half_turns != old @pose.half_turns { 0 } else { old @fall_steps }
-  }
-  // Nothing but the owner moves a mark or takes one away.
   claim every pub method except [tap_mark, clear_marks] { @marks == old @marks }
+
+spec fn has_turned(before: World, after: World) -> Bool {
+  after.pose.half_turns != before.pose.half_turns
+}
+
+// Sand that has stopped isn't said to be falling again, unless the count has changed by 100 in six
+// seconds.
+spec fn keeps_its_stop(before: World, after: World) -> Bool {
+  if before.progress.has_stopped {
+    after.progress.has_stopped or has_changed_by(100, after.progress.counts)
+  }
+}
 
 spec fn World.has_run_out(self) -> Bool { has_run_out(@tank, @raft.line, @pose.is_upside_down()) }
 
-spec fn World.steps_since_turn(self) -> Int { @steps - @turned_at }
+// Each turn starts the time and the fall again, and nothing else does.
+spec fn times_the_turn(before: World, after: World) -> Bool {
+  after.clock.turned_at
+    == if has_turned(before, after) { some(before.clock.steps) } else { before.clock.turned_at }
+}
+
+// A showing is timed by the steps on end for which the range has been finished, with no mark.
+spec fn times_the_showing(before: World, after: World) -> Bool {
+  is_on_show = after.progress.is_finished() and after.marks.columns.is_empty()
+  steps = after.clock.steps - before.clock.steps
+  after.clock.shown_steps == if is_on_show { before.clock.shown_steps + steps } else { 0 }
+}
+
+// No sand is left on top, the range has been finished with no mark for 20 seconds on end, the owner
+// has no hold on the frame, and Turns allows it.
+spec fn World.may_turn_itself_over(self) -> Bool {
+  @has_run_out()
+    and @marks.columns.is_empty()
+    and @clock.shown_steps >= 20 * 60
+    and not @is_gripped
+    and @hand is none
+    and @turns != :by_hand
+    and (@turns == :soon or @steps_since_turn() >= chosen_steps(@turns))
+}
+
+// Before the first turn, this counts from when the page opens.
+spec fn World.steps_since_turn(self) -> Int { @clock.steps - (@clock.turned_at else head_start) }
+
+// Before the first turn, this counts from the first step.
+spec fn World.steps_of_fall(self) -> Int { @clock.steps - (@clock.turned_at else 0) }
 
 spec fn chosen_steps(turns: Turns) -> Int {
   match turns {
@@ -171,24 +166,22 @@ export fn World.new(seed: u32) -> World {
   World { tank, grains: Grains(seed), raft, ranges: Ranges(seed) }
 }
 
-fn World.seconds(self) -> F64 { F64(@steps) / F64(steps_per_second) }
-
 export fn World.turn_over(edit self, is_clockwise: Bool = true) {
   // A range that has settled joins those in the distance just if half of the sand has fallen, or
   // its outline is at least 120 high somewhere.
   spec outline =
     skyline_of((old self).contents().shades, old @raft.line, old @pose.is_upside_down())
   spec is_a_range = old @progress.percent >= 50 or any cells in outline { cells >= 120 }
-  claim Ranges.remember.calls.size == Int(old @fall_steps >= 10 * 60 and is_a_range)
+  claim Ranges.remember.calls.size == Int((old self).steps_of_fall() >= 10 * 60 and is_a_range)
   claim before Ranges.remember(_, sent) { sent == outline }
 
   skyline = skyline_of(@contents().shades, @raft.line, @pose.is_upside_down())
-  has_settled = @fall_steps >= settling_seconds * steps_per_second
+  has_settled = @clock.fall_seconds() >= settling_seconds
   if has_settled and @progress.has_made_a_range(skyline) { @ranges.remember(skyline) }
   @pose.turn_over(is_clockwise)
   @grains.pack(@pose.is_upside_down())
   @progress = Progress()
-  (@turned_at, @finished_steps, @fall_steps) = (@steps, 0, 0)
+  @clock.note_turn()
 }
 
 export fn World.tilt_to(edit self, degrees: Int) { @pose.tilt_to(degrees) }
@@ -205,7 +198,7 @@ export fn World.set_gripped(edit self, is_gripped: Bool) { @is_gripped = is_grip
 
 // Sets or removes a mark. The column counts from the left of the glass as it's seen.
 export fn World.tap_mark(edit self, x: Column) -> Refusal? {
-  @unmarked_steps = 0
+  @clock.interrupt_showing()
   @marks.tap(x)
 }
 
@@ -236,17 +229,16 @@ export fn World.step(edit self) {
   claim @raft.gaps.by_marks.size == @live_marks().size
 
   // The fallen grains are counted once in every 60 steps.
-  claim Progress.measure.calls.size == Int(old @steps % 60 == 0)
-  claim old @steps % 60 == 0 or @progress == old @progress
+  claim Progress.measure.calls.size == Int(old @clock.steps % 60 == 0)
+  claim old @clock.steps % 60 == 0 or @progress == old @progress
 
   // The clock keeps the picture's time, and is read once a second. A turn that's due is never put
   // off, unless it has something to wait for.
-  claim @steps == old @steps + 1
-  claim if old @steps % 60 == 0 and @pose.half_turns == old @pose.half_turns {
+  claim @clock.steps == old @clock.steps + 1
+  claim if old @clock.steps % 60 == 0 and @pose.half_turns == old @pose.half_turns {
     @turns == :by_hand
       or (@turns != :soon and (old self).steps_since_turn() < chosen_steps(@turns))
-      or @finished_steps <= 20 * 60
-      or old @unmarked_steps < 20 * 60
+      or @clock.shown_steps <= 20 * 60
       or old @hand is not none
       or old @is_gripped
   }
@@ -254,11 +246,8 @@ export fn World.step(edit self) {
   // The owner is never surprised by a turn while the countdown has more than a second to go.
   claim if @pose.half_turns != old @pose.half_turns { ((old self).seconds_to_turn() else 0) <= 1 }
 
-  if @steps % steps_per_second == 0 { @take_stock() }
-  @steps += 1
-  @fall_steps += 1
-  if @progress.is_finished() { @finished_steps += 1 }
-  if @marks.columns.is_empty() { @unmarked_steps += 1 }
+  if @clock.is_on_a_second() { @take_stock() }
+  @clock.tick(@is_on_show())
   @ranges.step()
   gravity = @swing()
   if edit @hand is some(hand) {
@@ -268,7 +257,7 @@ export fn World.step(edit self) {
 
   @raft.pour_at(@live_marks().map(x => F64(if @pose.is_upside_down() { width - 1 - x } else { x })))
   @move_bubbles(gravity)
-  @current.step(@tank, @seconds())
+  @current.step(@tank, @clock.seconds())
   @grains.step(edit @tank, edit @current, Slopes(gravity, @raft.line))
 }
 
@@ -315,17 +304,15 @@ fn World.move_bubbles(edit self, gravity: Gravity) {
 
 fn World.take_stock(edit self) {
   @progress.measure(@tank, @raft.line, @pose.is_upside_down())
-  if not @progress.is_finished() { @finished_steps = 0 }
+  if not @progress.is_finished() { @clock.interrupt_showing() }
   if @seconds_to_turn() == 0 and @hand is none and not @is_gripped { @turn_over() }
 }
 
-// How long it is until the time is up and the range has had its showing, rounded up. It's none if
-// no turn is on its way.
+fn World.is_on_show(self) -> Bool { @progress.is_finished() and @marks.columns.is_empty() }
+
+// It's none if no turn is on its way.
 fn World.seconds_to_turn(self) -> Int? {
-  if not @progress.is_finished() or not @marks.columns.is_empty() { return none }
-  due_at = @turned_at + (try @turns.minutes) * 60 * steps_per_second
-  shown_seconds = min(@finished_steps, @unmarked_steps) / steps_per_second
-  max((due_at - @steps).ceil_div(steps_per_second), max(showing_seconds - shown_seconds, 0))
+  if @is_on_show() { @clock.seconds_to_turn(@turns) } else { none }
 }
 
 fn World.status(self) -> Status {
@@ -347,10 +334,8 @@ export fn World.snapshot(self) -> Snapshot {
   spec is_counting = @turns is :every_5 | :every_10 | :every_30
     and result.status == :finished
     and @marks.columns.is_empty()
-  spec steps_left = max(
-    max(chosen_steps(@turns) - @steps_since_turn(), 0),
-    20 * 60 - min(@finished_steps, @unmarked_steps),
-  )
+  spec steps_left =
+    max(max(chosen_steps(@turns) - @steps_since_turn(), 0), 20 * 60 - @clock.shown_steps)
   claim (result.countdown is not none) == is_counting
   claim if result.countdown is some(seconds) { steps_left <= seconds * 60 < steps_left + 60 }
 
@@ -375,6 +360,6 @@ export fn World.snapshot(self) -> Snapshot {
     status: @status(),
     countdown: if @turns.is_timed() { @seconds_to_turn() } else { none },
     angle: @pose.angle,
-    seconds: @seconds(),
+    seconds: @clock.seconds(),
   }
 }

@@ -7,6 +7,7 @@ import ./motion/dice { Dice }
 import ./motion/syringe { fewest_bubbles, most_bubbles }
 import ./partings { Causes, Scene }
 import ./rules/bubble { usual_radius }
+import ./rules/clock { steps_per_second }
 import ./rules/grid { Cell, Direction, height, width }
 import ./rules/sand { Sand }
 
@@ -312,7 +313,9 @@ test "left alone, nearly all the sand falls into peaks, and the bubbles reach th
   set_time_limit(10m)
   var world = World(1)
   world.set_air(25)  // With less air it's over sooner.
-  while not world.progress.is_finished() and world.seconds() < 200.0 { run_for(edit world, 1) }
+  while not world.progress.is_finished() and world.clock.seconds() < 200.0 {
+    run_for(edit world, 1)
+  }
 
   expect world.progress.is_finished() and world.progress.percent >= 97
   expect world.tank.bubbles.all(bubble => bubble.y < 45)
@@ -398,11 +401,11 @@ test "a full frame of air at a tilt neither gives up nor turns over" {
 // Leaves a world alone until its range is finished, and returns the most seconds on end for which
 // its sand was said to be held. Every parting on the way is audited.
 fn let_fall(edit world: World) -> Int {
-  (start, half_turns) = (world.seconds(), world.pose.half_turns)
+  (start, half_turns) = (world.clock.seconds(), world.pose.half_turns)
   var pause = 0, longest_pause = 0, causes = Causes {}
   while world.snapshot().status != :finished {
     run_audited(edit world, steps_per_second, edit causes)
-    expect world.seconds() - start < 30.0 * 60.0 and world.pose.half_turns == half_turns
+    expect world.clock.seconds() - start < 30.0 * 60.0 and world.pose.half_turns == half_turns
     pause = if world.progress.is_held() { pause + 1 } else { 0 }
     longest_pause = max(longest_pause, pause)
   }
@@ -458,13 +461,13 @@ test "with the most air, a whole fall ends within half an hour, and isn't finish
   _ = let_fall(edit world)
 
   // That's much slower than the usual fall.
-  expect world.seconds() > 8.0 * 60.0
+  expect world.clock.seconds() > 8.0 * 60.0
 }
 
 test "from the first step of an untouched fall, it's mostly the sand that parts bubbles" {
   set_time_limit(10m)
   var world = World(2), causes = Causes {}
-  while not world.progress.is_finished() and world.seconds() < 300.0 {
+  while not world.progress.is_finished() and world.clock.seconds() < 300.0 {
     run_audited(edit world, steps_per_second, edit causes)
   }
 
@@ -475,9 +478,9 @@ test "from the first step of an untouched fall, it's mostly the sand that parts 
 test "the usual fall takes three to five minutes, is left on show, and is then turned over" {
   set_time_limit(10m)
   var world = opened(1)
-  start = world.seconds()
+  start = world.clock.seconds()
   expect let_fall(edit world) == 0
-  expect 180.0 <= world.seconds() - start <= 300.0
+  expect 180.0 <= world.clock.seconds() - start <= 300.0
   run_for(edit world, 19)
   expect world.snapshot().status == :finished and world.pose.half_turns == 0
   run_for(edit world, 1)
@@ -658,11 +661,7 @@ fn twin_of(world: World) -> World {
     turns: world.turns,
     is_gripped: world.is_gripped,
     marks: world.marks,
-    unmarked_steps: world.unmarked_steps,
-    finished_steps: world.finished_steps,
-    fall_steps: world.fall_steps,
-    turned_at: world.turned_at,
-    steps: world.steps,
+    clock: world.clock,
   }
 }
 
@@ -992,10 +991,10 @@ test "a mark runs dry with sand on top, until a tilt brings more or it's cleared
   expect not trickle.is_empty() and trickle.all(x => (x - 150).abs() <= 40)
 
   world.clear_marks()
-  deadline = world.seconds() + 600.0
+  deadline = world.clock.seconds() + 600.0
   _ = let_fall(edit world)
-  while world.pose.half_turns == 0 and world.seconds() < deadline { world.step() }
-  expect world.seconds() < deadline
+  while world.pose.half_turns == 0 and world.clock.seconds() < deadline { world.step() }
+  expect world.clock.seconds() < deadline
 }
 
 test "a mark doesn't part bubbles whose sand is too light for it" {
@@ -1163,7 +1162,7 @@ fn timed(seed: u32, air: BubbleCount, turns: Turns) -> World {
 
 // Runs until this long after the page opened, which is four seconds into the fall.
 fn run_until(edit world: World, minutes: Int, seconds: Int) {
-  while world.steps < (4 + minutes * 60 + seconds) * 60 { world.step() }
+  while world.clock.steps < (4 + minutes * 60 + seconds) * 60 { world.step() }
 }
 
 // Expects the frame to turn itself over in the step that begins at this time, and no sooner.
@@ -1241,16 +1240,18 @@ test "the countdown is right to a second, even for a range that's finished near 
   world.set_turns(:every_5)
 
   // A turn by hand seldom comes on a whole second.
-  world.turned_at = 77
+  for _ in 0..77 { world.step() }
+  world.clock.note_turn()
   run_until(edit world, 4, each(15, 45, 70))
   world.tank = finished_world().tank
   while world.pose.half_turns == 0 {
-    if world.snapshot().countdown is some(seconds) { counts.push((world.steps, seconds)) }
+    if world.snapshot().countdown is some(seconds) { counts.push((world.clock.steps, seconds)) }
     world.step()
   }
 
-  expect counts.size >= 20 * 60 and world.steps > 77 + 5 * 60 * 60
-  expect every (step, seconds) in counts { (step + seconds * 60 - world.turned_at).abs() <= 60 }
+  expect counts.size >= 20 * 60 and world.clock.steps > 77 + 5 * 60 * 60
+  turned_at = world.clock.turned_at else panic("the frame hasn't turned")
+  expect every (step, seconds) in counts { (step + seconds * 60 - turned_at).abs() <= 60 }
 }
 
 test "neither a tilt nor a change of choice starts the time again" {
@@ -1312,7 +1313,7 @@ fn run_until_finished(edit world: World) {
 }
 
 // How long ago the page opened.
-fn clock(world: World) -> Duration { Duration.from_ms((world.steps - 4 * 60) * 1000 / 60) }
+fn clock(world: World) -> Duration { Duration.from_ms((world.clock.steps - 4 * 60) * 1000 / 60) }
 
 test "a last few grains don't take back a finished range" {
   set_time_limit(10m)
