@@ -12,7 +12,7 @@ import ./motion/loose { Loose }
 import ./motion/pose { Pose }
 import ./motion/progress { Progress, has_changed_by, has_run_out }
 import ./motion/raft { Raft }
-import ./motion/ranges { Ranges }
+import ./motion/ranges { Ranges, goes_into_the_distance }
 import ./motion/shove { make_room }
 import ./motion/skyline { skyline_of }
 import ./motion/slope { Slopes }
@@ -25,9 +25,6 @@ import ./rules/push { Sources }
 import ./rules/tank { Tank }
 import ./rules/turns { Turns }
 import ./snapshot { Contents, Pin, Snapshot, Status }
-
-// After a turn, the sand that's under the row takes this long to reach the new floor.
-const settling_seconds = 10
 
 // Only the turning of the frame decides which way is down.
 claim never uses Tank.turn_to except [World.swing]
@@ -176,8 +173,10 @@ export fn World.turn_over(edit self, is_clockwise: Bool = true) {
   claim before Ranges.remember(_, sent) { sent == outline }
 
   skyline = skyline_of(@contents().shades, @raft.line, @pose.is_upside_down())
-  has_settled = @clock.fall_seconds() >= settling_seconds
-  if has_settled and @progress.has_made_a_range(skyline) { @ranges.remember(skyline) }
+  if goes_into_the_distance(skyline, @progress.percent, @clock.fall_seconds()) {
+    @ranges.remember(skyline)
+  }
+
   @pose.turn_over(is_clockwise)
   @grains.pack(@pose.is_upside_down())
   @progress = Progress()

@@ -8,7 +8,6 @@ import ../rules/proofs/scan {
 import ../rules/sand { Sand }
 import ../rules/tank { Tank }
 import ./line { Line }
-import ./skyline { Height }
 
 part proofs/progress
 
@@ -21,9 +20,6 @@ const watched_seconds = 6
 const least_movement = 40
 const least_restart = 100
 const finished_percent = 95
-
-// A peak this many cells high makes a range by itself, however little of the sand it has.
-const mountain_height = 120
 
 // `counts` has how many grains had fallen at each measurement of the last six seconds, oldest
 // first.
@@ -163,12 +159,6 @@ fn fallen_in_column(x: Column, tank: Tank, line: Line, is_upside_down: Bool) -> 
 
   proof scan_skips(shares, x, level_at(height, is_upside_down), x + 1, lowest_level, down)
   fallen
-}
-
-// Whether enough sand lies on the floor to be called a range, finished or not. `skyline` is the
-// outline of that sand.
-pub fn Progress.has_made_a_range(self, skyline: [Height]) -> Bool {
-  @percent >= 50 or skyline.any(cells => cells >= mountain_height)
 }
 
 pub fn Progress.is_finished(self) -> Bool { @has_stopped and @percent >= finished_percent }

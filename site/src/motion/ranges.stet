@@ -5,6 +5,21 @@ import ./skyline { Height }
 
 pub const range_count = 3
 
+// After a turn, the sand that's under the row takes this long to reach the new floor.
+const settling_seconds = 10
+
+// This share of the sand makes a range, and so does a peak this many cells high, however little of
+// the sand it has.
+const range_percent = 50
+const mountain_height = 120
+
+// Whether the sand on the floor, whose outline is `skyline`, joins the far ranges at a turn. The
+// fall needn't be finished.
+pub fn goes_into_the_distance(skyline: [Height], percent_fallen: Int, fall_seconds: Int) -> Bool {
+  fall_seconds >= settling_seconds
+    and (percent_fallen >= range_percent or skyline.any(cells => cells >= mountain_height))
+}
+
 // The ranges are listed one after another, nearest first. Each has a height for every column, from
 // the viewer's left to right. What's `shown` eases toward what's `remembered`.
 pub type Ranges { pub readonly shown: List<F32>, pub readonly remembered: List<F32> }

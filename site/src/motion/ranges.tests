@@ -17,3 +17,10 @@ test "a range is remembered as the viewer saw it, and the others move back" {
   expect heights == [0, 30, 5, 5]
   expect (ranges.shown[2 * width] - Ranges(1).shown[0]).abs() < 0.1
 }
+
+test goes_into_the_distance {
+  [0, 119], 49, 600 => false
+  [0, 119], 50, 10  => true
+  [0, 120], 0, 10   => true
+  [0, 120], 100, 9  => false
+}
