@@ -15,8 +15,9 @@ fn grains_between(world: World, top: Int, bottom: Int) -> Int {
   world.tank.cells[top * width..bottom * width].count(cell => cell is :grain(_))
 }
 
-// How many separate runs of columns have more than a few stray grains, just below the bubbles.
-fn streams_in(world: World) -> Int {
+// How many streams there are, wherever they may be. Each is a run of columns with more than a few
+// stray grains. It looks at fixed rows, so it suits only the start of the first fall.
+fn count_streams(world: World) -> Int {
   is_pouring = List.filled_by(width / 6, k => {
     var grains = 0
     for y in 130..150 {
@@ -37,7 +38,7 @@ test "the row holds the sand up, and lets a few thin streams through" {
   stock = grains_between(world, 0, height / 2)
   run_for(edit world, 10)
   expect stock * 9 / 10 < grains_between(world, 0, height / 2) < stock - 300
-  expect 2 <= streams_in(world) <= 6
+  expect 2 <= count_streams(world) <= 6
 }
 
 test "after a turn, the bubbles rise under the sand and catch it" {
@@ -78,7 +79,8 @@ test "all through a turn, the tank's down points down the screen" {
   expect downs == [:south, first, :north, second, :south]
 }
 
-// The grains that are falling just under the row, within 20 cells of this column.
+// How thick a stream is, within just 20 cells of this column, or that there isn't a single grain.
+// It looks at fixed rows, so it suits only the start of the first fall.
 fn falling_near(world: World, x: Int) -> Int {
   world.grains.loose.count(grain => (grain.x - x).abs() <= 20 and 125 <= grain.y < 175)
 }
@@ -265,6 +267,7 @@ fn expect_rules_hold(world: World, amounts: [Int]) {
   }
 }
 
+// Does one thing to the frame, at random.
 fn meddle(edit world: World, edit dice: Dice) {
   match dice.between(0.0, 8.0).to_int_clamped() {
     0 => world.turn_over(is_clockwise: dice.chance(0.5))
@@ -313,11 +316,8 @@ test "left alone, nearly all the sand falls into peaks, and the bubbles reach th
   set_time_limit(10m)
   var world = World(1)
   world.set_air(25)  // With less air it's over sooner.
-  while not world.progress.is_finished() and world.clock.seconds() < 200.0 {
-    run_for(edit world, 1)
-  }
-
-  expect world.progress.is_finished() and world.progress.percent >= 97
+  run_until_finished(edit world)
+  expect world.clock.seconds() < 200.0 and world.progress.percent >= 97
   expect world.tank.bubbles.all(bubble => bubble.y < 45)
   world.turn_over()
   for _ in 0..600 { world.ranges.step() }
@@ -377,11 +377,25 @@ test "bubbles and falling grains are drawn where the tank has them" {
   expect misplaced == 0
 }
 
-// The world as the page first shows it, four seconds into a fall.
-fn opened(seed: u32) -> World {
+// The world as the page first shows it, four seconds into a fall, with these settings just made.
+fn opened(
+  seed: u32,
+  air: BubbleCount = usual_bubbles,
+  marks: [Int] = [],
+  turns: Turns = :soon,
+) -> World {
   var world = World(seed)
   run_for(edit world, 4)
+  world.set_air(air)
+  world.set_turns(turns)
+  mark(edit world, marks)
   world
+}
+
+// Takes air out, which is the quick way to a later point of a fall.
+fn pour_until(edit world: World, percent: Int) {
+  world.set_air(fewest_bubbles)
+  while world.progress.percent < percent { world.step() }
 }
 
 test "a full frame of air at a tilt neither gives up nor turns over" {
@@ -398,11 +412,12 @@ test "a full frame of air at a tilt neither gives up nor turns over" {
   expect percents[120] > percents[15]
 }
 
-// Leaves a world alone until its range is finished, and returns the most seconds on end for which
-// its sand was said to be held. Every parting on the way is audited.
-fn let_fall(edit world: World) -> Int {
+// The slow and watchful way to wait for a finished range. It audits every parting on the way,
+// checks where the sand ends up, and returns the most seconds on end for which that was said to be
+// held.
+fn let_fall(edit world: World, edit causes: Causes) -> Int {
   (start, half_turns) = (world.clock.seconds(), world.pose.half_turns)
-  var pause = 0, longest_pause = 0, causes = Causes {}
+  var pause = 0, longest_pause = 0
   while world.snapshot().status != :finished {
     run_audited(edit world, steps_per_second, edit causes)
     expect world.clock.seconds() - start < 30.0 * 60.0 and world.pose.half_turns == half_turns
@@ -441,24 +456,22 @@ test "at any air and tilt, and either way up, a stop is only a pause and the fal
     (4, 22, -25, false),
   )
 
-  var world = opened(u32(seed))
+  var world = opened(u32(seed), air: fewest_bubbles), causes = Causes {}
   world.tilt_to(tilt)
-  world.set_air(fewest_bubbles)
   if is_turned {
     world.turn_over()
     run_for(edit world, 5)
   }
 
-  while world.progress.percent < 84 { world.step() }
+  pour_until(edit world, 84)
   world.set_air(air)
-  expect let_fall(edit world) < 55
+  expect let_fall(edit world, edit causes) < 55
 }
 
 test "with the most air, a whole fall ends within half an hour, and isn't finished early" {
   set_time_limit(20m)
-  var world = opened(5)
-  world.set_air(36)
-  _ = let_fall(edit world)
+  var world = opened(5, air: 36), causes = Causes {}
+  _ = let_fall(edit world, edit causes)
 
   // That's much slower than the usual fall.
   expect world.clock.seconds() > 8.0 * 60.0
@@ -467,19 +480,16 @@ test "with the most air, a whole fall ends within half an hour, and isn't finish
 test "from the first step of an untouched fall, it's mostly the sand that parts bubbles" {
   set_time_limit(10m)
   var world = World(2), causes = Causes {}
-  while not world.progress.is_finished() and world.clock.seconds() < 300.0 {
-    run_audited(edit world, steps_per_second, edit causes)
-  }
-
-  expect world.progress.is_finished() and causes.fingertip == 0 and causes.syringe == 0
+  _ = let_fall(edit world, edit causes)
+  expect world.clock.seconds() <= 300.0 and causes.fingertip == 0 and causes.syringe == 0
   expect causes.sand >= 20 and causes.buoyancy * 3 <= causes.sand
 }
 
 test "the usual fall takes three to five minutes, is left on show, and is then turned over" {
   set_time_limit(10m)
-  var world = opened(1)
+  var world = opened(1), causes = Causes {}
   start = world.clock.seconds()
-  expect let_fall(edit world) == 0
+  expect let_fall(edit world, edit causes) == 0
   expect 180.0 <= world.clock.seconds() - start <= 300.0
   run_for(edit world, 19)
   expect world.snapshot().status == :finished and world.pose.half_turns == 0
@@ -489,10 +499,8 @@ test "the usual fall takes three to five minutes, is left on show, and is then t
 
 test "tilting a finished range doesn't pull apart the bubbles that lie against the top" {
   set_time_limit(5m)
-  var world = opened(1)
-  world.set_turns(:by_hand)
-  world.set_air(fewest_bubbles)
-  while not world.progress.is_finished() { run_for(edit world, 1) }
+  var world = opened(1, air: fewest_bubbles, turns: :by_hand)
+  run_until_finished(edit world)
   expect_air_arrives(edit world, usual_bubbles)
   expect world.tank.bubbles.count(bubble => bubble.y <= bubble.radius) >= 15
 
@@ -604,14 +612,14 @@ fn fingerprint(world: World) -> u32 {
 test "a fall that nobody touches is the same as ever, grain for grain" {
   set_time_limit(5m)
   (seed, air, expected) = each((1, 30, 1426693051), (2, 36, 3226020139), (3, 22, 3965776594))
-  var world = opened(u32(seed))
-  world.set_air(air)
+  var world = opened(u32(seed), air: air)
   run_for(edit world, 30)
   world.turn_over()
   run_for(edit world, 15)
   expect fingerprint(world) == expected
 }
 
+// A fingertip lands on the row's line, and is lifted one step later.
 fn tap(edit world: World, x: Int) {
   world.touch(F64(x), world.raft.line.y_at(F64(x)))
   world.step()
@@ -624,7 +632,8 @@ fn under_row(world: World, x: Int, depth: Int) -> Cell {
   world.tank.at(x, level + depth * world.tank.down.dy)
 }
 
-// Whether at least 15 grains are within 40 cells to either side, and from 40 to 80 under the row.
+// The usual way, which allows the 40 cells to either side that README.md does. It looks well under
+// the row, wherever that is, so it's slow to see a change, and it takes no notice of a trickle.
 fn has_stream_at(world: World, x: Int) -> Bool {
   var grains = 0
   for column in x - 40..=x + 40 {
@@ -639,30 +648,11 @@ test "a tap on a crowded row starts a stream there" {
   (seed, air, seconds, x) =
     each((1, 36, 20, 88), (1, 33, 20, 408), (7, 33, 20, 408), (2, 36, 20, 568), (7, 36, 70, 368))
 
-  var world = opened(u32(seed))
-  world.set_air(air)
+  var world = opened(u32(seed), air: air)
   run_for(edit world, seconds)
   tap(edit world, x)
   run_for(edit world, 5)
   expect has_stream_at(world, x)
-}
-
-fn twin_of(world: World) -> World {
-  World {
-    tank: world.tank,
-    grains: world.grains,
-    raft: world.raft,
-    ranges: world.ranges,
-    current: world.current,
-    pose: world.pose,
-    hand: world.hand,
-    air: world.air,
-    progress: world.progress,
-    turns: world.turns,
-    is_gripped: world.is_gripped,
-    marks: world.marks,
-    clock: world.clock,
-  }
 }
 
 // Whether 20 cells of sand lie on the row in this column.
@@ -697,15 +687,14 @@ test "at any air and either way up, a tap under deep sand starts a stream within
   (air, is_turned) = (each(fewest_bubbles..=most_bubbles), each(false, true))
   var world = opened(u32(air)), dice = Dice(u32(air)), causes = Causes {}
   if is_turned {
-    world.set_air(fewest_bubbles)
-    while world.progress.percent < 55 { world.step() }
+    pour_until(edit world, 55)
     world.turn_over()
   }
 
   world.set_air(air)
   run_for(edit world, 12)
   for x in places_to_tap(world, edit dice) {
-    var tapped = twin_of(world)
+    var tapped = copy world
     tap_somehow(edit tapped, x, edit dice, edit causes)
     run_audited(edit tapped, 5 * steps_per_second, edit causes)
     expect has_stream_at(tapped, x)
@@ -714,8 +703,7 @@ test "at any air and either way up, a tap under deep sand starts a stream within
 
 test "taps in quick succession each start a stream, and in a full row only the last one lasts" {
   set_time_limit(5m)
-  var world = opened(1)
-  world.set_air(most_bubbles)
+  var world = opened(1, air: most_bubbles)
   run_for(edit world, 20)
   places = [200, 500, 350]
   for x in places {
@@ -774,16 +762,6 @@ test "a tap doesn't part bubbles whose sand is too light for it" {
   expect causes == Causes {} and world.snapshot().status == :held(50)
 }
 
-// Turns the frame over after 75 seconds, and then waits.
-fn turned_once(seed: u32, air: BubbleCount, seconds: Int) -> World {
-  var world = opened(seed)
-  world.set_air(air)
-  run_for(edit world, 75)
-  world.turn_over()
-  run_for(edit world, seconds)
-  world
-}
-
 // Turns the frame over, and returns the range that went into the distance.
 fn send_range(edit world: World) -> List<F32> {
   before = far_ranges(world)
@@ -799,7 +777,10 @@ fn steepest_step(skyline: [F32]) -> F32 {
 test "a range that sand is pouring onto goes into the distance with its peaks, and no spikes" {
   set_time_limit(10m)
   (seed, air, seconds, x, lowest) = each((1, 22, 30, 212, 120), (2, 24, 32, 535, 130))
-  var world = turned_once(u32(seed), air, seconds)
+  var world = opened(u32(seed), air: air)
+  run_for(edit world, 75)
+  world.turn_over()
+  run_for(edit world, seconds)
   skyline = send_range(edit world)
   expect steepest_step(skyline) <= 12
   expect F32(lowest) <= (skyline[x - 20..=x + 20].max() else 0) <= F32(lowest + 30)
@@ -807,7 +788,10 @@ test "a range that sand is pouring onto goes into the distance with its peaks, a
 
 test "a range that has settled goes into the distance just as it lies" {
   set_time_limit(10m)
-  var world = turned_once(1, 22, 65)
+  var world = opened(1, air: 22)
+  run_for(edit world, 75)
+  world.turn_over()
+  run_for(edit world, 65)
   heights = List.filled_by(width, column => {
     var grains = 0
     while world.tank.at(width - 1 - column, grains) is :grain(_) { grains += 1 }
@@ -839,14 +823,13 @@ test "whatever the air, the tilt and the moment, a far range is the outline of t
   set_time_limit(20m)
   (air, tilt) = each((22, 0), (23, 0), (25, 0), (28, 0), (36, 0), (22, 25), (24, -25), (26, 10))
   var world = opened(u32(air)), dice = Dice(u32(air)), ranges = 0
-  world.set_air(fewest_bubbles)
-  while world.progress.percent < 55 { world.step() }
+  pour_until(edit world, 55)
   world.set_air(air)
   world.tilt_to(tilt)
   for moment in 0..24 {
     if moment == 6 { world.turn_over() }
     for _ in 0..dice.between(30.0, 200.0).to_int_clamped() { world.step() }
-    var turned = twin_of(world)
+    var turned = copy world
     turned.turn_over()
     if far_ranges(turned) == far_ranges(world) { continue }
     expect far_ranges(turned)[width..] == far_ranges(world)[..2 * width]
@@ -868,15 +851,15 @@ test "whatever the air, the tilt and the moment, a far range is the outline of t
   expect ranges >= 6
 }
 
+// Taps each column as if marking were on, which removes any mark that's there.
 fn mark(edit world: World, columns: [Int]) {
   for x in columns { expect world.tap_mark(x) is none }
 }
 
 test "a mark keeps a finished range on show, and it gets its full 20 seconds once that's gone" {
   set_time_limit(10m)
-  var world = opened(1)
-  world.set_air(22)
-  while not world.progress.is_finished() { world.step() }
+  var world = opened(1, air: 22)
+  run_until_finished(edit world)
   mark(edit world, [288])
   run_for(edit world, 120)
   expect world.snapshot().status == :finished and world.pose.half_turns == 0
@@ -899,13 +882,6 @@ test "even a mark that's gone within a step starts the 20 seconds again" {
   expect world.pose.half_turns == 1
 }
 
-fn marked(seed: u32, air: BubbleCount, columns: [Int]) -> World {
-  var world = opened(seed)
-  world.set_air(air)
-  mark(edit world, columns)
-  world
-}
-
 // The tank's column that's this far from the left as it's seen, once the frame is at rest.
 fn in_tank(world: World, x: Int) -> Int {
   if world.tank.down == :north { width - 1 - x } else { x }
@@ -918,7 +894,7 @@ fn streams_among(world: World, places: [Int]) -> List<Int> {
 
 test "only the oldest mark runs in a full row, and the next comes alive when there's room" {
   set_time_limit(5m)
-  var world = marked(1, 36, [430, 140])
+  var world = opened(1, air: 36, marks: [430, 140])
   run_for(edit world, 20)
   expect streams_among(world, [140, 430]) == [430]
   expect world.snapshot().pins == [Pin { x: 430, is_live: true }, Pin { x: 140, is_live: false }]
@@ -930,7 +906,7 @@ test "only the oldest mark runs in a full row, and the next comes alive when the
 
 test "a tap that there's no room for runs for five seconds, and leaves the mark its place" {
   set_time_limit(5m)
-  var world = marked(1, 36, [288])
+  var world = opened(1, air: 36, marks: [288])
   run_for(edit world, 20)
   tap(edit world, 88)
   run_for(edit world, 5)
@@ -941,7 +917,7 @@ test "a tap that there's no room for runs for five seconds, and leaves the mark 
 
 test "a tap that there's room for lasts beside a mark, until another tap takes its place" {
   set_time_limit(5m)
-  var world = marked(1, 33, [288])
+  var world = opened(1, air: 33, marks: [288])
   run_for(edit world, 5)
   tap(edit world, 88)
   run_for(edit world, 20)
@@ -953,7 +929,7 @@ test "a tap that there's room for lasts beside a mark, until another tap takes i
 
 test "a mark takes a tapped stream's place, once that has had its five seconds" {
   set_time_limit(5m)
-  var world = marked(1, 36, [])
+  var world = opened(1, air: 36)
   run_for(edit world, 20)
   tap(edit world, 88)
   mark(edit world, [288])
@@ -965,7 +941,7 @@ test "a mark takes a tapped stream's place, once that has had its five seconds" 
 
 test "a mark pours at the same place, as it's seen, after a turn" {
   set_time_limit(5m)
-  var world = marked(2, 30, [150])
+  var world = opened(2, marks: [150])
   run_for(edit world, 60)
   world.turn_over()
   run_for(edit world, 40)
@@ -974,7 +950,7 @@ test "a mark pours at the same place, as it's seen, after a turn" {
 
 test "a mark runs dry with sand on top, until a tilt brings more or it's cleared" {
   set_time_limit(20m)
-  var world = marked(1, 30, [150])
+  var world = opened(1, marks: [150]), causes = Causes {}
   for _ in 0..600 {
     run_for(edit world, 1)
     expect not world.progress.is_finished() and world.pose.half_turns == 0
@@ -983,7 +959,7 @@ test "a mark runs dry with sand on top, until a tilt brings more or it's cleared
   expect world.snapshot().status is :held(0..=89) and streams_among(world, [150]).is_empty()
 
   // A tilt brings only a trickle, which is thinner than a stream, and too slow to count as one.
-  var tilted = twin_of(world)
+  var tilted = copy world
   tilted.tilt_to(-20)
   run_for(edit tilted, 15)
   (trickle, counts) = (coming_through(tilted), tilted.progress.counts)
@@ -992,7 +968,7 @@ test "a mark runs dry with sand on top, until a tilt brings more or it's cleared
 
   world.clear_marks()
   deadline = world.clock.seconds() + 600.0
-  _ = let_fall(edit world)
+  _ = let_fall(edit world, edit causes)
   while world.pose.half_turns == 0 and world.clock.seconds() < deadline { world.step() }
   expect world.clock.seconds() < deadline
 }
@@ -1039,7 +1015,7 @@ fn has_peaks_at(heaps: [Int], marks: [Int], lowest: Int = 0) -> Bool {
 
 test "one mark makes one tall peak" {
   set_time_limit(10m)
-  var world = marked(1, 30, [150])
+  var world = opened(1, marks: [150])
   run_for(edit world, 20)
   expect streams_among(world, [150, 300, 400, 500]) == [150]
   run_for(edit world, 220)
@@ -1049,7 +1025,7 @@ test "one mark makes one tall peak" {
 
 test "two marks make two peaks, with a valley between them" {
   set_time_limit(10m)
-  var world = marked(2, 30, [140, 430])
+  var world = opened(2, marks: [140, 430])
   run_for(edit world, 240)
   heaps = heaps_of(world)
   expect has_peaks_at(heaps, [140, 430], lowest: 140) and heaps[140..430].any(heap => heap < 90)
@@ -1067,7 +1043,7 @@ test "the peaks grow at marks that are close together, by a wall, or set before 
 
   var marks: List<Int> = [first]
   if second is some(x) { marks.push(x) }
-  var world = marked(u32(seed), air, marks)
+  var world = opened(u32(seed), air: air, marks: marks)
   if turn_after is some(seconds) {
     run_for(edit world, seconds)
     world.turn_over()
@@ -1079,7 +1055,8 @@ test "the peaks grow at marks that are close together, by a wall, or set before 
   expect has_peaks_at(heaps_of(world), marks)
 }
 
-// The column, as it's seen, of each grain that's sinking just under the row.
+// The column, as it's seen, of each grain that's leaving the row just now. This finds a trickle or
+// a leak, and doesn't count the sand that's still sinking from a gap which has closed.
 fn coming_through(world: World) -> List<Int> {
   sinking = world.grains.loose.filter(grain => {
     depth = (F64(grain.y) - world.raft.line.y_at(F64(grain.x))) * F64(world.tank.down.dy)
@@ -1098,15 +1075,14 @@ test "at any air and either way up, a mark starts a stream within the rule of cl
   (air, is_turned) = (each(22, 26, 30, 32, 34, 36), each(false, true))
   var world = opened(u32(air)), dice = Dice(u32(air)), causes = Causes {}
   if is_turned {
-    world.set_air(fewest_bubbles)
-    while world.progress.percent < 55 { world.step() }
+    pour_until(edit world, 55)
     world.turn_over()
   }
 
   world.set_air(air)
   run_for(edit world, 12)
   for x in places_to_tap(world, edit dice).map(it => in_tank(world, it)) {
-    var twin = twin_of(world)
+    var twin = copy world
     mark(edit twin, [x])
     run_audited(edit twin, 5 * steps_per_second, edit causes)
     expect streams_among(twin, [x]) == [x]
@@ -1117,7 +1093,7 @@ test "at any air and either way up, a mark starts a stream within the rule of cl
 
 test "the gap of a mark that's removed, or that goes dim, closes within ten seconds" {
   set_time_limit(5m)
-  var world = marked(each(1, 2), 33, [430, 140])
+  var world = opened(each(1, 2), air: 33, marks: [430, 140])
   run_for(edit world, 15)
   expect streams_among(world, [140, 430]) == [140, 430]
   if each(false, true) { world.set_air(36) } else { mark(edit world, [140]) }
@@ -1128,7 +1104,7 @@ test "the gap of a mark that's removed, or that goes dim, closes within ten seco
 test "rough handling of a marked row loses no grain, parts no bubbles unloaded, and gets its air" {
   set_time_limit(10m)
   seed: u32 = each(1, 2, 3)
-  var world = marked(seed, 30, [0, 575]), dice = Dice(seed), causes = Causes {}
+  var world = opened(seed, marks: [0, 575]), dice = Dice(seed), causes = Causes {}
   amounts = copy world.tank.amounts
   for _ in 0..50 {
     meddle(edit world, edit dice)
@@ -1143,21 +1119,14 @@ test "rough handling of a marked row loses no grain, parts no bubbles unloaded, 
 
 test "a mark's gap that slips toward a hole by the wall comes back in time to start its stream" {
   set_time_limit(5m)
-  var world = marked(108, fewest_bubbles, [])
-  while world.progress.percent < 60 { world.step() }
+  var world = opened(108)
+  pour_until(edit world, 60)
   world.turn_over()
   world.set_air(33)
   run_for(edit world, 28)
   mark(edit world, [73])
   run_for(edit world, 5)
   expect streams_among(world, [73]) == [73]
-}
-
-fn timed(seed: u32, air: BubbleCount, turns: Turns) -> World {
-  var world = opened(seed)
-  world.set_air(air)
-  world.set_turns(turns)
-  world
 }
 
 // Runs until this long after the page opened, which is four seconds into the fall.
@@ -1176,7 +1145,7 @@ fn expect_turn_at(edit world: World, minutes: Int, seconds: Int) {
 
 test "every 5 minutes, the frame turns over at 5:00 and again at 10:00" {
   set_time_limit(20m)
-  var world = timed(1, 22, :every_5)
+  var world = opened(1, air: 22, turns: :every_5)
   run_until(edit world, 1, 30)
   expect world.snapshot().status == :finished and world.pose.half_turns == 0
   run_until(edit world, 3, 0)
@@ -1190,7 +1159,7 @@ test "every 5 minutes, the frame turns over at 5:00 and again at 10:00" {
 
 test "every 10 minutes, the frame turns over at 10:00, and that range is the nearest far one" {
   set_time_limit(20m)
-  var world = timed(2, 30, :every_10)
+  var world = opened(2, turns: :every_10)
   before = far_ranges(world)
   run_until(edit world, 9, 50)
   heaps = heaps_of(world)
@@ -1204,7 +1173,7 @@ test "every 10 minutes, the frame turns over at 10:00, and that range is the nea
 
 test "a turn by hand starts the time again" {
   set_time_limit(20m)
-  var world = timed(1, 22, :every_5)
+  var world = opened(1, air: 22, turns: :every_5)
   run_until(edit world, 2, 0)
   world.turn_over()
   expect_turn_at(edit world, 7, 0)
@@ -1212,11 +1181,11 @@ test "a turn by hand starts the time again" {
 
 test "a time that has passed already is due at once, and one that hasn't isn't" {
   set_time_limit(20m)
-  var world = timed(1, 22, :by_hand)
+  var world = opened(1, air: 22, turns: :by_hand)
   run_until(edit world, 7, 0)
   expect world.snapshot().status == :finished and world.pose.half_turns == 0
 
-  var patient = twin_of(world)
+  var patient = copy world
   patient.set_turns(:every_10)
   world.set_turns(:every_5)
   run_until(edit patient, 7, 2)
@@ -1226,7 +1195,7 @@ test "a time that has passed already is due at once, and one that hasn't isn't" 
 
 test "choosing a longer time puts the turn off" {
   set_time_limit(20m)
-  var world = timed(1, 22, :every_5)
+  var world = opened(1, air: 22, turns: :every_5)
   run_until(edit world, 3, 0)
   world.set_turns(:every_30)
   expect world.snapshot().countdown == 27 * 60
@@ -1266,13 +1235,13 @@ test "neither a tilt nor a change of choice starts the time again" {
 
 test "a turn that's due waits for the fall to finish, and for its 20 seconds on show" {
   set_time_limit(20m)
-  var world = timed(5, 36, :every_5)
+  var world = opened(5, air: 36, turns: :every_5)
   run_until(edit world, 5, 10)
   expect world.snapshot().status != :finished and world.pose.half_turns == 0
 
   // From here on it goes just as it would with Soon.
   world.set_air(fewest_bubbles)
-  var soon = twin_of(world)
+  var soon = copy world
   soon.set_turns(:soon)
   while soon.pose.half_turns == 0 {
     soon.step()
@@ -1288,7 +1257,7 @@ test "a turn that's due waits for a hold to end, and for 20 seconds after a mark
   var world = finished_world()
   world.set_turns(:every_5)
   run_until(edit world, 4, 58)
-  var touched = twin_of(world), gripped = twin_of(world)
+  var touched = copy world, gripped = copy world
   touched.touch(288.0, 200.0)
   run_until(edit touched, 5, 10)
   touched.let_go()
@@ -1312,26 +1281,31 @@ fn run_until_finished(edit world: World) {
   while world.status() != :finished { world.step() }
 }
 
+// Runs until the sand is either held or finished.
+fn run_until_stopped(edit world: World) {
+  while world.status() is :falling(_) { world.step() }
+}
+
 // How long ago the page opened.
-fn clock(world: World) -> Duration { Duration.from_ms((world.clock.steps - 4 * 60) * 1000 / 60) }
+fn time_of(world: World) -> Duration { Duration.from_ms((world.clock.steps - 4 * 60) * 1000 / 60) }
 
 test "a last few grains don't take back a finished range" {
   set_time_limit(10m)
   var world = opened(68)
   run_until_finished(edit world)
-  finished_at = clock(world)
+  finished_at = time_of(world)
   expect finished_at <= 3m + 20s
   while world.pose.half_turns == 0 {
     expect world.status() == :finished
     world.step()
   }
 
-  expect 20s <= clock(world) - finished_at <= 21s
+  expect 20s <= time_of(world) - finished_at <= 21s
 }
 
 test "a late spill of some 55 grains doesn't take back the countdown" {
   set_time_limit(10m)
-  var world = timed(78, 30, :every_5)
+  var world = opened(78, turns: :every_5)
   run_until(edit world, 2, 55)
   for left in reverse 1..=125 {
     expect world.snapshot().countdown == left
@@ -1343,12 +1317,12 @@ test "a late spill of some 55 grains doesn't take back the countdown" {
 
 test "a dry mark is said to be dry for as long as it only trickles, and until another pours" {
   set_time_limit(20m)
-  var world = marked(1, 30, [150])
-  while world.status() is :falling(_) { world.step() }
-  expect clock(world) < 12m
+  var world = opened(1, marks: [150])
+  run_until_stopped(edit world)
+  expect time_of(world) < 12m
   var percents = List<Int>()
-  while clock(world) < 20m {
-    :held(percent) = world.snapshot().status else panic("it's said to fall at {clock(world)}")
+  while time_of(world) < 20m {
+    :held(percent) = world.snapshot().status else panic("it's said to fall at {time_of(world)}")
     percents.push(percent)
     run_for(edit world, 1)
   }
@@ -1366,7 +1340,7 @@ test "a mountain that one mark has made goes into the distance, but its first lo
   mark(edit world, [288])
   world.turn_over()
   run_for(edit world, 60)
-  var early = twin_of(world)
+  var early = copy world
   expect heaps_of(early).all(heap => heap < 100)
   early.turn_over()
   expect far_ranges(early) == far_ranges(world)
@@ -1393,8 +1367,8 @@ test "at any air, there's said to be room for another mark just if setting it gi
 
 test "a dry mark that has the only place leaves no room, and one that's set instead pours" {
   set_time_limit(20m)
-  var world = marked(1, 36, [16])
-  while world.status() is :falling(_) { world.step() }
+  var world = opened(1, air: 36, marks: [16])
+  run_until_stopped(edit world)
   percent = world.progress.percent
   expect world.snapshot().status == :held(percent) and not world.snapshot().has_room_for_mark
   mark(edit world, [16, 416])
@@ -1405,18 +1379,18 @@ test "a dry mark that has the only place leaves no room, and one that's set inst
 
 test "a finished range gets all of its 20 seconds on show" {
   set_time_limit(5m)
-  var world = timed(1, 22, :soon)
+  var world = opened(1, air: 22)
   run_until_finished(edit world)
-  finished_at = clock(world)
+  finished_at = time_of(world)
   while world.pose.half_turns == 0 { world.step() }
-  expect clock(world) - finished_at == 20s
+  expect time_of(world) - finished_at == 20s
 }
 
 test "the countdown for a range that's finished late starts with all 20 seconds" {
   set_time_limit(20m)
-  var world = timed(1, 34, :every_5)
+  var world = opened(1, air: 34, turns: :every_5)
   run_until_finished(edit world)
-  expect clock(world) > 5m and world.snapshot().countdown == 20
+  expect time_of(world) > 5m and world.snapshot().countdown == 20
 }
 
 test "a range needs all of its ten seconds to settle, wherever in a second the last turn came" {
@@ -1425,7 +1399,7 @@ test "a range needs all of its ten seconds to settle, wherever in a second the l
   for _ in 0..each(0, 1, 59) { world.step() }
   world.turn_over()
   for _ in 0..599 { world.step() }
-  var early = twin_of(world)
+  var early = copy world
   early.turn_over()
   expect far_ranges(early) == far_ranges(world)
   world.step()
@@ -1441,7 +1415,7 @@ fn count_at(edit world: World, minutes: Int, seconds: Int) -> Int {
 
 test "a fall with a mark and a tap is the same as ever, to the grain" {
   set_time_limit(5m)
-  var world = marked(1, 33, [140])
+  var world = opened(1, air: 33, marks: [140])
   run_until(edit world, 0, 10)
   tap(edit world, 408)
   expect count_at(edit world, 1, 0) == 36_587
@@ -1449,7 +1423,7 @@ test "a fall with a mark and a tap is the same as ever, to the grain" {
 
 test "a tilted fall that's marked, turned and cleared is the same as ever, to the grain" {
   set_time_limit(10m)
-  var world = marked(2, 30, [200, 270])
+  var world = opened(2, marks: [200, 270])
   world.tilt_to(10)
   run_until(edit world, 0, 45)
   world.turn_over()
@@ -1461,7 +1435,7 @@ test "a tilted fall that's marked, turned and cleared is the same as ever, to th
 
 test "a fall with two taps on a full row is the same as ever, to the grain" {
   set_time_limit(5m)
-  var world = marked(3, 36, [])
+  var world = opened(3, air: 36)
   for (seconds, x) in [(20, 88), (30, 488)] {
     run_until(edit world, 0, seconds)
     tap(edit world, x)
@@ -1472,7 +1446,7 @@ test "a fall with two taps on a full row is the same as ever, to the grain" {
 
 test "removing a bright pin gives its place to the oldest dim one" {
   set_time_limit(120s)
-  var world = marked(1, 36, [430, 140, 288])
+  var world = opened(1, air: 36, marks: [430, 140, 288])
   expect world.snapshot().pins.map(pin => (pin.x, pin.is_live))
     == [(430, true), (140, false), (288, false)]
   mark(edit world, [430])
@@ -1481,7 +1455,7 @@ test "removing a bright pin gives its place to the oldest dim one" {
 
 test "four dry marks leave no room for a fifth, until one is removed" {
   set_time_limit(10m)
-  var world = marked(5, 30, [70, 210, 360, 500])
+  var world = opened(5, marks: [70, 210, 360, 500])
   run_until(edit world, 3, 0)
   expect world.snapshot().status == :held(94) and not world.snapshot().has_room_for_mark
   mark(edit world, [360])
