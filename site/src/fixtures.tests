@@ -3,7 +3,6 @@ import ./rules/bubble { Bubble }
 import ./rules/grid { Cell, Direction, cell_at, cell_count, width }
 import ./rules/sand { Sand }
 import ./rules/tank { Tank }
-import ./world { World }
 
 pub fn tank_with(sand_at: fn(Int, Int) -> Sand?) -> Tank {
   Tank.new(List.filled_by(cell_count, at => sand_at(at % width, at / width)))
@@ -40,8 +39,4 @@ fn is_in_line(bubble: Bubble, x: Int, y: Int, down: Direction) -> Bool {
 // Whether a place is less than half a cell outside a bubble's radius.
 fn is_within(bubble: Bubble, x: Int, y: Int) -> Bool {
   F64((x - bubble.x).pow(2) + (y - bubble.y).pow(2)).sqrt() < F64(bubble.radius) + 0.5
-}
-
-pub fn run_for(edit world: World, seconds: Int) {
-  for _ in 0..seconds * 60 { world.step() }
 }

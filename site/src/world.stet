@@ -26,6 +26,8 @@ import ./rules/tank { Tank }
 import ./rules/turns { Turns }
 import ./snapshot { Contents, Pin, Snapshot, Status }
 
+part world/marks
+
 // Only the turning of the frame decides which way is down.
 claim never uses Tank.turn_to except [World.swing]
 
@@ -195,18 +197,6 @@ export fn World.set_turns(edit self, turns: Turns) {
 
 export fn World.set_gripped(edit self, is_gripped: Bool) { @is_gripped = is_gripped }
 
-// Sets or removes a mark. The column counts from the left of the glass as it's seen.
-export fn World.tap_mark(edit self, x: Column) -> Refusal? {
-  @clock.interrupt_showing()
-  @marks.tap(x)
-}
-
-export fn World.clear_marks(edit self) {
-  claim @marks.columns.is_empty()
-
-  @marks = Marks()
-}
-
 // Puts a fingertip at this place in the frame, or draws it there if it's down already.
 export fn World.touch(edit self, x: F64, y: F64) {
   @hand = Hand { ..(@hand else Hand(x, y)), goal_x: x, goal_y: y }
@@ -254,15 +244,10 @@ export fn World.step(edit self) {
     hand.stir(edit @current)
   }
 
-  @raft.pour_at(@live_marks().map(x => F64(if @pose.is_upside_down() { width - 1 - x } else { x })))
+  @pour_at_marks()
   @move_bubbles(gravity)
   @current.step(@tank, @clock.seconds())
   @grains.step(edit @tank, edit @current, Slopes(gravity, @raft.line))
-}
-
-// The oldest marks, as many as the row has room for.
-fn World.live_marks(self) -> [Column] {
-  @marks.columns[..min(@marks.columns.size, most_gaps(@air))]
 }
 
 fn World.swing(edit self) -> Gravity {
