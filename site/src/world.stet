@@ -26,7 +26,7 @@ import ./rules/tank { Tank }
 import ./rules/turns { Turns }
 import ./snapshot { Contents, Pin, Snapshot, Status }
 
-part world/marks
+part world/fingertip, world/marks
 
 // Only the turning of the frame decides which way is down.
 claim never uses Tank.turn_to except [World.swing]
@@ -197,16 +197,6 @@ export fn World.set_turns(edit self, turns: Turns) {
 
 export fn World.set_gripped(edit self, is_gripped: Bool) { @is_gripped = is_gripped }
 
-// Puts a fingertip at this place in the frame, or draws it there if it's down already.
-export fn World.touch(edit self, x: F64, y: F64) {
-  @hand = Hand { ..(@hand else Hand(x, y)), goal_x: x, goal_y: y }
-}
-
-// A fingertip that's lifted from the row leaves a gap behind it, if it `taps`.
-export fn World.let_go(edit self, taps: Bool = true) {
-  if @hand.take() is some(hand) and taps { @raft.tap(hand.x, hand.y) }
-}
-
 export fn World.step(edit self) {
   // The tank's down is the true one, for the angle that the frame is drawn at.
   claim is_down(@tank.down, @pose.angle)
@@ -239,11 +229,7 @@ export fn World.step(edit self) {
   @clock.tick(@is_on_show())
   @ranges.step()
   gravity = @swing()
-  if edit @hand is some(hand) {
-    hand.glide()
-    hand.stir(edit @current)
-  }
-
+  @move_hand()
   @pour_at_marks()
   @move_bubbles(gravity)
   @current.step(@tank, @clock.seconds())
