@@ -26,7 +26,7 @@ import ./rules/tank { Tank }
 import ./rules/turns { Turns }
 import ./snapshot { Contents, Pin, Snapshot, Status }
 
-part world/fingertip, world/marks
+part world/clock, world/fingertip, world/marks
 
 // Only the turning of the frame decides which way is down.
 claim never uses Tank.turn_to except [World.swing]
@@ -111,46 +111,6 @@ spec fn keeps_its_stop(before: World, after: World) -> Bool {
 
 spec fn World.has_run_out(self) -> Bool { has_run_out(@tank, @raft.line, @pose.is_upside_down()) }
 
-// Each turn starts the time and the fall again, and nothing else does.
-spec fn times_the_turn(before: World, after: World) -> Bool {
-  after.clock.turned_at
-    == if has_turned(before, after) { some(before.clock.steps) } else { before.clock.turned_at }
-}
-
-// A showing is timed by the steps on end for which the range has been finished, with no mark.
-spec fn times_the_showing(before: World, after: World) -> Bool {
-  is_on_show = after.progress.is_finished() and after.marks.columns.is_empty()
-  steps = after.clock.steps - before.clock.steps
-  after.clock.shown_steps == if is_on_show { before.clock.shown_steps + steps } else { 0 }
-}
-
-// No sand is left on top, the range has been finished with no mark for 20 seconds on end, the owner
-// has no hold on the frame, and Turns allows it.
-spec fn World.may_turn_itself_over(self) -> Bool {
-  @has_run_out()
-    and @marks.columns.is_empty()
-    and @clock.shown_steps >= 20 * 60
-    and not @is_gripped
-    and @hand is none
-    and @turns != :by_hand
-    and (@turns == :soon or @steps_since_turn() >= chosen_steps(@turns))
-}
-
-// Before the first turn, this counts from when the page opens.
-spec fn World.steps_since_turn(self) -> Int { @clock.steps - (@clock.turned_at else head_start) }
-
-// Before the first turn, this counts from the first step.
-spec fn World.steps_of_fall(self) -> Int { @clock.steps - (@clock.turned_at else 0) }
-
-spec fn chosen_steps(turns: Turns) -> Int {
-  match turns {
-    :every_5 => 5 * 60 * 60
-    :every_10 => 10 * 60 * 60
-    :every_30 => 30 * 60 * 60
-    :soon | :by_hand => 0
-  }
-}
-
 export fn World.new(seed: u32) -> World {
   // The time doesn't start until the page opens.
   claim result.steps_since_turn() == -head_start
@@ -189,14 +149,6 @@ export fn World.tilt_to(edit self, degrees: Int) { @pose.tilt_to(degrees) }
 
 export fn World.set_air(edit self, bubbles: BubbleCount) { @air = bubbles }
 
-export fn World.set_turns(edit self, turns: Turns) {
-  claim @turns == turns
-
-  @turns = turns
-}
-
-export fn World.set_gripped(edit self, is_gripped: Bool) { @is_gripped = is_gripped }
-
 export fn World.step(edit self) {
   // The tank's down is the true one, for the angle that the frame is drawn at.
   claim is_down(@tank.down, @pose.angle)
@@ -225,8 +177,7 @@ export fn World.step(edit self) {
   // The owner is never surprised by a turn while the countdown has more than a second to go.
   claim if @pose.half_turns != old @pose.half_turns { ((old self).seconds_to_turn() else 0) <= 1 }
 
-  if @clock.is_on_a_second() { @take_stock() }
-  @clock.tick(@is_on_show())
+  @keep_time()
   @ranges.step()
   gravity = @swing()
   @move_hand()
@@ -275,14 +226,6 @@ fn World.move_bubbles(edit self, gravity: Gravity) {
 fn World.take_stock(edit self) {
   @progress.measure(@tank, @raft.line, @pose.is_upside_down())
   if not @progress.is_finished() { @clock.interrupt_showing() }
-  if @seconds_to_turn() == 0 and @hand is none and not @is_gripped { @turn_over() }
-}
-
-fn World.is_on_show(self) -> Bool { @progress.is_finished() and @marks.columns.is_empty() }
-
-// It's none if no turn is on its way.
-fn World.seconds_to_turn(self) -> Int? {
-  if @is_on_show() { @clock.seconds_to_turn(@turns) } else { none }
 }
 
 fn World.status(self) -> Status {
