@@ -26,7 +26,7 @@ import ./rules/tank { Tank }
 import ./rules/turns { Turns }
 import ./snapshot { Contents, Pin, Snapshot, Status }
 
-part world/clock, world/fingertip, world/marks
+part world/clock, world/fall, world/fingertip, world/marks
 
 // Only the turning of the frame decides which way is down.
 claim never uses Tank.turn_to except [World.swing]
@@ -100,16 +100,6 @@ pub unique type World {
 spec fn has_turned(before: World, after: World) -> Bool {
   after.pose.half_turns != before.pose.half_turns
 }
-
-// Sand that has stopped isn't said to be falling again, unless the count has changed by 100 in six
-// seconds.
-spec fn keeps_its_stop(before: World, after: World) -> Bool {
-  if before.progress.has_stopped {
-    after.progress.has_stopped or has_changed_by(100, after.progress.counts)
-  }
-}
-
-spec fn World.has_run_out(self) -> Bool { has_run_out(@tank, @raft.line, @pose.is_upside_down()) }
 
 export fn World.new(seed: u32) -> World {
   // The time doesn't start until the page opens.
@@ -221,16 +211,6 @@ fn World.move_bubbles(edit self, gravity: Gravity) {
   @tank.expose_to(@raft.sources(@hand, @air))
   @raft.adjust_air(edit @tank, @air, gravity)
   @raft.step(edit @tank, gravity, @hand, is_held: @progress.is_held())
-}
-
-fn World.take_stock(edit self) {
-  @progress.measure(@tank, @raft.line, @pose.is_upside_down())
-  if not @progress.is_finished() { @clock.interrupt_showing() }
-}
-
-fn World.status(self) -> Status {
-  if @progress.is_finished() { return :finished }
-  if @progress.is_held() { :held(@progress.percent) } else { :falling(@progress.percent) }
 }
 
 fn World.contents(self) -> Contents { Contents(@tank.cells, @grains.loose, @raft.bodies) }

@@ -137,35 +137,6 @@ fn world_stopped_at(percent: Int) -> World {
   })
 }
 
-test "sand that stops short of 95% isn't finished, and the frame doesn't turn itself over" {
-  set_time_limit(5m)
-  percent = each(50, 94)
-  var world = world_stopped_at(percent)
-  for _ in 0..60 {
-    run_for(edit world, 1)
-    expect world.snapshot().status != :finished and world.pose.half_turns == 0
-  }
-
-  expect world.snapshot().status == :held(percent)
-}
-
-test "the sand is no longer said to be held once it runs again" {
-  set_time_limit(120s)
-  var world = world_stopped_at(50)
-  run_for(edit world, 10)
-  expect world.snapshot().status == :held(50)
-  world.set_air(fewest_bubbles)
-  run_for(edit world, 5)
-  expect world.snapshot().status is :falling(51..=100)
-}
-
-test "sand that stops at 95% is finished" {
-  set_time_limit(120s)
-  var world = world_stopped_at(95)
-  run_for(edit world, 10)
-  expect world.progress.percent == 95 and world.snapshot().status == :finished
-}
-
 // Counts what would be drawn, and looks at each grain, without any help from the tank's own rules.
 fn expect_rules_hold(world: World, amounts: [Int]) {
   contents = world.snapshot().contents
@@ -227,19 +198,6 @@ test "rough handling loses no grain, puts none inside a bubble, and parts none w
   }
 
   expect causes.sand > 0 and causes.buoyancy > 0 and causes.fingertip > 0 and causes.syringe > 0
-}
-
-test "left alone, nearly all the sand falls into peaks, and the bubbles reach the top" {
-  set_time_limit(10m)
-  var world = World(1)
-  world.set_air(25)  // With less air it's over sooner.
-  run_until_finished(edit world)
-  expect world.clock.seconds() < 200.0 and world.progress.percent >= 97
-  expect world.tank.bubbles.all(bubble => bubble.y < 45)
-  world.turn_over()
-  for _ in 0..600 { world.ranges.step() }
-  skyline = world.ranges.shown[..width]
-  expect (skyline.max() else 0) - (skyline.min() else 0) > 30
 }
 
 fn far_ranges(world: World) -> List<F32> { world.ranges.remembered }
@@ -315,20 +273,6 @@ fn pour_until(edit world: World, percent: Int) {
   while world.progress.percent < percent { world.step() }
 }
 
-test "a full frame of air at a tilt neither gives up nor turns over" {
-  set_time_limit(10m)
-  var world = opened(8), percents = List<Int>()
-  world.set_air(36)
-  world.tilt_to(10)
-  for _ in 0..=120 {
-    percents.push(world.progress.percent)
-    run_for(edit world, 1)
-    expect world.snapshot().status != :finished and world.pose.half_turns == 0
-  }
-
-  expect percents[120] > percents[15]
-}
-
 // The slow and watchful way to wait for a finished range. It audits every parting on the way,
 // checks where the sand ends up, and returns the most seconds on end for which that was said to be
 // held.
@@ -361,57 +305,12 @@ fn grains_on_the_floor(world: World) -> Int {
   grains
 }
 
-// The last of the sand is the hardest to let through, so the rest is poured out quickly.
-test "at any air and tilt, and either way up, a stop is only a pause and the fall ends" {
-  set_time_limit(20m)
-  (seed, air, tilt, is_turned) = each(
-    (342, 36, 25, false),
-    (490, 36, 0, false),
-    (1, 36, -25, true),
-    (2, 33, -10, false),
-    (3, 30, 25, true),
-    (4, 22, -25, false),
-  )
-
-  var world = opened(u32(seed), air: fewest_bubbles), causes = Causes {}
-  world.tilt_to(tilt)
-  if is_turned {
-    world.turn_over()
-    run_for(edit world, 5)
-  }
-
-  pour_until(edit world, 84)
-  world.set_air(air)
-  expect let_fall(edit world, edit causes) < 55
-}
-
-test "with the most air, a whole fall ends within half an hour, and isn't finished early" {
-  set_time_limit(20m)
-  var world = opened(5, air: 36), causes = Causes {}
-  _ = let_fall(edit world, edit causes)
-
-  // That's much slower than the usual fall.
-  expect world.clock.seconds() > 8.0 * 60.0
-}
-
 test "from the first step of an untouched fall, it's mostly the sand that parts bubbles" {
   set_time_limit(10m)
   var world = World(2), causes = Causes {}
   _ = let_fall(edit world, edit causes)
   expect world.clock.seconds() <= 300.0 and causes.fingertip == 0 and causes.syringe == 0
   expect causes.sand >= 20 and causes.buoyancy * 3 <= causes.sand
-}
-
-test "the usual fall takes three to five minutes, is left on show, and is then turned over" {
-  set_time_limit(10m)
-  var world = opened(1), causes = Causes {}
-  start = world.clock.seconds()
-  expect let_fall(edit world, edit causes) == 0
-  expect 180.0 <= world.clock.seconds() - start <= 300.0
-  run_for(edit world, 19)
-  expect world.snapshot().status == :finished and world.pose.half_turns == 0
-  run_for(edit world, 1)
-  expect world.pose.half_turns == 1
 }
 
 test "tilting a finished range doesn't pull apart the bubbles that lie against the top" {
@@ -739,20 +638,6 @@ fn run_until_stopped(edit world: World) {
 
 // How long ago the page opened.
 fn time_of(world: World) -> Duration { Duration.from_ms((world.clock.steps - 4 * 60) * 1000 / 60) }
-
-test "a last few grains don't take back a finished range" {
-  set_time_limit(10m)
-  var world = opened(68)
-  run_until_finished(edit world)
-  finished_at = time_of(world)
-  expect finished_at <= 3m + 20s
-  while world.pose.half_turns == 0 {
-    expect world.status() == :finished
-    world.step()
-  }
-
-  expect 20s <= time_of(world) - finished_at <= 21s
-}
 
 test "a mountain that one mark has made goes into the distance, but its first low heap doesn't" {
   set_time_limit(10m)
