@@ -26,7 +26,7 @@ import ./rules/tank { Tank }
 import ./rules/turns { Turns }
 import ./snapshot { Contents, Pin, Snapshot, Status }
 
-part world/clock, world/fall, world/fingertip, world/marks
+part world/clock, world/fall, world/fingertip, world/frame, world/marks
 
 // Only the turning of the frame decides which way is down.
 claim never uses Tank.turn_to except [World.swing]
@@ -97,10 +97,6 @@ pub unique type World {
   claim every pub method except [set_turns] { @turns == old @turns }
   claim every pub method except [tap_mark, clear_marks] { @marks == old @marks }
 
-spec fn has_turned(before: World, after: World) -> Bool {
-  after.pose.half_turns != before.pose.half_turns
-}
-
 export fn World.new(seed: u32) -> World {
   // The time doesn't start until the page opens.
   claim result.steps_since_turn() == -head_start
@@ -114,28 +110,6 @@ export fn World.new(seed: u32) -> World {
   raft = Raft(tank.bubbles, first_level, seed +% 1)
   World { tank, grains: Grains(seed), raft, ranges: Ranges(seed) }
 }
-
-export fn World.turn_over(edit self, is_clockwise: Bool = true) {
-  // A range that has settled joins those in the distance just if half of the sand has fallen, or
-  // its outline is at least 120 high somewhere.
-  spec outline =
-    skyline_of((old self).contents().shades, old @raft.line, old @pose.is_upside_down())
-  spec is_a_range = old @progress.percent >= 50 or any cells in outline { cells >= 120 }
-  claim Ranges.remember.calls.size == Int((old self).steps_of_fall() >= 10 * 60 and is_a_range)
-  claim before Ranges.remember(_, sent) { sent == outline }
-
-  skyline = skyline_of(@contents().shades, @raft.line, @pose.is_upside_down())
-  if goes_into_the_distance(skyline, @progress.percent, @clock.fall_seconds()) {
-    @ranges.remember(skyline)
-  }
-
-  @pose.turn_over(is_clockwise)
-  @grains.pack(@pose.is_upside_down())
-  @progress = Progress()
-  @clock.note_turn()
-}
-
-export fn World.tilt_to(edit self, degrees: Int) { @pose.tilt_to(degrees) }
 
 export fn World.set_air(edit self, bubbles: BubbleCount) { @air = bubbles }
 
@@ -175,13 +149,6 @@ export fn World.step(edit self) {
   @move_bubbles(gravity)
   @current.step(@tank, @clock.seconds())
   @grains.step(edit @tank, edit @current, Slopes(gravity, @raft.line))
-}
-
-fn World.swing(edit self) -> Gravity {
-  @pose.step()
-  gravity = Gravity(@pose.angle)
-  @tank.turn_to(gravity.down)
-  gravity
 }
 
 // Whether each thing that may push on the bubbles is really there. The fingertip is the owner's,
