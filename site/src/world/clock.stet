@@ -55,9 +55,6 @@ spec fn times_the_showing(before: World, after: World) -> Bool {
 // Before the first turn, this counts from when the page opens.
 spec fn World.steps_since_turn(self) -> Int { @clock.steps - (@clock.turned_at else head_start) }
 
-// Before the first turn, this counts from the first step.
-spec fn World.steps_of_fall(self) -> Int { @clock.steps - (@clock.turned_at else 0) }
-
 spec fn chosen_steps(turns: Turns) -> Int {
   match turns {
     :every_5 => 5 * 60 * 60

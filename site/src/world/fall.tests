@@ -1,6 +1,13 @@
 import ../motion/syringe { fewest_bubbles }
 import ../partings { Causes }
 
+// The count of fallen grains that's taken in the step which begins at this time.
+fn count_at(edit world: World, minutes: Int, seconds: Int) -> Int {
+  run_until(edit world, minutes, seconds)
+  world.step()
+  world.progress.counts.last() else panic("nothing has been counted")
+}
+
 // ---- Held or finished
 
 test "sand that stops short of 95% isn't finished, and the frame doesn't turn itself over" {
@@ -118,4 +125,49 @@ test "at any air and tilt, and either way up, a stop is only a pause and the fal
   pour_until(edit world, 84)
   world.set_air(air)
   expect let_fall(edit world, edit causes) < 55
+}
+
+// ---- Recorded falls
+
+// These are recorded, and not worked out. Only a change that's meant to alter every fall should
+// alter them.
+test "a fall that nobody touches is the same as ever, grain for grain" {
+  set_time_limit(5m)
+  (seed, air, expected) = each((1, 30, 1426693051), (2, 36, 3226020139), (3, 22, 3965776594))
+  var world = opened(u32(seed), air: air)
+  run_for(edit world, 30)
+  world.turn_over()
+  run_for(edit world, 15)
+  expect fingerprint(world) == expected
+}
+
+test "a fall with a mark and a tap is the same as ever, to the grain" {
+  set_time_limit(5m)
+  var world = opened(1, air: 33, marks: [140])
+  run_until(edit world, 0, 10)
+  tap(edit world, 408)
+  expect count_at(edit world, 1, 0) == 36_587
+}
+
+test "a tilted fall that's marked, turned and cleared is the same as ever, to the grain" {
+  set_time_limit(10m)
+  var world = opened(2, marks: [200, 270])
+  world.tilt_to(10)
+  run_until(edit world, 0, 45)
+  world.turn_over()
+  expect count_at(edit world, 1, 30) == 47_416
+  run_until(edit world, 1, 40)
+  world.clear_marks()
+  expect count_at(edit world, 2, 0) == 57_001
+}
+
+test "a fall with two taps on a full row is the same as ever, to the grain" {
+  set_time_limit(5m)
+  var world = opened(3, air: 36)
+  for (seconds, x) in [(20, 88), (30, 488)] {
+    run_until(edit world, 0, seconds)
+    tap(edit world, x)
+  }
+
+  expect count_at(edit world, 1, 0) == 33_837
 }

@@ -30,6 +30,9 @@ fn World.swing(edit self) -> Gravity {
   gravity
 }
 
+// How long the fall has lasted. Before the first turn, this counts from the first step.
+spec fn World.steps_of_fall(self) -> Int { @clock.steps - (@clock.turned_at else 0) }
+
 spec fn has_turned(before: World, after: World) -> Bool {
   after.pose.half_turns != before.pose.half_turns
 }
