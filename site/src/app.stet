@@ -87,8 +87,8 @@ fn seed() -> u32 {
 }
 
 fn obey_controls(edit world: World) {
-  turns = controls.take_turns()
-  for _ in 0..turns.abs() { world.turn_over(is_clockwise: turns > 0) }
+  by_hand = controls.take_turns_by_hand()
+  for _ in 0..by_hand.abs() { world.turn_over(is_clockwise: by_hand > 0) }
   world.tilt_to(controls.tilt_degrees)
   world.set_air(controls.bubbles)
   for wish in controls.take_mark_wishes() {
@@ -98,7 +98,7 @@ fn obey_controls(edit world: World) {
     }
   }
 
-  world.set_turns(controls.turns)
+  world.set_turns(controls.turns_choice)
   world.set_gripped(pointer.has_hold())
   match pointer.take_touch() {
     :at(place) => world.touch(F64(place.x), F64(place.y))

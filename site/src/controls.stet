@@ -49,22 +49,22 @@ const commands: List<Command<Action>> = [
 
 pub var tilt_degrees = 0
 pub var bubbles: BubbleCount = usual_bubbles
-pub var turns = Turns.soon
+pub var turns_choice = Turns.soon
 pub var scenery = Scenery.dusk
 pub var is_hurrying = false
 pub var is_marking = false
 pub var panel: HTMLElement? = none
-var turns_wanted = 0
+var turns_by_hand = 0
 var mark_wishes = List<MarkWish>()
 var refusal: Refusal? = none
 var shows_help = false
 var listener = shortcuts.Listener()
 
 // How many turns have been asked for since the last call. Those to the left count as negative.
-pub fn take_turns() -> Int { replace(edit @turns_wanted, 0) }
+pub fn take_turns_by_hand() -> Int { replace(edit @turns_by_hand, 0) }
 
 pub fn turn_over(is_clockwise: Bool) {
-  @turns_wanted += if is_clockwise { 1 } else { -1 }
+  @turns_by_hand += if is_clockwise { 1 } else { -1 }
 }
 
 // What has been asked of the marks since the last call, in order.
@@ -132,7 +132,7 @@ fn what_comes_next(countdown: Int?, has_marks: Bool) -> Text {
   match countdown {
     some(0) if pointer.has_hold() => "It turns over when you let go."
     some(seconds) => "It turns over in {seconds / 60}:{(seconds % 60).zero_pad(2)}."
-    none if has_marks and @turns.is_timed() => "Clear the marks to let it turn over."
+    none if has_marks and @turns_choice.is_timed() => "Clear the marks to let it turn over."
     none => "Turn it over to make another."
   }
 }
@@ -181,7 +181,7 @@ pub view Panel(status: Status, countdown: Int?, has_marks: Bool, has_room_for_ma
       </button>
       <label>
         "Turns"
-        <select value={edit @turns}>
+        <select value={edit @turns_choice}>
           for choice in Turns.all {
             <option value={choice.name}>{choice.label}</option>
           }

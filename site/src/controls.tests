@@ -113,7 +113,7 @@ test "the keys can work Turns, and each visit starts with Soon" {
     == ["Soon", "Every 5 minutes", "Every 10 minutes", "Every 30 minutes", "Never"]
   tab.press_in("Turn over", "tab")
   expect tab.is_focused("Turns")
-  for choice in ["every_5", "every_10", "every_30", "by_hand"] {
+  for choice in ["every_5", "every_10", "every_30", "never"] {
     tab.press("down")
     expect tab.value("Turns") == choice
   }

@@ -130,7 +130,7 @@ export fn World.step(edit self) {
   // off, unless it has something to wait for.
   claim @clock.steps == old @clock.steps + 1
   claim if old @clock.steps % 60 == 0 and @pose.half_turns == old @pose.half_turns {
-    @turns == :by_hand
+    @turns == :never
       or (@turns != :soon and (old self).steps_since_turn() < chosen_steps(@turns))
       or @clock.shown_steps <= 20 * 60
       or old @hand is not none

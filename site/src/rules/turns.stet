@@ -6,7 +6,7 @@ pub table Turns | label: Str         | minutes: Int? {
   every_5       | "Every 5 minutes"  | 5
   every_10      | "Every 10 minutes" | 10
   every_30      | "Every 30 minutes" | 30
-  by_hand       | "Never"            | none
+  never         | "Never"            | none
 }
 
-pub fn Turns.is_timed(self) -> Bool { self is not :soon | :by_hand }
+pub fn Turns.is_timed(self) -> Bool { self is not :soon | :never }

@@ -35,7 +35,7 @@ spec fn World.may_turn_itself_over(self) -> Bool {
     and @clock.shown_steps >= 20 * 60
     and not @is_gripped
     and @hand is none
-    and @turns != :by_hand
+    and @turns != :never
     and (@turns == :soon or @steps_since_turn() >= chosen_steps(@turns))
 }
 
@@ -60,6 +60,6 @@ spec fn chosen_steps(turns: Turns) -> Int {
     :every_5 => 5 * 60 * 60
     :every_10 => 10 * 60 * 60
     :every_30 => 30 * 60 * 60
-    :soon | :by_hand => 0
+    :soon | :never => 0
   }
 }

@@ -15,7 +15,7 @@ test "a finished range is left on show, and then the frame turns itself over if 
   set_time_limit(120s)
   may_turn = each(true, false)
   var world = finished_world()
-  world.set_turns(if may_turn { :soon } else { :by_hand })
+  world.set_turns(if may_turn { :soon } else { :never })
   run_for(edit world, 20)
   expect world.snapshot().status == :finished and not world.pose.is_upside_down()
   run_for(edit world, 7)
@@ -114,7 +114,7 @@ test "a turn by hand starts the time again" {
 
 test "a time that has passed already is due at once, and one that hasn't isn't" {
   set_time_limit(20m)
-  var world = opened(1, air: 22, turns: :by_hand)
+  var world = opened(1, air: 22, turns: :never)
   run_until(edit world, 7, 0)
   expect world.snapshot().status == :finished and world.pose.half_turns == 0
 

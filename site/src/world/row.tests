@@ -71,7 +71,7 @@ test "rough handling loses no grain, puts none inside a bubble, and parts none w
 
 test "tilting a finished range doesn't pull apart the bubbles that lie against the top" {
   set_time_limit(5m)
-  var world = opened(1, air: fewest_bubbles, turns: :by_hand)
+  var world = opened(1, air: fewest_bubbles, turns: :never)
   run_until_finished(edit world)
   expect_air_arrives(edit world, usual_bubbles)
   expect world.tank.bubbles.count(bubble => bubble.y <= bubble.radius) >= 15
@@ -95,7 +95,7 @@ test "however the frame is rocked, at any point of a fall, the row's line stays 
   set_time_limit(10m)
   (seconds, is_turned) = (each(0, 30, 80), each(false, true))
   var world = opened(2), dice = Dice(u32(seconds)), causes = Causes {}
-  world.set_turns(:by_hand)
+  world.set_turns(:never)
   if is_turned { world.turn_over() }
   world.set_air(fewest_bubbles)
   run_for(edit world, seconds)
