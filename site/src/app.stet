@@ -10,7 +10,7 @@ import ./drawing/pins { Marking }
 import ./drawing/scene
 import ./pointer
 import ./rules/clock { head_start, steps_per_second }
-import ./snapshot { Status }
+import ./status_line
 import ./world { World }
 
 // The world runs several times faster as Wasm than as JavaScript.
@@ -21,10 +21,6 @@ const most_steps_due = 4.25
 const hurried_pace = 3.0
 
 var screen: HTMLCanvasElement? = none
-var status = Status.falling(0)
-var countdown: Int? = none
-var has_marks = false
-var has_room_for_mark = true
 var has_gpu: Bool? = none
 
 // A browser may take its GPU away, as after a long sleep, and then have none for a while.
@@ -62,10 +58,7 @@ task play {
     }
 
     snapshot = world.snapshot()
-    @status = snapshot.status
-    @countdown = snapshot.countdown
-    @has_marks = not snapshot.pins.is_empty()
-    @has_room_for_mark = snapshot.has_room_for_mark
+    status_line.follow(snapshot)
     palette.fade_to(controls.scenery.palette, F32(min(elapsed * 4.0, 1.0)))
     graphics.resize_to_display(canvas)
     camera = camera_for(canvas, snapshot.angle)
@@ -93,7 +86,7 @@ fn obey_controls(edit world: World) {
   world.set_air(controls.bubbles)
   for wish in controls.take_mark_wishes() {
     match wish {
-      :tap(x) => controls.report(world.tap_mark(x))
+      :tap(x) => status_line.show_refusal(world.tap_mark(x))
       :clear => world.clear_marks()
     }
   }
@@ -126,12 +119,7 @@ view Page() {
     if @has_gpu == false {
       <p role="alert">"This page needs a browser that has WebGPU."</p>
     } else {
-      <Panel
-        status={@status}
-        countdown={@countdown}
-        has_marks={@has_marks}
-        has_room_for_mark={@has_room_for_mark}
-      />
+      <Panel/>
     }
   </main>
 }

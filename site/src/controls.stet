@@ -9,9 +9,8 @@ import ./motion/pose { steepest_degrees }
 import ./motion/syringe { BubbleCount, fewest_bubbles, most_bubbles, usual_bubbles }
 import ./pointer
 import ./rules/bubble { Column }
-import ./rules/marks { Refusal }
 import ./rules/turns { Turns }
-import ./snapshot { Status }
+import ./status_line { StatusLine }
 
 type Action =
   | turn_over
@@ -56,7 +55,6 @@ pub var is_marking = false
 pub var panel: HTMLElement? = none
 var turns_by_hand = 0
 var mark_wishes = List<MarkWish>()
-var refusal: Refusal? = none
 var shows_help = false
 var listener = shortcuts.Listener()
 
@@ -74,16 +72,7 @@ pub fn tap_mark(x: Column) { @mark_wishes.push(:tap(x)) }
 
 fn clear_marks() {
   @mark_wishes.push(:clear)
-  @refusal = none
-}
-
-// Says for a few seconds why the latest mark was refused, if it was.
-pub action report(latest: Refusal?) {
-  restart if running
-
-  @refusal = latest
-  await sleep(5s)
-  @refusal = none
+  status_line.show_refusal(none)
 }
 
 pub fn tilt_to(degrees: Int) {
@@ -127,54 +116,9 @@ fn perform(action: Action) {
   }
 }
 
-// What the status line says will become of a finished range.
-fn what_comes_next(countdown: Int?, has_marks: Bool) -> Text {
-  match countdown {
-    some(0) if pointer.has_hold() => "It turns over when you let go."
-    some(seconds) => "It turns over in {seconds / 60}:{(seconds % 60).zero_pad(2)}."
-    none if has_marks and @turns_choice.is_timed() => "Clear the marks to let it turn over."
-    none => "Turn it over to make another."
-  }
-}
-
-pub view Panel(status: Status, countdown: Int?, has_marks: Bool, has_room_for_mark: Bool) {
+pub view Panel() {
   <footer on.mount={@panel = element}>
-    <p class="status-line">
-      match status {
-        _ if @refusal == some(:too_many) => {
-          <b>"Four marks is the most."</b>
-          " Tap one to remove it."
-        }
-        _ if @refusal == some(:too_near) => {
-          <b>"That's too near another mark."</b>
-          " Tap farther from it."
-        }
-        :held(percent) if has_marks and has_room_for_mark => {
-          <b>"{percent}% has fallen."</b>
-          " The marks have run dry. Set another, or clear them."
-        }
-        :held(percent) if has_marks => {
-          <b>"{percent}% has fallen."</b>
-          " The marks have run dry. Remove a bright pin to make room, or clear them."
-        }
-        :falling(percent) if @is_marking => {
-          <b>"{percent}% has fallen."</b>
-          " Tap the glass to set a mark, or tap a mark to remove it."
-        }
-        :falling(percent) => {
-          <b>"{percent}% has fallen."</b>
-          " Tap the bubbles to start a stream, or drag the frame to tilt it."
-        }
-        :held(percent) => {
-          <b>"{percent}% has fallen."</b>
-          " The bubbles are holding the sand. Tap the row, or take some air out."
-        }
-        :finished => {
-          <b>"The range is finished."</b>
-          " {what_comes_next(countdown, has_marks)}"
-        }
-      }
-    </p>
+    <StatusLine/>
     <div class="controls">
       <button class="primary" on.click={perform(:turn_over)}>
         <Icon name={icons.rotate_cw}/>"Turn over"
