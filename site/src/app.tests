@@ -1,59 +1,17 @@
-import test_tabs { BrowserTab, TestColor, becomes_true, css, open_blank_tab, open_tab, role, wait }
+import test_tabs { BrowserTab, TestColor, becomes_true, css, open_tab, role, wait }
 import ./rules/grid { height, index, width }
 import ./rules/sand { Sand }
 import ./snapshot { Contents, Snapshot }
+import ./tabs {
+  brightness, color_at, draw_after, first_percent, first_snapshot, headline, is_blue, is_wood,
+  open_page, percent_shown, point_at, roughness, status_line,
+}
 
 with test_tabs
-
-// In a window this wide, a cell of a level frame is one pixel.
-const window_width = 638
-const window_height = 640
-
-pub fn open_page(seed: Int = 1) -> BrowserTab {
-  tab = open_blank_tab()
-  tab.add_gpu()
-  tab.resize(window_width, window_height)
-  tab.set_frame_rate(20)
-  tab.set_gpu_drawing(false)
-  tab.visit("/?seed={seed}")
-  tab
-}
-
-// Drawing in software is slow, so it's only turned on for the frame that a test looks at.
-pub fn draw_after(tab: BrowserTab, time: Duration) {
-  tab.set_gpu_drawing(false)
-  wait(time)
-  tab.set_gpu_drawing(true)
-  wait(50ms)
-}
-
-// The pixel that's this far from the top left corner of the glass, while the frame is level.
-pub fn pixel_at(tab: BrowserTab, x: Int, y: Int) -> (F64, F64) {
-  top = (F64(window_height) - tab.bounding_box(css("main > footer")).height.round() - 360.0) / 2.0
-  (F64(31 + x), top + F64(y))
-}
-
-pub fn color_at(tab: BrowserTab, x: Int, y: Int) -> TestColor {
-  (left, top) = pixel_at(tab, x, y)
-  tab.color_at(css("canvas"), left, top)
-}
-
-pub fn is_blue(color: TestColor) -> Bool { color.b > color.r + 25 }
-
-pub fn is_wood(color: TestColor) -> Bool { 130 > color.r > color.g > color.b > 5 }
-
-fn brightness(color: TestColor) -> Int { color.r + color.g + color.b }
 
 // A stream may be falling across some of it.
 fn shows_sun(tab: BrowserTab) -> Bool {
   [390, 406, 422].any(x => brightness(color_at(tab, x, 158)) > 640)
-}
-
-// The same world that the page has when it first draws, to within a few steps.
-fn first_snapshot() -> Snapshot {
-  var world = World(1)
-  for _ in 0..head_start { world.step() }
-  world.snapshot()
 }
 
 // The middle of a patch of one sand, apart from any mica, in the given rows.
@@ -120,17 +78,11 @@ fn specks_near(contents: Contents, x: Int, reach: F32) -> Int {
   contents.specks.count(speck => (speck.at.x - F32(x)).abs() < reach and 115 < speck.at.y < 135)
 }
 
-// How much the picture changes from pixel to pixel, along a short line under the bubbles.
-pub fn roughness(tab: BrowserTab, x: Int) -> Int {
-  levels = List.filled_by(13, k => brightness(color_at(tab, x - 6 + k, 125)))
-  List.filled_by(12, k => (levels[k + 1] - levels[k]).abs()).sum()
-}
-
 test "the page says how much has fallen, and a turn hangs the range from the top" {
   set_time_limit(5m)
   tab = open_page()
   wait(50ms)
-  expect tab.texts(css(".status-line b")) == ["{first_percent()}% has fallen."]
+  expect headline(tab) == "{first_percent()}% has fallen."
   tab.click("Turn over")
   draw_after(tab, 3s)
 
@@ -138,13 +90,6 @@ test "the page says how much has fallen, and a turn hangs the range from the top
   (x, y) = patch_of(:iron, first_snapshot(), 335, 355)
   expect brightness(color_at(tab, width - 1 - x, height - 1 - y)) < 130
   expect shows_sun(tab)
-}
-
-// The share of the sand that's in the lower two thirds.
-fn first_percent() -> Int {
-  contents = first_snapshot().contents
-  below = contents.shades[width * 105..].count(shade => shade > 0) + contents.specks.size
-  below * 100 / (contents.shades.count(shade => shade > 0) + contents.specks.size)
 }
 
 test "the picture comes back after the GPU is lost" {
@@ -170,11 +115,6 @@ test "tilting the frame lowers one end" {
   expect is_blue(left) and left.b > 100 > right.b
 }
 
-pub fn point_at(tab: BrowserTab, x: Int, y: Int) {
-  (left, top) = pixel_at(tab, x, y)
-  tab.point_at(css("canvas"), left, top)
-}
-
 test "a press on the glass shows a fingertip, until it's lifted" {
   set_time_limit(5m)
   tab = open_page()
@@ -197,10 +137,6 @@ test "dragging the frame tilts it" {
   point_at(tab, 586, 233)
   tab.pointer_up()
   expect tab.value("Tilt") == "10"
-}
-
-fn percent_shown(tab: BrowserTab) -> Int {
-  tab.texts(css(".status-line b"))[0].cut('%').0.to_int() else panic("the page shows no percentage")
 }
 
 test "dragging the frame a long way turns it over, and leaves it level" {
@@ -230,13 +166,13 @@ test "taking air out lets the sand pour" {
 // With the most air, this seed's sand happens to pause early on.
 test "the page says when the bubbles are holding the sand, until it runs again" {
   set_time_limit(5m)
-  (tab, line) = (open_page(seed: 73), css(".status-line"))
+  tab = open_page(seed: 73)
   tab.type("Air", "36")
-  expect becomes_true(20s, () => tab.has_text(line, "holding"))
-  expect tab.texts(line)
-    == ["33% has fallen. The bubbles are holding the sand. Tap the row, or take some air out."]
-  expect becomes_true(10s, () => tab.has_text(line, "Tap the bubbles to start a stream"))
-  expect not tab.has_text(line, "holding")
+  expect becomes_true(20s, () => status_line(tab).contains("holding"))
+  expect status_line(tab)
+    == "33% has fallen. The bubbles are holding the sand. Tap the row, or take some air out."
+  expect becomes_true(10s, () => status_line(tab).contains("Tap the bubbles to start a stream"))
+  expect not status_line(tab).contains("holding")
 }
 
 test "hurrying makes the sand fall sooner" {
@@ -294,7 +230,7 @@ test "a browser without WebGPU is told so" {
 
 // A page with the usual Air and one mark, at 10, which has just run dry.
 fn open_dry() -> BrowserTab {
-  (tab, line) = (open_page(), css(".status-line"))
+  tab = open_page()
   wait(50ms)
   tab.set_frame_rate(15)
   tab.type("Air", "22")  // This leaves less sand, since a mark can trickle for many minutes.
@@ -309,7 +245,7 @@ fn open_dry() -> BrowserTab {
   tab.type("Tilt", "25")
   expect becomes_true(
     4m,
-    () => tab.has_text(line, "The marks have run dry. Set another, or clear them."),
+    () => status_line(tab).contains("The marks have run dry. Set another, or clear them."),
   )
   tab
 }
@@ -318,7 +254,7 @@ test "the page says when the marks have run dry, and the sand runs again once th
   set_time_limit(20m)
   tab = open_dry()
   tab.click("Clear marks")
-  expect becomes_true(10s, () => tab.has_text(css(".status-line"), "Tap the glass"))
+  expect becomes_true(10s, () => status_line(tab).contains("Tap the glass"))
 }
 
 test "the page doesn't advise another mark while that would be dim" {
@@ -330,8 +266,7 @@ test "the page doesn't advise another mark while that would be dim" {
   ] {
     tab.type("Air", air)
     wait(100ms)
-    expect tab.texts(css(".status-line"))
-      == ["{percent_shown(tab)}% has fallen. The marks have run dry. {advice}"]
+    expect status_line(tab) == "{percent_shown(tab)}% has fallen. The marks have run dry. {advice}"
   }
 }
 

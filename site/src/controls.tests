@@ -1,5 +1,7 @@
 import test_tabs { BrowserTab, css, role, wait }
-import ./app { draw_after, is_blue, is_wood, open_page, point_at }
+import ./tabs {
+  draw_after, is_blue, is_wood, open_page, open_timed, point_at, press_times, status_line,
+}
 
 with test_tabs
 
@@ -38,7 +40,7 @@ test "C goes round the colors, and the keys for Air and Tilt stop at the sliders
   }
 
   for (key, times, readings) in [("-", 9, "0° 22"), ("shift++", 15, "0° 36"), ("[", 6, "-25° 36")] {
-    for _ in 0..times { tab.press(key) }
+    press_times(tab, key, times)
     expect settings(tab) == "{readings} bubbles dusk calm"
   }
 }
@@ -151,17 +153,6 @@ test "on a phone, the help opens at its top, and the keys can close it" {
   expect tab.count(role(:dialog)) == 0
 }
 
-pub fn status_line(tab: BrowserTab) -> Text { tab.texts(css(".status-line"))[0] }
-
-// With 20 frames a second or more, the picture keeps real time.
-pub fn open_timed(choice: Str, frame_rate: Int = 20) -> BrowserTab {
-  tab = open_page()
-  tab.set_frame_rate(frame_rate)
-  tab.type("Air", "22")
-  tab.type("Turns", choice)
-  tab
-}
-
 test "the status line counts down to the turn, by a clock that waits while the page is hidden" {
   set_time_limit(20m)
   tab = open_timed("Every 5 minutes")
@@ -189,7 +180,7 @@ test "with Never a finished range stays, until a time is chosen that has passed 
   expect status_line(tab) == "The range is finished. Turn it over to make another."
   tab.type("Turns", "Every 5 minutes")
   wait(2s)
-  expect tab.has_text(css(".status-line"), "has fallen")
+  expect status_line(tab).contains("has fallen")
 }
 
 test "hurrying makes five minutes pass in 1:40" {
@@ -201,7 +192,7 @@ test "hurrying makes five minutes pass in 1:40" {
   wait(9s)
   expect status_line(tab) == "The range is finished. It turns over in 0:03."
   wait(11s)
-  expect tab.has_text(css(".status-line"), "has fallen")
+  expect status_line(tab).contains("has fallen")
 }
 
 test "the status line says when a turn is waiting for the marks, or for a hold to end" {
@@ -221,5 +212,5 @@ test "the status line says when a turn is waiting for the marks, or for a hold t
   expect status_line(tab) == "The range is finished. It turns over when you let go."
   tab.pointer_up()
   wait(2s)
-  expect tab.has_text(css(".status-line"), "has fallen")
+  expect status_line(tab).contains("has fallen")
 }

@@ -1,14 +1,11 @@
 import test_tabs { BrowserTab, becomes_true, css, wait }
-import ./app { color_at, draw_after, open_page, pixel_at, point_at, roughness }
-import ./controls { open_timed, status_line }
 import ./motion/dice { Dice }
+import ./tabs {
+  color_at, draw_after, headline, look, open_page, open_timed, pixel_at, point_at, press_times,
+  put_finger, roughness, status_line, tap_glass,
+}
 
 with test_tabs
-
-fn put_finger(tab: BrowserTab, finger: Int, x: Int, y: Int) {
-  (left, top) = pixel_at(tab, x, y)
-  tab.finger_down(css("canvas"), left, top, finger: finger)
-}
 
 fn slide_finger(tab: BrowserTab, finger: Int, x: Int, y: Int) {
   (left, top) = pixel_at(tab, x, y)
@@ -96,31 +93,26 @@ test "a finished range isn't turned over while the owner has any hold, or has as
   tab.set_frame_rate(15)
   tab.type("Air", "22")
   wait(55s)
-  expect becomes_true(30s, () => tab.is_visible(finished))
+  expect becomes_true(30s, () => headline(tab) == finished)
 
   put_finger(tab, 1, 586, 180)
   wait(22s)
-  expect tab.is_visible(finished)
+  expect headline(tab) == finished
   for x in [140, -28] {
     tab.finger_up()
     put_finger(tab, 1, x, 140)
     wait(2s)
-    expect tab.is_visible(finished)
+    expect headline(tab) == finished
   }
 
-  expect tab.texts(css(".status-line")) == ["{finished} Turn it over to make another."]
+  expect status_line(tab) == "{finished} Turn it over to make another."
   tab.finger_up()
   tab.type("Turns", "Never")
   wait(2s)
-  expect tab.is_visible(finished)
+  expect headline(tab) == finished
   tab.type("Turns", "Soon")
   wait(2s)
-  expect not tab.is_visible(finished)
-}
-
-// Each press moves the fingertip by eight cells. It starts at (288, 180), the middle of the glass.
-fn press_times(tab: BrowserTab, key: Str, times: Int) {
-  for _ in 0..times { tab.press(key) }
+  expect headline(tab) != finished
 }
 
 test "the keys alone can tap the row, and start a stream there" {
@@ -191,17 +183,6 @@ test "a tap on a full row starts a stream there, whether it's made by a finger o
   expect [402, 408].any(x => shows_stream(tab, x))
 }
 
-fn tap_glass(tab: BrowserTab, x: Int, y: Int = 200) {
-  put_finger(tab, 1, x, y)
-  tab.finger_up()
-}
-
-// Draws one more picture, and no others.
-fn look(tab: BrowserTab, after: Duration = 50ms) {
-  draw_after(tab, after)
-  tab.set_gpu_drawing(false)
-}
-
 // A live pin is white with a red eye, and a dim one is gray. Both have a black outline.
 fn pin_at(tab: BrowserTab, x: Int) -> Text {
   (eye, face) = (color_at(tab, x, 9), color_at(tab, x, 15))
@@ -221,7 +202,7 @@ fn pins_at(tab: BrowserTab, places: [Int]) -> Text {
 
 test "taps set and remove marks, and the status line says why one is refused" {
   set_time_limit(10m)
-  (tab, line, places) = (open_page(), css(".status-line"), [100, 160, 250, 400, 520])
+  (tab, places) = (open_page(), [100, 160, 250, 400, 520])
   wait(50ms)
   tab.press("m")
   expect tab.attribute("Mark", "aria-pressed") == "true"
@@ -230,15 +211,15 @@ test "taps set and remove marks, and the status line says why one is refused" {
 
   tap_glass(tab, 159)
   expect pins_at(tab, [159]) == "none"
-  expect tab.texts(line) == ["That's too near another mark. Tap farther from it."]
+  expect status_line(tab) == "That's too near another mark. Tap farther from it."
   tap_glass(tab, 160)
   wait(100ms)
-  expect tab.has_text(line, "Tap the glass to set a mark")
+  expect status_line(tab).contains("Tap the glass to set a mark")
   tap_glass(tab, 520)
   expect pins_at(tab, places) == "bright bright bright bright none"
-  expect tab.texts(line) == ["Four marks is the most. Tap one to remove it."]
+  expect status_line(tab) == "Four marks is the most. Tap one to remove it."
   wait(5s)
-  expect tab.has_text(line, "has fallen")
+  expect status_line(tab).contains("has fallen")
 
   tap_glass(tab, 120)
   expect pins_at(tab, places) == "none bright bright bright none"
@@ -336,7 +317,7 @@ test "a stray arrow key leaves a fingertip for 20 seconds, and the frame still t
   wait(275s)
   expect status_line(tab) == "The range is finished. It turns over in 0:02."
   wait(3800ms)
-  expect tab.has_text(css(".status-line"), "has fallen")
+  expect status_line(tab).contains("has fallen")
 }
 
 test "a fingertip that the keys have just left on the glass puts a turn off until it's gone" {
@@ -347,7 +328,7 @@ test "a fingertip that the keys have just left on the glass puts a turn off unti
   wait(18s)
   expect status_line(tab) == "The range is finished. It turns over when you let go."
   wait(5s)
-  expect tab.has_text(css(".status-line"), "has fallen")
+  expect status_line(tab).contains("has fallen")
 }
 
 // Lets six real seconds pass, mostly on a screen so slow that the sand gets far fewer.
