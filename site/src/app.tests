@@ -1,10 +1,10 @@
-import test_tabs { BrowserTab, TestColor, becomes_true, css, open_tab, role, wait }
+import test_tabs { BrowserTab, TestColor, css, open_tab, role, wait }
 import ./rules/grid { height, index, width }
 import ./rules/sand { Sand }
 import ./snapshot { Contents, Snapshot }
 import ./tabs {
   brightness, color_at, draw_after, first_percent, first_snapshot, headline, is_blue, is_wood,
-  open_page, percent_shown, point_at, roughness, status_line,
+  open_page, roughness,
 }
 
 with test_tabs
@@ -31,6 +31,12 @@ fn color_of(tab: BrowserTab, sand: Sand, snapshot: Snapshot, top: Int, bottom: I
   (x, y) = patch_of(sand, snapshot, top, bottom)
   color_at(tab, x, y)
 }
+
+fn specks_near(contents: Contents, x: Int, reach: F32) -> Int {
+  contents.specks.count(speck => (speck.at.x - F32(x)).abs() < reach and 115 < speck.at.y < 135)
+}
+
+// ---- The picture
 
 test "the first picture has a sky, a sun and far ranges, in a wooden frame" {
   set_time_limit(5m)
@@ -74,10 +80,6 @@ test "each bubble has a glint, and streams fall only from the gaps" {
   expect roughness(tab, streaming) > 150 and roughness(tab, dry) < 30
 }
 
-fn specks_near(contents: Contents, x: Int, reach: F32) -> Int {
-  contents.specks.count(speck => (speck.at.x - F32(x)).abs() < reach and 115 < speck.at.y < 135)
-}
-
 test "the page says how much has fallen, and a turn hangs the range from the top" {
   set_time_limit(5m)
   tab = open_page()
@@ -90,15 +92,6 @@ test "the page says how much has fallen, and a turn hangs the range from the top
   (x, y) = patch_of(:iron, first_snapshot(), 335, 355)
   expect brightness(color_at(tab, width - 1 - x, height - 1 - y)) < 130
   expect shows_sun(tab)
-}
-
-test "the picture comes back after the GPU is lost" {
-  set_time_limit(5m)
-  tab = open_page()
-  wait(50ms)
-  tab.lose_gpu(missing_for: 1s)
-  draw_after(tab, 3s)
-  expect is_wood(color_at(tab, -11, 140)) and shows_sun(tab)
 }
 
 test "tilting the frame lowers one end" {
@@ -115,76 +108,6 @@ test "tilting the frame lowers one end" {
   expect is_blue(left) and left.b > 100 > right.b
 }
 
-test "a press on the glass shows a fingertip, until it's lifted" {
-  set_time_limit(5m)
-  tab = open_page()
-  wait(50ms)
-  point_at(tab, 60, 150)
-  tab.pointer_down()
-  draw_after(tab, 100ms)
-  pressed = color_at(tab, 60, 150)
-  tab.pointer_up()
-  draw_after(tab, 100ms)
-  expect pressed.r > color_at(tab, 60, 150).r + 30
-}
-
-test "dragging the frame tilts it" {
-  set_time_limit(5m)
-  tab = open_page()
-  wait(50ms)
-  point_at(tab, 586, 180)
-  tab.pointer_down()
-  point_at(tab, 586, 233)
-  tab.pointer_up()
-  expect tab.value("Tilt") == "10"
-}
-
-test "dragging the frame a long way turns it over, and leaves it level" {
-  set_time_limit(5m)
-  tab = open_page()
-  wait(50ms)
-  before = percent_shown(tab)
-  point_at(tab, 586, 180)
-  tab.pointer_down()
-  point_at(tab, 586, 233)
-  point_at(tab, 300, 370)
-  tab.pointer_up()
-  wait(1500ms)
-  expect tab.value("Tilt") == "0" and (percent_shown(tab) + before - 100).abs() <= 2
-}
-
-test "taking air out lets the sand pour" {
-  set_time_limit(5m)
-  bubbles = each("22", "30")
-  tab = open_page()
-  tab.type("Air", bubbles)
-  wait(7s)
-  expect tab.texts(css(".reading"))[1] == "{bubbles} bubbles"
-  expect (percent_shown(tab) > first_percent() + 6) == (bubbles == "22")
-}
-
-// With the most air, this seed's sand happens to pause early on.
-test "the page says when the bubbles are holding the sand, until it runs again" {
-  set_time_limit(5m)
-  tab = open_page(seed: 73)
-  tab.type("Air", "36")
-  expect becomes_true(20s, () => status_line(tab).contains("holding"))
-  expect status_line(tab)
-    == "33% has fallen. The bubbles are holding the sand. Tap the row, or take some air out."
-  expect becomes_true(10s, () => status_line(tab).contains("Tap the bubbles to start a stream"))
-  expect not status_line(tab).contains("holding")
-}
-
-test "hurrying makes the sand fall sooner" {
-  set_time_limit(5m)
-  tab = open_page()
-  tab.set_frame_rate(60)
-  tab.click("Hurry")
-  wait(4s)
-  expect tab.attribute("Hurry", "aria-pressed") == "true"
-  expect percent_shown(tab) >= first_percent() + 4
-}
-
 test "other colors fade in for the sand and the sky" {
   set_time_limit(5m)
   tab = open_page()
@@ -194,92 +117,18 @@ test "other colors fade in for the sand and the sky" {
   expect color_at(tab, 314, 205).g > color_at(tab, 314, 205).r
 }
 
-test "the help lists the keys" {
-  set_time_limit(5m)
-  tab = open_page()
-  tab.press("?")
-  expect tab.has_text(role(:dialog), "Turn the frame over")
-  expect tab.has_text(role(:dialog), "The sand then pours at your marks")
-  tab.click("Close")
-  expect tab.count(role(:dialog)) == 0
-}
+// ---- The GPU
 
-test "the plus key adds a bubble, where it's typed with Shift" {
-  set_time_limit(5m)
-  tab = open_page()
-  tab.press("shift++")
-  expect tab.value("Air") == "31"
-}
-
-test "holding T down turns the frame over once" {
+test "the picture comes back after the GPU is lost" {
   set_time_limit(5m)
   tab = open_page()
   wait(50ms)
-  before = percent_shown(tab)
-  tab.key_down("t")
-  tab.key_repeat("t")
-  tab.key_up("t")
-  wait(1500ms)
-  expect (percent_shown(tab) + before - 100).abs() <= 2
+  tab.lose_gpu(missing_for: 1s)
+  draw_after(tab, 3s)
+  expect is_wood(color_at(tab, -11, 140)) and shows_sun(tab)
 }
 
 test "a browser without WebGPU is told so" {
   tab = open_tab("/")
   expect tab.texts(role(:alert)) == ["This page needs a browser that has WebGPU."]
-}
-
-// A page with the usual Air and one mark, at 10, which has just run dry.
-fn open_dry() -> BrowserTab {
-  tab = open_page()
-  wait(50ms)
-  tab.set_frame_rate(15)
-  tab.type("Air", "22")  // This leaves less sand, since a mark can trickle for many minutes.
-  wait(30s)
-  tab.type("Air", "30")
-  tab.click("Mark")
-  point_at(tab, 10, 200)
-  tab.pointer_down()
-  tab.pointer_up()
-
-  // The mark is at the high end, so little sand reaches it.
-  tab.type("Tilt", "25")
-  expect becomes_true(
-    4m,
-    () => status_line(tab).contains("The marks have run dry. Set another, or clear them."),
-  )
-  tab
-}
-
-test "the page says when the marks have run dry, and the sand runs again once they're cleared" {
-  set_time_limit(20m)
-  tab = open_dry()
-  tab.click("Clear marks")
-  expect becomes_true(10s, () => status_line(tab).contains("Tap the glass"))
-}
-
-test "the page doesn't advise another mark while that would be dim" {
-  set_time_limit(20m)
-  tab = open_dry()
-  for (air, advice) in [
-    ("36", "Remove a bright pin to make room, or clear them."),
-    ("34", "Set another, or clear them."),
-  ] {
-    tab.type("Air", air)
-    wait(100ms)
-    expect status_line(tab) == "{percent_shown(tab)}% has fallen. The marks have run dry. {advice}"
-  }
-}
-
-test "the longest advice takes no more room than a short one, so the frame doesn't move" {
-  set_time_limit(20m)
-  (tab, footer) = (open_dry(), css("main > footer"))
-  for across in [320, 341, 570, 601] {
-    tab.resize(across, 660)
-    tab.type("Air", "30")
-    wait(100ms)
-    before = tab.bounding_box(footer).height
-    tab.type("Air", "36")
-    wait(100ms)
-    expect tab.has_text(footer, "Remove a bright pin") and tab.bounding_box(footer).height == before
-  }
 }

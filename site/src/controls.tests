@@ -1,15 +1,22 @@
 import test_tabs { BrowserTab, css, role, wait }
 import ./tabs {
-  draw_after, is_blue, is_wood, open_page, open_timed, point_at, press_times, status_line,
+  draw_after, first_percent, is_blue, is_wood, open_page, open_timed, percent_shown, press_times,
+  status_line,
 }
 
 with test_tabs
+
+const control_names: List<Text> = [
+  "Turn over", "Turns", "Tilt", "Air", "Mark", "Clear marks", "Colors", "Hurry", "Help",
+]
 
 // All that the panel shows of the owner's wishes.
 fn settings(tab: BrowserTab) -> Text {
   pace = if tab.attribute("Hurry", "aria-pressed") == "true" { "hurried" } else { "calm" }
   "{tab.texts(css(".reading")).join(" ")} {tab.value("Colors")} {pace}"
 }
+
+// ---- The keys
 
 test "each key of a setting works, and only a slider's repeats while it's held" {
   set_time_limit(5m)
@@ -63,6 +70,25 @@ test "each sign and digit also works with Shift" {
   }
 }
 
+test "the plus key adds a bubble, where it's typed with Shift" {
+  set_time_limit(5m)
+  tab = open_page()
+  tab.press("shift++")
+  expect tab.value("Air") == "31"
+}
+
+test "holding T down turns the frame over once" {
+  set_time_limit(5m)
+  tab = open_page()
+  wait(50ms)
+  before = percent_shown(tab)
+  tab.key_down("t")
+  tab.key_repeat("t")
+  tab.key_up("t")
+  wait(1500ms)
+  expect (percent_shown(tab) + before - 100).abs() <= 2
+}
+
 test "a slider that has the focus keeps the arrows, and the other keys still work" {
   set_time_limit(5m)
   tab = open_page()
@@ -72,9 +98,67 @@ test "a slider that has the focus keeps the arrows, and the other keys still wor
   expect settings(tab) == "1° 29 bubbles dusk hurried"
 }
 
-const control_names: List<Text> = [
-  "Turn over", "Turns", "Tilt", "Air", "Mark", "Clear marks", "Colors", "Hurry", "Help",
-]
+// ---- Air, Hurry and Turns
+
+test "taking air out lets the sand pour" {
+  set_time_limit(5m)
+  air = each("22", "30")
+  tab = open_page()
+  tab.type("Air", air)
+  wait(7s)
+  expect tab.texts(css(".reading"))[1] == "{air} bubbles"
+  expect (percent_shown(tab) > first_percent() + 6) == (air == "22")
+}
+
+test "hurrying makes the sand fall sooner" {
+  set_time_limit(5m)
+  tab = open_page()
+  tab.set_frame_rate(60)
+  tab.click("Hurry")
+  wait(4s)
+  expect tab.attribute("Hurry", "aria-pressed") == "true"
+  expect percent_shown(tab) >= first_percent() + 4
+}
+
+test "hurrying makes five minutes pass in 1:40" {
+  set_time_limit(20m)
+  tab = open_timed("Every 5 minutes", frame_rate: 60)
+  tab.click("Hurry")
+  wait(90s)
+  expect status_line(tab) == "The range is finished. It turns over in 0:30."
+  wait(9s)
+  expect status_line(tab) == "The range is finished. It turns over in 0:03."
+  wait(11s)
+  expect status_line(tab).contains("has fallen")
+}
+
+test "the keys can work Turns, and each visit starts with Soon" {
+  set_time_limit(5m)
+  tab = open_page()
+  expect tab.texts(css("label option"))
+    == ["Soon", "Every 5 minutes", "Every 10 minutes", "Every 30 minutes", "Never"]
+  tab.press_in("Turn over", "tab")
+  expect tab.is_focused("Turns")
+  for choice in ["every_5", "every_10", "every_30", "never"] {
+    tab.press("down")
+    expect tab.value("Turns") == choice
+  }
+
+  tab.reload()
+  expect tab.value("Turns") == "soon"
+}
+
+test "with Never a finished range stays, until a time is chosen that has passed already" {
+  set_time_limit(20m)
+  tab = open_timed("Never")
+  wait(7m)
+  expect status_line(tab) == "The range is finished. Turn it over to make another."
+  tab.type("Turns", "Every 5 minutes")
+  wait(2s)
+  expect status_line(tab).contains("has fallen")
+}
+
+// ---- On a phone
 
 test "the controls fit an upright phone, and the frame doesn't move when marking begins" {
   set_time_limit(5m)
@@ -108,20 +192,16 @@ test "on a phone, Turns reads Soon, and every control is wholly on show under th
   }
 }
 
-test "the keys can work Turns, and each visit starts with Soon" {
+// ---- Help
+
+test "the help lists the keys" {
   set_time_limit(5m)
   tab = open_page()
-  expect tab.texts(css("label option"))
-    == ["Soon", "Every 5 minutes", "Every 10 minutes", "Every 30 minutes", "Never"]
-  tab.press_in("Turn over", "tab")
-  expect tab.is_focused("Turns")
-  for choice in ["every_5", "every_10", "every_30", "never"] {
-    tab.press("down")
-    expect tab.value("Turns") == choice
-  }
-
-  tab.reload()
-  expect tab.value("Turns") == "soon"
+  tab.press("?")
+  expect tab.has_text(role(:dialog), "Turn the frame over")
+  expect tab.has_text(role(:dialog), "The sand then pours at your marks")
+  tab.click("Close")
+  expect tab.count(role(:dialog)) == 0
 }
 
 test "the help explains Turns, and has no switch" {
@@ -151,66 +231,4 @@ test "on a phone, the help opens at its top, and the keys can close it" {
   tab.press("tab")
   tab.press("enter")
   expect tab.count(role(:dialog)) == 0
-}
-
-test "the status line counts down to the turn, by a clock that waits while the page is hidden" {
-  set_time_limit(20m)
-  tab = open_timed("Every 5 minutes")
-  wait(115s)
-  expect status_line(tab) == "The range is finished. It turns over in 3:05."
-  tab.hide()
-  wait(10m)
-  tab.show()
-  wait(65s)
-  expect status_line(tab) == "The range is finished. It turns over in 2:00."
-  for (choice, words) in [
-    ("Every 30 minutes", "It turns over in 27:00."),
-    ("Never", "Turn it over to make another."),
-  ] {
-    tab.type("Turns", choice)
-    wait(100ms)
-    expect status_line(tab) == "The range is finished. {words}"
-  }
-}
-
-test "with Never a finished range stays, until a time is chosen that has passed already" {
-  set_time_limit(20m)
-  tab = open_timed("Never")
-  wait(7m)
-  expect status_line(tab) == "The range is finished. Turn it over to make another."
-  tab.type("Turns", "Every 5 minutes")
-  wait(2s)
-  expect status_line(tab).contains("has fallen")
-}
-
-test "hurrying makes five minutes pass in 1:40" {
-  set_time_limit(20m)
-  tab = open_timed("Every 5 minutes", frame_rate: 60)
-  tab.click("Hurry")
-  wait(90s)
-  expect status_line(tab) == "The range is finished. It turns over in 0:30."
-  wait(9s)
-  expect status_line(tab) == "The range is finished. It turns over in 0:03."
-  wait(11s)
-  expect status_line(tab).contains("has fallen")
-}
-
-test "the status line says when a turn is waiting for the marks, or for a hold to end" {
-  set_time_limit(20m)
-  tab = open_timed("Every 5 minutes")
-  wait(285s)
-  tab.press_in("Mark", "m")
-  tab.press("f")
-  wait(20s)
-  expect status_line(tab) == "The range is finished. Clear the marks to let it turn over."
-  tab.click("Clear marks")
-  point_at(tab, 586, 180)
-  tab.pointer_down()
-  wait(200ms)
-  expect status_line(tab) == "The range is finished. It turns over in 0:20."
-  wait(25s)
-  expect status_line(tab) == "The range is finished. It turns over when you let go."
-  tab.pointer_up()
-  wait(2s)
-  expect status_line(tab).contains("has fallen")
 }

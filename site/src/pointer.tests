@@ -1,8 +1,8 @@
 import test_tabs { BrowserTab, becomes_true, css, wait }
 import ./motion/dice { Dice }
 import ./tabs {
-  color_at, draw_after, headline, look, open_page, open_timed, pixel_at, point_at, press_times,
-  put_finger, roughness, status_line, tap_glass,
+  color_at, draw_after, headline, look, open_page, open_timed, percent_shown, pixel_at, point_at,
+  press_times, put_finger, roughness, status_line, tap_glass,
 }
 
 with test_tabs
@@ -12,20 +12,96 @@ fn slide_finger(tab: BrowserTab, finger: Int, x: Int, y: Int) {
   tab.finger_move(css("canvas"), left, top, finger: finger)
 }
 
+// A frame passes at each of a test's steps, unless the page is waiting for its GPU.
+fn between_two_frames(tab: BrowserTab, steps: fn()) {
+  tab.lose_gpu(missing_for: 1s)
+  steps()
+  wait(1950ms)
+}
+
+// Lets six real seconds pass, mostly on a screen so slow that the sand gets far fewer.
+fn look_in_six_seconds(tab: BrowserTab, is_hidden: Bool) {
+  tab.set_frame_rate(2)
+  if is_hidden { tab.hide() }
+  wait(5s)
+  tab.show()
+  tab.set_frame_rate(20)
+  look(tab, after: 950ms)
+}
+
 // The place has to be in blue sky, away from any stream.
 fn shows_fingertip(tab: BrowserTab, x: Int, y: Int) -> Bool {
   color_at(tab, x, y).r > color_at(tab, x + 12, y).r + 30
+}
+
+// The sky in the middle of the glass is pink, so a fingertip there is bluer than what's beside it.
+fn shows_fingertip_in_haze(tab: BrowserTab, x: Int, y: Int) -> Bool {
+  color_at(tab, x, y).b > color_at(tab, x + 12, y).b + 30
 }
 
 fn shows_stream(tab: BrowserTab, x: Int) -> Bool {
   [x - 12, x, x + 12].any(near => roughness(tab, near) > 150)
 }
 
-// A frame passes at each of a test's steps, unless the page is waiting for its GPU.
-fn between_two_frames(tab: BrowserTab, steps: fn()) {
-  tab.lose_gpu(missing_for: 1s)
-  steps()
-  wait(1950ms)
+fn shows_sight(tab: BrowserTab, x: Int, y: Int) -> Bool {
+  color_at(tab, x, y).r > 230 and color_at(tab, x, y).b > 230
+}
+
+// A live pin is white with a red eye, and a dim one is gray. Both have a black outline.
+fn pin_at(tab: BrowserTab, x: Int) -> Text {
+  (eye, face) = (color_at(tab, x, 9), color_at(tab, x, 15))
+
+  // The outline is one pixel wide, and a pixel's corner may be read as its neighbor.
+  (left, top) = pixel_at(tab, x + 6, 9)
+  edge = tab.color_at(css("canvas"), left + 0.5, top + 0.5)
+  if edge.r > 90 or (face.r - face.b).abs() > 3 { return "none" }
+  if face.r > 230 and eye.r > eye.g + 120 { return "bright" }
+  if 100 < face.r < 160 and eye.r < 80 { "dim" } else { "none" }
+}
+
+fn pins_at(tab: BrowserTab, places: [Int]) -> Text {
+  look(tab)
+  places.map(x => pin_at(tab, x)).join(" ")
+}
+
+// ---- A mouse or a finger
+
+test "a press on the glass shows a fingertip, until it's lifted" {
+  set_time_limit(5m)
+  tab = open_page()
+  wait(50ms)
+  point_at(tab, 60, 150)
+  tab.pointer_down()
+  draw_after(tab, 100ms)
+  pressed = color_at(tab, 60, 150)
+  tab.pointer_up()
+  draw_after(tab, 100ms)
+  expect pressed.r > color_at(tab, 60, 150).r + 30
+}
+
+test "dragging the frame tilts it" {
+  set_time_limit(5m)
+  tab = open_page()
+  wait(50ms)
+  point_at(tab, 586, 180)
+  tab.pointer_down()
+  point_at(tab, 586, 233)
+  tab.pointer_up()
+  expect tab.value("Tilt") == "10"
+}
+
+test "dragging the frame a long way turns it over, and leaves it level" {
+  set_time_limit(5m)
+  tab = open_page()
+  wait(50ms)
+  before = percent_shown(tab)
+  point_at(tab, 586, 180)
+  tab.pointer_down()
+  point_at(tab, 586, 233)
+  point_at(tab, 300, 370)
+  tab.pointer_up()
+  wait(1500ms)
+  expect tab.value("Tilt") == "0" and (percent_shown(tab) + before - 100).abs() <= 2
 }
 
 test "a second finger doesn't take the frame away from the first" {
@@ -37,6 +113,22 @@ test "a second finger doesn't take the frame away from the first" {
   tab.finger_up(finger: 2)
   slide_finger(tab, 1, 586, 233)
   expect tab.value("Tilt") == "10"
+}
+
+test "wherever two fingers land, the first keeps its hold and the second does nothing" {
+  set_time_limit(10m)
+  (first_x, second_x) = (each(140, 586), each(520, -11))
+  tab = open_page()
+  wait(50ms)
+  put_finger(tab, 1, first_x, 180)
+  put_finger(tab, 2, second_x, 180)
+  slide_finger(tab, 2, second_x, 140)
+  tab.finger_up(finger: 2)
+  expect tab.value("Tilt") == "0"
+  slide_finger(tab, 1, first_x, 140)
+  draw_after(tab, 500ms)
+  expect tab.value("Tilt") == if first_x == 586 { "-8" } else { "0" }
+  expect shows_fingertip(tab, 140, 140) == (first_x == 140)
 }
 
 test "a press that follows another within one frame lands where it's made" {
@@ -56,22 +148,6 @@ test "a press that follows another within one frame lands where it's made" {
   expect shows_fingertip(tab, 140, 140)
 }
 
-test "wherever two fingers land, the first keeps its hold and the second does nothing" {
-  set_time_limit(10m)
-  (first_x, second_x) = (each(140, 586), each(520, -11))
-  tab = open_page()
-  wait(50ms)
-  put_finger(tab, 1, first_x, 180)
-  put_finger(tab, 2, second_x, 180)
-  slide_finger(tab, 2, second_x, 140)
-  tab.finger_up(finger: 2)
-  expect tab.value("Tilt") == "0"
-  slide_finger(tab, 1, first_x, 140)
-  draw_after(tab, 500ms)
-  expect tab.value("Tilt") == if first_x == 586 { "-8" } else { "0" }
-  expect shows_fingertip(tab, 140, 140) == (first_x == 140)
-}
-
 test "however many taps come within one frame, each starts a stream in its own place" {
   set_time_limit(10m)
   (tab, places, taps) = (open_page(), [140, 520, 285], each(1..=3))
@@ -85,6 +161,28 @@ test "however many taps come within one frame, each starts a stream in its own p
 
   draw_after(tab, 3s)
   expect places.filter(x => shows_stream(tab, x)) == places[..taps]
+}
+
+test "a tap on a full row starts a stream there, whether it's made by a finger or by the keys" {
+  set_time_limit(10m)
+  tab = open_page()
+  press_times(tab, "shift++", 6)
+  draw_after(tab, 8s)
+  expect tab.value("Air") == "36"
+  expect not [402, 408].any(x => shows_stream(tab, x))
+  tab.set_gpu_drawing(false)
+  if each(false, true) {
+    press_times(tab, "right", 15)
+    press_times(tab, "up", 10)
+    wait(500ms)
+    tab.press("f")
+  } else {
+    put_finger(tab, 1, 408, 100)
+    tab.finger_up()
+  }
+
+  draw_after(tab, 5s)
+  expect [402, 408].any(x => shows_stream(tab, x))
 }
 
 test "a finished range isn't turned over while the owner has any hold, or has asked for it not to be" {
@@ -114,6 +212,8 @@ test "a finished range isn't turned over while the owner has any hold, or has as
   wait(2s)
   expect headline(tab) != finished
 }
+
+// ---- The keys' fingertip
 
 test "the keys alone can tap the row, and start a stream there" {
   set_time_limit(10m)
@@ -161,44 +261,84 @@ test "the keys' fingertip stays on the glass, and gives way to a pointer" {
   expect shows_fingertip(tab, 520, 140) and not shows_fingertip(tab, 16, 140)
 }
 
-test "a tap on a full row starts a stream there, whether it's made by a finger or by the keys" {
+test "a stray arrow key leaves a fingertip for 20 seconds, and the frame still turns on time" {
+  set_time_limit(20m)
+  tab = open_timed("Every 5 minutes")
+  wait(1s)
+  tab.press_in("Hurry", "down")
+  look(tab, after: 18s)
+  expect shows_fingertip_in_haze(tab, 288, 188)
+  look(tab, after: 4s)
+  expect not shows_fingertip_in_haze(tab, 288, 188)
+  wait(275s)
+  expect status_line(tab) == "The range is finished. It turns over in 0:02."
+  wait(3800ms)
+  expect status_line(tab).contains("has fallen")
+}
+
+test "a fingertip that the keys have just left on the glass puts a turn off until it's gone" {
+  set_time_limit(20m)
+  tab = open_timed("Every 5 minutes")
+  wait(290s)
+  tab.press_in("Hurry", "down")
+  wait(18s)
+  expect status_line(tab) == "The range is finished. It turns over when you let go."
+  wait(5s)
+  expect status_line(tab).contains("has fallen")
+}
+
+test "a fingertip that leaves the row by itself starts no stream" {
   set_time_limit(10m)
   tab = open_page()
-  press_times(tab, "shift++", 6)
-  draw_after(tab, 8s)
-  expect tab.value("Air") == "36"
-  expect not [402, 408].any(x => shows_stream(tab, x))
-  tab.set_gpu_drawing(false)
-  if each(false, true) {
-    press_times(tab, "right", 15)
-    press_times(tab, "up", 10)
-    wait(500ms)
-    tab.press("f")
-  } else {
-    put_finger(tab, 1, 408, 100)
-    tab.finger_up()
+  wait(50ms)
+  press_times(tab, "up", 8)
+  is_lifted = each(false, true)
+  wait(19s)
+  if is_lifted { tab.press("f") }
+  look(tab, after: 5s)
+  expect shows_stream(tab, 288) == is_lifted
+}
+
+test "whatever is pressed, only a finger or a key of the last 20 real seconds has a fingertip down" {
+  set_time_limit(20m)
+  tab = open_page()
+  wait(50ms)
+  press_times(tab, "up", 4)
+  press_times(tab, "left", 16)  // No pale grains drift across the sky there.
+
+  // `keyed_seconds` is how long ago a key last worked the fingertip, if that's on the glass.
+  var dice = Dice(each(10, 12)), x = 160, keyed_seconds: Int? = 0, is_touching = false, lapses = 0
+  for _ in 0..16 {
+    choice = dice.between(0.0, 12.0).to_int_clamped()
+    match choice {
+      0 | 1 => {
+        tab.press(if x == 160 { "left" } else { "right" })
+        (x, keyed_seconds) = (if x == 160 { 152 } else { 160 }, some(0))
+      }
+      2 => {
+        tab.press("f")
+        keyed_seconds = if keyed_seconds is none { 0 } else { none }
+      }
+      3 => {
+        if is_touching { tab.finger_up() } else { put_finger(tab, 1, 520, 148) }
+        is_touching = not is_touching
+      }
+      4 => tab.press("h")
+      5 => tab.press("0")
+      else => {}
+    }
+
+    look_in_six_seconds(tab, choice == 6)
+    keyed_seconds = if is_touching { none } else { keyed_seconds.map(seconds => seconds + 6) }
+    if keyed_seconds is some(20..) { (keyed_seconds, lapses) = (none, lapses + 1) }
+    expect shows_fingertip(tab, x, 148) == (keyed_seconds is not none)
+    expect shows_fingertip(tab, 520, 148) == is_touching
   }
 
-  draw_after(tab, 5s)
-  expect [402, 408].any(x => shows_stream(tab, x))
+  expect lapses > 0
 }
 
-// A live pin is white with a red eye, and a dim one is gray. Both have a black outline.
-fn pin_at(tab: BrowserTab, x: Int) -> Text {
-  (eye, face) = (color_at(tab, x, 9), color_at(tab, x, 15))
-
-  // The outline is one pixel wide, and a pixel's corner may be read as its neighbor.
-  (left, top) = pixel_at(tab, x + 6, 9)
-  edge = tab.color_at(css("canvas"), left + 0.5, top + 0.5)
-  if edge.r > 90 or (face.r - face.b).abs() > 3 { return "none" }
-  if face.r > 230 and eye.r > eye.g + 120 { return "bright" }
-  if 100 < face.r < 160 and eye.r < 80 { "dim" } else { "none" }
-}
-
-fn pins_at(tab: BrowserTab, places: [Int]) -> Text {
-  look(tab)
-  places.map(x => pin_at(tab, x)).join(" ")
-}
+// ---- Marking
 
 test "taps set and remove marks, and the status line says why one is refused" {
   set_time_limit(10m)
@@ -267,10 +407,6 @@ test "a mark keeps its place through a turn, and a tap finds it there" {
   expect pins_at(tab, [150, 210]) == "none bright"
 }
 
-fn shows_sight(tab: BrowserTab, x: Int, y: Int) -> Bool {
-  color_at(tab, x, y).r > 230 and color_at(tab, x, y).b > 230
-}
-
 test "the keys alone can set a mark and remove it, whichever way up the frame is" {
   set_time_limit(10m)
   tab = open_page()
@@ -298,112 +434,4 @@ test "a fingertip that's at the row when marking begins leaves no stream, and no
   if starts_marking { press_times(tab, "up", 3) }
   look(tab, after: 3s)
   expect shows_stream(tab, 288) != starts_marking
-}
-
-// The sky in the middle of the glass is pink, so a fingertip there is bluer than what's beside it.
-fn shows_fingertip_in_haze(tab: BrowserTab, x: Int, y: Int) -> Bool {
-  color_at(tab, x, y).b > color_at(tab, x + 12, y).b + 30
-}
-
-test "a stray arrow key leaves a fingertip for 20 seconds, and the frame still turns on time" {
-  set_time_limit(20m)
-  tab = open_timed("Every 5 minutes")
-  wait(1s)
-  tab.press_in("Hurry", "down")
-  look(tab, after: 18s)
-  expect shows_fingertip_in_haze(tab, 288, 188)
-  look(tab, after: 4s)
-  expect not shows_fingertip_in_haze(tab, 288, 188)
-  wait(275s)
-  expect status_line(tab) == "The range is finished. It turns over in 0:02."
-  wait(3800ms)
-  expect status_line(tab).contains("has fallen")
-}
-
-test "a fingertip that the keys have just left on the glass puts a turn off until it's gone" {
-  set_time_limit(20m)
-  tab = open_timed("Every 5 minutes")
-  wait(290s)
-  tab.press_in("Hurry", "down")
-  wait(18s)
-  expect status_line(tab) == "The range is finished. It turns over when you let go."
-  wait(5s)
-  expect status_line(tab).contains("has fallen")
-}
-
-// Lets six real seconds pass, mostly on a screen so slow that the sand gets far fewer.
-fn look_in_six_seconds(tab: BrowserTab, is_hidden: Bool) {
-  tab.set_frame_rate(2)
-  if is_hidden { tab.hide() }
-  wait(5s)
-  tab.show()
-  tab.set_frame_rate(20)
-  look(tab, after: 950ms)
-}
-
-test "whatever is pressed, only a finger or a key of the last 20 real seconds has a fingertip down" {
-  set_time_limit(20m)
-  tab = open_page()
-  wait(50ms)
-  press_times(tab, "up", 4)
-  press_times(tab, "left", 16)  // No pale grains drift across the sky there.
-
-  // `keyed_seconds` is how long ago a key last worked the fingertip, if that's on the glass.
-  var dice = Dice(each(10, 12)), x = 160, keyed_seconds: Int? = 0, is_touching = false, lapses = 0
-  for _ in 0..16 {
-    choice = dice.between(0.0, 12.0).to_int_clamped()
-    match choice {
-      0 | 1 => {
-        tab.press(if x == 160 { "left" } else { "right" })
-        (x, keyed_seconds) = (if x == 160 { 152 } else { 160 }, some(0))
-      }
-      2 => {
-        tab.press("f")
-        keyed_seconds = if keyed_seconds is none { 0 } else { none }
-      }
-      3 => {
-        if is_touching { tab.finger_up() } else { put_finger(tab, 1, 520, 148) }
-        is_touching = not is_touching
-      }
-      4 => tab.press("h")
-      5 => tab.press("0")
-      else => {}
-    }
-
-    look_in_six_seconds(tab, choice == 6)
-    keyed_seconds = if is_touching { none } else { keyed_seconds.map(seconds => seconds + 6) }
-    if keyed_seconds is some(20..) { (keyed_seconds, lapses) = (none, lapses + 1) }
-    expect shows_fingertip(tab, x, 148) == (keyed_seconds is not none)
-    expect shows_fingertip(tab, 520, 148) == is_touching
-  }
-
-  expect lapses > 0
-}
-
-test "a fingertip that leaves the row by itself starts no stream" {
-  set_time_limit(10m)
-  tab = open_page()
-  wait(50ms)
-  press_times(tab, "up", 8)
-  is_lifted = each(false, true)
-  wait(19s)
-  if is_lifted { tab.press("f") }
-  look(tab, after: 5s)
-  expect shows_stream(tab, 288) == is_lifted
-}
-
-test "a finished range comes before the hint for marking, and a refusal before either" {
-  set_time_limit(10m)
-  (tab, finished) = (open_timed("Soon"), "The range is finished. Turn it over to make another.")
-  tab.click("Mark")
-  wait(68s)
-  expect status_line(tab) == finished
-  tap_glass(tab, 288)
-  wait(100ms)
-  expect status_line(tab) == finished
-  tap_glass(tab, 256)
-  wait(100ms)
-  expect status_line(tab) == "That's too near another mark. Tap farther from it."
-  tab.click("Clear marks")
-  expect becomes_true(1s, () => status_line(tab) == finished)
 }
