@@ -119,6 +119,17 @@ test "a mountain that one mark has made goes into the distance, but its first lo
   expect has_peaks_at(skyline, [288], lowest: 150)
 }
 
+test "the first mountain in README.md is nearly half as high as the glass, and goes into the distance" {
+  set_time_limit(10m)
+  var world = opened(1, marks: [width / 2])
+
+  // That's a minute and a half with Hurry.
+  run_for(edit world, 3 * 90)
+  expect has_peaks_at(heaps_of(world), [width / 2], lowest: 160)
+  skyline = send_range(edit world).map(cells => cells.to_int_clamped())
+  expect has_peaks_at(skyline, [width / 2], lowest: 160)
+}
+
 // ---- A far range's outline
 
 test "a range that has settled goes into the distance just as it lies" {
